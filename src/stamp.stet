@@ -1,0 +1,66 @@
+// A date and time as a sidecar holds it: what a clock showed, and perhaps its offset from UTC.
+import time
+
+// What a clock shows, in milliseconds since it showed the start of 1970.
+pub type Wall = Int where time.min_millis <= it <= time.max_millis
+
+pub data Stamp { wall: Wall, offset: time.Offset? }
+
+const ms_per_minute = 60_000
+
+// Reads XMP's 2026-07-14T10:30:05.25+02:00, where the seconds and the offset may be left out, or
+// Exif's 2026:07:14 10:30:05, which darktable writes. Digits past the millisecond are dropped.
+pub fn Stamp.parse(text: Str) -> Stamp? {
+  (day, rest) = text.cut(if text.has('T') { 'T' } else { ' ' })
+  date = try time.Date.parse(day.replace(":", "-"))
+  clock_and_zone = try rest
+  zone_start = clock_and_zone.find_in(zone_signs) else clock_and_zone.size
+  clock = try time.TimeOfDay.parse(clock_and_zone[..zone_start])
+  wall = try Wall.of(date.at(clock).ms())
+  if zone_start == clock_and_zone.size { return Stamp { wall, offset: none } }
+  Stamp { wall, offset: try parse_offset(clock_and_zone[zone_start..]) }
+}
+
+const zone_signs = ascii_set("Z+-")
+
+fn parse_offset(text: Str) -> time.Offset? {
+  if text == "Z" { return 0 }
+  if text.size != "+00:00".size or text[0] == 'Z' { return none }
+  minutes = (try time.TimeOfDay.parse(text.bytes[1..])).ms_since_midnight() / ms_per_minute
+  time.Offset.of(if text[0] == '-' { -minutes } else { minutes })
+}
+
+pub Stamp is Shown, FromText {
+  // XMP's form, with a fraction only if there is one.
+  fn text(self) -> Text {
+    moment = Moment.from_ms(@wall)
+    clock = time.time_of_day(moment)
+    var text = "{time.date(moment)}T"
+    text.add("{clock.hour.zero_pad(2)}:{clock.minute.zero_pad(2)}:{clock.second.zero_pad(2)}")
+    if clock.ms != 0 { text.add(".{clock.ms.zero_pad(3)}") }
+    if @offset is some(minutes) {
+      text.add(if minutes < 0 { "-" } else { "+" })
+      text.add("{(minutes.abs() / 60).zero_pad(2)}:{(minutes.abs() % 60).zero_pad(2)}")
+    }
+
+    text
+  }
+
+  fn read(text: Str) -> Stamp? { Stamp.parse(text) }
+}
+
+// Milliseconds since 1970 in UTC. A stamp with no offset counts as UTC.
+pub fn Stamp.instant(self) -> Int { @wall - (@offset else 0) * ms_per_minute }
+
+// Returns none if a clock at this offset would be outside the years 0 to 9999.
+pub fn Stamp.at(instant: Int, offset: time.Offset) -> Stamp? {
+  claim if result is some(stamp) { stamp.instant() == instant and stamp.offset == offset }
+
+  Stamp { wall: try Wall.of(try instant.checked_add(offset * ms_per_minute)), offset }
+}
+
+// Editors drop a time's fraction and add or drop its offset as they rewrite a sidecar, so this is
+// how to tell whether two stamps are copies of one time.
+pub fn Stamp.shows_same_second(self, other: Stamp) -> Bool {
+  @wall.floor_div(1000) == other.wall.floor_div(1000)
+}
