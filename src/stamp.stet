@@ -4,9 +4,13 @@ import time
 // What a clock shows, in milliseconds since it showed the start of 1970.
 pub type Wall = Int where time.min_millis <= it <= time.max_millis
 
+// Milliseconds since 1970 in UTC. An offset can put it up to a day outside Wall's range.
+pub type Instant = Int where time.min_millis - ms_per_day <= it <= time.max_millis + ms_per_day
+
 pub data Stamp { wall: Wall, offset: time.Offset? }
 
 const ms_per_minute = 60_000
+const ms_per_day = 86_400_000
 
 // Reads XMP's 2026-07-14T10:30:05.25+02:00, where the seconds and the offset may be left out, or
 // Exif's 2026:07:14 10:30:05, which darktable writes. Digits past the millisecond are dropped.
@@ -49,8 +53,8 @@ pub Stamp is Shown, FromText {
   fn read(text: Str) -> Stamp? { Stamp.parse(text) }
 }
 
-// Milliseconds since 1970 in UTC. A stamp with no offset counts as UTC.
-pub fn Stamp.instant(self) -> Int { @wall - (@offset else 0) * ms_per_minute }
+// A stamp with no offset counts as UTC.
+pub fn Stamp.instant(self) -> Instant { @wall - (@offset else 0) * ms_per_minute }
 
 // Returns none if a clock at this offset would be outside the years 0 to 9999.
 pub fn Stamp.at(instant: Int, offset: time.Offset) -> Stamp? {
