@@ -1,0 +1,25 @@
+// Sidecars and times for the other tests.
+import ./stamp { Stamp }
+
+pub fn stamp_of(text: Str) -> Stamp { Stamp.parse(text) else panic("a test's time is valid") }
+
+pub fn xmp_with(attributes: Str, elements: Str = "") -> Text {
+  """
+    <x:xmpmeta xmlns:x="adobe:ns:meta/">
+     <rdf:RDF xmlns:rdf="http://www.w3.org/1999/02/22-rdf-syntax-ns#">
+      <rdf:Description rdf:about=""
+        xmlns:exif="http://ns.adobe.com/exif/1.0/"
+        xmlns:aux="http://ns.adobe.com/exif/1.0/aux/"
+        xmlns:tiff="http://ns.adobe.com/tiff/1.0/"
+        xmlns:xmp="http://ns.adobe.com/xap/1.0/"
+        xmlns:photoshop="http://ns.adobe.com/photoshop/1.0/"
+        {attributes}>{elements}
+      </rdf:Description>
+     </rdf:RDF>
+    </x:xmpmeta>
+    """
+}
+
+pub fn xmp_of(camera: Str, time: Str) -> Text {
+  xmp_with("tiff:Model=\"{camera}\" exif:DateTimeOriginal=\"{time}\" xmp:Rating=\"3\"")
+}

@@ -1,0 +1,182 @@
+// Reads and rewrites the capture time in an XMP sidecar.
+//
+// A corrected sidecar also gets a note of the times that it had. The note is written in the same
+// step as the new time and goes wherever the sidecar goes, so a picture that's renamed, copied or
+// parted from the journal still can't be shifted twice.
+import ./stamp { Stamp }
+import ./xmp { Packet, Property, Span, Splice }
+
+pub data Sidecar {
+  camera: Text?,
+  shown: Stamp,  // the capture time that it has now
+  note: Note?,
+}
+
+pub data Note { original: Stamp, corrected: Stamp }
+
+pub type Damaged = not_utf8 | malformed(offset: Size) | repeated(name: Text) | bad_note
+
+pub Damaged is Shown {
+  fn text(self) -> Text {
+    match self {
+      :not_utf8 => "it isn't UTF-8 text"
+      :malformed(offset) => "it isn't well-formed XML, at byte {offset}"
+      :repeated(name) => "it has {name} twice"
+      :bad_note => "its capture time, or its note of the original one, can't be read"
+    }
+  }
+}
+
+const exif = "http://ns.adobe.com/exif/1.0/"
+const exif_extended = "http://cipa.jp/exif/1.0/"
+const exif_auxiliary = "http://ns.adobe.com/exif/1.0/aux/"
+const tiff = "http://ns.adobe.com/tiff/1.0/"
+const note_namespace = "urn:shift-photo-times:1/"
+
+// The properties that may hold the capture time. The first one that a sidecar has is the one that
+// counts, and the others move with it if they show the same second.
+table Field    | namespace: Str                       | tag: Str {
+  taken        | exif                                 | "DateTimeOriginal"
+  date_created | "http://ns.adobe.com/photoshop/1.0/" | "DateCreated"
+  create_date  | "http://ns.adobe.com/xap/1.0/"       | "CreateDate"
+  digitized    | exif                                 | "DateTimeDigitized"
+}
+
+fn Field.note_tag(self) -> Text { "Former{@tag}" }
+
+// A field that holds a time.
+data Dated { field: Field, stamp: Stamp, value: Span, tag_name: Span }
+
+type Document { text: Str, packet: Packet }
+
+// Returns none if the sidecar has no capture time.
+pub fn read(bytes: [u8]) -> Sidecar? {
+  document = parse(bytes)
+  note = document.note()
+  times = document.times()
+  if times.is_empty() and note is not none { fail Damaged.bad_note }
+  Sidecar { camera: document.camera(), shown: (try times.first()).stamp, note }
+}
+
+// Gives a sidecar back its original times, and takes the note out. `original` is the picture's,
+// for a field that the note doesn't cover, as when an editor has dropped the note.
+pub fn restore(bytes: [u8], original: Stamp) -> Text {
+  document = parse(bytes)
+  note = document.note()
+  times = document.times()
+  var splices = document.removal_of_note()
+  for time in times {
+    is_as_corrected = note is some(noted) and time.stamp.shows_same_second(noted.corrected)
+    if not is_as_corrected and not time.stamp.shows_same_second(times[0].stamp) { continue }
+
+    if document.value(note_namespace, time.field.note_tag()) is some(former) {
+      splices.push(Splice { span: time.value, text: former })
+    } else if not time.stamp.shows_same_second(original) {
+      splices.push(Splice { span: time.value, text: "{original}" })
+    }
+  }
+
+  xmp.apply(document.text, splices)
+}
+
+// Any earlier correction is undone first, so that it leaves no trace in this one.
+pub fn correct(bytes: [u8], original: Stamp, corrected: Stamp) -> Text {
+  restored = restore(bytes, original)
+  document = parse(restored)
+  times = document.times()
+  capture = times.first() else panic("only a sidecar with a capture time is corrected")
+
+  prefix = unused_prefix(restored)
+  var splices = List<Splice>()
+  var note = " xmlns:{prefix}=\"{note_namespace}\" {prefix}:Corrected=\"{corrected}\""
+  for time in times {
+    note.add(" {prefix}:{time.field.note_tag()}=\"{time.value.of(restored)}\"")
+    if time.stamp.shows_same_second(capture.stamp) {
+      splices.push(Splice { span: time.value, text: "{corrected}" })
+    }
+  }
+
+  end_of_name = Span { start: capture.tag_name.end, end: capture.tag_name.end }
+  splices.push(Splice { span: end_of_name, text: note })
+  xmp.apply(restored, splices)
+}
+
+fn unused_prefix(text: Str) -> Text {
+  var prefix = "shift"
+  while text.contains("xmlns:{prefix}") { prefix.add("_") }
+  prefix
+}
+
+fn parse(bytes: [u8]) -> Document {
+  text = bytes.utf8() else fail Damaged.not_utf8
+  packet = xmp.parse(text) catch e { fail Damaged.malformed(e.offset) }
+  Document { text, packet }
+}
+
+// Returns a property with the whitespace around its value left out.
+fn Document.find(self, namespace: Str, name: Str) -> Property? {
+  matches = @packet.properties.filter(each => each.name == name and each.namespace == namespace)
+  if matches.size > 1 { fail Damaged.repeated(name) }
+  property = try matches.first()
+  padded = property.value.of(@text)
+  start = property.value.end - padded.trim_start().size
+  Property { ..property, value: Span { start, end: start + padded.trim().size } }
+}
+
+fn Document.value(self, namespace: Str, name: Str) -> Text? {
+  value = (try @find(namespace, name)).value.of(@text)
+  if value.is_empty() { none } else { value }
+}
+
+fn Document.times(self) -> List<Dated> {
+  var times = List<Dated>()
+  for field in Field.all {
+    property = @find(field.namespace, field.tag) else continue
+    stamp = Stamp.parse(property.value.of(@text)) else continue
+    times.push(Dated { field, stamp, value: property.value, tag_name: property.tag_name })
+  }
+
+  times
+}
+
+fn Document.camera(self) -> Text? {
+  make = @value(tiff, "Make") else ""
+  model = @value(tiff, "Model") else ""
+  var name = if model.starts_with(make) { model } else { "{make} {model}" }
+  if (@value(exif_extended, "BodySerialNumber") else @value(exif_auxiliary, "SerialNumber"))
+      is some(serial) {
+    name.add(" #{serial}")
+  }
+
+  if name.is_blank() { none } else { name.trim() }
+}
+
+fn Document.note(self) -> Note? {
+  if not @packet.properties.any(each => each.namespace == note_namespace) { return none }
+
+  var originals = List<Stamp>()
+  for field in Field.all {
+    former = @value(note_namespace, field.note_tag()) else continue
+    originals.push(Stamp.parse(former) else fail Damaged.bad_note)
+  }
+
+  corrected = @value(note_namespace, "Corrected") else fail Damaged.bad_note
+  Note {
+    original: originals.first() else fail Damaged.bad_note,
+    corrected: Stamp.parse(corrected) else fail Damaged.bad_note,
+  }
+}
+
+fn Document.removal_of_note(self) -> List<Splice> {
+  var spans =
+    @packet.properties.filter(each => each.namespace == note_namespace).map(each => each.whole)
+
+  // An editor may have copied the note into its history, which then needs the declaration.
+  if not @packet.nested_namespaces.has(note_namespace) {
+    for declaration in @packet.declarations {
+      if declaration.namespace == note_namespace { spans.push(declaration.whole) }
+    }
+  }
+
+  spans.map(span => Splice { span, text: "" })
+}

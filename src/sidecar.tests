@@ -1,0 +1,99 @@
+import ./samples { stamp_of, xmp_of, xmp_with }
+
+const noon = "2026-07-14T12:00:00"
+const evening = "2026-07-14T19:30:00.500+02:00"
+
+fn to_evening(text: Str) -> Text { correct(text, stamp_of(noon), stamp_of(evening)) }
+fn to_noon(text: Str) -> Text { restore(text, stamp_of(noon)) }
+
+test "names the camera by its make, model and serial number" {
+  (attributes, camera) = each(
+    (`tiff:Make="Canon" tiff:Model="Canon EOS R6" aux:SerialNumber="12"`, "Canon EOS R6 #12"),
+    (`tiff:Make="SONY" tiff:Model=" ILCE-7 "`, "SONY ILCE-7"),
+    (`tiff:Make="SONY" aux:SerialNumber=""`, "SONY"),
+    ("", "none"),
+  )
+  found = read(xmp_with("{attributes} xmp:CreateDate=\"{noon}\"")) else panic("it has a time")
+  expect (found.camera else "none") == camera
+}
+
+test "a sidecar with no time of day has no capture time" {
+  expect read(each("", xmp_with(""), xmp_of("A", "1987"))) is none
+}
+
+test "damage is reported" {
+  expect read([0xff, 0xfe]) fails :not_utf8
+  expect read(xmp_of("A", noon)[..200]) fails :malformed(_)
+  expect read(
+    xmp_with("xmp:CreateDate='{noon}'", "<xmp:CreateDate>{noon}</xmp:CreateDate>")
+  ) fails :repeated("CreateDate")
+  expect read(to_evening(xmp_of("A", noon)).replace(noon, "soon")) fails :bad_note
+}
+
+test "a correction changes the copies of the capture time, adds the note, and does nothing else" {
+  before = xmp_with(
+    "exif:DateTimeOriginal='2026:07:14 12:00:00' xmp:ModifyDate='{noon}' xmp:CreateDate='2020-01-01T00:00'",
+    "<photoshop:DateCreated> {noon}.00Z </photoshop:DateCreated>",
+  )
+  after = xmp_with(
+    "exif:DateTimeOriginal='{evening}' xmp:ModifyDate='{noon}' xmp:CreateDate='2020-01-01T00:00'",
+    "<photoshop:DateCreated> {evening} </photoshop:DateCreated>",
+  )
+  note = " xmlns:shift=\"urn:shift-photo-times:1/\" shift:Corrected=\"{evening}\""
+    + " shift:FormerDateTimeOriginal=\"2026:07:14 12:00:00\" shift:FormerDateCreated=\"{noon}.00Z\""
+    + " shift:FormerCreateDate=\"2020-01-01T00:00\""
+  expect to_evening(before) == after.replace("<rdf:Description", "<rdf:Description{note}")
+}
+
+// Few enough that a correction often lands on a time that another field already has.
+table Time       | text: Str {
+  noon           | "2026-07-14T12:00:00"
+  noon_as_exif   | "2026:07:14 12:00:00.000"
+  just_past_noon | "2026-07-14T12:00:00.1234+01:00"
+  one            | "2026-07-14T13:00Z"
+  two            | "2026-07-14T14:00:00"
+}
+
+test "corrections leave no trace of one another, and undo gives back every byte" (
+  taken: Time,
+  created: Time?,
+  corrections: List<Time>,
+) {
+  before = xmp_with(
+    "exif:DateTimeOriginal='{taken.text}'",
+    if created is some(time) { "<xmp:CreateDate>{time.text}</xmp:CreateDate>" } else { "" },
+  )
+  original = stamp_of(taken.text)
+  var text = copy before
+  for time in corrections {
+    corrected = stamp_of(time.text)
+    text = correct(text, original, corrected)
+    expect text == correct(before, original, corrected)
+    expect read(text)
+      == Sidecar { camera: none, shown: corrected, note: Note { original, corrected } }
+  }
+
+  expect restore(text, original) == before
+}
+
+test "a note that an editor has turned into elements is still found and removed" {
+  text = xmp_with(
+    "exif:DateTimeOriginal='{evening}' xmlns:ns1='{note_namespace}'",
+    "\n <ns1:Corrected>{evening}</ns1:Corrected>"
+      + "\n <ns1:FormerDateTimeOriginal>{noon}</ns1:FormerDateTimeOriginal>",
+  )
+  expect read(text)?.note?.original == stamp_of(noon)
+  expect to_noon(text) == xmp_with("exif:DateTimeOriginal='{noon}'")
+}
+
+test "without its note, a sidecar gets the original that it's given" {
+  expect to_noon(xmp_of("A", evening)) == xmp_of("A", noon)
+}
+
+test "a copy of the note in an editor's history keeps its prefix bound" {
+  history = "<xmp:Pantry><rdf:Description shift:Corrected='{evening}'/></xmp:Pantry>"
+  text = to_evening(xmp_of("A", noon)).replace("\"3\">", "\"3\">{history}")
+  expect to_noon(text).contains("xmlns:shift=")
+  expect to_evening(text).count("xmlns:shift=") == 1
+  expect read(to_evening(text))?.note?.original == stamp_of(noon)
+}
