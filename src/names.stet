@@ -1,0 +1,50 @@
+// What a file's name says about it. Paths are relative to the top folder, as in day1/IMG_1.CR3.
+
+pub type SidecarPath = Text where is_sidecar(it)
+
+pub fn is_sidecar(path: Str) -> Bool { path.last_bytes(4).equals_no_case_ascii(".xmp") }
+
+// This list only finds the picture for a name such as IMG_1.CR3.xmp, and the images to warn about.
+// A file such as IMG_1.WAV belongs to IMG_1 whatever its extension.
+const image_extensions: Set<Text> = Set.of(
+  (
+    "3fr ari arw avif bay bmp cr2 cr3 crw dcr dng erf fff gif gpr heic heif hif iiq insp jpe jpeg jpg "
+      + "jxl k25 kdc mdc mef mos mov mp4 mpo mrw nef nrw orf ori pef png psd raf raw rw2 rwl sr2 srf "
+      + "srw tif tiff webp x3f"
+  ).words().map(word => copy word)
+)
+
+pub fn is_image(path: Str) -> Bool {
+  split_extension(path).1 is some(extension) and image_extensions.has(extension.lower_ascii())
+}
+
+// The name that a picture's files share: IMG_1.CR3, IMG_1.xmp and IMG_1.CR3.xmp all give IMG_1.
+pub fn picture_of(path: Str) -> Str {
+  stem = split_extension(path).0
+  if is_image(stem) { split_extension(stem).0 } else { stem }
+}
+
+fn split_extension(path: Str) -> (Str, Str?) {
+  if file_name(path).has('.') { path.cut_last('.') } else { (path, none) }
+}
+
+pub fn file_name(path: Str) -> Str { path.cut_last('/').1 else path }
+
+// Returns the folder with its final slash, or nothing for a file at the top.
+pub fn folder_of(path: Str) -> Str { path.trim_suffix(file_name(path)) }
+
+// Hidden files include the ._IMG_1.xmp that a Mac leaves on a card, which isn't a sidecar.
+pub fn is_ignored(path: Str) -> Bool { file_name(path).starts_with(".") or path == "lost+found" }
+
+test "a picture's files share its name" {
+  suffix = each(".CR3", ".jpg", ".XMP", ".CR3.xmp", ".cr3.pp3", ".WAV", "")
+  expect picture_of("trip.2026/IMG_1{suffix}") == "trip.2026/IMG_1"
+}
+
+test "other dots are part of the name" {
+  expect picture_of("14.07 beach.1.xmp") == "14.07 beach.1"
+  expect picture_of("14.07 beach.2.jpg") == "14.07 beach.2"
+}
+
+expect is_sidecar("a/b.XMP") and not is_sidecar("a.xmp.jpg") and not is_sidecar("xmp")
+expect folder_of("a/b/c.xmp") == "a/b/" and folder_of("c.xmp") == ""
