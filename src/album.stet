@@ -25,6 +25,9 @@ pub data Album {
 
 pub fn Picture.shown(self) -> Stamp { @sidecars[0].contents.shown }
 
+// What follows the picture's name in the name of one of its files, such as .CR3.
+pub fn Picture.suffix_of(self, file: File) -> Text { file.path[@name.size..] }
+
 // `sidecars` has what was read from those of the files that hold a capture time.
 pub fn gather(files: [File], sidecars: [SidecarFile]) -> Album {
   var files_by_name = Map<Text, List<File>>(), sidecars_by_name = Map<Text, List<SidecarFile>>()

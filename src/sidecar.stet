@@ -12,6 +12,7 @@ pub data Sidecar {
   note: Note?,
 }
 
+// `original` is the picture's, so it's the same in all of its sidecars, however each spelled it.
 pub data Note { original: Stamp, corrected: Stamp }
 
 pub type Damaged = not_utf8 | malformed(offset: Size) | repeated(name: Text) | bad_note
@@ -88,7 +89,8 @@ pub fn correct(bytes: [u8], original: Stamp, corrected: Stamp) -> Text {
 
   prefix = unused_prefix(restored)
   var splices = List<Splice>()
-  var note = " xmlns:{prefix}=\"{note_namespace}\" {prefix}:Corrected=\"{corrected}\""
+  var note = " xmlns:{prefix}=\"{note_namespace}\""
+  note.add(" {prefix}:Original=\"{original}\" {prefix}:Corrected=\"{corrected}\"")
   for time in times {
     note.add(" {prefix}:{time.field.note_tag()}=\"{time.value.of(restored)}\"")
     if time.stamp.shows_same_second(capture.stamp) {
@@ -154,17 +156,17 @@ fn Document.camera(self) -> Text? {
 fn Document.note(self) -> Note? {
   if not @packet.properties.any(each => each.namespace == note_namespace) { return none }
 
-  var originals = List<Stamp>()
   for field in Field.all {
     former = @value(note_namespace, field.note_tag()) else continue
-    originals.push(Stamp.parse(former) else fail Damaged.bad_note)
+    if Stamp.parse(former) is none { fail Damaged.bad_note }
   }
 
-  corrected = @value(note_namespace, "Corrected") else fail Damaged.bad_note
-  Note {
-    original: originals.first() else fail Damaged.bad_note,
-    corrected: Stamp.parse(corrected) else fail Damaged.bad_note,
-  }
+  Note { original: @noted_time("Original"), corrected: @noted_time("Corrected") }
+}
+
+fn Document.noted_time(self, name: Str) -> Stamp {
+  text = @value(note_namespace, name) else fail Damaged.bad_note
+  Stamp.parse(text) else fail Damaged.bad_note
 }
 
 fn Document.removal_of_note(self) -> List<Splice> {

@@ -39,7 +39,8 @@ test "a correction changes the copies of the capture time, adds the note, and do
     "exif:DateTimeOriginal='{evening}' xmp:ModifyDate='{noon}' xmp:CreateDate='2020-01-01T00:00'",
     "<photoshop:DateCreated> {evening} </photoshop:DateCreated>",
   )
-  note = " xmlns:shift=\"urn:shift-photo-times:1/\" shift:Corrected=\"{evening}\""
+  note = " xmlns:shift=\"urn:shift-photo-times:1/\""
+    + " shift:Original=\"{noon}\" shift:Corrected=\"{evening}\""
     + " shift:FormerDateTimeOriginal=\"2026:07:14 12:00:00\" shift:FormerDateCreated=\"{noon}.00Z\""
     + " shift:FormerCreateDate=\"2020-01-01T00:00\""
   expect to_evening(before) == after.replace("<rdf:Description", "<rdf:Description{note}")
@@ -79,7 +80,7 @@ test "corrections leave no trace of one another, and undo gives back every byte"
 test "a note that an editor has turned into elements is still found and removed" {
   text = xmp_with(
     "exif:DateTimeOriginal='{evening}' xmlns:ns1='{note_namespace}'",
-    "\n <ns1:Corrected>{evening}</ns1:Corrected>"
+    "\n <ns1:Original>{noon}</ns1:Original>\n <ns1:Corrected>{evening}</ns1:Corrected>"
       + "\n <ns1:FormerDateTimeOriginal>{noon}</ns1:FormerDateTimeOriginal>",
   )
   expect read(text)?.note?.original == stamp_of(noon)

@@ -1,0 +1,48 @@
+// What the program remembers about a folder from one run to the next.
+import json { Json }
+import system { FileTime }
+import ./album { Picture }
+import ./names
+import ./stamp { Stamp }
+
+pub data Journal {
+  corrections: Map<Text, KnownTimes> = Map(),  // by camera
+
+  // The cameras whose files may not match `corrections` yet. One that has no correction there is
+  // being undone.
+  unfinished: Set<Text> = Set(),
+  pictures: Map<Text, Record> = Map(),  // by name
+}
+
+pub Journal is Json { is_saved = true }
+
+// A picture whose true time the photographer gave.
+pub data Known { picture: Text, original: Stamp, truth: TrueTime }
+
+pub type KnownTimes = List<Known> where it.size > 0
+pub type TrueTime = Stamp where it.offset is not none
+
+// A picture as it was before its first correction.
+pub data Record {
+  camera: Text,
+  original: Stamp,
+  written: List<Stamp> = [],               // every time that a correction has set out to give it
+  files: Map<Text, OriginalFile> = Map(),  // by what follows the picture's name, such as .CR3
+}
+
+pub data OriginalFile { modified: FileTime, size: Int }
+
+pub fn Journal.is_empty(self) -> Bool { self == Journal {} }
+
+pub fn Record.times(self) -> List<Stamp> { [@original] + @written }
+
+pub fn Record.has_shown(self, shown: Stamp) -> Bool {
+  @times().any(time => time.shows_same_second(shown))
+}
+
+// Whether one of the picture's images has the size that it had here, as another's seldom would.
+pub fn Record.shares_image(self, picture: Picture) -> Bool {
+  picture.files.any(file => {
+    names.is_image(file.path) and @files.get(picture.suffix_of(file))?.size == file.stat.size
+  })
+}
