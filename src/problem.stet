@@ -1,7 +1,16 @@
 // The reasons for refusing a command. They're all found before anything is changed.
+import ./camera { Impossible }
 import ./sidecar { Damaged }
 
-pub type Problem = damaged_sidecar(path: Text, Damaged) | two_cameras(picture: Text)
+pub type Problem =
+  | damaged_sidecar(path: Text, Damaged)
+  | two_cameras(picture: Text)
+  | two_times(picture: Text)
+  | edited(picture: Text)
+  | unknown_picture(name: Text)
+  | not_a_file(path: Text)
+  | same_file(path: Text, other_path: Text)
+  | impossible(camera: Text, Impossible)
 
 pub data Refused { problems: List<Problem> }
 
@@ -11,6 +20,20 @@ pub Problem is Shown {
       :damaged_sidecar(path, damage) => "{path}: {damage}"
       :two_cameras(picture) =>
         "{picture}: its sidecars name different cameras. If they're two pictures, rename one"
+      :two_times(picture) =>
+        "{picture}: its sidecars give different times. If they're two pictures, rename one"
+      :edited(picture) => "{picture}: its capture time was changed after it was corrected. --discard-edits overwrites that"
+      :unknown_picture(name) => "{name}: no picture of that name has a capture time in a sidecar"
+      :not_a_file(path) =>
+        "{path}: it's a link or a special file, so it can't get its picture's time"
+      :same_file(path, other_path) =>
+        "{path} and {other_path} are hard links to one file, which can't have two times"
+      :impossible(camera, :reverses_order(first, second)) =>
+        "{camera}: these times would not keep its shooting order: "
+          + "{first.picture} ({first.original}) at {first.truth}, "
+          + "and {second.picture} ({second.original}) at {second.truth}"
+      :impossible(camera, :mixed_offsets) => "{camera}: its times have several offsets from UTC and some have none, so their order is unknown"
+      :impossible(camera, :out_of_range) => "{camera}: a time would be outside the years 0 to 9999"
     }
   }
 }

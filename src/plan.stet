@@ -1,0 +1,106 @@
+// Decides what a command has to do, or refuses it, without touching any file.
+import system { FileTime }
+import ./album { Album }
+import ./camera
+import ./goal { Goal }
+import ./history { History }
+import ./journal { Journal, Known, KnownTimes, TrueTime }
+import ./names
+import ./problem { Problem, Refused }
+
+// A picture, by its name or that of any of its files, and its true time.
+pub data Given { picture: Text, truth: TrueTime }
+
+pub type Request = apply(List<Given>)
+
+pub data Plan {
+  goals: List<Goal>,  // for each picture of the cameras that are unfinished in `during`
+  during: Journal,    // to save before the first change
+  after: Journal,     // to save after the last
+}
+
+// Every command also finishes whatever an interrupted one left.
+pub fn make(album: Album, saved: Journal, request: Request, discards_edits: Bool) -> Plan {
+  refuse_any(album.problems)
+  histories = history.trace_all(album.pictures, saved)
+
+  var during = copy saved
+  match request {
+    :apply(given) => for name, known in known_by_camera(given, histories) {
+      during.corrections[name] = known
+      during.unfinished.add(name)
+    }
+  }
+
+  var goals = List<Goal>()
+  for name, taken in histories.group_by(each => each.picture.camera) {
+    if not during.unfinished.has(name) { continue }
+    refuse_any(taken.filter_map(each => doubt_about(each, discards_edits)))
+    goals.append(corrections(name, taken, during.corrections[name]))
+  }
+
+  refuse_any(link_problems(goals))
+  follow_renames(edit during, histories)
+  for goal in goals { during.pictures[goal.history.picture.name] = goal.record() }
+  after = Journal { ..during, unfinished: Set() }
+  Plan { goals, during, after }
+}
+
+fn refuse_any(problems: [Problem]) {
+  if not problems.is_empty() { fail Refused { problems } }
+}
+
+fn known_by_camera(given: [Given], histories: [History]) -> Map<Text, List<Known>> {
+  var by_camera = Map<Text, List<Known>>(), problems = List<Problem>()
+  for each in given {
+    found = histories.first_where(history => history.picture.name == each.picture)
+      else histories.first_where(history => history.picture.name == names.picture_of(each.picture))
+    if found is some(history) {
+      known = Known { picture: history.picture.name, original: history.original, truth: each.truth }
+      by_camera.get_or_insert(history.picture.camera, []).push(known)
+    } else {
+      problems.push(:unknown_picture(each.picture))
+    }
+  }
+
+  refuse_any(problems)
+  by_camera
+}
+
+fn doubt_about(history: History, discards_edits: Bool) -> Problem? {
+  if history.is_ambiguous() { return :two_times(history.picture.name) }
+  if history.was_edited() and not discards_edits { return :edited(history.picture.name) }
+  none
+}
+
+fn corrections(name: Str, histories: [History], known: KnownTimes) -> List<Goal> {
+  times = camera.correct_times(histories.map(each => each.original), known) catch impossible {
+    fail Refused { problems: [:impossible(name, impossible)] }
+  }
+
+  List.filled_by(histories.size, at => Goal { history: histories[at], corrected: times[at] })
+}
+
+// Finds the files that can't be given their picture's time.
+fn link_problems(goals: [Goal]) -> List<Problem> {
+  var problems = List<Problem>(), by_inode = Map<(Int, Int), (Text, FileTime)>()
+  for goal in goals {
+    for file in goal.history.picture.files {
+      if file.stat.kind is not :file { problems.push(:not_a_file(file.path)) }
+      modified = goal.modified_time(file)
+      first = by_inode.get_or_insert((file.stat.device, file.stat.inode), (file.path, modified))
+      if first.1 != modified { problems.push(:same_file(first.0, file.path)) }
+    }
+  }
+
+  problems
+}
+
+// The record of a picture that has gone is kept, in case it comes back.
+fn follow_renames(edit journal: Journal, histories: [History]) {
+  found = Set.of(histories.filter_map(each => each.recorded_as))
+  journal.pictures.retain((name, _) => not found.has(name))
+  for each in histories {
+    if each.record is some(record) { journal.pictures[each.picture.name] = record }
+  }
+}

@@ -1,0 +1,68 @@
+import io
+import ./album { File, SidecarFile }
+import ./samples { stamp_of }
+import ./sidecar { Sidecar }
+
+fn file(path: Str, inode: Int, kind: system.FileKind = :file) -> File {
+  File {
+    path,
+    stat: io.Stat { kind, size: 9, modified: FileTime.from_seconds(inode), device: 1, inode },
+  }
+}
+
+fn sidecar_file(path: Str, camera: Str, time: Str) -> SidecarFile {
+  SidecarFile { path, contents: Sidecar { camera, shown: stamp_of(time), note: none } }
+}
+
+// Plans to move the Canon's A and B an hour on, in a folder that also has the Fuji's C.
+fn plan_with(
+  more_files: [File],
+  more_sidecars: [SidecarFile] = [],
+  picture: Str = "A.CR3",
+) -> Plan {
+  files = [file("A.CR3", 1), file("A.xmp", 2), file("B.xmp", 3), file("C.xmp", 4)]
+  sidecars = [
+    sidecar_file("A.xmp", "Canon", "1970-01-01T09:00"),
+    sidecar_file("B.xmp", "Canon", "1970-01-01T09:30:00.5"),
+    sidecar_file("C.xmp", "Fuji", "1970-01-01T09:00"),
+  ]
+  given = Given { picture, truth: stamp_of("1970-01-01T10:00+01:00") }
+  make(
+    album.gather(files + more_files, sidecars + more_sidecars),
+    Journal {},
+    :apply([given]),
+    false,
+  )
+}
+
+fn problems_with(files: [File], sidecars: [SidecarFile] = [], picture: Str = "A") -> List<Problem> {
+  _ = plan_with(files, sidecars, picture) catch refusal { return refusal.problems }
+  []
+}
+
+test "only the camera that took the known picture is corrected, and its originals are recorded" {
+  plan = plan_with([])
+  expect plan.goals.map(goal => "{goal.corrected}")
+    == ["1970-01-01T10:00:00+01:00", "1970-01-01T10:30:00.500+01:00"]
+  expect plan.goals[1].modified_time(file("B.xmp", 3)) == FileTime.from_seconds(34_200, 500_000_000)
+  expect plan.during.unfinished.keys() == ["Canon"] and plan.after.unfinished.is_empty()
+  expect plan.during.pictures.keys() == ["A", "B"]
+  expect plan.during.pictures["A"].files[".CR3"].modified == FileTime.from_seconds(1)
+}
+
+test "a picture whose files can't end with one time is refused" {
+  expect problems_with([file("B.JPG", 5, :link)]) == [:not_a_file("B.JPG")]
+  expect problems_with([file("B.CR3", 1)]) == [:same_file("A.CR3", "B.CR3")]
+  expect problems_with(
+    [file("B.JPG.xmp", 5)],
+    [sidecar_file("B.JPG.xmp", "Canon", "1970-01-01T11:00")],
+  ) == [:two_times("B")]
+}
+
+test "another camera's doubtful picture doesn't get in the way" {
+  expect problems_with([file("C.JPG", 5, :link)]).is_empty()
+}
+
+test "a known picture has to be there" {
+  expect problems_with([], picture: "D.CR3") == [:unknown_picture("D.CR3")]
+}
