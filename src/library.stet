@@ -1,8 +1,14 @@
 // All of the program's access to files.
+import file_details
 import io
+import json
+import system { FileTime }
 import ./album { Album, File, SidecarFile }
-import ./names { SidecarPath }
-import ./problem { Problem }
+import ./goal { Goal }
+import ./journal { Journal }
+import ./names { DraftPath, SidecarPath }
+import ./plan { Plan }
+import ./problem { Problem, Refused }
 import ./sidecar
 
 // The folder of pictures, locked against other runs for as long as this value lives.
@@ -14,9 +20,19 @@ pub fn open_to_read(path: Path) -> Library {
   Library { folder, lock }
 }
 
+pub fn open_to_edit(path: Path) -> Library {
+  folder = io.Folder.open_to_edit(path)
+  lock = folder.lock()
+  Library { folder, lock }
+}
+
+fn Library.entries(self) -> List<io.Entry> {
+  @folder.walk("", below => not names.is_ignored(below))
+}
+
 pub fn Library.scan(self) -> Album {
   var files = List<File>(), sidecars = List<SidecarFile>(), problems = List<Problem>()
-  for entry in @folder.walk("", below => not names.is_ignored(below)) {
+  for entry in @entries() {
     if entry.stat.kind is :folder or names.is_ignored(entry.name) { continue }
     files.push(File { path: entry.name, stat: entry.stat })
     if entry.stat.kind is not :file { continue }
@@ -34,4 +50,99 @@ pub fn Library.scan(self) -> Album {
   var found = album.gather(files, sidecars)
   found.problems.append(problems)
   found
+}
+
+pub fn Library.load_journal(self) -> Journal {
+  bytes = @folder.read(names.journal) catch io.Error { reason: :missing, .. } { return Journal {} }
+  json.decode_saved<Journal>(bytes) catch e { fail Refused { problems: [:damaged_journal("{e}")] } }
+}
+
+fn Library.save_journal(self, journal: Journal) {
+  @folder.save(names.journal, json.encode(journal))
+}
+
+// How many pictures' drafts share one sync.
+const batch_size = 500
+
+pub fn Library.carry_out(self, plan: Plan) {
+  @remove_drafts()
+  @save_journal(plan.during)
+  for batch in plan.goals.chunks(batch_size) { @meet(batch) }
+  @sync_pictures(plan.goals)
+  @save_journal(plan.after)
+}
+
+// An interrupted run may have left some.
+fn Library.remove_drafts(self) {
+  for entry in @entries() {
+    if DraftPath.of(entry.name) is some(path) { @folder.remove(path, durable: false) }
+  }
+}
+
+// `replaces` is the sidecar as it was when the draft was made from it.
+data Draft { path: DraftPath, sidecar: SidecarPath, replaces: io.Stat }
+
+fn Library.meet(self, goals: [Goal]) {
+  var drafts = List<Draft>()
+  for goal in goals {
+    for stale in goal.stale_sidecars() { drafts.push(@write_draft(goal, stale, drafts.size)) }
+  }
+
+  // Without this, a power cut could leave a sidecar empty.
+  @folder.sync_all(drafts.map(draft => "{draft.path}"))
+  for draft in drafts { @put_in_place(draft) }
+
+  for goal in goals {
+    for file in goal.history.picture.files { @set_modified(file.path, goal.modified_time(file)) }
+  }
+}
+
+// The sidecar is read again, so that a rating or a caption that was saved since the scan is kept.
+fn Library.write_draft(self, goal: Goal, stale: SidecarFile, number: Int) -> Draft {
+  replaces = @stat(stale.path)
+  bytes = @folder.read(stale.path)
+  contents = sidecar.read(bytes) catch _ { fail @folder.error(stale.path, :changed) }
+  if contents != stale.contents { fail @folder.error(stale.path, :changed) }
+
+  text = goal.rewrite(bytes) catch _ { panic("a sidecar that can be read can be rewritten") }
+  path = names.draft_beside(stale.path, number)
+  @folder.stage(stale.path, text, at: path, durable: false)
+  Draft { path, sidecar: stale.path, replaces }
+}
+
+fn Library.put_in_place(self, draft: Draft) {
+  if @stat(draft.sidecar) != draft.replaces { fail @folder.error(draft.sidecar, :changed) }
+  @folder.rename(draft.path, draft.sidecar, durable: false)
+}
+
+// FAT, the coarsest disk in use, rounds a time to two seconds.
+const coarsest_seconds = 2
+
+fn Library.set_modified(self, path: Str, modified: FileTime) {
+  if @stat(path).modified == modified { return }
+  file_details.set_metadata(@folder, path, modified: modified)
+
+  // A disk silently keeps the nearest time that it can, which may be centuries off.
+  stored = @stat(path).modified
+  if (i128(stored.seconds) - modified.seconds).abs() > coarsest_seconds {
+    fail TimeNotStored { path }
+  }
+}
+
+pub data TimeNotStored { path: Text }
+
+// This covers the pictures that needed no change too, since a run that was killed may have made it
+// and not synced it.
+fn Library.sync_pictures(self, goals: [Goal]) {
+  var paths = Set<Text>()
+  for goal in goals {
+    paths.add(names.folder_of(goal.history.picture.name).trim_suffix("/"))
+    for file in goal.history.picture.files { paths.add(file.path) }
+  }
+
+  @folder.sync_all(paths.keys())
+}
+
+fn Library.stat(self, path: Str) -> io.Stat {
+  @folder.stat(path) else fail @folder.error(path, :missing)
 }

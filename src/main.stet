@@ -1,15 +1,25 @@
 import cli
 import io
 import printf
-import ./library
+import ./library { TimeNotStored }
+import ./plan { Given, Request }
 import ./problem { Refused }
 import ./report
 
 // Corrects the times of pictures from cameras whose clocks were wrong.
 type Command =
-  | status(folder: cli.File)  // list the cameras and their corrections
+  | status(folder: cli.File)                         // list the cameras and their corrections
+  | apply(folder: cli.File, known: Givens, Options)  // correct the cameras that took these pictures
+
+type Givens = List<Given> where it.size > 0
+
+data Options {
+  dry_run: Bool,        // show what would change, and change nothing
+  discard_edits: Bool,  // overwrite capture times that were changed after a correction
+}
 
 Command is cli.Cli
+Options is cli.Cli { dry_run as "-n --dry-run" }
 
 const refused: u8 = 1
 const file_failure: u8 = 3
@@ -21,9 +31,25 @@ fn show_status(path: Path) {
   if not album.problems.is_empty() { fail Refused { problems: album.problems } }
 }
 
+fn change(path: Path, request: Request, options: Options) {
+  folder = if options.dry_run { library.open_to_read(path) } else { library.open_to_edit(path) }
+  saved = folder.load_journal()
+  album = folder.scan()
+  work = plan.make(album, saved, request, options.discard_edits)
+  warn(report.warnings(album))
+
+  if options.dry_run {
+    print(report.preview(work.goals) + report.summary(work.goals, "would change"))
+  } else {
+    if not work.changes_nothing(saved) { folder.carry_out(work) }
+    print(report.summary(work.goals, "changed"))
+  }
+}
+
 fn run(command: Command) {
   match command {
     :status(folder) => show_status(folder.path())
+    :apply(folder, known, options) => change(folder.path(), :apply(known), options)
   }
 }
 
@@ -45,6 +71,10 @@ fn main() -> u8 {
       Refused(refusal) => {
         warn(refusal.problems.map(problem => "{problem}"))
         return refused
+      }
+      TimeNotStored(file) => {
+        warn(["{file.path}: this disk can't store the picture's time"])
+        return file_failure
       }
       io.Error(error) => {
         warn([error.unquoted()])

@@ -1,7 +1,9 @@
 // These tests run the real main on a simulated machine.
 import server/scenarios { CommandResult, run_command, write_file }
 import ./samples { xmp_of, xmp_with }
-import ./trip { errors, lines, shoot, shoot_trip }
+import ./trip {
+  errors, expect_time, fix_canon, fix_fuji, lines, pictures, shoot, shoot_trip, snapshot,
+}
 
 fn with_tool(scene: fn()) { scenarios.run(main, autostart: false, scene) }
 
@@ -10,6 +12,18 @@ fn with_trip(scene: fn()) {
     shoot_trip()
     scene()
   })
+}
+
+fn succeed(arguments: Str) -> Text {
+  outcome = run_command(arguments)
+  expect outcome.stderr == "" and outcome.exit_code == 0
+  outcome.stdout
+}
+
+fn expect_refusal(arguments: Str, reason: Str) {
+  before = snapshot()
+  expect run_command(arguments) == CommandResult { exit_code: 1, stderr: errors([reason]) }
+  expect snapshot() == before
 }
 
 test "status lists each camera" with scenarios {
@@ -58,5 +72,85 @@ test "a missing folder and a wrong command line have their own exit codes" with 
     expect run_command("status nowhere")
       == CommandResult { exit_code: 3, stderr: errors(["nowhere: no such file or folder"]) }
     expect run_command("status").exit_code == 2
+  })
+}
+
+test "corrects a slow clock and a drifting one, and leaves the images' bytes alone" with scenarios {
+  with_trip(() => {
+    write_file("trip/DSCF2.CR3.xmp", xmp_with("exif:DateTimeOriginal='2026:07:15 12:00:10.000'"))
+    before = snapshot()
+    expect succeed("apply trip {fix_canon} {fix_fuji}") == lines([
+      "Fuji: changed 3 of 3 pictures, shift -0:00:20 to +0:00:00",
+      "Canon: changed 2 of 2 pictures, shift +1:00:00",
+    ])
+    expect_time("a/IMG_1", "2026-07-14T10:00:00+02:00")
+    expect_time("a/IMG_2", "2026-07-16T00:30:00+02:00")
+    expect_time("DSCF1", "2026-07-14T12:00:00+02:00")
+    expect_time("DSCF2", "2026-07-15T12:00:00+02:00")
+    expect_time("DSCF3", "2026-07-16T12:00:00+02:00")
+    expect pictures().size == before.size
+    for path, file in pictures() {
+      expect path.ends_with(".xmp") or file.text == before[path].text
+    }
+  })
+}
+
+test "repeating a correction changes nothing" with scenarios {
+  with_trip(() => {
+    _ = succeed("apply trip {fix_canon}")
+    before = snapshot()
+    expect succeed("apply trip {fix_canon}") == "Canon: changed 0 of 2 pictures, shift +1:00:00\n"
+    expect snapshot() == before
+  })
+}
+
+test "a new correction replaces that camera's earlier one, and no other's" with scenarios {
+  with_trip(() => {
+    _ = succeed("apply trip {fix_canon} {fix_fuji}")
+    _ = succeed("apply trip a/IMG_2=2026-07-15T23:00:00Z")
+    expect_time("a/IMG_1", "2026-07-14T08:30:00Z")
+    expect_time("DSCF2", "2026-07-15T12:00:00+02:00")
+  })
+}
+
+test "a dry run shows the changes and makes none" with scenarios {
+  with_trip(() => {
+    before = snapshot()
+    expect succeed("apply trip --dry-run {fix_canon}") == lines([
+      "2026-07-14T09:00:00 -> 2026-07-14T10:00:00+02:00  a/IMG_1",
+      "2026-07-15T23:30:00 -> 2026-07-16T00:30:00+02:00  a/IMG_2",
+      "Canon: would change 2 of 2 pictures, shift +1:00:00",
+    ])
+    expect snapshot() == before
+  })
+}
+
+test "reversing one camera's order is refused, and then no camera changes" with scenarios {
+  with_trip(
+    () => expect_refusal(
+      "apply trip {fix_canon} DSCF1=2026-07-14T12:00Z DSCF2=2026-07-14T11:00Z",
+      "Fuji: these times would not keep its shooting order: "
+        + "DSCF1 (2026-07-14T12:00:00) at 2026-07-14T12:00:00+00:00, "
+        + "and DSCF2 (2026-07-15T12:00:10) at 2026-07-14T11:00:00+00:00",
+    )
+  )
+}
+
+test "a damaged sidecar or journal is never overwritten" with scenarios {
+  with_trip(() => {
+    write_file("trip/DSCF1.xmp", "<")
+    expect_refusal("apply trip {fix_canon}", "DSCF1.xmp: it isn't well-formed XML, at byte 1")
+    write_file("trip/.shift-photo-times.json", "")
+    expect_refusal(
+      "apply trip {fix_canon}",
+      ".shift-photo-times.json can't be read: must be JSON, but is empty",
+    )
+  })
+}
+
+test "a true time needs its offset from UTC" with scenarios {
+  with_trip(() => {
+    outcome = run_command("apply trip DSCF1=2026-07-14T12:00:00")
+    expect outcome.exit_code == 2 and outcome.stderr.contains("with an offset from UTC")
   })
 }

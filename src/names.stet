@@ -4,6 +4,20 @@ pub type SidecarPath = Text where is_sidecar(it)
 
 pub fn is_sidecar(path: Str) -> Bool { path.last_bytes(4).equals_no_case_ascii(".xmp") }
 
+pub const journal = ".shift-photo-times.json"
+
+// A sidecar's new contents are written to a draft beside it, which then takes its place.
+pub type DraftPath = Text where is_draft(it)
+
+const draft_extension = ".shift-photo-times-draft"
+
+pub fn is_draft(path: Str) -> Bool { path.ends_with(draft_extension) }
+
+// It goes by a number, since the sidecar's name may already be as long as a name can be.
+pub fn draft_beside(path: Str, number: Int) -> DraftPath {
+  "{folder_of(path)}.{number}{draft_extension}"
+}
+
 // This list only finds the picture for a name such as IMG_1.CR3.xmp, and the images to warn about.
 // A file such as IMG_1.WAV belongs to IMG_1 whatever its extension.
 const image_extensions: Set<Text> = Set.of(

@@ -7,9 +7,21 @@ import ./history { History }
 import ./journal { Journal, Known, KnownTimes, TrueTime }
 import ./names
 import ./problem { Problem, Refused }
+import ./stamp { Stamp }
 
 // A picture, by its name or that of any of its files, and its true time.
 pub data Given { picture: Text, truth: TrueTime }
+
+pub Given is Shown, FromText {
+  misfit = "must be PICTURE=TIME with an offset from UTC, as in IMG_1.CR3=2026-07-14T10:30:00+02:00"
+
+  fn text(self) -> Text { "{@picture}={@truth}" }
+
+  fn read(text: Str) -> Given? {
+    (picture, time) = text.cut_last('=')
+    Given { picture, truth: try TrueTime.of(try Stamp.parse(try time)) }
+  }
+}
 
 pub type Request = apply(List<Given>)
 
@@ -44,6 +56,10 @@ pub fn make(album: Album, saved: Journal, request: Request, discards_edits: Bool
   for goal in goals { during.pictures[goal.history.picture.name] = goal.record() }
   after = Journal { ..during, unfinished: Set() }
   Plan { goals, during, after }
+}
+
+pub fn Plan.changes_nothing(self, saved: Journal) -> Bool {
+  @after == saved and @goals.all(goal => goal.is_met())
 }
 
 fn refuse_any(problems: [Problem]) {

@@ -1,8 +1,10 @@
 // The reasons for refusing a command. They're all found before anything is changed.
 import ./camera { Impossible }
+import ./names
 import ./sidecar { Damaged }
 
 pub type Problem =
+  | damaged_journal(reason: Text)
   | damaged_sidecar(path: Text, Damaged)
   | two_cameras(picture: Text)
   | two_times(picture: Text)
@@ -17,6 +19,7 @@ pub data Refused { problems: List<Problem> }
 pub Problem is Shown {
   fn text(self) -> Text {
     match self {
+      :damaged_journal(reason) => "{names.journal} can't be read: {reason}"
       :damaged_sidecar(path, damage) => "{path}: {damage}"
       :two_cameras(picture) =>
         "{picture}: its sidecars name different cameras. If they're two pictures, rename one"

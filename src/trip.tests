@@ -1,6 +1,10 @@
 // A folder of pictures on a simulated machine, for the tests that run the whole program.
-import server/scenarios { write_file }
-import ./samples { xmp_of }
+import io
+import system { FileTime }
+import server/scenarios { main_host, read_file, write_file }
+import ./names
+import ./samples { stamp_of, xmp_of }
+import ./sidecar
 
 // Writes a raw file, a preview and a sidecar in trip/.
 pub fn shoot(name: Str, camera: Str, time: Str) {
@@ -21,3 +25,34 @@ pub fn shoot_trip() {
 pub fn lines(texts: [Str]) -> Text { texts.map(text => "{text}\n").join("") }
 
 pub fn errors(texts: [Str]) -> Text { texts.map(text => "shift-photo-times: {text}\n").join("") }
+
+pub const fix_canon = "a/IMG_1.CR3=2026-07-14T10:00:00+02:00"
+pub const fix_fuji = "DSCF1=2026-07-14T12:00:00+02:00 DSCF3=2026-07-16T12:00:00+02:00"
+
+pub data FileState { text: Text, modified: FileTime }
+
+// Every file in trip/, hidden ones too.
+pub fn snapshot() -> Map<Text, FileState> {
+  entries = main_host().run_function(() => io.walk("trip", _ => true) catch e { panic("{e}") })
+  Map.of(entries.filter(entry => entry.stat.kind is :file), entry => {
+    text = read_file("trip/{entry.name}") else panic("it was just listed")
+    (entry.name, FileState { text, modified: entry.stat.modified })
+  })
+}
+
+// The same without the journal.
+pub fn pictures() -> Map<Text, FileState> {
+  var files = snapshot()
+  _ = files.swap_remove(names.journal)
+  files
+}
+
+// Checks the time in a picture's sidecars, and the modification time of each of its files.
+pub fn expect_time(picture: Str, time: Str) {
+  files = snapshot().filter((path, _) => path.starts_with("{picture}."))
+  expect files.size >= 2
+  for path, file in files {
+    expect file.modified == FileTime.of(Moment.from_ms(stamp_of(time).instant()))
+    if path.ends_with(".xmp") { expect sidecar.read(file.text)?.shown == stamp_of(time) }
+  }
+}
