@@ -4,12 +4,30 @@ import system { FileTime }
 import ./album { File, SidecarFile }
 import ./history { History }
 import ./journal { OriginalFile, Record }
-import ./sidecar { Note }
+import ./sidecar { Note, Sidecar }
 import ./stamp { Stamp }
 
-pub data Goal { history: History, corrected: Stamp }
+pub data Goal { history: History, outcome: Outcome }
 
-pub fn Goal.modified_time(self, _file: File) -> FileTime { file_time(@corrected) }
+pub type Outcome = corrected(Stamp) | restored
+
+// The capture time that the picture ends with.
+pub fn Goal.time(self) -> Stamp {
+  match @outcome {
+    :corrected(time) => time
+    :restored => @history.original
+  }
+}
+
+pub fn Goal.modified_time(self, file: File) -> FileTime {
+  match @outcome {
+    :corrected(time) => file_time(time)
+    :restored => {
+      recorded = @history.record?.files.get(@history.picture.suffix_of(file))
+      recorded?.modified else file.stat.modified
+    }
+  }
+}
 
 fn file_time(time: Stamp) -> FileTime {
   instant = time.instant()
@@ -17,14 +35,23 @@ fn file_time(time: Stamp) -> FileTime {
 }
 
 pub fn Goal.stale_sidecars(self) -> List<SidecarFile> {
-  note = Note { original: @history.original, corrected: @corrected }
-  @history.picture.sidecars.filter(
-    each => each.contents.shown != @corrected or each.contents.note != note
-  )
+  @history.picture.sidecars.filter(each => not @is_met_by(each.contents))
+}
+
+fn Goal.is_met_by(self, contents: Sidecar) -> Bool {
+  original = @history.original
+  match @outcome {
+    :corrected(time) => contents.shown == time
+      and contents.note == Note { original, corrected: time }
+    :restored => contents.shown.shows_same_second(original) and contents.note is none
+  }
 }
 
 pub fn Goal.rewrite(self, bytes: [u8]) -> Text {
-  sidecar.correct(bytes, @history.original, @corrected)
+  match @outcome {
+    :corrected(time) => sidecar.correct(bytes, @history.original, time)
+    :restored => sidecar.restore(bytes, @history.original)
+  }
 }
 
 pub fn Goal.is_met(self) -> Bool {
@@ -40,7 +67,7 @@ pub fn Goal.record(self) -> Record {
     (record.written, record.files) = (earlier.written, earlier.files)
   }
 
-  _ = record.written.push_unique(@corrected)
+  if @outcome is :corrected(time) { _ = record.written.push_unique(time) }
   for file in picture.files {
     as_it_is = OriginalFile { modified: file.stat.modified, size: file.stat.size }
     _ = record.files.get_or_insert(picture.suffix_of(file), as_it_is)

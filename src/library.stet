@@ -58,7 +58,11 @@ pub fn Library.load_journal(self) -> Journal {
 }
 
 fn Library.save_journal(self, journal: Journal) {
-  @folder.save(names.journal, json.encode(journal))
+  if journal.is_empty() {
+    @folder.remove(names.journal)
+  } else {
+    @folder.save(names.journal, json.encode(journal))
+  }
 }
 
 // How many pictures' drafts share one sync.
@@ -137,7 +141,9 @@ fn Library.sync_pictures(self, goals: [Goal]) {
   var paths = Set<Text>()
   for goal in goals {
     paths.add(names.folder_of(goal.history.picture.name).trim_suffix("/"))
-    for file in goal.history.picture.files { paths.add(file.path) }
+    for file in goal.history.picture.files {
+      if file.stat.kind is :file { paths.add(file.path) }
+    }
   }
 
   @folder.sync_all(paths.keys())

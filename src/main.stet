@@ -10,6 +10,9 @@ import ./report
 type Command =
   | status(folder: cli.File)                         // list the cameras and their corrections
   | apply(folder: cli.File, known: Givens, Options)  // correct the cameras that took these pictures
+  | resume(folder: cli.File, Options)                // finish an interrupted command
+  // restore the original times, of these cameras or of all
+  | undo(folder: cli.File, cameras: List<Text>, Options)
 
 type Givens = List<Given> where it.size > 0
 
@@ -25,8 +28,9 @@ const refused: u8 = 1
 const file_failure: u8 = 3
 
 fn show_status(path: Path) {
-  album = library.open_to_read(path).scan()
-  print(report.status(album))
+  folder = library.open_to_read(path)
+  album = folder.scan()
+  print(report.status(album, folder.load_journal()))
   warn(report.warnings(album))
   if not album.problems.is_empty() { fail Refused { problems: album.problems } }
 }
@@ -50,6 +54,8 @@ fn run(command: Command) {
   match command {
     :status(folder) => show_status(folder.path())
     :apply(folder, known, options) => change(folder.path(), :apply(known), options)
+    :resume(folder, options) => change(folder.path(), :resume, options)
+    :undo(folder, cameras, options) => change(folder.path(), :undo(cameras), options)
   }
 }
 

@@ -1,5 +1,5 @@
 // These tests run the real main on a simulated machine.
-import server/scenarios { CommandResult, run_command, write_file }
+import server/scenarios { CommandResult, main_host, read_file, run_command, write_file }
 import ./samples { xmp_of, xmp_with }
 import ./trip {
   errors, expect_time, fix_canon, fix_fuji, lines, pictures, shoot, shoot_trip, snapshot,
@@ -33,13 +33,13 @@ test "status lists each camera" with scenarios {
     write_file("trip/b/1.ORF.xmp", xmp_with("exif:DateTimeOriginal='2026:07:14 08:00:00.000'"))
     expect run_command("status trip") == CommandResult {
       stdout: lines([
-        "Fuji: 3 pictures",
+        "Fuji: 3 pictures, not corrected",
         "  first  2026-07-14T12:00:00  DSCF1",
         "  last   2026-07-16T12:00:20  DSCF3",
-        "Canon: 2 pictures",
+        "Canon: 2 pictures, not corrected",
         "  first  2026-07-14T09:00:00  a/IMG_1",
         "  last   2026-07-15T23:30:00  a/IMG_2",
-        "unnamed camera in ./b/: 1 picture",
+        "unnamed camera in ./b/: 1 picture, not corrected",
         "  first  2026-07-14T08:00:00  b/1",
         "  last   2026-07-14T08:00:00  b/1",
       ]),
@@ -152,5 +152,53 @@ test "a true time needs its offset from UTC" with scenarios {
   with_trip(() => {
     outcome = run_command("apply trip DSCF1=2026-07-14T12:00:00")
     expect outcome.exit_code == 2 and outcome.stderr.contains("with an offset from UTC")
+  })
+}
+
+test "undo restores every byte and time, after any number of corrections" with scenarios {
+  with_trip(() => {
+    before = snapshot()
+    _ = succeed("apply trip {fix_canon} {fix_fuji}")
+    _ = succeed("apply trip a/IMG_2=2026-07-15T23:00:00Z")
+    expect succeed("undo trip") == lines([
+      "Fuji: changed 3 of 3 pictures, back to the original times",
+      "Canon: changed 2 of 2 pictures, back to the original times",
+    ])
+    expect snapshot() == before
+    expect succeed(each("undo trip", "resume trip")) == "no pictures to change\n"
+    expect snapshot() == before
+  })
+}
+
+test "one camera can be undone alone" with scenarios {
+  with_trip(() => {
+    _ = succeed("apply trip {fix_canon}")
+    (only_canon, its_journal) = (pictures(), read_file("trip/.shift-photo-times.json"))
+    _ = succeed("apply trip {fix_fuji}")
+    expect_refusal("undo trip Fugi", "Fugi: no camera has this name. The status command lists them")
+    _ = succeed("undo trip Fuji")
+    expect pictures() == only_canon
+    expect read_file("trip/.shift-photo-times.json") == its_journal
+  })
+}
+
+test "a run that a full disk stops shows in the status, and resume finishes it" with scenarios {
+  with_tool(() => {
+    shoot("a/IMG_1", "Canon", "2026-07-14T09:00:00")
+    write_file("trip/a/IMG_2.xmp", xmp_of("Canon", "2026-07-14T09:05:00") + " ".repeat(50_000))
+    main_host().edit_disk(disk => { disk.free_bytes = 20_000 })
+    expect run_command("apply trip {fix_canon}").exit_code == 3
+    expect succeed("status trip")
+      .starts_with("Canon: 2 pictures, correction interrupted. The resume command finishes it\n")
+
+    main_host().edit_disk(disk => { disk.free_bytes = 1_000_000 })
+    expect succeed("resume trip") == "Canon: changed 2 of 2 pictures, shift +1:00:00\n"
+    expect succeed("status trip") == lines([
+      "Canon: 2 pictures, 2 corrected",
+      "  first  2026-07-14T10:00:00+02:00  a/IMG_1",
+      "  last   2026-07-14T10:05:00+02:00  a/IMG_2",
+      "  known  2026-07-14T10:00:00+02:00  a/IMG_1",
+    ])
+    expect pictures().size == 4
   })
 }

@@ -23,7 +23,10 @@ pub Given is Shown, FromText {
   }
 }
 
-pub type Request = apply(List<Given>)
+pub type Request =
+  | apply(List<Given>)
+  | resume
+  | undo(cameras: List<Text>)  // all of them, if it's empty
 
 pub data Plan {
   goals: List<Goal>,  // for each picture of the cameras that are unfinished in `during`
@@ -36,26 +39,63 @@ pub fn make(album: Album, saved: Journal, request: Request, discards_edits: Bool
   refuse_any(album.problems)
   histories = history.trace_all(album.pictures, saved)
 
-  var during = copy saved
-  match request {
-    :apply(given) => for name, known in known_by_camera(given, histories) {
-      during.corrections[name] = known
-      during.unfinished.add(name)
+  var during = with_request(saved, request, histories)
+  var correcting = List<Goal>(), restoring = List<Goal>()
+  for name, taken in histories.group_by(each => each.picture.camera) {
+    if not during.unfinished.has(name) { continue }
+    if during.corrections.get(name) is some(known) {
+      refuse_doubtful(taken, discards_edits)
+      correcting.append(corrections(name, taken, known))
+    } else {
+      corrected = taken.filter(each => each.was_corrected())
+      refuse_doubtful(corrected, discards_edits)
+      restoring.append(corrected.map(history => Goal { history, outcome: :restored }))
     }
   }
 
-  var goals = List<Goal>()
-  for name, taken in histories.group_by(each => each.picture.camera) {
-    if not during.unfinished.has(name) { continue }
-    refuse_any(taken.filter_map(each => doubt_about(each, discards_edits)))
-    goals.append(corrections(name, taken, during.corrections[name]))
-  }
+  refuse_any(link_problems(correcting))
 
-  refuse_any(link_problems(goals))
+  goals = correcting + restoring
   follow_renames(edit during, histories)
   for goal in goals { during.pictures[goal.history.picture.name] = goal.record() }
-  after = Journal { ..during, unfinished: Set() }
+
+  var after = Journal { ..during, unfinished: Set() }
+  restored = Set.of(restoring.map(goal => goal.history.picture.name))
+  after.pictures.retain((name, _) => not restored.has(name))
   Plan { goals, during, after }
+}
+
+// Sets the corrections that are asked for, and marks their cameras as unfinished.
+fn with_request(saved: Journal, request: Request, histories: [History]) -> Journal {
+  var journal = copy saved
+  match request {
+    :apply(given) => for name, known in known_by_camera(given, histories) {
+      journal.corrections[name] = known
+      journal.unfinished.add(name)
+    }
+    :resume => {}
+    :undo(named) => {
+      undone = cameras_to_undo(named, saved, histories)
+      journal.corrections.retain((name, _) => not undone.has(name))
+      journal.unfinished.add_all(undone)
+    }
+  }
+
+  journal
+}
+
+fn cameras_to_undo(named: [Text], saved: Journal, histories: [History]) -> Set<Text> {
+  var corrected = Set.of(saved.corrections.keys()).union(saved.unfinished)
+  for each in histories {
+    if each.was_corrected() { corrected.add(each.picture.camera) }
+  }
+
+  unknown = named.filter(name => {
+    not corrected.has(name) and not histories.any(each => each.picture.camera == name)
+  })
+
+  refuse_any(unknown.map(name => Problem.unknown_camera(name)))
+  if named.is_empty() { corrected } else { corrected.intersection(Set.of(named)) }
 }
 
 pub fn Plan.changes_nothing(self, saved: Journal) -> Bool {
@@ -83,10 +123,12 @@ fn known_by_camera(given: [Given], histories: [History]) -> Map<Text, List<Known
   by_camera
 }
 
-fn doubt_about(history: History, discards_edits: Bool) -> Problem? {
-  if history.is_ambiguous() { return :two_times(history.picture.name) }
-  if history.was_edited() and not discards_edits { return :edited(history.picture.name) }
-  none
+fn refuse_doubtful(histories: [History], discards_edits: Bool) {
+  refuse_any(histories.filter_map(each => {
+    if each.is_ambiguous() { return Problem.two_times(each.picture.name) }
+    if each.was_edited() and not discards_edits { return Problem.edited(each.picture.name) }
+    none
+  }))
 }
 
 fn corrections(name: Str, histories: [History], known: KnownTimes) -> List<Goal> {
@@ -94,7 +136,10 @@ fn corrections(name: Str, histories: [History], known: KnownTimes) -> List<Goal>
     fail Refused { problems: [:impossible(name, impossible)] }
   }
 
-  List.filled_by(histories.size, at => Goal { history: histories[at], corrected: times[at] })
+  List.filled_by(histories.size, at => Goal {
+    history: histories[at],
+    outcome: :corrected(times[at]),
+  })
 }
 
 // Finds the files that can't be given their picture's time.

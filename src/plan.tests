@@ -42,7 +42,7 @@ fn problems_with(files: [File], sidecars: [SidecarFile] = [], picture: Str = "A"
 
 test "only the camera that took the known picture is corrected, and its originals are recorded" {
   plan = plan_with([])
-  expect plan.goals.map(goal => "{goal.corrected}")
+  expect plan.goals.map(goal => "{goal.time()}")
     == ["1970-01-01T10:00:00+01:00", "1970-01-01T10:30:00.500+01:00"]
   expect plan.goals[1].modified_time(file("B.xmp", 3)) == FileTime.from_seconds(34_200, 500_000_000)
   expect plan.during.unfinished.keys() == ["Canon"] and plan.after.unfinished.is_empty()

@@ -10,6 +10,7 @@ pub type Problem =
   | two_times(picture: Text)
   | edited(picture: Text)
   | unknown_picture(name: Text)
+  | unknown_camera(name: Text)
   | not_a_file(path: Text)
   | same_file(path: Text, other_path: Text)
   | impossible(camera: Text, Impossible)
@@ -26,7 +27,8 @@ pub Problem is Shown {
       :two_times(picture) =>
         "{picture}: its sidecars give different times. If they're two pictures, rename one"
       :edited(picture) => "{picture}: its capture time was changed after it was corrected. --discard-edits overwrites that"
-      :unknown_picture(name) => "{name}: no picture of that name has a capture time in a sidecar"
+      :unknown_picture(name) => "{name}: no picture with a capture time has this path in the folder"
+      :unknown_camera(name) => "{name}: no camera has this name. The status command lists them"
       :not_a_file(path) =>
         "{path}: it's a link or a special file, so it can't get its picture's time"
       :same_file(path, other_path) =>

@@ -1,17 +1,33 @@
 // The lines that the commands print.
 import ./album { Album, Picture }
 import ./goal { Goal }
+import ./history { History }
+import ./journal { Journal }
 
-pub fn status(album: Album) -> List<Text> {
+pub fn status(album: Album, journal: Journal) -> List<Text> {
   var lines = List<Text>()
-  for camera, pictures in album.pictures.group_by(picture => picture.camera) {
-    in_order = pictures.sorted_by(picture => picture.shown().instant())
-    lines.push("{camera}: {pictures.size.with_noun("picture", "pictures")}")
-    lines.push("  first  {with_time(in_order[0])}")
-    lines.push("  last   {with_time(in_order[in_order.size - 1])}")
+  histories = history.trace_all(album.pictures, journal)
+  for camera, taken in histories.group_by(each => each.picture.camera) {
+    in_order = taken.sorted_by(each => each.original.instant())
+    total = taken.size.with_noun("picture", "pictures")
+    lines.push("{camera}: {total}, {progress(camera, taken, journal)}")
+    lines.push("  first  {with_time(in_order[0].picture)}")
+    lines.push("  last   {with_time(in_order[in_order.size - 1].picture)}")
+    known_times = journal.corrections.get(camera) else continue
+    for known in known_times { lines.push("  known  {known.truth}  {known.picture}") }
   }
 
   if lines.is_empty() { ["no pictures with a capture time in a sidecar"] } else { lines }
+}
+
+fn progress(camera: Str, histories: [History], journal: Journal) -> Text {
+  if journal.unfinished.has(camera) {
+    interrupted = if journal.corrections.has(camera) { "correction" } else { "undo" }
+    return "{interrupted} interrupted. The resume command finishes it"
+  }
+
+  corrected = histories.count(each => each.was_corrected())
+  if corrected == 0 { "not corrected" } else { "{corrected} corrected" }
 }
 
 fn with_time(picture: Picture) -> Text { "{picture.shown()}  {picture.name}" }
@@ -24,7 +40,7 @@ pub fn warnings(album: Album) -> List<Text> {
 pub fn preview(goals: [Goal]) -> List<Text> {
   goals.filter(goal => not goal.is_met()).map(goal => {
     picture = goal.history.picture
-    "{picture.shown()} -> {goal.corrected}  {picture.name}"
+    "{picture.shown()} -> {goal.time()}  {picture.name}"
   })
 }
 
@@ -37,11 +53,13 @@ pub fn summary(goals: [Goal], verb: Str) -> List<Text> {
     lines.push("{camera}: {verb} {changed} of {total}, {describe(its_goals)}")
   }
 
-  lines
+  if lines.is_empty() { ["no pictures to change"] } else { lines }
 }
 
 fn describe(goals: [Goal]) -> Text {
-  shifts = goals.map(goal => goal.corrected.wall - goal.history.original.wall).sorted()
+  if goals[0].outcome is :restored { return "back to the original times" }
+
+  shifts = goals.map(goal => goal.time().wall - goal.history.original.wall).sorted()
   least = signed_duration(shifts[0])
   most = signed_duration(shifts[shifts.size - 1])
   if least == most { "shift {least}" } else { "shift {least} to {most}" }

@@ -20,4 +20,4 @@ mkdir -p trip/canon trip/fuji
 shoot canon/IMG_1 'Canon EOS R6' 2026-07-14T09:00:00
 shoot canon/IMG_2 'Canon EOS R6' 2026-07-15T23:30:00
 
-"$PROGRAM" status trip | grep -qx 'Canon EOS R6: 2 pictures'
+"$PROGRAM" status trip | grep -qx 'Canon EOS R6: 2 pictures, not corrected'
