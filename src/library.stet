@@ -12,27 +12,20 @@ import ./problem { Problem, Refused }
 import ./sidecar
 
 // The folder of pictures, locked against other runs for as long as this value lives.
-pub type Library { folder: io.Folder, lock: io.Lock }
+pub type Library { folder: io.Folder, lock: io.Lock, entries: List<io.Entry> }
 
-pub fn open_to_read(path: Path) -> Library {
-  folder = io.Folder.open_to_read(path)
-  lock = folder.lock(shared: true)
-  Library { folder, lock }
-}
+pub fn open_to_read(path: Path) -> Library { open(io.Folder.open_to_read(path), is_shared: true) }
+pub fn open_to_edit(path: Path) -> Library { open(io.Folder.open_to_edit(path), is_shared: false) }
 
-pub fn open_to_edit(path: Path) -> Library {
-  folder = io.Folder.open_to_edit(path)
-  lock = folder.lock()
-  Library { folder, lock }
-}
-
-fn Library.entries(self) -> List<io.Entry> {
-  @folder.walk("", below => not names.is_ignored(below))
+fn open(take folder: io.Folder, is_shared: Bool) -> Library {
+  lock = folder.lock(shared: is_shared)
+  entries = folder.walk("", below => not names.is_ignored(below))
+  Library { folder, lock, entries }
 }
 
 pub fn Library.scan(self) -> Album {
   var files = List<File>(), sidecars = List<SidecarFile>(), problems = List<Problem>()
-  for entry in @entries() {
+  for entry in @entries {
     if entry.stat.kind is :folder or names.is_ignored(entry.name) { continue }
     files.push(File { path: entry.name, stat: entry.stat })
     if entry.stat.kind is not :file { continue }
@@ -57,29 +50,33 @@ pub fn Library.load_journal(self) -> Journal {
   json.decode_saved<Journal>(bytes) catch e { fail Refused { problems: [:damaged_journal("{e}")] } }
 }
 
+// It goes by way of a draft, as a sidecar does, so that there's only one kind of leftover.
 fn Library.save_journal(self, journal: Journal) {
-  if journal.is_empty() {
-    @folder.remove(names.journal)
-  } else {
-    @folder.save(names.journal, json.encode(journal))
-  }
+  if journal.is_empty() { return @folder.remove(names.journal) }
+
+  draft = names.draft_beside(names.journal, 0)
+  @folder.stage(names.journal, json.encode(journal), at: draft)
+  @folder.rename(draft, names.journal)
 }
 
 // How many pictures' drafts share one sync.
 const batch_size = 500
 
 pub fn Library.carry_out(self, plan: Plan) {
-  @remove_drafts()
+  @remove_leftover_drafts()
+
+  // An interrupted run's last change to the journal may be visible without being on the disk.
+  if not plan.has_work { return @folder.sync() }
+
   @save_journal(plan.during)
   for batch in plan.goals.chunks(batch_size) { @meet(batch) }
   @sync_pictures(plan.goals)
   @save_journal(plan.after)
 }
 
-// An interrupted run may have left some.
-fn Library.remove_drafts(self) {
-  for entry in @entries() {
-    if DraftPath.of(entry.name) is some(path) { @folder.remove(path, durable: false) }
+fn Library.remove_leftover_drafts(self) {
+  for entry in @entries {
+    if DraftPath.of(entry.name) is some(path) { @folder.remove(path) }
   }
 }
 
@@ -114,9 +111,20 @@ fn Library.write_draft(self, goal: Goal, stale: SidecarFile, number: Int) -> Dra
   Draft { path, sidecar: stale.path, replaces }
 }
 
+// An editor doesn't take the lock, and may save the sidecar just after it's checked. A rename would
+// lose that, so where the disk can, the two files are swapped and the old one is checked again.
 fn Library.put_in_place(self, draft: Draft) {
   if @stat(draft.sidecar) != draft.replaces { fail @folder.error(draft.sidecar, :changed) }
-  @folder.rename(draft.path, draft.sidecar, durable: false)
+  if not @folder.swap(draft.path, draft.sidecar, durable: false) {
+    return @folder.rename(draft.path, draft.sidecar, durable: false)
+  }
+
+  if @stat(draft.path) != draft.replaces {
+    _ = @folder.swap(draft.path, draft.sidecar)
+    fail @folder.error(draft.sidecar, :changed)
+  }
+
+  @folder.remove(draft.path, durable: false)
 }
 
 // FAT, the coarsest disk in use, rounds a time to two seconds.

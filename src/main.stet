@@ -45,7 +45,7 @@ fn change(path: Path, request: Request, options: Options) {
   if options.dry_run {
     print(report.preview(work.goals) + report.summary(work.goals, "would change"))
   } else {
-    if not work.changes_nothing(saved) { folder.carry_out(work) }
+    folder.carry_out(work)
     print(report.summary(work.goals, "changed"))
   }
 }
@@ -70,7 +70,7 @@ fn warn(lines: [Text]) {
   }
 }
 
-fn main() -> u8 {
+pub fn main() -> u8 {
   command = cli.read<Command>("shift-photo-times") catch e { return cli.report(e) }
   run(command) catch e {
     match e {

@@ -2,28 +2,8 @@
 import server/scenarios { CommandResult, main_host, read_file, run_command, write_file }
 import ./samples { xmp_of, xmp_with }
 import ./trip {
-  errors, expect_time, fix_canon, fix_fuji, lines, pictures, shoot, shoot_trip, snapshot,
-}
-
-fn with_tool(scene: fn()) { scenarios.run(main, autostart: false, scene) }
-
-fn with_trip(scene: fn()) {
-  with_tool(() => {
-    shoot_trip()
-    scene()
-  })
-}
-
-fn succeed(arguments: Str) -> Text {
-  outcome = run_command(arguments)
-  expect outcome.stderr == "" and outcome.exit_code == 0
-  outcome.stdout
-}
-
-fn expect_refusal(arguments: Str, reason: Str) {
-  before = snapshot()
-  expect run_command(arguments) == CommandResult { exit_code: 1, stderr: errors([reason]) }
-  expect snapshot() == before
+  errors, expect_refusal, expect_time, fix_canon, fix_fuji, lines, pictures, shoot, snapshot,
+  succeed, with_tool, with_trip,
 }
 
 test "status lists each camera" with scenarios {

@@ -6,7 +6,7 @@ pub fn is_sidecar(path: Str) -> Bool { path.last_bytes(4).equals_no_case_ascii("
 
 pub const journal = ".shift-photo-times.json"
 
-// A sidecar's new contents are written to a draft beside it, which then takes its place.
+// A file's new contents are written to a draft beside it, which then takes its place.
 pub type DraftPath = Text where is_draft(it)
 
 const draft_extension = ".shift-photo-times-draft"

@@ -32,6 +32,7 @@ pub data Plan {
   goals: List<Goal>,  // for each picture of the cameras that are unfinished in `during`
   during: Journal,    // to save before the first change
   after: Journal,     // to save after the last
+  has_work: Bool,
 }
 
 // Every command also finishes whatever an interrupted one left.
@@ -62,7 +63,7 @@ pub fn make(album: Album, saved: Journal, request: Request, discards_edits: Bool
   var after = Journal { ..during, unfinished: Set() }
   restored = Set.of(restoring.map(goal => goal.history.picture.name))
   after.pictures.retain((name, _) => not restored.has(name))
-  Plan { goals, during, after }
+  Plan { goals, during, after, has_work: after != saved or goals.any(goal => not goal.is_met()) }
 }
 
 // Sets the corrections that are asked for, and marks their cameras as unfinished.
@@ -96,10 +97,6 @@ fn cameras_to_undo(named: [Text], saved: Journal, histories: [History]) -> Set<T
 
   refuse_any(unknown.map(name => Problem.unknown_camera(name)))
   if named.is_empty() { corrected } else { corrected.intersection(Set.of(named)) }
-}
-
-pub fn Plan.changes_nothing(self, saved: Journal) -> Bool {
-  @after == saved and @goals.all(goal => goal.is_met())
 }
 
 fn refuse_any(problems: [Problem]) {

@@ -1,7 +1,8 @@
 // A folder of pictures on a simulated machine, for the tests that run the whole program.
 import io
 import system { FileTime }
-import server/scenarios { main_host, read_file, write_file }
+import server/scenarios { CommandResult, main_host, read_file, run_command, write_file }
+import ./main as program
 import ./names
 import ./samples { stamp_of, xmp_of }
 import ./sidecar
@@ -14,7 +15,7 @@ pub fn shoot(name: Str, camera: Str, time: Str) {
 }
 
 // The Canon's clock is an hour slow. The Fuji's is right at first, and gains ten seconds a day.
-pub fn shoot_trip() {
+fn shoot_trip() {
   shoot("a/IMG_1", "Canon", "2026-07-14T09:00:00")
   shoot("a/IMG_2", "Canon", "2026-07-15T23:30:00")
   shoot("DSCF1", "Fuji", "2026-07-14T12:00:00")
@@ -55,4 +56,25 @@ pub fn expect_time(picture: Str, time: Str) {
     expect file.modified == FileTime.of(Moment.from_ms(stamp_of(time).instant()))
     if path.ends_with(".xmp") { expect sidecar.read(file.text)?.shown == stamp_of(time) }
   }
+}
+
+pub fn with_tool(scene: fn()) { scenarios.run(program.main, autostart: false, scene) }
+
+pub fn with_trip(scene: fn()) {
+  with_tool(() => {
+    shoot_trip()
+    scene()
+  })
+}
+
+pub fn succeed(arguments: Str) -> Text {
+  outcome = run_command(arguments)
+  expect outcome.stderr == "" and outcome.exit_code == 0
+  outcome.stdout
+}
+
+pub fn expect_refusal(arguments: Str, reason: Str) {
+  before = snapshot()
+  expect run_command(arguments) == CommandResult { exit_code: 1, stderr: errors([reason]) }
+  expect snapshot() == before
 }

@@ -1,0 +1,111 @@
+// What happens to the files when a run is interrupted, or isn't alone.
+import sim
+import server/scenarios {
+  check_concurrent, main_host, power_loss, read_file, run_command, write_file,
+}
+import ./trip { FileState, expect_time, pictures, shoot, snapshot, succeed, with_tool }
+
+const an_hour_on = "apply trip A=2026-07-14T10:00Z"
+const with_drift = "apply trip A=2026-07-14T08:00Z b/B=2026-07-14T08:29:59Z"
+
+fn with_two_pictures(scene: fn()) {
+  with_tool(() => {
+    shoot("A", "Canon", "2026-07-14T09:00:00")
+    shoot("b/B", "Canon", "2026-07-14T09:30:00")
+    scene()
+  })
+}
+
+// Each is a command, and the one that ran before it.
+table Work  | before: Str | command: Str {
+  first     | "undo trip" | an_hour_on
+  replacing | an_hour_on  | with_drift
+  undoing   | an_hour_on  | "undo trip"
+}
+
+fn expect_whole(start: Map<Text, FileState>, end: Map<Text, FileState>) {
+  now = snapshot()
+  for path, file in start {
+    expect now[path].text == file.text or now[path].text == end[path].text
+  }
+}
+
+test "whatever fails, no file is damaged, and the work can be finished or undone" with scenarios {
+  set_time_limit(300s)
+  work = each(Work.all)
+  recovery = each("resume trip", work.command, "undo trip")
+  with_two_pictures(() => {
+    untouched = snapshot()
+    _ = succeed(work.command)
+    finished = pictures()
+    _ = succeed("undo trip")
+    _ = succeed(work.before)
+    start = pictures()
+
+    outcome = simulate(() => run_command(work.command))
+    expect_whole(start, finished)
+    if outcome.exit_code == 0 { expect pictures() == finished }
+
+    // There's nothing to resume if the failure came before the journal reached the disk.
+    has_changed_files = pictures().any((path, file) => start.has(path) and start[path] != file)
+    found_work = succeed(recovery) != "no pictures to change\n"
+    has_begun = outcome.exit_code == 0 or has_changed_files or found_work
+    power_loss()
+    if recovery == "undo trip" {
+      expect snapshot() == untouched
+    } else {
+      expect pictures() == if recovery == work.command or has_begun { finished } else { start }
+    }
+
+    _ = succeed("undo trip")
+    expect snapshot() == untouched
+  })
+}
+
+test "two commands at once act as if one ran after the other" with scenarios {
+  set_time_limit(300s)
+  (first, second) = each(
+    (an_hour_on, an_hour_on),
+    (with_drift, "undo trip"),
+    ("undo trip", with_drift),
+    (with_drift, "status trip"),
+    ("status trip", with_drift),
+  )
+  with_two_pictures(() => {
+    _ = succeed("apply trip A=2026-07-14T05:00Z")
+    check_concurrent(first, second)
+  })
+}
+
+test "a rating that an editor saves during a run is kept" with scenarios {
+  set_time_limit(300s)
+  with_tool(() => {
+    shoot("A", "Canon", "2026-07-14T09:00:00")
+    operation = each(1..=120)
+    (_, saved) = sim.pause_at_file_operation(
+      operation,
+      1m,
+      () => run_command(an_hour_on),
+      _ => {
+        text = read_file("trip/A.xmp") else panic("a sidecar is never missing")
+        write_file("trip/A.xmp", text.replace("Rating=\"3\"", "Rating=\"5\""))
+      },
+    )
+    if operation == 120 { expect saved is none }  // So no operation was left out.
+
+    _ = succeed(an_hour_on)
+    expect_time("A", "2026-07-14T10:00Z")
+    expect saved is none or snapshot()["A.xmp"].text.contains("Rating=\"5\"")
+  })
+}
+
+test "a disk that can't swap two files works too" with scenarios {
+  with_two_pictures(() => {
+    main_host().edit_disk(disk => { disk.supports_swaps = false })
+    untouched = snapshot()
+    _ = succeed(an_hour_on)
+    expect_time("b/B", "2026-07-14T10:30Z")
+    _ = succeed("undo trip")
+    expect snapshot() == untouched
+  })
+}
