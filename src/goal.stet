@@ -20,6 +20,12 @@ pub fn Goal.time(self) -> Stamp {
 }
 
 pub fn Goal.modified_time(self, file: File) -> FileTime {
+  // Whichever of a corrected picture's files it is, it gets the very instant that the sidecar
+  // shows.
+  claim if @outcome is :corrected(time) {
+    result.seconds * 1_000_000_000 + result.subsecond_nanos == time.instant() * 1_000_000
+  }
+
   match @outcome {
     :corrected(time) => file_time(time)
     :restored => {

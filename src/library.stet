@@ -63,6 +63,16 @@ fn Library.save_journal(self, journal: Journal) {
 const batch_size = 500
 
 pub fn Library.carry_out(self, plan: Plan) {
+  // No picture is touched until the journal has its originals.
+  claim before Library.meet(_, _) {
+    any Library.save_journal(_, saved) returned _ { identical(saved, plan.during) }
+  }
+
+  // The journal only says that the work is finished once it's on the disk.
+  claim before Library.save_journal(_, saved) {
+    identical(saved, plan.during) or Library.sync_pictures returned _
+  }
+
   @remove_leftover_drafts()
 
   // An interrupted run's last change to the journal may be visible without being on the disk.

@@ -1,7 +1,9 @@
 import cli
+import file_details
 import io
 import printf
 import ./library { TimeNotStored }
+import ./names
 import ./plan { Given, Request }
 import ./problem { Refused }
 import ./report
@@ -24,10 +26,36 @@ data Options {
 Command is cli.Cli
 Options is cli.Cli { dry_run as "-n --dry-run" }
 
+// No image's bytes ever change. Only drafts are written, they only replace a sidecar or the
+// journal, and only drafts and the journal are removed.
+claim never uses files except [
+  files.read,
+  io.Folder.open_to_edit,
+  io.Folder.lock,
+  io.Folder.stage,
+  io.Folder.swap,
+  io.Folder.rename,
+  io.Folder.remove,
+  io.Folder.sync,
+  io.Folder.sync_all,
+  file_details.set_metadata,
+]
+
+claim before io.Folder.stage(_, _, _, at, _, _, _) { names.is_draft(at) }
+claim before io.Folder.swap(_, from, to, _) { names.is_draft(from) and names.is_sidecar(to) }
+
+claim before io.Folder.rename(_, from, to, _, _) {
+  names.is_draft(from) and (names.is_sidecar(to) or to == names.journal)
+}
+
+claim before io.Folder.remove(_, path, _) { names.is_draft(path) or path == names.journal }
+
 const refused: u8 = 1
 const file_failure: u8 = 3
 
 fn show_status(path: Path) {
+  claim never uses files except [files.read, io.Folder.lock]
+
   folder = library.open_to_read(path)
   album = folder.scan()
   print(report.status(album, folder.load_journal()))
@@ -36,6 +64,15 @@ fn show_status(path: Path) {
 }
 
 fn change(path: Path, request: Request, options: Options) {
+  // Neither a dry run nor a command that's refused changes anything.
+  claim before library.Library.carry_out(_, _) { not options.dry_run and plan.make returned _ }
+  claim never uses files except [
+    files.read,
+    io.Folder.open_to_edit,
+    io.Folder.lock,
+    library.Library.carry_out,
+  ]
+
   folder = if options.dry_run { library.open_to_read(path) } else { library.open_to_edit(path) }
   saved = folder.load_journal()
   album = folder.scan()

@@ -129,6 +129,11 @@ fn refuse_doubtful(histories: [History], discards_edits: Bool) {
 }
 
 fn corrections(name: Str, histories: [History], known: KnownTimes) -> List<Goal> {
+  // It's the original times that are corrected, and not those that the pictures show now.
+  claim before camera.correct_times(originals, _) {
+    originals == histories.map(each => each.original)
+  }
+
   times = camera.correct_times(histories.map(each => each.original), known) catch impossible {
     fail Refused { problems: [:impossible(name, impossible)] }
   }
