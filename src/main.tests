@@ -31,7 +31,7 @@ test "status names the files that it can't use" with scenarios {
   with_tool(() => {
     write_file("trip/lone.JPG", "preview")
     write_file("trip/notes.txt", "not a picture")
-    write_file("trip/torn.xmp", "<x:xmpmeta>")
+    write_file("trip/torn.xmp", "<xmpmeta>")
     shoot("twin", "Canon", "2026-07-14T09:00:00")
     write_file("trip/twin.JPG.xmp", xmp_of("Fuji", "2026-07-14T09:00:00"))
     expect run_command("status trip") == CommandResult {
@@ -41,7 +41,7 @@ test "status names the files that it can't use" with scenarios {
         "lone.JPG: left alone, since no sidecar gives its capture time",
         "torn.xmp: left alone, since no sidecar gives its capture time",
         "twin: its sidecars name different cameras. If they're two pictures, rename one",
-        "torn.xmp: it isn't well-formed XML, at byte 11",
+        "torn.xmp: it isn't well-formed XML, at byte 9",
       ]),
     }
   })

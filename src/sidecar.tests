@@ -28,6 +28,9 @@ test "damage is reported" {
     xmp_with("xmp:CreateDate='{noon}'", "<xmp:CreateDate>{noon}</xmp:CreateDate>")
   ) fails :repeated("CreateDate")
   expect read(to_evening(xmp_of("A", noon)).replace(noon, "soon")) fails :bad_note
+  expect read(to_evening(xmp_of("A", noon)).replace("xmlns:shift", "xmlns:lost")) fails :malformed(
+    _
+  )
 }
 
 test "a correction changes the copies of the capture time, adds the note, and does nothing else" {
@@ -97,4 +100,18 @@ test "a copy of the note in an editor's history keeps its prefix bound" {
   expect to_noon(text).contains("xmlns:shift=")
   expect to_evening(text).count("xmlns:shift=") == 1
   expect read(to_evening(text))?.note?.original == stamp_of(noon)
+}
+
+test "however it's damaged, a sidecar that can be read can be rewritten" (
+  position: u16,
+  new_byte: u8?,
+) {
+  var bytes = to_evening(xmp_of("A", noon)).into_bytes()
+  index = Int(position) % bytes.size
+  if new_byte is some(byte) { bytes[index] = byte } else { _ = bytes.remove(index) }
+  found = read(bytes) catch _ { return }
+  if found is none { return }
+
+  expect read(correct(bytes, stamp_of(noon), stamp_of(evening)))?.shown == stamp_of(evening)
+  _ = read(restore(bytes, stamp_of(noon)))
 }

@@ -40,7 +40,8 @@ data Element { name: Span, level: Level, start: Size, content_start: Size, outer
 type Reader {
   scanner: scan.Scanner,
   open: List<Element> = [],
-  bindings: List<(Text, Text)> = [],  // each prefix in scope and its namespace, innermost last
+  // Each prefix in scope and its namespace, innermost last.
+  bindings: List<(Text, Text)> = [("", ""), ("xml", "http://www.w3.org/XML/1998/namespace")],
   packet: Packet = Packet {},
 }
 
@@ -158,6 +159,7 @@ fn Reader.read_attributes(edit self) -> List<Attribute> {
     start = @scanner.offset()
     @scanner.skip_while(blank)
     if @scanner.peek_byte() is some('/' | '>') { return attributes }
+    if @scanner.offset() == start { fail @malformed() }  // Attributes need whitespace between them.
 
     name = @read_name()
     @scanner.skip_while(blank)
@@ -180,12 +182,12 @@ fn Reader.read_name(edit self) -> Span {
   Span { start, end: @scanner.offset() }
 }
 
-// Returns a name's namespace, which is empty if its prefix isn't bound, and its local part.
+// Returns a name's namespace and its local part.
 fn Reader.resolve(self, name: Span) -> (Text, Text) {
   (before, after) = name.of(@scanner.text).cut(':')
   prefix = if after is none { "" } else { before }
-  binding = @bindings.last_where(each => each.0 == prefix)
-  (if binding is some(found) { found.1 } else { "" }, after else before)
+  binding = @bindings.last_where(each => each.0 == prefix) else fail @malformed()
+  (binding.1, after else before)
 }
 
 fn Reader.skip_past(edit self, end: Str) {

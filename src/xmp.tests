@@ -29,13 +29,25 @@ test "comments and the insides of structures aren't the picture's properties" {
   inside = each(
     `<!-- <a:One>1</a:One> -->`,
     `<a:Note><![CDATA[<a:One>1</a:One>]]></a:Note>`,
+    `<a:Title><rdf:Alt><rdf:li xml:lang="x-default">1</rdf:li></rdf:Alt></a:Title>`,
     `<a:Pantry><rdf:Description a:One="1"><a:Two>2</a:Two></rdf:Description></a:Pantry>`,
   )
   expect properties(`<rdf:Description xmlns:a="A">` + inside + "</rdf:Description>").is_empty()
 }
 
 test "broken XML is refused" {
-  text = each("<a>", "</a>", "<a></b>", "<a b=1/>", `<a b="1/>`, "<!-- a", "<!DOCTYPE a><a/>", "<")
+  text = each(
+    "<a>",
+    "</a>",
+    "<a></b>",
+    "<a b=1/>",
+    `<a b="1/>`,
+    `<a b="1"c="2"/>`,
+    `<a unbound:b="1"/>`,
+    "<!-- a",
+    "<!DOCTYPE a><a/>",
+    "<",
+  )
   expect parse(text) fails Malformed { .. }
 }
 
