@@ -27,7 +27,7 @@ fn progress(camera: Str, histories: [History], journal: Journal) -> Text {
   }
 
   corrected = histories.count(each => each.was_corrected())
-  if corrected == 0 { "not corrected" } else { "{corrected} corrected" }
+  if corrected == 0 { "not corrected" } else { "{corrected.with_commas()} corrected" }
 }
 
 fn with_time(picture: Picture) -> Text { "{picture.shown()}  {picture.name}" }
@@ -50,7 +50,7 @@ pub fn summary(goals: [Goal], verb: Str) -> List<Text> {
   for camera, its_goals in goals.group_by(goal => goal.history.picture.camera) {
     changed = its_goals.count(goal => not goal.is_met())
     total = its_goals.size.with_noun("picture", "pictures")
-    lines.push("{camera}: {verb} {changed} of {total}, {describe(its_goals)}")
+    lines.push("{camera}: {verb} {changed.with_commas()} of {total}, {describe(its_goals)}")
   }
 
   if lines.is_empty() { ["no pictures to change"] } else { lines }
