@@ -117,7 +117,10 @@ fn Library.write_draft(self, goal: Goal, stale: SidecarFile, number: Int) -> Dra
 
   text = goal.rewrite(bytes) catch _ { panic("a sidecar that can be read can be rewritten") }
   path = names.draft_beside(stale.path, number)
-  @folder.stage(stale.path, text, at: path, durable: false)
+  @folder.stage(stale.path, text, at: path, durable: false) catch e {
+    fail @folder.error(stale.path, e.reason)  // The draft's name would mean nothing to the user.
+  }
+
   Draft { path, sidecar: stale.path, replaces }
 }
 

@@ -10,9 +10,12 @@ import ./report
 
 // Corrects the times of pictures from cameras whose clocks were wrong.
 type Command =
-  | status(folder: cli.File)                         // list the cameras and their corrections
-  | apply(folder: cli.File, known: Givens, Options)  // correct the cameras that took these pictures
-  | resume(folder: cli.File, Options)                // finish an interrupted command
+  // list the cameras and their corrections
+  | status(folder: cli.File)
+  // correct the cameras that took these pictures, each given as IMG_1.CR3=2026-07-14T10:30+02:00
+  | apply(folder: cli.File, known: Givens, Options)
+  // finish an interrupted command
+  | resume(folder: cli.File, Options)
   // restore the original times, of these cameras or of all
   | undo(folder: cli.File, cameras: List<Text>, Options)
 
@@ -53,6 +56,9 @@ claim before io.Folder.remove(_, path, _) { names.is_draft(path) or path == name
 const refused: u8 = 1
 const file_failure: u8 = 3
 
+// A failure once files may have begun to change.
+data Stopped { reason: Text }
+
 fn show_status(path: Path) {
   claim never uses files except [files.read, io.Folder.lock]
 
@@ -82,7 +88,15 @@ fn change(path: Path, request: Request, options: Options) {
   if options.dry_run {
     print(report.preview(work.goals) + report.summary(work.goals, "would change"))
   } else {
-    folder.carry_out(work)
+    folder.carry_out(work) catch e {
+      fail Stopped {
+        reason: match e {
+          io.Error(error) => error.unquoted()
+          TimeNotStored(file) => "{file.path}: this disk can't store the picture's time"
+        },
+      }
+    }
+
     print(report.summary(work.goals, "changed"))
   }
 }
@@ -115,8 +129,8 @@ pub fn main() -> u8 {
         warn(refusal.problems.map(problem => "{problem}"))
         return refused
       }
-      TimeNotStored(file) => {
-        warn(["{file.path}: this disk can't store the picture's time"])
+      Stopped(stop) => {
+        warn([stop.reason, "stopped partway. It's safe to run the command again, or to undo"])
         return file_failure
       }
       io.Error(error) => {

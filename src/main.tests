@@ -167,7 +167,14 @@ test "a run that a full disk stops shows in the status, and resume finishes it" 
     shoot("a/IMG_1", "Canon", "2026-07-14T09:00:00")
     write_file("trip/a/IMG_2.xmp", xmp_of("Canon", "2026-07-14T09:05:00") + " ".repeat(50_000))
     main_host().edit_disk(disk => { disk.free_bytes = 20_000 })
-    expect run_command("apply trip {fix_canon}").exit_code == 3
+    expect run_command("apply trip {fix_canon}") == CommandResult {
+      exit_code: 3,
+      stderr: errors([
+        "trip/a/IMG_2.xmp: the disk is full",
+        "stopped partway. It's safe to run the command again, or to undo",
+      ]),
+    }
+
     expect succeed("status trip")
       .starts_with("Canon: 2 pictures, correction interrupted. The resume command finishes it\n")
 
