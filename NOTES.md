@@ -20,3 +20,30 @@
 5. One camera's pictures stay in the order I shot them. A correction that would reverse it is
    refused, and a refusal changes nothing.
 6. Undo gives me back the sidecars and the modification times that I had.
+
+## Other rules
+- The capture time is the first of exif:DateTimeOriginal, photoshop:DateCreated, xmp:CreateDate and
+  exif:DateTimeDigitized that holds a date and a time of day. The others change with it if they show
+  the same second. Corrected times are written to the millisecond, in XMP's form.
+- A camera is its make, model and serial number. Sidecars that name none count as one camera for
+  each folder. Images are never opened, so their own Exif data is neither read nor corrected.
+- All of a camera's corrected times get the offset from UTC of its earliest known time.
+- The offsets in a camera's original times are ignored, unless they differ. Then all of its times
+  need one, or the correction is refused.
+- Two known pictures that were shot at different times can't be given the same one. Two other
+  pictures a millisecond or so apart may end up tied.
+- An image with no dated sidecar is left alone, with a warning. Hidden files and folders, links to
+  folders and the top's lost+found are passed over. Any other folder that can't be read is a failure.
+- A damaged journal, a damaged sidecar, or a picture whose sidecars name two cameras, makes every
+  command refuse. A sidecar has to be UTF-8.
+- A camera's correction is refused if one of its pictures has sidecars with different times, has a
+  link or a special file among its files, or shares a hard link with a picture of another time.
+- `apply` and `undo` also finish whatever an interrupted command left for other cameras.
+- Undo keeps other edits to a sidecar, but gives each file the modification time that the journal
+  first saw. Without the journal it still restores the sidecars, and leaves modification times alone.
+- The journal is removed once everything is undone. It stays while it has the record of a picture
+  that has left the folder, in case that comes back.
+- On a disk that rounds times, such as FAT or exFAT, a repeated correction sets the same
+  modification times again, and counts those pictures as changed.
+- On a disk that can't swap two files, such as NFS, an editor's save in the instant before its
+  sidecar is replaced can be lost.

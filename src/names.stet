@@ -62,3 +62,4 @@ test "other dots are part of the name" {
 
 expect is_sidecar("a/b.XMP") and not is_sidecar("a.xmp.jpg") and not is_sidecar("xmp")
 expect folder_of("a/b/c.xmp") == "a/b/" and folder_of("c.xmp") == ""
+expect is_draft(draft_beside("a/b.xmp", 7)) and not is_draft("a/b.CR3") and not is_draft("draft")
