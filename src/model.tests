@@ -1,17 +1,9 @@
 // Compares the whole program with a plain model, while the photographer works on the folder too.
-import io
-import server/scenarios { main_host, read_file, remove_file, run_command, write_file }
+import server/scenarios { read_file, remove_file, run_command, write_file }
 import ./samples { xmp_of }
 import ./trip {
-  expect_refusal, expect_time, pictures, shoot, snapshot, succeed, with_tool, with_trip, fix_canon,
-}
-
-fn move_files(from: Str, to: Str) {
-  for suffix in [".CR3", ".JPG", ".xmp"] {
-    main_host().run_function(() => {
-      io.Folder.open_to_edit("trip").rename(from + suffix, to + suffix) catch e { panic("{e}") }
-    })
-  }
+  expect_refusal, expect_time, files_of, move_files, pictures, shoot, snapshot, succeed, with_tool,
+  with_trip, fix_canon,
 }
 
 type Hour = Int where 8 <= it <= 11
@@ -30,11 +22,6 @@ type Steps = List<Step> where it.size <= 8
 data Shot { name: Text, original: Int, corrected: Int? = none, untouched: List<trip.FileState> }
 
 fn at_hour(hour: Int) -> Text { "2026-07-14T{hour.zero_pad(2)}:00:00+02:00" }
-
-fn files_of(name: Str) -> List<trip.FileState> {
-  files = snapshot()
-  [files["{name}.CR3"], files["{name}.JPG"], files["{name}.xmp"]]
-}
 
 // Each has a longer name than the last, so that their images differ in size as real ones do.
 fn add_shot(edit shots: List<Shot>, hour: Int) {

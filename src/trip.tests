@@ -1,4 +1,5 @@
 // A folder of pictures on a simulated machine, for the tests that run the whole program.
+import file_details
 import io
 import system { FileTime }
 import server/scenarios { CommandResult, main_host, read_file, run_command, write_file }
@@ -7,11 +8,44 @@ import ./names
 import ./samples { stamp_of, xmp_of }
 import ./sidecar
 
-// Writes a raw file, a preview and a sidecar in trip/.
+// Writes a raw file, a preview and a sidecar in trip/. If `camera` is empty, the sidecar names
+// none.
 pub fn shoot(name: Str, camera: Str, time: Str) {
   write_file("trip/{name}.CR3", "raw {name}")
   write_file("trip/{name}.JPG", "preview {name}")
   write_file("trip/{name}.xmp", xmp_of(camera, time))
+}
+
+// Gives each of a picture's files a modification time of its own, `age` days into 2020.
+pub fn backdate(name: Str, age: Int) {
+  for at, suffix in [".CR3", ".JPG", ".xmp"] {
+    set_modified(name + suffix, FileTime.from_seconds(1_577_836_800 + age * 86_400 + at))
+  }
+}
+
+pub fn set_modified(path: Str, modified: FileTime) {
+  main_host().run_function(() => {
+    file_details.set_metadata(io.Folder.open_to_edit("trip"), path, modified: modified) catch e {
+      panic("{e}")
+    }
+  })
+}
+
+// Moves a file or a folder within trip/.
+pub fn move_path(from: Str, to: Str) {
+  main_host().run_function(() => {
+    {
+      folder = io.Folder.open_to_edit("trip")
+      if to.cut_last('/') is (parent, some(_)) { folder.make_folders(parent) }
+      folder.rename(from, to)
+    } catch e {
+      panic("{e}")
+    }
+  })
+}
+
+pub fn move_files(from: Str, to: Str) {
+  for suffix in [".CR3", ".JPG", ".xmp"] { move_path(from + suffix, to + suffix) }
 }
 
 // The Canon's clock is an hour slow. The Fuji's is right at first, and gains ten seconds a day.
@@ -41,7 +75,12 @@ pub fn snapshot() -> Map<Text, FileState> {
   })
 }
 
-// The same without the journal.
+pub fn files_of(name: Str) -> List<FileState> {
+  files = snapshot()
+  [files["{name}.CR3"], files["{name}.JPG"], files["{name}.xmp"]]
+}
+
+// Every file but the journal.
 pub fn pictures() -> Map<Text, FileState> {
   var files = snapshot()
   _ = files.swap_remove(names.journal)

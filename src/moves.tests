@@ -1,0 +1,127 @@
+// Pictures that name no camera, and are moved after they were corrected.
+import system { FileTime }
+import server/scenarios { read_file, write_file }
+import ./samples { xmp_of }
+import ./trip {
+  backdate, expect_time, files_of, lines, move_path, shoot, snapshot, succeed, with_tool,
+}
+
+fn with_card(scene: fn()) {
+  with_tool(() => {
+    for age, (name, time) in [("card/IMG_1", "09:00"), ("card/IMG_2", "09:10")] {
+      shoot(name, "", "2026-07-14T{time}:00")
+      backdate(name, age)
+    }
+
+    scene()
+  })
+}
+
+const fix_card = "apply trip card/IMG_1.CR3=2026-07-14T10:00+02:00"
+const fix_rome = "apply trip Rome/IMG_1.CR3=2026-07-14T10:00+02:00"
+
+const rome_undone =
+  "unnamed camera in ./Rome/: changed 2 of 2 pictures, back to the original times\n"
+
+test "undo restores a renamed folder, whether or not it's corrected again first" with scenarios {
+  with_card(() => {
+    untouched = files_of("card/IMG_1") + files_of("card/IMG_2")
+    _ = succeed(fix_card)
+    move_path("card", "Rome")
+    _ = succeed(each("status trip", fix_rome, "apply trip Rome/IMG_2=2026-07-14T05:00Z"))
+    expect succeed(each("undo trip", "undo trip \"unnamed camera in ./Rome/\"")) == rome_undone
+    expect files_of("Rome/IMG_1") + files_of("Rome/IMG_2") == untouched
+    expect read_file("trip/.shift-photo-times.json") is none
+  })
+}
+
+test "a moved picture isn't shifted twice, however an editor rewrote its sidecar" with scenarios {
+  with_card(() => {
+    _ = succeed(fix_card)
+    move_path("card", "Rome")
+    write_file("trip/Rome/IMG_2.xmp", xmp_of("", "2026-07-14T10:10:00" + each("+02:00", "")))
+    _ = succeed(fix_rome)
+    expect_time("Rome/IMG_2", "2026-07-14T10:10:00+02:00")
+  })
+}
+
+// A record as the first release wrote it.
+fn old_record(name: Str, minute: Str, raw_size: Int, preview_size: Int) -> Text {
+  file = `{"modified":"1600000000000000000","size":`
+  `"NAME":{"camera":"unnamed camera in ./FOLDER/","original":"2026-07-14T09:MINUTE:00",`
+      .replace("NAME", name)
+      .replace("FOLDER", name.cut('/').0)
+      .replace("MINUTE", minute)
+    + "\"written\":[\"2026-07-14T10:{minute}:00+02:00\"],\"files\":\{"
+    + "\".CR3\":{file}{raw_size}},\".JPG\":{file}{preview_size}},\".xmp\":{file}229}}}"
+}
+
+fn write_old_journal() {
+  write_file(
+    "trip/.shift-photo-times.json",
+    `{"corrections":{"unnamed camera in ./card/":[{"picture":"card/IMG_1",`
+      + `"original":"2026-07-14T09:00:00","truth":"2026-07-14T10:00:00+02:00"}]},`
+      + `"unfinished":[],"pictures":{`
+      + "{old_record("card/IMG_1", "00", 7, 4)},{old_record("card/IMG_2", "10", 14, 11)}}}",
+  )
+}
+
+// The card's pictures as they are once corrected and moved, and IMG_2's note is dropped.
+fn write_rome() {
+  for (name, contents) in [
+    ("IMG_1.CR3", "raw one"),
+    ("IMG_1.JPG", "jpg1"),
+    ("IMG_2.CR3", "raw number two"),
+    ("IMG_2.JPG", "preview two"),
+  ] {
+    write_file("trip/Rome/{name}", contents)
+  }
+
+  note = `xmlns:shift="urn:shift-photo-times:1/" shift:Original="2026-07-14T09:00:00" `
+    + `shift:Corrected="2026-07-14T10:00:00+02:00" `
+    + `shift:FormerDateTimeOriginal="2026-07-14T09:00:00" xmp:Rating`
+  write_file(
+    "trip/Rome/IMG_1.xmp",
+    xmp_of("", "2026-07-14T10:00:00+02:00").replace("xmp:Rating", note),
+  )
+  write_file("trip/Rome/IMG_2.xmp", xmp_of("", "2026-07-14T10:10:00+02:00"))
+}
+
+fn expect_old_times() {
+  expect snapshot().size == 6
+  for _, file in snapshot() { expect file.modified == FileTime.from_seconds(1_600_000_000) }
+}
+
+test "an old journal follows a move, for repeating, replacing and undoing" with scenarios {
+  with_tool(() => {
+    write_old_journal()
+    write_rome()
+    expect succeed("{fix_rome} --dry-run") == lines([
+      "2026-07-14T10:00:00+02:00 -> 2026-07-14T10:00:00+02:00  Rome/IMG_1",
+      "2026-07-14T10:10:00+02:00 -> 2026-07-14T10:10:00+02:00  Rome/IMG_2",
+      "unnamed camera in ./Rome/: would change 2 of 2 pictures, shift +1:00:00",
+    ])
+    expect succeed("apply trip Rome/IMG_1.CR3=2026-07-14T11:00+02:00")
+      == "unnamed camera in ./Rome/: changed 2 of 2 pictures, shift +2:00:00\n"
+    expect succeed("undo trip") == rome_undone
+    expect_old_times()
+    expect succeed("status trip") == lines([
+      "unnamed camera in ./Rome/: 2 pictures, not corrected",
+      "  first  2026-07-14T09:00:00  Rome/IMG_1",
+      "  last   2026-07-14T09:10:00  Rome/IMG_2",
+    ])
+  })
+}
+
+test "a new picture isn't taken for a moved one because it shows the same time" with scenarios {
+  with_tool(() => {
+    write_old_journal()
+    write_file("trip/other/DSC_7.CR3", "the raw file of quite another picture")
+    write_file("trip/other/DSC_7.xmp", xmp_of("", "2026-07-14T10:10:00+02:00"))
+    expect succeed("status trip") == lines([
+      "unnamed camera in ./other/: 1 picture, not corrected",
+      "  first  2026-07-14T10:10:00+02:00  other/DSC_7",
+      "  last   2026-07-14T10:10:00+02:00  other/DSC_7",
+    ])
+  })
+}
