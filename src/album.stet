@@ -2,7 +2,7 @@
 import io
 import ./names { SidecarPath }
 import ./problem { Problem }
-import ./sidecar { Sidecar }
+import ./sidecar { Note, Sidecar }
 import ./stamp { Stamp }
 
 pub data File { path: Text, stat: io.Stat }
@@ -25,8 +25,27 @@ pub data Album {
 
 pub fn Picture.shown(self) -> Stamp { @sidecars[0].contents.shown }
 
+pub fn Picture.note(self) -> Note? {
+  @sidecars.first_where(each => each.contents.note is not none)?.contents.note
+}
+
 // What follows the picture's name in the name of one of its files, such as .CR3.
 pub fn Picture.suffix_of(self, file: File) -> Text { file.path[@name.size..] }
+
+// The suffix and the size of each of a picture's images, which another picture's seldom have.
+pub type Images = Set<(Text, Int)>
+
+pub fn Picture.images(self) -> Images {
+  images = @files.filter(file => names.is_image(file.path))
+  Set.of(images.map(file => (@suffix_of(file), file.stat.size)))
+}
+
+const unnamed_camera = "unnamed camera in ./"
+
+// An unnamed camera goes by its folder, which changes when its pictures are moved.
+pub fn could_be_one_camera(one: Str, other: Str) -> Bool {
+  one == other or one.starts_with(unnamed_camera) or other.starts_with(unnamed_camera)
+}
 
 // `sidecars` has what was read from those of the files that hold a capture time.
 pub fn gather(files: [File], sidecars: [SidecarFile]) -> Album {
@@ -57,6 +76,6 @@ fn Album.add(edit self, name: Str, files: [File], sidecars: [SidecarFile]) {
   if cameras.any(camera => camera != cameras[0]) { return @problems.push(:two_cameras(name)) }
 
   // Some editors leave the camera out. Each card is usually copied to a folder of its own.
-  camera = cameras.first() else "unnamed camera in ./{names.folder_of(name)}"
+  camera = cameras.first() else "{unnamed_camera}{names.folder_of(name)}"
   @pictures.push(Picture { name, camera, files, sidecars })
 }

@@ -27,17 +27,12 @@ pub fn Goal.modified_time(self, file: File) -> FileTime {
   }
 
   match @outcome {
-    :corrected(time) => file_time(time)
+    :corrected(time) => time.file_time()
     :restored => {
       recorded = @history.record?.files.get(@history.picture.suffix_of(file))
       recorded?.modified else file.stat.modified
     }
   }
-}
-
-fn file_time(time: Stamp) -> FileTime {
-  instant = time.instant()
-  FileTime.from_seconds(instant.floor_div(1000), instant.floor_mod(1000) * 1_000_000)
 }
 
 pub fn Goal.stale_sidecars(self) -> List<SidecarFile> {

@@ -3,7 +3,7 @@ import system { FileTime }
 import ./album { File, SidecarFile }
 import ./journal { OriginalFile }
 import ./samples { stamp_of }
-import ./sidecar { Sidecar }
+import ./sidecar { Note, Sidecar }
 
 fn hour(number: Int) -> Stamp { stamp_of("2026-07-14T{number.zero_pad(2)}:00:00") }
 

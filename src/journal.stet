@@ -1,7 +1,7 @@
 // What the program remembers about a folder from one run to the next.
 import json { Json }
 import system { FileTime }
-import ./album { Picture }
+import ./album { Images }
 import ./names
 import ./stamp { Stamp }
 
@@ -24,7 +24,7 @@ pub type TrueTime = Stamp where it.offset is not none
 
 // A picture as it was before its first correction.
 pub data Record {
-  camera: Text,
+  camera: Text,  // as of the last time that the journal was saved
   original: Stamp,
   written: List<Stamp> = [],               // every time that a correction has set out to give it
   files: Map<Text, OriginalFile> = Map(),  // by what follows the picture's name, such as .CR3
@@ -40,9 +40,7 @@ pub fn Record.has_shown(self, shown: Stamp) -> Bool {
   @times().any(time => time.shows_same_second(shown))
 }
 
-// Whether one of the picture's images has the size that it had here, as another's seldom would.
-pub fn Record.shares_image(self, picture: Picture) -> Bool {
-  picture.files.any(file => {
-    names.is_image(file.path) and @files.get(picture.suffix_of(file))?.size == file.stat.size
-  })
+pub fn Record.images(self) -> Images {
+  images = @files.filter((suffix, _) => names.is_image(suffix))
+  Set.of(images.map((suffix, file) => (suffix, file.size)))
 }

@@ -4,7 +4,7 @@ import ./album { Album }
 import ./camera
 import ./goal { Goal }
 import ./history { History }
-import ./journal { Journal, Known, KnownTimes, TrueTime }
+import ./journal { Journal, Known, KnownTimes, Record, TrueTime }
 import ./names
 import ./problem { Problem, Refused }
 import ./stamp { Stamp }
@@ -57,12 +57,16 @@ pub fn make(album: Album, saved: Journal, request: Request, discards_edits: Bool
   refuse_any(link_problems(correcting))
 
   goals = correcting + restoring
-  follow_renames(edit during, histories)
+  follow_moves(edit during, histories)
   for goal in goals { during.pictures[goal.history.picture.name] = goal.record() }
 
   var after = Journal { ..during, unfinished: Set() }
   restored = Set.of(restoring.map(goal => goal.history.picture.name))
   after.pictures.retain((name, _) => not restored.has(name))
+
+  // An unnamed camera is no more once its pictures have all left its folder.
+  cameras = Set.of(after.pictures.map((_, record) => record.camera))
+  after.corrections.retain((name, _) => cameras.has(name))
   Plan { goals, during, after, has_work: after != saved or goals.any(goal => not goal.is_met()) }
 }
 
@@ -160,10 +164,12 @@ fn link_problems(goals: [Goal]) -> List<Problem> {
 }
 
 // The record of a picture that has gone is kept, in case it comes back.
-fn follow_renames(edit journal: Journal, histories: [History]) {
+fn follow_moves(edit journal: Journal, histories: [History]) {
   found = Set.of(histories.filter_map(each => each.recorded_as))
   journal.pictures.retain((name, _) => not found.has(name))
   for each in histories {
-    if each.record is some(record) { journal.pictures[each.picture.name] = record }
+    if each.record is some(record) {
+      journal.pictures[each.picture.name] = Record { ..record, camera: each.picture.camera }
+    }
   }
 }

@@ -1,4 +1,5 @@
 // A date and time as a sidecar holds it: what a clock showed, and perhaps its offset from UTC.
+import system { FileTime }
 import time
 
 // What a clock shows, in milliseconds since it showed the start of 1970.
@@ -56,6 +57,11 @@ pub Stamp is Shown, FromText {
 // A stamp with no offset counts as UTC.
 pub fn Stamp.instant(self) -> Instant { @wall - (@offset else 0) * ms_per_minute }
 
+pub fn Stamp.file_time(self) -> FileTime {
+  instant = @instant()
+  FileTime.from_seconds(instant.floor_div(1000), instant.floor_mod(1000) * 1_000_000)
+}
+
 // Returns none if a clock at this offset would be outside the years 0 to 9999.
 pub fn Stamp.at(instant: Int, offset: time.Offset) -> Stamp? {
   claim if result is some(stamp) { stamp.instant() == instant and stamp.offset == offset }
@@ -65,6 +71,6 @@ pub fn Stamp.at(instant: Int, offset: time.Offset) -> Stamp? {
 
 // Editors drop a time's fraction and add or drop its offset as they rewrite a sidecar, so this is
 // how to tell whether two stamps are copies of one time.
-pub fn Stamp.shows_same_second(self, other: Stamp) -> Bool {
-  @wall.floor_div(1000) == other.wall.floor_div(1000)
-}
+pub fn Stamp.shows_same_second(self, other: Stamp) -> Bool { @second() == other.second() }
+
+pub fn Stamp.second(self) -> Int { @wall.floor_div(1000) }

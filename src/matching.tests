@@ -1,0 +1,97 @@
+import io
+import system { FileTime }
+import ./album { File, SidecarFile }
+import ./goal { Goal }
+import ./history { History }
+import ./samples { stamp_of }
+import ./sidecar { Note, Sidecar }
+import ./stamp { Stamp }
+
+fn hour(number: Int) -> Stamp { stamp_of("2026-07-14T{number.zero_pad(2)}:00:00") }
+
+// It was shot at nine, and its images have these sizes.
+data Shot { sizes: List<Int>, shown: Int = 10, has_note: Bool = true, model: Text? = none }
+
+fn Shot.at(self, name: Str) -> Picture {
+  modified = FileTime.from_seconds(0)
+  files = List.filled_by(@sizes.size, at => File {
+    path: name + [".CR3", ".JPG"][at],
+    stat: io.Stat { kind: :file, size: @sizes[at], modified, device: 1, inode: 1 },
+  })
+
+  note: Note? = if @has_note { Note { original: hour(9), corrected: hour(@shown) } } else { none }
+  contents = Sidecar { camera: @model, shown: hour(@shown), note }
+  sidecar_file = File {
+    path: "{name}.xmp",
+    stat: io.Stat { kind: :file, size: 1, modified, device: 1, inode: 1 },
+  }
+
+  album.gather(files + [sidecar_file], [SidecarFile { path: "{name}.xmp", contents }]).pictures[0]
+}
+
+// `corrected` has the pictures as they were when the journal was saved.
+fn found_for(corrected: [Picture], pictures: [Picture]) -> List<Text?> {
+  records = Map.of(corrected, picture => {
+    history = History { picture, original: hour(9), record: none, recorded_as: none }
+    (picture.name, Goal { history, outcome: :corrected(picture.shown()) }.record())
+  })
+
+  found = find_records(pictures, records)
+  expect find_records(pictures.reversed(), records) == found.reversed()
+  found
+}
+
+test "two cards' pictures of one second are told apart by a size or by their corrections" {
+  has_note = each(true, false)
+  one = Shot { sizes: [100, 10], has_note }
+  other = each(
+    Shot { ..one, sizes: [200, 20] },
+    Shot { ..one, sizes: [100, 20] },
+    Shot { ..one, shown: 11 },
+  )
+  (first, second) = each(("c/1", "d/1"), ("b/1", "a/1"), ("b/1", "b/2"), ("c/3", "a/1"))
+  expect found_for([one.at("a/1"), other.at("b/1")], [one.at(first), other.at(second)])
+    == ["a/1", "b/1"]
+}
+
+test "pictures that are otherwise alike are told apart by their names" {
+  shot = Shot { sizes: each([100], []) }
+  expect found_for([shot.at("a/1"), shot.at("b/2")], [shot.at("d/1"), shot.at("c/2")])
+    == ["a/1", "b/2"]
+  expect found_for([shot.at("a/1"), shot.at("b/1")], [shot.at("c/3"), shot.at("a/1")])
+    == ["b/1", "a/1"]
+}
+
+test "a moved picture is found after an edit to its images, or to the name of its camera" {
+  shot = Shot { sizes: [100, 10], model: each("Canon", none) }
+  edited = each(
+    Shot { ..shot, sizes: [101, 11] },
+    Shot { ..shot, sizes: [100, 11], has_note: false },
+    Shot { ..shot, model: if shot.model is none { "Canon" } else { none }, has_note: false },
+  )
+  expect found_for([shot.at("a/1")], [edited.at("b/2")]) == ["a/1"]
+}
+
+test "a new picture doesn't get the record of a moved one, even at its old name" {
+  moved = Shot { sizes: [100], has_note: each(true, false) }
+  new = Shot { sizes: [200], shown: each(9, 10), has_note: false }
+  expect found_for([moved.at("a/1")], [moved.at("b/1"), new.at(each("a/1", "c/1"))])
+    == ["a/1", none]
+}
+
+test "nor does another card's picture whose raw file has the same size" {
+  shot = Shot { sizes: each([100], [100, 10]) }
+  new = Shot { sizes: each([100], [100, 20]), shown: each(9, 10), has_note: false }
+  expect found_for([shot.at("a/1")], [shot.at(each("a/1", "b/1")), new.at("c/7")]) == ["a/1", none]
+}
+
+test "nor does another named camera's" {
+  shot = Shot { sizes: [100], model: "Canon", has_note: each(true, false) }
+  expect found_for([shot.at("a/1")], [Shot { ..shot, model: "Fuji" }.at("b/1")]) == [none]
+}
+
+test "a copy shares its picture's record" {
+  shot = Shot { sizes: [100, 10], model: each("Canon", none) }
+  copied = Shot { ..shot, has_note: each(true, false) }.at(each("a/2", "b/1", "b/2"))
+  expect found_for([shot.at("a/1")], [shot.at("a/1"), copied]) == ["a/1", "a/1"]
+}
