@@ -125,3 +125,23 @@ test "a new picture isn't taken for a moved one because it shows the same time" 
     ])
   })
 }
+
+// The first release took a moved picture for a new one, and recorded its corrected times afresh.
+test "an old journal that has a moved picture twice gives back the earliest times" with scenarios {
+  with_tool(() => {
+    var records = List<Text>()
+    for at, folder in each("card Rome", "card Italy Rome", "card Italy").words() {
+      for (name, minute, raw_size, preview_size) in [("1", 0, 7, 4), ("2", 10, 14, 11)] {
+        record = old_record("{folder}/IMG_{name}", minute.zero_pad(2), raw_size, preview_size)
+        modified = if at == 0 { 1_600_000_000 } else { 1_784_016_000 + minute * 60 }
+        records.push(record.replace("1600000000", "{modified}"))
+      }
+    }
+
+    write_file("trip/.shift-photo-times.json", "\{\"pictures\":\{{records.join(",")}}}")
+    write_rome()
+    _ = succeed(each("status trip", fix_rome))
+    expect succeed("undo trip") == rome_undone
+    expect_old_times()
+  })
+}
