@@ -1,7 +1,7 @@
 // What the program remembers about a folder from one run to the next.
 import json { Json }
 import system { FileTime }
-import ./album { Images }
+import ./album { Images, Picture }
 import ./names
 import ./stamp { Stamp }
 
@@ -33,6 +33,51 @@ pub data Record {
 pub data OriginalFile { modified: FileTime, size: Int }
 
 pub fn Journal.is_empty(self) -> Bool { self == Journal {} }
+
+// The first release recorded a moved picture afresh if it named no camera, with the modification
+// times that its correction had given it. This joins such a record to the one before it.
+pub fn Journal.with_records_joined(self, pictures: [Picture]) -> Journal {
+  present = Map.of(pictures, picture => (picture.name, picture.images()))
+
+  // The records whose pictures have left, by the modification times that they gave them.
+  var left = Map<(Stamp, FileTime), List<Text>>(), joined = Set<Text>()
+  var journal = copy self
+  for name, later in @pictures {
+    suspects = later.files.values().filter_map(file => left.get((later.original, file.modified)))
+    earlier_name = suspects.flat_map(each => each).first_where(each => {
+      not joined.has(each) and later.follows(journal.pictures[each])
+    })
+
+    if earlier_name is some(found) {
+      earlier = journal.pictures[found]
+      edit record = journal.pictures[name]
+      for suffix, file in earlier.files { record.files[suffix] = file }
+      for time in earlier.written { _ = record.written.push_unique(time) }
+      joined.add(found)
+    }
+
+    if present.get(name) is some(images) and images.has_any(later.images()) { continue }
+    for time in later.written {
+      left.get_or_insert((later.original, time.file_time()), []).push(name)
+    }
+  }
+
+  journal.pictures.retain((name, _) => not joined.has(name))
+  journal
+}
+
+// Whether this record first saw one of the other's images with a time that the other gave it.
+fn Record.follows(self, earlier: Record) -> Bool {
+  @camera != earlier.camera
+    and album.could_be_one_camera(@camera, earlier.camera)
+    and @files.any((suffix, file) => {
+      names.is_image(suffix)
+        and earlier.files.get(suffix) is some(was)
+        and was.size == file.size
+        and was.modified != file.modified
+        and earlier.written.any(time => time.file_time() == file.modified)
+    })
+}
 
 pub fn Record.times(self) -> List<Stamp> { [@original] + @written }
 

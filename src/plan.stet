@@ -38,9 +38,10 @@ pub data Plan {
 // Every command also finishes whatever an interrupted one left.
 pub fn make(album: Album, saved: Journal, request: Request, discards_edits: Bool) -> Plan {
   refuse_any(album.problems)
-  histories = history.trace_all(album.pictures, saved)
+  joined = saved.with_records_joined(album.pictures)
+  histories = history.trace_all(album.pictures, joined)
 
-  var during = with_request(saved, request, histories)
+  var during = with_request(joined, request, histories)
   var correcting = List<Goal>(), restoring = List<Goal>()
   for name, taken in histories.group_by(each => each.picture.camera) {
     if not during.unfinished.has(name) { continue }
