@@ -1,6 +1,6 @@
 // Pictures that name no camera, and are moved after they were corrected.
 import system { FileTime }
-import server/scenarios { read_file, write_file }
+import server/scenarios { main_host, read_file, run_command, write_file }
 import ./samples { xmp_of }
 import ./trip {
   backdate, expect_time, files_of, lines, move_path, shoot, snapshot, succeed, with_tool,
@@ -42,6 +42,45 @@ test "a moved picture isn't shifted twice, however an editor rewrote its sidecar
     write_file("trip/Rome/IMG_2.xmp", xmp_of("", "2026-07-14T10:10:00" + each("+02:00", "")))
     _ = succeed(fix_rome)
     expect_time("Rome/IMG_2", "2026-07-14T10:10:00+02:00")
+  })
+}
+
+// Stops the command once it has saved the journal, since IMG_2's long sidecar doesn't fit.
+fn run_out_of_space(command: Str) {
+  main_host().edit_disk(disk => { disk.free_bytes = 20_000 })
+  expect run_command(command).exit_code == 3
+  main_host().edit_disk(disk => { disk.free_bytes = 1_000_000 })
+}
+
+fn with_long_sidecar(scene: fn()) {
+  with_card(() => {
+    write_file("trip/card/IMG_2.xmp", xmp_of("", "2026-07-14T09:10:00") + " ".repeat(50_000))
+    scene()
+  })
+}
+
+test "an interrupted correction is finished after a move, for just its own pictures"
+    with scenarios {
+  with_long_sidecar(() => {
+    run_out_of_space(fix_card)
+    move_path("card", "Rome")
+    shoot("Rome/other", "", "2026-07-14T09:05:00")
+    other = files_of("Rome/other")
+
+    // The next card goes in the same folder, and its correction is interrupted too.
+    if each(false, true) {
+      shoot("card/next", "", "2026-07-15T09:00:00")
+      run_out_of_space("apply trip card/next=2026-07-15T03:00Z")
+    }
+
+    expect succeed("status trip").starts_with(
+      "unnamed camera in ./Rome/: 3 pictures, correction interrupted. The resume command finishes it"
+    )
+    _ = succeed("resume trip")
+    expect_time("Rome/IMG_1", "2026-07-14T10:00:00+02:00")
+    expect_time("Rome/IMG_2", "2026-07-14T10:10:00+02:00")
+    expect files_of("Rome/other") == other
+    expect succeed("resume trip") == "no pictures to change\n"
   })
 }
 
