@@ -3,7 +3,7 @@ import sim
 import server/scenarios {
   check_concurrent, main_host, power_loss, read_file, run_command, write_file,
 }
-import ./trip { FileState, expect_time, pictures, shoot, snapshot, succeed, with_tool }
+import ./trip { FileState, expect_time, move_path, pictures, shoot, snapshot, succeed, with_tool }
 
 const an_hour_on = "apply trip A=2026-07-14T10:00Z"
 const with_drift = "apply trip A=2026-07-14T08:00Z b/B=2026-07-14T08:29:59Z"
@@ -56,6 +56,34 @@ test "whatever fails, no file is damaged, and the work can be finished or undone
     } else {
       expect pictures() == if recovery == work.command or has_begun { finished } else { start }
     }
+
+    _ = succeed("undo trip")
+    expect snapshot() == untouched
+  })
+}
+
+test "whatever fails, the work is finished though its pictures have moved" with scenarios {
+  set_time_limit(300s)
+  (before, command) = each(
+    ("undo trip", "apply trip a/A=2026-07-14T10:00Z"),
+    ("apply trip a/A=2026-07-14T10:00Z", "apply trip a/A=2026-07-14T08:00Z"),
+    ("apply trip a/A=2026-07-14T10:00Z", "undo trip"),
+  )
+  with_tool(() => {
+    shoot("a/A", "", "2026-07-14T09:00:00")
+    untouched = snapshot()
+    _ = succeed(command)
+    finished = pictures()
+    _ = succeed("undo trip")
+    _ = succeed(before)
+    start = pictures()
+
+    _ = simulate(() => run_command(command))
+    has_changed_files = pictures().any((path, file) => start.has(path) and start[path] != file)
+    move_path("a", "b")
+    found_work = succeed("resume trip") != "no pictures to change\n"
+    move_path("b", "a")
+    expect pictures() == if has_changed_files or found_work { finished } else { start }
 
     _ = succeed("undo trip")
     expect snapshot() == untouched
