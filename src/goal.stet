@@ -3,13 +3,11 @@
 import system { FileTime }
 import ./album { File, SidecarFile }
 import ./history { History }
-import ./journal { OriginalFile, Record }
+import ./journal { OriginalFile, Outcome, Record }
 import ./sidecar { Note, Sidecar }
 import ./stamp { Stamp }
 
 pub data Goal { history: History, outcome: Outcome }
-
-pub type Outcome = corrected(Stamp) | restored
 
 // The capture time that the picture ends with.
 pub fn Goal.time(self) -> Stamp {

@@ -28,7 +28,12 @@ pub data Record {
   original: Stamp,
   written: List<Stamp> = [],               // every time that a correction has set out to give it
   files: Map<Text, OriginalFile> = Map(),  // by what follows the picture's name, such as .CR3
+
+  // What it still has to become, if it left its camera while that was unfinished.
+  pending: Outcome? = none,
 }
+
+pub type Outcome = corrected(Stamp) | restored
 
 pub data OriginalFile { modified: FileTime, size: Int }
 

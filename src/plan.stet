@@ -29,7 +29,7 @@ pub type Request =
   | undo(cameras: List<Text>)  // all of them, if it's empty
 
 pub data Plan {
-  goals: List<Goal>,  // for each picture of the cameras that are unfinished in `during`
+  goals: List<Goal>,  // for each picture that's unfinished in `during`
   during: Journal,    // to save before the first change
   after: Journal,     // to save after the last
   has_work: Bool,
@@ -42,10 +42,11 @@ pub fn make(album: Album, saved: Journal, request: Request, discards_edits: Bool
   histories = history.trace_all(album.pictures, joined)
 
   var during = with_request(joined, request, histories)
-  var correcting = List<Goal>(), restoring = List<Goal>()
+  var correcting = List<Goal>(), restoring = List<Goal>(), strays = List<Goal>()
   for name, taken in histories.group_by(each => each.picture.camera) {
-    if not during.unfinished.has(name) { continue }
-    if during.corrections.get(name) is some(known) {
+    if not during.unfinished.has(name) {
+      strays.append(taken.filter_map(each => stray_goal(each, saved)))
+    } else if during.corrections.get(name) is some(known) {
       refuse_doubtful(taken, discards_edits)
       correcting.append(corrections(name, taken, known))
     } else {
@@ -55,6 +56,9 @@ pub fn make(album: Album, saved: Journal, request: Request, discards_edits: Bool
     }
   }
 
+  refuse_doubtful(strays.map(goal => goal.history), discards_edits)
+  correcting.append(strays.filter(goal => goal.outcome is not :restored))
+  restoring.append(strays.filter(goal => goal.outcome is :restored))
   refuse_any(link_problems(correcting))
 
   goals = correcting + restoring
@@ -62,6 +66,10 @@ pub fn make(album: Album, saved: Journal, request: Request, discards_edits: Bool
   for goal in goals { during.pictures[goal.history.picture.name] = goal.record() }
 
   var after = Journal { ..during, unfinished: Set() }
+  for goal in strays {
+    during.pictures[goal.history.picture.name].pending = goal.outcome
+  }
+
   restored = Set.of(restoring.map(goal => goal.history.picture.name))
   after.pictures.retain((name, _) => not restored.has(name))
 
@@ -147,6 +155,17 @@ fn corrections(name: Str, histories: [History], known: KnownTimes) -> List<Goal>
     history: histories[at],
     outcome: :corrected(times[at]),
   })
+}
+
+// What an interrupted command left to do for a picture that has since moved to another camera, as
+// one that names no camera does when it changes folders.
+fn stray_goal(history: History, saved: Journal) -> Goal? {
+  record = try history.record
+  if record.pending is some(outcome) { return Goal { history, outcome } }
+  if not saved.unfinished.has(record.camera) { return none }
+
+  known = saved.corrections.get(record.camera) else return Goal { history, outcome: :restored }
+  corrections(record.camera, [history], known)[0]
 }
 
 // Finds the files that can't be given their picture's time.

@@ -21,13 +21,23 @@ pub fn status(album: Album, journal: Journal) -> List<Text> {
 }
 
 fn progress(camera: Str, histories: [History], journal: Journal) -> Text {
-  if journal.unfinished.has(camera) {
-    interrupted = if journal.corrections.has(camera) { "correction" } else { "undo" }
-    return "{interrupted} interrupted. The resume command finishes it"
+  from_elsewhere = histories.filter_map(each => {
+    record = try each.record
+    pending = record.pending else return interrupted_work(record.camera, journal)
+    if pending is :restored { "undo" } else { "correction" }
+  })
+
+  if (interrupted_work(camera, journal) else from_elsewhere.first()) is some(work) {
+    return "{work} interrupted. The resume command finishes it"
   }
 
   corrected = histories.count(each => each.was_corrected())
   if corrected == 0 { "not corrected" } else { "{corrected.with_commas()} corrected" }
+}
+
+fn interrupted_work(camera: Str, journal: Journal) -> Text? {
+  if not journal.unfinished.has(camera) { return none }
+  if journal.corrections.has(camera) { "correction" } else { "undo" }
 }
 
 fn with_time(picture: Picture) -> Text { "{picture.shown()}  {picture.name}" }
