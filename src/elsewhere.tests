@@ -1,6 +1,7 @@
 // Undoing pictures that were corrected from another folder, and so are in another journal.
-import server/scenarios { CommandResult, run_command }
-import ./trip { backdate, errors, lines, shoot, snapshot, succeed, with_tool }
+import server/scenarios { CommandResult, remove_file, run_command, write_file }
+import ./names
+import ./trip { backdate, errors, lines, pictures, shoot, snapshot, succeed, with_tool }
 
 fn with_card(scene: fn()) {
   with_tool(() => {
@@ -52,5 +53,53 @@ test "a dry run warns too, in a line for each camera" with scenarios {
     }
 
     expect snapshot() == before
+  })
+}
+
+type Step = correct_from_top | correct_from_card | lose_journal | add_picture | add_file
+type Steps = List<Step> where it.size <= 5
+
+test "undo counts just the pictures whose modification times don't come back" (steps: Steps)
+    with scenarios {
+  set_time_limit(300s)
+  with_card(() => {
+    var untouched = pictures(), shot_count = 2
+    for at, step in steps {
+      match step {
+        :correct_from_top => _ = succeed("apply trip card/IMG_1=2026-07-14T1{at}:00Z")
+        :correct_from_card => _ = succeed("apply trip/card IMG_1=2026-07-14T1{at}:30Z")
+        :lose_journal => if snapshot().has(names.journal) { remove_file("trip/{names.journal}") }
+        :add_picture => {
+          // It's in a burst with IMG_1, and its longer name gives its images other sizes.
+          shot_count += 1
+          shoot("card/IMG_{"0".repeat(shot_count)}", "R6", "2026-07-14T09:00:00")
+        }
+        :add_file => write_file("trip/card/IMG_2.WA{at}", "a voice memo")
+      }
+
+      for path, file in pictures() { _ = untouched.get_or_insert(path, file) }
+    }
+
+    outcome = run_command("undo trip")
+    changed = pictures().filter((path, file) => file != untouched[path]).keys()
+    count = Set.of(
+      changed.filter(path => not names.is_ignored(path)).map(path => copy path.cut('.').0)
+    ).size
+    expect outcome.exit_code == 0
+    expect outcome.stderr
+      == if count == 0 { "" } else { warning("R6", count.with_noun("picture", "pictures")) }
+  })
+}
+
+test "whatever fails, the run that finishes such an undo warns too" with scenarios {
+  set_time_limit(300s)
+  with_tool(() => {
+    shoot("card/IMG_1", "R6", "2026-07-14T09:00:00")
+    _ = succeed(fix_card)
+    _ = simulate(() => run_command("undo trip"))
+    outcome = run_command(each("undo trip", "resume trip"))
+    has_work = outcome.stdout != "no pictures to change\n"
+    expect outcome.exit_code == 0
+    expect outcome.stderr == if has_work { warning("R6", "1 picture") } else { "" }
   })
 }
