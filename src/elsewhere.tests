@@ -1,7 +1,7 @@
 // Undoing pictures that were corrected from another folder, and so are in another journal.
 import server/scenarios { CommandResult, remove_file, run_command, write_file }
 import ./names
-import ./trip { backdate, errors, lines, pictures, shoot, snapshot, succeed, with_tool }
+import ./trip { backdate, lines, pictures, shoot, snapshot, succeed, unrestored_warning, with_tool }
 
 fn with_card(scene: fn()) {
   with_tool(() => {
@@ -17,20 +17,13 @@ fn with_card(scene: fn()) {
 const fix_card = "apply trip/card IMG_1.CR3=2026-07-14T10:00+02:00"
 const card_undone = "R6: changed 2 of 2 pictures, back to the original times\n"
 
-fn warning(camera: Str, count: Str) -> Text {
-  errors([
-    "{camera}: modification times not restored for {count}. "
-      + "If they were corrected from another folder, run undo there",
-  ])
-}
-
 test "undo warns of the times that it has no record of, and undo there restores them"
     with scenarios {
   with_card(() => {
     untouched = snapshot()
     _ = succeed(fix_card)
     expect run_command("undo trip")
-      == CommandResult { stdout: card_undone, stderr: warning("R6", "2 pictures") }
+      == CommandResult { stdout: card_undone, stderr: unrestored_warning("R6", "2 pictures") }
     expect succeed("undo trip/card") == card_undone
     expect snapshot() == untouched
   })
@@ -49,7 +42,8 @@ test "a dry run warns too, in a line for each camera" with scenarios {
         "R6: would change 1 of 1 picture, back to the original times",
         "unnamed camera in ./card/: would change 1 of 1 picture, back to the original times",
       ]),
-      stderr: warning("R6", "1 picture") + warning("unnamed camera in ./card/", "1 picture"),
+      stderr: unrestored_warning("R6", "1 picture")
+        + unrestored_warning("unnamed camera in ./card/", "1 picture"),
     }
 
     expect snapshot() == before
@@ -87,7 +81,11 @@ test "undo counts just the pictures whose modification times don't come back" (s
     ).size
     expect outcome.exit_code == 0
     expect outcome.stderr
-      == if count == 0 { "" } else { warning("R6", count.with_noun("picture", "pictures")) }
+      == if count == 0 {
+        ""
+      } else {
+        unrestored_warning("R6", count.with_noun("picture", "pictures"))
+      }
   })
 }
 
@@ -100,6 +98,6 @@ test "whatever fails, the run that finishes such an undo warns too" with scenari
     outcome = run_command(each("undo trip", "resume trip"))
     has_work = outcome.stdout != "no pictures to change\n"
     expect outcome.exit_code == 0
-    expect outcome.stderr == if has_work { warning("R6", "1 picture") } else { "" }
+    expect outcome.stderr == if has_work { unrestored_warning("R6", "1 picture") } else { "" }
   })
 }

@@ -61,7 +61,12 @@ pub fn Goal.is_met(self) -> Bool {
 // What the journal has to hold before any of the picture's files is touched.
 pub fn Goal.record(self) -> Record {
   picture = @history.picture
-  var record = Record { camera: picture.camera, original: @history.original }
+  var record = Record {
+    camera: picture.camera,
+    original: @history.original,
+    lacks_times: @history.lacks_times(),
+  }
+
   if @history.record is some(earlier) {
     (record.written, record.files) = (earlier.written, earlier.files)
   }

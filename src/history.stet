@@ -34,6 +34,17 @@ fn trace_one(picture: Picture, recorded_as: Text?, records: Map<Text, Record>) -
 // Whether a correction has ever set out to change the picture.
 pub fn History.was_corrected(self) -> Bool { @record is not none or @picture.note() is not none }
 
+// Whether a correction has changed a modification time that the journal has no record of, as one
+// that's made from another folder does.
+pub fn History.lacks_times(self) -> Bool {
+  note = @picture.note()
+  record = @record else return note is not none
+  record.lacks_times or @picture.files.any(file => {
+    not record.files.has(@picture.suffix_of(file))
+      and (record.gave(file.stat.modified) or note?.corrected.file_time() == file.stat.modified)
+  })
+}
+
 // Whether its sidecars are about different original times, so that there's no telling which is
 // right.
 pub fn History.is_ambiguous(self) -> Bool {

@@ -29,6 +29,10 @@ pub data Record {
   written: List<Stamp> = [],               // every time that a correction has set out to give it
   files: Map<Text, OriginalFile> = Map(),  // by what follows the picture's name, such as .CR3
 
+  // Whether some of those files were first seen with a corrected time, so that undo can't give
+  // theirs back.
+  lacks_times: Bool = false,
+
   // What it still has to become, if it left its camera while that was unfinished.
   pending: Outcome? = none,
 }
@@ -80,7 +84,7 @@ fn Record.follows(self, earlier: Record) -> Bool {
         and earlier.files.get(suffix) is some(was)
         and was.size == file.size
         and was.modified != file.modified
-        and earlier.written.any(time => time.file_time() == file.modified)
+        and earlier.gave(file.modified)
     })
 }
 
@@ -88,6 +92,10 @@ pub fn Record.times(self) -> List<Stamp> { [@original] + @written }
 
 pub fn Record.has_shown(self, shown: Stamp) -> Bool {
   @times().any(time => time.shows_same_second(shown))
+}
+
+pub fn Record.gave(self, modified: FileTime) -> Bool {
+  @written.any(time => time.file_time() == modified)
 }
 
 pub fn Record.images(self) -> Images {

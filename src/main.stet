@@ -83,7 +83,7 @@ fn change(path: Path, request: Request, options: Options) {
   saved = folder.load_journal()
   album = folder.scan()
   work = plan.make(album, saved, request, options.discard_edits)
-  warn(report.warnings(album))
+  warn(report.warnings(album) + report.unrestored(work.goals))
 
   if options.dry_run {
     print(report.preview(work.goals) + report.summary(work.goals, "would change"))

@@ -119,7 +119,7 @@ fn compare(picture: Picture, name: Str, record: Record) -> Likeness {
     has_same_images: images == recorded_images,
     has_modified_time: picture.files.any(file => {
       record.files.get(picture.suffix_of(file))?.modified == file.stat.modified
-        or record.written.any(time => time.file_time() == file.stat.modified)
+        or record.gave(file.stat.modified)
     }),
     has_exact_time: record.times().has(note?.corrected else picture.shown()),
     has_name: name == picture.name,

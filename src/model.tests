@@ -3,7 +3,7 @@ import server/scenarios { read_file, remove_file, run_command, write_file }
 import ./samples { xmp_of }
 import ./trip {
   backdate, expect_refusal, expect_time, files_of, move_files, pictures, shoot, snapshot, succeed,
-  with_tool, with_trip, fix_canon,
+  unrestored_warning, with_tool, with_trip, fix_canon,
 }
 
 type Hour = Int where 8 <= it <= 11
@@ -144,7 +144,8 @@ test "nothing is shifted twice when the journal is lost, or the tool is run in a
   with_trip(() => {
     _ = succeed("apply trip {fix_canon}")
     shoot("a/IMG_3", "Canon", "2026-07-16T09:00:00")
-    if each(true, false) {
+    loses_journal = each(true, false)
+    if loses_journal {
       remove_file("trip/.shift-photo-times.json")
       _ = succeed("apply trip {fix_canon}")
     } else {
@@ -153,7 +154,10 @@ test "nothing is shifted twice when the journal is lost, or the tool is run in a
 
     expect_time("a/IMG_2", "2026-07-16T00:30:00+02:00")
     expect_time("a/IMG_3", "2026-07-16T10:00:00+02:00")
-    _ = succeed("undo trip")
+    outcome = run_command("undo trip")
+    expect outcome.exit_code == 0
+    expect outcome.stderr
+      == unrestored_warning("Canon", if loses_journal { "2 pictures" } else { "1 picture" })
     expect read_file("trip/a/IMG_2.xmp") == xmp_of("Canon", "2026-07-15T23:30:00")
   })
 }

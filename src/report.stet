@@ -46,6 +46,21 @@ pub fn warnings(album: Album) -> List<Text> {
   album.undated.map(path => "{path}: left alone, since no sidecar gives its capture time")
 }
 
+// A line for each camera that's undone without getting all of its modification times back.
+pub fn unrestored(goals: [Goal]) -> List<Text> {
+  var counts = Map<Text, Int>()
+  for goal in goals {
+    if goal.outcome is :restored and goal.history.lacks_times() {
+      counts.increment(goal.history.picture.camera)
+    }
+  }
+
+  counts.map((camera, count) => {
+    "{camera}: modification times not restored for {count.with_noun("picture", "pictures")}. "
+      + "If they were corrected from another folder, run undo there"
+  })
+}
+
 // A line for each picture that would change.
 pub fn preview(goals: [Goal]) -> List<Text> {
   goals.filter(goal => not goal.is_met()).map(goal => {

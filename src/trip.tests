@@ -61,6 +61,13 @@ pub fn lines(texts: [Str]) -> Text { texts.map(text => "{text}\n").join("") }
 
 pub fn errors(texts: [Str]) -> Text { texts.map(text => "shift-photo-times: {text}\n").join("") }
 
+pub fn unrestored_warning(camera: Str, count: Str) -> Text {
+  errors([
+    "{camera}: modification times not restored for {count}. "
+      + "If they were corrected from another folder, run undo there",
+  ])
+}
+
 pub const fix_canon = "a/IMG_1.CR3=2026-07-14T10:00:00+02:00"
 pub const fix_fuji = "DSCF1=2026-07-14T12:00:00+02:00 DSCF3=2026-07-16T12:00:00+02:00"
 
