@@ -45,6 +45,23 @@ test "a moved picture isn't shifted twice, however an editor rewrote its sidecar
   })
 }
 
+test "a picture keeps its past when its files' extensions are respelled" with scenarios {
+  with_card(() => {
+    untouched = files_of("card/IMG_2")
+    _ = succeed(fix_card)
+    if each(false, true) {
+      write_file("trip/card/IMG_2.xmp", xmp_of("", "2026-07-14T10:10:00+02:00"))
+    }
+
+    renamed = ["Rome/forum.cr3", "Rome/forum.jpg", each("Rome/forum.XMP", "Rome/forum.cr3.xmp")]
+    for at, suffix in [".CR3", ".JPG", ".xmp"] { move_path("card/IMG_2{suffix}", renamed[at]) }
+    _ = succeed(each("status trip", "apply trip Rome/forum=2026-07-14T05:00Z"))
+    _ = succeed("undo trip")
+    expect renamed.map(path => snapshot()[path]) == untouched
+    expect snapshot().size == 6
+  })
+}
+
 // Stops the command once it has saved the journal, since IMG_2's long sidecar doesn't fit.
 fn run_out_of_space(command: Str) {
   main_host().edit_disk(disk => { disk.free_bytes = 20_000 })
