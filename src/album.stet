@@ -32,12 +32,12 @@ pub fn Picture.note(self) -> Note? {
 // What follows the picture's name in the name of one of its files, such as .CR3.
 pub fn Picture.suffix_of(self, file: File) -> Text { file.path[@name.size..] }
 
-// The suffix and the size of each of a picture's images, which another picture's seldom have.
+// The lowercase suffix and the size of each of a picture's images, which another's seldom have.
 pub type Images = Set<(Text, Int)>
 
 pub fn Picture.images(self) -> Images {
   images = @files.filter(file => names.is_image(file.path))
-  Set.of(images.map(file => (@suffix_of(file), file.stat.size)))
+  Set.of(images.map(file => (@suffix_of(file).lower_ascii(), file.stat.size)))
 }
 
 const unnamed_camera = "unnamed camera in ./"

@@ -26,7 +26,7 @@ fn trace_one(picture: Picture, recorded_as: Text?, records: Map<Text, Record>) -
     result.original == picture.shown()
   }
 
-  record = recorded_as.map(name => records[name])
+  record = recorded_as.map(name => records[name].respelled_for(picture))
   original = picture.note()?.original else record?.original else picture.shown()
   History { picture, original, record, recorded_as }
 }

@@ -98,7 +98,24 @@ pub fn Record.gave(self, modified: FileTime) -> Bool {
   @written.any(time => time.file_time() == modified)
 }
 
+// The record with its files under the suffixes that they have now, since a rename may turn .CR3
+// into .cr3, or .xmp into .cr3.xmp.
+pub fn Record.respelled_for(self, picture: Picture) -> Record {
+  suffixes = picture.files.map(file => picture.suffix_of(file))
+  var record = copy self
+  for suffix in suffixes {
+    if record.files.has(suffix) { continue }
+    gone = record.files.keys().filter(each => not suffixes.has(each))
+    former = gone.first_where(each => each.equals_no_case_ascii(suffix))
+      else gone.first_where(each => names.is_sidecar(each) and names.is_sidecar(suffix))
+      else continue
+    record.files[suffix] = record.files.swap_remove(former) else panic("it was just listed")
+  }
+
+  record
+}
+
 pub fn Record.images(self) -> Images {
   images = @files.filter((suffix, _) => names.is_image(suffix))
-  Set.of(images.map((suffix, file) => (suffix, file.size)))
+  Set.of(images.map((suffix, file) => (suffix.lower_ascii(), file.size)))
 }
