@@ -72,6 +72,13 @@ test "a moved picture is found after an edit to its images, or to the name of it
   expect found_for([shot.at("a/1")], [edited.at("b/2")]) == ["a/1"]
 }
 
+test "a lone sidecar that has lost its note is found in another folder by its name and its time" {
+  shot = Shot { sizes: [] }
+  rewritten = Shot { ..shot, has_note: false }
+  expect found_for([shot.at("a/1")], [rewritten.at("b/1")]) == ["a/1"]
+  expect found_for([shot.at("a/1")], [rewritten.at("b/2")]) == [none]
+}
+
 test "a new picture doesn't get the record of a moved one, even at its old name" {
   moved = Shot { sizes: [100], has_note: each(true, false) }
   new = Shot { sizes: [200], shown: each(9, 10), has_note: false }
