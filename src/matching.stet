@@ -25,7 +25,7 @@ Likeness is Ordered
 data Candidate { name: Text, likeness: Likeness }
 
 // The names of the records, by a second that they've shown and the size of one of their images.
-// With no size, it's all that were shot in that second.
+// With no size, it's all that have shown that second.
 type Index = Map<(Int, Int?), List<Text>>
 
 // Returns the name of each picture's record, in the same order as `pictures`.
@@ -58,9 +58,10 @@ pub fn find_records(pictures: [Picture], records: Map<Text, Record>) -> List<Tex
 fn index_of(records: Map<Text, Record>) -> Index {
   var index = Index()
   for name, record in records {
-    index.get_or_insert((record.original.second(), none), []).push(name)
-    for (_, size) in record.images() {
-      for time in record.times() { index.get_or_insert((time.second(), size), []).push(name) }
+    images = record.images()
+    for time in record.times() {
+      index.get_or_insert((time.second(), none), []).push(name)
+      for (_, size) in images { index.get_or_insert((time.second(), size), []).push(name) }
     }
   }
 
@@ -80,8 +81,9 @@ fn candidates(picture: Picture, records: Map<Text, Record>, index: Index) -> Lis
     if index.get((second, size)) is some(sharing) { others.extend(sharing) }
   }
 
-  // A note can find the record of a picture that has no images, or whose images were all edited.
-  if others.is_empty() and picture.note() is not none and index.get((second, none)) is some(all) {
+  // A picture may have no images, and a note can find its record though they were all edited.
+  needs_no_size = picture.images().is_empty() or picture.note() is not none
+  if others.is_empty() and needs_no_size and index.get((second, none)) is some(all) {
     others.extend(all)
   }
 
@@ -102,8 +104,11 @@ fn candidate(picture: Picture, name: Str, records: Map<Text, Record>) -> Candida
     likeness.has_second or likeness.shares_image
   } else {
     // A new picture may happen to show a time that another was given, so nor is the time.
+    has_more_in_common = likeness.shares_image
+      or (note is not none and likeness.has_exact_time)
+      or (likeness.has_same_images and likeness.has_file_name)
     likeness.has_second
-      and (likeness.shares_image or (note is not none and likeness.has_exact_time))
+      and has_more_in_common
       and album.could_be_one_camera(picture.camera, record.camera)
   }
 
