@@ -1,14 +1,7 @@
 # Notes
 
 ## Open questions about the spec
-- **What is a sidecar?** The spec says "a small text file beside the picture". This takes it to be
-  XMP, which is what photo editors write.
-- **What is the shooting order?** It's the order of the original capture times, not of the file
-  numbers. So a camera whose clock was set back during the trip has to be corrected in two folders.
-- **How far does drift reach past the known pictures?** For as long again as they span, and then the
-  shift stays level. Without that limit, two known pictures a minute apart that are a second off
-  would move the end of a fortnight's trip by hours.
-- **What does undo go back to?** To the original times, not to the correction before the last.
+None.
 
 ## Rules that must always hold
 1. No picture is shifted twice. Every correction starts from the original time, so repeating one
@@ -20,13 +13,30 @@
 5. One camera's pictures stay in the order I shot them. A correction that would reverse it is
    refused, and a refusal changes nothing.
 6. Undo gives me back the sidecars and the modification times that I had.
+7. Wherever I move a picture within the folder, undo gives me back its sidecars and its modification
+   times, whether or not it names a camera.
+8. Moving a picture never gets it shifted twice.
+9. If undo has no record of a picture's modification times, it tells me.
 
 ## Other rules
+- A sidecar is an XMP file.
+- The shooting order is that of the original capture times, not of the file numbers. So a camera
+  whose clock was set back during the trip has to be corrected in two folders.
+- Drift reaches past the known pictures for as long again as they span, and then the shift stays
+  level.
+- Undo goes back to the original times, not to the correction before the last.
 - The capture time is the first of exif:DateTimeOriginal, photoshop:DateCreated, xmp:CreateDate and
   exif:DateTimeDigitized that holds a date and a time of day. The others change with it if they show
   the same second. Corrected times are written to the millisecond, in XMP's form.
 - A camera is its make, model and serial number. Sidecars that name none count as one camera for
-  each folder. Images are never opened, so their own Exif data is neither read nor corrected.
+  each folder, by where they are now. Images are never opened, so their own Exif data is neither
+  read nor corrected.
+- A moved picture is known by its note, or else by a time that it has had together with the size of
+  one of its images. With no images, its file name stands in for that. The time alone is never
+  enough, and two cameras that are both named never share a picture.
+- If several pictures fit one record, the closest gets it: by their images' sizes, then their
+  modification times, their corrections and last their names. The others are new, unless they're
+  copies of it. Two that differ in none of these ways may get each other's modification times.
 - All of a camera's corrected times get the offset from UTC of its earliest known time.
 - The offsets in a camera's original times are ignored, unless they differ. Then all of its times
   need one, or the correction is refused.
@@ -38,9 +48,13 @@
   command refuse. A sidecar has to be UTF-8.
 - A camera's correction is refused if one of its pictures has sidecars with different times, has a
   link or a special file among its files, or shares a hard link with a picture of another time.
-- `apply` and `undo` also finish whatever an interrupted command left for other cameras.
+- `apply` and `undo` also finish whatever an interrupted command left for other cameras. A picture
+  that has changed folders since gets what was left for it, unless its new folder's camera is being
+  corrected or undone too.
 - Undo keeps other edits to a sidecar, but gives each file the modification time that the journal
   first saw. Without the journal it still restores the sidecars, and leaves modification times alone.
+- Undo's warning also counts a picture that the journal first saw with corrected times. `resume` and
+  `apply` give it too when they finish an undo.
 - The journal is removed once everything is undone. It stays while it has the record of a picture
   that has left the folder, in case that comes back.
 - On a disk that rounds times, such as FAT or exFAT, a repeated correction sets the same

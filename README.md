@@ -29,8 +29,14 @@ cameras keep theirs. To finish an interrupted command, or to restore one camera'
 
 A picture is the files in one folder that share a name, such as IMG_1.CR3, IMG_1.JPG, and IMG_1.xmp
 or IMG_1.CR3.xmp. The journal is `.shift-photo-times.json`, at the top of the folder. A corrected
-sidecar also carries a note of its original time, so you can rename, move or copy pictures. If you've
-changed a corrected time by hand, the command is refused unless you pass `--discard-edits`.
+sidecar also carries a note of its original time, so you can rename, move or copy pictures, whether
+or not they name a camera. If you've changed a corrected time by hand, the command is refused unless
+you pass `--discard-edits`.
+
+A command uses only the journal of the folder that you give, and only the journal has the original
+modification times. So if you correct `trip/card` and then undo `trip`, the sidecars are restored but
+those times aren't. Undo says so on standard error, in a line for each camera, and still exits with 0.
+`undo trip/card` then gives the times back.
 
 It exits with 1 if it refuses, and has then changed nothing, with 2 for a wrong command line, and
 with 3 if a file can't be read or written. Correcting 100,000 pictures took about 30 s, and no
@@ -57,7 +63,8 @@ command on them took more than 650 MB.
 - After a kill, a power cut or a disk error at any step, every file is whole, and resuming, repeating
   or undoing gives the exact result. That's simulated, and also tried with real kills on 5,000 pictures.
 - Repeating a correction changes nothing, and undo restores every byte and modification time, even
-  as pictures are added and renamed and editors drop the note.
+  as pictures are added, renamed and moved between folders, and editors drop the note.
+- Undo warns of just the pictures whose modification times it can't give back.
 - Reading times and sidecars, grouping files into pictures and cameras, and leaving the rest of a
   sidecar as it was. The test sidecars are handwritten, and no photo editor has been tried.
 - Two commands at once take turns, and a rating that an editor saves during a run is kept.
