@@ -55,6 +55,8 @@ None.
   first saw. Without the journal it still restores the sidecars, and leaves modification times alone.
 - Undo's warning also counts a picture that the journal first saw with corrected times. `resume` and
   `apply` give it too when they finish an undo.
+- If a journal from the first release has a moved picture twice, the earlier modification times
+  count. A picture that it shifted twice needs two undos.
 - The journal is removed once everything is undone. It stays while it has the record of a picture
   that has left the folder, in case that comes back.
 - On a disk that rounds times, such as FAT or exFAT, a repeated correction sets the same

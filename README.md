@@ -34,9 +34,9 @@ or not they name a camera. If you've changed a corrected time by hand, the comma
 you pass `--discard-edits`.
 
 A command uses only the journal of the folder that you give, and only the journal has the original
-modification times. So if you correct `trip/card` and then undo `trip`, the sidecars are restored but
-those times aren't. Undo says so on standard error, in a line for each camera, and still exits with 0.
-`undo trip/card` then gives the times back.
+modification times. So if you correct `trip/card` and then undo `trip`, the sidecars are restored
+but those times aren't. Undo says so on standard error, in a line for each camera, and still exits
+with 0. `undo trip/card` then gives the times back.
 
 It exits with 1 if it refuses, and has then changed nothing, with 2 for a wrong command line, and
 with 3 if a file can't be read or written. Correcting 100,000 pictures took about 30 s, and no
