@@ -95,6 +95,8 @@ fn candidates(picture: Picture, records: Map<Text, Record>, index: Index) -> Lis
 // Returns none if the record can't be the picture's.
 fn candidate(picture: Picture, name: Str, records: Map<Text, Record>) -> Candidate? {
   record = try records.get(name)
+  if not album.could_be_one_camera(picture.camera, record.camera) { return none }
+
   note = picture.note()
   if note is some(noted) and noted.original != record.original { return none }
 
@@ -107,9 +109,7 @@ fn candidate(picture: Picture, name: Str, records: Map<Text, Record>) -> Candida
     has_more_in_common = likeness.shares_image
       or (note is not none and likeness.has_exact_time)
       or (likeness.has_same_images and likeness.has_file_name)
-    likeness.has_second
-      and has_more_in_common
-      and album.could_be_one_camera(picture.camera, record.camera)
+    likeness.has_second and has_more_in_common
   }
 
   if could_be { Candidate { name, likeness } } else { none }

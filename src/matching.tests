@@ -92,9 +92,10 @@ test "nor does another card's picture whose raw file has the same size" {
   expect found_for([shot.at("a/1")], [shot.at(each("a/1", "b/1")), new.at("c/7")]) == ["a/1", none]
 }
 
-test "nor does another named camera's" {
+test "nor does another named camera's, even at the same name" {
   shot = Shot { sizes: [100], model: "Canon", has_note: each(true, false) }
-  expect found_for([shot.at("a/1")], [Shot { ..shot, model: "Fuji" }.at("b/1")]) == [none]
+  other = Shot { ..shot, model: "Fuji", sizes: each([100], [200]) }
+  expect found_for([shot.at("a/1")], [other.at(each("a/1", "b/1"))]) == [none]
 }
 
 test "a copy shares its picture's record" {
