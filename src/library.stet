@@ -10,6 +10,7 @@ import ./names { DraftPath, SidecarPath }
 import ./plan { Plan }
 import ./problem { Problem, Refused }
 import ./sidecar
+import ./stamp
 
 // The folder of pictures, locked against other runs for as long as this value lives.
 pub type Library { folder: io.Folder, lock: io.Lock, entries: List<io.Entry> }
@@ -140,18 +141,12 @@ fn Library.put_in_place(self, draft: Draft) {
   @folder.remove(draft.path, durable: false)
 }
 
-// FAT, the coarsest disk in use, rounds a time to two seconds.
-const coarsest_seconds = 2
-
 fn Library.set_modified(self, path: Str, modified: FileTime) {
   if @stat(path).modified == modified { return }
   file_details.set_metadata(@folder, path, modified: modified)
 
   // A disk silently keeps the nearest time that it can, which may be centuries off.
-  stored = @stat(path).modified
-  if (i128(stored.seconds) - modified.seconds).abs() > coarsest_seconds {
-    fail TimeNotStored { path }
-  }
+  if not stamp.could_be_stored_as(modified, @stat(path).modified) { fail TimeNotStored { path } }
 }
 
 pub data TimeNotStored { path: Text }

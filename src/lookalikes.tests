@@ -1,7 +1,7 @@
 // Different pictures that have a name, a time or a size in common.
-import server/scenarios { write_file }
-import ./samples { xmp_of }
-import ./trip { expect_time, pictures, succeed, with_tool }
+import server/scenarios { remove_file, write_file }
+import ./samples { stamp_of, xmp_of }
+import ./trip { expect_time, move_path, pictures, set_modified, succeed, with_tool }
 
 // Writes a raw file and a sidecar, with no preview.
 fn shoot_raw(name: Str, time: Str, camera: Str = "R6", raw_size: Int = 20) {
@@ -24,5 +24,87 @@ test "another camera's picture keeps its own time in a corrected one's place" wi
 
     _ = succeed("undo trip")
     expect pictures() == untouched
+  })
+}
+
+fn set_raw_time(name: Str, time: Str) {
+  set_modified("{name}.CR3", stamp_of("2026-07-14T{time}").file_time())
+}
+
+fn raw_and_sidecar(name: Str) -> List<trip.FileState> {
+  files = pictures()
+  [files["{name}.CR3"], files["{name}.xmp"]]
+}
+
+// Checks that repeating the correction gives a picture this time, and that undo takes it back.
+fn expect_fresh_start(name: Str, corrected: Str) {
+  untouched = raw_and_sidecar(name)
+  _ = succeed(an_hour_on)
+  expect_time(name, "2026-07-14T{corrected}+02:00")
+  _ = succeed("undo trip")
+  expect raw_and_sidecar(name) == untouched
+}
+
+test "a new picture isn't taken for a copy of one that has its raw size and its time"
+    with scenarios {
+  with_tool(() => {
+    shoot_raw("a/IMG_1", "09:00:00")
+    _ = succeed(an_hour_on)
+    (name, time, modified) = each(
+      ("a/IMG_2", "10:00:00", "20:00Z"),
+      ("a/IMG_2", "10:00:00+02:00", "20:00Z"),
+      ("a/IMG_2", "10:00:00", "10:00+02:00"),
+      ("b/IMG_1", "10:00:00", "20:00Z"),
+    )
+    shoot_raw(name, time)
+    set_raw_time(name, modified)
+    expect_fresh_start(name, "11:00")
+  })
+}
+
+test "a new picture isn't taken for a deleted one, where raw files are all one size"
+    with scenarios {
+  with_tool(() => {
+    shoot_raw("a/IMG_1", "09:00:00")
+    shoot_raw("a/IMG_2", "09:30:00")
+    _ = succeed(an_hour_on)
+    for suffix in [".CR3", ".xmp"] { remove_file("trip/a/IMG_2{suffix}") }
+    (name, time, corrected) =
+      each(("a/IMG_3", "10:30:00+02:00", "11:30"), ("a/IMG_2", "15:00:00", "16:00"))
+    shoot_raw(name, time)
+    set_raw_time(name, "20:00Z")
+    expect_fresh_start(name, corrected)
+  })
+}
+
+test "among those, a renamed picture with no note is known by its modification time"
+    with scenarios {
+  with_tool(() => {
+    shoot_raw("a/IMG_1", "09:00:00")
+    shoot_raw("a/IMG_2", "09:30:01")
+    untouched = raw_and_sidecar("a/IMG_2")
+    _ = succeed(an_hour_on)
+    for suffix in [".CR3", ".xmp"] { move_path("a/IMG_2{suffix}", "b/forum{suffix}") }
+    write_file("trip/b/forum.xmp", xmp_of("R6", "2026-07-14T10:30:01"))
+    set_raw_time("b/forum", "10:30:0{each(0..=2)}+02:00")  // FAT rounds it to an even second.
+
+    _ = succeed(an_hour_on)
+    expect_time("b/forum", "2026-07-14T10:30:01+02:00")
+    _ = succeed("undo trip")
+    expect raw_and_sidecar("b/forum") == untouched
+  })
+}
+
+test "a raw file's copy that has lost its note is known by its name or its modification time"
+    with scenarios {
+  with_tool(() => {
+    shoot_raw("a/IMG_1", "09:00:00")
+    _ = succeed(an_hour_on)
+    (name, modified) = each(("best/IMG_1", "20:00Z"), ("a/forum", "10:00+02:00"))
+    write_file("trip/{name}.CR3", pictures()["a/IMG_1.CR3"].text)
+    write_file("trip/{name}.xmp", xmp_of("R6", "2026-07-14T10:00:00+02:00"))
+    set_raw_time(name, modified)
+    _ = succeed(an_hour_on)
+    expect_time(name, "2026-07-14T10:00+02:00")
   })
 }

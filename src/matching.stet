@@ -6,6 +6,7 @@
 import ./album { Picture }
 import ./journal { Record }
 import ./names
+import ./stamp { Stamp }
 
 // What a picture has in common with a record. These compare field by field, so the weightiest
 // comes first.
@@ -18,15 +19,23 @@ data Likeness {
   has_name: Bool,
   has_file_name: Bool,
   has_camera: Bool,
+  has_given_time: Bool,  // one of its files has a time that it was given, as any disk may round it
+  has_rare_size: Bool,   // it shares an image whose size is that of no other shot's
+  has_two_sizes: Bool,   // it shares more than one image
 }
 
 Likeness is Ordered
 
 data Candidate { name: Text, likeness: Likeness }
 
-// The names of the records, by a second that they've shown and the size of one of their images.
-// With no size, it's all that have shown that second.
-type Index = Map<(Int, Int?), List<Text>>
+data Index {
+  // The names of the records, by a second that they've shown and the size of one of their images.
+  // With no size, it's all that have shown that second.
+  names: Map<(Int, Int?), List<Text>> = Map(),
+
+  // The sizes that images of different original times have, as some cameras' raw files all do.
+  common_sizes: Set<Int> = Set(),
+}
 
 // Returns the name of each picture's record, in the same order as `pictures`.
 pub fn find_records(pictures: [Picture], records: Map<Text, Record>) -> List<Text?> {
@@ -56,12 +65,19 @@ pub fn find_records(pictures: [Picture], records: Map<Text, Record>) -> List<Tex
 }
 
 fn index_of(records: Map<Text, Record>) -> Index {
-  var index = Index()
+  var index = Index {}, original_by_size = Map<Int, Stamp>()
   for name, record in records {
     images = record.images()
+    for (_, size) in images {
+      first = original_by_size.get_or_insert(size, record.original)
+      if first != record.original { index.common_sizes.add(size) }
+    }
+
     for time in record.times() {
-      index.get_or_insert((time.second(), none), []).push(name)
-      for (_, size) in images { index.get_or_insert((time.second(), size), []).push(name) }
+      index.names.get_or_insert((time.second(), none), []).push(name)
+      for (_, size) in images {
+        index.names.get_or_insert((time.second(), size), []).push(name)
+      }
     }
   }
 
@@ -70,7 +86,7 @@ fn index_of(records: Map<Text, Record>) -> Index {
 
 // The records that could be the picture's.
 fn candidates(picture: Picture, records: Map<Text, Record>, index: Index) -> List<Candidate> {
-  namesake = candidate(picture, picture.name, records)
+  namesake = candidate(picture, picture.name, records, index)
 
   // Most pictures are just as they were left, and thousands of scans may share one second.
   if namesake is some(same) and same.likeness.is_untouched() { return [same] }
@@ -78,49 +94,51 @@ fn candidates(picture: Picture, records: Map<Text, Record>, index: Index) -> Lis
   second = (picture.note()?.original else picture.shown()).second()
   var others = Set<Text>()
   for (_, size) in picture.images() {
-    if index.get((second, size)) is some(sharing) { others.extend(sharing) }
+    if index.names.get((second, size)) is some(sharing) { others.extend(sharing) }
   }
 
   // A picture may have no images, and a note can find its record though they were all edited.
   needs_no_size = picture.images().is_empty() or picture.note() is not none
-  if others.is_empty() and needs_no_size and index.get((second, none)) is some(all) {
+  if others.is_empty() and needs_no_size and index.names.get((second, none)) is some(all) {
     others.extend(all)
   }
 
-  var possible = others.filter_map(name => candidate(picture, name, records))
+  var possible = others.filter_map(name => candidate(picture, name, records, index))
   if namesake is some(same) { possible.push(same) }
   possible
 }
 
 // Returns none if the record can't be the picture's.
-fn candidate(picture: Picture, name: Str, records: Map<Text, Record>) -> Candidate? {
+fn candidate(picture: Picture, name: Str, records: Map<Text, Record>, index: Index) -> Candidate? {
   record = try records.get(name)
   if not album.could_be_one_camera(picture.camera, record.camera) { return none }
 
   note = picture.note()
   if note is some(noted) and noted.original != record.original { return none }
 
-  likeness = compare(picture, name, record)
+  likeness = compare(picture, name, record, index)
+  has_its_image = likeness.shares_image and (note is not none or likeness.has_sign_of_move())
   could_be = if likeness.has_name {
     // Cameras reuse names, so the name isn't enough.
-    likeness.has_second or likeness.shares_image
+    likeness.has_second or has_its_image
   } else {
     // A new picture may happen to show a time that another was given, so nor is the time.
-    has_more_in_common = likeness.shares_image
+    has_more_in_common = has_its_image
       or (note is not none and likeness.has_exact_time)
-      or (likeness.has_same_images and likeness.has_file_name)
+      or (likeness.has_file_name and (likeness.shares_image or likeness.has_same_images))
     likeness.has_second and has_more_in_common
   }
 
   if could_be { Candidate { name, likeness } } else { none }
 }
 
-fn compare(picture: Picture, name: Str, record: Record) -> Likeness {
+fn compare(picture: Picture, name: Str, record: Record, index: Index) -> Likeness {
   (images, recorded_images) = (picture.images(), record.images())
+  shared_sizes = images.intersection(recorded_images).map(((_, size)) => size)
   note = picture.note()
   Likeness {
     has_second: record.has_shown(note?.original else picture.shown()),
-    shares_image: images.has_any(recorded_images),
+    shares_image: not shared_sizes.is_empty(),
     has_same_images: images == recorded_images,
     has_modified_time: picture.files.any(file => {
       record.files.get(picture.suffix_of(file))?.modified == file.stat.modified
@@ -130,11 +148,33 @@ fn compare(picture: Picture, name: Str, record: Record) -> Likeness {
     has_name: name == picture.name,
     has_file_name: names.file_name(name) == names.file_name(picture.name),
     has_camera: record.camera == picture.camera,
+    has_given_time: picture.files.any(file => {
+      record.written.any(time => stamp.could_be_stored_as(time.file_time(), file.stat.modified))
+    }),
+    has_rare_size: shared_sizes.any(size => not index.common_sizes.has(size)),
+    has_two_sizes: shared_sizes.size > 1,
   }
 }
 
 fn Likeness.is_untouched(self) -> Bool {
   @has_name and @has_second and @has_same_images and @has_modified_time and @has_exact_time
+}
+
+// Some raw files are all one size, so without a note it takes more than that to know an image.
+fn Likeness.has_sign_of_move(self) -> Bool {
+  @has_modified_time
+    or @has_given_time
+    or @has_two_sizes
+    or (@has_rare_size and (@has_exact_time or @has_name))
+}
+
+// A copy needs more than a move does. A new picture that's taken for one loses its own time for
+// good, and it can have a sign or two by chance.
+fn Likeness.has_signs_of_copy(self) -> Bool {
+  signs = [@has_file_name, @has_exact_time, @has_given_time, @has_rare_size, @has_two_sizes]
+  signs.count(sign => sign) >= 3
+    or (@has_two_sizes and @has_rare_size)
+    or (@has_name and @has_given_time)  // It's still in its place, and its copy got the record.
 }
 
 // Whether a picture is a copy of the one that has the record, and not a different picture.
@@ -148,7 +188,6 @@ fn is_copy(picture: Picture, record: Record, likeness: Likeness) -> Bool {
   // One that shows the original time loses nothing by starting afresh.
   if not likeness.has_second or picture.shown().shows_same_second(record.original) { return false }
 
-  // Another card's raw file may well have the same size, so that alone isn't enough.
-  is_same_shot
-    or (likeness.has_same_images and (likeness.has_file_name or picture.images().size > 1))
+  if picture.images().is_empty() { return likeness.has_same_images and likeness.has_file_name }
+  (is_same_shot or likeness.has_same_images) and likeness.has_signs_of_copy()
 }

@@ -62,6 +62,13 @@ pub fn Stamp.file_time(self) -> FileTime {
   FileTime.from_seconds(instant.floor_div(1000), instant.floor_mod(1000) * 1_000_000)
 }
 
+// FAT, the coarsest disk in use, rounds a time to two seconds.
+const coarsest_seconds = 2
+
+pub fn could_be_stored_as(given: FileTime, stored: FileTime) -> Bool {
+  (i128(stored.seconds) - given.seconds).abs() <= coarsest_seconds
+}
+
 // Returns none if a clock at this offset would be outside the years 0 to 9999.
 pub fn Stamp.at(instant: Int, offset: time.Offset) -> Stamp? {
   claim if result is some(stamp) { stamp.instant() == instant and stamp.offset == offset }

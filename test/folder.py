@@ -43,10 +43,10 @@ def snapshot(top):
     return files
 
 
-def expect_time(name, time):
+def expect_time(name, time, suffixes=SUFFIXES):
     """Reads the sidecar with Python's own XML parser."""
     description = ElementTree.parse(name + ".xmp").getroot()[0][0]
     shown = datetime.fromisoformat(description.get(f"{{{EXIF}}}DateTimeOriginal"))
     assert shown == time and shown.utcoffset() == time.utcoffset(), (name, shown, time)
-    for suffix in SUFFIXES:
+    for suffix in suffixes:
         assert os.stat(name + suffix).st_mtime_ns == round(time.timestamp() * 1000) * 10**6, name
