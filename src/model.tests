@@ -10,11 +10,21 @@ type Hour = Int where 8 <= it <= 11
 type Choice = Int where 0 <= it <= 5
 type Folder = a | b | c
 
+table Camera | model: Str {
+  canon      | "Canon"
+  fuji       | "Fuji"
+  unnamed    | ""
+}
+
+// The later pictures are chosen from those of the first one's camera.
+type KnownHours = List<(Choice, Hour)> where 2 <= it.size <= 3
+
 type Step =
   | correct(known: Choice, truth: Hour)
+  | correct_drift(KnownHours)
   | undo
   | undo_camera(Choice)
-  | add_picture(Hour, Folder, names_camera: Bool)
+  | add_picture(Hour, Folder, Camera)
   | rename(Choice)
   | move(Choice, Folder)
   | move_all(from: Folder, to: Folder)
@@ -27,8 +37,8 @@ type Steps = List<Step> where it.size <= 8
 data Shot {
   folder: Folder,
   stem: Text,
-  model: Text,  // empty if its sidecar names no camera
-  original: Int,
+  model: Text,    // empty if its sidecar names no camera
+  original: Int,  // in minutes, as is `corrected`
   corrected: Int? = none,
   as_left: List<trip.FileState>? = none,  // by an editor, if no command has covered it since
   untouched: List<trip.FileState>,
@@ -48,27 +58,73 @@ fn Shot.move_to(edit self, folder: Folder, stem: Str) {
   if from != @name() { move_files(from, @name()) }
 }
 
-fn at_hour(hour: Int) -> Text { "2026-07-14T{hour.zero_pad(2)}:00:00+02:00" }
+fn at_minute(minute: Int) -> Text {
+  "2026-07-14T{(minute / 60).zero_pad(2)}:{(minute % 60).zero_pad(2)}:00+02:00"
+}
+
+data KnownShift { original: Int, shift: Int }
+
+// The shift changes evenly between known pictures, and beyond them for as long again as they span.
+fn shift_at(original: Int, known: [KnownShift]) -> Int {
+  var sorted = known.sorted_by(each => each.original)
+  sorted.dedup()
+  if sorted.size == 1 { return sorted[0].shift }
+
+  var from = sorted[0], to = sorted[sorted.size - 1]
+  for at in 1..sorted.size {
+    if sorted[at - 1].original <= original <= sorted[at].original {
+      (from, to) = (sorted[at - 1], sorted[at])
+    }
+  }
+
+  span = to.original - from.original
+  from.shift + (to.shift - from.shift) * (original - from.original).clamp(-span, 2 * span) / span
+}
+
+fn correct(edit shots: List<Shot>, hours: [(Choice, Hour)]) {
+  first = shots[hours[0].0 % shots.size]
+  its_shots = shots.filter(shot => shot.camera() == first.camera())
+  var command = "apply trip", known = List<KnownShift>()
+  for at, (choice, hour) in hours {
+    shot = if at == 0 { first } else { its_shots[choice % its_shots.size] }
+    command.add(" {shot.name()}={at_minute(hour * 60)}")
+    known.push(KnownShift { original: shot.original, shift: hour * 60 - shot.original })
+  }
+
+  keeps_order = known.all(a => {
+    known.all(b => (a.original < b.original) == (a.original + a.shift < b.original + b.shift))
+  })
+
+  if not keeps_order {
+    before = snapshot()
+    outcome = run_command(command)
+    expect outcome.exit_code == 1 and outcome.stderr.contains("would not keep its shooting order")
+    expect snapshot() == before
+    return
+  }
+
+  _ = succeed(command)
+  for edit shot in shots {
+    if shot.camera() == first.camera() {
+      shot.settle(shot.original + shift_at(shot.original, known))
+    }
+  }
+}
 
 // Each has a longer name than the last, so that their images differ in size as real ones do.
-fn add_shot(edit shots: List<Shot>, hour: Int, folder: Folder, model: Str) {
+fn add_shot(edit shots: List<Shot>, hour: Int, folder: Folder, camera: Camera) {
+  (model, original) = (camera.model, hour * 60)
   stem = "P".repeat(shots.size + 1)
   name = "{folder.name}/{stem}"
-  shoot(name, model, at_hour(hour))
+  shoot(name, model, at_minute(original))
   backdate(name, shots.size)
-  shots.push(Shot { folder, stem, model, original: hour, untouched: files_of(name) })
+  shots.push(Shot { folder, stem, model, original, untouched: files_of(name) })
 }
 
 fn take_step(edit shots: List<Shot>, step: Step) {
   match step {
-    :correct(choice, truth) => {
-      known = shots[choice % shots.size]
-      _ = succeed("apply trip {known.name()}={at_hour(truth)}")
-      shift = truth - known.original
-      for edit shot in shots {
-        if shot.camera() == known.camera() { shot.settle(shot.original + shift) }
-      }
-    }
+    :correct(choice, truth) => correct(edit shots, [(choice, truth)])
+    :correct_drift(hours) => correct(edit shots, hours)
     :undo => {
       _ = succeed("undo trip")
       for edit shot in shots { shot.settle(none) }
@@ -80,8 +136,7 @@ fn take_step(edit shots: List<Shot>, step: Step) {
         if shot.camera() == camera { shot.settle(none) }
       }
     }
-    :add_picture(hour, folder, names_camera) =>
-      add_shot(edit shots, hour, folder, if names_camera { "Canon" } else { "" })
+    :add_picture(hour, folder, camera) => add_shot(edit shots, hour, folder, camera)
     :rename(choice) => {
       edit shot = shots[choice % shots.size]
       shot.move_to(shot.folder, "{shot.stem}x")
@@ -101,34 +156,34 @@ fn take_step(edit shots: List<Shot>, step: Step) {
     }
     :drop_note(choice, drops_offset) => {
       edit shot = shots[choice % shots.size]
-      hour = shot.corrected else return
+      minute = shot.corrected else return
 
       // Undo leaves a time alone if it's already the original, so that one keeps its spelling.
-      offset = if drops_offset and hour != shot.original { "" } else { "+02:00" }
-      time = at_hour(hour).replace("+02:00", offset)
+      offset = if drops_offset and minute != shot.original { "" } else { "+02:00" }
+      time = at_minute(minute).replace("+02:00", offset)
       write_file("trip/{shot.name()}.xmp", xmp_of(shot.model, time))
       shot.as_left = files_of(shot.name())
     }
   }
 }
 
-test "each picture is its original plus the latest shift, or else just as it was" (steps: Steps)
-    with scenarios {
-  set_time_limit(300s)
+fn check_steps(steps: [Step]) {
   with_tool(() => {
     var shots = List<Shot>()
-    for hour in [9, 10] { add_shot(edit shots, hour, :a, "Canon") }
-    for folder in [Folder.a, Folder.b] { add_shot(edit shots, 9, folder, "") }
+    for hour in [9, 10] { add_shot(edit shots, hour, :a, :canon) }
+    for folder in [Folder.a, Folder.b] { add_shot(edit shots, 9, folder, :unnamed) }
+    add_shot(edit shots, 10, :a, :fuji)
+    add_shot(edit shots, 11, :b, :canon)
     first_steps = [Step.correct(0, 10), Step.correct(2, 10), Step.correct(3, 11)]
     for step in first_steps + steps + [Step.correct(1, 8), Step.correct(2, 8), Step.undo] {
       take_step(edit shots, step)
-      if step is not :correct(_, _) | :undo | :undo_camera(_) { continue }
+      if step is not :correct(_, _) | :correct_drift(_) | :undo | :undo_camera(_) { continue }
 
       for shot in shots {
         if shot.as_left is some(files) {
           expect files_of(shot.name()) == files
-        } else if shot.corrected is some(hour) {
-          expect_time(shot.name(), at_hour(hour))
+        } else if shot.corrected is some(minute) {
+          expect_time(shot.name(), at_minute(minute))
         } else {
           expect files_of(shot.name()) == shot.untouched
         }
@@ -137,6 +192,25 @@ test "each picture is its original plus the latest shift, or else just as it was
       if shots.all(shot => shot.corrected is none) { expect snapshot().size == 3 * shots.size }
     }
   })
+}
+
+test "each picture is its original plus the latest shift, or else just as it was" (steps: Steps)
+    with scenarios {
+  set_time_limit(300s)
+  check_steps(steps)
+}
+
+// Most generated drift is refused, so this tries each kind that isn't.
+test "drift is followed between the known pictures and beyond them" with scenarios {
+  hours: KnownHours =
+    each([(0, 8), (5, 11)], [(5, 10), (0, 9)], [(1, 8), (5, 10)], [(5, 11), (0, 8), (1, 10)])
+  check_steps([
+    :add_picture(8, :c, :canon),
+    :correct_drift(hours),
+    :drop_note(1, true),
+    :rename(1),
+    :correct_drift(hours),
+  ])
 }
 
 test "nothing is shifted twice when the journal is lost, or the tool is run in a subfolder"
