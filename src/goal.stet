@@ -65,6 +65,7 @@ pub fn Goal.record(self) -> Record {
     camera: picture.camera,
     original: @history.original,
     lacks_times: @history.lacks_times(),
+    latest: [picture.shown(), @time()],
   }
 
   if @history.record is some(earlier) {

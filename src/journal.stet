@@ -35,6 +35,10 @@ pub data Record {
 
   // What it still has to become, if it left its camera while that was unfinished.
   pending: Outcome? = none,
+
+  // The time that it was left showing, or until the work is finished, the ones before and after.
+  // It's empty in an earlier release's record.
+  latest: List<Stamp> = [],
 }
 
 pub type Outcome = corrected(Stamp) | restored

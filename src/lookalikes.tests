@@ -1,7 +1,9 @@
 // Different pictures that have a name, a time or a size in common.
-import server/scenarios { remove_file, write_file }
+import server/scenarios { main_host, remove_file, run_command, write_file }
 import ./samples { stamp_of, xmp_of }
-import ./trip { expect_time, move_path, pictures, set_modified, succeed, with_tool }
+import ./trip {
+  expect_time, files_of, move_path, pictures, raw_only, set_modified, succeed, with_tool,
+}
 
 // Writes a raw file and a sidecar, with no preview.
 fn shoot_raw(name: Str, time: Str, camera: Str = "R6", raw_size: Int = 20) {
@@ -31,18 +33,13 @@ fn set_raw_time(name: Str, time: Str) {
   set_modified("{name}.CR3", stamp_of("2026-07-14T{time}").file_time())
 }
 
-fn raw_and_sidecar(name: Str) -> List<trip.FileState> {
-  files = pictures()
-  [files["{name}.CR3"], files["{name}.xmp"]]
-}
-
 // Checks that repeating the correction gives a picture this time, and that undo takes it back.
 fn expect_fresh_start(name: Str, corrected: Str) {
-  untouched = raw_and_sidecar(name)
+  untouched = files_of(name, raw_only)
   _ = succeed(an_hour_on)
   expect_time(name, "2026-07-14T{corrected}+02:00")
   _ = succeed("undo trip")
-  expect raw_and_sidecar(name) == untouched
+  expect files_of(name, raw_only) == untouched
 }
 
 test "a new picture isn't taken for a copy of one that has its raw size and its time"
@@ -82,7 +79,7 @@ test "among those, a renamed picture with no note is known by its modification t
   with_tool(() => {
     shoot_raw("a/IMG_1", "09:00:00")
     shoot_raw("a/IMG_2", "09:30:01")
-    untouched = raw_and_sidecar("a/IMG_2")
+    untouched = files_of("a/IMG_2", raw_only)
     _ = succeed(an_hour_on)
     for suffix in [".CR3", ".xmp"] { move_path("a/IMG_2{suffix}", "b/forum{suffix}") }
     write_file("trip/b/forum.xmp", xmp_of("R6", "2026-07-14T10:30:01"))
@@ -91,7 +88,7 @@ test "among those, a renamed picture with no note is known by its modification t
     _ = succeed(an_hour_on)
     expect_time("b/forum", "2026-07-14T10:30:01+02:00")
     _ = succeed("undo trip")
-    expect raw_and_sidecar("b/forum") == untouched
+    expect files_of("b/forum", raw_only) == untouched
   })
 }
 
@@ -106,5 +103,41 @@ test "a raw file's copy that has lost its note is known by its name or its modif
     set_raw_time(name, modified)
     _ = succeed(an_hour_on)
     expect_time(name, "2026-07-14T10:00+02:00")
+  })
+}
+
+// IMG_1 is corrected to the time that IMG_2's sidecar and raw file had, and both lose their notes.
+fn with_overlapping_pair(offset: Str, scene: fn()) {
+  with_tool(() => {
+    for (name, time) in [("a/IMG_1", "09:00:00"), ("a/IMG_2", "10:00:00")] {
+      shoot_raw(name, time)
+      set_raw_time(name, "{time}+02:00")
+    }
+
+    _ = succeed(an_hour_on)
+    write_file("trip/a/IMG_1.xmp", xmp_of("R6", "2026-07-14T10:00:00{offset}") + " ".repeat(50_000))
+    write_file("trip/a/IMG_2.xmp", xmp_of("R6", "2026-07-14T11:00:00{offset}"))
+    scene()
+  })
+}
+
+test "a picture with no note isn't taken for the one that was shot at its corrected time"
+    with scenarios {
+  with_overlapping_pair(each("", "+02:00"), () => {
+    _ = succeed(an_hour_on)
+    expect_time("a/IMG_2", "2026-07-14T11:00+02:00")
+    _ = succeed("undo trip")
+    expect pictures()["a/IMG_1.xmp"].text.trim() == xmp_of("R6", "2026-07-14T09:00:00")
+  })
+}
+
+test "nor for one that an interrupted correction was about to give its time" with scenarios {
+  with_overlapping_pair(each("", "+02:00"), () => {
+    main_host().edit_disk(disk => { disk.free_bytes = 20_000 })  // IMG_1's sidecar doesn't fit.
+    expect run_command("apply trip a/IMG_1=2026-07-14T11:00+02:00").exit_code == 3
+    main_host().edit_disk(disk => { disk.free_bytes = 1_000_000 })
+    _ = succeed("resume trip")
+    expect_time("a/IMG_1", "2026-07-14T11:00+02:00")
+    expect_time("a/IMG_2", "2026-07-14T12:00+02:00")
   })
 }

@@ -15,6 +15,7 @@ data Likeness {
   shares_image: Bool,
   has_same_images: Bool,
   has_modified_time: Bool,  // one of its files has the time that it had, or one that it was given
+  is_current: Bool,         // the record's picture wasn't left showing another second
   has_exact_time: Bool,     // the correction in its note, or else the time that it shows
   has_name: Bool,
   has_file_name: Bool,
@@ -144,6 +145,8 @@ fn compare(picture: Picture, name: Str, record: Record, index: Index) -> Likenes
       record.files.get(picture.suffix_of(file))?.modified == file.stat.modified
         or record.gave(file.stat.modified)
     }),
+    is_current: record.latest.is_empty()
+      or record.latest.any(time => time.shows_same_second(picture.shown())),
     has_exact_time: record.times().has(note?.corrected else picture.shown()),
     has_name: name == picture.name,
     has_file_name: names.file_name(name) == names.file_name(picture.name),
@@ -157,7 +160,12 @@ fn compare(picture: Picture, name: Str, record: Record, index: Index) -> Likenes
 }
 
 fn Likeness.is_untouched(self) -> Bool {
-  @has_name and @has_second and @has_same_images and @has_modified_time and @has_exact_time
+  @has_name
+    and @has_second
+    and @has_same_images
+    and @has_modified_time
+    and @is_current
+    and @has_exact_time
 }
 
 // Some raw files are all one size, so without a note it takes more than that to know an image.

@@ -13,6 +13,7 @@ type Folder = a | b | c
 table Camera | model: Str {
   canon      | "Canon"
   fuji       | "Fuji"
+  sony       | "Sony"  // It writes no previews, and its raw files are all one size.
   unnamed    | ""
 }
 
@@ -37,6 +38,7 @@ type Steps = List<Step> where it.size <= 8
 data Shot {
   folder: Folder,
   stem: Text,
+  suffixes: List<Text>,
   model: Text,    // empty if its sidecar names no camera
   original: Int,  // in minutes, as is `corrected`
   corrected: Int? = none,
@@ -45,6 +47,8 @@ data Shot {
 }
 
 fn Shot.name(self) -> Text { "{@folder.name}/{@stem}" }
+
+fn Shot.files(self) -> List<trip.FileState> { files_of(@name(), @suffixes) }
 
 fn Shot.camera(self) -> Text {
   if @model.is_empty() { "unnamed camera in ./{@folder.name}/" } else { @model }
@@ -55,7 +59,7 @@ fn Shot.settle(edit self, corrected: Int?) { (@corrected, @as_left) = (corrected
 fn Shot.move_to(edit self, folder: Folder, stem: Str) {
   from = @name()
   (@folder, @stem) = (folder, stem)
-  if from != @name() { move_files(from, @name()) }
+  if from != @name() { move_files(from, @name(), @suffixes) }
 }
 
 fn at_minute(minute: Int) -> Text {
@@ -111,14 +115,23 @@ fn correct(edit shots: List<Shot>, hours: [(Choice, Hour)]) {
   }
 }
 
-// Each has a longer name than the last, so that their images differ in size as real ones do.
+// Each has a longer name than the last, so that their images differ in size as most real ones do.
 fn add_shot(edit shots: List<Shot>, hour: Int, folder: Folder, camera: Camera) {
   (model, original) = (camera.model, hour * 60)
   stem = "P".repeat(shots.size + 1)
   name = "{folder.name}/{stem}"
-  shoot(name, model, at_minute(original))
-  backdate(name, shots.size)
-  shots.push(Shot { folder, stem, model, original, untouched: files_of(name) })
+  if camera is :sony {
+    // Two of one second and one size may get each other's modification times, as NOTES.md says.
+    if shots.any(shot => shot.model == model and shot.original == original) { return }
+    write_file("trip/{name}.CR3", name.pad_end(100))
+    write_file("trip/{name}.xmp", xmp_of(model, at_minute(original)))
+  } else {
+    shoot(name, model, at_minute(original))
+  }
+
+  suffixes = if camera is :sony { trip.raw_only } else { trip.usual_suffixes }
+  backdate(name, shots.size, suffixes)
+  shots.push(Shot { folder, stem, suffixes, model, original, untouched: files_of(name, suffixes) })
 }
 
 fn take_step(edit shots: List<Shot>, step: Step) {
@@ -162,55 +175,77 @@ fn take_step(edit shots: List<Shot>, step: Step) {
       offset = if drops_offset and minute != shot.original { "" } else { "+02:00" }
       time = at_minute(minute).replace("+02:00", offset)
       write_file("trip/{shot.name()}.xmp", xmp_of(shot.model, time))
-      shot.as_left = files_of(shot.name())
+      shot.as_left = shot.files()
     }
   }
 }
 
-fn check_steps(steps: [Step]) {
+fn check_steps(first_shots: [(Hour, Folder, Camera)], steps: [Step]) {
   with_tool(() => {
     var shots = List<Shot>()
-    for hour in [9, 10] { add_shot(edit shots, hour, :a, :canon) }
-    for folder in [Folder.a, Folder.b] { add_shot(edit shots, 9, folder, :unnamed) }
-    add_shot(edit shots, 10, :a, :fuji)
-    add_shot(edit shots, 11, :b, :canon)
-    first_steps = [Step.correct(0, 10), Step.correct(2, 10), Step.correct(3, 11)]
-    for step in first_steps + steps + [Step.correct(1, 8), Step.correct(2, 8), Step.undo] {
+    for (hour, folder, camera) in first_shots { add_shot(edit shots, hour, folder, camera) }
+    for step in steps + [Step.correct(1, 8), Step.correct(2, 8), Step.undo] {
       take_step(edit shots, step)
       if step is not :correct(_, _) | :correct_drift(_) | :undo | :undo_camera(_) { continue }
 
       for shot in shots {
         if shot.as_left is some(files) {
-          expect files_of(shot.name()) == files
+          expect shot.files() == files
         } else if shot.corrected is some(minute) {
           expect_time(shot.name(), at_minute(minute))
         } else {
-          expect files_of(shot.name()) == shot.untouched
+          expect shot.files() == shot.untouched
         }
       }
 
-      if shots.all(shot => shot.corrected is none) { expect snapshot().size == 3 * shots.size }
+      if shots.all(shot => shot.corrected is none) {
+        expect snapshot().size == shots.sum(shot => shot.suffixes.size)
+      }
     }
   })
 }
 
+const mixed_shots: List<(Hour, Folder, Camera)> = [
+  (9, :a, :canon),
+  (10, :a, :canon),
+  (9, :a, :unnamed),
+  (9, :b, :unnamed),
+  (10, :a, :fuji),
+  (11, :b, :canon),
+]
+
 test "each picture is its original plus the latest shift, or else just as it was" (steps: Steps)
     with scenarios {
   set_time_limit(300s)
-  check_steps(steps)
+  check_steps(mixed_shots, [Step.correct(0, 10), Step.correct(2, 10), Step.correct(3, 11)] + steps)
 }
 
 // Most generated drift is refused, so this tries each kind that isn't.
 test "drift is followed between the known pictures and beyond them" with scenarios {
   hours: KnownHours =
     each([(0, 8), (5, 11)], [(5, 10), (0, 9)], [(1, 8), (5, 10)], [(5, 11), (0, 8), (1, 10)])
-  check_steps([
+  check_steps(mixed_shots, [
     :add_picture(8, :c, :canon),
     :correct_drift(hours),
     :drop_note(1, true),
     :rename(1),
     :correct_drift(hours),
   ])
+}
+
+fn check_one_size(steps: [Step]) {
+  check_steps([(8, :a, :sony), (9, :a, :sony)], [Step.correct(0, 9)] + steps)
+}
+
+test "so is each picture of a camera whose raw files are all one size" (steps: Steps)
+    with scenarios {
+  set_time_limit(300s)
+  check_one_size(steps)
+}
+
+test "one of those isn't taken for the picture that had its name and its time before"
+    with scenarios {
+  check_one_size([:correct(0, 8), :trade_places(1, 0), :drop_note(1, false)])
 }
 
 test "nothing is shifted twice when the journal is lost, or the tool is run in a subfolder"

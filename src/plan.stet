@@ -66,6 +66,10 @@ pub fn make(album: Album, saved: Journal, request: Request, discards_edits: Bool
   for goal in goals { during.pictures[goal.history.picture.name] = goal.record() }
 
   var after = Journal { ..during, unfinished: Set() }
+  for goal in correcting {
+    after.pictures[goal.history.picture.name].latest = [goal.time()]
+  }
+
   for goal in strays {
     during.pictures[goal.history.picture.name].pending = goal.outcome
   }

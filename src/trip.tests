@@ -8,6 +8,9 @@ import ./names
 import ./samples { stamp_of, xmp_of }
 import ./sidecar
 
+pub const usual_suffixes: List<Text> = [".CR3", ".JPG", ".xmp"]
+pub const raw_only: List<Text> = [".CR3", ".xmp"]
+
 // Writes a raw file, a preview and a sidecar in trip/. If `camera` is empty, the sidecar names
 // none.
 pub fn shoot(name: Str, camera: Str, time: Str) {
@@ -17,8 +20,8 @@ pub fn shoot(name: Str, camera: Str, time: Str) {
 }
 
 // Gives each of a picture's files a modification time of its own, `age` days into 2020.
-pub fn backdate(name: Str, age: Int) {
-  for at, suffix in [".CR3", ".JPG", ".xmp"] {
+pub fn backdate(name: Str, age: Int, suffixes: [Text] = usual_suffixes) {
+  for at, suffix in suffixes {
     set_modified(name + suffix, FileTime.from_seconds(1_577_836_800 + age * 86_400 + at))
   }
 }
@@ -44,8 +47,8 @@ pub fn move_path(from: Str, to: Str) {
   })
 }
 
-pub fn move_files(from: Str, to: Str) {
-  for suffix in [".CR3", ".JPG", ".xmp"] { move_path(from + suffix, to + suffix) }
+pub fn move_files(from: Str, to: Str, suffixes: [Text] = usual_suffixes) {
+  for suffix in suffixes { move_path(from + suffix, to + suffix) }
 }
 
 // The Canon's clock is an hour slow. The Fuji's is right at first, and gains ten seconds a day.
@@ -82,9 +85,9 @@ pub fn snapshot() -> Map<Text, FileState> {
   })
 }
 
-pub fn files_of(name: Str) -> List<FileState> {
+pub fn files_of(name: Str, suffixes: [Text] = usual_suffixes) -> List<FileState> {
   files = snapshot()
-  [files["{name}.CR3"], files["{name}.JPG"], files["{name}.xmp"]]
+  suffixes.map(suffix => files[name + suffix])
 }
 
 // Every file but the journal.
