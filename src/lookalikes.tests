@@ -2,7 +2,7 @@
 import server/scenarios { main_host, remove_file, run_command, write_file }
 import ./samples { stamp_of, xmp_of }
 import ./trip {
-  expect_time, files_of, move_path, pictures, raw_only, set_modified, succeed, with_tool,
+  expect_time, files_of, move_files, pictures, raw_only, set_modified, succeed, with_tool,
 }
 
 // Writes a raw file and a sidecar, with no preview.
@@ -65,7 +65,7 @@ test "a new picture isn't taken for a deleted one, where raw files are all one s
     shoot_raw("a/IMG_1", "09:00:00")
     shoot_raw("a/IMG_2", "09:30:00")
     _ = succeed(an_hour_on)
-    for suffix in [".CR3", ".xmp"] { remove_file("trip/a/IMG_2{suffix}") }
+    for suffix in raw_only { remove_file("trip/a/IMG_2{suffix}") }
     (name, time, corrected) =
       each(("a/IMG_3", "10:30:00+02:00", "11:30"), ("a/IMG_2", "15:00:00", "16:00"))
     shoot_raw(name, time)
@@ -81,7 +81,7 @@ test "among those, a renamed picture with no note is known by its modification t
     shoot_raw("a/IMG_2", "09:30:01")
     untouched = files_of("a/IMG_2", raw_only)
     _ = succeed(an_hour_on)
-    for suffix in [".CR3", ".xmp"] { move_path("a/IMG_2{suffix}", "b/forum{suffix}") }
+    move_files("a/IMG_2", "b/forum", raw_only)
     write_file("trip/b/forum.xmp", xmp_of("R6", "2026-07-14T10:30:01"))
     set_raw_time("b/forum", "10:30:0{each(0..=2)}+02:00")  // FAT rounds it to an even second.
 
@@ -139,5 +139,18 @@ test "nor for one that an interrupted correction was about to give its time" wit
     _ = succeed("resume trip")
     expect_time("a/IMG_1", "2026-07-14T11:00+02:00")
     expect_time("a/IMG_2", "2026-07-14T12:00+02:00")
+  })
+}
+
+test "a renamed picture's note outweighs a new picture that's as like its record" with scenarios {
+  with_tool(() => {
+    shoot_raw("a/IMG_1", "09:00:00")
+    shoot_raw("a/IMG_2", "09:30:00")
+    _ = succeed(an_hour_on)
+    move_files("a/IMG_2", "c/forum", raw_only)
+    name = each("b/IMG_3", "d/IMG_3")
+    shoot_raw(name, "10:30:00+02:00")
+    set_raw_time(name, "10:30+02:00")
+    expect_fresh_start(name, "11:30")
   })
 }

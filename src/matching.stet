@@ -20,6 +20,7 @@ data Likeness {
   has_name: Bool,
   has_file_name: Bool,
   has_camera: Bool,
+  has_note: Bool,
   has_given_time: Bool,  // one of its files has a time that it was given, as any disk may round it
   has_rare_size: Bool,   // it shares an image whose size is that of no other shot's
   has_two_sizes: Bool,   // it shares more than one image
@@ -151,6 +152,7 @@ fn compare(picture: Picture, name: Str, record: Record, index: Index) -> Likenes
     has_name: name == picture.name,
     has_file_name: names.file_name(name) == names.file_name(picture.name),
     has_camera: record.camera == picture.camera,
+    has_note: note is not none,
     has_given_time: picture.files.any(file => {
       record.written.any(time => stamp.could_be_stored_as(time.file_time(), file.stat.modified))
     }),
