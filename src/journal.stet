@@ -47,6 +47,15 @@ pub data OriginalFile { modified: FileTime, size: Int }
 
 pub fn Journal.is_empty(self) -> Bool { self == Journal {} }
 
+// Frees a name for another picture. The record of one that has left it moves to a hidden folder,
+// where no picture is ever found.
+pub fn Journal.set_aside(edit self, name: Str) {
+  record = @pictures.swap_remove(name) else return
+  var hidden = ".away/{name}"
+  while @pictures.has(hidden) { hidden = ".{hidden}" }
+  @pictures[hidden] = record
+}
+
 // The first release recorded a moved picture afresh if it named no camera, with the modification
 // times that its correction had given it. This joins such a record to the one before it.
 pub fn Journal.with_records_joined(self, pictures: [Picture]) -> Journal {

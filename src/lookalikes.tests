@@ -2,7 +2,7 @@
 import server/scenarios { main_host, remove_file, run_command, write_file }
 import ./samples { stamp_of, xmp_of }
 import ./trip {
-  expect_time, files_of, move_files, pictures, raw_only, set_modified, succeed, with_tool,
+  expect_time, files_of, move_files, pictures, raw_only, set_modified, snapshot, succeed, with_tool,
 }
 
 // Writes a raw file and a sidecar, with no preview.
@@ -152,5 +152,25 @@ test "a renamed picture's note outweighs a new picture that's as like its record
     shoot_raw(name, "10:30:00+02:00")
     set_raw_time(name, "10:30+02:00")
     expect_fresh_start(name, "11:30")
+  })
+}
+
+test "a picture that's away keeps its record when another takes its name" with scenarios {
+  with_tool(() => {
+    shoot_raw("a/IMG_1", "09:00:00")
+    shoot_raw("b/IMG_7", "15:00:00", each("R6", "R5"), raw_size: 30)
+    untouched = snapshot()
+    _ = succeed(an_hour_on)
+    if each(false, true) {
+      write_file("trip/a/IMG_1.xmp", xmp_of("R6", "2026-07-14T10:00:00"))
+    }
+
+    move_files("a/IMG_1", ".away", raw_only)
+    move_files("b/IMG_7", "a/IMG_1", raw_only)
+    _ = succeed(an_hour_on)
+    move_files("a/IMG_1", "b/IMG_7", raw_only)
+    move_files(".away", "a/IMG_1", raw_only)
+    _ = succeed("undo trip")
+    expect snapshot() == untouched
   })
 }

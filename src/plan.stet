@@ -63,7 +63,10 @@ pub fn make(album: Album, saved: Journal, request: Request, discards_edits: Bool
 
   goals = correcting + restoring
   follow_moves(edit during, histories)
-  for goal in goals { during.pictures[goal.history.picture.name] = goal.record() }
+  for goal in goals {
+    if goal.history.record is none { during.set_aside(goal.history.picture.name) }
+    during.pictures[goal.history.picture.name] = goal.record()
+  }
 
   var after = Journal { ..during, unfinished: Set() }
   for goal in correcting {
@@ -193,6 +196,7 @@ fn follow_moves(edit journal: Journal, histories: [History]) {
   journal.pictures.retain((name, _) => not found.has(name))
   for each in histories {
     if each.record is some(record) {
+      journal.set_aside(each.picture.name)
       journal.pictures[each.picture.name] = Record { ..record, camera: each.picture.camera }
     }
   }
