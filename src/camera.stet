@@ -9,6 +9,10 @@ pub type Impossible = reverses_order(first: Known, second: Known) | mixed_offset
 pub fn correct_times(originals: [Stamp], known: KnownTimes) -> List<Stamp> {
   claim if succeeds { result.size == originals.size }
 
+  // Known times count as out of order just when two of them disagree with the camera.
+  claim if succeeds { agree_on_order(known) }
+  claim if fails Impossible.reverses_order(_, _) { not agree_on_order(known) }
+
   // No two pictures change places, by the instant or by the time that an editor shows.
   claim if succeeds {
     every a in 0..originals.size {
@@ -25,6 +29,27 @@ pub fn correct_times(originals: [Stamp], known: KnownTimes) -> List<Stamp> {
     every at in 0..originals.size {
       every each in known {
         if each.original == originals[at] { result[at].instant() == each.truth.instant() }
+      }
+    }
+  }
+
+  // With one known time, the pictures stay exactly as far from that one as they were.
+  claim if succeeds and known.size == 1 {
+    every at in 0..originals.size {
+      result[at].instant() == shifted_like(known[0], originals[at])
+    }
+  }
+
+  // No picture is flung far away. If each known time alone would put it from `low` to `high`, it's
+  // not outside that range by more than its width.
+  claim if succeeds {
+    every at in 0..originals.size {
+      every low: Int {
+        every high: Int {
+          if puts_between(known, originals[at], low, high) {
+            low - (high - low) <= result[at].instant() <= high + (high - low)
+          }
+        }
       }
     }
   }
@@ -62,7 +87,54 @@ pub fn correct_times(originals: [Stamp], known: KnownTimes) -> List<Stamp> {
     }
   }
 
+  prove every at in 0..originals.size {
+    every low: Int {
+      every high: Int {
+        if puts_between(known, originals[at], low, high) {
+          low - (high - low) <= corrected[at].instant() <= high + (high - low)
+        }
+      }
+    }
+  } by {
+    if puts_between(known, originals[at], low, high) {
+      reading = scale.reading(originals[at])
+      clock.shifts_stay_near(correction, low - reading, high - reading, reading)
+    }
+  }
+
+  prove if known.size == 1 {
+    every at in 0..originals.size {
+      puts_between(
+        known,
+        originals[at],
+        shifted_like(known[0], originals[at]),
+        shifted_like(known[0], originals[at]),
+      )
+    }
+  }
+
   corrected
+}
+
+spec fn agree_on_order(known: [Known]) -> Bool {
+  every a in known {
+    every b in known {
+      shot_no_later(a.original, b.original) == (a.truth.instant() <= b.truth.instant())
+    }
+  }
+}
+
+// Where a picture would be if the clock hadn't drifted since a known time.
+spec fn shifted_like(known: Known, original: Stamp) -> Int {
+  known.truth.instant() + time_between(known.original, original)
+}
+
+spec fn puts_between(known: [Known], original: Stamp, low: Int, high: Int) -> Bool {
+  every each in known { low <= shifted_like(each, original) <= high }
+}
+
+spec fn time_between(a: Stamp, b: Stamp) -> Int {
+  if a.offset is none or b.offset is none { b.wall - a.wall } else { b.instant() - a.instant() }
 }
 
 // Two times compare by their instants if both have an offset, and otherwise as they're written.
@@ -91,6 +163,24 @@ fn scale_for(originals: [Stamp], known: [Known]) -> Scale {
     }
   }
 
+  claim if succeeds {
+    every each in known {
+      every original in originals {
+        time_between(each.original, original)
+          == result.reading(original) - result.reading(each.original)
+      }
+    }
+  }
+
+  claim if succeeds {
+    every a in known {
+      every b in known {
+        shot_no_later(a.original, b.original)
+          == (result.reading(a.original) <= result.reading(b.original))
+      }
+    }
+  }
+
   times = originals + known.map(each => each.original)
   zoned = times.first_where(each => each.offset is not none) else return :as_written
   if times.all(each => each.offset is none or each.offset == zoned.offset) { return :as_written }
@@ -102,6 +192,14 @@ fn derive(known: KnownTimes, scale: Scale) -> Correction {
   claim if succeeds {
     every each in known {
       result.true_time(scale.reading(each.original)) == each.truth.instant()
+    }
+  }
+
+  claim if succeeds {
+    every point in result.points {
+      any each in known {
+        point.reading == scale.reading(each.original) and point.truth == each.truth.instant()
+      }
     }
   }
 
