@@ -125,7 +125,7 @@ spec fn agree_on_order(known: [Known]) -> Bool {
 }
 
 // Where a picture would be if the clock hadn't drifted since a known time.
-spec fn shifted_like(known: Known, original: Stamp) -> Int {
+pub spec fn shifted_like(known: Known, original: Stamp) -> Int {
   known.truth.instant() + time_between(known.original, original)
 }
 
@@ -138,7 +138,7 @@ spec fn time_between(a: Stamp, b: Stamp) -> Int {
 }
 
 // Two times compare by their instants if both have an offset, and otherwise as they're written.
-spec fn shot_no_later(a: Stamp, b: Stamp) -> Bool {
+pub spec fn shot_no_later(a: Stamp, b: Stamp) -> Bool {
   if a.offset is none or b.offset is none { a.wall <= b.wall } else { a.instant() <= b.instant() }
 }
 

@@ -37,6 +37,18 @@ pub data Plan {
 
 // Every command also finishes whatever an interrupted one left.
 pub fn make(album: Album, saved: Journal, request: Request, discards_edits: Bool) -> Plan {
+  // Each picture of a camera that's being corrected or undone goes by that camera's known times.
+  claim if succeeds {
+    every goal in result.goals {
+      obeys_journal(goal, result.during.unfinished, result.during.corrections)
+    }
+  }
+
+  // The journal that's saved first has a record for every picture that will be touched.
+  claim if succeeds {
+    every goal in result.goals { result.during.pictures.has(goal.history.picture.name) }
+  }
+
   refuse_any(album.problems)
   joined = saved.with_records_joined(album.pictures)
   histories = history.trace_all(album.pictures, joined)
@@ -44,6 +56,14 @@ pub fn make(album: Album, saved: Journal, request: Request, discards_edits: Bool
   var during = with_request(joined, request, histories)
   var correcting = List<Goal>(), restoring = List<Goal>(), strays = List<Goal>()
   for name, taken in histories.group_by(each => each.picture.camera) {
+    invariant every goal in correcting {
+      obeys_journal(goal, during.unfinished, during.corrections)
+    }
+
+    invariant every goal in restoring { obeys_journal(goal, during.unfinished, during.corrections) }
+    invariant every goal in strays { not during.unfinished.has(goal.history.picture.camera) }
+
+    prove every each in taken { each.picture.camera == name }
     if not during.unfinished.has(name) {
       strays.append(taken.filter_map(each => stray_goal(each, saved)))
     } else if during.corrections.get(name) is some(known) {
@@ -62,8 +82,11 @@ pub fn make(album: Album, saved: Journal, request: Request, discards_edits: Bool
   refuse_any(link_problems(correcting))
 
   goals = correcting + restoring
+  prove every goal in goals { obeys_journal(goal, during.unfinished, during.corrections) }
   follow_moves(edit during, histories)
-  for goal in goals {
+  for done, goal in goals {
+    invariant every at in 0..done { during.pictures.has(goals[at].history.picture.name) }
+
     if goal.history.record is none { during.set_aside(goal.history.picture.name) }
     during.pictures[goal.history.picture.name] = goal.record()
   }
@@ -84,6 +107,21 @@ pub fn make(album: Album, saved: Journal, request: Request, discards_edits: Bool
   cameras = Set.of(after.pictures.map((_, record) => record.camera))
   after.corrections.retain((name, _) => cameras.has(name))
   Plan { goals, during, after, has_work: after != saved or goals.any(goal => not goal.is_met()) }
+}
+
+spec fn obeys_journal(goal: Goal, unfinished: Set<Text>, by_camera: Map<Text, KnownTimes>) -> Bool {
+  name = goal.history.picture.camera
+  if not unfinished.has(name) { return true }
+  known = by_camera.get(name) else return goal.outcome is :restored
+  obeys_known_times(goal, known)
+}
+
+spec fn obeys_known_times(goal: Goal, known: [Known]) -> Bool {
+  goal.outcome is :corrected(time) and every each in known {
+    if known.size == 1 or each.original == goal.history.original {
+      time.instant() == camera.shifted_like(each, goal.history.original)
+    }
+  }
 }
 
 // Sets the corrections that are asked for, and marks their cameras as unfinished.
@@ -154,6 +192,30 @@ fn corrections(name: Str, histories: [History], known: KnownTimes) -> List<Goal>
     originals == histories.map(each => each.original)
   }
 
+  // Each picture gets its own time, and none is left out.
+  claim if succeeds {
+    true_times = camera.correct_times(histories.map(each => each.original), known)
+    result.size == histories.size and every at in 0..histories.size {
+      identical(result[at].history, histories[at])
+        and result[at].outcome == :corrected(true_times[at])
+    }
+  }
+
+  claim if succeeds {
+    every goal in result { obeys_known_times(goal, known) }
+  }
+
+  // No picture ends up before one that was shot earlier.
+  claim if succeeds {
+    every a in result {
+      every b in result {
+        if camera.shot_no_later(a.history.original, b.history.original) {
+          a.time().instant() <= b.time().instant()
+        }
+      }
+    }
+  }
+
   times = camera.correct_times(histories.map(each => each.original), known) catch impossible {
     fail Refused { problems: [:impossible(name, impossible)] }
   }
@@ -167,6 +229,8 @@ fn corrections(name: Str, histories: [History], known: KnownTimes) -> List<Goal>
 // What an interrupted command left to do for a picture that has since moved to another camera, as
 // one that names no camera does when it changes folders.
 fn stray_goal(history: History, saved: Journal) -> Goal? {
+  claim if succeeds and result is some(goal) { identical(goal.history, history) }
+
   record = try history.record
   if record.pending is some(outcome) { return Goal { history, outcome } }
   if not saved.unfinished.has(record.camera) { return none }
