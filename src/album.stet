@@ -36,6 +36,8 @@ pub fn Picture.suffix_of(self, file: File) -> Text { file.path[@name.size..] }
 pub type Images = Set<(Text, Int)>
 
 pub fn Picture.images(self) -> Images {
+  claim result.size <= @files.count(file => names.is_image(file.path))
+
   images = @files.filter(file => names.is_image(file.path))
   Set.of(images.map(file => (@suffix_of(file).lower_ascii(), file.stat.size)))
 }

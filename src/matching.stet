@@ -41,6 +41,28 @@ data Index {
 
 // Returns the name of each picture's record, in the same order as `pictures`.
 pub fn find_records(pictures: [Picture], records: Map<Text, Record>) -> List<Text?> {
+  claim result.size == pictures.size
+  claim every at in 0..pictures.size {
+    if result[at] is some(name) {
+      records.has(name) and may_have(pictures[at], name, records[name])
+    }
+  }
+
+  // A picture that's as a correction left it is never taken for a new one.
+  claim every at in 0..pictures.size {
+    if is_as_left(pictures[at], records) { result[at] is not none }
+  }
+
+  // A time and one image's size never make a picture the copy of another.
+  claim every a in 0..pictures.size {
+    every b in 0..a {
+      if result[a] is some(name) and result[b] == name {
+        looks_copied(pictures[a], name, records[name])
+          or looks_copied(pictures[b], name, records[name])
+      }
+    }
+  }
+
   index = index_of(records)
   var found: List<Text?> = List.filled(pictures.size, none)
 
@@ -48,6 +70,24 @@ pub fn find_records(pictures: [Picture], records: Map<Text, Record>) -> List<Tex
   var owners = Map<Text, (Int, Likeness)>(), waiting = List.filled_by(pictures.size, at => at)
   waiting.reverse()
   while waiting.pop() is some(at) {
+    invariant found.size == pictures.size
+    invariant every each in 0..pictures.size {
+      if found[each] is some(name) {
+        records.has(name) and may_have(pictures[each], name, records[name])
+      }
+    }
+
+    invariant every each in 0..pictures.size {
+      if is_as_left(pictures[each], records) { found[each] is not none or waiting.has(each) }
+    }
+
+    invariant every each in 0..pictures.size {
+      if found[each] is some(name) and not waiting.has(each) {
+        (owners.get(name) is some((owner, _)) and owner == each)
+          or looks_copied(pictures[each], name, records[name])
+      }
+    }
+
     picture = pictures[at]
     possible = candidates(picture, records, index)
     winnable = possible.filter(each => {
@@ -64,6 +104,46 @@ pub fn find_records(pictures: [Picture], records: Map<Text, Record>) -> List<Tex
   }
 
   found
+}
+
+spec fn may_have(picture: Picture, name: Str, record: Record) -> Bool {
+  // Two cameras that are both named never share a picture.
+  if is_named(picture.camera) and is_named(record.camera) and picture.camera != record.camera {
+    return false
+  }
+
+  if picture.note() is some(note) { return note.original == record.original }
+
+  // The time alone is never enough, and nor is a name or a size.
+  has_time = record.has_shown(picture.shown())
+  has_name = names.file_name(name) == names.file_name(picture.name)
+  has_size = picture.images().has_any(record.images())
+  (has_time and has_name) or (has_time and has_size) or (has_name and has_size)
+}
+
+spec fn is_named(camera: Str) -> Bool { not camera.starts_with("unnamed camera in ./") }
+
+spec fn is_as_left(picture: Picture, records: Map<Text, Record>) -> Bool {
+  records.get(picture.name) is some(record)
+    and record.camera == picture.camera
+    and picture.note() is some(note)
+    and note.original == record.original
+    and record.written.has(note.corrected)
+}
+
+spec fn looks_copied(picture: Picture, name: Str, record: Record) -> Bool {
+  picture.note() is not none
+    or names.file_name(name) == names.file_name(picture.name)
+    or picture.files.count(file => names.is_image(file.path)) > 1
+    or any file in picture.files {
+      any time in record.written {
+        stamp.could_be_stored_as(time.file_time(), file.stat.modified)
+      }
+    }
+}
+
+spec fn is_telling(likeness: Likeness) -> Bool {
+  likeness.has_file_name or likeness.has_given_time or likeness.has_two_sizes
 }
 
 fn index_of(records: Map<Text, Record>) -> Index {
@@ -88,6 +168,18 @@ fn index_of(records: Map<Text, Record>) -> Index {
 
 // The records that could be the picture's.
 fn candidates(picture: Picture, records: Map<Text, Record>, index: Index) -> List<Candidate> {
+  claim every each in result {
+    records.has(each.name) and may_have(picture, each.name, records[each.name])
+  }
+
+  claim if is_as_left(picture, records) {
+    any each in result { each.likeness.has_name and each.likeness.has_exact_time }
+  }
+
+  claim every each in result {
+    if is_telling(each.likeness) { looks_copied(picture, each.name, records[each.name]) }
+  }
+
   namesake = candidate(picture, picture.name, records, index)
 
   // Most pictures are just as they were left, and thousands of scans may share one second.
@@ -112,6 +204,18 @@ fn candidates(picture: Picture, records: Map<Text, Record>, index: Index) -> Lis
 
 // Returns none if the record can't be the picture's.
 fn candidate(picture: Picture, name: Str, records: Map<Text, Record>, index: Index) -> Candidate? {
+  claim if result is some(found) {
+    found.name == name and records.has(name) and may_have(picture, name, records[name])
+  }
+
+  claim if name == picture.name and is_as_left(picture, records) {
+    result is some(found) and found.likeness.has_name and found.likeness.has_exact_time
+  }
+
+  claim if result is some(found) and is_telling(found.likeness) {
+    looks_copied(picture, name, records[name])
+  }
+
   record = try records.get(name)
   if not album.could_be_one_camera(picture.camera, record.camera) { return none }
 
@@ -189,6 +293,8 @@ fn Likeness.has_signs_of_copy(self) -> Bool {
 
 // Whether a picture is a copy of the one that has the record, and not a different picture.
 fn is_copy(picture: Picture, record: Record, likeness: Likeness) -> Bool {
+  claim if result { picture.note() is not none or is_telling(likeness) }
+
   is_same_shot = likeness.has_camera and likeness.shares_image
   if picture.note() is not none {
     return is_same_shot
