@@ -74,6 +74,14 @@ pub fn Library.carry_out(self, plan: Plan) {
     identical(saved, plan.during) or Library.sync_pictures returned _
   }
 
+  // Only the plan's pictures are touched.
+  claim never uses file_details.set_metadata except [Library.meet]
+  claim before Library.meet(_, batch) {
+    every goal in batch {
+      any planned in plan.goals { identical(goal, planned) }
+    }
+  }
+
   @remove_leftover_drafts()
 
   // An interrupted run's last change to the journal may be visible without being on the disk.
@@ -83,6 +91,14 @@ pub fn Library.carry_out(self, plan: Plan) {
   for batch in plan.goals.chunks(batch_size) { @meet(batch) }
   @sync_pictures(plan.goals)
   @save_journal(plan.after)
+}
+
+spec fn is_planned(goals: [Goal], path: Str, modified: FileTime) -> Bool {
+  any goal in goals {
+    any file in goal.history.picture.files {
+      file.path == path and goal.modified_time(file) == modified
+    }
+  }
 }
 
 fn Library.remove_leftover_drafts(self) {
@@ -95,6 +111,20 @@ fn Library.remove_leftover_drafts(self) {
 data Draft { path: DraftPath, sidecar: SidecarPath, replaces: io.Stat }
 
 fn Library.meet(self, goals: [Goal]) {
+  // Only these pictures' files are given a modification time, and each gets its own picture's.
+  claim before file_details.set_metadata(_, path, _, modified, _, _, _) {
+    modified is some(time) and is_planned(goals, path, time)
+  }
+
+  // None of those files is left out.
+  claim if succeeds {
+    every goal in goals {
+      every file in goal.history.picture.files {
+        Library.set_modified(_, file.path, goal.modified_time(file)) returned _
+      }
+    }
+  }
+
   var drafts = List<Draft>()
   for goal in goals {
     for stale in goal.stale_sidecars() { drafts.push(@write_draft(goal, stale, drafts.size)) }

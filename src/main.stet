@@ -53,6 +53,13 @@ claim before io.Folder.rename(_, from, to, _, _) {
 
 claim before io.Folder.remove(_, path, _) { names.is_draft(path) or path == names.journal }
 
+// No file's permissions, owner or access time is ever set, and only a plan sets modification times.
+claim before file_details.set_metadata(
+  _, _, mode, _, accessed, user, group,
+) inside library.Library.carry_out {
+  mode is none and accessed is none and user is none and group is none
+}
+
 const refused: u8 = 1
 const file_failure: u8 = 3
 
@@ -71,7 +78,10 @@ fn show_status(path: Path) {
 
 fn change(path: Path, request: Request, options: Options) {
   // Neither a dry run nor a command that's refused changes anything.
-  claim before library.Library.carry_out(_, _) { not options.dry_run and plan.make returned _ }
+  claim before library.Library.carry_out(_, work) {
+    not options.dry_run and last plan.make returned made and identical(made, work)
+  }
+
   claim never uses files except [
     files.read,
     io.Folder.open_to_edit,
