@@ -70,7 +70,10 @@ pub fn restore(bytes: [u8], original: Stamp) -> Text {
     is_as_corrected = note is some(noted) and time.stamp.shows_same_second(noted.corrected)
     if not is_as_corrected and not time.stamp.shows_same_second(times[0].stamp) { continue }
 
-    if document.value(note_namespace, time.field.note_tag()) is some(former) {
+    // If an editor has removed the field that held the capture time, the next one has to hold it.
+    is_capture = time.field == times[0].field
+    if document.value(note_namespace, time.field.note_tag()) is some(former)
+        and (not is_capture or Stamp.parse(former)?.second() == original.second()) {
       splices.push(Splice { span: time.value, text: former })
     } else if not time.stamp.shows_same_second(original) {
       splices.push(Splice { span: time.value, text: "{original}" })

@@ -102,6 +102,20 @@ test "a copy of the note in an editor's history keeps its prefix bound" {
   expect read(to_evening(text))?.note?.original == stamp_of(noon)
 }
 
+test "so does a part of the note that an editor has emptied or made a structure" {
+  part =
+    each("<shift:FormerCreateDate/>", "<shift:FormerCreateDate><rdf:Bag/></shift:FormerCreateDate>")
+  text = to_evening(xmp_of("A", noon)).replace("\"3\">", "\"3\">{part}")
+  expect read(to_noon(text)) == read(xmp_of("A", noon))
+  expect read(to_evening(text)) == read(text)
+}
+
+test "the original isn't lost when an editor removes the field that held it" {
+  before = xmp_with("exif:DateTimeOriginal='{noon}' xmp:CreateDate='2020-01-01T00:00'")
+  text = to_evening(before).replace("exif:DateTimeOriginal='{evening}' ", "")
+  expect to_noon(text) == xmp_with("xmp:CreateDate='{noon}'")
+}
+
 test "however it's damaged, a sidecar that can be read can be rewritten" (
   position: u16,
   new_byte: u8?,

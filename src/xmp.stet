@@ -20,7 +20,7 @@ pub data Declaration { namespace: Text, whole: Span }
 pub data Packet {
   properties: List<Property> = [],
   declarations: List<Declaration> = [],  // apart from those inside a property
-  nested_namespaces: Set<Text> = Set(),  // those that are used inside a structure
+  nested_namespaces: Set<Text> = Set(),  // those of structures, their parts and empty tags
 }
 
 pub data Malformed { offset: Size }
@@ -99,7 +99,10 @@ fn Reader.read_start_tag(edit self, start: Size) {
 
   (namespace, local_name) = @resolve(name)
   level = level_inside(@open.last()?.level else :wrapper, namespace == rdf, local_name)
-  if level is :nested { @packet.nested_namespaces.add(namespace) }
+  if level is :nested or (level is :property and is_empty) {
+    @packet.nested_namespaces.add(namespace)
+  }
+
   for attribute in attributes { @note_attribute(attribute, name, level) }
 
   if is_empty {
@@ -148,6 +151,8 @@ fn Reader.read_end_tag(edit self, text_start: Size) {
     description = @open.last() else panic("a property is inside a description")
     whole = Span { start: element.start, end: @scanner.offset() }
     @packet.properties.push(Property { namespace, name, value, whole, tag_name: description.name })
+  } else if element.level is :property {
+    @packet.nested_namespaces.add(@resolve(element.name).0)
   }
 
   @bindings.truncate(element.outer_bindings)
