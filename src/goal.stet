@@ -33,7 +33,21 @@ pub fn Goal.modified_time(self, file: File) -> FileTime {
   }
 }
 
+spec fn shows_goal(contents: Sidecar, goal: Goal) -> Bool {
+  original = goal.history.original
+  if goal.outcome is :corrected(time) {
+    contents.shown == time and contents.note is some(note) and note.original == original
+  } else {
+    contents.shown.wall.floor_div(1000) == original.wall.floor_div(1000) and contents.note is none
+  }
+}
+
 pub fn Goal.stale_sidecars(self) -> List<SidecarFile> {
+  // A sidecar is only left as it is if it already shows the goal's time.
+  claim every each in @history.picture.sidecars {
+    result.has(each) or shows_goal(each.contents, self)
+  }
+
   @history.picture.sidecars.filter(each => not @is_met_by(each.contents))
 }
 
@@ -47,10 +61,18 @@ fn Goal.is_met_by(self, contents: Sidecar) -> Bool {
 }
 
 pub fn Goal.rewrite(self, bytes: [u8]) -> Text {
-  match @outcome {
+  // The new text reads back with the goal's time. That's checked on every call.
+  claim if succeeds {
+    sidecar.read(result) returns some(contents) and shows_goal(contents, self)
+  }
+
+  text = match @outcome {
     :corrected(time) => sidecar.correct(bytes, @history.original, time)
     :restored => sidecar.restore(bytes, @history.original)
   }
+
+  if sidecar.read(text) is some(contents) and @is_met_by(contents) { return text }
+  panic("a rewritten sidecar shows its goal's time")
 }
 
 pub fn Goal.is_met(self) -> Bool {

@@ -125,6 +125,8 @@ fn Library.meet(self, goals: [Goal]) {
     }
   }
 
+  claim never uses io.Folder.stage except [Library.write_draft]
+
   var drafts = List<Draft>()
   for goal in goals {
     for stale in goal.stale_sidecars() { drafts.push(@write_draft(goal, stale, drafts.size)) }
@@ -141,6 +143,18 @@ fn Library.meet(self, goals: [Goal]) {
 
 // The sidecar is read again, so that a rating or a caption that was saved since the scan is kept.
 fn Library.write_draft(self, goal: Goal, stale: SidecarFile, number: Int) -> Draft {
+  // The draft holds what the goal made of this very sidecar.
+  claim before Goal.rewrite(rewriter, source) {
+    identical(rewriter, goal)
+      and last io.Folder.read(_, name, _) returned found
+      and name == stale.path
+      and found == source
+  }
+
+  claim before io.Folder.stage(_, replaced, staged, _, _, _, _) {
+    replaced == stale.path and last Goal.rewrite returned rewritten and staged == rewritten.bytes
+  }
+
   replaces = @stat(stale.path)
   bytes = @folder.read(stale.path)
   contents = sidecar.read(bytes) catch _ { fail @folder.error(stale.path, :changed) }

@@ -61,18 +61,19 @@ pub fn read(bytes: [u8]) -> Sidecar? {
 
 // Gives a sidecar back its original times, and takes the note out. `original` is the picture's,
 // for a field that the note doesn't cover, as when an editor has dropped the note.
-pub fn restore(bytes: [u8], original: Stamp) -> Text {
-  document = parse(bytes)
-  note = document.note()
-  times = document.times()
-  var splices = document.removal_of_note()
+pub fn restore(bytes: [u8], original: Stamp) -> Text { parse(bytes).restored(original) }
+
+fn Document.restored(self, original: Stamp) -> Text {
+  note = @note()
+  times = @times()
+  var splices = @removal_of_note()
   for time in times {
     is_as_corrected = note is some(noted) and time.stamp.shows_same_second(noted.corrected)
     if not is_as_corrected and not time.stamp.shows_same_second(times[0].stamp) { continue }
 
     // If an editor has removed the field that held the capture time, the next one has to hold it.
     is_capture = time.field == times[0].field
-    if document.value(note_namespace, time.field.note_tag()) is some(former)
+    if @value(note_namespace, time.field.note_tag()) is some(former)
         and (not is_capture or Stamp.parse(former)?.second() == original.second()) {
       splices.push(Splice { span: time.value, text: former })
     } else if not time.stamp.shows_same_second(original) {
@@ -80,13 +81,14 @@ pub fn restore(bytes: [u8], original: Stamp) -> Text {
     }
   }
 
-  xmp.apply(document.text, splices)
+  xmp.apply(@text, splices)
 }
 
 // Any earlier correction is undone first, so that it leaves no trace in this one.
 pub fn correct(bytes: [u8], original: Stamp, corrected: Stamp) -> Text {
-  restored = restore(bytes, original)
-  document = parse(restored)
+  found = parse(bytes)
+  restored = found.restored(original)
+  document = if restored == found.text { found } else { parse(restored) }
   times = document.times()
   capture = times.first() else panic("only a sidecar with a capture time is corrected")
 

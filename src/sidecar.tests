@@ -127,5 +127,6 @@ test "however it's damaged, a sidecar that can be read can be rewritten" (
   if found is none { return }
 
   expect read(correct(bytes, stamp_of(noon), stamp_of(evening)))?.shown == stamp_of(evening)
-  _ = read(restore(bytes, stamp_of(noon)))
+  restored = read(restore(bytes, stamp_of(noon))) else panic("it still has a time")
+  expect restored.shown.shows_same_second(stamp_of(noon)) and restored.note is none
 }
