@@ -24,6 +24,16 @@ pub fn Goal.modified_time(self, file: File) -> FileTime {
     result.seconds * 1_000_000_000 + result.subsecond_nanos == time.instant() * 1_000_000
   }
 
+  // Undo gives a file the time that's in its picture's record, and otherwise leaves it alone.
+  claim if @outcome is :restored {
+    if @history.record is some(record)
+        and record.files.get(@history.picture.suffix_of(file)) is some(was) {
+      result == was.modified
+    } else {
+      result == file.stat.modified
+    }
+  }
+
   match @outcome {
     :corrected(time) => time.file_time()
     :restored => {
@@ -82,6 +92,14 @@ pub fn Goal.is_met(self) -> Bool {
 
 // What the journal has to hold before any of the picture's files is touched.
 pub fn Goal.record(self) -> Record {
+  claim result.original == @history.original
+  claim every file in @history.picture.files { result.files.has(@history.picture.suffix_of(file)) }
+
+  // A later correction never replaces a modification time that's already recorded.
+  claim if @history.record is some(earlier) {
+    every suffix, was in earlier.files { result.files.get(suffix) == was }
+  }
+
   picture = @history.picture
   var record = Record {
     camera: picture.camera,

@@ -11,20 +11,26 @@ pub data History {
   recorded_as: Text?,  // its name in the journal, which differs if it was moved or copied
 }
 
+// The time that a sidecar shows is only taken as the original if nothing says it was corrected.
+pub spec fn starts_from_original(history: History) -> Bool {
+  if history.picture.note() is some(note) {
+    history.original == note.original
+  } else if history.record is some(record) {
+    history.original == record.original
+  } else {
+    history.original == history.picture.shown()
+  }
+}
+
 pub fn trace_all(pictures: [Picture], journal: Journal) -> List<History> {
+  claim every each in result { starts_from_original(each) }
+
   found = matching.find_records(pictures, journal.pictures)
   List.filled_by(pictures.size, at => trace_one(pictures[at], found[at], journal.pictures))
 }
 
 fn trace_one(picture: Picture, recorded_as: Text?, records: Map<Text, Record>) -> History {
-  // The time that a sidecar shows is only taken as the original if nothing says it was corrected.
-  claim if picture.note() is some(note) {
-    result.original == note.original
-  } else if result.record is some(record) {
-    result.original == record.original
-  } else {
-    result.original == picture.shown()
-  }
+  claim identical(result.picture, picture) and starts_from_original(result)
 
   record = recorded_as.map(name => records[name].respelled_for(picture))
   original = picture.note()?.original else record?.original else picture.shown()

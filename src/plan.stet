@@ -44,6 +44,10 @@ pub fn make(album: Album, saved: Journal, request: Request, discards_edits: Bool
     }
   }
 
+  claim if succeeds {
+    every goal in result.goals { history.starts_from_original(goal.history) }
+  }
+
   // The journal that's saved first has a record for every picture that will be touched.
   claim if succeeds {
     every goal in result.goals { result.during.pictures.has(goal.history.picture.name) }
@@ -63,7 +67,14 @@ pub fn make(album: Album, saved: Journal, request: Request, discards_edits: Bool
     invariant every goal in restoring { obeys_journal(goal, during.unfinished, during.corrections) }
     invariant every goal in strays { not during.unfinished.has(goal.history.picture.camera) }
 
-    prove every each in taken { each.picture.camera == name }
+    invariant every goal in correcting { history.starts_from_original(goal.history) }
+    invariant every goal in restoring { history.starts_from_original(goal.history) }
+    invariant every goal in strays { history.starts_from_original(goal.history) }
+
+    prove every each in taken {
+      each.picture.camera == name and history.starts_from_original(each)
+    }
+
     if not during.unfinished.has(name) {
       strays.append(taken.filter_map(each => stray_goal(each, saved)))
     } else if during.corrections.get(name) is some(known) {
