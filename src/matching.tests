@@ -10,10 +10,16 @@ import ./stamp { Stamp }
 fn hour(number: Int) -> Stamp { stamp_of("2026-07-14T{number.zero_pad(2)}:00:00") }
 
 // It was shot at nine, and its images have these sizes.
-data Shot { sizes: List<Int>, shown: Int = 10, has_note: Bool = true, model: Text? = none }
+data Shot {
+  sizes: List<Int>,
+  shown: Int = 10,
+  has_note: Bool = true,
+  model: Text? = none,
+  modified: FileTime? = none,
+}
 
 fn Shot.at(self, name: Str) -> Picture {
-  modified = FileTime.from_seconds(0)
+  modified = @modified else FileTime.from_seconds(0)
   files = List.filled_by(@sizes.size, at => File {
     path: name + [".CR3", ".JPG"][at],
     stat: io.Stat { kind: :file, size: @sizes[at], modified, device: 1, inode: 1 },
@@ -29,13 +35,14 @@ fn Shot.at(self, name: Str) -> Picture {
   album.gather(files + [sidecar_file], [SidecarFile { path: "{name}.xmp", contents }]).pictures[0]
 }
 
+fn record_of(picture: Picture, shot_at: Int) -> Record {
+  history = History { picture, original: hour(shot_at), record: none, recorded_as: none }
+  Goal { history, outcome: :corrected(picture.shown()) }.record()
+}
+
 // `corrected` has the pictures as they were when the journal was saved.
 fn found_for(corrected: [Picture], pictures: [Picture]) -> List<Text?> {
-  records = Map.of(corrected, picture => {
-    history = History { picture, original: hour(9), record: none, recorded_as: none }
-    (picture.name, Goal { history, outcome: :corrected(picture.shown()) }.record())
-  })
-
+  records = Map.of(corrected, picture => (picture.name, record_of(picture, 9)))
   found = find_records(pictures, records)
   expect find_records(pictures.reversed(), records) == found.reversed()
   found
@@ -102,4 +109,61 @@ test "a copy shares its picture's record" {
   shot = Shot { sizes: [100, 10], model: each("Canon", none) }
   copied = Shot { ..shot, has_note: each(true, false) }.at(each("a/2", "b/1", "b/2"))
   expect found_for([shot.at("a/1")], [shot.at("a/1"), copied]) == ["a/1", "a/1"]
+}
+
+// What a picture with no note shares with a record, besides a second and the size of its raw file.
+type Sign = file_name | exact_time | given_time | rare_size | second_size
+
+fn is_recognized(signs: [Sign], has_source: Bool) -> Bool {
+  shot = Shot { sizes: if signs.has(:second_size) { [100, 10] } else { [100] }, model: "Canon" }
+  name = if signs.has(:file_name) { "b/1" } else { "b/2" }
+  modified = hour(if signs.has(:given_time) { 10 } else { 20 }).file_time()
+  var picture = Shot { ..shot, has_note: false, modified }.at(name)
+  if not signs.has(:exact_time) { picture.sidecars[0].contents.shown.offset = 60 }
+
+  var records: Map<Text, Record> = Map.of_pairs([("a/1", record_of(shot.at("a/1"), 9))])
+  if not signs.has(:rare_size) {
+    records["a/9"] = record_of(Shot { ..shot, shown: 16 }.at("a/9"), 15)
+  }
+
+  source = Shot { ..shot, modified: hour(10).file_time() }.at("a/1")
+  pictures: List<Picture> = if has_source { [picture, source] } else { [picture] }
+  find_records(pictures, records)[0] == "a/1"
+}
+
+test "a copy with no note needs more signs than a moved picture does" {
+  (signs, shows_move, shows_copy): (List<Sign>, Bool, Bool) = each(
+    ([], false, false),
+    ([:exact_time], false, false),
+    ([:rare_size], false, false),
+    ([:file_name], true, false),
+    ([:given_time], true, false),
+    ([:second_size], true, false),
+    ([:exact_time, :rare_size], true, false),
+    ([:exact_time, :given_time], true, false),
+    ([:rare_size, :second_size], true, true),
+    ([:file_name, :exact_time, :second_size], true, true),
+    ([:file_name, :given_time, :rare_size], true, true),
+  )
+  expect is_recognized(signs, has_source: false) == shows_move
+  expect is_recognized(signs, has_source: true) == shows_copy
+}
+
+test "a picture that has lost its note keeps its past when its copy gets the record" {
+  shot = Shot { sizes: [100], model: "Canon" }
+  records: Map<Text, Record> = Map.of_pairs([
+    ("a/1", record_of(shot.at("a/1"), 9)),
+    ("a/9", record_of(Shot { ..shot, shown: 16 }.at("a/9"), 15)),
+  ])
+  var rewritten = Shot { ..shot, has_note: false, modified: hour(10).file_time() }.at("a/1")
+  rewritten.sidecars[0].contents.shown.offset = 60
+  copied = Shot { ..shot, modified: hour(10).file_time() }.at("b/2")
+  expect find_records([rewritten, copied], records) == ["a/1", "a/1"]
+}
+
+// README.md gives this limit.
+test "a picture with no note whose only image was edited is only found if it hasn't moved" {
+  (shot, edited) = (Shot { sizes: [100] }, Shot { sizes: [101], has_note: false })
+  expect found_for([shot.at("a/1")], [edited.at("a/1")]) == ["a/1"]
+  expect found_for([shot.at("a/1")], [edited.at("b/1")]) == [none]
 }
