@@ -50,13 +50,23 @@ pub fn Journal.is_empty(self) -> Bool { self == Journal {} }
 // Frees a name for another picture. The record of one that has left it moves to a hidden folder,
 // where no picture is ever found.
 pub fn Journal.set_aside(edit self, name: Str) {
+  // No record is lost.
+  claim if (old @pictures).get(name) is some(moved) {
+    any other, record in @pictures { other != name and identical(record, moved) }
+  }
+
   claim every other, record in old @pictures {
     if other != name { @pictures.has(other) and identical(@pictures[other], record) }
   }
 
   record = @pictures.swap_remove(name) else return
   var hidden = ".away/{name}"
-  while @pictures.has(hidden) { hidden = ".{hidden}" }
+  while @pictures.has(hidden) {
+    invariant hidden.size > name.size
+
+    hidden = ".{hidden}"
+  }
+
   @pictures[hidden] = record
 }
 

@@ -3,6 +3,7 @@ import sim
 import server/scenarios {
   check_concurrent, main_host, power_loss, read_file, run_command, write_file,
 }
+import ./samples { xmp_of }
 import ./trip { FileState, expect_time, move_path, pictures, shoot, snapshot, succeed, with_tool }
 
 const an_hour_on = "apply trip A=2026-07-14T10:00Z"
@@ -124,6 +125,26 @@ test "a rating that an editor saves during a run is kept" with scenarios {
     _ = succeed(an_hour_on)
     expect_time("A", "2026-07-14T10:00Z")
     expect saved is none or snapshot()["A.xmp"].text.contains("Rating=\"5\"")
+  })
+}
+
+test "a capture time that an editor saves during a run isn't lost" with scenarios {
+  set_time_limit(300s)
+  with_tool(() => {
+    shoot("A", "Canon", "2026-07-14T09:00:00")
+    edited = "2026-07-20T15:00:00"
+    operation = each(1..=120)
+    (_, saved) = sim.pause_at_file_operation(
+      operation,
+      1m,
+      () => run_command(an_hour_on),
+      _ => write_file("trip/A.xmp", xmp_of("Canon", edited)),
+    )
+    if operation == 120 { expect saved is none }  // So no operation was left out.
+
+    // If it was saved before the scan, it's the original that the correction starts from.
+    found = sidecar.read(snapshot()["A.xmp"].text) else panic("it has a time")
+    expect saved is none or "{found.note?.original else found.shown}" == edited
   })
 }
 

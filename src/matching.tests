@@ -111,6 +111,13 @@ test "a copy shares its picture's record" {
   expect found_for([shot.at("a/1")], [shot.at("a/1"), copied]) == ["a/1", "a/1"]
 }
 
+test "a lone sidecar with no note is only a copy if it has the file name too" {
+  shot = Shot { sizes: [] }
+  rewritten = Shot { ..shot, has_note: false }
+  expect found_for([shot.at("a/1")], [shot.at("a/1"), rewritten.at("b/1")]) == ["a/1", "a/1"]
+  expect found_for([shot.at("a/1")], [shot.at("a/1"), rewritten.at("b/2")]) == ["a/1", none]
+}
+
 // What a picture with no note shares with a record, besides a second and the size of its raw file.
 type Sign = file_name | exact_time | given_time | rare_size | second_size
 
