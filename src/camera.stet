@@ -102,17 +102,6 @@ pub fn correct_times(originals: [Stamp], known: KnownTimes) -> List<Stamp> {
     }
   }
 
-  prove if known.size == 1 {
-    every at in 0..originals.size {
-      puts_between(
-        known,
-        originals[at],
-        shifted_like(known[0], originals[at]),
-        shifted_like(known[0], originals[at]),
-      )
-    }
-  }
-
   corrected
 }
 

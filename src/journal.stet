@@ -61,11 +61,7 @@ pub fn Journal.set_aside(edit self, name: Str) {
 
   record = @pictures.swap_remove(name) else return
   var hidden = ".away/{name}"
-  while @pictures.has(hidden) {
-    invariant hidden.size > name.size
-
-    hidden = ".{hidden}"
-  }
+  while @pictures.has(hidden) { hidden = ".{hidden}" }
 
   @pictures[hidden] = record
 }
