@@ -1,7 +1,13 @@
 # Notes
 
 ## Open questions about the spec
-None.
+- May the tool read the start of each image, and keep a hash of it in the journal? Without that, a
+  picture that has lost its note can't always be told from a new one, so rules 1, 6, 7 and 8 fail in
+  the cases that README.md gives. For now it reads no image, and a doubtful copy counts as new, since
+  undo can take back a second shift but can't give a new picture its own time again.
+- Is a camera still the same one if an editor drops its serial number? For now it's another. So undo
+  warns that it can't restore that picture's modification times, or passes over the picture if its
+  note was dropped too.
 
 ## Rules that must always hold
 1. No picture is shifted twice. Every correction starts from the original time, so repeating one
@@ -32,11 +38,19 @@ None.
   each folder, by where they are now. Images are never opened, so their own Exif data is neither
   read nor corrected.
 - A moved picture is known by its note, or else by a time that it has had together with the size of
-  one of its images. With no images, its file name stands in for that. The time alone is never
-  enough, and two cameras that are both named never share a picture.
+  one of its images and one more sign: its file name, a modification time, a second image's size, or
+  its exact time if the size is rare. A size is rare if no other shot in the journal has it. With no
+  images, its time and its file name are enough. The time alone is never enough, and two cameras that
+  are both named never share a picture, even at one path.
+- A picture with no note at a recorded path is that picture if it shows a time that it has had. It's
+  also that picture, changed by hand, if it shares an image's size, and either that size is rare or it
+  shares a second size or a modification time.
+- A picture with no note is a copy if it shows a time that another was given, shares an image's size,
+  and has three of these signs: the file name, the exact time, a modification time that was given, a
+  rare size and a second size. The last two are enough together.
 - If several pictures fit one record, the closest gets it: by their images' sizes, then their
-  modification times, their corrections and last their names. The others are new, unless they're
-  copies of it. Two that differ in none of these ways may get each other's modification times.
+  modification times, their corrections, their names and last their notes. The others are new, unless
+  they're copies of it. Two that differ in none of these ways may get each other's modification times.
 - All of a camera's corrected times get the offset from UTC of its earliest known time.
 - The offsets in a camera's original times are ignored, unless they differ. Then all of its times
   need one, or the correction is refused.
@@ -53,12 +67,14 @@ None.
   corrected or undone too.
 - Undo keeps other edits to a sidecar, but gives each file the modification time that the journal
   first saw. Without the journal it still restores the sidecars, and leaves modification times alone.
+- If an editor removes the field that held a corrected capture time, `undo --discard-edits` puts the
+  original in the next one.
 - Undo's warning also counts a picture that the journal first saw with corrected times. `resume` and
   `apply` give it too when they finish an undo.
 - If a journal from the first release has a moved picture twice, the earlier modification times
   count. A picture that it shifted twice needs two undos.
 - The journal is removed once everything is undone. It stays while it has the record of a picture
-  that has left the folder, in case that comes back.
+  that has left the folder, in case that comes back, even if another picture has taken its name.
 - On a disk that rounds times, such as FAT or exFAT, a repeated correction sets the same
   modification times again, and counts those pictures as changed.
 - On a disk that can't swap two files, such as NFS, an editor's save in the instant before its

@@ -40,35 +40,64 @@ with 0. `undo trip/card` then gives the times back.
 
 It exits with 1 if it refuses, and has then changed nothing, with 2 for a wrong command line, and
 with 3 if a file can't be read or written. Correcting 100,000 pictures took about 30 s, and no
-command on them took more than 650 MB.
+command on them took more than about 700 MB.
+
+### If an editor drops the note
+The tool never reads an image, so it then has to know the picture by its name, its times and its
+images' sizes. NOTES.md has the rules. They can be wrong, so look at a dry run in these cases.
+- A moved picture that has lost its note, and whose images were all edited, counts as new. Repeating
+  the correction shifts it twice. The same can happen to a copy that has lost its note, unless it
+  keeps its file name, its modification times and its exact corrected time, and to a renamed picture
+  that has lost its modification times too.
+- A new picture that was shot in the very second that an old one has shown can be taken for it, and
+  then gets that one's times. If the old one has gone, that takes its path, or its raw file's size
+  together with one more likeness, such as the file name or the modification time.
 
 ## What's proved
 - The times worked out for a camera never reverse two of its pictures, and a picture whose time you
-  gave gets that time. Known times count as out of order just when two of them disagree with the
-  camera about which came first.
-- One known time shifts every picture alike. With more, no shift is further outside the range of the
-  known shifts than that range is wide.
+  gave gets that time. Known times that disagree with the camera about which came first are refused,
+  and no others count as out of order. The other reasons to refuse are only tested.
+- One known time shifts all of those pictures alike. With more, no shift is further outside the range
+  of the known shifts than that range is wide.
+- Each of those pictures is paired with the time that was worked out for it, and the plan uses the
+  known times of the picture's own camera. Finding all of a camera's pictures, and turning your
+  command line into known times, is only tested.
 - A correction starts from the time in the sidecar's note, or else the one in the picture's journal
-  record, and only otherwise from the time that it shows. Finding the note and the record is only
-  tested.
-- The modification time chosen for each file of a corrected picture is its corrected capture time.
-  Setting it is only tested.
+  record, and only otherwise from the time that it shows. Reading the note is only tested.
+- A picture never gets the record of another named camera, or one whose original isn't that in its
+  note. With no note, it has to share two of the record's file name, times and image sizes. A time
+  and the size of its only image never make it a copy. A picture that still has the path, camera and
+  note that a correction left it with always gets a record. That it gets the right one of several
+  that fit is only tested, as are the helpers that list a picture's images and compare its times.
+- Only the files of the plan's pictures are given a modification time, and a batch of pictures that
+  succeeds leaves none out. A corrected picture's files get its corrected capture time. An undone
+  one's get the times in its record, which a later correction keeps. That call never sets
+  permissions, an owner or an access time. Saving records and following renamed files is only tested.
 - The only files that it writes, replaces or removes are its own drafts, its journal and those whose
   names end in .xmp. So an image's bytes never change.
 - `status`, a dry run and a refused command change no file.
-- No picture is touched before the journal is saved, and the journal isn't marked as finished before
-  the call that syncs the pictures has succeeded.
+- No picture is touched before a journal with a record under its name is saved, and the journal isn't
+  marked as finished before the call that syncs the pictures has succeeded.
+
+## What's checked as it runs
+- Each rewritten sidecar reads back with the planned time, or with the original second after an undo.
+  It's proved that a sidecar's draft holds just that checked text, and that a sidecar only counts as
+  needing no rewrite if it already shows that time.
+- Each sidecar hasn't changed before it's replaced.
+- The disk stored each modification time to within two seconds.
 
 ## What's only tested
 - After a kill, a power cut or a disk error at any step, every file is whole, and resuming, repeating
   or undoing gives the exact result. That's simulated, and also tried with real kills on 5,000 pictures.
-- Repeating a correction changes nothing, and undo restores every byte and modification time, even
-  as pictures are added, renamed and moved between folders, and editors drop the note.
+- Repeating a correction changes nothing, and undo restores every byte and modification time, as
+  pictures are added, renamed and moved between folders, and editors drop the note, within the limits
+  above. That's compared with a plain model, which has drift, several named and unnamed cameras, and
+  one whose raw files are all one size.
+- Drift is spread evenly between the known pictures.
 - Undo warns of just the pictures whose modification times it can't give back.
 - Reading times and sidecars, grouping files into pictures and cameras, and leaving the rest of a
   sidecar as it was. The test sidecars are handwritten, and no photo editor has been tried.
-- Two commands at once take turns, and a rating that an editor saves during a run is kept.
+- Two commands at once take turns, and a rating or a capture time that an editor saves during a run
+  is kept.
 
-As it runs, it checks that each sidecar hasn't changed before replacing it, and that the disk stored
-each modification time to within two seconds. Safety in a power cut needs a journaling file system,
-which FAT and exFAT aren't.
+Safety in a power cut needs a journaling file system, which FAT and exFAT aren't.
