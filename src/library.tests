@@ -106,6 +106,11 @@ test "two commands at once act as if one ran after the other" with scenarios {
   })
 }
 
+test "a command in a subfolder takes turns with one in the folder above" with scenarios {
+  set_time_limit(300s)
+  with_two_pictures(() => check_concurrent(an_hour_on, "apply trip/b B=2026-07-14T12:00Z"))
+}
+
 test "a rating that an editor saves during a run is kept" with scenarios {
   set_time_limit(300s)
   with_tool(() => {
