@@ -111,6 +111,33 @@ test "a command in a subfolder takes turns with one in the folder above" with sc
   with_two_pictures(() => check_concurrent(an_hour_on, "apply trip/b B=2026-07-14T12:00Z"))
 }
 
+// Each has the same picture in it, or below it.
+table Top | folder: Str | picture: Str {
+  trip    | "trip"      | "b/c/C"
+  day     | "trip/b"    | "c/C"
+  card    | "trip/b/c"  | "C"
+}
+
+fn any_command(top: Top) -> Text {
+  each(
+    "apply {top.folder} {top.picture}=2026-07-14T1{Int(top)}:00Z",
+    "undo {top.folder}",
+    "status {top.folder}",
+  )
+}
+
+test "any two commands that reach one picture take turns, whichever folders they're given"
+    with scenarios {
+  set_time_limit(300s)
+  (one, other) = each((Top.trip, Top.card), (Top.card, Top.trip), (Top.day, Top.card))
+  (first, second) = (any_command(one), any_command(other))
+  with_tool(() => {
+    shoot("b/c/C", "Canon", "2026-07-14T09:00:00")
+    _ = succeed("apply trip b/c/C=2026-07-14T05:00Z")
+    check_concurrent(first, second)
+  })
+}
+
 test "a rating that an editor saves during a run is kept" with scenarios {
   set_time_limit(300s)
   with_tool(() => {
