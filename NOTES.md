@@ -58,6 +58,8 @@
   pictures a millisecond or so apart may end up tied.
 - An image with no dated sidecar is left alone, with a warning. Hidden files and folders, links to
   folders and the top's lost+found are passed over. Any other folder that can't be read is a failure.
+- A command keeps every folder open to lock it, so it fails before it changes anything if there are
+  more folders than the system's hard limit on open files.
 - A damaged journal, a damaged sidecar, or a picture whose sidecars name two cameras, makes every
   command refuse. A sidecar has to be UTF-8.
 - A camera's correction is refused if one of its pictures has sidecars with different times, has a

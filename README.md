@@ -97,7 +97,7 @@ images' sizes. NOTES.md has the rules. They can be wrong, so look at a dry run i
 - Undo warns of just the pictures whose modification times it can't give back.
 - Reading times and sidecars, grouping files into pictures and cameras, and leaving the rest of a
   sidecar as it was. The test sidecars are handwritten, and no photo editor has been tried.
-- Two commands at once take turns, and a rating or a capture time that an editor saves during a run
-  is kept.
+- Two commands at once take turns, even if one's folder is inside the other's, and a rating or a
+  capture time that an editor saves during a run is kept.
 
 Safety in a power cut needs a journaling file system, which FAT and exFAT aren't.

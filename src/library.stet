@@ -13,15 +13,28 @@ import ./sidecar
 import ./stamp
 
 // The folder of pictures, locked against other runs for as long as this value lives.
-pub type Library { folder: io.Folder, lock: io.Lock, entries: List<io.Entry> }
+pub type Library { folder: io.Folder, locks: List<io.Lock>, entries: List<io.Entry> }
 
 pub fn open_to_read(path: Path) -> Library { open(io.Folder.open_to_read(path), is_shared: true) }
 pub fn open_to_edit(path: Path) -> Library { open(io.Folder.open_to_edit(path), is_shared: false) }
 
+// Another run may have been given any of the folders below, so each is locked before it's listed.
+// Every run locks from the top down, so no two can be waiting for each other.
 fn open(take folder: io.Folder, is_shared: Bool) -> Library {
-  lock = folder.lock(shared: is_shared)
-  entries = folder.walk("", below => not names.is_ignored(below))
-  Library { folder, lock, entries }
+  var locks: List<io.Lock> = [folder.lock(shared: is_shared)], locked = Set<(Int, Int)>()
+  entries = folder.walk("", below => {
+    if names.is_ignored(below) { return false }
+
+    // A folder that's mounted in two places would wait for its own lock.
+    stat = folder.stat(below) else fail folder.error(below, :missing)
+    if locked.add((stat.device, stat.inode)) {
+      locks.push(folder.subfolder(below).lock(shared: is_shared))
+    }
+
+    true
+  })
+
+  Library { folder, locks, entries }
 }
 
 pub fn Library.scan(self) -> Album {
