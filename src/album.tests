@@ -1,6 +1,9 @@
 // Which files make up a picture, and which time it starts from.
+import io
+import system { FileTime }
 import server/scenarios { write_file }
-import ./samples { xmp_of }
+import ./samples { stamp_of, xmp_of }
+import ./sidecar { Sidecar }
 import ./trip { expect_time, shoot, snapshot, succeed, with_tool }
 
 const an_hour_on = "apply trip A=2026-07-14T10:00Z"
@@ -16,4 +19,42 @@ test "a video gets the time of the sidecar that's named after it" with scenarios
     _ = succeed("undo trip")
     expect snapshot() == untouched
   })
+}
+
+fn album_of(paths: [Text]) -> Album {
+  stat = io.Stat { kind: :file, size: 1, modified: FileTime.from_seconds(0), device: 1, inode: 1 }
+  contents = Sidecar { camera: none, shown: stamp_of("2026-07-14T09:00"), note: none }
+  gather(
+    paths.map(path => File { path, stat }),
+    paths.filter_map(path => SidecarFile { path: try SidecarPath.of(path), contents }),
+  )
+}
+
+table Word | text: Str {
+  raw      | "CR3"
+  preview  | "jpg"
+  video    | "MTS"
+  number   | "2"
+  edited   | "edited"
+}
+
+type Words = List<Word> where 1 <= it.size <= 3
+
+test "a sidecar that's named after a file is in its picture, whatever the extensions" (
+  words: Words,
+  has_raw: Bool,
+) {
+  file = "day.1/IMG_1.{words.map(word => word.text).join(".")}"
+  var paths: List<Text> = [file, "{file}.xmp"]
+  if has_raw { _ = paths.push_unique("day.1/IMG_1.CR3") }
+
+  [picture] = album_of(paths).pictures else panic("there's one sidecar")
+  expect picture.files.any(each => each.path == file)
+  expect picture.files.all(each => picture.name + picture.suffix_of(each) == each.path)
+}
+
+test "but it stays with the images that share its name" {
+  [picture] =
+    album_of(["beach.2", "beach.2.CR3", "beach.2.xmp"]).pictures else panic("there's one sidecar")
+  expect picture.files.map(file => file.path) == ["beach.2.CR3", "beach.2.xmp"]
 }
