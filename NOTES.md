@@ -25,7 +25,8 @@
 9. If undo has no record of a picture's modification times, it tells me.
 
 ## Other rules
-- A sidecar is an XMP file.
+- A sidecar is an XMP file. One that's named after a file of any kind, as MVI_2.AVI.xmp is, belongs
+  to that file's picture, unless an image shares its whole name.
 - The shooting order is that of the original capture times, not of the file numbers. So a camera
   whose clock was set back during the trip has to be corrected in two folders.
 - Drift reaches past the known pictures for as long again as they span, and then the shift stays

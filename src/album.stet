@@ -29,6 +29,8 @@ pub fn Picture.note(self) -> Note? {
   @sidecars.first_where(each => each.contents.note is not none)?.contents.note
 }
 
+pub fn Picture.has_file(self, path: Str) -> Bool { @files.any(file => file.path == path) }
+
 // What follows the picture's name in the name of one of its files, such as .CR3.
 pub fn Picture.suffix_of(self, file: File) -> Text { file.path[@name.size..] }
 
@@ -51,13 +53,14 @@ pub fn could_be_one_camera(one: Str, other: Str) -> Bool {
 
 // `sidecars` has what was read from those of the files that hold a capture time.
 pub fn gather(files: [File], sidecars: [SidecarFile]) -> Album {
+  described = described_files(files, sidecars)
   var files_by_name = Map<Text, List<File>>(), sidecars_by_name = Map<Text, List<SidecarFile>>()
   for file in files {
-    files_by_name.get_or_insert(names.picture_of(file.path), []).push(file)
+    files_by_name.get_or_insert(picture_of(file.path, described), []).push(file)
   }
 
   for each in sidecars {
-    sidecars_by_name.get_or_insert(names.picture_of(each.path), []).push(each)
+    sidecars_by_name.get_or_insert(picture_of(each.path, described), []).push(each)
   }
 
   var album = Album {}
@@ -71,6 +74,30 @@ pub fn gather(files: [File], sidecars: [SidecarFile]) -> Album {
   }
 
   album
+}
+
+// The files that sidecars are named after, by the picture that such a sidecar's name alone gives.
+// MVI_2.AVI.xmp is about MVI_2.AVI, unless there's an image such as MVI_2.AVI.JPG for it to be
+// about.
+fn described_files(files: [File], sidecars: [SidecarFile]) -> Map<Text, Text> {
+  stems = Set.of(sidecars.map(each => copy each.path.cut_last('.').0))
+  var described = Map<Text, Text>()
+  for file in files {
+    if not stems.has(file.path) { continue }
+    name = copy names.picture_of("{file.path}.xmp")
+    if name != names.picture_of(file.path) { described[name] = file.path }
+  }
+
+  for file in files {
+    if names.is_image(file.path) { _ = described.swap_remove(names.picture_of(file.path)) }
+  }
+
+  described
+}
+
+fn picture_of(path: Str, described: Map<Text, Text>) -> Text {
+  name = names.picture_of(path)
+  if described.get(name) is some(file) { picture_of(file, described) } else { name }
 }
 
 fn Album.add(edit self, name: Str, files: [File], sidecars: [SidecarFile]) {

@@ -58,3 +58,18 @@ test "but it stays with the images that share its name" {
     album_of(["beach.2", "beach.2.CR3", "beach.2.xmp"]).pictures else panic("there's one sidecar")
   expect picture.files.map(file => file.path) == ["beach.2.CR3", "beach.2.xmp"]
 }
+
+test "undo restores a sidecar that an earlier release took for a picture of its own"
+    with scenarios {
+  with_tool(() => {
+    write_file("trip/MVI_2.AVI.xmp", xmp_of("Canon", "2026-07-14T09:10:00"))
+    write_file("trip/.aside", "video")
+    untouched = snapshot()
+    _ = succeed("apply trip MVI_2.AVI.xmp=2026-07-14T10:10Z")
+    trip.move_path(".aside", "MVI_2.AVI")
+    _ = succeed(each("status trip", "apply trip MVI_2.AVI.xmp=2026-07-14T11:10Z"))
+    _ = succeed("undo trip")
+    trip.move_path("MVI_2.AVI", ".aside")
+    expect snapshot() == untouched
+  })
+}

@@ -176,6 +176,7 @@ fn known_by_camera(given: [Given], histories: [History]) -> Map<Text, List<Known
   var by_camera = Map<Text, List<Known>>(), problems = List<Problem>()
   for each in given {
     found = histories.first_where(history => history.picture.name == each.picture)
+      else histories.first_where(history => history.picture.has_file(each.picture))
       else histories.first_where(history => history.picture.name == names.picture_of(each.picture))
     if found is some(history) {
       known = Known { picture: history.picture.name, original: history.original, truth: each.truth }
