@@ -66,3 +66,7 @@ test "another camera's doubtful picture doesn't get in the way" {
 test "a known picture has to be there" {
   expect problems_with([], picture: "D.CR3") == [:unknown_picture("D.CR3")]
 }
+
+test "a mistyped name isn't cut short to another picture's" {
+  expect problems_with([], picture: "A.2") == [:unknown_picture("A.2")]
+}
