@@ -70,3 +70,27 @@ test "a known picture has to be there" {
 test "a mistyped name isn't cut short to another picture's" {
   expect problems_with([], picture: "A.2") == [:unknown_picture("A.2")]
 }
+
+table Dotted | text: Str {
+  plain      | "beach"
+  first      | "beach.1"
+  second     | "beach.2"
+  edited     | "beach.1.edited"
+}
+
+test "a true time goes to the picture that was named, or is refused" (
+  present: List<Dotted>,
+  named: Dotted,
+) {
+  pictures = Set.of(present).keys()
+  sidecars = pictures.map(each => sidecar_file("{each.text}.xmp", "Canon", "1970-01-01T09:00"))
+  files = List.filled_by(sidecars.size, at => file(sidecars[at].path, at))
+  picture = named.text + each("", ".xmp", ".CR3")
+  request = Request.apply([Given { picture, truth: stamp_of("1970-01-01T10:00Z") }])
+  plan = make(album.gather(files, sidecars), Journal {}, request, false) catch refusal {
+    expect not pictures.has(named) and refusal.problems == [:unknown_picture(picture)]
+    return
+  }
+
+  expect plan.during.corrections["Canon"].map(known => known.picture) == [named.text]
+}
