@@ -175,10 +175,7 @@ fn refuse_any(problems: [Problem]) {
 fn known_by_camera(given: [Given], histories: [History]) -> Map<Text, List<Known>> {
   var by_camera = Map<Text, List<Known>>(), problems = List<Problem>()
   for each in given {
-    found = histories.first_where(history => history.picture.name == each.picture)
-      else histories.first_where(history => history.picture.has_file(each.picture))
-      else histories.first_where(history => history.picture.name == names.picture_of(each.picture))
-    if found is some(history) {
+    if find_picture(each.picture, histories) is some(history) {
       known = Known { picture: history.picture.name, original: history.original, truth: each.truth }
       by_camera.get_or_insert(history.picture.camera, []).push(known)
     } else {
@@ -188,6 +185,16 @@ fn known_by_camera(given: [Given], histories: [History]) -> Map<Text, List<Known
 
   refuse_any(problems)
   by_camera
+}
+
+fn find_picture(path: Str, histories: [History]) -> History? {
+  // What follows a dot may be part of a name, as in beach.2.
+  has_extension = names.is_image(path) or names.is_sidecar(path)
+  histories.first_where(each => each.picture.name == path)
+    else histories.first_where(each => each.picture.has_file(path))
+    else histories.first_where(
+      each => has_extension and each.picture.name == names.picture_of(path)
+    )
 }
 
 fn refuse_doubtful(histories: [History], discards_edits: Bool) {
