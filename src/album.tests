@@ -73,3 +73,16 @@ test "undo restores a sidecar that an earlier release took for a picture of its 
     expect snapshot() == untouched
   })
 }
+
+test "a burst keeps its order when a picture's other sidecar has no fraction" with scenarios {
+  with_tool(() => {
+    shoot("A", "Canon", "2026-07-14T09:00:00.3")
+    shoot("B", "Canon", "2026-07-14T09:00:00.8")
+    write_file("trip/B.CR3.xmp", xmp_of("Canon", "2026:07:14 09:00:00"))
+    untouched = snapshot()
+    _ = succeed(an_hour_on)
+    expect_time("B", "2026-07-14T10:00:00.5Z")
+    _ = succeed("undo trip")
+    expect snapshot() == untouched
+  })
+}
