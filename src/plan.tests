@@ -94,3 +94,35 @@ test "a true time goes to the picture that was named, or is refused" (
 
   expect plan.during.corrections["Canon"].map(known => known.picture) == [named.text]
 }
+
+type Millis = Int where 0 <= it <= 2999
+type Hours = Int where -2 <= it <= 2
+
+// A second editor's sidecar, which may sort before the camera's own or after it.
+data Retelling { is_first: Bool, drops_fraction: Bool, drops_offset: Bool }
+data Shot { instant: Millis, zone: Hours, retelling: Retelling? }
+
+fn Shot.sidecars(self, name: Str) -> List<SidecarFile> {
+  time = Stamp.at(@instant, @zone * 60) else panic("it's in 1970")
+  exact = sidecar_file("{name}.JPG.xmp", "Canon", "{time}")
+  retelling = @retelling else return [exact]
+  retold = Stamp {
+    wall: if retelling.drops_fraction { time.second() * 1000 } else { time.wall },
+    offset: if retelling.drops_offset { none } else { time.offset },
+  }
+
+  suffix = if retelling.is_first { ".CR3.xmp" } else { ".xmp" }
+  both: List<SidecarFile> = [exact, sidecar_file(name + suffix, "Canon", "{retold}")]
+  both.sorted_by(each => each.path)
+}
+
+test "two shots stay as far apart as they were, whatever their other sidecars leave out" (
+  a: Shot,
+  b: Shot,
+) {
+  sidecars = a.sidecars("A") + b.sidecars("B")
+  files = List.filled_by(sidecars.size, at => file(sidecars[at].path, at))
+  request = Request.apply([Given { picture: "A", truth: stamp_of("1970-01-01T10:00Z") }])
+  goals = make(album.gather(files, sidecars), Journal {}, request, false).goals
+  expect goals[1].time().instant() - goals[0].time().instant() == b.instant - a.instant
+}
