@@ -35,6 +35,7 @@
 - The capture time is the first of exif:DateTimeOriginal, photoshop:DateCreated, xmp:CreateDate and
   exif:DateTimeDigitized that holds a date and a time of day. The others change with it if they show
   the same second. Corrected times are written to the millisecond, in XMP's form.
+- If a picture's sidecars show the same second, its time has any fraction or offset that one gives.
 - A camera is its make, model and serial number. Sidecars that name none count as one camera for
   each folder, by where they are now. Images are never opened, so their own Exif data is neither
   read nor corrected.

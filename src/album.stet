@@ -23,7 +23,18 @@ pub data Album {
   problems: List<Problem> = [],
 }
 
-pub fn Picture.shown(self) -> Stamp { @sidecars[0].contents.shown }
+// The first sidecar's time, with any fraction or offset that it lacks and another one has.
+pub fn Picture.shown(self) -> Stamp {
+  var shown = @sidecars[0].contents.shown
+  for each in @sidecars {
+    other = each.contents.shown
+    if other.shows_same_second(shown) {
+      shown = Stamp { wall: max(shown.wall, other.wall), offset: shown.offset else other.offset }
+    }
+  }
+
+  shown
+}
 
 pub fn Picture.note(self) -> Note? {
   @sidecars.first_where(each => each.contents.note is not none)?.contents.note
