@@ -29,6 +29,17 @@ test "undo warns of the times that it has no record of, and undo there restores 
   })
 }
 
+test "undoing from above doesn't take away the times that undo there gave back" with scenarios {
+  with_card(() => {
+    untouched = snapshot()
+    _ = succeed(fix_card)
+    _ = succeed("apply trip card/IMG_1=2026-07-14T11:00Z")
+    _ = succeed("undo trip/card")
+    _ = succeed("undo trip")
+    expect snapshot() == untouched
+  })
+}
+
 test "a dry run warns too, in a line for each camera" with scenarios {
   with_tool(() => {
     shoot("card/IMG_1", "R6", "2026-07-14T09:00:00")
