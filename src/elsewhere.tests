@@ -100,6 +100,41 @@ test "undo counts just the pictures whose modification times don't come back" (s
   })
 }
 
+table Top | folder: Str | known: Str   | other: Str {
+  trip    | "trip"      | "card/IMG_1" | "trip/card"
+  card    | "trip/card" | "IMG_1"      | "trip"
+}
+
+type Visit = correct(Top) | undo(Top) | add_file
+type Visits = List<Visit> where it.size <= 6
+
+test "whichever folder each command is given, undoing in both gives everything back" (
+  visits: Visits,
+) with scenarios {
+  set_time_limit(300s)
+  (first, second) = each((Top.card, Top.trip), (Top.trip, Top.card))
+  last = each(Top.all)
+  with_card(() => {
+    var untouched = snapshot()
+    for at, visit in [Visit.correct(first), Visit.correct(second)] + visits {
+      match visit {
+        :correct(top) => _ = succeed("apply {top.folder} {top.known}=2026-07-14T1{at}:00Z")
+        :undo(top) => if run_command("undo {top.folder}").stderr != "" {
+          expect run_command("undo {top.other}").exit_code == 0  // as the warning says to
+        }
+        :add_file => {
+          path = "card/IMG_2.WA{at}"
+          write_file("trip/{path}", "a voice memo")
+          untouched[path] = snapshot()[path]
+        }
+      }
+    }
+
+    for folder in [last.other, last.folder] { expect run_command("undo {folder}").exit_code == 0 }
+    expect snapshot() == untouched
+  })
+}
+
 test "whatever fails, the run that finishes such an undo warns too" with scenarios {
   set_time_limit(300s)
   with_tool(() => {
