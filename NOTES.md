@@ -74,7 +74,8 @@
 - If an editor removes the field that held a corrected capture time, `undo --discard-edits` puts the
   original in the next one.
 - Undo's warning also counts a picture that the journal first saw with corrected times. `resume` and
-  `apply` give it too when they finish an undo.
+  `apply` give it too when they finish an undo. Once another folder's undo has restored such a
+  picture, it keeps the modification times that that undo gave it.
 - If a journal from the first release has a moved picture twice, the earlier modification times
   count. A picture that it shifted twice needs two undos.
 - The journal is removed once everything is undone. It stays while it has the record of a picture

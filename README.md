@@ -36,7 +36,8 @@ you pass `--discard-edits`.
 A command uses only the journal of the folder that you give, and only the journal has the original
 modification times. So if you correct `trip/card` and then undo `trip`, the sidecars are restored
 but those times aren't. Undo says so on standard error, in a line for each camera, and still exits
-with 0. `undo trip/card` then gives the times back.
+with 0. `undo trip/card` then gives the times back. Run that before you correct them again, or the
+new journal takes the corrected times for the original ones.
 
 It exits with 1 if it refuses, and has then changed nothing, with 2 for a wrong command line, and
 with 3 if a file can't be read or written. Correcting 100,000 pictures took about 30 s, and no
@@ -72,7 +73,8 @@ images' sizes. NOTES.md has the rules. They can be wrong, so look at a dry run i
 - Only the files of the plan's pictures are given a modification time, and a batch of pictures that
   succeeds leaves none out. A corrected picture's files get its corrected capture time. An undone
   one's get the times in its record, which a later correction keeps. That call never sets
-  permissions, an owner or an access time. Saving records and following renamed files is only tested.
+  permissions, an owner or an access time. Saving records, and updating them for renamed files or
+  after another folder's undo, is only tested.
 - The only files that it writes, replaces or removes are its own drafts, its journal and those whose
   names end in .xmp. So an image's bytes never change.
 - `status`, a dry run and a refused command change no file.

@@ -35,6 +35,7 @@ test "undoing from above doesn't take away the times that undo there gave back" 
     _ = succeed(fix_card)
     _ = succeed("apply trip card/IMG_1=2026-07-14T11:00Z")
     _ = succeed("undo trip/card")
+    _ = succeed(each("status trip", "apply trip card/IMG_1=2026-07-14T12:00Z"))
     _ = succeed("undo trip")
     expect snapshot() == untouched
   })
@@ -140,10 +141,12 @@ test "whatever fails, the run that finishes such an undo warns too" with scenari
   with_tool(() => {
     shoot("card/IMG_1", "R6", "2026-07-14T09:00:00")
     _ = succeed(fix_card)
+    times = trip.files_of("card/IMG_1").map(file => file.modified)
     _ = simulate(() => run_command("undo trip"))
     outcome = run_command(each("undo trip", "resume trip"))
     has_work = outcome.stdout != "no pictures to change\n"
     expect outcome.exit_code == 0
     expect outcome.stderr == if has_work { unrestored_warning("R6", "1 picture") } else { "" }
+    expect trip.files_of("card/IMG_1").map(file => file.modified) == times
   })
 }

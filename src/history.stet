@@ -26,13 +26,13 @@ pub fn trace_all(pictures: [Picture], journal: Journal) -> List<History> {
   claim every each in result { starts_from_original(each) }
 
   found = matching.find_records(pictures, journal.pictures)
-  List.filled_by(pictures.size, at => trace_one(pictures[at], found[at], journal.pictures))
+  List.filled_by(pictures.size, at => trace_one(pictures[at], found[at], journal))
 }
 
-fn trace_one(picture: Picture, recorded_as: Text?, records: Map<Text, Record>) -> History {
+fn trace_one(picture: Picture, recorded_as: Text?, journal: Journal) -> History {
   claim identical(result.picture, picture) and starts_from_original(result)
 
-  record = recorded_as.map(name => records[name].respelled_for(picture))
+  record = recorded_as.map(name => journal.record_for(picture, name))
   original = picture.note()?.original else record?.original else picture.shown()
   History { picture, original, record, recorded_as }
 }

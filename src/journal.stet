@@ -121,9 +121,48 @@ pub fn Record.gave(self, modified: FileTime) -> Bool {
   @written.any(time => time.file_time() == modified)
 }
 
+// The record at `name`, brought up to date with what has happened to its picture's files.
+pub fn Journal.record_for(self, picture: Picture, name: Str) -> Record {
+  var record = @pictures[name].respelled_for(picture)
+  if not @was_undone_elsewhere(picture, record) { return record }
+
+  // That undo has given back the times that this journal never saw, so they're the ones to keep.
+  record.lacks_times = false
+  for file in picture.files {
+    suffix = picture.suffix_of(file)
+    if record.explains(suffix, file.stat.modified) {
+      record.lacks_times = true
+    } else if edit record.files.get(suffix) is some(recorded) {
+      recorded.modified = file.stat.modified
+    }
+  }
+
+  record
+}
+
+// Whether a picture that was first seen corrected has since been undone from another folder.
+fn Journal.was_undone_elsewhere(self, picture: Picture, record: Record) -> Bool {
+  if not record.lacks_times or picture.note() is not none { return false }
+  if not picture.shown().shows_same_second(record.original) { return false }
+
+  // An undo that's interrupted here can leave a sidecar with the time at which it was rewritten.
+  is_undoing = record.pending == :restored
+    or (@unfinished.has(record.camera) and not @corrections.has(record.camera))
+  picture.files.any(file => {
+    not record.explains(picture.suffix_of(file), file.stat.modified)
+      and not (is_undoing and names.is_sidecar(file.path))
+  })
+}
+
+// Whether a file's modification time is the one that's recorded for it, or one that it was given.
+fn Record.explains(self, suffix: Str, modified: FileTime) -> Bool {
+  @files.get(suffix)?.modified == modified
+    or @written.any(time => stamp.could_be_stored_as(time.file_time(), modified))
+}
+
 // The record with its files under the suffixes that they have now, since a rename may turn .CR3
 // into .cr3, or .xmp into .cr3.xmp.
-pub fn Record.respelled_for(self, picture: Picture) -> Record {
+fn Record.respelled_for(self, picture: Picture) -> Record {
   suffixes = picture.files.map(file => picture.suffix_of(file))
   var record = copy self
   for suffix in suffixes {
