@@ -126,3 +126,7 @@ test "two shots stay as far apart as they were, whatever their other sidecars le
   goals = make(album.gather(files, sidecars), Journal {}, request, false).goals
   expect goals[1].time().instant() - goals[0].time().instant() == b.instant - a.instant
 }
+
+test "a hard link to another camera's picture is refused" {
+  expect problems_with([file("C.CR3", 1)]) == [:same_file("A.CR3", "C.CR3")]
+}
