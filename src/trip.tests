@@ -78,9 +78,13 @@ pub data FileState { text: Text, modified: FileTime }
 
 // Every file in trip/, hidden ones too.
 pub fn snapshot() -> Map<Text, FileState> {
-  entries = main_host().run_function(() => io.walk("trip", _ => true) catch e { panic("{e}") })
-  Map.of(entries.filter(entry => entry.stat.kind is :file), entry => {
-    text = read_file("trip/{entry.name}") else panic("it was just listed")
+  main_host().run_function(() => read_files() catch e { panic("{e}") })
+}
+
+fn read_files() -> Map<Text, FileState> {
+  folder = io.Folder.open_to_read("trip")
+  Map.of(folder.walk("", _ => true).filter(entry => entry.stat.kind is :file), entry => {
+    text = folder.read_text(entry.name)
     (entry.name, FileState { text, modified: entry.stat.modified })
   })
 }
