@@ -66,6 +66,7 @@
   command refuse. A sidecar has to be UTF-8.
 - A camera's correction is refused if one of its pictures has sidecars with different times, has a
   link or a special file among its files, or shares a hard link with a picture of another time.
+  So two cameras that share a file have to be corrected in one command, and undone in one.
 - `apply` and `undo` also finish whatever an interrupted command left for other cameras. A picture
   that has changed folders since gets what was left for it, unless its new folder's camera is being
   corrected or undone too.

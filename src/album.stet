@@ -7,6 +7,9 @@ import ./stamp { Stamp }
 
 pub data File { path: Text, stat: io.Stat }
 
+// What hard links to one file have in common.
+pub fn File.identity(self) -> (Int, Int) { (@stat.device, @stat.inode) }
+
 // A sidecar that has a capture time.
 pub data SidecarFile { path: SidecarPath, contents: Sidecar }
 

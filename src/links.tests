@@ -1,6 +1,5 @@
 // Two folders whose pictures name no camera, and whose raw files are hard links to one file.
 import file_details
-import io
 import server/scenarios { main_host, remove_file, run_command }
 import ./trip { expect_refusal, expect_time, shoot, snapshot, succeed, with_tool }
 

@@ -1,6 +1,6 @@
 // Decides what a command has to do, or refuses it, without touching any file.
 import system { FileTime }
-import ./album { Album }
+import ./album { Album, File }
 import ./camera
 import ./goal { Goal }
 import ./history { History }
@@ -90,9 +90,9 @@ pub fn make(album: Album, saved: Journal, request: Request, discards_edits: Bool
   refuse_doubtful(strays.map(goal => goal.history), discards_edits)
   correcting.append(strays.filter(goal => goal.outcome is not :restored))
   restoring.append(strays.filter(goal => goal.outcome is :restored))
-  refuse_any(link_problems(correcting))
 
   goals = correcting + restoring
+  refuse_any(special_files(correcting) + shared_files(goals, histories))
   prove every goal in goals { obeys_journal(goal, during.unfinished, during.corrections) }
   follow_moves(edit during, histories)
   for done, goal in goals {
@@ -258,19 +258,51 @@ fn stray_goal(history: History, saved: Journal) -> Goal? {
   corrections(record.camera, [history], known)[0]
 }
 
-// Finds the files that can't be given their picture's time.
-fn link_problems(goals: [Goal]) -> List<Problem> {
-  var problems = List<Problem>(), by_inode = Map<(Int, Int), (Text, FileTime)>()
+// Finds the links and special files, which can't be given their picture's time.
+fn special_files(correcting: [Goal]) -> List<Problem> {
+  correcting.flat_map(goal => {
+    special = goal.history.picture.files.filter(file => file.stat.kind is not :file)
+    special.map(file => Problem.not_a_file(file.path))
+  })
+}
+
+// The time that a file has to end with, and whether that's a corrected picture's.
+data Ending { file: read File, modified: FileTime, is_corrected: Bool }
+
+// Finds the hard links that would part a corrected picture's file from its time, or would give that
+// time to another picture, whether or not the command is about both.
+fn shared_files(goals: [Goal], histories: [History]) -> List<Problem> {
+  var endings = List<Ending>()
   for goal in goals {
+    is_corrected = goal.outcome is not :restored
     for file in goal.history.picture.files {
-      if file.stat.kind is not :file { problems.push(:not_a_file(file.path)) }
-      modified = goal.modified_time(file)
-      first = by_inode.get_or_insert((file.stat.device, file.stat.inode), (file.path, modified))
-      if first.1 != modified { problems.push(:same_file(first.0, file.path)) }
+      endings.push(Ending { file, modified: goal.modified_time(file), is_corrected })
     }
   }
 
-  problems
+  planned = Set.of(goals.map(goal => goal.history.picture.name))
+  for each in histories {
+    if planned.has(each.picture.name) { continue }
+    for file in each.picture.files {
+      endings.push(Ending {
+        file,
+        modified: file.stat.modified,
+        is_corrected: each.was_corrected(),
+      })
+    }
+  }
+
+  var first_corrected = Map<(Int, Int), Int>()
+  for at, each in endings {
+    if each.is_corrected { _ = first_corrected.get_or_insert(each.file.identity(), at) }
+  }
+
+  endings.filter_map(each => {
+    other = endings[try first_corrected.get(each.file.identity())]
+    if other.modified == each.modified { return none }
+    paths = [other.file.path, each.file.path].sorted()
+    Problem.same_file(paths[0], paths[1])
+  })
 }
 
 // The record of a picture that has gone is kept, in case it comes back.
