@@ -174,3 +174,21 @@ test "a picture that's away keeps its record when another takes its name" with s
     expect snapshot() == untouched
   })
 }
+
+fn with_serial(xmp: Str) -> Text {
+  xmp.replace("xmp:Rating", "aux:SerialNumber=\"12\" xmp:Rating")
+}
+
+test "a picture keeps its past when an editor drops its camera's serial number" with scenarios {
+  with_tool(() => {
+    shoot_raw("a/IMG_1", "09:00:00")
+    write_file("trip/a/IMG_1.xmp", with_serial(xmp_of("R6", "2026-07-14T09:00:00")))
+    untouched = files_of("a/IMG_1", raw_only)
+    _ = succeed(an_hour_on)
+    write_file("trip/a/IMG_1.xmp", xmp_of("R6", "2026-07-14T10:00:00"))
+    _ = succeed(each("status trip", an_hour_on))
+    _ = succeed("undo trip")
+    expect snapshot()["a/IMG_1.xmp"].text == xmp_of("R6", "2026-07-14T09:00:00")
+    expect snapshot().values().map(file => file.modified) == untouched.map(file => file.modified)
+  })
+}
