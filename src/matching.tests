@@ -174,3 +174,42 @@ test "a picture with no note whose only image was edited is only found if it has
   expect found_for([shot.at("a/1")], [edited.at("a/1")]) == ["a/1"]
   expect found_for([shot.at("a/1")], [edited.at("b/1")]) == [none]
 }
+
+// What a sidecar says of its camera. An editor may leave out the serial number, or all of it.
+type Model = r5 | r6 | r6_mark_2
+type Serial = Int where 1 <= it <= 12
+data Naming { model: Model, serial: Serial? }
+
+fn Naming.text(self) -> Text {
+  @model.name.replace("_", " ") + (@serial.map(serial => " #{serial}") else "")
+}
+
+fn contradict(one: Naming?, other: Naming?) -> Bool {
+  (some(a), some(b)) = (one, other) else return false
+  a.model != b.model or (a.serial is some(x) and b.serial is some(y) and x != y)
+}
+
+test "a picture is known unless its sidecar now contradicts the camera that it named" (
+  before: Naming?,
+  after: Naming?,
+  has_note: Bool,
+) {
+  shot = Shot { sizes: [100, 10], model: before.map(each => each.text()) }
+  edited = Shot { ..shot, model: after.map(each => each.text()), has_note }
+  found = found_for([shot.at("a/1")], [edited.at(each("a/1", "b/2"))])
+  expect (found[0] is none) == contradict(before, after)
+}
+
+test "sidecars only name two cameras if they contradict each other" (namings: List<Naming?>) {
+  if namings.is_empty() { return }
+  sidecars = List.filled_by(namings.size, at => SidecarFile {
+    path: "1.{["CR3", "JPG"][at % 2]}.xmp",
+    contents: Sidecar { camera: namings[at].map(each => each.text()), shown: hour(9), note: none },
+  })
+
+  found = album.gather(Shot { sizes: [100] }.at("1").files, sidecars)
+  expect found.pictures.is_empty() == namings.any(a => namings.any(b => contradict(a, b)))
+  for picture in found.pictures {
+    for naming in namings { expect picture.camera.starts_with(naming?.text() else "") }
+  }
+}
