@@ -5,9 +5,10 @@
   picture that has lost its note can't always be told from a new one, so rules 1, 6, 7 and 8 fail in
   the cases that README.md gives. For now it reads no image, and a doubtful copy counts as new, since
   undo can take back a second shift but can't give a new picture its own time again.
-- Is a camera still the same one if an editor drops its serial number? For now it's another. So undo
-  warns that it can't restore that picture's modification times, or passes over the picture if its
-  note was dropped too.
+- If an editor drops a corrected picture's serial number, or its camera's whole name, should it stay
+  with the camera in its record? For now it keeps its past, but is listed and corrected under the name
+  that it has now. So replacing or undoing just its first camera's correction leaves it behind, which
+  can put it out of order with that camera's other pictures (rule 5).
 
 ## Rules that must always hold
 1. No picture is shifted twice. Every correction starts from the original time, so repeating one
@@ -43,7 +44,7 @@
   one of its images and one more sign: its file name, a modification time, a second image's size, or
   its exact time if the size is rare. A size is rare if no other shot in the journal has it. With no
   images, its time and its file name are enough. The time alone is never enough, and two cameras that
-  are both named never share a picture, even at one path.
+  are both named never share a picture, even at one path, unless one name only lacks the serial number.
 - A picture with no note at a recorded path is that picture if it shows a time that it has had. It's
   also that picture, changed by hand, if it shares an image's size, and either that size is rare or it
   shares a second size or a modification time.

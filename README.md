@@ -65,8 +65,9 @@ images' sizes. NOTES.md has the rules. They can be wrong, so look at a dry run i
   command line into known times, is only tested.
 - A correction starts from the time in the sidecar's note, or else the one in the picture's journal
   record, and only otherwise from the time that it shows. Reading the note is only tested.
-- A picture never gets the record of another named camera, or one whose original isn't that in its
-  note. With no note, it has to share two of the record's file name, times and image sizes. A time
+- A picture never gets the record of another named camera, unless one of the two names only lacks the
+  serial number. Nor does it get one whose original isn't that in its note.
+  With no note, it has to share two of the record's file name, times and image sizes. A time
   and the size of its only image never make it a copy. A picture that still has the path, camera and
   note that a correction left it with always gets a record. That it gets the right one of several
   that fit is only tested, as are the helpers that list a picture's images and compare its times.

@@ -62,8 +62,14 @@ const unnamed_camera = "unnamed camera in ./"
 
 // An unnamed camera goes by its folder, which changes when its pictures are moved.
 pub fn could_be_one_camera(one: Str, other: Str) -> Bool {
-  one == other or one.starts_with(unnamed_camera) or other.starts_with(unnamed_camera)
+  one.starts_with(unnamed_camera)
+    or other.starts_with(unnamed_camera)
+    or is_name_for(one, other)
+    or is_name_for(other, one)
 }
+
+// An editor may leave out the serial number.
+fn is_name_for(name: Str, camera: Str) -> Bool { camera == name or camera.starts_with("{name} #") }
 
 // `sidecars` has what was read from those of the files that hold a capture time.
 pub fn gather(files: [File], sidecars: [SidecarFile]) -> Album {
@@ -116,9 +122,12 @@ fn picture_of(path: Str, described: Map<Text, Text>) -> Text {
 
 fn Album.add(edit self, name: Str, files: [File], sidecars: [SidecarFile]) {
   cameras = sidecars.filter_map(each => each.contents.camera)
-  if cameras.any(camera => camera != cameras[0]) { return @problems.push(:two_cameras(name)) }
 
   // Some editors leave the camera out. Each card is usually copied to a folder of its own.
-  camera = cameras.first() else "{unnamed_camera}{names.folder_of(name)}"
+  camera = cameras.max_by(each => each.size) else "{unnamed_camera}{names.folder_of(name)}"
+  if not cameras.all(each => is_name_for(each, camera)) {
+    return @problems.push(:two_cameras(name))
+  }
+
   @pictures.push(Picture { name, camera, files, sidecars })
 }

@@ -107,10 +107,7 @@ pub fn find_records(pictures: [Picture], records: Map<Text, Record>) -> List<Tex
 }
 
 spec fn may_have(picture: Picture, name: Str, record: Record) -> Bool {
-  // Two cameras that are both named never share a picture.
-  if is_named(picture.camera) and is_named(record.camera) and picture.camera != record.camera {
-    return false
-  }
+  if are_two_cameras(picture.camera, record.camera) { return false }
 
   if picture.note() is some(note) { return note.original == record.original }
 
@@ -119,6 +116,15 @@ spec fn may_have(picture: Picture, name: Str, record: Record) -> Bool {
   has_name = names.file_name(name) == names.file_name(picture.name)
   has_size = picture.images().has_any(record.images())
   (has_time and has_name) or (has_time and has_size) or (has_name and has_size)
+}
+
+// Both are named, and one name isn't just the other with a serial number.
+spec fn are_two_cameras(one: Str, other: Str) -> Bool {
+  is_named(one)
+    and is_named(other)
+    and one != other
+    and not one.starts_with("{other} #")
+    and not other.starts_with("{one} #")
 }
 
 spec fn is_named(camera: Str) -> Bool { not camera.starts_with("unnamed camera in ./") }
