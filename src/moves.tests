@@ -45,6 +45,20 @@ test "a moved picture isn't shifted twice, however an editor rewrote its sidecar
   })
 }
 
+test "nor if its images were all edited too" with scenarios {
+  with_card(() => {
+    untouched = files_of("card/IMG_2").map(file => file.modified)
+    _ = succeed(fix_card)
+    move_path("card", "Rome")
+    for suffix in [".CR3", ".JPG"] { write_file("trip/Rome/IMG_2{suffix}", "now with keywords") }
+    write_file("trip/Rome/IMG_2.xmp", xmp_of("", "2026-07-14T10:10:00"))
+    _ = succeed(fix_rome)
+    expect_time("Rome/IMG_2", "2026-07-14T10:10:00+02:00")
+    _ = succeed("undo trip")
+    expect files_of("Rome/IMG_2").map(file => file.modified) == untouched
+  })
+}
+
 test "a picture keeps its past when its files' extensions are respelled" with scenarios {
   with_card(() => {
     untouched = files_of("card/IMG_2")
