@@ -213,3 +213,24 @@ test "sidecars only name two cameras if they contradict each other" (namings: Li
     for naming in namings { expect picture.camera.starts_with(naming?.text() else "") }
   }
 }
+
+data Edits { raw: Bool, preview: Bool, note: Bool, offset: Bool, camera: Bool, modified: Bool }
+type ImageCount = Int where 0 <= it <= 2
+
+test "a picture that shows its corrected time is known in any folder, whatever was edited" (
+  image_count: ImageCount,
+  edits: Edits,
+) {
+  shot = Shot { sizes: copy [100, 10][..image_count], model: "Canon" }
+  sizes = [if edits.raw { 101 } else { 100 }, if edits.preview { 11 } else { 10 }]
+  var edited = Shot {
+    sizes: copy sizes[..image_count],
+    has_note: not edits.note,
+    model: if edits.camera { none } else { "Canon" },
+    modified: hour(if edits.modified { 20 } else { 10 }).file_time(),
+  }.at(each("a/1", "b/1", "1"))
+
+  if edits.offset { edited.sidecars[0].contents.shown.offset = 60 }
+
+  expect found_for([shot.at("a/1")], [edited]) == ["a/1"]
+}
