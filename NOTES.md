@@ -42,9 +42,10 @@
   read nor corrected.
 - A moved picture is known by its note, or else by a time that it has had together with the size of
   one of its images and one more sign: its file name, a modification time, a second image's size, or
-  its exact time if the size is rare. A size is rare if no other shot in the journal has it. With no
-  images, its time and its file name are enough. The time alone is never enough, and two cameras that
-  are both named never share a picture, even at one path, unless one name only lacks the serial number.
+  its exact time if the size is rare. A size is rare if no other shot in the journal has it. Its time and
+  its file name are enough if it has no images, or if that time is a corrected one. The time alone is
+  never enough. Two cameras that are both named never share a picture, even at one path, unless one
+  name only lacks the serial number.
 - A picture with no note at a recorded path is that picture if it shows a time that it has had. It's
   also that picture, changed by hand, if it shares an image's size, and either that size is rare or it
   shares a second size or a modification time.

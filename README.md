@@ -46,13 +46,13 @@ command on them took more than about 700 MB.
 ### If an editor drops the note
 The tool never reads an image, so it then has to know the picture by its name, its times and its
 images' sizes. NOTES.md has the rules. They can be wrong, so look at a dry run in these cases.
-- A moved picture that has lost its note, and whose images were all edited, counts as new. Repeating
+- A renamed picture that has lost its note, and whose images were all edited, counts as new. Repeating
   the correction shifts it twice. The same can happen to a copy that has lost its note, unless it
   keeps its file name, its modification times and its exact corrected time, and to a renamed picture
   that has lost its modification times too.
 - A new picture that was shot in the very second that an old one has shown can be taken for it, and
-  then gets that one's times. If the old one has gone, that takes its path, or its raw file's size
-  together with one more likeness, such as the file name or the modification time.
+  then gets that one's times. If the old one has gone, that takes its file name, or its raw file's
+  size together with one more likeness, such as the modification time.
 
 ## What's proved
 - The times worked out for a camera never reverse two of its pictures, and a picture whose time you

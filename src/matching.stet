@@ -35,6 +35,9 @@ data Index {
   // With no size, it's all that have shown that second.
   names: Map<(Int, Int?), List<Text>> = Map(),
 
+  // The same, by a second that they've shown and their file name.
+  namesakes: Map<(Int, Text), List<Text>> = Map(),
+
   // The sizes that images of different original times have, as some cameras' raw files all do.
   common_sizes: Set<Int> = Set(),
 }
@@ -163,6 +166,7 @@ fn index_of(records: Map<Text, Record>) -> Index {
 
     for time in record.times() {
       index.names.get_or_insert((time.second(), none), []).push(name)
+      index.namesakes.get_or_insert((time.second(), names.file_name(name)), []).push(name)
       for (_, size) in images {
         index.names.get_or_insert((time.second(), size), []).push(name)
       }
@@ -203,6 +207,10 @@ fn candidates(picture: Picture, records: Map<Text, Record>, index: Index) -> Lis
     others.extend(all)
   }
 
+  if index.namesakes.get((second, names.file_name(picture.name))) is some(alike) {
+    others.extend(alike)
+  }
+
   var possible = others.filter_map(name => candidate(picture, name, records, index))
   if namesake is some(same) { possible.push(same) }
   possible
@@ -235,9 +243,11 @@ fn candidate(picture: Picture, name: Str, records: Map<Text, Record>, index: Ind
     likeness.has_second or has_its_image
   } else {
     // A new picture may happen to show a time that another was given, so nor is the time.
+    is_shifted = not picture.shown().shows_same_second(record.original)
     has_more_in_common = has_its_image
       or (note is not none and likeness.has_exact_time)
-      or (likeness.has_file_name and (likeness.shares_image or likeness.has_same_images))
+      or (likeness.has_file_name
+        and (is_shifted or likeness.shares_image or likeness.has_same_images))
     likeness.has_second and has_more_in_common
   }
 

@@ -169,10 +169,16 @@ test "a picture that has lost its note keeps its past when its copy gets the rec
 }
 
 // README.md gives this limit.
-test "a picture with no note whose only image was edited is only found if it hasn't moved" {
+test "a picture with no note whose only image was edited is only found by its file name" {
   (shot, edited) = (Shot { sizes: [100] }, Shot { sizes: [101], has_note: false })
-  expect found_for([shot.at("a/1")], [edited.at("a/1")]) == ["a/1"]
-  expect found_for([shot.at("a/1")], [edited.at("b/1")]) == [none]
+  expect found_for([shot.at("a/1")], [edited.at(each("a/1", "b/1"))]) == ["a/1"]
+  expect found_for([shot.at("a/1")], [edited.at(each("a/2", "b/2"))]) == [none]
+}
+
+test "another card's picture doesn't get a record by its file name and its time alone" {
+  (shot, new) = (Shot { sizes: [100] }, Shot { sizes: [200], has_note: false })
+  expect found_for([shot.at("a/1")], [shot.at(each("a/1", "c/2")), new.at("b/1")]) == ["a/1", none]
+  expect found_for([shot.at("a/1")], [Shot { ..new, shown: 9 }.at("b/1")]) == [none]
 }
 
 // What a sidecar says of its camera. An editor may leave out the serial number, or all of it.
