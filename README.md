@@ -41,7 +41,8 @@ new journal takes the corrected times for the original ones.
 
 It exits with 1 if it refuses, and has then changed nothing, with 2 for a wrong command line, and
 with 3 if a file can't be read or written. Correcting 100,000 pictures took about 30 s, and no
-command on them took more than about 700 MB.
+command on them took more than about 700 MB. It's slow only if thousands of pictures share one second
+and one size, and you've renamed or copied them all since the last `apply`: 4,000 took about 8 s.
 
 ### If an editor drops the note
 The tool never reads an image, so it then has to know the picture by its name, its times and its

@@ -30,6 +30,13 @@ Likeness is Ordered
 
 data Candidate { name: Text, likeness: Likeness }
 
+// The picture that has each record so far, by its position, and how like the record it is.
+type Owners = Map<Text, (Int, Likeness)>
+
+fn Candidate.can_win(self, owners: Owners) -> Bool {
+  owners.get(@name) is not some((_, closest)) or closest < @likeness
+}
+
 data Index {
   // The names of the records, by a second that they've shown and the size of one of their images.
   // With no size, it's all that have shown that second.
@@ -70,7 +77,7 @@ pub fn find_records(pictures: [Picture], records: Map<Text, Record>) -> List<Tex
   var found: List<Text?> = List.filled(pictures.size, none)
 
   // A picture that loses its record to a closer match waits for another turn.
-  var owners = Map<Text, (Int, Likeness)>(), waiting = List.filled_by(pictures.size, at => at)
+  var owners: Owners = Map(), waiting = List.filled_by(pictures.size, at => at)
   waiting.reverse()
   while waiting.pop() is some(at) {
     invariant found.size == pictures.size
@@ -92,11 +99,8 @@ pub fn find_records(pictures: [Picture], records: Map<Text, Record>) -> List<Tex
     }
 
     picture = pictures[at]
-    possible = candidates(picture, records, index)
-    winnable = possible.filter(each => {
-      owners.get(each.name) is not some((_, closest)) or closest < each.likeness
-    })
-
+    possible = candidates(picture, records, index, owners)
+    winnable = possible.filter(each => each.can_win(owners))
     if winnable.max_by(each => each.likeness) is some(best) {
       if owners.put(best.name, (at, best.likeness)) is some((loser, _)) { waiting.push(loser) }
       found[at] = best.name
@@ -176,8 +180,13 @@ fn index_of(records: Map<Text, Record>) -> Index {
   index
 }
 
-// The records that could be the picture's.
-fn candidates(picture: Picture, records: Map<Text, Record>, index: Index) -> List<Candidate> {
+// The records that could be the picture's, or just the closest if it can have one of those.
+fn candidates(
+  picture: Picture,
+  records: Map<Text, Record>,
+  index: Index,
+  owners: Owners,
+) -> List<Candidate> {
   claim every each in result {
     records.has(each.name) and may_have(picture, each.name, records[each.name])
   }
@@ -193,9 +202,15 @@ fn candidates(picture: Picture, records: Map<Text, Record>, index: Index) -> Lis
   namesake = candidate(picture, picture.name, records, index)
 
   // Most pictures are just as they were left, and thousands of scans may share one second.
-  if namesake is some(same) and same.likeness.is_untouched() { return [same] }
+  if namesake is some(same) and same.likeness.is_unchanged() { return [same] }
 
+  // The rest have mostly moved with their folder. No record of another file name is any closer.
   second = (picture.note()?.original else picture.shown()).second()
+  alike = index.namesakes.get((second, names.file_name(picture.name))) else []
+  var possible = alike.filter_map(name => candidate(picture, name, records, index))
+  if namesake is some(same) { possible.push(same) }
+  if possible.any(each => each.likeness.is_unchanged() and each.can_win(owners)) { return possible }
+
   var others = Set<Text>()
   for (_, size) in picture.images() {
     if index.names.get((second, size)) is some(sharing) { others.extend(sharing) }
@@ -207,13 +222,7 @@ fn candidates(picture: Picture, records: Map<Text, Record>, index: Index) -> Lis
     others.extend(all)
   }
 
-  if index.namesakes.get((second, names.file_name(picture.name))) is some(alike) {
-    others.extend(alike)
-  }
-
-  var possible = others.filter_map(name => candidate(picture, name, records, index))
-  if namesake is some(same) { possible.push(same) }
-  possible
+  possible + others.filter_map(name => candidate(picture, name, records, index))
 }
 
 // Returns none if the record can't be the picture's.
@@ -281,13 +290,8 @@ fn compare(picture: Picture, name: Str, record: Record, index: Index) -> Likenes
   }
 }
 
-fn Likeness.is_untouched(self) -> Bool {
-  @has_name
-    and @has_second
-    and @has_same_images
-    and @has_modified_time
-    and @is_current
-    and @has_exact_time
+fn Likeness.is_unchanged(self) -> Bool {
+  @has_second and @has_same_images and @has_modified_time and @is_current and @has_exact_time
 }
 
 // Some raw files are all one size, so without a note it takes more than that to know an image.

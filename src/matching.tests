@@ -240,3 +240,9 @@ test "a picture that shows its corrected time is known in any folder, whatever w
 
   expect found_for([shot.at("a/1")], [edited]) == ["a/1"]
 }
+
+test "a picture that's renamed to another's file name still finds a record of its own" {
+  shot = Shot { sizes: [100], modified: hour(10).file_time() }
+  records: Map<Text, Record> = Map.of(["a/1", "a/2"], name => (name, record_of(shot.at(name), 9)))
+  expect find_records([shot.at("b/1"), shot.at("c/1")], records) == ["a/1", "a/2"]
+}
