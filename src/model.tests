@@ -298,6 +298,20 @@ test "a capture time that was changed by hand is only overwritten on request" wi
   })
 }
 
+test "so is an offset from UTC that was changed by hand" with scenarios {
+  with_trip(() => {
+    _ = succeed("apply trip {fix_canon}")
+    field = "exif:DateTimeOriginal=\"2026-07-16T00:30:00"
+    edit_sidecar("{field}+02:00", "{field}+09:00")
+    expect_refusal(
+      each("apply trip {fix_canon}", "undo trip"),
+      "a/IMG_2: its capture time was changed after it was corrected. --discard-edits overwrites that",
+    )
+    _ = succeed("apply trip {fix_canon} --discard-edits")
+    expect_time("a/IMG_2", "2026-07-16T00:30:00+02:00")
+  })
+}
+
 test "a picture that's away during an undo can be undone when it's back" with scenarios {
   with_trip(() => {
     untouched = snapshot()
