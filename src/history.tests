@@ -72,3 +72,27 @@ test "sidecars that start from different times are ambiguous" {
   picture.sidecars.append(picture_showing("C", 11, note: other_note).sidecars)
   expect history_of(picture).is_ambiguous()
 }
+
+type Hour = Int where 9 <= it <= 11
+type Zone = Int where -1 <= it <= 1
+data Time { hour: Hour, zone: Zone? }
+
+fn Time.stamp(self) -> Stamp {
+  Stamp { ..hour(@hour), offset: @zone.map(zone => zone * 60) }
+}
+
+test "any time counts as an edit unless it's the corrected one or the original" (
+  original: Time,
+  corrected: (Hour, Zone),
+  shown: Time,
+) {
+  given = Time { hour: corrected.0, zone: corrected.1 }
+  var picture =
+    picture_showing("A", 0, note: Note { original: original.stamp(), corrected: given.stamp() })
+  picture.sidecars[0].contents.shown = shown.stamp()
+
+  // An editor may drop the offset, or bring the original back from the image with one of its own.
+  is_given = shown == given or shown == Time { ..given, zone: none }
+  is_original = shown == original or (shown.hour == original.hour and shown.hour != given.hour)
+  expect trace_all([picture], Journal {})[0].was_edited() == not (is_given or is_original)
+}
