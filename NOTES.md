@@ -74,6 +74,9 @@
   corrected or undone too.
 - Undo keeps other edits to a sidecar, but gives each file the modification time that the journal
   first saw. Without the journal it still restores the sidecars, and leaves modification times alone.
+- A capture time counts as changed by hand if it shows a second that the picture has never had, or
+  if it still has its note and shows the corrected second with another offset. Any other change, such
+  as to the fraction, is taken for an editor's rewriting and is overwritten.
 - If an editor removes the field that held a corrected capture time, `undo --discard-edits` puts the
   original in the next one.
 - Undo's warning also counts a picture that the journal first saw with corrected times. `resume` and

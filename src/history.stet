@@ -65,7 +65,8 @@ pub fn History.was_edited(self) -> Bool {
   var expected: List<Stamp> = [@original]
   expected.append(@picture.sidecars.filter_map(each => each.contents.note?.corrected))
   if @record is some(record) { expected.extend(record.written) }
-  @picture.sidecars.any(
-    each => not expected.any(time => time.shows_same_second(each.contents.shown))
-  )
+  @picture.sidecars.any(each => {
+    not expected.any(time => time.shows_same_second(each.contents.shown))
+      or each.contents.has_new_offset()
+  })
 }

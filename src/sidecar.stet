@@ -15,6 +15,15 @@ pub data Sidecar {
 // `original` is the picture's, so it's the same in all of its sidecars, however each spelled it.
 pub data Note { original: Stamp, corrected: Stamp }
 
+// Whether it shows its corrected time with another offset from UTC, which is another instant.
+pub fn Sidecar.has_new_offset(self) -> Bool {
+  note = @note else return false
+  @shown.shows_same_second(note.corrected)
+    and @shown.offset is not none
+    and @shown.offset != note.corrected.offset
+    and @shown != note.original
+}
+
 pub type Damaged = not_utf8 | malformed(offset: Size) | repeated(name: Text) | bad_note
 
 pub Damaged is Shown {
