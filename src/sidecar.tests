@@ -130,3 +130,9 @@ test "however it's damaged, a sidecar that can be read can be rewritten" (
   restored = read(restore(bytes, stamp_of(noon))) else panic("it still has a time")
   expect restored.shown.shows_same_second(stamp_of(noon)) and restored.note is none
 }
+
+test "a capture time whose offset has no colon isn't passed over" {
+  before = xmp_with("exif:DateTimeOriginal='{noon}+0200' xmp:CreateDate='{noon}'")
+  expect to_evening(before).contains("exif:DateTimeOriginal='{evening}'")
+  expect to_noon(to_evening(before)) == before
+}
