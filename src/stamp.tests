@@ -34,3 +34,12 @@ test "an offset east of UTC is an earlier instant" {
 test "what's written reads back" (stamp: Stamp) { expect Stamp.parse("{stamp}") == stamp }
 
 test "no text makes the parser panic" (text: Text) { _ = Stamp.parse("2026-07-14T10:00{text}") }
+
+test "reads each of ISO 8601's spellings of an offset" (minutes: time.Offset) {
+  hours_text = (if minutes < 0 { "-" } else { "+" }) + (minutes.abs() / 60).zero_pad(2)
+  minutes_text = (minutes.abs() % 60).zero_pad(2)
+  day = each("1970-01-01T", "1970:01:01 ")
+  expect Stamp.parse("{day}00:00:00{hours_text}{each(":", "")}{minutes_text}")
+    == Stamp { wall: 0, offset: minutes }
+  expect Stamp.parse("{day}00:00:00{hours_text}") == Stamp { wall: 0, offset: minutes / 60 * 60 }
+}
