@@ -28,10 +28,16 @@ pub fn Stamp.parse(text: Str) -> Stamp? {
 
 const zone_signs = ascii_set("Z+-")
 
+// XMP has only Z and +02:00, but other programs write +0200 or +02 there too.
 fn parse_offset(text: Str) -> time.Offset? {
   if text == "Z" { return 0 }
-  if text.size != "+00:00".size or text[0] == 'Z' { return none }
-  minutes = (try time.TimeOfDay.parse(text.bytes[1..])).ms_since_midnight() / ms_per_minute
+  clock: [u8; 5] = match text.bytes {
+    ['+' | '-', a, b] => [a, b, ':', '0', '0']
+    ['+' | '-', a, b, c, d] | ['+' | '-', a, b, ':', c, d] => [a, b, ':', c, d]
+    else => return none
+  }
+
+  minutes = (try time.TimeOfDay.parse(clock)).ms_since_midnight() / ms_per_minute
   time.Offset.of(if text[0] == '-' { -minutes } else { minutes })
 }
 
