@@ -136,3 +136,9 @@ test "a capture time whose offset has no colon isn't passed over" {
   expect to_evening(before).contains("exif:DateTimeOriginal='{evening}'")
   expect to_noon(to_evening(before)) == before
 }
+
+test "a use of the note's prefix outside the picture's properties keeps it bound" {
+  text = to_evening(xmp_of("A", noon))
+    .replace("<rdf:RDF", "<rdf:RDF xmlns:shift='{note_namespace}' shift:Original='{noon}'")
+  expect read(to_noon(text)) == read(xmp_of("A", noon))
+}
