@@ -142,3 +142,24 @@ test "a use of the note's prefix outside the picture's properties keeps it bound
     .replace("<rdf:RDF", "<rdf:RDF xmlns:shift='{note_namespace}' shift:Original='{noon}'")
   expect read(to_noon(text)) == read(xmp_of("A", noon))
 }
+
+type Tag = Int where 0 <= it <= 7
+
+test "wherever an editor puts a part of the note, the sidecar can be rewritten" (
+  parts: List<(Tag, Bool)>,
+) {
+  title = "<xmp:Title><rdf:Alt><rdf:li>A</rdf:li></rdf:Alt></xmp:Title>"
+  var text = to_evening(xmp_with("xmp:CreateDate='{noon}'", title))
+    .replace("<x:xmpmeta", "<x:xmpmeta xmlns:part='{note_namespace}'")
+  for number, (tag, is_attribute) in parts {
+    pieces = text.split('>').list()
+    end = pieces[..tag + 1].join(">")
+    part = if is_attribute { " part:P{number}='1'>" } else { "><part:P{number}>1</part:P{number}>" }
+    changed = end + part + pieces[tag + 1..].join(">")
+    _ = read(changed) catch _ { continue }
+    text = changed
+  }
+
+  expect read(to_noon(text)) == Sidecar { camera: none, shown: stamp_of(noon), note: none }
+  expect read(to_evening(text)) == read(text)
+}
