@@ -188,7 +188,7 @@ fn Document.removal_of_note(self) -> List<Splice> {
     @packet.properties.filter(each => each.namespace == note_namespace).map(each => each.whole)
 
   // An editor may have copied the note into its history, which then needs the declaration.
-  if not @packet.nested_namespaces.has(note_namespace) {
+  if not @packet.other_namespaces.has(note_namespace) {
     for declaration in @packet.declarations {
       if declaration.namespace == note_namespace { spans.push(declaration.whole) }
     }

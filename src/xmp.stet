@@ -20,7 +20,7 @@ pub data Declaration { namespace: Text, whole: Span }
 pub data Packet {
   properties: List<Property> = [],
   declarations: List<Declaration> = [],  // apart from those inside a property
-  nested_namespaces: Set<Text> = Set(),  // those of structures, their parts and empty tags
+  other_namespaces: Set<Text> = Set(),   // those of the names that aren't in `properties`
 }
 
 pub data Malformed { offset: Size }
@@ -99,9 +99,7 @@ fn Reader.read_start_tag(edit self, start: Size) {
 
   (namespace, local_name) = @resolve(name)
   level = level_inside(@open.last()?.level else :wrapper, namespace == rdf, local_name)
-  if level is :nested or (level is :property and is_empty) {
-    @packet.nested_namespaces.add(namespace)
-  }
+  if level is not :property or is_empty { @packet.other_namespaces.add(namespace) }
 
   for attribute in attributes { @note_attribute(attribute, name, level) }
 
@@ -122,9 +120,8 @@ table level_inside(parent: Level, is_rdf: Bool, name: Str) -> Level {
 
 fn Reader.note_attribute(edit self, attribute: Attribute, tag_name: Span, level: Level) {
   Attribute { value, whole, .. } = attribute
-  is_inside_property = level is :property | :nested
   if attribute.name.of(@scanner.text).starts_with("xmlns:") {
-    if is_inside_property { return }
+    if level is :property | :nested { return }
     @packet.declarations.push(Declaration { namespace: value.of(@scanner.text), whole })
     return
   }
@@ -132,8 +129,8 @@ fn Reader.note_attribute(edit self, attribute: Attribute, tag_name: Span, level:
   (namespace, name) = @resolve(attribute.name)
   if level is :description {
     @packet.properties.push(Property { namespace, name, value, whole, tag_name })
-  } else if is_inside_property {
-    @packet.nested_namespaces.add(namespace)
+  } else {
+    @packet.other_namespaces.add(namespace)
   }
 }
 
@@ -152,7 +149,7 @@ fn Reader.read_end_tag(edit self, text_start: Size) {
     whole = Span { start: element.start, end: @scanner.offset() }
     @packet.properties.push(Property { namespace, name, value, whole, tag_name: description.name })
   } else if element.level is :property {
-    @packet.nested_namespaces.add(@resolve(element.name).0)
+    @packet.other_namespaces.add(@resolve(element.name).0)
   }
 
   @bindings.truncate(element.outer_bindings)
