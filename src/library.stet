@@ -199,6 +199,13 @@ fn Library.put_in_place(self, draft: Draft) {
 }
 
 fn Library.set_modified(self, path: Str, modified: FileTime) {
+  // The file is last seen with that time, as nearly as a disk can store it.
+  claim if succeeds {
+    last io.Folder.stat(_, seen) returned some(stat)
+      and seen == path
+      and (i128(stat.modified.seconds) - modified.seconds).abs() <= 2
+  }
+
   if @stat(path).modified == modified { return }
   file_details.set_metadata(@folder, path, modified: modified)
 
