@@ -9,6 +9,13 @@
   with the camera in its record? For now it keeps its past, but is listed and corrected under the name
   that it has now. So replacing or undoing just its first camera's correction leaves it behind, which
   can put it out of order with that camera's other pictures (rule 5).
+- Should a command refuse if a folder below has a journal of its own? For now it ignores that journal.
+  So a picture that was corrected there and has lost its note is shifted twice (rule 1).
+- Should undo keep the record of a file that has been parted from its sidecar, such as a preview
+  that was moved to another folder, or a raw file that was replaced by a link? For now the record
+  goes once the rest of the picture is undone, and that file keeps its corrected time (rule 6).
+- May two known pictures that the camera gave the same time have different true times, as in a burst?
+  For now that's refused as out of order, though it reverses nothing.
 
 ## Rules that must always hold
 1. No picture is shifted twice. Every correction starts from the original time, so repeating one
@@ -71,7 +78,8 @@
   So two cameras that share a file have to be corrected in one command, and undone in one.
 - `apply` and `undo` also finish whatever an interrupted command left for other cameras. A picture
   that has changed folders since gets what was left for it, unless its new folder's camera is being
-  corrected or undone too.
+  corrected or undone too. Pictures that have joined an interrupted camera since get its correction,
+  even another card's that name no camera and were put in the same folder.
 - Undo keeps other edits to a sidecar, but gives each file the modification time that the journal
   first saw. Without the journal it still restores the sidecars, and leaves modification times alone.
 - A capture time counts as changed by hand if it shows a second that the picture has never had, or

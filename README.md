@@ -2,8 +2,8 @@
 
 Corrects the times of pictures from cameras whose clocks were wrong or drifting. You give the true
 times of a few pictures. It works out each camera's correction, rewrites the capture time in each
-XMP sidecar, and gives the picture's raw file, preview and sidecar that modification time. It always
-starts from the original times, so no shift is ever applied twice. It runs on Linux.
+XMP sidecar, and gives the picture's raw file, preview and sidecar that modification time. It starts
+from the original times, so no shift is applied twice, within the limits below. It runs on Linux.
 
 Build it with `stet release -o out/shift-photo-times`.
 
@@ -40,9 +40,12 @@ with 0. `undo trip/card` then gives the times back. Run that before you correct 
 new journal takes the corrected times for the original ones.
 
 It exits with 1 if it refuses, and has then changed nothing, with 2 for a wrong command line, and
-with 3 if a file can't be read or written. Correcting 100,000 pictures took about 30 s, and no
-command on them took more than about 700 MB. It's slow only if thousands of pictures share one second
-and one size, and you've renamed or copied them all since the last `apply`: 4,000 took about 8 s.
+with 3 if a file can't be read or written. If its report can't be printed, it exits with 101, or 141
+for a closed pipe, and has by then made its changes.
+
+Correcting 100,000 pictures took about 30 s, and no command on them took more than about 700 MB. It's
+much slower if thousands of pictures share one second and one size, and you've renamed or copied them
+all since the last `apply`. That took about 8 s for 4,000, and grows with the square of their number.
 
 ### If an editor drops the note
 The tool never reads an image, so it then has to know the picture by its name, its times and its
@@ -50,7 +53,9 @@ images' sizes. NOTES.md has the rules. They can be wrong, so look at a dry run i
 - A renamed picture that has lost its note, and whose images were all edited, counts as new. Repeating
   the correction shifts it twice. The same can happen to a copy that has lost its note, unless it
   keeps its file name, its modification times and its exact corrected time, and to a renamed picture
-  that has lost its modification times too.
+  that has lost its modification times too, or has a copy that kept the note.
+- A picture that has lost its note also counts as new if it was corrected from another folder. So give
+  every command the same folder.
 - A new picture that was shot in the very second that an old one has shown can be taken for it, and
   then gets that one's times. If the old one has gone, that takes its file name, or its raw file's
   size together with one more likeness, such as the modification time.
@@ -65,13 +70,14 @@ images' sizes. NOTES.md has the rules. They can be wrong, so look at a dry run i
   known times of the picture's own camera. Finding all of a camera's pictures, and turning your
   command line into known times, is only tested.
 - A correction starts from the time in the sidecar's note, or else the one in the picture's journal
-  record, and only otherwise from the time that it shows. Reading the note is only tested.
+  record, and only otherwise from the time that it shows. Reading the note, and making one time of
+  several sidecars' times, is only tested.
 - A picture never gets the record of another named camera, unless one of the two names only lacks the
-  serial number. Nor does it get one whose original isn't that in its note.
-  With no note, it has to share two of the record's file name, times and image sizes. A time
-  and the size of its only image never make it a copy. A picture that still has the path, camera and
-  note that a correction left it with always gets a record. That it gets the right one of several
-  that fit is only tested, as are the helpers that list a picture's images and compare its times.
+  serial number. Nor does it get one whose original isn't that in its note. With no note, it has to
+  share two of the record's file name, times and image sizes. A time and the size of its only image
+  never make it a copy. A picture that still has the path, camera and note that a correction left it
+  with always gets a record. That any other gets one, and the right one of several that fit, is only
+  tested, as are the helpers that list a picture's images and compare its times.
 - Only the files of the plan's pictures are given a modification time, and a batch of pictures that
   succeeds leaves none out. A corrected picture's files get its corrected capture time. An undone
   one's get the times in its record, which a later correction keeps. That call never sets
@@ -88,7 +94,8 @@ images' sizes. NOTES.md has the rules. They can be wrong, so look at a dry run i
   It's proved that a sidecar's draft holds just that checked text, and that a sidecar only counts as
   needing no rewrite if it already shows that time.
 - Each sidecar hasn't changed before it's replaced.
-- The disk stored each modification time to within two seconds.
+- The disk stored each modification time to within two seconds. It's proved that no file of a batch
+  escapes that check.
 
 ## What's only tested
 - After a kill, a power cut or a disk error at any step, every file is whole, and resuming, repeating
@@ -98,7 +105,9 @@ images' sizes. NOTES.md has the rules. They can be wrong, so look at a dry run i
   above. That's compared with a plain model, which has drift, several named and unnamed cameras, and
   one whose raw files are all one size.
 - Drift is spread evenly between the known pictures.
-- Undo warns of just the pictures whose modification times it can't give back.
+- Undo warns of the pictures whose modification times it can't give back. If you've corrected both a
+  folder and one inside it, undoing both gives everything back, in either order.
+- A command that would need a file with hard links to have two times is refused.
 - Reading times and sidecars, grouping files into pictures and cameras, and leaving the rest of a
   sidecar as it was. The test sidecars are handwritten, and no photo editor has been tried.
 - Two commands at once take turns, even if one's folder is inside the other's, and a rating or a
