@@ -20,6 +20,9 @@ pub fn xmp_with(attributes: Str, elements: Str = "") -> Text {
     """
 }
 
+// A camera such as "R6 #123" has a serial number.
 pub fn xmp_of(camera: Str, time: Str) -> Text {
-  xmp_with("tiff:Model=\"{camera}\" exif:DateTimeOriginal=\"{time}\" xmp:Rating=\"3\"")
+  (model, number) = camera.cut_text(" #")
+  serial = number.map(each => " aux:SerialNumber=\"{each}\"") else ""
+  xmp_with("tiff:Model=\"{model}\"{serial} exif:DateTimeOriginal=\"{time}\" xmp:Rating=\"3\"")
 }

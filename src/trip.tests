@@ -120,6 +120,28 @@ pub fn with_trip(scene: fn()) {
   })
 }
 
+pub const r6 = "R6 #123"
+pub const fix_pair = "apply trip 1=2026-07-14T10:00+02:00"
+
+// Writes a sidecar with no note, as a camera or an editor does.
+pub fn write_sidecar(name: Str, time: Str, camera: Str = r6) {
+  write_file("trip/{name}.xmp", xmp_of(camera, "2026-07-14T{time}"))
+}
+
+// Picture 1 was shot at 09:00, and picture 2, which has no preview, at 09:30.
+pub fn with_pair(scene: fn()) {
+  with_tool(() => {
+    write_file("trip/1.CR3", "raw one")
+    write_file("trip/1.JPG", "jpg1")
+    write_sidecar("1", "09:00:00")
+    backdate("1", 1)
+    write_file("trip/2.CR3", "raw number two")
+    write_sidecar("2", "09:30:00")
+    backdate("2", 2, raw_only)
+    scene()
+  })
+}
+
 pub fn succeed(arguments: Str) -> Text {
   outcome = run_command(arguments)
   expect outcome.stderr == "" and outcome.exit_code == 0
