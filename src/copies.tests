@@ -1,6 +1,8 @@
 // Pictures that have lost their notes, and have only their images to be known by.
 import server/scenarios { remove_file, write_file }
-import ./trip { expect_time, files_of, fix_pair, raw_only, succeed, with_pair, write_sidecar }
+import ./trip {
+  expect_time, files_of, fix_pair, raw_only, snapshot, succeed, with_pair, write_sidecar,
+}
 
 test "a copied or renamed picture with no note isn't shifted twice" with scenarios {
   with_pair(() => {
@@ -16,5 +18,63 @@ test "a copied or renamed picture with no note isn't shifted twice" with scenari
     expect_time("best", "2026-07-14T10:30+02:00")
     _ = succeed("undo trip")
     expect files_of("best", raw_only) == untouched
+  })
+}
+
+// The last is the name of a deleted picture.
+table Place | path: Str {
+  beside    | "best"
+  below     | "best/1"
+  reused    | "2"
+}
+
+type Fate = unchanged | edited | left_out
+
+data Copying { place: Place, raw: Fate, preview: Fate, keeps_offset: Bool, keeps_source: Bool }
+
+// Picture 1's true time may be on the clock as it was, or be the one at which 2 was shot.
+table Truth | time: Str {
+  zone_only | "09:00:00"
+  as_other  | "09:30:00"
+  later     | "10:00:00"
+}
+
+test "a picture keeps its past under any name, while one of its images is unchanged" (
+  copying: Copying,
+  truth: Truth,
+) with scenarios {
+  set_time_limit(300s)
+  if copying.raw != :unchanged and copying.preview != :unchanged { return }
+
+  with_pair(() => {
+    untouched = snapshot()
+    _ = succeed("apply trip 1=2026-07-14T{truth.time}+02:00")
+    for suffix in raw_only { remove_file("trip/2{suffix}") }
+
+    name = copying.place.path
+    write_sidecar(name, truth.time + if copying.keeps_offset { "+02:00" } else { "" })
+    var sources: Map<Text, Text> = Map.of_pairs([("{name}.xmp", "1.xmp")])
+    images = [("1.CR3", ".cr3", copying.raw), ("1.JPG", ".jpg", copying.preview)]
+    for (source, suffix, fate) in images {
+      if fate is :left_out { continue }
+      contents = untouched[source].text
+      write_file(
+        "trip/{name}{suffix}",
+        if fate is :edited { contents.upper_ascii() } else { contents },
+      )
+      sources[name + suffix] = source
+    }
+
+    if not copying.keeps_source {
+      for suffix in trip.usual_suffixes { remove_file("trip/1{suffix}") }
+    }
+
+    write_sidecar("known", "08:00:00")
+    _ = succeed("apply trip known=2026-07-14T13:00Z")
+    expect_time(name, "2026-07-14T14:00Z")
+    _ = succeed("undo trip")
+    for path, source in sources {
+      expect snapshot()[path].modified == untouched[source].modified
+    }
   })
 }
