@@ -1,11 +1,16 @@
 // Groups a folder's files into pictures.
 import io
+import ./digest { Digest }
 import ./names { SidecarPath }
 import ./problem { Problem }
 import ./sidecar { Note, Sidecar }
 import ./stamp { Stamp }
 
-pub data File { path: Text, stat: io.Stat }
+pub data File {
+  path: Text,
+  stat: io.Stat,
+  digest: Digest? = none,  // if it's an image, and has been read
+}
 
 // What hard links to one file have in common.
 pub fn File.identity(self) -> (Int, Int) { (@stat.device, @stat.inode) }

@@ -97,7 +97,7 @@ pub fn Goal.record(self) -> Record {
 
   // A later correction never replaces a modification time that's already recorded.
   claim if @history.record is some(earlier) {
-    every suffix, was in earlier.files { result.files.get(suffix) == was }
+    every suffix, was in earlier.files { result.files.get(suffix)?.modified == was.modified }
   }
 
   picture = @history.picture
@@ -115,7 +115,10 @@ pub fn Goal.record(self) -> Record {
   if @outcome is :corrected(time) { _ = record.written.push_unique(time) }
   for file in picture.files {
     as_it_is = OriginalFile { modified: file.stat.modified, size: file.stat.size }
-    _ = record.files.get_or_insert(picture.suffix_of(file), as_it_is)
+    edit recorded = record.files.get_or_insert(picture.suffix_of(file), as_it_is)
+    if @outcome is :corrected(_) and file.digest is some(digest) {
+      _ = recorded.digests.push_unique(digest)
+    }
   }
 
   record

@@ -2,6 +2,7 @@
 import json { Json }
 import system { FileTime }
 import ./album { Images, Picture }
+import ./digest { Digest }
 import ./names
 import ./stamp { Stamp }
 
@@ -43,7 +44,13 @@ pub data Record {
 
 pub type Outcome = corrected(Stamp) | restored
 
-pub data OriginalFile { modified: FileTime, size: Int }
+pub data OriginalFile {
+  modified: FileTime,
+  size: Int,
+
+  // What an image has held at each correction. It's empty in an earlier release's record.
+  digests: List<Digest> = [],
+}
 
 pub fn Journal.is_empty(self) -> Bool { self == Journal {} }
 

@@ -4,6 +4,7 @@ import io
 import json
 import system { FileTime }
 import ./album { Album, File, SidecarFile }
+import ./digest { Digest }
 import ./goal { Goal }
 import ./journal { Journal }
 import ./names { DraftPath, SidecarPath }
@@ -57,6 +58,22 @@ pub fn Library.scan(self) -> Album {
   var found = album.gather(files, sidecars)
   found.problems.append(problems)
   found
+}
+
+pub fn Library.add_digests(self, edit found: Album) {
+  for edit picture in found.pictures {
+    for edit file in picture.files {
+      if file.stat.kind is not :file or not names.is_image(file.path) { continue }
+      file.digest = @digest_of(file.path)
+    }
+  }
+}
+
+fn Library.digest_of(self, path: Str) -> Digest {
+  image = @folder.open(path)
+  digest.of(image.size(), (start, size) => {
+    image.read_exact(start, size) else fail image.error(:changed)
+  })
 }
 
 pub fn Library.load_journal(self) -> Journal {

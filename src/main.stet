@@ -91,7 +91,9 @@ fn change(path: Path, request: Request, options: Options) {
 
   folder = if options.dry_run { library.open_to_read(path) } else { library.open_to_edit(path) }
   saved = folder.load_journal()
-  album = folder.scan()
+  var album = folder.scan()
+  if request is :apply(_) or not saved.is_empty() { folder.add_digests(edit album) }
+
   work = plan.make(album, saved, request, options.discard_edits)
   warn(report.warnings(album) + report.unrestored(work.goals))
 
