@@ -63,6 +63,8 @@ pub fn Picture.images(self) -> Images {
   Set.of(images.map(file => (@suffix_of(file).lower_ascii(), file.stat.size)))
 }
 
+pub fn Picture.digests(self) -> List<Digest> { @files.filter_map(file => file.digest) }
+
 const unnamed_camera = "unnamed camera in ./"
 
 // An unnamed camera goes by its folder, which changes when its pictures are moved.

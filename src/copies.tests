@@ -78,3 +78,14 @@ test "a picture keeps its past under any name, while one of its images is unchan
     }
   })
 }
+
+test "an unchanged image gets its modification time back under another extension" with scenarios {
+  with_pair(() => {
+    untouched = snapshot()
+    _ = succeed(fix_pair)
+    trip.move_path("1.JPG", "1.jpeg")
+    _ = succeed("undo trip")
+    trip.move_path("1.jpeg", "1.JPG")
+    expect snapshot() == untouched
+  })
+}

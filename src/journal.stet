@@ -1,7 +1,7 @@
 // What the program remembers about a folder from one run to the next.
 import json { Json }
 import system { FileTime }
-import ./album { Images, Picture }
+import ./album { File, Images, Picture }
 import ./digest { Digest }
 import ./names
 import ./stamp { Stamp }
@@ -124,6 +124,10 @@ pub fn Record.has_shown(self, shown: Stamp) -> Bool {
   @times().any(time => time.shows_same_second(shown))
 }
 
+pub fn Record.was_given(self, shown: Stamp) -> Bool {
+  @written.any(time => time.shows_same_second(shown))
+}
+
 pub fn Record.gave(self, modified: FileTime) -> Bool {
   @written.any(time => time.file_time() == modified)
 }
@@ -168,15 +172,16 @@ fn Record.explains(self, suffix: Str, modified: FileTime) -> Bool {
 }
 
 // The record with its files under the suffixes that they have now, since a rename may turn .CR3
-// into .cr3, or .xmp into .cr3.xmp.
+// into .cr3, .JPG into .jpeg, or .xmp into .cr3.xmp.
 fn Record.respelled_for(self, picture: Picture) -> Record {
   suffixes = picture.files.map(file => picture.suffix_of(file))
   var record = copy self
-  for suffix in suffixes {
+  for at, suffix in suffixes {
     if record.files.has(suffix) { continue }
     gone = record.files.keys().filter(each => not suffixes.has(each))
     former = gone.first_where(each => each.equals_no_case_ascii(suffix))
       else gone.first_where(each => names.is_sidecar(each) and names.is_sidecar(suffix))
+      else gone.first_where(each => record.files[each].has_contents_of(picture.files[at]))
       else continue
     record.files[suffix] = record.files.swap_remove(former) else panic("it was just listed")
   }
@@ -187,4 +192,15 @@ fn Record.respelled_for(self, picture: Picture) -> Record {
 pub fn Record.images(self) -> Images {
   images = @files.filter((suffix, _) => names.is_image(suffix))
   Set.of(images.map((suffix, file) => (suffix.lower_ascii(), file.size)))
+}
+
+pub fn Record.digests(self) -> List<Digest> { @files.values().flat_map(file => file.digests) }
+
+// Whether the file is this image, unchanged.
+pub fn OriginalFile.has_contents_of(self, file: File) -> Bool {
+  file.digest is some(digest) and @digests.has(digest)
+}
+
+pub fn Record.has_contents_of(self, file: File) -> Bool {
+  @files.any((_, recorded) => recorded.has_contents_of(file))
 }

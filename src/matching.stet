@@ -4,6 +4,7 @@
 // files are all one size, and editors rewrite previews and drop notes. So each record goes to the
 // picture that's most like it, and only a copy gets one that's taken.
 import ./album { Picture }
+import ./digest { Digest }
 import ./journal { Record }
 import ./names
 import ./stamp { Stamp }
@@ -13,6 +14,7 @@ import ./stamp { Stamp }
 data Likeness {
   has_second: Bool,  // the original in its note, or else the time that it shows, is the record's
   shares_image: Bool,
+  shares_digest: Bool,
   has_same_images: Bool,
   has_modified_time: Bool,  // one of its files has the time that it had, or one that it was given
   is_current: Bool,         // the record's picture wasn't left showing another second
@@ -44,6 +46,9 @@ data Index {
 
   // The same, by a second that they've shown and their file name.
   namesakes: Map<(Int, Text), List<Text>> = Map(),
+
+  // The same, by a second that they've shown and the digest of one of their images.
+  by_digest: Map<(Int, Digest), List<Text>> = Map(),
 
   // The sizes that images of different original times have, as some cameras' raw files all do.
   common_sizes: Set<Int> = Set(),
@@ -100,12 +105,18 @@ pub fn find_records(pictures: [Picture], records: Map<Text, Record>) -> List<Tex
 
     picture = pictures[at]
     possible = candidates(picture, records, index, owners)
-    winnable = possible.filter(each => each.can_win(owners))
+    copied = possible.filter(each => is_copy(picture, records[each.name], each.likeness))
+
+    // A copy may have been given the name of a picture that has gone, and mustn't get its record.
+    is_identified = copied.any(each => each.likeness.shares_digest)
+    winnable = possible.filter(each => {
+      each.can_win(owners) and (each.likeness.shares_image or not is_identified)
+    })
+
     if winnable.max_by(each => each.likeness) is some(best) {
       if owners.put(best.name, (at, best.likeness)) is some((loser, _)) { waiting.push(loser) }
       found[at] = best.name
     } else {
-      copied = possible.filter(each => is_copy(picture, records[each.name], each.likeness))
       found[at] = copied.max_by(each => each.likeness)?.name
     }
   }
@@ -118,11 +129,17 @@ spec fn may_have(picture: Picture, name: Str, record: Record) -> Bool {
 
   if picture.note() is some(note) { return note.original == record.original }
 
-  // The time alone is never enough, and nor is a name or a size.
+  // The time alone is never enough, and nor is a name or an image.
   has_time = record.has_shown(picture.shown())
   has_name = names.file_name(name) == names.file_name(picture.name)
-  has_size = picture.images().has_any(record.images())
-  (has_time and has_name) or (has_time and has_size) or (has_name and has_size)
+  has_image = has_unchanged_image(picture, record) or picture.images().has_any(record.images())
+  (has_time and has_name) or (has_time and has_image) or (has_name and has_image)
+}
+
+spec fn has_unchanged_image(picture: Picture, record: Record) -> Bool {
+  any file in picture.files {
+    file.digest is some(digest) and any _, recorded in record.files { recorded.digests.has(digest) }
+  }
 }
 
 // Both are named, and one name isn't just the other with a serial number.
@@ -147,6 +164,7 @@ spec fn is_as_left(picture: Picture, records: Map<Text, Record>) -> Bool {
 spec fn looks_copied(picture: Picture, name: Str, record: Record) -> Bool {
   picture.note() is not none
     or names.file_name(name) == names.file_name(picture.name)
+    or has_unchanged_image(picture, record)
     or picture.files.count(file => names.is_image(file.path)) > 1
     or any file in picture.files {
       any time in record.written {
@@ -156,7 +174,10 @@ spec fn looks_copied(picture: Picture, name: Str, record: Record) -> Bool {
 }
 
 spec fn is_telling(likeness: Likeness) -> Bool {
-  likeness.has_file_name or likeness.has_given_time or likeness.has_two_sizes
+  likeness.shares_digest
+    or likeness.has_file_name
+    or likeness.has_given_time
+    or likeness.has_two_sizes
 }
 
 fn index_of(records: Map<Text, Record>) -> Index {
@@ -173,6 +194,10 @@ fn index_of(records: Map<Text, Record>) -> Index {
       index.namesakes.get_or_insert((time.second(), names.file_name(name)), []).push(name)
       for (_, size) in images {
         index.names.get_or_insert((time.second(), size), []).push(name)
+      }
+
+      for digest in record.digests() {
+        index.by_digest.get_or_insert((time.second(), digest), []).push(name)
       }
     }
   }
@@ -214,6 +239,10 @@ fn candidates(
   var others = Set<Text>()
   for (_, size) in picture.images() {
     if index.names.get((second, size)) is some(sharing) { others.extend(sharing) }
+  }
+
+  for digest in picture.digests() {
+    if index.by_digest.get((second, digest)) is some(sharing) { others.extend(sharing) }
   }
 
   // A picture may have no images, and a note can find its record though they were all edited.
@@ -266,10 +295,12 @@ fn candidate(picture: Picture, name: Str, records: Map<Text, Record>, index: Ind
 fn compare(picture: Picture, name: Str, record: Record, index: Index) -> Likeness {
   (images, recorded_images) = (picture.images(), record.images())
   shared_sizes = images.intersection(recorded_images).map(((_, size)) => size)
+  shares_digest = picture.files.any(file => record.has_contents_of(file))
   note = picture.note()
   Likeness {
     has_second: record.has_shown(note?.original else picture.shown()),
-    shares_image: not shared_sizes.is_empty(),
+    shares_image: shares_digest or not shared_sizes.is_empty(),
+    shares_digest,
     has_same_images: images == recorded_images,
     has_modified_time: picture.files.any(file => {
       record.files.get(picture.suffix_of(file))?.modified == file.stat.modified
@@ -296,7 +327,8 @@ fn Likeness.is_unchanged(self) -> Bool {
 
 // Some raw files are all one size, so without a note it takes more than that to know an image.
 fn Likeness.has_sign_of_move(self) -> Bool {
-  @has_modified_time
+  @shares_digest
+    or @has_modified_time
     or @has_given_time
     or @has_two_sizes
     or (@has_rare_size and (@has_exact_time or @has_name))
@@ -318,8 +350,11 @@ fn is_copy(picture: Picture, record: Record, likeness: Likeness) -> Bool {
   is_same_shot = likeness.has_camera and likeness.shares_image
   if picture.note() is not none {
     return is_same_shot
+      or likeness.shares_digest
       or (likeness.has_exact_time and (likeness.has_name or likeness.has_same_images))
   }
+
+  if likeness.shares_digest and record.was_given(picture.shown()) { return true }
 
   // One that shows the original time loses nothing by starting afresh.
   if not likeness.has_second or picture.shown().shows_same_second(record.original) { return false }
