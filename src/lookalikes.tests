@@ -192,3 +192,20 @@ test "a picture keeps its past when an editor drops its camera's serial number" 
     expect snapshot().values().map(file => file.modified) == untouched.map(file => file.modified)
   })
 }
+
+test "a new picture isn't taken for a deleted one by its size and its modification time"
+    with scenarios {
+  trip.with_pair(() => {
+    _ = succeed(trip.fix_pair)
+    for suffix in raw_only { remove_file("trip/2{suffix}") }
+    write_file("trip/9.CR3", "raw number 9!!")
+    trip.write_sidecar("9", each("10:30:00", "10:30:00+02:00"))
+    set_raw_time("9", "10:30+02:00")
+    untouched = files_of("9", raw_only)
+
+    _ = succeed(trip.fix_pair)
+    expect_time("9", "2026-07-14T11:30+02:00")
+    _ = succeed("undo trip")
+    expect files_of("9", raw_only) == untouched
+  })
+}
