@@ -209,3 +209,25 @@ test "a new picture isn't taken for a deleted one by its size and its modificati
     expect files_of("9", raw_only) == untouched
   })
 }
+
+// It has the sizes of a picture that was corrected from 09:00 to 10:00.
+type Hour = Int where 9 <= it <= 10
+data Lookalike { shown: Hour, modified: Hour, names_camera: Bool, is_alone: Bool }
+
+test "a picture with its own file name and images keeps its own times" (new: Lookalike)
+    with scenarios {
+  set_time_limit(300s)
+  camera = if new.names_camera { "R6" } else { "" }
+  with_tool(() => {
+    trip.shoot("a/IMG_1", camera, "2026-07-14T09:00:00")
+    _ = succeed(an_hour_on)
+    if new.is_alone { move_files("a/IMG_1", ".away") }
+
+    trip.shoot("b/IMG_9", camera, "2026-07-14T{new.shown.zero_pad(2)}:00:00")
+    set_raw_time("b/IMG_9", "{new.modified.zero_pad(2)}:00+02:00")
+    untouched = files_of("b/IMG_9")
+    _ = succeed("apply trip b/IMG_9=2026-07-14T15:00Z")
+    _ = succeed("undo trip")
+    expect files_of("b/IMG_9") == untouched
+  })
+}

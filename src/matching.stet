@@ -63,6 +63,16 @@ pub fn find_records(pictures: [Picture], records: Map<Text, Record>) -> List<Tex
     }
   }
 
+  // A new picture with its own file name and images never gets another's times, unless they're from
+  // an earlier release's record.
+  claim every at in 0..pictures.size {
+    if result[at] is some(name) and records.get(name) is some(record) and has_digests(record) {
+      pictures[at].note() is not none
+        or names.file_name(pictures[at].name) == names.file_name(name)
+        or has_unchanged_image(pictures[at], record)
+    }
+  }
+
   // A picture that's as a correction left it is never taken for a new one.
   claim every at in 0..pictures.size {
     if is_as_left(pictures[at], records) { result[at] is not none }
@@ -132,8 +142,13 @@ spec fn may_have(picture: Picture, name: Str, record: Record) -> Bool {
   // The time alone is never enough, and nor is a name or an image.
   has_time = record.has_shown(picture.shown())
   has_name = names.file_name(name) == names.file_name(picture.name)
-  has_image = has_unchanged_image(picture, record) or picture.images().has_any(record.images())
+  has_image = has_unchanged_image(picture, record)
+    or (not has_digests(record) and picture.images().has_any(record.images()))
   (has_time and has_name) or (has_time and has_image) or (has_name and has_image)
+}
+
+spec fn has_digests(record: Record) -> Bool {
+  any _, recorded in record.files { not recorded.digests.is_empty() }
 }
 
 spec fn has_unchanged_image(picture: Picture, record: Record) -> Bool {
