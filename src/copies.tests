@@ -89,3 +89,30 @@ test "an unchanged image gets its modification time back under another extension
     expect snapshot() == untouched
   })
 }
+
+test "an older journal goes by sizes until a correction next covers the picture" with scenarios {
+  with_pair(() => {
+    trip.shoot("other", "Fuji", "2026-07-14T09:00:00")
+    _ = succeed(fix_pair)
+    trip.forget_digests()
+    command =
+      each(fix_pair, "{fix_pair} --dry-run", "resume trip", "apply trip other=2026-07-14T12:00Z")
+    _ = succeed(command)
+    write_file("trip/best.CR3", "raw number two")
+    write_sidecar("best", "10:30:00")
+    corrected = if command == fix_pair { 3 } else { 2 }
+    expect succeed("status trip").starts_with("R6 #123: 3 pictures, {corrected} corrected")
+  })
+}
+
+test "an edited image is known as it was at any correction" with scenarios {
+  with_pair(() => {
+    _ = succeed(fix_pair)
+    write_file("trip/2.CR3", "now with keywords")
+    _ = succeed(fix_pair)
+    write_file("trip/best.CR3", each("raw number two", "now with keywords"))
+    write_sidecar("best", "10:30:00")
+    _ = succeed(fix_pair)
+    expect_time("best", "2026-07-14T10:30+02:00")
+  })
+}

@@ -107,7 +107,8 @@ pub fn Journal.with_records_joined(self, pictures: [Picture]) -> Journal {
 
 // Whether this record first saw one of the other's images with a time that the other gave it.
 fn Record.follows(self, earlier: Record) -> Bool {
-  @camera != earlier.camera
+  not @has_digests()
+    and @camera != earlier.camera
     and album.could_be_one_camera(@camera, earlier.camera)
     and @files.any((suffix, file) => {
       names.is_image(suffix)
@@ -193,6 +194,8 @@ pub fn Record.images(self) -> Images {
   images = @files.filter((suffix, _) => names.is_image(suffix))
   Set.of(images.map((suffix, file) => (suffix.lower_ascii(), file.size)))
 }
+
+pub fn Record.has_digests(self) -> Bool { @files.any((_, file) => not file.digests.is_empty()) }
 
 pub fn Record.digests(self) -> List<Digest> { @files.values().flat_map(file => file.digests) }
 

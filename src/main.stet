@@ -70,8 +70,11 @@ fn show_status(path: Path) {
   claim never uses files except [files.read, io.Folder.lock]
 
   folder = library.open_to_read(path)
-  album = folder.scan()
-  print(report.status(album, folder.load_journal()))
+  var album = folder.scan()
+  saved = folder.load_journal()
+  if not saved.is_empty() { folder.add_digests(edit album) }
+
+  print(report.status(album, saved))
   warn(report.warnings(album))
   if not album.problems.is_empty() { fail Refused { problems: album.problems } }
 }

@@ -3,7 +3,7 @@
 // No one thing tells. Cameras reuse names, two cards may have pictures of the same second, some raw
 // files are all one size, and editors rewrite previews and drop notes. So each record goes to the
 // picture that's most like it, and only a copy gets one that's taken.
-import ./album { Picture }
+import ./album { Images, Picture }
 import ./digest { Digest }
 import ./journal { Record }
 import ./names
@@ -40,8 +40,8 @@ fn Candidate.can_win(self, owners: Owners) -> Bool {
 }
 
 data Index {
-  // The names of the records, by a second that they've shown and the size of one of their images.
-  // With no size, it's all that have shown that second.
+  // The names of the records, by a second that they've shown and the size of one of their images,
+  // if they have no digests. With no size, it's all that have shown that second.
   names: Map<(Int, Int?), List<Text>> = Map(),
 
   // The same, by a second that they've shown and their file name.
@@ -204,14 +204,17 @@ fn index_of(records: Map<Text, Record>) -> Index {
       if first != record.original { index.common_sizes.add(size) }
     }
 
+    digests = record.digests()
     for time in record.times() {
       index.names.get_or_insert((time.second(), none), []).push(name)
       index.namesakes.get_or_insert((time.second(), names.file_name(name)), []).push(name)
       for (_, size) in images {
-        index.names.get_or_insert((time.second(), size), []).push(name)
+        if digests.is_empty() {
+          index.names.get_or_insert((time.second(), size), []).push(name)
+        }
       }
 
-      for digest in record.digests() {
+      for digest in digests {
         index.by_digest.get_or_insert((time.second(), digest), []).push(name)
       }
     }
@@ -309,15 +312,27 @@ fn candidate(picture: Picture, name: Str, records: Map<Text, Record>, index: Ind
 
 fn compare(picture: Picture, name: Str, record: Record, index: Index) -> Likeness {
   (images, recorded_images) = (picture.images(), record.images())
-  shared_sizes = images.intersection(recorded_images).map(((_, size)) => size)
-  shares_digest = picture.files.any(file => record.has_contents_of(file))
+  unchanged = picture.files.filter(file => record.has_contents_of(file))
+
+  // Only an earlier release's record goes by sizes. With digests, an image that differs is no sign.
+  goes_by_size = not record.has_digests()
+  shared: Images = if goes_by_size { images.intersection(recorded_images) } else { Set() }
+  shared_sizes = shared.map(((_, size)) => size)
+  files = picture.files.filter(file => {
+    goes_by_size or record.has_contents_of(file) or not names.is_image(file.path)
+  })
+
   note = picture.note()
   Likeness {
     has_second: record.has_shown(note?.original else picture.shown()),
-    shares_image: shares_digest or not shared_sizes.is_empty(),
-    shares_digest,
-    has_same_images: images == recorded_images,
-    has_modified_time: picture.files.any(file => {
+    shares_image: not unchanged.is_empty() or not shared_sizes.is_empty(),
+    shares_digest: not unchanged.is_empty(),
+    has_same_images: if goes_by_size {
+      images == recorded_images
+    } else {
+      unchanged.size == images.size and unchanged.size == recorded_images.size
+    },
+    has_modified_time: files.any(file => {
       record.files.get(picture.suffix_of(file))?.modified == file.stat.modified
         or record.gave(file.stat.modified)
     }),
@@ -328,7 +343,7 @@ fn compare(picture: Picture, name: Str, record: Record, index: Index) -> Likenes
     has_file_name: names.file_name(name) == names.file_name(picture.name),
     has_camera: record.camera == picture.camera,
     has_note: note is not none,
-    has_given_time: picture.files.any(file => {
+    has_given_time: files.any(file => {
       record.written.any(time => stamp.could_be_stored_as(time.file_time(), file.stat.modified))
     }),
     has_rare_size: shared_sizes.any(size => not index.common_sizes.has(size)),

@@ -1,8 +1,10 @@
 // A folder of pictures on a simulated machine, for the tests that run the whole program.
 import file_details
 import io
+import json
 import system { FileTime }
 import server/scenarios { CommandResult, main_host, read_file, run_command, write_file }
+import ./journal { Journal }
 import ./main as program
 import ./names
 import ./samples { stamp_of, xmp_of }
@@ -140,6 +142,18 @@ pub fn with_pair(scene: fn()) {
     backdate("2", 2, raw_only)
     scene()
   })
+}
+
+// Makes the journal like one that a release without digests wrote.
+pub fn forget_digests() {
+  path = "trip/.shift-photo-times.json"
+  text = read_file(path) else panic("there's a journal")
+  var saved = json.decode_saved<Journal>(text) catch e { panic("{e}") }
+  for _, edit record in saved.pictures {
+    for _, edit file in record.files { file.digests = [] }
+  }
+
+  write_file(path, json.encode(saved))
 }
 
 pub fn succeed(arguments: Str) -> Text {
