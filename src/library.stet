@@ -60,11 +60,16 @@ pub fn Library.scan(self) -> Album {
   found
 }
 
-pub fn Library.add_digests(self, edit found: Album) {
+// A picture that's in doubt could be shifted twice without its digests. The others can do without.
+pub fn Library.add_digests(self, edit found: Album, in_doubt: Set<Text>) {
   for edit picture in found.pictures {
+    needs_digests = in_doubt.has(picture.name)
     for edit file in picture.files {
       if file.stat.kind is not :file or not names.is_image(file.path) { continue }
-      file.digest = @digest_of(file.path)
+      file.digest = @digest_of(file.path) catch e {
+        if needs_digests or e.reason is not :denied { fail e }
+        continue
+      }
     }
   }
 }

@@ -3,6 +3,7 @@ import file_details
 import io
 import printf
 import ./library { TimeNotStored }
+import ./matching
 import ./names
 import ./plan { Given, Request }
 import ./problem { Refused }
@@ -72,7 +73,8 @@ fn show_status(path: Path) {
   folder = library.open_to_read(path)
   var album = folder.scan()
   saved = folder.load_journal()
-  if not saved.is_empty() { folder.add_digests(edit album) }
+  in_doubt = matching.in_doubt(album.pictures, saved.pictures)
+  if not in_doubt.is_empty() { folder.add_digests(edit album, in_doubt) }
 
   print(report.status(album, saved))
   warn(report.warnings(album))
@@ -95,7 +97,9 @@ fn change(path: Path, request: Request, options: Options) {
   folder = if options.dry_run { library.open_to_read(path) } else { library.open_to_edit(path) }
   saved = folder.load_journal()
   var album = folder.scan()
-  if request is :apply(_) or not saved.is_empty() { folder.add_digests(edit album) }
+  if request is :apply(_) or not saved.is_empty() {
+    folder.add_digests(edit album, matching.in_doubt(album.pictures, saved.pictures))
+  }
 
   work = plan.make(album, saved, request, options.discard_edits)
   warn(report.warnings(album) + report.unrestored(work.goals))

@@ -134,6 +134,28 @@ pub fn find_records(pictures: [Picture], records: Map<Text, Record>) -> List<Tex
   found
 }
 
+// The names of the pictures that may have a record, but lack the place and the note to show it.
+pub fn in_doubt(pictures: [Picture], records: Map<Text, Record>) -> Set<Text> {
+  var cameras_by_second = Map<Int, List<Text>>()
+  for _, record in records {
+    for time in record.times() {
+      _ = cameras_by_second.get_or_insert(time.second(), []).push_unique(record.camera)
+    }
+  }
+
+  Set.of(pictures.filter_map(picture => {
+    note = picture.note()
+    is_in_doubt = if records.get(picture.name) is some(record) {
+      note?.original != record.original or picture.camera != record.camera
+    } else {
+      cameras_by_second.get((note?.original else picture.shown()).second()) is some(cameras)
+        and cameras.any(camera => album.could_be_one_camera(camera, picture.camera))
+    }
+
+    if is_in_doubt { picture.name } else { none }
+  }))
+}
+
 spec fn may_have(picture: Picture, name: Str, record: Record) -> Bool {
   if are_two_cameras(picture.camera, record.camera) { return false }
 
