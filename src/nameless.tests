@@ -1,5 +1,5 @@
 // Corrected pictures whose sidecars an editor has left without a serial number, or with no camera.
-import server/scenarios
+import server/scenarios { CommandResult, main_host, run_command, write_file }
 import ./trip { expect_time, fix_pair, lines, succeed, with_pair, write_sidecar }
 
 test "a picture that loses its camera's name stays with that camera until it's undone"
@@ -19,4 +19,61 @@ test "a picture that loses its camera's name stays with that camera until it's u
       "  last   2026-07-14T09:30:00  2",
     ]))
   })
+}
+
+table Loss | attributes: Str {
+  serial   | ` aux:SerialNumber="123"`
+  camera   | `tiff:Model="R6" aux:SerialNumber="123"`
+}
+
+table Command     | arguments: Str {
+  status          | "status trip"
+  resume          | "resume trip"
+  correct_by_one  | "apply trip 1=2026-07-14T12:00Z"
+  correct_by_two  | "apply trip 2=2026-07-14T07:00Z"
+  correct_by_both | "apply trip 1=2026-07-14T12:00Z 2=2026-07-14T12:10Z"
+  reverse_order   | "apply trip 1=2026-07-14T12:00Z 2=2026-07-14T11:00Z"
+  correct_others  | "apply trip plain=2026-07-14T15:00Z scan=2026-07-14T16:00Z"
+  undo_others     | "undo trip R6 \"unnamed camera in ./\""
+  preview_undo    | "undo trip --dry-run"
+}
+
+data Run { command: Command, is_interrupted: Bool }
+type Runs = List<Run> where it.size <= 5
+
+// Returns what the commands print. `loss` is what picture 2 loses once it's corrected.
+fn results_of(runs: [Run], loss: Loss?, keeps_note: Bool) -> List<CommandResult> {
+  var results = List<CommandResult>()
+  with_pair(() => {
+    trip.shoot("plain", "R6", "2026-07-14T09:30:00")
+    trip.shoot("scan", "", "2026-07-14T10:30:00")
+    _ = succeed(fix_pair)
+    if not keeps_note { write_sidecar("2", "10:30:00") }
+
+    var text = trip.snapshot()["2.xmp"].text
+    if loss is some(lost) { text = text.replace(lost.attributes, "") }
+
+    // It won't fit on a disk that's nearly full.
+    write_file("trip/2.xmp", text + " ".repeat(50_000))
+
+    for run in runs {
+      free_bytes = if run.is_interrupted { 20_000 } else { 1_000_000 }
+      main_host().edit_disk(disk => { disk.free_bytes = free_bytes })
+      results.push(run_command(run.command.arguments))
+    }
+
+    main_host().edit_disk(disk => { disk.free_bytes = 1_000_000 })
+    for last in ["status trip", "undo trip \"R6 #123\""] { results.push(run_command(last)) }
+  })
+
+  results
+}
+
+test "every command does and says just what it would have without the loss" (
+  runs: Runs,
+  loss: Loss,
+  keeps_note: Bool,
+) with scenarios {
+  set_time_limit(300s)
+  expect results_of(runs, loss, keeps_note) == results_of(runs, none, keeps_note)
 }
