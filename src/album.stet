@@ -75,6 +75,12 @@ pub fn could_be_one_camera(one: Str, other: Str) -> Bool {
     or is_name_for(other, one)
 }
 
+// Whether a name is what's left of a camera's, once its serial number or all of it is dropped.
+pub fn is_remnant_of(name: Str, camera: Str) -> Bool {
+  not camera.starts_with(unnamed_camera)
+    and (name.starts_with(unnamed_camera) or is_name_for(name, camera))
+}
+
 // An editor may leave out the serial number.
 fn is_name_for(name: Str, camera: Str) -> Bool { camera == name or camera.starts_with("{name} #") }
 

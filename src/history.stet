@@ -5,7 +5,7 @@ import ./matching
 import ./stamp { Stamp }
 
 pub data History {
-  picture: Picture,
+  picture: Picture,  // with its recorded camera, if its sidecars have lost that name
   original: Stamp,
   record: Record?,
   recorded_as: Text?,  // its name in the journal, which differs if it was moved or copied
@@ -30,11 +30,17 @@ pub fn trace_all(pictures: [Picture], journal: Journal) -> List<History> {
 }
 
 fn trace_one(picture: Picture, recorded_as: Text?, journal: Journal) -> History {
-  claim identical(result.picture, picture) and starts_from_original(result)
+  claim identical(result.picture, Picture { ..picture, camera: result.picture.camera })
+  claim starts_from_original(result)
 
   record = recorded_as.map(name => journal.record_for(picture, name))
   original = picture.note()?.original else record?.original else picture.shown()
-  History { picture, original, record, recorded_as }
+  var history = History { picture, original, record, recorded_as }
+  if history.record is some(recorded) and album.is_remnant_of(picture.camera, recorded.camera) {
+    history.picture.camera = recorded.camera
+  }
+
+  history
 }
 
 // Whether a correction has ever set out to change the picture.
