@@ -150,3 +150,18 @@ test "whatever fails, the run that finishes such an undo warns too" with scenari
     expect trip.files_of("card/IMG_1").map(file => file.modified) == times
   })
 }
+
+fn has_own_journal(folder: Str) -> Text {
+  "{folder}: it has a journal of its own. Run undo there first, or apply there"
+}
+
+test "a correction is refused above a folder that has one" with scenarios {
+  with_card(() => {
+    _ = succeed(fix_card)
+    trip.write_sidecar("card/IMG_2", "10:10:00+02:00", "R6")
+    command = "apply trip card/IMG_1=2026-07-14T10:00+02:00" + each("", " --dry-run")
+    trip.expect_refusal(command, has_own_journal("card"))
+    _ = succeed("undo trip/card")
+    _ = succeed(command)
+  })
+}
