@@ -1,6 +1,8 @@
 // Undoing pictures that were corrected from another folder, and so are in another journal.
-import server/scenarios { CommandResult, remove_file, run_command, write_file }
+import server/scenarios { CommandResult, main_host, remove_file, run_command, write_file }
 import ./names
+import ./samples
+import ./sidecar
 import ./trip { backdate, lines, pictures, shoot, snapshot, succeed, unrestored_warning, with_tool }
 
 fn with_card(scene: fn()) {
@@ -163,5 +165,70 @@ test "a correction is refused above a folder that has one" with scenarios {
     trip.expect_refusal(command, has_own_journal("card"))
     _ = succeed("undo trip/card")
     _ = succeed(command)
+  })
+}
+
+// What happens in trip/day/card, whose pictures name no camera.
+type Event =
+  | correct(is_interrupted: Bool)
+  | undo(is_interrupted: Bool)
+  | resume
+  | rename_folder
+  | leave_or_return
+
+type Events = List<Event> where it.size <= 6
+
+fn run_below(command: Str, is_interrupted: Bool) {
+  if is_interrupted {
+    main_host().edit_disk(disk => { disk.free_bytes = 20_000 })
+  }
+
+  exit_code = run_command(command).exit_code
+  expect exit_code == 0 or (is_interrupted and exit_code == 3)
+  main_host().edit_disk(disk => { disk.free_bytes = 1_000_000 })
+}
+
+test "whatever was done in a folder below, a correction from above shifts nothing twice" (
+  events: Events,
+) with scenarios {
+  set_time_limit(300s)
+  with_tool(() => {
+    var inner = "a", is_away = false
+    shoot("day/card/a/2", "", "2026-07-14T09:30:00")
+    write_file(
+      "trip/day/card/a/1.xmp",
+      samples.xmp_of("", "2026-07-14T09:00:00") + " ".repeat(50_000),
+    )
+    for event in [Event.correct(false)] + events {
+      folder = "day/card/{inner}"
+      match event {
+        :correct(stops) => run_below("apply trip/day/card {inner}/1=2026-07-14T10:00Z", stops)
+        :undo(stops) => run_below("undo trip/day/card", stops)
+        :resume => run_below("resume trip/day/card", false)
+        :rename_folder => {
+          trip.move_path(folder, "{folder}a")
+          inner.add("a")
+        }
+        :leave_or_return => {
+          (here, away) = ("{folder}/2", "day/.away")
+          if is_away { trip.move_files(away, here) } else { trip.move_files(here, away) }
+          is_away = not is_away
+        }
+      }
+    }
+
+    second = "day/card/{inner}/2"
+    if is_away { trip.move_files("day/.away", second) }
+    shown = sidecar.read(snapshot()["{second}.xmp"].text)?.shown else panic("it has a time")
+    write_file("trip/{second}.xmp", samples.xmp_of("", "{shown}"))
+
+    command = "apply trip day/card/{inner}/1=2026-07-14T10:00Z"
+    if not succeed("status trip/day/card").contains("not corrected") {
+      trip.expect_refusal(command, has_own_journal("day/card"))
+      _ = succeed("undo trip/day/card")
+    }
+
+    _ = succeed(command)
+    trip.expect_time(second, "2026-07-14T10:30Z")
   })
 }
