@@ -1,4 +1,4 @@
-// Undoing pictures that were corrected from another folder, and so are in another journal.
+// Pictures that were corrected from another folder, and so are in another journal.
 import server/scenarios { CommandResult, main_host, remove_file, run_command, write_file }
 import ./names
 import ./samples
@@ -19,6 +19,16 @@ fn with_card(scene: fn()) {
 const fix_card = "apply trip/card IMG_1.CR3=2026-07-14T10:00+02:00"
 const card_undone = "R6: changed 2 of 2 pictures, back to the original times\n"
 
+// Runs a command as an earlier release did, which took no notice of the card's journal from above.
+fn correct_regardless(command: Str) {
+  journal = "card/{names.journal}"
+  is_in_the_way = snapshot().has(journal) and not command.contains("trip/card")
+  if is_in_the_way { trip.move_path(journal, ".aside") }
+
+  _ = succeed(command)
+  if is_in_the_way { trip.move_path(".aside", journal) }
+}
+
 test "undo warns of the times that it has no record of, and undo there restores them"
     with scenarios {
   with_card(() => {
@@ -35,7 +45,7 @@ test "undoing from above doesn't take away the times that undo there gave back" 
   with_card(() => {
     untouched = snapshot()
     _ = succeed(fix_card)
-    _ = succeed("apply trip card/IMG_1=2026-07-14T11:00Z")
+    correct_regardless("apply trip card/IMG_1=2026-07-14T11:00Z")
     _ = succeed("undo trip/card")
     _ = succeed(each("status trip", "apply trip card/IMG_1=2026-07-14T12:00Z"))
     _ = succeed("undo trip")
@@ -74,7 +84,7 @@ test "undo counts just the pictures whose modification times don't come back" (s
     var untouched = pictures(), shot_count = 2
     for at, step in steps {
       match step {
-        :correct_from_top => _ = succeed("apply trip card/IMG_1=2026-07-14T1{at}:00Z")
+        :correct_from_top => correct_regardless("apply trip card/IMG_1=2026-07-14T1{at}:00Z")
         :correct_from_card => _ = succeed("apply trip/card IMG_1=2026-07-14T1{at}:30Z")
         :lose_journal => if snapshot().has(names.journal) { remove_file("trip/{names.journal}") }
         :add_picture => {
@@ -121,7 +131,7 @@ test "whichever folder each command is given, undoing in both gives everything b
     var untouched = snapshot()
     for at, visit in [Visit.correct(first), Visit.correct(second)] + visits {
       match visit {
-        :correct(top) => _ = succeed("apply {top.folder} {top.known}=2026-07-14T1{at}:00Z")
+        :correct(top) => correct_regardless("apply {top.folder} {top.known}=2026-07-14T1{at}:00Z")
         :undo(top) => if run_command("undo {top.folder}").stderr != "" {
           expect run_command("undo {top.other}").exit_code == 0  // as the warning says to
         }
@@ -230,5 +240,34 @@ test "whatever was done in a folder below, a correction from above shifts nothin
 
     _ = succeed(command)
     trip.expect_time(second, "2026-07-14T10:30Z")
+  })
+}
+
+test "each folder with a damaged journal or unfinished work is named, and stops only apply"
+    with scenarios {
+  with_card(() => {
+    write_file("trip/a/{names.journal}", "")
+    write_file("trip/a/b/{names.journal}", `{"unfinished":["R6"]}`)
+    write_file("trip/c/{names.journal}/file", "")
+    write_file("trip/.trash/{names.journal}", "")
+    before = snapshot()
+    expect run_command("apply trip card/IMG_1=2026-07-14T10:00Z") == CommandResult {
+      exit_code: 1,
+      stderr: trip.errors([has_own_journal("a"), has_own_journal("a/b"), has_own_journal("c")]),
+    }
+
+    _ = succeed(each("status trip", "resume trip", "undo trip"))
+    expect snapshot() == before
+  })
+}
+
+test "a journal that stays for files that have left is no obstacle" with scenarios {
+  with_card(() => {
+    _ = succeed(fix_card)
+    trip.move_files("card/IMG_2", ".away")
+    _ = succeed("undo trip/card")
+    expect snapshot().has("card/{names.journal}")
+    expect succeed("apply trip card/IMG_1=2026-07-14T10:00+02:00")
+      == "R6: changed 1 of 1 picture, shift +1:00:00\n"
   })
 }

@@ -43,6 +43,20 @@ fn trace_one(picture: Picture, recorded_as: Text?, journal: Journal) -> History 
   history
 }
 
+// Whether the journal of a folder below is there for more than files that have left. It may list no
+// correction and still know of one, as when a picture has come back since an undo.
+pub fn is_in_force(below: Journal, folder: Str, pictures: [Picture]) -> Bool {
+  if not below.corrections.is_empty() or not below.unfinished.is_empty() { return true }
+
+  prefix = "{folder}/"
+  records = Map.of_pairs(below.pictures.map((name, record) => (prefix + name, record)))
+  inside = pictures.filter(picture => picture.name.starts_with(prefix))
+  trace_all(inside, Journal { pictures: records }).any(each => {
+    each.record is some(record)
+      and (record.pending is not none or each.picture.shown() != record.original)
+  })
+}
+
 // Whether a correction has ever set out to change the picture.
 pub fn History.was_corrected(self) -> Bool { @record is not none or @picture.note() is not none }
 

@@ -3,9 +3,10 @@ import file_details
 import io
 import json
 import system { FileTime }
-import ./album { Album, File, SidecarFile }
+import ./album { Album, File, Picture, SidecarFile }
 import ./digest { Digest }
 import ./goal { Goal }
+import ./history
 import ./journal { Journal }
 import ./names { DraftPath, SidecarPath }
 import ./plan { Plan }
@@ -84,6 +85,20 @@ fn Library.digest_of(self, path: Str) -> Digest {
 pub fn Library.load_journal(self) -> Journal {
   bytes = @folder.read(names.journal) catch io.Error { reason: :missing, .. } { return Journal {} }
   json.decode_saved<Journal>(bytes) catch e { fail Refused { problems: [:damaged_journal("{e}")] } }
+}
+
+// Finds the folders below whose journals may be all that knows of a picture's correction.
+pub fn Library.journals_below(self, pictures: [Picture]) -> List<Problem> {
+  @entries.filter_map(entry => {
+    (folder, name) = entry.name.cut_last('/')
+    if name != names.journal { return none }
+
+    obstacle = Problem.journal_below(folder)
+    if entry.stat.kind is not :file { return obstacle }
+    bytes = @folder.read(entry.name)
+    below = json.decode_saved<Journal>(bytes) catch _ { return obstacle }
+    if history.is_in_force(below, folder, pictures) { obstacle } else { none }
+  })
 }
 
 // It goes by way of a draft, as a sidecar does, so that there's only one kind of leftover.

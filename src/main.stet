@@ -101,6 +101,8 @@ fn change(path: Path, request: Request, options: Options) {
     folder.add_digests(edit album, matching.in_doubt(album.pictures, saved.pictures))
   }
 
+  if request is :apply(_) { album.problems.append(folder.journals_below(album.pictures)) }
+
   work = plan.make(album, saved, request, options.discard_edits)
   warn(report.warnings(album) + report.unrestored(work.goals))
 

@@ -5,6 +5,7 @@ import ./sidecar { Damaged }
 
 pub type Problem =
   | damaged_journal(reason: Text)
+  | journal_below(folder: Text)
   | damaged_sidecar(path: Text, Damaged)
   | two_cameras(picture: Text)
   | two_times(picture: Text)
@@ -21,6 +22,8 @@ pub Problem is Shown {
   fn text(self) -> Text {
     match self {
       :damaged_journal(reason) => "{names.journal} can't be read: {reason}"
+      :journal_below(folder) =>
+        "{folder}: it has a journal of its own. Run undo there first, or apply there"
       :damaged_sidecar(path, damage) => "{path}: {damage}"
       :two_cameras(picture) =>
         "{picture}: its sidecars name different cameras. If they're two pictures, rename one"
