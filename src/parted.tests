@@ -1,4 +1,5 @@
 // Images that are missing from their pictures during an undo.
+import system { FileTime }
 import server/scenarios { CommandResult, run_command }
 import ./names
 import ./trip { errors, fix_pair, move_path, snapshot, succeed, with_pair, write_sidecar }
@@ -29,5 +30,74 @@ test "a preview gets its time back once it returns, and the rest isn't touched a
 
     expect succeed(each("undo trip", "undo trip \"R6 #123\"")) == one_undone
     expect snapshot() == expected
+  })
+}
+
+table Image | suffix: Str {
+  raw       | ".CR3"
+  preview   | ".JPG"
+}
+
+type Step = correct | undo | leave_or_return(Image) | rename | touch(Image)
+type Steps = List<Step> where it.size <= 8
+
+// Picture 1, with the modification time that each of its files has to get back.
+data Model { name: Text, times: Map<Text, FileTime>, is_corrected: Bool = false }
+
+fn Model.path(self, suffix: Str) -> Text {
+  if snapshot().has(".away{suffix}") { ".away{suffix}" } else { @name + suffix }
+}
+
+fn Model.has_own_time(self, suffix: Str) -> Bool {
+  snapshot()[@path(suffix)].modified == @times[suffix]
+}
+
+fn Model.take_step(edit self, step: Step, number: Int) {
+  present = trip.usual_suffixes.filter(suffix => @path(suffix) == @name + suffix)
+  match step {
+    :correct => {
+      _ = succeed("apply trip {@name}=2026-07-14T10:{number.zero_pad(2)}Z")
+      @is_corrected = true
+    }
+    :undo => {
+      _ = succeed("undo trip")
+      @is_corrected = false
+      for suffix in present { expect @has_own_time(suffix) }
+      is_all_restored = trip.usual_suffixes.all(suffix => @has_own_time(suffix))
+      expect snapshot().has(names.journal) == not is_all_restored
+    }
+    :leave_or_return(image) => {
+      place = if present.has(image.suffix) { ".away" } else { @name }
+      move_path(@path(image.suffix), place + image.suffix)
+    }
+    :rename => {
+      trip.move_files(@name, "day{number}/shot{number}", present)
+      @name = "day{number}/shot{number}"
+    }
+    :touch(image) => if not @is_corrected
+        and present.has(image.suffix)
+        and @has_own_time(image.suffix) {
+      @times[image.suffix] = FileTime.from_seconds(number)
+      trip.set_modified(@name + image.suffix, @times[image.suffix])
+    }
+  }
+}
+
+test "undo restores each image that's there, and keeps the journal just for the others" (
+  steps: Steps,
+  names_camera: Bool,
+) with scenarios {
+  set_time_limit(300s)
+  with_pair(() => {
+    if not names_camera { write_sidecar("1", "09:00:00", "") }
+
+    times = Map.of(trip.usual_suffixes, suffix => (suffix, snapshot()["1{suffix}"].modified))
+    var model = Model { name: "1", times }
+    first: List<Step> = [:correct, :leave_or_return(:preview)]
+    for number, step in first + steps + [Step.undo] { model.take_step(step, number) }
+    for image in Image.all {
+      if snapshot().has(".away{image.suffix}") { model.take_step(:leave_or_return(image), 0) }
+      model.take_step(:undo, 0)
+    }
   })
 }
