@@ -26,14 +26,34 @@ pub fn trace_all(pictures: [Picture], journal: Journal) -> List<History> {
   claim every each in result { starts_from_original(each) }
 
   found = matching.find_records(pictures, journal.pictures)
-  List.filled_by(pictures.size, at => trace_one(pictures[at], found[at], journal))
+  copies = copies_among(pictures, found)
+  List.filled_by(pictures.size, at => trace_one(pictures[at], found[at], copies.has(at), journal))
 }
 
-fn trace_one(picture: Picture, recorded_as: Text?, journal: Journal) -> History {
+// Of the pictures that share a record, all are copies but the one that's still in its place, or
+// else the most complete. Returns their positions.
+fn copies_among(pictures: [Picture], found: [Text?]) -> Set<Int> {
+  var copies = Set<Int>()
+  for recorded_as, sharing in List.filled_by(found.size, at => at).group_by(at => found[at]) {
+    name = recorded_as else continue
+    source = sharing.max_by(at => (pictures[at].name == name, pictures[at].files.size))
+    copies.extend(sharing.filter(at => at != source))
+  }
+
+  copies
+}
+
+fn trace_one(picture: Picture, recorded_as: Text?, is_copy: Bool, journal: Journal) -> History {
   claim identical(result.picture, Picture { ..picture, camera: result.picture.camera })
   claim starts_from_original(result)
 
-  record = recorded_as.map(name => journal.record_for(picture, name))
+  var record = recorded_as.map(name => journal.record_for(picture, name))
+
+  // The images that weren't copied aren't missing from the copy.
+  if is_copy and edit record is some(inherited) {
+    inherited.files.retain((suffix, _) => not picture.lacks_image(suffix))
+  }
+
   original = picture.note()?.original else record?.original else picture.shown()
   var history = History { picture, original, record, recorded_as }
   if history.record is some(recorded) and album.is_remnant_of(picture.camera, recorded.camera) {

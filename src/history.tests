@@ -96,3 +96,12 @@ test "any time counts as an edit unless it's the corrected one or the original" 
   is_original = shown == original or (shown.hour == original.hour and shown.hour != given.hour)
   expect trace_all([picture], Journal {})[0].was_edited() == not (is_given or is_original)
 }
+
+test "a copy's record leaves out the images that weren't copied" {
+  file = OriginalFile { modified: FileTime.from_seconds(0), size: 100 }
+  files: Map<Text, OriginalFile> = Map.of_pairs([(".CR3", file), (".JPG", file)])
+  var saved = Journal {}
+  saved.pictures["B"] = Record { camera: "Canon", original: hour(9), written: [hour(10)], files }
+  pictures = ["A", "B", "C"].map(name => picture_showing(name, 10, note: nine_to_ten()))
+  expect trace_all(pictures, saved).map(each => each.record?.files.size) == [1, 2, 1]
+}
