@@ -3,7 +3,7 @@
 import system { FileTime }
 import ./album { File, SidecarFile }
 import ./history { History }
-import ./journal { OriginalFile, Outcome, Record }
+import ./journal { Outcome, Record }
 import ./sidecar { Note, Sidecar }
 import ./stamp { Stamp }
 
@@ -24,11 +24,14 @@ pub fn Goal.modified_time(self, file: File) -> FileTime {
     result.seconds * 1_000_000_000 + result.subsecond_nanos == time.instant() * 1_000_000
   }
 
-  // Undo gives a file the time that's in its picture's record, and otherwise leaves it alone.
+  // Undo gives a file the time that's in its picture's record, or in its own if it missed an undo,
+  // and otherwise leaves it alone.
   claim if @outcome is :restored {
     if @history.record is some(record)
         and record.files.get(@history.picture.suffix_of(file)) is some(was) {
       result == was.modified
+    } else if @history.returned.get(@history.picture.suffix_of(file)) is some(image) {
+      result == image.file.modified or (image.lacks_times and result == file.stat.modified)
     } else {
       result == file.stat.modified
     }
@@ -36,10 +39,7 @@ pub fn Goal.modified_time(self, file: File) -> FileTime {
 
   match @outcome {
     :corrected(time) => time.file_time()
-    :restored => {
-      recorded = @history.record?.files.get(@history.picture.suffix_of(file))
-      recorded?.modified else file.stat.modified
-    }
+    :restored => @history.original_file(file).modified
   }
 }
 
@@ -114,8 +114,8 @@ pub fn Goal.record(self) -> Record {
 
   if @outcome is :corrected(time) { _ = record.written.push_unique(time) }
   for file in picture.files {
-    as_it_is = OriginalFile { modified: file.stat.modified, size: file.stat.size }
-    edit recorded = record.files.get_or_insert(picture.suffix_of(file), as_it_is)
+    edit recorded =
+      record.files.get_or_insert(picture.suffix_of(file), @history.original_file(file))
     if @outcome is :corrected(_) and file.digest is some(digest) {
       _ = recorded.digests.push_unique(digest)
     }

@@ -1,7 +1,8 @@
 // Finds each picture's original time, whatever has happened to it since.
-import ./album { Picture }
-import ./journal { Journal, Record }
+import ./album { File, Picture }
+import ./journal { Journal, OriginalFile, PartedImage, Record }
 import ./matching
+import ./parted
 import ./stamp { Stamp }
 
 pub data History {
@@ -9,6 +10,9 @@ pub data History {
   original: Stamp,
   record: Record?,
   recorded_as: Text?,  // its name in the journal, which differs if it was moved or copied
+
+  // Its images that missed an undo and are back, by their suffixes. None of them is in `record`.
+  returned: Map<Text, PartedImage> = Map(),
 }
 
 // The time that a sidecar shows is only taken as the original if nothing says it was corrected.
@@ -27,7 +31,12 @@ pub fn trace_all(pictures: [Picture], journal: Journal) -> List<History> {
 
   found = matching.find_records(pictures, journal.pictures)
   copies = copies_among(pictures, found)
-  List.filled_by(pictures.size, at => trace_one(pictures[at], found[at], copies.has(at), journal))
+  awaited = parted.Index.new(journal.parted)
+  List.filled_by(pictures.size, at => {
+    var history = trace_one(pictures[at], found[at], copies.has(at), journal)
+    history.returned = history.find_returned(awaited)
+    history
+  })
 }
 
 // Of the pictures that share a record, all are copies but the one that's still in its place, or
@@ -63,6 +72,14 @@ fn trace_one(picture: Picture, recorded_as: Text?, is_copy: Bool, journal: Journ
   history
 }
 
+fn History.find_returned(self, awaited: parted.Index) -> Map<Text, PartedImage> {
+  Map.of_pairs(@picture.files.filter_map(file => {
+    suffix = @picture.suffix_of(file)
+    if @record is some(record) and record.files.has(suffix) { return none }
+    (suffix, try awaited.find(file, @picture.camera, @original))
+  }))
+}
+
 // Whether the journal of a folder below is there for more than files that have left. It may list no
 // correction and still know of one, as when a picture has come back since an undo.
 pub fn is_in_force(below: Journal, folder: Str, pictures: [Picture]) -> Bool {
@@ -80,13 +97,30 @@ pub fn is_in_force(below: Journal, folder: Str, pictures: [Picture]) -> Bool {
 // Whether a correction has ever set out to change the picture.
 pub fn History.was_corrected(self) -> Bool { @record is not none or @picture.note() is not none }
 
+pub fn History.needs_undo(self) -> Bool { @was_corrected() or not @returned.is_empty() }
+
+// One of the picture's files as the journal first saw it, or else as it is.
+pub fn History.original_file(self, file: File) -> OriginalFile {
+  suffix = @picture.suffix_of(file)
+  if @record?.files.get(suffix) is some(recorded) { return recorded }
+  if @returned.get(suffix) is some(image) { return parted.original_file(image, file) }
+  OriginalFile { modified: file.stat.modified, size: file.stat.size }
+}
+
 // Whether a correction has changed a modification time that the journal has no record of, as one
 // that's made from another folder does.
 pub fn History.lacks_times(self) -> Bool {
+  for file in @picture.files {
+    image = @returned.get(@picture.suffix_of(file)) else continue
+    if parted.lacks_time(image, file) { return true }
+  }
+
   note = @picture.note()
   record = @record else return note is not none
   record.lacks_times or @picture.files.any(file => {
-    not record.files.has(@picture.suffix_of(file))
+    suffix = @picture.suffix_of(file)
+    not record.files.has(suffix)
+      and not @returned.has(suffix)
       and (record.gave(file.stat.modified) or note?.corrected.file_time() == file.stat.modified)
   })
 }

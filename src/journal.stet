@@ -13,6 +13,7 @@ pub data Journal {
   // being undone.
   unfinished: Set<Text> = Set(),
   pictures: Map<Text, Record> = Map(),  // by name
+  parted: List<PartedImage> = [],
 }
 
 pub Journal is Json { is_saved = true }
@@ -50,6 +51,17 @@ pub data OriginalFile {
 
   // What an image has held at each correction. It's empty in an earlier release's record.
   digests: List<Digest> = [],
+}
+
+// An image that was missing when its picture was undone. The last four are from that picture's
+// record.
+pub data PartedImage {
+  path: Text,
+  file: OriginalFile,
+  camera: Text,
+  original: Stamp,
+  written: List<Stamp>,
+  lacks_times: Bool,
 }
 
 pub fn Journal.is_empty(self) -> Bool { self == Journal {} }

@@ -1,7 +1,5 @@
 // Images that are missing from their pictures during an undo.
-import system { FileTime }
 import server/scenarios { CommandResult, run_command }
-import ./names
 import ./trip { errors, fix_pair, move_path, snapshot, succeed, with_pair, write_sidecar }
 
 const one_undone = "R6 #123: changed 1 of 1 picture, back to the original times\n"

@@ -6,6 +6,7 @@ import ./goal { Goal }
 import ./history { History }
 import ./journal { Journal, Known, KnownTimes, Record, TrueTime }
 import ./names
+import ./parted
 import ./problem { Problem, Refused }
 import ./stamp { Stamp }
 
@@ -81,7 +82,7 @@ pub fn make(album: Album, saved: Journal, request: Request, discards_edits: Bool
       refuse_doubtful(taken, discards_edits)
       correcting.append(corrections(name, taken, known))
     } else {
-      corrected = taken.filter(each => each.was_corrected())
+      corrected = taken.filter(each => each.needs_undo())
       refuse_doubtful(corrected, discards_edits)
       restoring.append(corrected.map(history => Goal { history, outcome: :restored }))
     }
@@ -95,6 +96,10 @@ pub fn make(album: Album, saved: Journal, request: Request, discards_edits: Bool
   refuse_any(special_files(correcting) + shared_files(goals, histories))
   prove every goal in goals { obeys_journal(goal, during.unfinished, during.corrections) }
   follow_moves(edit during, histories)
+
+  // An image that's back goes into its picture's record.
+  returned = Set.of(goals.flat_map(goal => goal.history.returned.values()))
+  during.parted.retain(image => not returned.has(image))
   for done, goal in goals {
     invariant every at in 0..done { during.pictures.has(goals[at].history.picture.name) }
 
@@ -113,6 +118,10 @@ pub fn make(album: Album, saved: Journal, request: Request, discards_edits: Bool
 
   restored = Set.of(restoring.map(goal => goal.history.picture.name))
   after.pictures.retain((name, _) => not restored.has(name))
+  for goal in restoring {
+    record = goal.history.record else continue
+    after.parted.append(parted.missing_from(goal.history.picture, record))
+  }
 
   // An unnamed camera is no more once its pictures have all left its folder.
   cameras = Set.of(after.pictures.map((_, record) => record.camera))
@@ -157,7 +166,7 @@ fn with_request(saved: Journal, request: Request, histories: [History]) -> Journ
 fn cameras_to_undo(named: [Text], saved: Journal, histories: [History]) -> Set<Text> {
   var corrected = Set.of(saved.corrections.keys()).union(saved.unfinished)
   for each in histories {
-    if each.was_corrected() { corrected.add(each.picture.camera) }
+    if each.needs_undo() { corrected.add(each.picture.camera) }
   }
 
   unknown = named.filter(name => {
