@@ -151,7 +151,8 @@ pub fn Journal.record_for(self, picture: Picture, name: Str) -> Record {
   if not @was_undone_elsewhere(picture, record) { return record }
 
   // That undo has given back the times that this journal never saw, so they're the ones to keep.
-  record.lacks_times = false
+  // A missing image's is still unknown.
+  record.lacks_times = record.files.any((suffix, _) => picture.lacks_image(suffix))
   for file in picture.files {
     suffix = picture.suffix_of(file)
     if record.explains(suffix, file.stat.modified) {

@@ -1,6 +1,9 @@
 // Images that are missing from their pictures during an undo.
-import server/scenarios { CommandResult, run_command }
-import ./trip { errors, fix_pair, move_path, snapshot, succeed, with_pair, write_sidecar }
+import file_details
+import server/scenarios { CommandResult, main_host, remove_file, run_command, write_file }
+import ./trip {
+  errors, fix_pair, move_path, snapshot, succeed, with_pair, with_tool, write_sidecar,
+}
 
 const one_undone = "R6 #123: changed 1 of 1 picture, back to the original times\n"
 
@@ -97,5 +100,96 @@ test "undo restores each image that's there, and keeps the journal just for the 
       if snapshot().has(".away{image.suffix}") { model.take_step(:leave_or_return(image), 0) }
       model.take_step(:undo, 0)
     }
+  })
+}
+
+fn undo_without_preview() {
+  move_path("1.JPG", ".away")
+  _ = succeed("undo trip")
+}
+
+test "neither a new file in an image's place nor a copy of it is taken for it" with scenarios {
+  with_pair(() => {
+    preview = snapshot()["1.JPG"]
+    _ = succeed(fix_pair)
+    undo_without_preview()
+    (name, contents) = each(("1", "new!"), ("best", "jpg1"))
+    write_file("trip/{name}.JPG", contents)
+    write_sidecar(name, "09:00:00")
+    var expected = trip.pictures()
+    _ = succeed(each("status trip", fix_pair))
+    _ = succeed("undo trip")
+    expect trip.pictures() == expected
+
+    move_path(".away", "1.JPG")
+    _ = expected.swap_remove(".away")
+    expected["1.JPG"] = preview
+    expect succeed("undo trip") == one_undone
+    expect snapshot() == expected
+  })
+}
+
+test "the journal doesn't stay for an image that a copy never had" with scenarios {
+  with_pair(() => {
+    _ = succeed(fix_pair)
+    write_file("trip/best.CR3", "raw one")
+    write_sidecar("best", "10:00:00")
+    _ = succeed(each("status trip", fix_pair))
+    _ = succeed("undo trip")
+    expect not snapshot().has(names.journal)
+  })
+}
+
+test "an image counts as missing while a link is in its place" with scenarios {
+  with_pair(() => {
+    untouched = snapshot()
+    _ = succeed(fix_pair)
+    move_path("1.CR3", ".away")
+    main_host().run_function(() => {
+      file_details.make_symlink(".away", "trip/1.CR3") catch e { panic("{e}") }
+    })
+
+    _ = succeed("undo trip")
+    remove_file("trip/1.CR3")
+    move_path(".away", "1.CR3")
+    expect succeed("undo trip") == one_undone
+    expect snapshot() == untouched
+  })
+}
+
+test "whatever fails in either undo, the preview gets its time back" with scenarios {
+  set_time_limit(300s)
+  is_first = each(true, false)
+  with_tool(() => {
+    trip.shoot("1", "R6", "2026-07-14T09:00:00")
+    untouched = snapshot()
+    _ = succeed(fix_pair)
+    move_path("1.JPG", ".away")
+    if is_first { _ = simulate(() => run_command("undo trip")) }
+
+    _ = succeed("undo trip")
+    move_path(".away", "1.JPG")
+    if not is_first { _ = simulate(() => run_command("undo trip")) }
+
+    _ = succeed("undo trip")
+    expect snapshot() == untouched
+  })
+}
+
+test "a preview that missed the undos of two nested folders gets its time back in either order"
+    with scenarios {
+  with_tool(() => {
+    trip.shoot("card/1", "R6", "2026-07-14T09:00:00")
+    untouched = snapshot()
+    _ = succeed("apply trip card/1=2026-07-14T10:00Z")
+    _ = succeed("apply trip/card 1=2026-07-14T{each(10, 11)}:00Z")
+    for (from, to) in [("card/1.JPG", ".away"), (".away", "card/1.JPG")] {
+      move_path(from, to)
+      for folder in each(["trip", "trip/card"], ["trip/card", "trip"]) {
+        expect run_command("undo {folder}").exit_code == 0
+      }
+    }
+
+    expect snapshot() == untouched
   })
 }
