@@ -143,3 +143,17 @@ test "an image that can't be read only stops a command if its picture is in doub
       == CommandResult { exit_code: 3, stderr: trip.errors(["trip/best.CR3: access is denied"]) }
   })
 }
+
+test "an uncorrected duplicate doesn't take the record of a picture that was edited"
+    with scenarios {
+  with_pair(() => {
+    write_file("trip/spare/1.CR3", "raw one")
+    write_file("trip/spare/1.JPG", "jpg1")
+    write_sidecar("spare/1", "09:00:00", "")
+    untouched = files_of("spare/1")
+    _ = succeed(fix_pair)
+    write_file("trip/1.JPG", "now with keywords")
+    _ = succeed(each(fix_pair, "undo trip"))
+    expect files_of("spare/1") == untouched
+  })
+}

@@ -15,6 +15,8 @@ data Likeness {
   has_second: Bool,  // the original in its note, or else the time that it shows, is the record's
   shares_image: Bool,
   shares_digest: Bool,
+  // it shares a digest and is current, as a duplicate that was never corrected isn't
+  is_intact: Bool,
   has_same_images: Bool,
   has_modified_time: Bool,  // one of its files has the time that it had, or one that it was given
   is_current: Bool,         // the record's picture wasn't left showing another second
@@ -344,11 +346,14 @@ fn compare(picture: Picture, name: Str, record: Record, index: Index) -> Likenes
     goes_by_size or record.has_contents_of(file) or not names.is_image(file.path)
   })
 
+  is_current =
+    record.latest.is_empty() or record.latest.any(time => time.shows_same_second(picture.shown()))
   note = picture.note()
   Likeness {
     has_second: record.has_shown(note?.original else picture.shown()),
     shares_image: not unchanged.is_empty() or not shared_sizes.is_empty(),
     shares_digest: not unchanged.is_empty(),
+    is_intact: not unchanged.is_empty() and is_current,
     has_same_images: if goes_by_size {
       images == recorded_images
     } else {
@@ -358,8 +363,7 @@ fn compare(picture: Picture, name: Str, record: Record, index: Index) -> Likenes
       record.files.get(picture.suffix_of(file))?.modified == file.stat.modified
         or record.gave(file.stat.modified)
     }),
-    is_current: record.latest.is_empty()
-      or record.latest.any(time => time.shows_same_second(picture.shown())),
+    is_current,
     has_exact_time: record.times().has(note?.corrected else picture.shown()),
     has_name: name == picture.name,
     has_file_name: names.file_name(name) == names.file_name(picture.name),
