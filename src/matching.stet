@@ -166,9 +166,16 @@ spec fn may_have(picture: Picture, name: Str, record: Record) -> Bool {
   // The time alone is never enough, and nor is a name or an image.
   has_time = record.has_shown(picture.shown())
   has_name = names.file_name(name) == names.file_name(picture.name)
-  has_image = has_unchanged_image(picture, record)
-    or (not has_digests(record) and picture.images().has_any(record.images()))
+  has_image = has_image_of(picture, record)
   (has_time and has_name) or (has_time and has_image) or (has_name and has_image)
+}
+
+spec fn has_image_of(picture: Picture, record: Record) -> Bool {
+  if has_digests(record) {
+    has_unchanged_image(picture, record)
+  } else {
+    picture.images().has_any(record.images())
+  }
 }
 
 spec fn has_digests(record: Record) -> Bool {
@@ -335,6 +342,9 @@ fn candidate(picture: Picture, name: Str, records: Map<Text, Record>, index: Ind
 }
 
 fn compare(picture: Picture, name: Str, record: Record, index: Index) -> Likeness {
+  claim if result.shares_image { has_image_of(picture, record) }
+  claim if is_telling(result) { looks_copied(picture, name, record) }
+
   (images, recorded_images) = (picture.images(), record.images())
   unchanged = picture.files.filter(file => record.has_contents_of(file))
 
