@@ -264,10 +264,13 @@ test "each folder with a damaged journal or unfinished work is named, and stops 
 test "a journal that stays for files that have left is no obstacle" with scenarios {
   with_card(() => {
     _ = succeed(fix_card)
-    trip.move_files("card/IMG_2", ".away")
+    if each(false, true) { trip.forget_digests("trip/card") }
+
+    trip.move_files("card/IMG_2", ".away", each(trip.usual_suffixes, [".JPG"]))
     _ = succeed("undo trip/card")
     expect snapshot().has("card/{names.journal}")
+    count = if snapshot().has("card/IMG_2.xmp") { "2 of 2 pictures" } else { "1 of 1 picture" }
     expect succeed("apply trip card/IMG_1=2026-07-14T10:00+02:00")
-      == "R6: changed 1 of 1 picture, shift +1:00:00\n"
+      == "R6: changed {count}, shift +1:00:00\n"
   })
 }

@@ -77,3 +77,37 @@ test "every command does and says just what it would have without the loss" (
   set_time_limit(300s)
   expect results_of(runs, loss, keeps_note) == results_of(runs, none, keeps_note)
 }
+
+test "a copy, a new picture and one that has lost its camera are corrected together"
+    with scenarios {
+  with_pair(() => {
+    expect succeed(fix_pair) == "R6 #123: changed 2 of 2 pictures, shift +1:00:00\n"
+    for (path, contents) in [
+      ("best.CR3", "raw number two"),
+      ("9.CR3", "raw new"),
+      ("9.JPG", "jpg9"),
+    ] {
+      write_file("trip/{path}", contents)
+    }
+
+    write_sidecar("best", "10:30:00+02:00")
+    write_sidecar("9", "10:00:00")
+    expect succeed("{fix_pair} --dry-run") == lines([
+      "2026-07-14T10:00:00 -> 2026-07-14T11:00:00+02:00  9",
+      "2026-07-14T10:30:00+02:00 -> 2026-07-14T10:30:00+02:00  best",
+      "R6 #123: would change 2 of 4 pictures, shift +1:00:00",
+    ])
+
+    write_sidecar("2", "10:30:00+02:00", "R6")
+    expect succeed("apply trip 1=2026-07-14T11:00+02:00")
+      == "R6 #123: changed 4 of 4 pictures, shift +2:00:00\n"
+
+    write_sidecar("9", "12:00:00+02:00", "")
+    expect succeed("status trip") == lines([
+      "R6 #123: 4 pictures, 4 corrected",
+      "  first  2026-07-14T11:00:00+02:00  1",
+      "  last   2026-07-14T12:00:00+02:00  9",
+      "  known  2026-07-14T11:00:00+02:00  1",
+    ])
+  })
+}

@@ -145,8 +145,8 @@ pub fn with_pair(scene: fn()) {
 }
 
 // Makes the journal like one that a release without digests wrote.
-pub fn forget_digests() {
-  path = "trip/.shift-photo-times.json"
+pub fn forget_digests(folder: Str = "trip") {
+  path = "{folder}/{names.journal}"
   text = read_file(path) else panic("there's a journal")
   var saved = json.decode_saved<Journal>(text) catch e { panic("{e}") }
   for _, edit record in saved.pictures {
