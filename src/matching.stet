@@ -342,14 +342,16 @@ fn candidate(picture: Picture, name: Str, records: Map<Text, Record>, index: Ind
 }
 
 fn compare(picture: Picture, name: Str, record: Record, index: Index) -> Likeness {
-  claim if result.shares_image { has_image_of(picture, record) }
+  claim if result.shares_image and picture.note() is none { has_image_of(picture, record) }
   claim if is_telling(result) { looks_copied(picture, name, record) }
 
   (images, recorded_images) = (picture.images(), record.images())
   unchanged = picture.files.filter(file => record.has_contents_of(file))
 
-  // Only an earlier release's record goes by sizes. With digests, an image that differs is no sign.
-  goes_by_size = not record.has_digests()
+  // With digests, an image that differs is no sign. Sizes stand in for them in an earlier release's
+  // record, and for a picture whose note has spared its images from being read.
+  note = picture.note()
+  goes_by_size = not record.has_digests() or (note is not none and picture.digests().is_empty())
   shared: Images = if goes_by_size { images.intersection(recorded_images) } else { Set() }
   shared_sizes = shared.map(((_, size)) => size)
   files = picture.files.filter(file => {
@@ -358,7 +360,6 @@ fn compare(picture: Picture, name: Str, record: Record, index: Index) -> Likenes
 
   is_current =
     record.latest.is_empty() or record.latest.any(time => time.shows_same_second(picture.shown()))
-  note = picture.note()
   Likeness {
     has_second: record.has_shown(note?.original else picture.shown()),
     shares_image: not unchanged.is_empty() or not shared_sizes.is_empty(),

@@ -19,9 +19,11 @@ def cpu_seconds(*arguments):
 for number in range(4000):
     shoot(f"trip/scans/{number:04}", "Scanner", datetime(2000, 1, 1))
 untouched = snapshot("trip")
+uncorrected = cpu_seconds("status", "trip")
 run("apply", "trip", "scans/0000=1987-07-14T12:00Z")
 
 in_place = cpu_seconds("status", "trip")
+assert in_place < 4 * uncorrected + 1, (uncorrected, in_place)
 os.rename("trip/scans", "trip/1987")
 moved = cpu_seconds("status", "trip")
 assert moved < 4 * in_place + 1, (in_place, moved)
