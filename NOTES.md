@@ -1,21 +1,14 @@
 # Notes
 
 ## Open questions about the spec
-- May the tool read the start of each image, and keep a hash of it in the journal? Without that, a
-  picture that has lost its note can't always be told from a new one, so rules 1, 6, 7 and 8 fail in
-  the cases that README.md gives. For now it reads no image, and a doubtful copy counts as new, since
-  undo can take back a second shift but can't give a new picture its own time again.
-- If an editor drops a corrected picture's serial number, or its camera's whole name, should it stay
-  with the camera in its record? For now it keeps its past, but is listed and corrected under the name
-  that it has now. So replacing or undoing just its first camera's correction leaves it behind, which
-  can put it out of order with that camera's other pictures (rule 5).
-- Should a command refuse if a folder below has a journal of its own? For now it ignores that journal.
-  So a picture that was corrected there and has lost its note is shifted twice (rule 1).
-- Should undo keep the record of a file that has been parted from its sidecar, such as a preview
-  that was moved to another folder, or a raw file that was replaced by a link? For now the record
-  goes once the rest of the picture is undone, and that file keeps its corrected time (rule 6).
-- May two known pictures that the camera gave the same time have different true times, as in a burst?
-  For now that's refused as out of order, though it reverses nothing.
+- Should `apply` be refused if a journal below lists no correction, but has the record of a picture
+  that's in its folder and still corrected, as one that came back after an undo is? For now it is,
+  since that picture could be shifted twice (rule 1).
+- Should a picture stay with its camera if an editor drops just the make, or the model but not the
+  serial number? For now that's another named camera, so with no note it's shifted twice (rule 10).
+- Should undo also wait for a missing file that isn't an image, such as a voice memo or an AVI video?
+  For now it keeps its corrected time (rule 6).
+- Should there be a way to give up on images that were deleted? For now the journal stays for them.
 
 ## Rules that must always hold
 1. No picture is shifted twice. Every correction starts from the original time, so repeating one
@@ -31,6 +24,10 @@
    times, whether or not it names a camera.
 8. Moving a picture never gets it shifted twice.
 9. If undo has no record of a picture's modification times, it tells me.
+10. Renaming or copying a picture within the folder never gets it shifted twice while one of its
+    images is unchanged.
+11. A new picture with its own file name and images never gets another's times.
+12. An editor that drops a camera's name never puts its corrected pictures out of order.
 
 ## Other rules
 - A sidecar is an XMP file. One that's named after a file of any kind, as MVI_2.AVI.xmp is, belongs
@@ -45,28 +42,35 @@
   the same second. Corrected times are written to the millisecond, in XMP's form.
 - If a picture's sidecars show the same second, its time has any fraction or offset that one gives.
 - A camera is its make, model and serial number. Sidecars that name none count as one camera for
-  each folder, by where they are now. Images are never opened, so their own Exif data is neither
-  read nor corrected.
-- A moved picture is known by its note, or else by a time that it has had together with the size of
-  one of its images and one more sign: its file name, a modification time, a second image's size, or
-  its exact time if the size is rare. A size is rare if no other shot in the journal has it. Its time and
-  its file name are enough if it has no images, or if that time is a corrected one. The time alone is
-  never enough. Two cameras that are both named never share a picture, even at one path, unless one
-  name only lacks the serial number.
+  each folder, by where they are now. A corrected picture that gains a name or a serial number goes
+  by the new one. Images' own Exif data is neither used nor corrected.
+- Two cameras that are both named never share a picture, even at one path, unless one name only lacks
+  the serial number.
+- An image is unchanged if it has the digest that it had at any correction since the last undo.
+- A moved picture is known by its note, or else by a time that it has had together with an unchanged
+  image. Its time and its file name are enough if it has no images, or if that time is a corrected
+  one. The time alone is never enough.
 - A picture with no note at a recorded path is that picture if it shows a time that it has had. It's
-  also that picture, changed by hand, if it shares an image's size, and either that size is rare or it
-  shares a second size or a modification time.
-- A picture with no note is a copy if it shows a time that another was given, shares an image's size,
-  and has three of these signs: the file name, the exact time, a modification time that was given, a
-  rare size and a second size. The last two are enough together.
-- If several pictures fit one record, the closest gets it: by their images' sizes, then their
-  modification times, their corrections, their names and last their notes. The others are new, unless
-  they're copies of it. Two that differ in none of these ways may get each other's modification times.
+  also that picture, changed by hand, if it has an unchanged image.
+- Undo gives a copy the modification times of the picture that it was copied from.
+- An older journal's record has no digests until a correction next covers its picture. Till then an
+  image's size stands in, with more signs. A size is rare if no other shot in the journal has it.
+  - A move takes one: the file name, a modification time, a second image's size, or the exact time if
+    the size is rare.
+  - A change by hand takes a rare size, a second size or a modification time.
+  - A copy takes three of the file name, the exact time, a modification time that was given, a rare
+    size and a second size. The last two are enough together.
+- If several pictures fit one record, the closest gets it: by their images, then their modification
+  times, their corrections, their names and last their notes. The others are new, unless they're
+  copies of it. Two that differ in none of these ways may get each other's modification times.
+- An image that the tool isn't allowed to read gets no digest. That's a failure if its picture may be
+  in the journal, and has moved or lost its note or its camera's name.
 - All of a camera's corrected times get the offset from UTC of its earliest known time.
 - The offsets in a camera's original times are ignored, unless they differ. Then all of its times
   need one, or the correction is refused.
-- Two known pictures that were shot at different times can't be given the same one. Two other
-  pictures a millisecond or so apart may end up tied.
+- Two known pictures that were shot at different times can't be given the same one, and two with one
+  camera time can't be given different ones. Two other pictures a millisecond or so apart may end up
+  tied.
 - An image with no dated sidecar is left alone, with a warning. Hidden files and folders, links to
   folders and the top's lost+found are passed over. Any other folder that can't be read is a failure.
 - A command keeps every folder open to lock it, so it fails before it changes anything if there are
@@ -93,7 +97,12 @@
 - If a journal from the first release has a moved picture twice, the earlier modification times
   count. A picture that it shifted twice needs two undos.
 - The journal is removed once everything is undone. It stays while it has the record of a picture
-  that has left the folder, in case that comes back, even if another picture has taken its name.
+  or an image that has left, in case that comes back, even if another has taken its name.
+- An image counts as missing while a link is in its place. One that missed an undo is back once a
+  picture of that shot has a file with two of its path, its contents and its corrected modification
+  time. Meanwhile its picture counts as not corrected, and can be corrected afresh.
+- A copy isn't missing the images that it lacked when a command first recorded it. Of several pictures
+  with one record, the source is the one at the recorded path, or else the one with the most files.
 - On a disk that rounds times, such as FAT or exFAT, a repeated correction sets the same
   modification times again, and counts those pictures as changed.
 - On a disk that can't swap two files, such as NFS, an editor's save in the instant before its

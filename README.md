@@ -31,34 +31,45 @@ A picture is the files in one folder that share a name, such as IMG_1.CR3, IMG_1
 or IMG_1.CR3.xmp. The journal is `.shift-photo-times.json`, at the top of the folder. A corrected
 sidecar also carries a note of its original time, so you can rename, move or copy pictures, whether
 or not they name a camera. If you've changed a corrected time by hand, the command is refused unless
-you pass `--discard-edits`.
+you pass `--discard-edits`. If an editor drops a corrected picture's serial number, or its camera's
+whole name, it stays with that camera until it's undone.
+
+If an image is missing from its picture when you undo, the journal stays. Put the image back and undo
+again, and it gets its modification time back too.
 
 A command uses only the journal of the folder that you give, and only the journal has the original
 modification times. So if you correct `trip/card` and then undo `trip`, the sidecars are restored
 but those times aren't. Undo says so on standard error, in a line for each camera, and still exits
-with 0. `undo trip/card` then gives the times back. Run that before you correct them again, or the
-new journal takes the corrected times for the original ones.
+with 0. `undo trip/card` then gives the times back.
+
+`apply` is refused while a folder below has a journal with a correction or unfinished work, or a
+damaged one. Undo there first, or apply there. A journal that stays only for files that have left is
+no obstacle. A journal in a folder above isn't noticed, so the new one would take the corrected
+modification times for the original ones, and you'd have to undo in both.
 
 It exits with 1 if it refuses, and has then changed nothing, with 2 for a wrong command line, and
 with 3 if a file can't be read or written. If its report can't be printed, it exits with 101, or 141
 for a closed pipe, and has by then made its changes.
 
-Correcting 100,000 pictures took about 30 s, and no command on them took more than about 700 MB. It's
-much slower if thousands of pictures share one second and one size, and you've renamed or copied them
-all since the last `apply`. That took about 8 s for 4,000, and grows with the square of their number.
+Correcting 100,000 pictures with tiny images took about 30 s, and no command on them took more than
+about 800 MB. Real images add the time to read up to 48 KiB of each. It's much slower if thousands of
+pictures share one second, have no images that tell them apart, and were all renamed or copied since
+the last `apply`. That took about 15 s for 4,000, and grows with the square of their number.
 
 ### If an editor drops the note
-The tool never reads an image, so it then has to know the picture by its name, its times and its
-images' sizes. NOTES.md has the rules. They can be wrong, so look at a dry run in these cases.
-- A renamed picture that has lost its note, and whose images were all edited, counts as new. Repeating
-  the correction shifts it twice. The same can happen to a copy that has lost its note, unless it
-  keeps its file name, its modification times and its exact corrected time, and to a renamed picture
-  that has lost its modification times too, or has a copy that kept the note.
-- A picture that has lost its note also counts as new if it was corrected from another folder. So give
-  every command the same folder.
-- A new picture that was shot in the very second that an old one has shown can be taken for it, and
-  then gets that one's times. If the old one has gone, that takes its file name, or its raw file's
-  size together with one more likeness, such as the modification time.
+The journal keeps a digest of each image. A picture that shows a second that another was given, and
+has one of that one's images unchanged, is that picture or its copy, whatever its name and its
+modification times. NOTES.md has the other rules. They can be wrong, so look at a dry run in these cases.
+- If every image has changed, only the file name and the time are left. Such a picture counts as new
+  if it was renamed too, or if a copy of it has an unchanged image, and repeating the correction
+  shifts it twice. A new picture with the file name and the second of one that has gone can be taken
+  for it, and then gets that one's times.
+- A digest covers an image's size, and 16 KiB each from its start, middle and end. Images that differ
+  only elsewhere count as the same.
+- An earlier release's journal has no digests, and goes by sizes until an `apply` next covers the
+  picture. Till then a copy can be shifted twice, and a new picture taken for a deleted one.
+- A picture counts as new if it was corrected from a folder above, or from one that it has since left.
+  So give every command the same folder.
 
 ## What's proved
 - The times worked out for a camera never reverse two of its pictures, and a picture whose time you
@@ -74,15 +85,17 @@ images' sizes. NOTES.md has the rules. They can be wrong, so look at a dry run i
   several sidecars' times, is only tested.
 - A picture never gets the record of another named camera, unless one of the two names only lacks the
   serial number. Nor does it get one whose original isn't that in its note. With no note, it has to
-  share two of the record's file name, times and image sizes. A time and the size of its only image
-  never make it a copy. A picture that still has the path, camera and note that a correction left it
-  with always gets a record. That any other gets one, and the right one of several that fit, is only
-  tested, as are the helpers that list a picture's images and compare its times.
+  share two of the record's file name, times and images. Where the record has digests, only an image
+  with one of them counts, so a new picture with its own file name and images never gets it. A time
+  and the size of its only image never make it a copy. A picture that still has the path, camera and
+  note that a correction left it with always gets a record. That any other gets one, and the right one
+  of several that fit, is only tested, as are making the digests and the helpers that list a picture's
+  images and compare its times.
 - Only the files of the plan's pictures are given a modification time, and a batch of pictures that
   succeeds leaves none out. A corrected picture's files get its corrected capture time. An undone
   one's get the times in its record, which a later correction keeps. That call never sets
-  permissions, an owner or an access time. Saving records, and updating them for renamed files or
-  after another folder's undo, is only tested.
+  permissions, an owner or an access time. Saving records, and updating them for copies, for renamed
+  or missing files or after another folder's undo, is only tested.
 - The only files that it writes, replaces or removes are its own drafts, its journal and those whose
   names end in .xmp. So an image's bytes never change.
 - `status`, a dry run and a refused command change no file.
@@ -104,6 +117,10 @@ images' sizes. NOTES.md has the rules. They can be wrong, so look at a dry run i
   pictures are added, renamed and moved between folders, and editors drop the note, within the limits
   above. That's compared with a plain model, which has drift, several named and unnamed cameras, and
   one whose raw files are all one size.
+- A renamed or copied picture keeps its past while one of its images is unchanged, and every command
+  treats a corrected picture alike whether or not it has lost its camera's name.
+- A correction is refused above a folder that has one, and an image that missed an undo gets its time
+  back once it returns.
 - Drift is spread evenly between the known pictures.
 - Undo warns of the pictures whose modification times it can't give back. If you've corrected both a
   folder and one inside it, undoing both gives everything back, in either order.

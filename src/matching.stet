@@ -1,8 +1,8 @@
 // Finds each picture's record in the journal, wherever the picture is now.
 //
-// No one thing tells. Cameras reuse names, two cards may have pictures of the same second, some raw
-// files are all one size, and editors rewrite previews and drop notes. So each record goes to the
-// picture that's most like it, and only a copy gets one that's taken.
+// No one thing tells. Cameras reuse names, two cards may have pictures of the same second, editors
+// rewrite images and drop notes, and older journals know images only by size. So each record goes
+// to the picture that's most like it, and only a copy gets one that's taken.
 import ./album { Images, Picture }
 import ./digest { Digest }
 import ./journal { Record }
@@ -15,8 +15,7 @@ data Likeness {
   has_second: Bool,  // the original in its note, or else the time that it shows, is the record's
   shares_image: Bool,
   shares_digest: Bool,
-  // it shares a digest and is current, as a duplicate that was never corrected isn't
-  is_intact: Bool,
+  is_intact: Bool,  // it shares a digest and is current, unlike an uncorrected duplicate
   has_same_images: Bool,
   has_modified_time: Bool,  // one of its files has the time that it had, or one that it was given
   is_current: Bool,         // the record's picture wasn't left showing another second

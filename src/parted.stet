@@ -1,5 +1,4 @@
-// Images that were missing from their pictures when those were undone, and so kept a corrected
-// time.
+// Images that were missing from their pictures during an undo, and so kept a corrected time.
 //
 // They're kept apart from the pictures' records, since their pictures count as never corrected, and
 // may be edited, moved or corrected afresh before they're back.
