@@ -1,14 +1,11 @@
 # Notes
 
 ## Open questions about the spec
-- Should `apply` be refused if a journal below lists no correction, but has the record of a picture
-  that's in its folder and still corrected, as one that came back after an undo is? For now it is,
-  since that picture could be shifted twice (rule 1).
-- Should a picture stay with its camera if an editor drops just the make, or the model but not the
-  serial number? For now that's another named camera, so with no note it's shifted twice (rule 10).
-- Should undo also wait for a missing file that isn't an image, such as a voice memo or an AVI video?
-  For now it keeps its corrected time (rule 6).
-- Should there be a way to give up on images that were deleted? For now the journal stays for them.
+- Should an export be left alone if it shares its name with a picture that has no sidecar, as
+  DSC_1.JPG beside DSC_1.NEF does? For now it's one of that picture's files, with no warning, since
+  the new sidecar is its own too, and a second `apply` would otherwise change it (rules 1 and 3).
+- Should undo leave alone an export that was corrected as one of a picture's files, and then moved?
+  For now undo counts it, and gives it its modification time back (rule 6).
 
 ## Rules that must always hold
 1. No picture is shifted twice. Every correction starts from the original time, so repeating one
@@ -28,6 +25,10 @@
     images is unchanged.
 11. A new picture with its own file name and images never gets another's times.
 12. An editor that drops a camera's name never puts its corrected pictures out of order.
+13. Even after an interruption, undo leaves me exactly the files that I had. It never removes a
+    sidecar that the tool didn't make, or one that holds an edit of mine.
+14. A picture gets the same corrected time whether its original came from a sidecar or from Exif data.
+15. No image, however damaged, makes the tool crash or hang.
 
 ## Other rules
 - A sidecar is an XMP file. One that's named after a file of any kind, as MVI_2.AVI.xmp is, belongs
@@ -41,11 +42,14 @@
   exif:DateTimeDigitized that holds a date and a time of day. The others change with it if they show
   the same second. Corrected times are written to the millisecond, in XMP's form.
 - If a picture's sidecars show the same second, its time has any fraction or offset that one gives.
-- A camera is its make, model and serial number. Sidecars that name none count as one camera for
-  each folder, by where they are now. A corrected picture that gains a name or a serial number goes
-  by the new one. Images' own Exif data is neither used nor corrected.
+- A camera is its make, model and serial number. Pictures that name none count as one camera for
+  each folder, by where they are now. A corrected picture that gains a part of a name goes by the new
+  one, and one that loses any part stays with its camera. Two names only disagree on a part that both have.
+- A camera that Exif data has renamed keeps the known times of the earlier release's correction.
+- An image's format goes by its contents. Its Exif data is damaged if a part that's needed lies outside
+  it. A blank or invalid time, fraction or offset only counts as missing. Exif data is never corrected.
 - Two cameras that are both named never share a picture, even at one path, unless one name only lacks
-  the serial number.
+  parts of the other.
 - An image is unchanged if it has the digest that it had at any correction since the last undo.
 - A moved picture is known by its note, or else by a time that it has had together with an unchanged
   image. Its time and its file name are enough if it has no images, or if that time is a corrected
@@ -71,8 +75,19 @@
 - Two known pictures that were shot at different times can't be given the same one, and two with one
   camera time can't be given different ones. Two other pictures a millisecond or so apart may end up
   tied.
-- An image with no dated sidecar is left alone, with a warning. Hidden files and folders, links to
-  folders and the top's lost+found are passed over. Any other folder that can't be read is a failure.
+- A sidecar that the tool made counts as edited if any byte has changed, even with `--discard-edits`.
+- A sidecar with no time gains one as long as the picture's other sidecars have only gained theirs.
+  Undo leaves the original in place of a gained time if an editor has since added a different one.
+- A correction is refused if a folder has the name of a new sidecar, and stops if a file takes it.
+- An image that's parted from its sidecar counts as not corrected in the status. It's known by its
+  digest, or by its path and its second if it was edited. A copy of it needs a corrected modification
+  time too, and so does an image whose duplicate was there when it missed an undo.
+- A picture's note makes it a recorded one for its exports. An image that the journal has is an export,
+  under any name, just if it shows a second that its own picture was given, other than the original.
+- Hidden files and folders, links to folders and the top's lost+found are passed over. Any other
+  folder that can't be read is a failure.
+- `apply` is also refused if a journal below lists no correction, but has the record of a picture
+  that's in its folder and still corrected.
 - A command keeps every folder open to lock it, so it fails before it changes anything if there are
   more folders than the system's hard limit on open files.
 - A damaged journal, a damaged sidecar, or a picture whose sidecars name two cameras, makes every
@@ -97,7 +112,8 @@
 - If a journal from the first release has a moved picture twice, the earlier modification times
   count. A picture that it shifted twice needs two undos.
 - The journal is removed once everything is undone. It stays while it has the record of a picture
-  or an image that has left, in case that comes back, even if another has taken its name.
+  or an image that has left, in case that comes back, even if another has taken its name. It doesn't
+  stay for a sidecar whose images were all found elsewhere.
 - An image counts as missing while a link is in its place. One that missed an undo is back once a
   picture of that shot has a file with two of its path, its contents and its corrected modification
   time. Meanwhile its picture counts as not corrected, and can be corrected afresh.
