@@ -2,6 +2,7 @@
 import io
 import ./digest { Digest }
 import ./names { SidecarPath }
+import ./naming { Naming }
 import ./problem { Problem }
 import ./sidecar { Note, Sidecar }
 import ./stamp { Stamp }
@@ -23,6 +24,7 @@ pub data Picture {
   camera: Text,
   files: List<File>,  // its sidecars among them
   sidecars: List<SidecarFile>,
+  naming: Naming = Naming {},  // all that its files say of its camera
 } where sidecars.size > 0
 
 pub data Album {
@@ -81,10 +83,14 @@ pub fn could_be_one_camera(one: Str, other: Str) -> Bool {
     or is_name_for(other, one)
 }
 
-// Whether a name is what's left of a camera's, once its serial number or all of it is dropped.
-pub fn is_remnant_of(name: Str, camera: Str) -> Bool {
-  not camera.starts_with(unnamed_camera)
-    and (name.starts_with(unnamed_camera) or is_name_for(name, camera))
+// Whether the picture names a recorded camera, but for parts that one of the two names lacks.
+pub fn Picture.could_be_from(self, camera: Str) -> Bool {
+  could_be_one_camera(@camera, camera) or @naming.is_part_of(camera) or @naming.covers(camera)
+}
+
+// Whether some or all of its recorded camera's name has been dropped.
+pub fn Picture.has_lost_name(self, recorded: Str) -> Bool {
+  @camera != recorded and not recorded.starts_with(unnamed_camera) and not @naming.covers(recorded)
 }
 
 // An editor may leave out the serial number.
@@ -140,13 +146,12 @@ fn picture_of(path: Str, described: Map<Text, Text>) -> Text {
 }
 
 fn Album.add(edit self, name: Str, files: [File], sidecars: [SidecarFile]) {
-  cameras = sidecars.filter_map(each => each.contents.camera)
+  named = naming.combine(sidecars.map(each => each.contents.camera))
+    else return @problems.push(:two_cameras(name))
+  @pictures.push(Picture { name, camera: camera_name(named, name), files, sidecars, naming: named })
+}
 
-  // Some editors leave the camera out. Each card is usually copied to a folder of its own.
-  camera = cameras.max_by(each => each.size) else "{unnamed_camera}{names.folder_of(name)}"
-  if not cameras.all(each => is_name_for(each, camera)) {
-    return @problems.push(:two_cameras(name))
-  }
-
-  @pictures.push(Picture { name, camera, files, sidecars })
+// Some editors leave the camera out. Each card is usually copied to a folder of its own.
+fn camera_name(named: Naming, picture: Str) -> Text {
+  named.name() else "{unnamed_camera}{names.folder_of(picture)}"
 }

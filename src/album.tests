@@ -23,7 +23,7 @@ test "a video gets the time of the sidecar that's named after it" with scenarios
 
 fn album_of(paths: [Text]) -> Album {
   stat = io.Stat { kind: :file, size: 1, modified: FileTime.from_seconds(0), device: 1, inode: 1 }
-  contents = Sidecar { camera: none, shown: stamp_of("2026-07-14T09:00"), note: none }
+  contents = Sidecar { camera: Naming {}, shown: stamp_of("2026-07-14T09:00"), note: none }
   gather(
     paths.map(path => File { path, stat }),
     paths.filter_map(path => SidecarFile { path: try SidecarPath.of(path), contents }),

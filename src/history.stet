@@ -65,7 +65,7 @@ fn trace_one(picture: Picture, recorded_as: Text?, is_copy: Bool, journal: Journ
 
   original = picture.note()?.original else record?.original else picture.shown()
   var history = History { picture, original, record, recorded_as }
-  if history.record is some(recorded) and album.is_remnant_of(picture.camera, recorded.camera) {
+  if history.record is some(recorded) and picture.has_lost_name(recorded.camera) {
     history.picture.camera = recorded.camera
   }
 
@@ -76,7 +76,7 @@ fn History.find_returned(self, awaited: parted.Index) -> Map<Text, PartedImage> 
   Map.of_pairs(@picture.files.filter_map(file => {
     suffix = @picture.suffix_of(file)
     if @record is some(record) and record.files.has(suffix) { return none }
-    (suffix, try awaited.find(file, @picture.camera, @original))
+    (suffix, try awaited.find(file, @picture, @original))
   }))
 }
 

@@ -2,7 +2,7 @@ import io
 import system { FileTime }
 import ./album { File, SidecarFile }
 import ./journal { OriginalFile }
-import ./samples { stamp_of }
+import ./samples { naming_of, stamp_of }
 import ./sidecar { Note, Sidecar }
 
 fn hour(number: Int) -> Stamp { stamp_of("2026-07-14T{number.zero_pad(2)}:00:00") }
@@ -16,7 +16,7 @@ fn picture_showing(name: Str, shown: Int, raw_size: Int = 100, note: Note? = non
     inode: 1,
   }
 
-  contents = Sidecar { camera: "Canon", shown: hour(shown), note }
+  contents = Sidecar { camera: naming_of("Canon"), shown: hour(shown), note }
   Picture {
     name,
     camera: "Canon",

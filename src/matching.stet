@@ -150,7 +150,7 @@ pub fn in_doubt(pictures: [Picture], records: Map<Text, Record>) -> Set<Text> {
       note?.original != record.original or picture.camera != record.camera
     } else {
       cameras_by_second.get((note?.original else picture.shown()).second()) is some(cameras)
-        and cameras.any(camera => album.could_be_one_camera(camera, picture.camera))
+        and cameras.any(camera => picture.could_be_from(camera))
     }
 
     if is_in_doubt { picture.name } else { none }
@@ -158,7 +158,10 @@ pub fn in_doubt(pictures: [Picture], records: Map<Text, Record>) -> Set<Text> {
 }
 
 spec fn may_have(picture: Picture, name: Str, record: Record) -> Bool {
-  if are_two_cameras(picture.camera, record.camera) { return false }
+  if are_two_cameras(picture.camera, record.camera)
+      and not only_lacks_parts(picture, record.camera) {
+    return false
+  }
 
   if picture.note() is some(note) { return note.original == record.original }
 
@@ -194,6 +197,10 @@ spec fn are_two_cameras(one: Str, other: Str) -> Bool {
     and one != other
     and not one.starts_with("{other} #")
     and not other.starts_with("{one} #")
+}
+
+spec fn only_lacks_parts(picture: Picture, camera: Str) -> Bool {
+  picture.naming.is_part_of(camera) or picture.naming.covers(camera)
 }
 
 spec fn is_named(camera: Str) -> Bool { not camera.starts_with("unnamed camera in ./") }
@@ -317,7 +324,7 @@ fn candidate(picture: Picture, name: Str, records: Map<Text, Record>, index: Ind
   }
 
   record = try records.get(name)
-  if not album.could_be_one_camera(picture.camera, record.camera) { return none }
+  if not picture.could_be_from(record.camera) { return none }
 
   note = picture.note()
   if note is some(noted) and noted.original != record.original { return none }

@@ -3,7 +3,7 @@ import system { FileTime }
 import ./album { File, SidecarFile }
 import ./goal { Goal }
 import ./history { History }
-import ./samples { stamp_of }
+import ./samples { naming_of, stamp_of }
 import ./sidecar { Note, Sidecar }
 import ./stamp { Stamp }
 
@@ -26,7 +26,7 @@ fn Shot.at(self, name: Str) -> Picture {
   })
 
   note: Note? = if @has_note { Note { original: hour(9), corrected: hour(@shown) } } else { none }
-  contents = Sidecar { camera: @model, shown: hour(@shown), note }
+  contents = Sidecar { camera: naming_of(@model else ""), shown: hour(@shown), note }
   sidecar_file = File {
     path: "{name}.xmp",
     stat: io.Stat { kind: :file, size: 1, modified, device: 1, inode: 1 },
@@ -210,7 +210,11 @@ test "sidecars only name two cameras if they contradict each other" (namings: Li
   if namings.is_empty() { return }
   sidecars = List.filled_by(namings.size, at => SidecarFile {
     path: "1.{["CR3", "JPG"][at % 2]}.xmp",
-    contents: Sidecar { camera: namings[at].map(each => each.text()), shown: hour(9), note: none },
+    contents: Sidecar {
+      camera: naming_of(namings[at]?.text() else ""),
+      shown: hour(9),
+      note: none,
+    },
   })
 
   found = album.gather(Shot { sizes: [100] }.at("1").files, sidecars)

@@ -1,5 +1,6 @@
 // Corrected pictures whose sidecars an editor has left without a serial number, or with no camera.
 import server/scenarios { CommandResult, main_host, run_command, write_file }
+import ./samples { xmp_with }
 import ./trip { expect_time, fix_pair, lines, succeed, with_pair, write_sidecar }
 
 test "a picture that loses its camera's name stays with that camera until it's undone"
@@ -19,6 +20,26 @@ test "a picture that loses its camera's name stays with that camera until it's u
       "  last   2026-07-14T09:30:00  2",
     ]))
   })
+}
+
+test "so does one that loses just its make or its model" with scenarios {
+  camera = `tiff:Make="SONY" tiff:Model="ILCE-7" aux:SerialNumber="1"`
+  rest = camera
+    .replace(each(`tiff:Make="SONY"`, `tiff:Model="ILCE-7"`), "")
+    .replace(each("nothing", `aux:SerialNumber="1"`), "")
+  with_pair(() => {
+    write_named("1", camera, "09:00")
+    write_named("2", camera, "09:30")
+    _ = succeed(fix_pair)
+    write_named("2", rest, "10:30")
+    expect succeed("apply trip 1=2026-07-14T11:00+02:00")
+      == "SONY ILCE-7 #1: changed 2 of 2 pictures, shift +2:00:00\n"
+    expect_time("2", "2026-07-14T11:30+02:00")
+  })
+}
+
+fn write_named(name: Str, camera: Str, time: Str) {
+  write_file("trip/{name}.xmp", xmp_with("{camera} exif:DateTimeOriginal='2026-07-14T{time}'"))
 }
 
 table Loss | attributes: Str {

@@ -45,7 +45,7 @@ pub fn Index.new(images: [PartedImage]) -> Index {
 }
 
 // Finds the parted image that one of a picture's files is. `original` is the picture's time.
-pub fn Index.find(self, file: File, camera: Str, original: Stamp) -> PartedImage? {
+pub fn Index.find(self, file: File, picture: Picture, original: Stamp) -> PartedImage? {
   if @images.is_empty() or file.stat.kind is not :file or not names.is_image(file.path) {
     return none
   }
@@ -53,12 +53,12 @@ pub fn Index.find(self, file: File, camera: Str, original: Stamp) -> PartedImage
   positions = (@by_path.get(file.path) else [])
     + (@by_contents.get((original.second(), file.digest)) else [])
     + (@by_contents.get((original.second(), none)) else [])
-  @images[try positions.first_where(at => is_back_as(@images[at], file, camera, original))]
+  @images[try positions.first_where(at => is_back_as(@images[at], file, picture, original))]
 }
 
 // Another file may have taken the image's path, and a copy has its contents, so it takes two of its
 // path, its contents and its corrected time.
-fn is_back_as(image: PartedImage, file: File, camera: Str, original: Stamp) -> Bool {
+fn is_back_as(image: PartedImage, file: File, picture: Picture, original: Stamp) -> Bool {
   has_digest = image.file.has_contents_of(file)
   is_its_shot = has_digest or original.shows_same_second(image.original)
   signs = [
@@ -67,7 +67,7 @@ fn is_back_as(image: PartedImage, file: File, camera: Str, original: Stamp) -> B
     was_given(image, file.stat.modified),
   ]
 
-  album.could_be_one_camera(camera, image.camera) and is_its_shot and signs.count(sign => sign) >= 2
+  picture.could_be_from(image.camera) and is_its_shot and signs.count(sign => sign) >= 2
 }
 
 fn was_given(image: PartedImage, modified: FileTime) -> Bool {

@@ -1,6 +1,6 @@
 import io
 import ./album { File, SidecarFile }
-import ./samples { stamp_of }
+import ./samples { naming_of, stamp_of }
 import ./sidecar { Sidecar }
 
 fn file(path: Str, inode: Int, kind: system.FileKind = :file) -> File {
@@ -11,7 +11,10 @@ fn file(path: Str, inode: Int, kind: system.FileKind = :file) -> File {
 }
 
 fn sidecar_file(path: Str, camera: Str, time: Str) -> SidecarFile {
-  SidecarFile { path, contents: Sidecar { camera, shown: stamp_of(time), note: none } }
+  SidecarFile {
+    path,
+    contents: Sidecar { camera: naming_of(camera), shown: stamp_of(time), note: none },
+  }
 }
 
 // Plans to move the Canon's A and B an hour on, in a folder that also has the Fuji's C.

@@ -1,4 +1,5 @@
 // Sidecars and times for the other tests.
+import ./naming { Naming }
 import ./stamp { Stamp }
 
 pub fn stamp_of(text: Str) -> Stamp { Stamp.parse(text) else panic("a test's time is valid") }
@@ -25,4 +26,9 @@ pub fn xmp_of(camera: Str, time: Str) -> Text {
   (model, number) = camera.cut_text(" #")
   serial = number.map(each => " aux:SerialNumber=\"{each}\"") else ""
   xmp_with("tiff:Model=\"{model}\"{serial} exif:DateTimeOriginal=\"{time}\" xmp:Rating=\"3\"")
+}
+
+pub fn naming_of(camera: Str) -> Naming {
+  (model, serial) = camera.cut_text(" #")
+  Naming { model: if model.is_empty() { none } else { model }, serial }
 }

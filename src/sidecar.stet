@@ -3,11 +3,12 @@
 // A corrected sidecar also gets a note of the times that it had. The note is written in the same
 // step as the new time and goes wherever the sidecar goes, so a picture that's renamed, copied or
 // parted from the journal still can't be shifted twice.
+import ./naming { Naming }
 import ./stamp { Stamp }
 import ./xmp { Packet, Property, Span, Splice }
 
 pub data Sidecar {
-  camera: Text?,
+  camera: Naming,
   shown: Stamp,  // the capture time that it has now
   note: Note?,
 }
@@ -155,16 +156,17 @@ fn Document.times(self) -> List<Dated> {
   times
 }
 
-fn Document.camera(self) -> Text? {
-  make = @value(tiff, "Make") else ""
-  model = @value(tiff, "Model") else ""
-  var name = if model.starts_with(make) { model } else { "{make} {model}" }
-  if (@value(exif_extended, "BodySerialNumber") else @value(exif_auxiliary, "SerialNumber"))
-      is some(serial) {
-    name.add(" #{serial}")
+fn Document.camera(self) -> Naming {
+  Naming {
+    make: @name_part(tiff, "Make"),
+    model: @name_part(tiff, "Model"),
+    serial: @name_part(exif_extended, "BodySerialNumber")
+      else @name_part(exif_auxiliary, "SerialNumber"),
   }
+}
 
-  if name.is_blank() { none } else { name.trim() }
+fn Document.name_part(self, namespace: Str, name: Str) -> Text? {
+  xmp.unescape(try @value(namespace, name))
 }
 
 fn Document.note(self) -> Note? {

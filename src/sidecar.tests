@@ -14,7 +14,7 @@ test "names the camera by its make, model and serial number" {
     ("", "none"),
   )
   found = read(xmp_with("{attributes} xmp:CreateDate=\"{noon}\"")) else panic("it has a time")
-  expect (found.camera else "none") == camera
+  expect (found.camera.name() else "none") == camera
 }
 
 test "a sidecar with no time of day has no capture time" {
@@ -74,7 +74,7 @@ test "corrections leave no trace of one another, and undo gives back every byte"
     text = correct(text, original, corrected)
     expect text == correct(before, original, corrected)
     expect read(text)
-      == Sidecar { camera: none, shown: corrected, note: Note { original, corrected } }
+      == Sidecar { camera: Naming {}, shown: corrected, note: Note { original, corrected } }
   }
 
   expect restore(text, original) == before
@@ -160,6 +160,6 @@ test "wherever an editor puts a part of the note, the sidecar can be rewritten" 
     text = changed
   }
 
-  expect read(to_noon(text)) == Sidecar { camera: none, shown: stamp_of(noon), note: none }
+  expect read(to_noon(text)) == Sidecar { camera: Naming {}, shown: stamp_of(noon), note: none }
   expect read(to_evening(text)) == read(text)
 }

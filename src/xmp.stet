@@ -1,5 +1,6 @@
 // Finds where the simple properties are in an XMP file, so that they can be changed without
 // touching any other byte.
+import html
 import scan
 
 pub data Span { start: Size, end: Size }
@@ -53,6 +54,9 @@ pub fn parse(text: Str) -> Packet {
   if not reader.open.is_empty() { fail reader.malformed() }
   reader.packet
 }
+
+// The text that a property's value stands for.
+pub fn unescape(value: Str) -> Text { html.unescape_attribute(value) }
 
 // The spans may be in any order, but mustn't overlap.
 pub fn apply(text: Str, splices: [Splice]) -> Text {
