@@ -29,7 +29,7 @@ pub fn Stamp.parse(text: Str) -> Stamp? {
 const zone_signs = ascii_set("Z+-")
 
 // XMP has only Z and +02:00, but other programs write +0200 or +02 there too.
-fn parse_offset(text: Str) -> time.Offset? {
+pub fn parse_offset(text: Str) -> time.Offset? {
   if text == "Z" { return 0 }
   clock: [u8; 5] = match text.bytes {
     ['+' | '-', a, b] => [a, b, ':', '0', '0']
