@@ -8,7 +8,8 @@ fn exif_of(bytes: [u8]) -> Exif? {
 const full = Shot { subseconds: "25", offset: "+01:00" }
 
 fn any_format() -> List<u8> {
-  full.tiff(each("II*\0", "MM\0*", "IIRO", "IIRS", "MMOR", "IIU\0"))
+  tiffs = ["II*\0", "MM\0*", "IIRO", "IIRS", "MMOR", "IIU\0"].map(signature => full.tiff(signature))
+  each(tiffs + [full.jpeg(), full.raf(), full.rw2(), full.cr3()])
 }
 
 test "each format gives the time and the camera" {
@@ -48,4 +49,22 @@ test "no damage makes the reader panic, or read outside the file" (changes: List
   var bytes = any_format()
   for (at, byte) in changes { bytes[Int(at) % bytes.size] = byte }
   _ = exif_of(bytes)
+}
+
+test "an endless run of empty segments or boxes is given up on" {
+  (head, filler): (List<u8>, List<u8>) = each(
+    ([0xff, 0xd8], [0xff]),
+    ([0xff, 0xd8], [0xff, 0xe0, 0, 2]),
+    (concat([u32(12).be_bytes(), "ftypcrx "]), concat([u32(8).be_bytes(), "free"])),
+  )
+  var total = 0
+  found = read(1 << 40, (start, size) => {
+    total += size
+    List.filled_by(
+      size,
+      at => head.get(start + at) else filler[(start + at - head.size) % filler.size],
+    )
+  })
+
+  expect found is none and max_skipped <= total <= 1 << 20
 }

@@ -1,4 +1,5 @@
 // Images with Exif data, for the other tests.
+import codec
 
 // An empty value is left out.
 pub data Shot {
@@ -26,6 +27,52 @@ pub fn Shot.tiff(self, signature: Str = "II*\0") -> List<u8> {
   start = 8 + exif.size
   main = directory(signature, start, @main_entries(), exif_start: 8)
   concat([signature, number(signature, start, 4), exif, main, @pixels])
+}
+
+pub fn Shot.jpeg(self) -> List<u8> {
+  fill: List<u8> = [0xff]
+  concat([
+    [0xff, 0xd8],
+    segment(0xe0, "JFIF\0"),
+    segment(0xe1, "http://ns.adobe.com/xap/1.0/\0"),
+    fill,
+    segment(0xe1, concat(["Exif\0\0", @tiff("MM\0*")])),
+    segment(0xda, "scan"),
+  ])
+}
+
+fn segment(marker: u8, contents: [u8]) -> List<u8> {
+  concat([[0xff, marker], u16(contents.size + 2).be_bytes(), contents])
+}
+
+pub fn Shot.raf(self) -> List<u8> {
+  jpeg = @jpeg()
+  concat(["FUJIFILMCCD-RAW ".pad_end(84), u32(92).be_bytes(), u32(jpeg.size).be_bytes(), jpeg])
+}
+
+// Its one entry is its preview.
+pub fn Shot.rw2(self) -> List<u8> {
+  jpeg = @jpeg()
+  var bytes = copy "IIU\0".bytes
+  for (value, size) in [(8, 4), (1, 2), (0x2e, 2), (7, 2), (jpeg.size, 4), (26, 4), (0, 4)] {
+    bytes += number("II", value, size)
+  }
+
+  bytes + jpeg
+}
+
+pub fn Shot.cr3(self) -> List<u8> {
+  id = codec.from_hex("85c0b687820f11e08111f4ce462b6a48") else panic("it's hex")
+  canon = concat([id, box("CNCV", "CanonCR3"), tiff_box("CMT1", @main_entries()), tiff_box("CMT2", @exif_entries())])
+  long_box = concat([u32(1).be_bytes(), "free", u64(16).be_bytes()])
+  movie = box("uuid", "another maker's box") + box("uuid", canon)
+  concat([box("ftyp", "crx isom"), long_box, box("moov", movie), box("mdat", @pixels)])
+}
+
+fn box(kind: Str, contents: [u8]) -> List<u8> { concat([u32(contents.size + 8).be_bytes(), kind, contents]) }
+
+fn tiff_box(kind: Str, entries: Entries) -> List<u8> {
+  box(kind, concat(["II*\0", u32(8).le_bytes(), directory("II", 8, entries)]))
 }
 
 fn number(signature: Str, value: Int, size: Int) -> List<u8> {
