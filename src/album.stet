@@ -1,6 +1,7 @@
 // Groups a folder's files into pictures.
 import io
 import ./digest { Digest }
+import ./exif { Exif }
 import ./names { SidecarPath }
 import ./naming { Naming }
 import ./problem { Problem }
@@ -12,6 +13,8 @@ pub data File {
   stat: io.Stat,
   digest: Digest? = none,  // if it's an image, and has been read
 }
+
+pub fn File.is_image(self) -> Bool { @stat.kind is :file and names.is_image(@path) }
 
 // What hard links to one file have in common.
 pub fn File.identity(self) -> (Int, Int) { (@stat.device, @stat.inode) }
@@ -81,6 +84,22 @@ pub fn could_be_one_camera(one: Str, other: Str) -> Bool {
     or other.starts_with(unnamed_camera)
     or is_name_for(one, other)
     or is_name_for(other, one)
+}
+
+// Its images add what its sidecars leave out, unless any of them disagree.
+pub fn Picture.fill_in_camera(edit self, images: [Exif]) {
+  @naming = naming.combine([@naming] + images.map(image => image.camera)) else return
+  @camera = camera_name(@naming, @name)
+}
+
+// Whether only its images can be naming some other camera.
+pub fn Picture.sidecars_allow(self, camera: Str) -> Bool {
+  @sidecars.all(each => each.contents.camera.is_part_of(camera))
+}
+
+// What a release that read no Exif data called its camera.
+pub fn Picture.former_camera(self) -> Text? {
+  camera_name(try naming.combine(@sidecars.map(each => each.contents.camera)), @name)
 }
 
 // Whether the picture names a recorded camera, but for parts that one of the two names lacks.

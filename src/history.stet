@@ -1,6 +1,6 @@
 // Finds each picture's original time, whatever has happened to it since.
 import ./album { File, Picture }
-import ./journal { Journal, OriginalFile, PartedImage, Record }
+import ./journal { Journal, KnownTimes, OriginalFile, PartedImage, Record }
 import ./matching
 import ./parted
 import ./stamp { Stamp }
@@ -78,6 +78,22 @@ fn History.find_returned(self, awaited: parted.Index) -> Map<Text, PartedImage> 
     if @record is some(record) and record.files.has(suffix) { return none }
     (suffix, try awaited.find(file, @picture, @original))
   }))
+}
+
+// The journal's corrections, also under the names that Exif data has since given their cameras.
+pub fn corrections_by_camera(journal: Journal, histories: [History]) -> Map<Text, KnownTimes> {
+  var corrections = copy journal.corrections
+  for each in histories {
+    camera = each.picture.camera
+    if corrections.has(camera) or journal.unfinished.has(camera) { continue }
+    record = each.record else continue
+    if each.picture.former_camera() == record.camera
+        and journal.corrections.get(record.camera) is some(known) {
+      corrections[camera] = known
+    }
+  }
+
+  corrections
 }
 
 // Whether the journal of a folder below is there for more than files that have left. It may list no

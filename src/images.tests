@@ -63,13 +63,20 @@ pub fn Shot.rw2(self) -> List<u8> {
 
 pub fn Shot.cr3(self) -> List<u8> {
   id = codec.from_hex("85c0b687820f11e08111f4ce462b6a48") else panic("it's hex")
-  canon = concat([id, box("CNCV", "CanonCR3"), tiff_box("CMT1", @main_entries()), tiff_box("CMT2", @exif_entries())])
+  canon = concat([
+    id,
+    box("CNCV", "CanonCR3"),
+    tiff_box("CMT1", @main_entries()),
+    tiff_box("CMT2", @exif_entries()),
+  ])
   long_box = concat([u32(1).be_bytes(), "free", u64(16).be_bytes()])
   movie = box("uuid", "another maker's box") + box("uuid", canon)
   concat([box("ftyp", "crx isom"), long_box, box("moov", movie), box("mdat", @pixels)])
 }
 
-fn box(kind: Str, contents: [u8]) -> List<u8> { concat([u32(contents.size + 8).be_bytes(), kind, contents]) }
+fn box(kind: Str, contents: [u8]) -> List<u8> {
+  concat([u32(contents.size + 8).be_bytes(), kind, contents])
+}
 
 fn tiff_box(kind: Str, entries: Entries) -> List<u8> {
   box(kind, concat(["II*\0", u32(8).le_bytes(), directory("II", 8, entries)]))

@@ -5,6 +5,7 @@ import json
 import system { FileTime }
 import ./album { Album, File, Picture, SidecarFile }
 import ./digest { Digest }
+import ./exif { Exif }
 import ./goal { Goal }
 import ./history
 import ./journal { Journal }
@@ -58,7 +59,18 @@ pub fn Library.scan(self) -> Album {
 
   var found = album.gather(files, sidecars)
   found.problems.append(problems)
+  for edit picture in found.pictures {
+    if picture.naming.is_complete() { continue }
+    picture.fill_in_camera(picture.files.filter_map(file => @exif_of(file)))
+  }
+
   found
+}
+
+fn Library.exif_of(self, file: File) -> Exif? {
+  if not file.is_image() { return none }
+  image = @folder.open(file.path) catch io.Error { reason: :denied, .. } { return none }
+  exif.read(image.size(), (start, size) => image.read_exact(start, size))
 }
 
 // A picture that's in doubt could be shifted twice without its digests. The others can do without.
@@ -66,7 +78,7 @@ pub fn Library.add_digests(self, edit found: Album, in_doubt: Set<Text>) {
   for edit picture in found.pictures {
     needs_digests = in_doubt.has(picture.name)
     for edit file in picture.files {
-      if file.stat.kind is not :file or not names.is_image(file.path) { continue }
+      if not file.is_image() { continue }
       file.digest = @digest_of(file.path) catch e {
         if needs_digests or e.reason is not :denied { fail e }
         continue

@@ -150,7 +150,7 @@ pub fn in_doubt(pictures: [Picture], records: Map<Text, Record>) -> Set<Text> {
       note?.original != record.original or picture.camera != record.camera
     } else {
       cameras_by_second.get((note?.original else picture.shown()).second()) is some(cameras)
-        and cameras.any(camera => picture.could_be_from(camera))
+        and cameras.any(camera => picture.could_be_from(camera) or picture.sidecars_allow(camera))
     }
 
     if is_in_doubt { picture.name } else { none }
@@ -200,7 +200,9 @@ spec fn are_two_cameras(one: Str, other: Str) -> Bool {
 }
 
 spec fn only_lacks_parts(picture: Picture, camera: Str) -> Bool {
-  picture.naming.is_part_of(camera) or picture.naming.covers(camera)
+  picture.naming.is_part_of(camera)
+    or picture.naming.covers(camera)
+    or picture.sidecars_allow(camera)
 }
 
 spec fn is_named(camera: Str) -> Bool { not camera.starts_with("unnamed camera in ./") }
@@ -324,12 +326,17 @@ fn candidate(picture: Picture, name: Str, records: Map<Text, Record>, index: Ind
   }
 
   record = try records.get(name)
-  if not picture.could_be_from(record.camera) { return none }
+  names_camera = picture.could_be_from(record.camera)
+  if not names_camera and not picture.sidecars_allow(record.camera) { return none }
 
   note = picture.note()
   if note is some(noted) and noted.original != record.original { return none }
 
   likeness = compare(picture, name, record, index)
+
+  // Once an editor has dropped a camera's name, the Exif data may give it in other words.
+  if not names_camera and not likeness.shares_image and note is none { return none }
+
   has_its_image = likeness.shares_image and (note is not none or likeness.has_sign_of_move())
   could_be = if likeness.has_name {
     // Cameras reuse names, so the name isn't enough.

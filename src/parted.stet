@@ -6,7 +6,6 @@ import system { FileTime }
 import ./album { File, Picture }
 import ./digest { Digest }
 import ./journal { OriginalFile, PartedImage, Record }
-import ./names
 import ./stamp { Stamp }
 
 pub fn missing_from(picture: Picture, record: Record) -> List<PartedImage> {
@@ -46,9 +45,7 @@ pub fn Index.new(images: [PartedImage]) -> Index {
 
 // Finds the parted image that one of a picture's files is. `original` is the picture's time.
 pub fn Index.find(self, file: File, picture: Picture, original: Stamp) -> PartedImage? {
-  if @images.is_empty() or file.stat.kind is not :file or not names.is_image(file.path) {
-    return none
-  }
+  if @images.is_empty() or not file.is_image() { return none }
 
   positions = (@by_path.get(file.path) else [])
     + (@by_contents.get((original.second(), file.digest)) else [])
@@ -60,14 +57,15 @@ pub fn Index.find(self, file: File, picture: Picture, original: Stamp) -> Parted
 // path, its contents and its corrected time.
 fn is_back_as(image: PartedImage, file: File, picture: Picture, original: Stamp) -> Bool {
   has_digest = image.file.has_contents_of(file)
-  is_its_shot = has_digest or original.shows_same_second(image.original)
+  is_its_shot = has_digest
+    or (original.shows_same_second(image.original) and picture.could_be_from(image.camera))
   signs = [
     file.path == image.path,
     has_digest or (image.file.digests.is_empty() and image.file.size == file.stat.size),
     was_given(image, file.stat.modified),
   ]
 
-  picture.could_be_from(image.camera) and is_its_shot and signs.count(sign => sign) >= 2
+  is_its_shot and signs.count(sign => sign) >= 2
 }
 
 fn was_given(image: PartedImage, modified: FileTime) -> Bool {

@@ -4,6 +4,7 @@ import server/scenarios { CommandResult, main_host, remove_file, run_command, wr
 import ./trip {
   errors, fix_pair, move_path, snapshot, succeed, with_pair, with_tool, write_sidecar,
 }
+import ./names
 
 const one_undone = "R6 #123: changed 1 of 1 picture, back to the original times\n"
 

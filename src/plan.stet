@@ -146,7 +146,7 @@ spec fn obeys_known_times(goal: Goal, known: [Known]) -> Bool {
 
 // Sets the corrections that are asked for, and marks their cameras as unfinished.
 fn with_request(saved: Journal, request: Request, histories: [History]) -> Journal {
-  var journal = copy saved
+  var journal = Journal { ..saved, corrections: history.corrections_by_camera(saved, histories) }
   match request {
     :apply(given) => for name, known in known_by_camera(given, histories) {
       journal.corrections[name] = known

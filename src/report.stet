@@ -7,13 +7,14 @@ import ./journal { Journal }
 pub fn status(album: Album, journal: Journal) -> List<Text> {
   var lines = List<Text>()
   histories = history.trace_all(album.pictures, journal)
+  corrections = history.corrections_by_camera(journal, histories)
   for camera, taken in histories.group_by(each => each.picture.camera) {
     in_order = taken.sorted_by(each => each.original.instant())
     total = taken.size.with_noun("picture", "pictures")
     lines.push("{camera}: {total}, {progress(camera, taken, journal)}")
     lines.push("  first  {with_time(in_order[0].picture)}")
     lines.push("  last   {with_time(in_order[in_order.size - 1].picture)}")
-    known_times = journal.corrections.get(camera) else continue
+    known_times = corrections.get(camera) else continue
     for known in known_times { lines.push("  known  {known.truth}  {known.picture}") }
   }
 

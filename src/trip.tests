@@ -4,6 +4,7 @@ import io
 import json
 import system { FileTime }
 import server/scenarios { CommandResult, main_host, read_file, run_command, write_file }
+import ./images { Shot }
 import ./journal { Journal }
 import ./main as program
 import ./names
@@ -86,7 +87,7 @@ pub fn snapshot() -> Map<Text, FileState> {
 fn read_files() -> Map<Text, FileState> {
   folder = io.Folder.open_to_read("trip")
   Map.of(folder.walk("", _ => true).filter(entry => entry.stat.kind is :file), entry => {
-    text = folder.read_text(entry.name)
+    text = folder.read(entry.name).utf8_lossy()
     (entry.name, FileState { text, modified: entry.stat.modified })
   })
 }
@@ -128,6 +129,12 @@ pub const fix_pair = "apply trip 1=2026-07-14T10:00+02:00"
 // Writes a sidecar with no note, as a camera or an editor does.
 pub fn write_sidecar(name: Str, time: Str, camera: Str = r6) {
   write_file("trip/{name}.xmp", xmp_of(camera, "2026-07-14T{time}"))
+}
+
+// Writes an image with Exif data, in the format that its extension gives.
+pub fn write_image(path: Str, time: Str, shot: Shot = Shot {}) {
+  dated = Shot { ..shot, time: "2026:07:14 {time}" }
+  write_file("trip/{path}", if path.ends_with(".JPG") { dated.jpeg() } else { dated.tiff() })
 }
 
 // Picture 1 was shot at 09:00, and picture 2, which has no preview, at 09:30.
