@@ -3,6 +3,7 @@
 // A corrected sidecar also gets a note of the times that it had. The note is written in the same
 // step as the new time and goes wherever the sidecar goes, so a picture that's renamed, copied or
 // parted from the journal still can't be shifted twice.
+import xxh
 import ./naming { Naming }
 import ./stamp { Stamp }
 import ./xmp { Packet, Property, Span, Splice }
@@ -11,7 +12,14 @@ pub data Sidecar {
   camera: Naming,
   shown: Stamp,  // the capture time that it has now
   note: Note?,
+  origin: Origin = :own,
 }
+
+// How a sidecar came by its capture time, as far as its note says.
+pub type Origin =
+  | own
+  | made  // the tool made it, and not a byte has changed since
+  | made_and_edited
 
 // `original` is the picture's, so it's the same in all of its sidecars, however each spelled it.
 pub data Note { original: Stamp, corrected: Stamp }
@@ -66,7 +74,12 @@ pub fn read(bytes: [u8]) -> Sidecar? {
   note = document.note()
   times = document.times()
   if times.is_empty() and note is not none { fail Damaged.bad_note }
-  Sidecar { camera: document.camera(), shown: (try times.first()).stamp, note }
+  Sidecar {
+    camera: document.camera(),
+    shown: (try times.first()).stamp,
+    note,
+    origin: document.origin(),
+  }
 }
 
 // Gives a sidecar back its original times, and takes the note out. `original` is the picture's,
@@ -97,6 +110,8 @@ fn Document.restored(self, original: Stamp) -> Text {
 // Any earlier correction is undone first, so that it leaves no trace in this one.
 pub fn correct(bytes: [u8], original: Stamp, corrected: Stamp) -> Text {
   found = parse(bytes)
+  if found.origin() is :made { return create(found.camera(), original, corrected) }
+
   restored = found.restored(original)
   document = if restored == found.text { found } else { parse(restored) }
   times = document.times()
@@ -104,8 +119,7 @@ pub fn correct(bytes: [u8], original: Stamp, corrected: Stamp) -> Text {
 
   prefix = unused_prefix(restored)
   var splices = List<Splice>()
-  var note = " xmlns:{prefix}=\"{note_namespace}\""
-  note.add(" {prefix}:Original=\"{original}\" {prefix}:Corrected=\"{corrected}\"")
+  var note = note_attributes(prefix, original, corrected)
   for time in times {
     note.add(" {prefix}:{time.field.note_tag()}=\"{time.value.of(restored)}\"")
     if time.stamp.shows_same_second(capture.stamp) {
@@ -117,6 +131,48 @@ pub fn correct(bytes: [u8], original: Stamp, corrected: Stamp) -> Text {
   splices.push(Splice { span: end_of_name, text: note })
   xmp.apply(restored, splices)
 }
+
+// The note has a checksum of the rest of the text, which tells whether it has been edited.
+pub fn create(camera: Naming, original: Stamp, corrected: Stamp) -> Text {
+  parts = [
+    ("tiff:Make", camera.make),
+    ("tiff:Model", camera.model),
+    ("aux:SerialNumber", camera.serial),
+  ]
+  named = parts.filter_map(((name, value)) => attribute(name, try value)).join("")
+  unsigned = """
+    <x:xmpmeta xmlns:x="adobe:ns:meta/">
+     <rdf:RDF xmlns:rdf="{xmp.rdf}">
+      <rdf:Description rdf:about=""
+       xmlns:exif="{exif}"
+       xmlns:tiff="{tiff}"
+       xmlns:aux="{exif_auxiliary}"
+       exif:DateTimeOriginal="{corrected}"{named}
+      {note_attributes("shift", original, corrected)}
+       shift:{Field.taken.note_tag()}="{original}"
+       shift:Made=""/>
+     </rdf:RDF>
+    </x:xmpmeta>
+
+    """
+  unsigned.replace(`shift:Made=""`, "shift:Made=\"{checksum(unsigned)}\"")
+}
+
+fn checksum(text: Str) -> Text { "{xxh.xxh64(text)}" }
+
+fn Document.origin(self) -> Origin {
+  sum = @find(note_namespace, "Made")?.value else return :own
+  unsigned = xmp.apply(@text, [Splice { span: sum, text: "" }])
+  if sum.of(@text) == checksum(unsigned) { :made } else { :made_and_edited }
+}
+
+fn note_attributes(prefix: Str, original: Stamp, corrected: Stamp) -> Text {
+  attribute("xmlns:{prefix}", note_namespace)
+    + attribute("{prefix}:Original", "{original}")
+    + attribute("{prefix}:Corrected", "{corrected}")
+}
+
+fn attribute(name: Str, value: Str) -> Text { " {name}=\"{xmp.escape(value)}\"" }
 
 fn unused_prefix(text: Str) -> Text {
   var prefix = "shift"

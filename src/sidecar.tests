@@ -163,3 +163,32 @@ test "wherever an editor puts a part of the note, the sidecar can be rewritten" 
   expect read(to_noon(text)) == Sidecar { camera: Naming {}, shown: stamp_of(noon), note: none }
   expect read(to_evening(text)) == read(text)
 }
+
+const odd_camera = Naming { make: `B&H <"x">`, model: "&amp; é'", serial: "1" }
+
+fn made_for(time: Str) -> Text { create(odd_camera, stamp_of(noon), stamp_of(time)) }
+
+test "a new sidecar has the time, the camera and the note, and stays the tool's when it's corrected" {
+  note = Note { original: stamp_of(noon), corrected: stamp_of(evening) }
+  expect read(made_for(evening))
+    == Sidecar { camera: odd_camera, shown: note.corrected, note, origin: :made }
+  expect to_evening(made_for("2020-01-01T00:00Z")) == made_for(evening)
+}
+
+test "a change to any byte of a new sidecar is an edit" {
+  text = made_for(evening)
+  for at in 0..=text.size {
+    var bytes = copy text.bytes
+    if at < text.size { bytes[at] ^= 1 } else { bytes.push(' ') }
+    found = read(bytes) catch _ { continue }
+    expect found?.origin != :made
+  }
+}
+
+test "an edited one keeps its edits through a correction, and gets the original time" {
+  edited = made_for(each(evening, "{noon}Z")).replace("/>", " tiff:Orientation='6'/>")
+  expect read(to_evening(edited))?.origin == :own
+  restored = to_noon(each(edited, to_evening(edited)))
+  expect read(restored) == Sidecar { camera: odd_camera, shown: stamp_of(noon), note: none }
+  expect restored.contains("tiff:Orientation='6'") and not restored.contains("shift")
+}

@@ -1,5 +1,6 @@
 // Finds where the simple properties are in an XMP file, so that they can be changed without
 // touching any other byte.
+import codec
 import html
 import scan
 
@@ -28,8 +29,9 @@ pub data Malformed { offset: Size }
 
 pub data Splice { span: Span, text: Text }
 
-const rdf = "http://www.w3.org/1999/02/22-rdf-syntax-ns#"
+pub const rdf = "http://www.w3.org/1999/02/22-rdf-syntax-ns#"
 const blank = ascii_set(" \t\r\n")
+const markup = ascii_set("&<>\"")
 const name_ends = ascii_set(" \t\r\n=/<>\"'")
 
 // Where an element stands, from the outside in.
@@ -57,6 +59,8 @@ pub fn parse(text: Str) -> Packet {
 
 // The text that a property's value stands for.
 pub fn unescape(value: Str) -> Text { html.unescape_attribute(value) }
+
+pub fn escape(text: Str) -> Text { codec.escape_markup(text, markup) }
 
 // The spans may be in any order, but mustn't overlap.
 pub fn apply(text: Str, splices: [Splice]) -> Text {
