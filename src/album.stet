@@ -5,7 +5,7 @@ import ./exif { Exif }
 import ./names { SidecarPath }
 import ./naming { Naming }
 import ./problem { Problem }
-import ./sidecar { Note, Sidecar }
+import ./sidecar { Note, Origin, Sidecar }
 import ./stamp { Stamp }
 
 pub data File {
@@ -28,25 +28,32 @@ pub data Picture {
   files: List<File>,  // its sidecars among them
   sidecars: List<SidecarFile>,
   naming: Naming = Naming {},  // all that its files say of its camera
-} where sidecars.size > 0
+  exif_time: Stamp? = none,    // only if no sidecar has a time
+} where sidecars.is_empty() == (exif_time is not none)
+
+// The files that share a name, when none of them is a sidecar with a time.
+pub data Group {
+  name: Text,
+  files: List<File>,
+  position: Int,                  // how many pictures with such a sidecar come before it
+  exif: Map<Text, Exif> = Map(),  // by the image's path
+}
 
 pub data Album {
   pictures: List<Picture> = [],
+  groups: List<Group> = [],  // until they're settled
   undated: List<Text> = [],  // the images and sidecars of pictures that have no capture time
+  folders: Set<Text> = Set(),
   problems: List<Problem> = [],
 }
 
-// The first sidecar's time, with any fraction or offset that it lacks and another one has.
 pub fn Picture.shown(self) -> Stamp {
-  var shown = @sidecars[0].contents.shown
-  for each in @sidecars {
-    other = each.contents.shown
-    if other.shows_same_second(shown) {
-      shown = Stamp { wall: max(shown.wall, other.wall), offset: shown.offset else other.offset }
-    }
-  }
+  @exif_time else stamp.combine(@sidecars.map(each => each.contents.shown))
+}
 
-  shown
+// Returns none unless the file is one of its sidecars with a time.
+pub fn Picture.origin_of(self, path: Str) -> Origin? {
+  @sidecars.first_where(each => each.path == path)?.contents.origin
 }
 
 pub fn Picture.note(self) -> Note? {
@@ -132,8 +139,7 @@ pub fn gather(files: [File], sidecars: [SidecarFile]) -> Album {
     if sidecars_by_name.get(name) is some(dated) {
       album.add(name, group, dated)
     } else {
-      paths = group.map(file => file.path)
-      album.undated.append(paths.filter(path => names.is_image(path) or names.is_sidecar(path)))
+      album.groups.push(Group { name, files: group, position: album.pictures.size })
     }
   }
 
@@ -171,6 +177,6 @@ fn Album.add(edit self, name: Str, files: [File], sidecars: [SidecarFile]) {
 }
 
 // Some editors leave the camera out. Each card is usually copied to a folder of its own.
-fn camera_name(named: Naming, picture: Str) -> Text {
+pub fn camera_name(named: Naming, picture: Str) -> Text {
   named.name() else "{unnamed_camera}{names.folder_of(picture)}"
 }

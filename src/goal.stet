@@ -4,6 +4,7 @@ import system { FileTime }
 import ./album { File, SidecarFile }
 import ./history { History }
 import ./journal { Outcome, Record }
+import ./names { SidecarPath }
 import ./sidecar { Note, Sidecar }
 import ./stamp { Stamp }
 
@@ -85,15 +86,40 @@ pub fn Goal.rewrite(self, bytes: [u8]) -> Text {
   panic("a rewritten sidecar shows its goal's time")
 }
 
+pub fn Goal.new_sidecar(self) -> SidecarPath? {
+  files = @history.picture.files
+  if @outcome is :restored or files.any(file => names.is_sidecar(file.path)) { return none }
+  names.sidecar_for((try files.first()).path)
+}
+
+pub fn Goal.new_text(self) -> Text {
+  // It reads back with the goal's time. That's checked on every call.
+  claim if succeeds {
+    sidecar.read(result) returns some(contents) and shows_goal(contents, self)
+  }
+
+  text = sidecar.create(@history.picture.naming, @history.original, @time())
+  if sidecar.read(text) is some(contents) and @is_met_by(contents) { return text }
+  panic("a new sidecar shows its goal's time")
+}
+
+pub fn Goal.removes(self, path: Str) -> Bool {
+  @outcome is :restored and @history.picture.origin_of(path) == :made
+}
+
 pub fn Goal.is_met(self) -> Bool {
   @stale_sidecars().is_empty()
+    and @new_sidecar() is none
     and @history.picture.files.all(file => file.stat.modified == @modified_time(file))
 }
 
 // What the journal has to hold before any of the picture's files is touched.
 pub fn Goal.record(self) -> Record {
   claim result.original == @history.original
-  claim every file in @history.picture.files { result.files.has(@history.picture.suffix_of(file)) }
+  claim every file in @history.picture.files {
+    result.files.has(@history.picture.suffix_of(file))
+      or @history.picture.origin_of(file.path) == :made
+  }
 
   // A later correction never replaces a modification time that's already recorded.
   claim if @history.record is some(earlier) {
@@ -114,6 +140,7 @@ pub fn Goal.record(self) -> Record {
 
   if @outcome is :corrected(time) { _ = record.written.push_unique(time) }
   for file in picture.files {
+    if picture.origin_of(file.path) == :made { continue }
     edit recorded =
       record.files.get_or_insert(picture.suffix_of(file), @history.original_file(file))
     if @outcome is :corrected(_) and file.digest is some(digest) {

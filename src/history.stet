@@ -131,9 +131,13 @@ pub fn History.lacks_times(self) -> Bool {
     if parted.lacks_time(image, file) { return true }
   }
 
+  // A sidecar that the tool made had no time before.
+  files = @picture.files.filter(
+    file => @picture.origin_of(file.path) is not some(:made | :made_and_edited)
+  )
   note = @picture.note()
-  record = @record else return note is not none
-  record.lacks_times or @picture.files.any(file => {
+  record = @record else return note is not none and not files.is_empty()
+  record.lacks_times or files.any(file => {
     suffix = @picture.suffix_of(file)
     not record.files.has(suffix)
       and not @returned.has(suffix)

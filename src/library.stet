@@ -64,6 +64,12 @@ pub fn Library.scan(self) -> Album {
     picture.fill_in_camera(picture.files.filter_map(file => @exif_of(file)))
   }
 
+  for edit group in found.groups {
+    group.exif = Map.of_pairs(group.files.filter_map(file => (file.path, try @exif_of(file))))
+  }
+
+  found.folders =
+    Set.of(@entries.filter(entry => entry.stat.kind is :folder).map(entry => entry.name))
   found
 }
 
@@ -76,13 +82,22 @@ fn Library.exif_of(self, file: File) -> Exif? {
 // A picture that's in doubt could be shifted twice without its digests. The others can do without.
 pub fn Library.add_digests(self, edit found: Album, in_doubt: Set<Text>) {
   for edit picture in found.pictures {
-    needs_digests = in_doubt.has(picture.name)
-    for edit file in picture.files {
-      if not file.is_image() { continue }
-      file.digest = @digest_of(file.path) catch e {
-        if needs_digests or e.reason is not :denied { fail e }
-        continue
-      }
+    @digest_images(edit picture.files, in_doubt.has(picture.name))
+  }
+}
+
+pub fn Library.add_group_digests(self, edit found: Album) {
+  for edit group in found.groups {
+    if not group.exif.is_empty() { @digest_images(edit group.files, needs_digests: false) }
+  }
+}
+
+fn Library.digest_images(self, edit files: [File], needs_digests: Bool) {
+  for edit file in files {
+    if not file.is_image() { continue }
+    file.digest = @digest_of(file.path) catch e {
+      if needs_digests or e.reason is not :denied { fail e }
+      continue
     }
   }
 }
@@ -157,9 +172,10 @@ pub fn Library.carry_out(self, plan: Plan) {
 
 spec fn is_planned(goals: [Goal], path: Str, modified: FileTime) -> Bool {
   any goal in goals {
-    any file in goal.history.picture.files {
-      file.path == path and goal.modified_time(file) == modified
-    }
+    (goal.new_sidecar() is some(new) and new == path and goal.time().file_time() == modified)
+      or any file in goal.history.picture.files {
+        file.path == path and goal.modified_time(file) == modified
+      }
   }
 }
 
@@ -169,8 +185,8 @@ fn Library.remove_leftover_drafts(self) {
   }
 }
 
-// `replaces` is the sidecar as it was when the draft was made from it.
-data Draft { path: DraftPath, sidecar: SidecarPath, replaces: io.Stat }
+// `replaces` is the sidecar as it was when the draft was made from it, or none for a new one.
+data Draft { path: DraftPath, sidecar: SidecarPath, replaces: io.Stat? }
 
 fn Library.meet(self, goals: [Goal]) {
   // Only these pictures' files are given a modification time, and each gets its own picture's.
@@ -182,25 +198,82 @@ fn Library.meet(self, goals: [Goal]) {
   claim if succeeds {
     every goal in goals {
       every file in goal.history.picture.files {
-        Library.set_modified(_, file.path, goal.modified_time(file)) returned _
+        goal.removes(file.path)
+          or Library.set_modified(_, file.path, goal.modified_time(file)) returned _
       }
     }
   }
 
-  claim never uses io.Folder.stage except [Library.write_draft]
+  claim if succeeds {
+    every goal in goals {
+      if goal.new_sidecar() is some(path) {
+        Library.set_modified(_, path, goal.time().file_time()) returned _
+      }
+    }
+  }
 
-  var drafts = List<Draft>()
+  claim never uses io.Folder.stage except [Library.write_draft, Library.write_new_draft]
+
+  var drafts = List<Draft>(), unwanted = List<SidecarPath>()
   for goal in goals {
-    for stale in goal.stale_sidecars() { drafts.push(@write_draft(goal, stale, drafts.size)) }
+    if goal.new_sidecar() is some(path) { drafts.push(@write_new_draft(goal, path, drafts.size)) }
+    for stale in goal.stale_sidecars() {
+      if goal.removes(stale.path) {
+        unwanted.push(stale.path)
+      } else {
+        drafts.push(@write_draft(goal, stale, drafts.size))
+      }
+    }
   }
 
   // Without this, a power cut could leave a sidecar empty.
   @folder.sync_all(drafts.map(draft => "{draft.path}"))
   for draft in drafts { @put_in_place(draft) }
+  @remove_sidecars(unwanted)
 
   for goal in goals {
-    for file in goal.history.picture.files { @set_modified(file.path, goal.modified_time(file)) }
+    if goal.new_sidecar() is some(path) { @set_modified(path, goal.time().file_time()) }
+    for file in goal.history.picture.files {
+      if not goal.removes(file.path) { @set_modified(file.path, goal.modified_time(file)) }
+    }
   }
+}
+
+fn Library.write_new_draft(self, goal: Goal, new: SidecarPath, number: Int) -> Draft {
+  claim before io.Folder.stage(_, _, staged, _, _, _, _) {
+    last Goal.new_text(writer) returned written
+      and identical(writer, goal)
+      and staged == written.bytes
+  }
+
+  text = goal.new_text() catch _ { panic("a new sidecar can be read") }
+  path = names.draft_beside(new, number)
+  @folder.stage(new, text, at: path, durable: false) catch e { fail @folder.error(new, e.reason) }
+  Draft { path, sidecar: new, replaces: none }
+}
+
+fn Library.remove_sidecars(self, paths: [SidecarPath]) {
+  var drafts = List<DraftPath>()
+  for path in paths { drafts.push(@withdraw(path, drafts.size)) }
+
+  // A sidecar may be the last of its picture, and then no later run would know to sync its folder.
+  @folder.sync_all(Set.of(paths.map(path => copy names.folder_of(path).trim_suffix("/"))).keys())
+  for draft in drafts { @folder.remove(draft, durable: false) }
+}
+
+// Turns a sidecar that the tool made into a draft. An editor may save it just after it's checked,
+// so it's checked again once it's out of reach.
+fn Library.withdraw(self, path: SidecarPath, number: Int) -> DraftPath {
+  draft = names.draft_beside(path, number)
+  if not sidecar.is_as_made(@folder.read(path)) { fail @folder.error(path, :changed) }
+
+  @folder.rename(path, draft, durable: false)
+  if not sidecar.is_as_made(@folder.read(draft)) {
+    @folder.rename_new(draft, path)
+    fail @folder.error(path, :changed)
+  }
+
+  draft
 }
 
 // The sidecar is read again, so that a rating or a caption that was saved since the scan is kept.
@@ -234,6 +307,10 @@ fn Library.write_draft(self, goal: Goal, stale: SidecarFile, number: Int) -> Dra
 // An editor doesn't take the lock, and may save the sidecar just after it's checked. A rename would
 // lose that, so where the disk can, the two files are swapped and the old one is checked again.
 fn Library.put_in_place(self, draft: Draft) {
+  if draft.replaces is none {
+    return @folder.rename_new(draft.path, draft.sidecar, durable: false)
+  }
+
   if @stat(draft.sidecar) != draft.replaces { fail @folder.error(draft.sidecar, :changed) }
   if not @folder.swap(draft.path, draft.sidecar, durable: false) {
     return @folder.rename(draft.path, draft.sidecar, durable: false)
@@ -271,8 +348,10 @@ fn Library.sync_pictures(self, goals: [Goal]) {
   for goal in goals {
     paths.add(names.folder_of(goal.history.picture.name).trim_suffix("/"))
     for file in goal.history.picture.files {
-      if file.stat.kind is :file { paths.add(file.path) }
+      if file.stat.kind is :file and not goal.removes(file.path) { paths.add(file.path) }
     }
+
+    if goal.new_sidecar() is some(path) { paths.add(path) }
   }
 
   @folder.sync_all(paths.keys())

@@ -5,6 +5,7 @@ import server/scenarios {
 }
 import ./samples { xmp_of }
 import ./trip { FileState, expect_time, move_path, pictures, shoot, snapshot, succeed, with_tool }
+import ./images
 
 const an_hour_on = "apply trip A=2026-07-14T10:00Z"
 const with_drift = "apply trip A=2026-07-14T08:00Z b/B=2026-07-14T08:29:59Z"
@@ -188,5 +189,33 @@ test "a disk that can't swap two files works too" with scenarios {
     expect_time("b/B", "2026-07-14T10:30Z")
     _ = succeed("undo trip")
     expect snapshot() == untouched
+  })
+}
+
+test "a sidecar that an editor saves during a run is neither replaced by a new one nor removed"
+    with scenarios {
+  set_time_limit(300s)
+  (before, command) = each(("undo trip", an_hour_on), (an_hour_on, "undo trip"))
+  with_tool(() => {
+    trip.write_image("A.NEF", "09:00:00")
+    _ = succeed(before)
+    operation = each(1..=140)
+    (first, saved) = sim.pause_at_file_operation(
+      operation,
+      1m,
+      () => run_command(command),
+      _ => write_file("trip/A.xmp", xmp_of("", "2026-07-14T09:00:00")),
+    )
+    if operation == 140 { expect saved is none }  // So no operation was left out.
+
+    // One that's saved over the new sidecar may be given the corrected time, and has no record.
+    second = run_command("undo trip")
+    warning = trip.unrestored_warning(images.nikon, "1 picture")
+    is_unrestored =
+      snapshot().get("A.xmp")?.modified == samples.stamp_of("2026-07-14T10:00Z").file_time()
+    expect second.exit_code == 0
+      and (first.stderr + second.stderr).contains(warning) == is_unrestored
+    expect saved is none or read_file("trip/A.xmp") == xmp_of("", "2026-07-14T09:00:00")
+    expect snapshot().size == if saved is none { 1 } else { 2 }
   })
 }

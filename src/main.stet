@@ -8,6 +8,7 @@ import ./names
 import ./plan { Given, Request }
 import ./problem { Refused }
 import ./report
+import ./undated
 
 // Corrects the times of pictures from cameras whose clocks were wrong.
 type Command =
@@ -30,8 +31,8 @@ data Options {
 Command is cli.Cli
 Options is cli.Cli { dry_run as "-n --dry-run" }
 
-// No image's bytes ever change. Only drafts are written, they only replace a sidecar or the
-// journal, and only drafts and the journal are removed.
+// No image's bytes ever change. Only drafts are written, they only become a sidecar or the
+// journal, and only drafts and the journal are removed. Only a sidecar is turned into a draft.
 claim never uses files except [
   files.read,
   io.Folder.open_to_edit,
@@ -39,6 +40,7 @@ claim never uses files except [
   io.Folder.stage,
   io.Folder.swap,
   io.Folder.rename,
+  io.Folder.rename_new,
   io.Folder.remove,
   io.Folder.sync,
   io.Folder.sync_all,
@@ -49,7 +51,12 @@ claim before io.Folder.stage(_, _, _, at, _, _, _) { names.is_draft(at) }
 claim before io.Folder.swap(_, from, to, _) { names.is_draft(from) and names.is_sidecar(to) }
 
 claim before io.Folder.rename(_, from, to, _, _) {
-  names.is_draft(from) and (names.is_sidecar(to) or to == names.journal)
+  (names.is_draft(from) and (names.is_sidecar(to) or to == names.journal))
+    or (names.is_sidecar(from) and names.is_draft(to))
+}
+
+claim before io.Folder.rename_new(_, from, to, _, _) {
+  names.is_draft(from) and names.is_sidecar(to)
 }
 
 claim before io.Folder.remove(_, path, _) { names.is_draft(path) or path == names.journal }
@@ -75,7 +82,9 @@ fn show_status(path: Path) {
   saved = folder.load_journal()
   in_doubt = matching.in_doubt(album.pictures, saved.pictures)
   if not in_doubt.is_empty() { folder.add_digests(edit album, in_doubt) }
+  if not saved.is_empty() { folder.add_group_digests(edit album) }
 
+  album = undated.settle(album)
   print(report.status(album, saved))
   warn(report.warnings(album))
   if not album.problems.is_empty() { fail Refused { problems: album.problems } }
@@ -99,8 +108,10 @@ fn change(path: Path, request: Request, options: Options) {
   var album = folder.scan()
   if request is :apply(_) or not saved.is_empty() {
     folder.add_digests(edit album, matching.in_doubt(album.pictures, saved.pictures))
+    folder.add_group_digests(edit album)
   }
 
+  album = undated.settle(album)
   if request is :apply(_) { album.problems.append(folder.journals_below(album.pictures)) }
 
   work = plan.make(album, saved, request, options.discard_edits)

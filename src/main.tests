@@ -36,10 +36,10 @@ test "status names the files that it can't use" with scenarios {
     write_file("trip/twin.JPG.xmp", xmp_of("Fuji", "2026-07-14T09:00:00"))
     expect run_command("status trip") == CommandResult {
       exit_code: 1,
-      stdout: "no pictures with a capture time in a sidecar\n",
+      stdout: "no pictures with a capture time\n",
       stderr: errors([
-        "lone.JPG: left alone, since no sidecar gives its capture time",
-        "torn.xmp: left alone, since no sidecar gives its capture time",
+        "lone.JPG: left alone, since its capture time is unknown",
+        "torn.xmp: left alone, since its capture time is unknown",
         "twin: its sidecars name different cameras. If they're two pictures, rename one",
         "torn.xmp: it isn't well-formed XML, at byte 9",
       ]),

@@ -18,7 +18,7 @@ pub fn draft_beside(path: Str, number: Int) -> DraftPath {
   "{folder_of(path)}.{number}{draft_extension}"
 }
 
-// This list only finds the picture for a name such as IMG_1.CR3.xmp, and the images to warn about.
+// This list only finds the picture for a name such as IMG_1.CR3.xmp, and the images to read.
 // A file such as IMG_1.WAV belongs to IMG_1 whatever its extension.
 const image_extensions: Set<Text> = Set.of(
   (
@@ -36,6 +36,12 @@ pub fn is_image(path: Str) -> Bool {
 pub fn picture_of(path: Str) -> Str {
   stem = split_extension(path).0
   if is_image(stem) { split_extension(stem).0 } else { stem }
+}
+
+// The name for a new sidecar, which has to be in the same picture as the file.
+pub fn sidecar_for(path: Str) -> SidecarPath {
+  name = picture_of(path)
+  "{if is_image(name) { split_extension(path).0 } else { name }}.xmp"
 }
 
 fn split_extension(path: Str) -> (Str, Str?) {
@@ -58,6 +64,11 @@ test "a picture's files share its name" {
 test "other dots are part of the name" {
   expect picture_of("14.07 beach.1.xmp") == "14.07 beach.1"
   expect picture_of("14.07 beach.2.jpg") == "14.07 beach.2"
+}
+
+test "a new sidecar is in its image's picture" {
+  path = "a.b/IMG_1" + each("", ".2", ".CR3", ".CR3.tif") + ".jpg"
+  expect picture_of(sidecar_for(path)) == picture_of(path)
 }
 
 expect is_sidecar("a/b.XMP") and not is_sidecar("a.xmp.jpg") and not is_sidecar("xmp")

@@ -18,7 +18,7 @@ test "a preview gets its time back once it returns, and the rest isn't touched a
     move_path("1.JPG", "jpg/1.JPG")
     expect run_command("undo trip") == CommandResult {
       stdout: "R6 #123: changed 2 of 2 pictures, back to the original times\n",
-      stderr: errors(["jpg/1.JPG: left alone, since no sidecar gives its capture time"]),
+      stderr: errors(["jpg/1.JPG: left alone, since its capture time is unknown"]),
     }
 
     expect snapshot().has(names.journal)

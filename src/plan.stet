@@ -94,6 +94,7 @@ pub fn make(album: Album, saved: Journal, request: Request, discards_edits: Bool
 
   goals = correcting + restoring
   refuse_any(special_files(correcting) + shared_files(goals, histories))
+  refuse_any(taken_names(correcting, album.folders))
   prove every goal in goals { obeys_journal(goal, during.unfinished, during.corrections) }
   follow_moves(edit during, histories)
 
@@ -275,6 +276,11 @@ fn special_files(correcting: [Goal]) -> List<Problem> {
   })
 }
 
+fn taken_names(correcting: [Goal], folders: Set<Text>) -> List<Problem> {
+  wanted = correcting.filter_map(goal => goal.new_sidecar())
+  wanted.filter(path => folders.has(path)).map(path => Problem.name_taken(path))
+}
+
 // The time that a file has to end with, and whether that's a corrected picture's.
 data Ending { file: read File, modified: FileTime, is_corrected: Bool }
 
@@ -285,6 +291,7 @@ fn shared_files(goals: [Goal], histories: [History]) -> List<Problem> {
   for goal in goals {
     is_corrected = goal.outcome is not :restored
     for file in goal.history.picture.files {
+      if goal.removes(file.path) { continue }
       endings.push(Ending { file, modified: goal.modified_time(file), is_corrected })
     }
   }

@@ -13,6 +13,7 @@ pub type Problem =
   | unknown_picture(name: Text)
   | unknown_camera(name: Text)
   | not_a_file(path: Text)
+  | name_taken(path: Text)
   | same_file(path: Text, other_path: Text)
   | impossible(camera: Text, Impossible)
 
@@ -34,6 +35,7 @@ pub Problem is Shown {
       :unknown_camera(name) => "{name}: no camera has this name. The status command lists them"
       :not_a_file(path) =>
         "{path}: it's a link or a special file, so it can't get its picture's time"
+      :name_taken(path) => "{path}: it's a folder, so its picture can't get a sidecar of that name"
       :same_file(path, other_path) =>
         "{path} and {other_path} are hard links to one file, which can't have two times"
       :impossible(camera, :reverses_order(first, second)) =>

@@ -18,7 +18,7 @@ pub fn status(album: Album, journal: Journal) -> List<Text> {
     for known in known_times { lines.push("  known  {known.truth}  {known.picture}") }
   }
 
-  if lines.is_empty() { ["no pictures with a capture time in a sidecar"] } else { lines }
+  if lines.is_empty() { ["no pictures with a capture time"] } else { lines }
 }
 
 fn progress(camera: Str, histories: [History], journal: Journal) -> Text {
@@ -44,7 +44,7 @@ fn interrupted_work(camera: Str, journal: Journal) -> Text? {
 fn with_time(picture: Picture) -> Text { "{picture.shown()}  {picture.name}" }
 
 pub fn warnings(album: Album) -> List<Text> {
-  album.undated.map(path => "{path}: left alone, since no sidecar gives its capture time")
+  album.undated.map(path => "{path}: left alone, since its capture time is unknown")
 }
 
 // A line for each camera that's undone without getting all of its modification times back.
@@ -66,8 +66,17 @@ pub fn unrestored(goals: [Goal]) -> List<Text> {
 pub fn preview(goals: [Goal]) -> List<Text> {
   goals.filter(goal => not goal.is_met()).map(goal => {
     picture = goal.history.picture
-    "{picture.shown()} -> {goal.time()}  {picture.name}"
+    "{picture.shown()} -> {goal.time()}  {picture.name}{sidecar_remark(goal)}"
   })
+}
+
+fn sidecar_remark(goal: Goal) -> Text {
+  if goal.new_sidecar() is not none { return "  (new sidecar)" }
+  if goal.history.picture.files.any(file => goal.removes(file.path)) {
+    "  (sidecar removed)"
+  } else {
+    ""
+  }
 }
 
 // A line for each camera. `verb` is for the pictures that didn't meet their goals.

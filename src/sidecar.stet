@@ -158,6 +158,10 @@ pub fn create(camera: Naming, original: Stamp, corrected: Stamp) -> Text {
   unsigned.replace(`shift:Made=""`, "shift:Made=\"{checksum(unsigned)}\"")
 }
 
+pub fn is_as_made(bytes: [u8]) -> Bool {
+  (read(bytes) catch _ { return false })?.origin == :made
+}
+
 fn checksum(text: Str) -> Text { "{xxh.xxh64(text)}" }
 
 fn Document.origin(self) -> Origin {

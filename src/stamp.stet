@@ -87,3 +87,17 @@ pub fn Stamp.at(instant: Int, offset: time.Offset) -> Stamp? {
 pub fn Stamp.shows_same_second(self, other: Stamp) -> Bool { @second() == other.second() }
 
 pub fn Stamp.second(self) -> Int { @wall.floor_div(1000) }
+
+// The first time, with any fraction or offset that it lacks and a copy of it has.
+pub fn combine(times: [Stamp]) -> Stamp {
+  require times.size > 0
+
+  var whole = times[0]
+  for other in times {
+    if other.shows_same_second(whole) {
+      whole = Stamp { wall: max(whole.wall, other.wall), offset: whole.offset else other.offset }
+    }
+  }
+
+  whole
+}

@@ -137,6 +137,21 @@ pub fn write_image(path: Str, time: Str, shot: Shot = Shot {}) {
   write_file("trip/{path}", if path.ends_with(".JPG") { dated.jpeg() } else { dated.tiff() })
 }
 
+pub const fix_nikon = "apply trip DSC_1.NEF=2026-07-14T10:00+02:00"
+
+// A card with no sidecars.
+pub fn with_nikon(scene: fn()) {
+  with_tool(() => {
+    write_image("DSC_1.NEF", "09:00:00")
+    write_image("DSC_1.JPG", "09:00:00")
+    write_file("trip/DSC_1.WAV", "a voice memo")
+    backdate("DSC_1", 1, [".NEF", ".JPG", ".WAV"])
+    write_image("DSC_2.NEF", "09:30:00", Shot { subseconds: "25" })
+    backdate("DSC_2", 2, [".NEF"])
+    scene()
+  })
+}
+
 // Picture 1 was shot at 09:00, and picture 2, which has no preview, at 09:30.
 pub fn with_pair(scene: fn()) {
   with_tool(() => {
