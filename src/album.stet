@@ -62,10 +62,13 @@ pub fn Picture.note(self) -> Note? {
 
 pub fn Picture.has_file(self, path: Str) -> Bool { @files.any(file => file.path == path) }
 
-// Whether a suffix is an image's, and the picture has no such file, or only a link in its place.
+// Whether the picture has no file with this suffix, or only a link in its place.
+pub fn Picture.lacks_file(self, suffix: Str) -> Bool {
+  not @files.any(file => file.stat.kind is :file and @suffix_of(file) == suffix)
+}
+
 pub fn Picture.lacks_image(self, suffix: Str) -> Bool {
-  names.is_image(suffix)
-    and not @files.any(file => file.stat.kind is :file and @suffix_of(file) == suffix)
+  names.is_image(suffix) and @lacks_file(suffix)
 }
 
 // What follows the picture's name in the name of one of its files, such as .CR3.

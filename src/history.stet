@@ -1,5 +1,6 @@
 // Finds each picture's original time, whatever has happened to it since.
 import ./album { File, Picture }
+import ./handover { Taken }
 import ./journal { Journal, KnownTimes, OriginalFile, PartedImage, Record }
 import ./matching
 import ./parted
@@ -13,6 +14,7 @@ pub data History {
 
   // Its images that missed an undo and are back, by their suffixes. None of them is in `record`.
   returned: Map<Text, PartedImage> = Map(),
+  taken: List<Taken> = [],
 }
 
 // The time that a sidecar shows is only taken as the original if nothing says it was corrected.
@@ -32,11 +34,27 @@ pub fn trace_all(pictures: [Picture], journal: Journal) -> List<History> {
   found = matching.find_records(pictures, journal.pictures)
   copies = copies_among(pictures, found)
   awaited = parted.Index.new(journal.parted)
-  List.filled_by(pictures.size, at => {
-    var history = trace_one(pictures[at], found[at], copies.has(at), journal)
+  var histories =
+    List.filled_by(pictures.size, at => trace_one(pictures[at], found[at], copies.has(at), journal))
+  var changes = handover.find(histories, journal, awaited)
+  for at, edit history in histories {
+    if changes.records.swap_remove(at) is some(record) {
+      history.record = Record {
+        ..journal.record_for(history.picture, record),
+        original: history.original,
+      }
+
+      history.taken = changes.taken.swap_remove(at) else []
+    }
+
+    if history.record is some(record) and history.picture.has_lost_name(record.camera) {
+      history.picture.camera = record.camera
+    }
+
     history.returned = history.find_returned(awaited)
-    history
-  })
+  }
+
+  histories
 }
 
 // Of the pictures that share a record, all are copies but the one that's still in its place, or
@@ -53,10 +71,10 @@ fn copies_among(pictures: [Picture], found: [Text?]) -> Set<Int> {
 }
 
 fn trace_one(picture: Picture, recorded_as: Text?, is_copy: Bool, journal: Journal) -> History {
-  claim identical(result.picture, Picture { ..picture, camera: result.picture.camera })
+  claim identical(result.picture, picture)
   claim starts_from_original(result)
 
-  var record = recorded_as.map(name => journal.record_for(picture, name))
+  var record = recorded_as.map(name => journal.record_for(picture, journal.pictures[name]))
 
   // The images that weren't copied aren't missing from the copy.
   if is_copy and edit record is some(inherited) {
@@ -64,19 +82,17 @@ fn trace_one(picture: Picture, recorded_as: Text?, is_copy: Bool, journal: Journ
   }
 
   original = picture.note()?.original else record?.original else picture.shown()
-  var history = History { picture, original, record, recorded_as }
-  if history.record is some(recorded) and picture.has_lost_name(recorded.camera) {
-    history.picture.camera = recorded.camera
-  }
+  History { picture, original, record, recorded_as }
+}
 
-  history
+pub fn History.has_record_of(self, file: File) -> Bool {
+  @record is some(record) and record.files.has(@picture.suffix_of(file))
 }
 
 fn History.find_returned(self, awaited: parted.Index) -> Map<Text, PartedImage> {
   Map.of_pairs(@picture.files.filter_map(file => {
-    suffix = @picture.suffix_of(file)
-    if @record is some(record) and record.files.has(suffix) { return none }
-    (suffix, try awaited.find(file, @picture, @original))
+    if @has_record_of(file) { return none }
+    (@picture.suffix_of(file), try awaited.find(file, @picture, @original))
   }))
 }
 

@@ -51,7 +51,16 @@ pub data OriginalFile {
 
   // What an image has held at each correction. It's empty in an earlier release's record.
   digests: List<Digest> = [],
+
+  // Whether the image was found in another picture, whose record it has gone into.
+  is_elsewhere: Bool = false,
+
+  // Whether another image with the same contents has been undone, and so has no record to show that
+  // it isn't this one.
+  has_duplicate: Bool = false,
 }
+
+pub OriginalFile is Json { omits_defaults = true }
 
 // An image that was missing when its picture was undone. The last four are from that picture's
 // record.
@@ -131,6 +140,26 @@ fn Record.follows(self, earlier: Record) -> Bool {
     })
 }
 
+// Notes the recorded images that have the contents of an undone one.
+pub fn Journal.mark_duplicates(edit self, undone: Set<Digest>) {
+  for _, edit record in @pictures {
+    for _, edit file in record.files { file.mark_duplicate(undone) }
+  }
+
+  for edit image in @parted { image.file.mark_duplicate(undone) }
+}
+
+fn OriginalFile.mark_duplicate(edit self, undone: Set<Digest>) {
+  if @digests.any(digest => undone.has(digest)) { @has_duplicate = true }
+}
+
+// Whether the record of a picture that has gone has nothing left to wait for.
+pub fn Record.is_spent(self) -> Bool {
+  @files.is_empty()
+    or (@files.any((_, file) => file.is_elsewhere)
+      and @files.all((suffix, file) => file.is_elsewhere or not names.is_image(suffix)))
+}
+
 pub fn Record.times(self) -> List<Stamp> { [@original] + @written }
 
 pub fn Record.has_shown(self, shown: Stamp) -> Bool {
@@ -145,14 +174,15 @@ pub fn Record.gave(self, modified: FileTime) -> Bool {
   @written.any(time => time.file_time() == modified)
 }
 
-// The record at `name`, brought up to date with what has happened to its picture's files.
-pub fn Journal.record_for(self, picture: Picture, name: Str) -> Record {
-  var record = @pictures[name].respelled_for(picture)
+// A record, brought up to date with what has happened to its picture's files.
+pub fn Journal.record_for(self, picture: Picture, saved: Record) -> Record {
+  var record = saved.respelled_for(picture)
   if not @was_undone_elsewhere(picture, record) { return record }
 
   // That undo has given back the times that this journal never saw, so they're the ones to keep.
   // A missing image's is still unknown.
-  record.lacks_times = record.files.any((suffix, _) => picture.lacks_image(suffix))
+  record.lacks_times =
+    record.files.any((suffix, file) => not file.is_elsewhere and picture.lacks_image(suffix))
   for file in picture.files {
     suffix = picture.suffix_of(file)
     if record.explains(suffix, file.stat.modified) {
@@ -180,7 +210,7 @@ fn Journal.was_undone_elsewhere(self, picture: Picture, record: Record) -> Bool 
 }
 
 // Whether a file's modification time is the one that's recorded for it, or one that it was given.
-fn Record.explains(self, suffix: Str, modified: FileTime) -> Bool {
+pub fn Record.explains(self, suffix: Str, modified: FileTime) -> Bool {
   @files.get(suffix)?.modified == modified
     or @written.any(time => stamp.could_be_stored_as(time.file_time(), modified))
 }
@@ -200,6 +230,8 @@ fn Record.respelled_for(self, picture: Picture) -> Record {
     record.files[suffix] = record.files.swap_remove(former) else panic("it was just listed")
   }
 
+  // If such an image is back, its entry is in the other record.
+  record.files.retain((suffix, file) => not file.is_elsewhere or not suffixes.has(suffix))
   record
 }
 

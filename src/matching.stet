@@ -21,6 +21,7 @@ data Likeness {
   is_current: Bool,         // the record's picture wasn't left showing another second
   has_exact_time: Bool,     // the correction in its note, or else the time that it shows
   has_name: Bool,
+  has_its_sidecar: Bool,  // both or neither have one that the tool didn't make
   has_file_name: Bool,
   has_camera: Bool,
   has_note: Bool,
@@ -281,6 +282,9 @@ fn candidates(
     if is_telling(each.likeness) { looks_copied(picture, each.name, records[each.name]) }
   }
 
+  // A record goes with a sidecar. A picture that has none is left to the handover module.
+  if picture.sidecars.is_empty() { return [] }
+
   namesake = candidate(picture, picture.name, records, index)
 
   // Most pictures are just as they were left, and thousands of scans may share one second.
@@ -390,6 +394,8 @@ fn compare(picture: Picture, name: Str, record: Record, index: Index) -> Likenes
     is_current,
     has_exact_time: record.times().has(note?.corrected else picture.shown()),
     has_name: name == picture.name,
+    has_its_sidecar: picture.sidecars.any(each => each.contents.origin != :made)
+      == record.files.any((suffix, _) => names.is_sidecar(suffix)),
     has_file_name: names.file_name(name) == names.file_name(picture.name),
     has_camera: record.camera == picture.camera,
     has_note: note is not none,

@@ -6,56 +6,92 @@ import system { FileTime }
 import ./album { File, Picture }
 import ./digest { Digest }
 import ./journal { OriginalFile, PartedImage, Record }
+import ./names
 import ./stamp { Stamp }
 
 pub fn missing_from(picture: Picture, record: Record) -> List<PartedImage> {
   record.files
-    .filter((suffix, _) => picture.lacks_image(suffix))
-    .map((suffix, file) => PartedImage {
-      path: picture.name + suffix,
-      file,
-      camera: record.camera,
-      original: record.original,
-      written: record.written,
-      lacks_times: record.lacks_times,
-    })
+    .filter((suffix, file) => picture.lacks_image(suffix) and not file.is_elsewhere)
+    .map((suffix, file) => image_at(picture.name + suffix, file, record))
+}
+
+pub fn image_at(path: Str, file: OriginalFile, record: Record) -> PartedImage {
+  PartedImage {
+    path,
+    file,
+    camera: record.camera,
+    original: record.original,
+    written: record.written,
+    lacks_times: record.lacks_times,
+  }
 }
 
 pub type Index {
   images: [PartedImage],
   by_path: Map<Text, List<Int>> = Map(),
-
-  // By their original second and each of their digests, or none for an earlier release's.
-  by_contents: Map<(Int, Digest?), List<Int>> = Map(),
+  by_digest: Map<Digest, List<Int>> = Map(),
+  by_second: Map<Int, List<Int>> = Map(),  // an earlier release's, by their original times
 }
 
 pub fn Index.new(images: [PartedImage]) -> Index {
   var index = Index { images }
   for at, image in images {
     index.by_path.get_or_insert(image.path, []).push(at)
-    (second, digests) = (image.original.second(), image.file.digests)
-    if digests.is_empty() { index.by_contents.get_or_insert((second, none), []).push(at) }
-    for digest in digests {
-      index.by_contents.get_or_insert((second, digest), []).push(at)
+    digests = image.file.digests
+    if digests.is_empty() {
+      index.by_second.get_or_insert(image.original.second(), []).push(at)
     }
+
+    for digest in digests { index.by_digest.get_or_insert(digest, []).push(at) }
   }
 
   index
 }
 
-// Finds the parted image that one of a picture's files is. `original` is the picture's time.
+// The positions of the images that one of a picture's files may be. `original` is the picture's
+// time.
+pub fn Index.suspects(self, file: File, original: Stamp) -> List<Int> {
+  var positions = (@by_path.get(file.path) else []) + (@by_second.get(original.second()) else [])
+  if file.digest is some(digest) and @by_digest.get(digest) is some(alike) {
+    positions.extend(alike)
+  }
+
+  positions
+}
+
+// Finds the parted image that the file is.
 pub fn Index.find(self, file: File, picture: Picture, original: Stamp) -> PartedImage? {
   if @images.is_empty() or not file.is_image() { return none }
-
-  positions = (@by_path.get(file.path) else [])
-    + (@by_contents.get((original.second(), file.digest)) else [])
-    + (@by_contents.get((original.second(), none)) else [])
+  positions = @suspects(file, original)
   @images[try positions.first_where(at => is_back_as(@images[at], file, picture, original))]
 }
 
+// Whether a picture with no dated sidecar has the image's second and camera.
+pub fn has_exif_of(image: PartedImage, picture: Picture) -> Bool {
+  picture.exif_time is some(time)
+    and time.shows_same_second(image.original)
+    and picture.could_be_from(image.camera)
+}
+
+// With no digest to go by, it takes the Exif data, the size and one more sign.
+pub fn is_unchanged(image: PartedImage, file: File, picture: Picture) -> Bool {
+  if not image.file.digests.is_empty() { return image.file.has_contents_of(file) }
+  has_exif_of(image, picture)
+    and image.file.size == file.stat.size
+    and (names.file_name(file.path) == names.file_name(image.path)
+      or was_given(image, file.stat.modified))
+}
+
 // Another file may have taken the image's path, and a copy has its contents, so it takes two of its
-// path, its contents and its corrected time.
+// path, its contents and its corrected time. Its contents are enough if it's still away from any
+// sidecar, and no duplicate is known.
 fn is_back_as(image: PartedImage, file: File, picture: Picture, original: Stamp) -> Bool {
+  if picture.sidecars.is_empty()
+      and not image.file.has_duplicate
+      and is_unchanged(image, file, picture) {
+    return true
+  }
+
   has_digest = image.file.has_contents_of(file)
   is_its_shot = has_digest
     or (original.shows_same_second(image.original) and picture.could_be_from(image.camera))
@@ -68,7 +104,7 @@ fn is_back_as(image: PartedImage, file: File, picture: Picture, original: Stamp)
   is_its_shot and signs.count(sign => sign) >= 2
 }
 
-fn was_given(image: PartedImage, modified: FileTime) -> Bool {
+pub fn was_given(image: PartedImage, modified: FileTime) -> Bool {
   image.written.any(time => stamp.could_be_stored_as(time.file_time(), modified))
 }
 

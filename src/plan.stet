@@ -124,6 +124,8 @@ pub fn make(album: Album, saved: Journal, request: Request, discards_edits: Bool
     after.parted.append(parted.missing_from(goal.history.picture, record))
   }
 
+  after.mark_duplicates(Set.of(restoring.flat_map(goal => goal.history.picture.digests())))
+
   // An unnamed camera is no more once its pictures have all left its folder.
   cameras = Set.of(after.pictures.map((_, record) => record.camera))
   after.corrections.retain((name, _) => cameras.has(name))
@@ -324,7 +326,13 @@ fn shared_files(goals: [Goal], histories: [History]) -> List<Problem> {
 // The record of a picture that has gone is kept, in case it comes back.
 fn follow_moves(edit journal: Journal, histories: [History]) {
   found = Set.of(histories.filter_map(each => each.recorded_as))
-  journal.pictures.retain((name, _) => not found.has(name))
+  for each in histories {
+    for image in each.taken {
+      journal.pictures[image.name].files[image.suffix].is_elsewhere = true
+    }
+  }
+
+  journal.pictures.retain((name, record) => not found.has(name) and not record.is_spent())
   for each in histories {
     if each.record is some(record) {
       journal.set_aside(each.picture.name)

@@ -32,7 +32,7 @@ fn progress(camera: Str, histories: [History], journal: Journal) -> Text {
     return "{work} interrupted. The resume command finishes it"
   }
 
-  corrected = histories.count(each => each.was_corrected())
+  corrected = histories.count(each => each.was_corrected() and not each.picture.sidecars.is_empty())
   if corrected == 0 { "not corrected" } else { "{corrected.with_commas()} corrected" }
 }
 

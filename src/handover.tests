@@ -1,0 +1,120 @@
+// Images that are parted from their sidecars.
+import server/scenarios { power_loss, remove_file, run_command }
+import ./images { Shot, nikon }
+import ./trip {
+  expect_time, fix_nikon, move_path, pictures, snapshot, succeed, with_nikon, write_image,
+  write_sidecar,
+}
+
+test "a preview that's moved off alone is a picture, and gets its time back" with scenarios {
+  with_nikon(() => {
+    if each(false, true) { write_sidecar("DSC_1", "09:00:00", nikon) }
+
+    untouched = snapshot()
+    _ = succeed(fix_nikon)
+    if each(false, true) { trip.forget_digests() }
+
+    move_path("DSC_1.JPG", "jpg/DSC_1.JPG")
+    if each(false, true) { trip.backdate("jpg/DSC_1", 9, [".JPG"]) }  // as if it had been copied
+
+    if each(false, true) {
+      expect succeed(fix_nikon) == "{nikon}: changed 1 of 3 pictures, shift +1:00:00\n"
+      expect_time("jpg/DSC_1", "2026-07-14T10:00+02:00")
+    }
+
+    expect succeed("undo trip") == "{nikon}: changed 3 of 3 pictures, back to the original times\n"
+    move_path("jpg/DSC_1.JPG", "DSC_1.JPG")
+    expect snapshot() == untouched
+  })
+}
+
+test "a picture whose sidecar is deleted goes by its Exif data, whatever that sidecar said"
+    with scenarios {
+  with_nikon(() => {
+    untouched = snapshot()
+    write_sidecar("DSC_1", each("09:00:00", "07:00:00"), each(nikon, "Z6"))
+    _ = succeed(fix_nikon)
+    remove_file("trip/DSC_1.xmp")
+    if each(false, true) {
+      _ = succeed("apply trip DSC_2=2026-07-14T12:30:00.25Z")
+      expect_time("DSC_1", "2026-07-14T12:00Z")
+    }
+
+    _ = succeed("undo trip")
+    expect snapshot() == untouched
+  })
+}
+
+test "the raw file and the sidecar keep their record while they're away from the preview"
+    with scenarios {
+  with_nikon(() => {
+    write_sidecar("DSC_1", "09:00:00", nikon)
+    untouched = snapshot()
+    _ = succeed(fix_nikon)
+    write_sidecar("DSC_1", "10:00:00", nikon)
+    trip.move_files("DSC_1", ".away", [".NEF", ".xmp"])
+    _ = succeed(each("undo trip", "resume trip"))
+    trip.move_files(".away", "DSC_1", [".NEF", ".xmp"])
+    _ = succeed("undo trip")
+    expect snapshot() == untouched
+  })
+}
+
+test "a duplicate isn't taken for an image that was deleted, however often I undo" with scenarios {
+  with_nikon(() => {
+    write_image("spare/DSC_2.NEF", "09:30:00", Shot { subseconds: "25" })
+    spare = snapshot()["spare/DSC_2.NEF"]
+    _ = succeed(fix_nikon)
+    remove_file("trip/DSC_2.NEF")
+    if each(false, true) { remove_file("trip/DSC_2.xmp") }
+
+    for _ in 0..2 { _ = succeed("undo trip") }
+    expect snapshot()["spare/DSC_2.NEF"] == spare and snapshot().has(names.journal)
+  })
+}
+
+test "a copy of an image only gets its source's time if it has the corrected one" with scenarios {
+  with_nikon(() => {
+    source = snapshot()["DSC_1.JPG"]
+    _ = succeed(fix_nikon)
+    for path in ["fresh.JPG", "preserved.JPG"] { write_image(path, "09:00:00") }
+    trip.set_modified("preserved.JPG", snapshot()["DSC_1.JPG"].modified)
+    fresh = snapshot()["fresh.JPG"]
+    _ = succeed(each("status trip", fix_nikon))
+    _ = succeed("undo trip")
+    expect snapshot()["fresh.JPG"] == fresh and snapshot()["preserved.JPG"] == source
+  })
+}
+
+test "undoing two nested folders gives a card back, in either order" with scenarios {
+  trip.with_tool(() => {
+    write_image("card/1.NEF", "09:00:00")
+    untouched = snapshot()
+    _ = succeed("apply trip card/1=2026-07-14T10:00Z")
+    _ = succeed("apply trip/card 1=2026-07-14T{each(10, 11)}:00Z")
+    for folder in each(["trip", "trip/card"], ["trip/card", "trip"]) {
+      expect run_command("undo {folder}").exit_code == 0
+    }
+
+    expect snapshot() == untouched
+  })
+}
+
+test "whatever fails, the work on a card can be finished or undone" with scenarios {
+  set_time_limit(300s)
+  (before, command) = each(("undo trip", fix_nikon), (fix_nikon, "undo trip"))
+  recovery = each(fix_nikon, "undo trip")
+  with_nikon(() => {
+    untouched = snapshot()
+    _ = succeed(fix_nikon)
+    corrected = pictures()
+    _ = succeed(before)
+
+    _ = simulate(() => run_command(command))
+    _ = succeed(recovery)
+    power_loss()
+    expect pictures() == if recovery == fix_nikon { corrected } else { untouched }
+    _ = succeed("undo trip")
+    expect snapshot() == untouched
+  })
+}
