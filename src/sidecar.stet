@@ -3,6 +3,8 @@
 // A corrected sidecar also gets a note of the times that it had. The note is written in the same
 // step as the new time and goes wherever the sidecar goes, so a picture that's renamed, copied or
 // parted from the journal still can't be shifted twice.
+part gained
+
 import xxh
 import ./naming { Naming }
 import ./stamp { Stamp }
@@ -18,7 +20,8 @@ pub data Sidecar {
 // How a sidecar came by its capture time, as far as its note says.
 pub type Origin =
   | own
-  | made  // the tool made it, and not a byte has changed since
+  | gained  // it had none before
+  | made    // the tool made it, and not a byte has changed since
   | made_and_edited
 
 // `original` is the picture's, so it's the same in all of its sidecars, however each spelled it.
@@ -84,9 +87,17 @@ pub fn read(bytes: [u8]) -> Sidecar? {
 
 // Gives a sidecar back its original times, and takes the note out. `original` is the picture's,
 // for a field that the note doesn't cover, as when an editor has dropped the note.
-pub fn restore(bytes: [u8], original: Stamp) -> Text { parse(bytes).restored(original) }
+// `was_undated` is for when the note no longer says that the time was gained.
+pub fn restore(bytes: [u8], original: Stamp, was_undated: Bool = false) -> Text {
+  parse(bytes).restored(original, was_undated)
+}
 
-fn Document.restored(self, original: Stamp) -> Text {
+fn Document.restored(self, original: Stamp, was_undated: Bool) -> Text {
+  text = @with_original_times(original)
+  if was_undated or @origin() is :gained { @without_time(text) } else { text }
+}
+
+fn Document.with_original_times(self, original: Stamp) -> Text {
   note = @note()
   times = @times()
   var splices = @removal_of_note()
@@ -108,14 +119,14 @@ fn Document.restored(self, original: Stamp) -> Text {
 }
 
 // Any earlier correction is undone first, so that it leaves no trace in this one.
-pub fn correct(bytes: [u8], original: Stamp, corrected: Stamp) -> Text {
+pub fn correct(bytes: [u8], original: Stamp, corrected: Stamp, was_undated: Bool = false) -> Text {
   found = parse(bytes)
   if found.origin() is :made { return create(found.camera(), original, corrected) }
 
-  restored = found.restored(original)
+  restored = found.restored(original, was_undated)
   document = if restored == found.text { found } else { parse(restored) }
   times = document.times()
-  capture = times.first() else panic("only a sidecar with a capture time is corrected")
+  capture = times.first() else return document.gain_time(original, corrected)
 
   prefix = unused_prefix(restored)
   var splices = List<Splice>()
@@ -127,8 +138,7 @@ pub fn correct(bytes: [u8], original: Stamp, corrected: Stamp) -> Text {
     }
   }
 
-  end_of_name = Span { start: capture.tag_name.end, end: capture.tag_name.end }
-  splices.push(Splice { span: end_of_name, text: note })
+  splices.push(capture.tag_name.followed_by(note))
   xmp.apply(restored, splices)
 }
 
@@ -165,6 +175,7 @@ pub fn is_as_made(bytes: [u8]) -> Bool {
 fn checksum(text: Str) -> Text { "{xxh.xxh64(text)}" }
 
 fn Document.origin(self) -> Origin {
+  if @find(note_namespace, "Gained") is not none { return :gained }
   sum = @find(note_namespace, "Made")?.value else return :own
   unsigned = xmp.apply(@text, [Splice { span: sum, text: "" }])
   if sum.of(@text) == checksum(unsigned) { :made } else { :made_and_edited }

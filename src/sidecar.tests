@@ -192,3 +192,57 @@ test "an edited one keeps its edits through a correction, and gets the original 
   expect read(restored) == Sidecar { camera: odd_camera, shown: stamp_of(noon), note: none }
   expect restored.contains("tiff:Orientation='6'") and not restored.contains("shift")
 }
+
+fn any_undated() -> Text {
+  rdf = "xmlns:r='{xmp.rdf}'"
+  each(
+    xmp_with("xmp:Rating='4'"),
+    xmp_of("A", each("", "1987", "0000:00:00 00:00:00")),
+    xmp_with("", "<exif:DateTimeOriginal> \"a\" &amp;\n'b' </exif:DateTimeOriginal>"),
+    "<r:RDF {rdf}><r:Description/><r:Description xmlns:exif='{exif}' exif:ISO='1'/></r:RDF>",
+    "<r:RDF {rdf} xmlns:exif='other'><r:Description exif:DateTimeOriginal='1'/></r:RDF>",
+    "<r:RDF {rdf}>\n</r:RDF>",
+    "<r:RDF {rdf} />",
+    "<xmpmeta></xmpmeta>",
+    "<xmpmeta/>",
+    "",
+  )
+}
+
+test "a sidecar with no time gains one, and undo gives back every byte" {
+  before = any_undated()
+  text = to_evening(before)
+  found = read(text) else panic("it has a time")
+  expect found.shown == stamp_of(evening) and found.note?.original == stamp_of(noon)
+  expect to_evening(correct(before, stamp_of(noon), stamp_of("{noon}Z"))) == text
+  expect to_noon(text) == before
+}
+
+test "undo takes a gained time out of a sidecar that an editor has added to" {
+  before = "<r:RDF xmlns:r='{xmp.rdf}'><r:Description r:about=''/></r:RDF>"
+  (added, left) = each(
+    ("exif:ISO='1'", "r:about='' exif:ISO='1'"),
+    ("exif:DateTimeDigitized='{evening}'", "r:about='' exif:DateTimeDigitized='{noon}'"),
+    (
+      "exif:DateTimeDigitized='2020-01-01T00:00'",
+      "exif:DateTimeOriginal=\"{noon}\" r:about='' exif:DateTimeDigitized='2020-01-01T00:00'",
+    ),
+  )
+  expect to_noon(to_evening(before).replace("/>", " {added}/>"))
+    == before.replace("r:about=''", "xmlns:exif=\"{exif}\" {left}")
+}
+
+test "however it's damaged, a new or an undated sidecar that can be read can be rewritten" (
+  position: u16,
+  new_byte: u8?,
+) {
+  undated = any_undated()
+  var bytes = each("{undated} ", to_evening(undated), made_for(evening)).into_bytes()
+  index = Int(position) % bytes.size
+  if new_byte is some(byte) { bytes[index] = byte } else { _ = bytes.remove(index) }
+  _ = read(bytes) catch _ { return }
+
+  expect read(correct(bytes, stamp_of(noon), stamp_of(evening)))?.shown == stamp_of(evening)
+  restored = read(restore(bytes, stamp_of(noon))) else return
+  expect restored.shown.shows_same_second(stamp_of(noon)) and restored.note is none
+}

@@ -17,12 +17,18 @@ pub data Property {
 }
 
 // An xmlns attribute, with the whitespace before it.
-pub data Declaration { namespace: Text, whole: Span }
+pub data Declaration { prefix: Span, namespace: Text, whole: Span }
+
+// A start tag, and where it ends.
+pub data Host { level: Level, name: Span, end: Size }
 
 pub data Packet {
   properties: List<Property> = [],
   declarations: List<Declaration> = [],  // apart from those inside a property
   other_namespaces: Set<Text> = Set(),   // those of the names that aren't in `properties`
+
+  // Where a new property belongs: the first rdf:Description, or else rdf:RDF, or else any element.
+  host: Host? = none,
 }
 
 pub data Malformed { offset: Size }
@@ -35,7 +41,7 @@ const markup = ascii_set("&<>\"")
 const name_ends = ascii_set(" \t\r\n=/<>\"'")
 
 // Where an element stands, from the outside in.
-type Level = wrapper | rdf_root | description | property | nested
+pub type Level = wrapper | rdf_root | description | property | nested
 
 data Attribute { name: Span, value: Span, whole: Span }
 data Element { name: Span, level: Level, start: Size, content_start: Size, outer_bindings: Size }
@@ -49,6 +55,10 @@ type Reader {
 }
 
 pub fn Span.of(self, text: Str) -> Str { text[@start..@end] }
+
+pub fn Span.followed_by(self, text: Str) -> Splice {
+  Splice { span: Span { start: @end, end: @end }, text }
+}
 
 pub fn parse(text: Str) -> Packet {
   var reader = Reader { scanner: scan.new(text) }
@@ -111,6 +121,11 @@ fn Reader.read_start_tag(edit self, start: Size) {
 
   for attribute in attributes { @note_attribute(attribute, name, level) }
 
+  if level is :wrapper | :rdf_root | :description
+      and (@packet.host is not some(outer) or Int(outer.level) < Int(level)) {
+    @packet.host = Host { level, name, end: @scanner.offset() }
+  }
+
   if is_empty {
     @bindings.truncate(outer_bindings)
   } else {
@@ -130,7 +145,8 @@ fn Reader.note_attribute(edit self, attribute: Attribute, tag_name: Span, level:
   Attribute { value, whole, .. } = attribute
   if attribute.name.of(@scanner.text).starts_with("xmlns:") {
     if level is :property | :nested { return }
-    @packet.declarations.push(Declaration { namespace: value.of(@scanner.text), whole })
+    prefix = Span { ..attribute.name, start: attribute.name.start + "xmlns:".size }
+    @packet.declarations.push(Declaration { prefix, namespace: value.of(@scanner.text), whole })
     return
   }
 
