@@ -35,6 +35,7 @@ pub data Picture {
 pub data Group {
   name: Text,
   files: List<File>,
+  cameras: List<Naming>,          // in its sidecars
   position: Int,                  // how many pictures with such a sidecar come before it
   exif: Map<Text, Exif> = Map(),  // by the image's path
 }
@@ -125,8 +126,9 @@ pub fn Picture.has_lost_name(self, recorded: Str) -> Bool {
 // An editor may leave out the serial number.
 fn is_name_for(name: Str, camera: Str) -> Bool { camera == name or camera.starts_with("{name} #") }
 
-// `sidecars` has what was read from those of the files that hold a capture time.
-pub fn gather(files: [File], sidecars: [SidecarFile]) -> Album {
+// `sidecars` has what was read from those of the files that hold a capture time, and `undated` has
+// the cameras in the other sidecars.
+pub fn gather(files: [File], sidecars: [SidecarFile], undated: Map<Text, Naming> = Map()) -> Album {
   described = described_files(files, sidecars)
   var files_by_name = Map<Text, List<File>>(), sidecars_by_name = Map<Text, List<SidecarFile>>()
   for file in files {
@@ -139,10 +141,11 @@ pub fn gather(files: [File], sidecars: [SidecarFile]) -> Album {
 
   var album = Album {}
   for name, group in files_by_name {
+    cameras = group.filter_map(file => undated.get(file.path))
     if sidecars_by_name.get(name) is some(dated) {
-      album.add(name, group, dated)
+      album.add(name, group, dated, cameras)
     } else {
-      album.groups.push(Group { name, files: group, position: album.pictures.size })
+      album.groups.push(Group { name, files: group, cameras, position: album.pictures.size })
     }
   }
 
@@ -173,9 +176,13 @@ fn picture_of(path: Str, described: Map<Text, Text>) -> Text {
   if described.get(name) is some(file) { picture_of(file, described) } else { name }
 }
 
-fn Album.add(edit self, name: Str, files: [File], sidecars: [SidecarFile]) {
-  named = naming.combine(sidecars.map(each => each.contents.camera))
-    else return @problems.push(:two_cameras(name))
+fn Album.add(edit self, name: Str, files: [File], sidecars: [SidecarFile], undated: [Naming]) {
+  var cameras = sidecars.map(each => each.contents.camera)
+
+  // The camera mustn't change when a run is interrupted after only some have gained a time.
+  if sidecars.all(each => each.contents.origin is :gained) { cameras.extend(undated) }
+
+  named = naming.combine(cameras) else return @problems.push(:two_cameras(name))
   @pictures.push(Picture { name, camera: camera_name(named, name), files, sidecars, naming: named })
 }
 

@@ -71,19 +71,42 @@ fn Goal.is_met_by(self, contents: Sidecar) -> Bool {
   }
 }
 
-pub fn Goal.rewrite(self, bytes: [u8]) -> Text {
-  // The new text reads back with the goal's time. That's checked on every call.
+// The sidecars with no time that have to gain one. None does if another has a time of its own.
+pub fn Goal.gaining_sidecars(self) -> List<SidecarPath> {
+  picture = @history.picture
+  if @outcome is :restored or not picture.sidecars.all(each => @history.has_gained(each)) {
+    return []
+  }
+
+  paths = picture.files.filter_map(file => SidecarPath.of(file.path))
+  paths.filter(path => picture.origin_of(path) is none)
+}
+
+fn Goal.was_undated(self, path: Str) -> Bool {
+  @history.picture.sidecars.any(each => each.path == path and @history.has_gained(each))
+    or @gaining_sidecars().any(each => each == path)
+}
+
+pub fn Goal.rewrite(self, path: Str, bytes: [u8]) -> Text {
+  // The new text reads back with the goal's time, or with none if undo takes a gained one out.
+  // That's checked on every call.
   claim if succeeds {
-    sidecar.read(result) returns some(contents) and shows_goal(contents, self)
+    (sidecar.read(result) returns some(contents) and shows_goal(contents, self))
+      or (sidecar.read(result) returns none and @outcome is :restored and @was_undated(path))
   }
 
+  was_undated = @was_undated(path)
   text = match @outcome {
-    :corrected(time) => sidecar.correct(bytes, @history.original, time)
-    :restored => sidecar.restore(bytes, @history.original)
+    :corrected(time) => sidecar.correct(bytes, @history.original, time, was_undated)
+    :restored => sidecar.restore(bytes, @history.original, was_undated)
   }
 
-  if sidecar.read(text) is some(contents) and @is_met_by(contents) { return text }
-  panic("a rewritten sidecar shows its goal's time")
+  is_right = match sidecar.read(text) {
+    some(contents) => @is_met_by(contents)
+    none => @outcome is :restored and was_undated
+  }
+
+  if is_right { text } else { panic("a rewritten sidecar shows its goal's time") }
 }
 
 pub fn Goal.new_sidecar(self) -> SidecarPath? {
@@ -143,6 +166,7 @@ pub fn Goal.record(self) -> Record {
     if picture.origin_of(file.path) == :made { continue }
     edit recorded =
       record.files.get_or_insert(picture.suffix_of(file), @history.original_file(file))
+    recorded.was_undated = @was_undated(file.path)
     if @outcome is :corrected(_) and file.digest is some(digest) {
       _ = recorded.digests.push_unique(digest)
     }

@@ -1,5 +1,5 @@
 // Finds each picture's original time, whatever has happened to it since.
-import ./album { File, Picture }
+import ./album { File, Picture, SidecarFile }
 import ./handover { Taken }
 import ./journal { Journal, KnownTimes, OriginalFile, PartedImage, Record }
 import ./matching
@@ -130,6 +130,16 @@ pub fn is_in_force(below: Journal, folder: Str, pictures: [Picture]) -> Bool {
 pub fn History.was_corrected(self) -> Bool { @record is not none or @picture.note() is not none }
 
 pub fn History.needs_undo(self) -> Bool { @was_corrected() or not @returned.is_empty() }
+
+// Whether a sidecar only has a time because of a correction. Without the note, it has to show a
+// time that it was given, since an editor may have put in the original itself.
+pub fn History.has_gained(self, sidecar: SidecarFile) -> Bool {
+  shown = sidecar.contents.shown
+  if sidecar.contents.note is not none { return sidecar.contents.origin is :gained }
+  @record is some(record)
+    and record.files.get(sidecar.path[@picture.name.size..])?.was_undated == true
+    and (record.written.has(shown) or not shown.shows_same_second(@original))
+}
 
 // One of the picture's files as the journal first saw it, or else as it is.
 pub fn History.original_file(self, file: File) -> OriginalFile {

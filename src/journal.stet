@@ -58,6 +58,9 @@ pub data OriginalFile {
   // Whether another image with the same contents has been undone, and so has no record to show that
   // it isn't this one.
   has_duplicate: Bool = false,
+
+  // Whether it's a sidecar that had no capture time until a correction gave it one.
+  was_undated: Bool = false,
 }
 
 pub OriginalFile is Json { omits_defaults = true }

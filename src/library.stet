@@ -10,9 +10,10 @@ import ./goal { Goal }
 import ./history
 import ./journal { Journal }
 import ./names { DraftPath, SidecarPath }
+import ./naming { Naming }
 import ./plan { Plan }
 import ./problem { Problem, Refused }
-import ./sidecar
+import ./sidecar { Sidecar }
 import ./stamp
 
 // The folder of pictures, locked against other runs for as long as this value lives.
@@ -42,6 +43,7 @@ fn open(take folder: io.Folder, is_shared: Bool) -> Library {
 
 pub fn Library.scan(self) -> Album {
   var files = List<File>(), sidecars = List<SidecarFile>(), problems = List<Problem>()
+  var undated = Map<Text, Naming>()
   for entry in @entries {
     if entry.stat.kind is :folder or names.is_ignored(entry.name) { continue }
     files.push(File { path: entry.name, stat: entry.stat })
@@ -49,15 +51,18 @@ pub fn Library.scan(self) -> Album {
 
     path = SidecarPath.of(entry.name) else continue
     bytes = @folder.read(path)
-    contents = sidecar.read(bytes) catch damage {
+    {
+      if sidecar.read(bytes) is some(contents) {
+        sidecars.push(SidecarFile { path, contents })
+      } else {
+        undated[path] = sidecar.camera_in(bytes)
+      }
+    } catch damage {
       problems.push(:damaged_sidecar(path, damage))
-      continue
     }
-
-    sidecars.push(SidecarFile { path, contents: contents else continue })
   }
 
-  var found = album.gather(files, sidecars)
+  var found = album.gather(files, sidecars, undated)
   found.problems.append(problems)
   for edit picture in found.pictures {
     if picture.naming.is_complete() { continue }
@@ -217,11 +222,12 @@ fn Library.meet(self, goals: [Goal]) {
   var drafts = List<Draft>(), unwanted = List<SidecarPath>()
   for goal in goals {
     if goal.new_sidecar() is some(path) { drafts.push(@write_new_draft(goal, path, drafts.size)) }
+    for path in goal.gaining_sidecars() { drafts.push(@write_draft(goal, path, none, drafts.size)) }
     for stale in goal.stale_sidecars() {
       if goal.removes(stale.path) {
         unwanted.push(stale.path)
       } else {
-        drafts.push(@write_draft(goal, stale, drafts.size))
+        drafts.push(@write_draft(goal, stale.path, stale.contents, drafts.size))
       }
     }
   }
@@ -277,31 +283,37 @@ fn Library.withdraw(self, path: SidecarPath, number: Int) -> DraftPath {
 }
 
 // The sidecar is read again, so that a rating or a caption that was saved since the scan is kept.
-fn Library.write_draft(self, goal: Goal, stale: SidecarFile, number: Int) -> Draft {
+fn Library.write_draft(
+  self,
+  goal: Goal,
+  stale: SidecarPath,
+  scanned: Sidecar?,
+  number: Int,
+) -> Draft {
   // The draft holds what the goal made of this very sidecar.
-  claim before Goal.rewrite(rewriter, source) {
+  claim before Goal.rewrite(rewriter, _, source) {
     identical(rewriter, goal)
       and last io.Folder.read(_, name, _) returned found
-      and name == stale.path
+      and name == stale
       and found == source
   }
 
   claim before io.Folder.stage(_, replaced, staged, _, _, _, _) {
-    replaced == stale.path and last Goal.rewrite returned rewritten and staged == rewritten.bytes
+    replaced == stale and last Goal.rewrite returned rewritten and staged == rewritten.bytes
   }
 
-  replaces = @stat(stale.path)
-  bytes = @folder.read(stale.path)
-  contents = sidecar.read(bytes) catch _ { fail @folder.error(stale.path, :changed) }
-  if contents != stale.contents { fail @folder.error(stale.path, :changed) }
+  replaces = @stat(stale)
+  bytes = @folder.read(stale)
+  contents = sidecar.read(bytes) catch _ { fail @folder.error(stale, :changed) }
+  if contents != scanned { fail @folder.error(stale, :changed) }
 
-  text = goal.rewrite(bytes) catch _ { panic("a sidecar that can be read can be rewritten") }
-  path = names.draft_beside(stale.path, number)
-  @folder.stage(stale.path, text, at: path, durable: false) catch e {
-    fail @folder.error(stale.path, e.reason)  // The draft's name would mean nothing to the user.
+  text = goal.rewrite(stale, bytes) catch _ { panic("a sidecar that can be read can be rewritten") }
+  path = names.draft_beside(stale, number)
+  @folder.stage(stale, text, at: path, durable: false) catch e {
+    fail @folder.error(stale, e.reason)  // The draft's name would mean nothing to the user.
   }
 
-  Draft { path, sidecar: stale.path, replaces }
+  Draft { path, sidecar: stale, replaces }
 }
 
 // An editor doesn't take the lock, and may save the sidecar just after it's checked. A rename would

@@ -85,6 +85,8 @@ pub fn read(bytes: [u8]) -> Sidecar? {
   }
 }
 
+pub fn camera_in(bytes: [u8]) -> Naming { parse(bytes).camera() }
+
 // Gives a sidecar back its original times, and takes the note out. `original` is the picture's,
 // for a field that the note doesn't cover, as when an editor has dropped the note.
 // `was_undated` is for when the note no longer says that the time was gained.
@@ -247,6 +249,9 @@ fn Document.note(self) -> Note? {
     former = @value(note_namespace, field.note_tag()) else continue
     if Stamp.parse(former) is none { fail Damaged.bad_note }
   }
+
+  // Undo needs these, so one that's there twice has to be found now.
+  for name in ["Replaced", "Frame"] { _ = @find(note_namespace, name) }
 
   Note { original: @noted_time("Original"), corrected: @noted_time("Corrected") }
 }

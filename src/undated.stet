@@ -1,5 +1,6 @@
 // Decides what the files with no dated sidecar are, by their images' Exif data.
 import ./album { Album, Group, Picture }
+import ./exif { Exif }
 import ./names
 import ./naming
 import ./stamp { Stamp }
@@ -9,11 +10,8 @@ pub fn settle(take found: Album) -> Album {
   var settled = Album { problems: found.problems, folders: found.folders }
   var placed = Map<Int, List<Picture>>()
   for group in found.groups {
-    if picture_from(group) is some(picture) {
+    if picture_from(group, edit settled) is some(picture) {
       placed.get_or_insert(group.position, []).push(picture)
-    } else {
-      paths = group.files.map(file => file.path)
-      settled.undated.append(paths.filter(path => names.is_image(path) or names.is_sidecar(path)))
     }
   }
 
@@ -27,11 +25,21 @@ pub fn settle(take found: Album) -> Album {
   settled
 }
 
-fn picture_from(group: Group) -> Picture? {
+// If the group makes no picture, the album gets a warning or a problem.
+fn picture_from(group: Group, edit settled: Album) -> Picture? {
   images = group.exif.values()
-  time = try agreed_time(images.filter_map(image => image.time))
-  named = try naming.combine(images.map(image => image.camera))
-  Picture {
+  time = agreed_time(images) else {
+    paths = group.files.map(file => file.path)
+    settled.undated.append(paths.filter(path => names.is_image(path) or names.is_sidecar(path)))
+    return none
+  }
+
+  named = naming.combine(group.cameras) else {
+    settled.problems.push(:two_cameras(group.name))
+    return none
+  }
+
+  var picture = Picture {
     name: group.name,
     camera: album.camera_name(named, group.name),
     files: group.files,
@@ -39,9 +47,15 @@ fn picture_from(group: Group) -> Picture? {
     naming: named,
     exif_time: time,
   }
+
+  picture.fill_in_camera(images)
+  picture
 }
 
-fn agreed_time(times: [Stamp]) -> Stamp? {
+// Returns none if the images give no time, or disagree on the second or the camera.
+fn agreed_time(images: [Exif]) -> Stamp? {
+  times = images.filter_map(image => image.time)
   first = try times.first()
+  if naming.combine(images.map(image => image.camera)) is none { return none }
   if times.all(time => time.shows_same_second(first)) { stamp.combine(times) } else { none }
 }

@@ -1,7 +1,7 @@
 // Pictures straight from the card.
 import server/scenarios { CommandResult, remove_file, run_command, write_file }
 import ./images { Shot, nikon }
-import ./samples { stamp_of }
+import ./samples { stamp_of, xmp_with }
 import ./sidecar
 import ./trip {
   errors, expect_time, fix_nikon, lines, snapshot, succeed, with_nikon, with_tool, write_image,
@@ -135,4 +135,45 @@ test "a picture gets the same time from Exif data as from a sidecar" (frames: Fr
     with scenarios {
   set_time_limit(300s)
   expect outcome_of(frames) == outcome_of(frames.map(frame => Frame { ..frame, has_sidecar: true }))
+}
+
+test "sidecars that all lack a time each gain one, and undo takes it out" with scenarios {
+  with_nikon(() => {
+    write_file("trip/DSC_1.NEF.xmp", xmp_with("xmp:Rating='4'"))
+    write_file("trip/DSC_1.JPG.xmp", "")
+    untouched = snapshot()
+    expect succeed("{fix_nikon} --dry-run").contains("10:00:00+02:00  DSC_1\n")
+    _ = succeed(fix_nikon)
+    expect_time("DSC_1", "2026-07-14T10:00+02:00")
+    expect not snapshot().has("DSC_1.xmp")
+
+    // An editor drops the note.
+    if each(false, true) {
+      write_file(
+        "trip/DSC_1.NEF.xmp",
+        xmp_with("xmp:Rating='4' exif:DateTimeOriginal='2026-07-14T10:00'"),
+      )
+    }
+
+    _ = succeed(each("status trip", "apply trip DSC_2=2026-07-14T05:00Z"))
+    _ = succeed("undo trip")
+    expect snapshot() == untouched
+  })
+}
+
+test "a sidecar with no time is left as it is beside one that has a time" with scenarios {
+  with_nikon(() => {
+    write_file("trip/DSC_1.JPG.xmp", xmp_with("xmp:Rating='4'"))
+    trip.write_sidecar("DSC_1", "09:00:00", nikon)
+    _ = succeed(fix_nikon)
+    expect snapshot()["DSC_1.JPG.xmp"].text == xmp_with("xmp:Rating='4'")
+  })
+}
+
+test "a sidecar with no time names the same camera before and after it gains one" with scenarios {
+  with_nikon(() => {
+    write_file("trip/DSC_1.xmp", xmp_with("tiff:Model='Z6'"))
+    expect succeed(fix_nikon) == "Z6: changed 1 of 1 picture, shift +1:00:00\n"
+    expect succeed(fix_nikon) == "Z6: changed 0 of 1 picture, shift +1:00:00\n"
+  })
 }
