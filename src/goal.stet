@@ -155,6 +155,8 @@ pub fn Goal.record(self) -> Record {
     original: @history.original,
     lacks_times: @history.lacks_times(),
     latest: [picture.shown(), @time()],
+    loses_time: @outcome is :restored
+      and picture.sidecars.all(each => @removes(each.path) or @history.has_gained(each)),
   }
 
   if @history.record is some(earlier) {
@@ -167,7 +169,9 @@ pub fn Goal.record(self) -> Record {
     edit recorded =
       record.files.get_or_insert(picture.suffix_of(file), @history.original_file(file))
     recorded.was_undated = @was_undated(file.path)
-    if @outcome is :corrected(_) and file.digest is some(digest) {
+
+    // A picture with no dated sidecar has only its images to be known by.
+    if (@outcome is :corrected(_) or record.loses_time) and file.digest is some(digest) {
       _ = recorded.digests.push_unique(digest)
     }
   }

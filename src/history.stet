@@ -31,7 +31,7 @@ pub spec fn starts_from_original(history: History) -> Bool {
 pub fn trace_all(pictures: [Picture], journal: Journal) -> List<History> {
   claim every each in result { starts_from_original(each) }
 
-  found = matching.find_records(pictures, journal.pictures)
+  found = records_of(pictures, journal)
   copies = copies_among(pictures, found)
   awaited = parted.Index.new(journal.parted)
   var histories =
@@ -55,6 +55,23 @@ pub fn trace_all(pictures: [Picture], journal: Journal) -> List<History> {
   }
 
   histories
+}
+
+// The name of each picture's record. One that an undo has left with no dated sidecar, and that has
+// no image either, has only its name to go by.
+fn records_of(pictures: [Picture], journal: Journal) -> List<Text?> {
+  var found = matching.find_records(pictures, journal.pictures)
+  owned = Set.of(found.filter_map(name => name))
+  for at, picture in pictures {
+    if picture.sidecars.is_empty()
+        and picture.images().is_empty()
+        and journal.pictures.has(picture.name)
+        and not owned.has(picture.name) {
+      found[at] = picture.name
+    }
+  }
+
+  found
 }
 
 // Of the pictures that share a record, all are copies but the one that's still in its place, or

@@ -41,6 +41,9 @@ pub data Record {
   // The time that it was left showing, or until the work is finished, the ones before and after.
   // It's empty in an earlier release's record.
   latest: List<Stamp> = [],
+
+  // Whether the undo that's under way leaves the picture with no dated sidecar.
+  loses_time: Bool = false,
 }
 
 pub type Outcome = corrected(Stamp) | restored
@@ -204,12 +207,15 @@ fn Journal.was_undone_elsewhere(self, picture: Picture, record: Record) -> Bool 
   if not picture.shown().shows_same_second(record.original) { return false }
 
   // An undo that's interrupted here can leave a sidecar with the time at which it was rewritten.
-  is_undoing = record.pending == :restored
-    or (@unfinished.has(record.camera) and not @corrections.has(record.camera))
   picture.files.any(file => {
     not record.explains(picture.suffix_of(file), file.stat.modified)
-      and not (is_undoing and names.is_sidecar(file.path))
+      and not (@is_undoing(record) and names.is_sidecar(file.path))
   })
+}
+
+pub fn Journal.is_undoing(self, record: Record) -> Bool {
+  record.pending == :restored
+    or (@unfinished.has(record.camera) and not @corrections.has(record.camera))
 }
 
 // Whether a file's modification time is the one that's recorded for it, or one that it was given.

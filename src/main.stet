@@ -84,7 +84,7 @@ fn show_status(path: Path) {
   if not in_doubt.is_empty() { folder.add_digests(edit album, in_doubt) }
   if not saved.is_empty() { folder.add_group_digests(edit album) }
 
-  album = undated.settle(album)
+  album = undated.settle(album, saved)
   print(report.status(album, saved))
   warn(report.warnings(album))
   if not album.problems.is_empty() { fail Refused { problems: album.problems } }
@@ -111,7 +111,7 @@ fn change(path: Path, request: Request, options: Options) {
     folder.add_group_digests(edit album)
   }
 
-  album = undated.settle(album)
+  album = undated.settle(album, saved)
   if request is :apply(_) { album.problems.append(folder.journals_below(album.pictures)) }
 
   work = plan.make(album, saved, request, options.discard_edits)

@@ -1,16 +1,17 @@
 // Decides what the files with no dated sidecar are, by their images' Exif data.
 import ./album { Album, Group, Picture }
 import ./exif { Exif }
+import ./journal { Journal }
 import ./names
 import ./naming
 import ./stamp { Stamp }
 
 // Makes a picture of each of the album's groups, or else lists its files as left alone.
-pub fn settle(take found: Album) -> Album {
+pub fn settle(take found: Album, journal: Journal) -> Album {
   var settled = Album { problems: found.problems, folders: found.folders }
   var placed = Map<Int, List<Picture>>()
   for group in found.groups {
-    if picture_from(group, edit settled) is some(picture) {
+    if picture_from(group, journal, edit settled) is some(picture) {
       placed.get_or_insert(group.position, []).push(picture)
     }
   }
@@ -26,9 +27,9 @@ pub fn settle(take found: Album) -> Album {
 }
 
 // If the group makes no picture, the album gets a warning or a problem.
-fn picture_from(group: Group, edit settled: Album) -> Picture? {
+fn picture_from(group: Group, journal: Journal, edit settled: Album) -> Picture? {
   images = group.exif.values()
-  time = agreed_time(images) else {
+  time = agreed_time(images) else time_being_restored(group, journal) else {
     paths = group.files.map(file => file.path)
     settled.undated.append(paths.filter(path => names.is_image(path) or names.is_sidecar(path)))
     return none
@@ -58,4 +59,11 @@ fn agreed_time(images: [Exif]) -> Stamp? {
   first = try times.first()
   if naming.combine(images.map(image => image.camera)) is none { return none }
   if times.all(time => time.shows_same_second(first)) { stamp.combine(times) } else { none }
+}
+
+// An interrupted undo may have taken away the only time that made these files a picture, and still
+// have their modification times to restore.
+fn time_being_restored(group: Group, journal: Journal) -> Stamp? {
+  record = try journal.pictures.get(group.name)
+  if record.loses_time and journal.is_undoing(record) { record.original } else { none }
 }

@@ -1,5 +1,5 @@
 // Pictures straight from the card.
-import server/scenarios { CommandResult, remove_file, run_command, write_file }
+import server/scenarios { CommandResult, power_loss, remove_file, run_command, write_file }
 import ./images { Shot, nikon }
 import ./samples { stamp_of, xmp_with }
 import ./sidecar
@@ -175,5 +175,51 @@ test "a sidecar with no time names the same camera before and after it gains one
     write_file("trip/DSC_1.xmp", xmp_with("tiff:Model='Z6'"))
     expect succeed(fix_nikon) == "Z6: changed 1 of 1 picture, shift +1:00:00\n"
     expect succeed(fix_nikon) == "Z6: changed 0 of 1 picture, shift +1:00:00\n"
+  })
+}
+
+// What becomes of a corrected picture, so that only its sidecars give it a time.
+type Mishap = nothing | image_leaves | other_image_joins
+
+test "whatever fails, undo finishes a picture that it leaves with no time" with scenarios {
+  set_time_limit(300s)
+  mishap = each(Mishap.all)
+  with_tool(() => {
+    write_image("DSC_1.NEF", "09:00:00")
+    if each(false, true) {
+      for path in ["DSC_1.xmp", "DSC_1.NEF.xmp"] {
+        write_file("trip/{path}", xmp_with("xmp:Rating='4'"))
+      }
+    }
+
+    var untouched = snapshot()
+    _ = succeed(fix_nikon)
+    if mishap is :image_leaves { trip.move_path("DSC_1.NEF", "raw/DSC_1.NEF") }
+    if mishap is :other_image_joins {
+      write_image("DSC_1.TIF", "17:00:00")
+      untouched["DSC_1.TIF"] = snapshot()["DSC_1.TIF"]
+    }
+
+    _ = simulate(() => run_command("undo trip"))
+    expect run_command("undo trip").exit_code == 0
+    power_loss()
+    if mishap is :image_leaves { trip.move_path("raw/DSC_1.NEF", "DSC_1.NEF") }
+
+    expect snapshot() == untouched
+  })
+}
+
+test "whatever fails, both sidecars gain the time" with scenarios {
+  set_time_limit(300s)
+  with_tool(() => {
+    write_image("DSC_1.NEF", "09:00:00")
+    write_file("trip/DSC_1.NEF.xmp", xmp_with("xmp:Rating='4'"))
+    write_file("trip/DSC_1.xmp", xmp_with("tiff:Model='Z6'"))
+    untouched = snapshot()
+    _ = simulate(() => run_command(fix_nikon))
+    expect succeed(fix_nikon).starts_with("Z6: ")
+    expect_time("DSC_1", "2026-07-14T10:00+02:00")
+    _ = succeed("undo trip")
+    expect snapshot() == untouched
   })
 }
