@@ -44,6 +44,7 @@ pub data Album {
   pictures: List<Picture> = [],
   groups: List<Group> = [],  // until they're settled
   undated: List<Text> = [],  // the images and sidecars of pictures that have no capture time
+  exports: Map<Text, Text> = Map(),  // the picture that each seems to be from, by its path
   folders: Set<Text> = Set(),
   problems: List<Problem> = [],
 }
@@ -115,7 +116,11 @@ pub fn Picture.former_camera(self) -> Text? {
 
 // Whether the picture names a recorded camera, but for parts that one of the two names lacks.
 pub fn Picture.could_be_from(self, camera: Str) -> Bool {
-  could_be_one_camera(@camera, camera) or @naming.is_part_of(camera) or @naming.covers(camera)
+  could_be_one_camera(@camera, camera) or could_name(@naming, camera)
+}
+
+pub fn could_name(named: Naming, camera: Str) -> Bool {
+  camera.starts_with(unnamed_camera) or named.is_part_of(camera) or named.covers(camera)
 }
 
 // Whether some or all of its recorded camera's name has been dropped.

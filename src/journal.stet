@@ -100,6 +100,11 @@ pub fn Journal.set_aside(edit self, name: Str) {
   @pictures[hidden] = record
 }
 
+// The name that a record had before it was set aside, if it was.
+pub fn last_name(name: Str) -> Str {
+  if name.starts_with(".") { name.cut('/').1 else name } else { name }
+}
+
 // The first release recorded a moved picture afresh if it named no camera, with the modification
 // times that its correction had given it. This joins such a record to the one before it.
 pub fn Journal.with_records_joined(self, pictures: [Picture]) -> Journal {

@@ -111,7 +111,7 @@ fn change(path: Path, request: Request, options: Options) {
     folder.add_group_digests(edit album)
   }
 
-  album = undated.settle(album, saved)
+  album = undated.settle(album, saved, is_undo: request is :undo(_))
   if request is :apply(_) { album.problems.append(folder.journals_below(album.pictures)) }
 
   work = plan.make(album, saved, request, options.discard_edits)

@@ -45,6 +45,9 @@ fn with_time(picture: Picture) -> Text { "{picture.shown()}  {picture.name}" }
 
 pub fn warnings(album: Album) -> List<Text> {
   album.undated.map(path => "{path}: left alone, since its capture time is unknown")
+    + album.exports.map(
+      (path, picture) => "{path}: left alone, since it looks like an export of {picture}"
+    )
 }
 
 // A line for each camera that's undone without getting all of its modification times back.

@@ -1,17 +1,21 @@
 // Decides what the files with no dated sidecar are, by their images' Exif data.
 import ./album { Album, Group, Picture }
 import ./exif { Exif }
+import ./exports { Export }
 import ./journal { Journal }
 import ./names
 import ./naming
 import ./stamp { Stamp }
 
 // Makes a picture of each of the album's groups, or else lists its files as left alone.
-pub fn settle(take found: Album, journal: Journal) -> Album {
+pub fn settle(take found: Album, journal: Journal, is_undo: Bool = false) -> Album {
+  if found.groups.is_empty() { return found }
+
+  exported = exports.find(found, journal, is_undo)
   var settled = Album { problems: found.problems, folders: found.folders }
   var placed = Map<Int, List<Picture>>()
   for group in found.groups {
-    if picture_from(group, journal, edit settled) is some(picture) {
+    if picture_from(group, exported, journal, edit settled) is some(picture) {
       placed.get_or_insert(group.position, []).push(picture)
     }
   }
@@ -27,11 +31,26 @@ pub fn settle(take found: Album, journal: Journal) -> Album {
 }
 
 // If the group makes no picture, the album gets a warning or a problem.
-fn picture_from(group: Group, journal: Journal, edit settled: Album) -> Picture? {
-  images = group.exif.values()
+fn picture_from(
+  group: Group,
+  exported: Map<Text, Export>,
+  journal: Journal,
+  edit settled: Album,
+) -> Picture? {
+  images = group.exif.filter_map((path, image) => {
+    export = exported.get(path) else return image
+    if export.is_being_restored { Exif { ..image, time: export.original } } else { none }
+  })
+
   time = agreed_time(images) else time_being_restored(group, journal) else {
-    paths = group.files.map(file => file.path)
-    settled.undated.append(paths.filter(path => names.is_image(path) or names.is_sidecar(path)))
+    for file in group.files {
+      if exported.get(file.path) is some(export) {
+        settled.exports[file.path] = export.picture
+      } else if names.is_image(file.path) or names.is_sidecar(file.path) {
+        settled.undated.push(file.path)
+      }
+    }
+
     return none
   }
 

@@ -1,0 +1,144 @@
+// Finds the images that an editor has exported from corrected pictures. Their Exif data already has
+// a corrected time, so a correction would shift them twice.
+import ./album { Album, File }
+import ./digest { Digest }
+import ./history
+import ./journal { Journal }
+import ./names
+import ./naming { Naming }
+import ./stamp { Stamp }
+
+pub data Export {
+  picture: Text,
+  original: Stamp,
+
+  // Whether it was corrected as one of that picture's files, and that's now being undone.
+  is_being_restored: Bool,
+}
+
+// A recorded picture, under one of the file names that it has had.
+data Source {
+  picture: Text,
+  file_name: Text,
+  camera: Text,
+  original: Stamp,
+  given: List<Stamp>,
+  digests: List<Digest>,
+  is_being_undone: Bool,
+}
+
+// Returns them by their paths.
+pub fn find(found: Album, journal: Journal, is_undo: Bool) -> Map<Text, Export> {
+  var exports = Map<Text, Export>()
+  if not shows_given_second(found, journal) { return exports }
+
+  sources = sources_in(found, journal)
+  recorded = Set.of(
+    sources.flat_map(source => source.digests)
+      + journal.parted.flat_map(image => image.file.digests)
+  )
+  var by_second = Map<Int, List<Int>>()
+  for at, source in sources {
+    for time in [source.original] + source.given {
+      by_second.get_or_insert(time.second(), []).push(at)
+    }
+  }
+
+  for group in found.groups {
+    for file in group.files {
+      image = group.exif.get(file.path) else continue
+      time = image.time else continue
+      alike = (by_second.get(time.second()) else continue).map(at => sources[at])
+      source = if file.digest is some(digest) and recorded.has(digest) {
+        source_by_digest(digest, time, alike)
+      } else {
+        source_by_name(file, image.camera, time, alike)
+      }
+
+      if source is some(from) {
+        is_its_file = file.digest is some(digest) and from.digests.has(digest)
+        exports[file.path] = Export {
+          picture: from.picture,
+          original: from.original,
+          is_being_restored: is_its_file and (is_undo or from.is_being_undone),
+        }
+      }
+    }
+  }
+
+  exports
+}
+
+// This spares most commands the search.
+fn shows_given_second(found: Album, journal: Journal) -> Bool {
+  shown = Set.of(
+    found.groups.flat_map(group => group.exif.values().filter_map(image => image.time?.second()))
+  )
+  journal.pictures.any((_, record) => record.written.any(time => shown.has(time.second())))
+    or found.pictures.any(
+      picture => picture.note() is some(note) and shown.has(note.corrected.second())
+    )
+}
+
+fn sources_in(found: Album, saved: Journal) -> List<Source> {
+  var sources = List<Source>(), owned = Set<Text>()
+  for each in history.trace_all(found.pictures, saved) {
+    if not each.was_corrected() { continue }
+    picture = each.picture
+    source = Source {
+      picture: picture.name,
+      file_name: names.file_name(picture.name),
+      camera: picture.camera,
+      original: each.original,
+      given: (each.record?.written else [])
+        + picture.sidecars.filter_map(sidecar => sidecar.contents.note?.corrected),
+      digests: each.record?.digests() else [],
+      is_being_undone: each.record is some(record) and saved.is_undoing(record),
+    }
+
+    sources.push(source)
+    name = each.recorded_as else continue
+    owned.add(name)
+    if name != picture.name {
+      sources.push(Source { ..source, file_name: names.file_name(name) })
+    }
+  }
+
+  for name, record in saved.pictures {
+    if owned.has(name) { continue }
+    sources.push(Source {
+      picture: journal.last_name(name),
+      file_name: names.file_name(name),
+      camera: record.camera,
+      original: record.original,
+      given: record.written,
+      digests: record.digests(),
+      is_being_undone: saved.is_undoing(record),
+    })
+  }
+
+  sources
+}
+
+// `alike` has the sources that were shot in this second, or were given it.
+fn source_by_digest(digest: Digest, time: Stamp, alike: [Source]) -> Source? {
+  own = alike.filter(source => source.digests.has(digest))
+  if own.any(source => source.original.shows_same_second(time)) { none } else { own.first() }
+}
+
+fn source_by_name(file: File, camera: Naming, time: Stamp, alike: [Source]) -> Source? {
+  possible = alike.filter(source => {
+    names.file_name(file.path).starts_with(source.file_name)
+      and album.could_name(camera, source.camera)
+  })
+
+  // DSC_10 may have been shot in the very second that DSC_1 was given.
+  name = names.file_name(names.picture_of(file.path))
+  if possible.any(source => source.file_name == name and source.original.shows_same_second(time)) {
+    return none
+  }
+
+  possible
+    .filter(source => not source.original.shows_same_second(time))
+    .min_by(source => (-source.file_name.size, names.file_name(source.picture) != source.file_name))
+}
