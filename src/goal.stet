@@ -59,7 +59,9 @@ pub fn Goal.stale_sidecars(self) -> List<SidecarFile> {
     result.has(each) or shows_goal(each.contents, self)
   }
 
-  @history.picture.sidecars.filter(each => not @is_met_by(each.contents))
+  @history.picture.sidecars.filter(each => {
+    not @is_met_by(each.contents) or (@outcome is :restored and @history.has_gained(each))
+  })
 }
 
 fn Goal.is_met_by(self, contents: Sidecar) -> Bool {

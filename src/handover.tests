@@ -1,10 +1,11 @@
 // Images that are parted from their sidecars.
-import server/scenarios { power_loss, remove_file, run_command }
+import server/scenarios { power_loss, remove_file, run_command, write_file }
 import ./images { Shot, nikon }
 import ./trip {
-  expect_time, fix_nikon, move_path, pictures, snapshot, succeed, with_nikon, write_image,
-  write_sidecar,
+  FileState, expect_time, fix_nikon, move_path, pictures, snapshot, succeed, with_nikon,
+  write_image, write_sidecar,
 }
+import ./samples
 
 test "a preview that's moved off alone is a picture, and gets its time back" with scenarios {
   with_nikon(() => {
@@ -117,4 +118,109 @@ test "whatever fails, the work on a card can be finished or undone" with scenari
     _ = succeed("undo trip")
     expect snapshot() == untouched
   })
+}
+
+test "a parted image gets its time back after an editor gives it a sidecar" with scenarios {
+  (name, suffix, time) = each(("DSC_1", ".JPG", "09:00:00"), ("DSC_2", ".NEF", "09:30:00"))
+  with_nikon(() => {
+    var expected = snapshot()
+    _ = succeed(fix_nikon)
+    move_path(name + suffix, "best/{name}{suffix}")
+    write_sidecar("best/{name}", time, nikon)
+    expected["best/{name}.xmp"] = snapshot()["best/{name}.xmp"]
+    _ = succeed(each("status trip", fix_nikon))
+    _ = succeed("undo trip")
+    move_path("best/{name}{suffix}", name + suffix)
+    expect snapshot() == expected
+  })
+}
+
+table Spot | path: Str {
+  home     | "A"
+  below    | "jpg/A"
+  renamed  | "best"
+}
+
+table Part | suffix: Str {
+  raw      | ".NEF"
+  preview  | ".JPG"
+}
+
+type Hour = Int where 9 <= it <= 11
+
+type Step =
+  | correct(Hour)
+  | undo
+  | delete_sidecar(Spot)
+  | move_image(Part, Spot)
+  | move_picture(from: Spot, to: Spot)
+
+type Steps = List<Step> where it.size <= 8
+type Start = no_sidecar | rating | dated
+
+// The files that undo has to leave.
+data Model { files: Map<Text, FileState> }
+
+fn Model.move(edit self, from: Str, to: Str) {
+  move_path(from, to)
+  if @files.swap_remove(from) is some(file) { @files[to] = file }
+}
+
+fn Model.take_step(edit self, step: Step) {
+  paths = pictures().keys()
+  match step {
+    :correct(hour) => {
+      expect run_command("apply trip known=2026-07-14T{hour.zero_pad(2)}:00Z").exit_code == 0
+      for path in paths.filter(path => names.is_image(path) and path != "known.DNG") {
+        expect_time(path.cut('.').0, "2026-07-14T{hour.zero_pad(2)}:30Z")
+      }
+    }
+    :undo => {
+      outcome = run_command("undo trip")
+      expect outcome.exit_code == 0 and not outcome.stderr.contains("not restored")
+      expect snapshot() == @files
+    }
+    :delete_sidecar(spot) => if paths.has("{spot.path}.xmp") {
+      remove_file("trip/{spot.path}.xmp")
+      _ = @files.swap_remove("{spot.path}.xmp")
+    }
+    :move_image(part, to) => {
+      from =
+        paths.first_where(path => path.ends_with(part.suffix)) else panic("no image is deleted")
+      if from != to.path + part.suffix { @move(from, to.path + part.suffix) }
+    }
+    :move_picture(from, to) => if not paths.any(path => path.starts_with(to.path)) {
+      for path in paths {
+        @move(path, to.path + (path.strip_prefix(from.path) else continue))
+      }
+    }
+  }
+}
+
+fn follow_model(start: Start, steps: [Step]) {
+  trip.with_tool(() => {
+    write_image("known.DNG", "09:00:00")
+    for part in Part.all { write_image("A{part.suffix}", "09:30:00") }
+    if start is :rating { write_file("trip/A.xmp", samples.xmp_with("xmp:Rating='4'")) }
+    if start is :dated { write_sidecar("A", "09:30:00", "") }
+
+    var model = Model { files: snapshot() }
+    for step in [Step.correct(10)] + steps + [Step.undo] { model.take_step(step) }
+  })
+}
+
+test "however images and sidecars part and meet, each is shifted once, and undo leaves what I had" (
+  start: Start,
+  steps: Steps,
+) with scenarios {
+  set_time_limit(300s)
+  follow_model(start, steps)
+}
+
+test "a sidecar keeps its record when its images leave one by one" with scenarios {
+  follow_model(each(Start.all), [
+    :move_image(:preview, :renamed),
+    :correct(11),
+    :move_image(:raw, :renamed),
+  ])
 }

@@ -164,10 +164,12 @@ fn OriginalFile.mark_duplicate(edit self, undone: Set<Digest>) {
   if @digests.any(digest => undone.has(digest)) { @has_duplicate = true }
 }
 
+pub fn Record.has_handed_over(self) -> Bool { @files.any((_, file) => file.is_elsewhere) }
+
 // Whether the record of a picture that has gone has nothing left to wait for.
 pub fn Record.is_spent(self) -> Bool {
   @files.is_empty()
-    or (@files.any((_, file) => file.is_elsewhere)
+    or (@has_handed_over()
       and @files.all((suffix, file) => file.is_elsewhere or not names.is_image(suffix)))
 }
 

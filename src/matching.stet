@@ -15,13 +15,13 @@ data Likeness {
   has_second: Bool,  // the original in its note, or else the time that it shows, is the record's
   shares_image: Bool,
   shares_digest: Bool,
-  is_intact: Bool,  // it shares a digest and is current, unlike an uncorrected duplicate
+  is_intact: Bool,        // it shares a digest and is current, unlike an uncorrected duplicate
+  has_its_sidecar: Bool,  // both or neither have one that the tool didn't make
   has_same_images: Bool,
   has_modified_time: Bool,  // one of its files has the time that it had, or one that it was given
   is_current: Bool,         // the record's picture wasn't left showing another second
   has_exact_time: Bool,     // the correction in its note, or else the time that it shows
   has_name: Bool,
-  has_its_sidecar: Bool,  // both or neither have one that the tool didn't make
   has_file_name: Bool,
   has_camera: Bool,
   has_note: Bool,
@@ -382,11 +382,14 @@ fn compare(picture: Picture, name: Str, record: Record, index: Index) -> Likenes
     shares_image: not unchanged.is_empty() or not shared_sizes.is_empty(),
     shares_digest: not unchanged.is_empty(),
     is_intact: not unchanged.is_empty() and is_current,
-    has_same_images: if goes_by_size {
-      images == recorded_images
-    } else {
-      unchanged.size == images.size and unchanged.size == recorded_images.size
-    },
+    has_its_sidecar: picture.sidecars.any(each => each.contents.origin != :made)
+      == record.files.any((suffix, _) => names.is_sidecar(suffix)),
+    has_same_images: not record.has_handed_over()
+      and if goes_by_size {
+        images == recorded_images
+      } else {
+        unchanged.size == images.size and unchanged.size == recorded_images.size
+      },
     has_modified_time: files.any(file => {
       record.files.get(picture.suffix_of(file))?.modified == file.stat.modified
         or record.gave(file.stat.modified)
@@ -394,8 +397,6 @@ fn compare(picture: Picture, name: Str, record: Record, index: Index) -> Likenes
     is_current,
     has_exact_time: record.times().has(note?.corrected else picture.shown()),
     has_name: name == picture.name,
-    has_its_sidecar: picture.sidecars.any(each => each.contents.origin != :made)
-      == record.files.any((suffix, _) => names.is_sidecar(suffix)),
     has_file_name: names.file_name(name) == names.file_name(picture.name),
     has_camera: record.camera == picture.camera,
     has_note: note is not none,

@@ -161,6 +161,21 @@ test "sidecars that all lack a time each gain one, and undo takes it out" with s
   })
 }
 
+test "a gained time that has lost its note is taken out, even if only its offset was corrected"
+    with scenarios {
+  with_nikon(() => {
+    write_file("trip/DSC_1.xmp", xmp_with("xmp:Rating='4'"))
+    untouched = snapshot()
+    _ = succeed("apply trip DSC_1=2026-07-14T09:00Z")
+    write_file(
+      "trip/DSC_1.xmp",
+      xmp_with("xmp:Rating='4' exif:DateTimeOriginal='2026-07-14T09:00Z'"),
+    )
+    _ = succeed("undo trip")
+    expect snapshot() == untouched
+  })
+}
+
 test "a sidecar with no time is left as it is beside one that has a time" with scenarios {
   with_nikon(() => {
     write_file("trip/DSC_1.JPG.xmp", xmp_with("xmp:Rating='4'"))
