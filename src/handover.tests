@@ -124,7 +124,7 @@ test "a parted image gets its time back after an editor gives it a sidecar" with
   (name, suffix, time) = each(("DSC_1", ".JPG", "09:00:00"), ("DSC_2", ".NEF", "09:30:00"))
   with_nikon(() => {
     var expected = snapshot()
-    _ = succeed(fix_nikon)
+    _ = succeed(each(fix_nikon, "apply trip DSC_1=2026-07-14T09:00Z"))
     move_path(name + suffix, "best/{name}{suffix}")
     write_sidecar("best/{name}", time, nikon)
     expected["best/{name}.xmp"] = snapshot()["best/{name}.xmp"]

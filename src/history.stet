@@ -32,7 +32,7 @@ pub fn trace_all(pictures: [Picture], journal: Journal) -> List<History> {
   claim every each in result { starts_from_original(each) }
 
   found = records_of(pictures, journal)
-  copies = copies_among(pictures, found, journal)
+  copies = copies_among(pictures, found)
   awaited = parted.Index.new(journal.parted)
   var histories =
     List.filled_by(pictures.size, at => trace_one(pictures[at], found[at], copies.has(at), journal))
@@ -71,22 +71,31 @@ fn records_of(pictures: [Picture], journal: Journal) -> List<Text?> {
     }
   }
 
+  // A record stays with the sidecar that has its note. An image that has left it is no copy.
+  noted = Set.of(List.filled_by(pictures.size, at => if pictures[at].note() is none {
+    none
+  } else {
+    found[at]
+  }))
+
+  for at, picture in pictures {
+    if found[at] is some(name)
+        and noted.has(name)
+        and has_fresh_sidecar(picture, journal.pictures[name]) {
+      found[at] = none
+    }
+  }
+
   found
 }
 
 // Of the pictures that share a record, all are copies but the one that's still in its place, or
 // else the most complete. Returns their positions.
-fn copies_among(pictures: [Picture], found: [Text?], journal: Journal) -> Set<Int> {
+fn copies_among(pictures: [Picture], found: [Text?]) -> Set<Int> {
   var copies = Set<Int>()
   for recorded_as, sharing in List.filled_by(found.size, at => at).group_by(at => found[at]) {
     name = recorded_as else continue
-    source = sharing.max_by(
-      at => (
-        has_fresh_sidecar(pictures[at], journal.pictures[name]),
-        pictures[at].name == name,
-        pictures[at].files.size,
-      )
-    )
+    source = sharing.max_by(at => (pictures[at].name == name, pictures[at].files.size))
     copies.extend(sharing.filter(at => at != source))
   }
 
@@ -94,10 +103,11 @@ fn copies_among(pictures: [Picture], found: [Text?], journal: Journal) -> Set<In
 }
 
 // Whether it's a corrected image that has left its sidecar behind, and has been given another from
-// its Exif data. That's no copy, wherever it is.
+// its Exif data.
 fn has_fresh_sidecar(picture: Picture, record: Record) -> Bool {
   picture.note() is none
-    and not record.was_given(picture.shown())
+    and picture.shown().shows_same_second(record.original)
+    and not record.written.has(picture.shown())
     and picture.files.any(file => record.has_contents_of(file) and record.gave(file.stat.modified))
 }
 
