@@ -1,6 +1,8 @@
 # Helps the scripts to make a folder of pictures and look at it.
 import os
+import struct
 import subprocess
+import time as clock
 import xml.etree.ElementTree as ElementTree
 from datetime import datetime
 
@@ -26,6 +28,42 @@ def shoot(name, camera, time):
     for suffix, contents in zip(SUFFIXES, [f"raw {name}", f"preview {name}", sidecar]):
         with open(name + suffix, "wb") as file:
             file.write(os.fsencode(contents))
+
+
+def tiff(time):
+    entries = [(0x010F, "B&H"), (0x0110, 'The "One"'), (0x9003, f"{time:%Y:%m:%d %H:%M:%S}")]
+    directory, values = b"II*\0" + struct.pack("<IH", 8, len(entries)), b""
+    for tag, text in entries:
+        directory += struct.pack("<HHII", tag, 2, 20, 14 + 12 * len(entries) + len(values))
+        values += text.encode().ljust(20, b"\0")
+    return directory + bytes(4) + values
+
+
+def shoot_to_card(name, time):
+    """Writes a raw file and a preview with Exif data, and no sidecar."""
+    os.makedirs(os.path.dirname(name), exist_ok=True)
+    raw = tiff(time)
+    preview = b"\xff\xd8\xff\xe1" + struct.pack(">H", len(raw) + 8) + b"Exif\0\0" + raw
+    for suffix, contents in [(".NEF", raw), (".JPG", preview)]:
+        with open(name + suffix, "wb") as file:
+            file.write(contents)
+
+
+def inode_of(path):
+    try:
+        return os.stat(path).st_ino
+    except FileNotFoundError:
+        return None
+
+
+def kill_once_changed(name, *arguments):
+    inode = inode_of(name + ".xmp")
+    process = subprocess.Popen([PROGRAM, *arguments], stdout=subprocess.DEVNULL)
+    while process.poll() is None and inode_of(name + ".xmp") == inode:
+        clock.sleep(0.001)
+    process.kill()
+    assert process.wait() == -9, "it ended before it could be killed"
+    assert "interrupted" in run("status", "trip")
 
 
 def run(*arguments):

@@ -1,13 +1,11 @@
 #!/usr/bin/env python3
 # Corrects a large trip on a real disk, killing the program as it works, and then undoes it all.
 import os
-import subprocess
 import sys
-import time
 from datetime import datetime, timedelta, timezone
 
 sys.dont_write_bytecode = True
-from folder import PROGRAM, expect_time, run, shoot, snapshot
+from folder import expect_time, kill_once_changed, run, shoot, snapshot
 
 count = int(os.environ.get("PICTURES", 5000))
 names = [f"trip/day{number // 700}/IMG_{number}" for number in range(count)]
@@ -17,16 +15,6 @@ true_start = datetime(2026, 7, 14, 16, tzinfo=timezone(timedelta(hours=9)))
 
 def true_time(number):
     return true_start + timedelta(milliseconds=59_993 * number)
-
-
-def kill_once_changed(name, *arguments):
-    inode = os.stat(name + ".xmp").st_ino
-    process = subprocess.Popen([PROGRAM, *arguments], stdout=subprocess.DEVNULL)
-    while process.poll() is None and os.stat(name + ".xmp").st_ino == inode:
-        time.sleep(0.001)
-    process.kill()
-    assert process.wait() == -9, "it ended before it could be killed"
-    assert "interrupted" in run("status", "trip")
 
 
 for number, name in enumerate(names):
