@@ -58,9 +58,16 @@ pub fn Picture.origin_of(self, path: Str) -> Origin? {
   @sidecars.first_where(each => each.path == path)?.contents.origin
 }
 
+// Whether the file is a sidecar that's still just as the tool made it.
+pub fn Picture.has_made_sidecar(self, path: Str) -> Bool {
+  @sidecars.any(each => each.path == path and each.contents.origin is :made)
+}
+
 pub fn Picture.note(self) -> Note? {
   @sidecars.first_where(each => each.contents.note is not none)?.contents.note
 }
+
+pub fn Picture.has_image(self) -> Bool { @files.any(file => file.is_image()) }
 
 pub fn Picture.has_file(self, path: Str) -> Bool { @files.any(file => file.path == path) }
 

@@ -47,6 +47,15 @@ pub fn read<E>(size: Size, read_piece: fn(Int, Int) -> List<u8>? fails E) -> Exi
   }
 }
 
+// This is `read` with the disk left out, since a claim can't say that a disk ever answers.
+pub fn read_bytes(image: [u8]) -> Exif? {
+  // Whatever an image holds, reading it comes to an end without a panic.
+  claim never panics
+  claim terminates
+
+  read(image.size, (start, size) => copy try image.slice(start, try start.checked_add(size)))
+}
+
 fn read_tags<E>(file: Region, read_piece: fn(Int, Int) -> List<u8>? fails E) -> Tags? {
   head = try file.read(0, 16, read_piece)
   if head.starts_with([0xff, 0xd8]) { return jpeg_tags(file, read_piece) }

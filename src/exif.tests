@@ -13,7 +13,7 @@ fn any_format() -> List<u8> {
 }
 
 test "each format gives the time and the camera" {
-  found = exif_of(any_format()) else panic("it has Exif data")
+  found = read_bytes(any_format()) else panic("it has Exif data")
   expect found.time == stamp_of("2026-07-14T09:00:00.25+01:00") and found.camera.name() == nikon
 }
 

@@ -129,7 +129,7 @@ pub fn Goal.new_text(self) -> Text {
 }
 
 pub fn Goal.removes(self, path: Str) -> Bool {
-  @outcome is :restored and @history.picture.origin_of(path) == :made
+  @outcome is :restored and @history.picture.has_made_sidecar(path)
 }
 
 pub fn Goal.is_met(self) -> Bool {
@@ -143,7 +143,7 @@ pub fn Goal.record(self) -> Record {
   claim result.original == @history.original
   claim every file in @history.picture.files {
     result.files.has(@history.picture.suffix_of(file))
-      or @history.picture.origin_of(file.path) == :made
+      or @history.picture.has_made_sidecar(file.path)
   }
 
   // A later correction never replaces a modification time that's already recorded.
@@ -166,17 +166,27 @@ pub fn Goal.record(self) -> Record {
   }
 
   if @outcome is :corrected(time) { _ = record.written.push_unique(time) }
-  for file in picture.files {
-    if picture.origin_of(file.path) == :made { continue }
-    edit recorded =
-      record.files.get_or_insert(picture.suffix_of(file), @history.original_file(file))
-    recorded.was_undated = @was_undated(file.path)
+  files = picture.files.filter(file => not picture.has_made_sidecar(file.path))
+  for done, file in files {
+    invariant every at in 0..done { record.files.has(picture.suffix_of(files[at])) }
 
-    // A picture with no dated sidecar has only its images to be known by.
-    if (@outcome is :corrected(_) or record.loses_time) and file.digest is some(digest) {
-      _ = recorded.digests.push_unique(digest)
-    }
+    @record_file(file, picture.suffix_of(file), edit record)
   }
 
+  prove every file in files { record.files.has(picture.suffix_of(file)) }
+  prove every file in picture.files { files.has(file) or picture.has_made_sidecar(file.path) }
   record
+}
+
+fn Goal.record_file(self, file: File, suffix: Str, edit record: Record) {
+  claim record.files.has(suffix)
+  claim every other, was in old record.files {
+    record.files.has(other) and record.files[other].modified == was.modified
+  }
+
+  // A picture with no dated sidecar has only its images to be known by.
+  needs_digest = @outcome is :corrected(_) or record.loses_time
+  edit recorded = record.files.get_or_insert(suffix, @history.original_file(file))
+  recorded.was_undated = @was_undated(file.path)
+  if needs_digest and file.digest is some(digest) { _ = recorded.digests.push_unique(digest) }
 }

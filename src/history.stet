@@ -28,8 +28,19 @@ pub spec fn starts_from_original(history: History) -> Bool {
   }
 }
 
+spec fn starts_from_exif(history: History) -> Bool {
+  if history.picture.exif_time is some(time) and history.picture.has_image() {
+    history.original == time
+  } else {
+    true
+  }
+}
+
 pub fn trace_all(pictures: [Picture], journal: Journal) -> List<History> {
   claim every each in result { starts_from_original(each) }
+
+  // An image with no dated sidecar starts from its Exif time, whatever the journal says.
+  claim every each in result { starts_from_exif(each) }
 
   found = records_of(pictures, journal)
   copies = copies_among(pictures, found)
@@ -60,11 +71,16 @@ pub fn trace_all(pictures: [Picture], journal: Journal) -> List<History> {
 // The name of each picture's record. One that an undo has left with no dated sidecar, and that has
 // no image either, has only its name to go by.
 fn records_of(pictures: [Picture], journal: Journal) -> List<Text?> {
+  claim result.size == pictures.size
+  claim every at in 0..pictures.size {
+    if pictures[at].sidecars.is_empty() and pictures[at].has_image() { result[at] is none }
+  }
+
   var found = matching.find_records(pictures, journal.pictures)
   owned = Set.of(found.filter_map(name => name))
   for at, picture in pictures {
     if picture.sidecars.is_empty()
-        and picture.images().is_empty()
+        and not picture.has_image()
         and journal.pictures.has(picture.name)
         and not owned.has(picture.name) {
       found[at] = picture.name
@@ -114,6 +130,7 @@ fn has_fresh_sidecar(picture: Picture, record: Record) -> Bool {
 fn trace_one(picture: Picture, recorded_as: Text?, is_copy: Bool, journal: Journal) -> History {
   claim identical(result.picture, picture)
   claim starts_from_original(result)
+  claim if recorded_as is none { result.record is none }
 
   var record = recorded_as.map(name => journal.record_for(picture, journal.pictures[name]))
 

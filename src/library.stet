@@ -218,6 +218,7 @@ fn Library.meet(self, goals: [Goal]) {
   }
 
   claim never uses io.Folder.stage except [Library.write_draft, Library.write_new_draft]
+  claim never uses io.Folder.rename except [Library.put_in_place, Library.withdraw]
 
   var drafts = List<Draft>(), unwanted = List<SidecarPath>()
   for goal in goals {
@@ -270,6 +271,15 @@ fn Library.remove_sidecars(self, paths: [SidecarPath]) {
 // Turns a sidecar that the tool made into a draft. An editor may save it just after it's checked,
 // so it's checked again once it's out of reach.
 fn Library.withdraw(self, path: SidecarPath, number: Int) -> DraftPath {
+  // A sidecar is only taken away if it was just as the tool made it, both before and after.
+  claim before io.Folder.rename(_, from, _, _, _) {
+    last io.Folder.read(_, name, _) returned found and name == from and sidecar.is_as_made(found)
+  }
+
+  claim if succeeds {
+    last io.Folder.read(_, name, _) returned found and name == result and sidecar.is_as_made(found)
+  }
+
   draft = names.draft_beside(path, number)
   if not sidecar.is_as_made(@folder.read(path)) { fail @folder.error(path, :changed) }
 
@@ -319,6 +329,11 @@ fn Library.write_draft(
 // An editor doesn't take the lock, and may save the sidecar just after it's checked. A rename would
 // lose that, so where the disk can, the two files are swapped and the old one is checked again.
 fn Library.put_in_place(self, draft: Draft) {
+  // A new sidecar replaces nothing.
+  claim if draft.replaces is none {
+    io.Folder.rename never called and io.Folder.swap never called
+  }
+
   if draft.replaces is none {
     return @folder.rename_new(draft.path, draft.sidecar, durable: false)
   }

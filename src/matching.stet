@@ -159,6 +159,7 @@ pub fn in_doubt(pictures: [Picture], records: Map<Text, Record>) -> Set<Text> {
 }
 
 spec fn may_have(picture: Picture, name: Str, record: Record) -> Bool {
+  if picture.sidecars.is_empty() { return false }
   if are_two_cameras(picture.camera, record.camera)
       and not only_lacks_parts(picture, record.camera) {
     return false
@@ -295,6 +296,10 @@ fn candidates(
   alike = index.namesakes.get((second, names.file_name(picture.name))) else []
   var possible = alike.filter_map(name => candidate(picture, name, records, index))
   if namesake is some(same) { possible.push(same) }
+  prove every each in possible {
+    records.has(each.name) and may_have(picture, each.name, records[each.name])
+  }
+
   if possible.any(each => each.likeness.is_unchanged() and each.can_win(owners)) { return possible }
 
   var others = Set<Text>()
@@ -317,6 +322,8 @@ fn candidates(
 
 // Returns none if the record can't be the picture's.
 fn candidate(picture: Picture, name: Str, records: Map<Text, Record>, index: Index) -> Candidate? {
+  require not picture.sidecars.is_empty()
+
   claim if result is some(found) {
     found.name == name and records.has(name) and may_have(picture, name, records[name])
   }
