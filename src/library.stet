@@ -186,7 +186,17 @@ spec fn is_planned(goals: [Goal], path: Str, modified: FileTime) -> Bool {
 
 fn Library.remove_leftover_drafts(self) {
   for entry in @entries {
-    if DraftPath.of(entry.name) is some(path) { @folder.remove(path) }
+    path = DraftPath.of(entry.name) else continue
+
+    // A run may have been stopped before it could put back a sidecar that had just been edited.
+    if names.sidecar_of(path) is some(place)
+        and not sidecar.is_as_made(@folder.read(path))
+        and not @folder.exists(place) {
+      @folder.rename_new(path, place)
+      fail @folder.error(place, :changed)
+    }
+
+    @folder.remove(path)
   }
 }
 
@@ -280,7 +290,7 @@ fn Library.withdraw(self, path: SidecarPath, number: Int) -> DraftPath {
     last io.Folder.read(_, name, _) returned found and name == result and sidecar.is_as_made(found)
   }
 
-  draft = names.draft_beside(path, number)
+  draft = names.draft_of(path, number)
   if not sidecar.is_as_made(@folder.read(path)) { fail @folder.error(path, :changed) }
 
   @folder.rename(path, draft, durable: false)

@@ -219,3 +219,18 @@ test "a sidecar that an editor saves during a run is neither replaced by a new o
     expect snapshot().size == if saved is none { 1 } else { 2 }
   })
 }
+
+test "nor is it lost if undo is killed just after the save" with scenarios {
+  set_time_limit(300s)
+  with_tool(() => {
+    trip.write_image("A.NEF", "09:00:00")
+    _ = succeed(an_hour_on)
+    write_file("trip/A.xmp", snapshot()["A.xmp"].text + "<!-- mine -->")
+    move_path("A.xmp", names.draft_of("A.xmp", 0))  // as far as that undo got
+
+    expect run_command("undo trip").exit_code == 3
+    _ = succeed("undo trip")
+    expect snapshot().size == 2 and snapshot()["A.xmp"].text.ends_with("<!-- mine -->")
+    expect sidecar.read(snapshot()["A.xmp"].text)?.shown == samples.stamp_of("2026-07-14T09:00")
+  })
+}

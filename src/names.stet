@@ -18,6 +18,20 @@ pub fn draft_beside(path: Str, number: Int) -> DraftPath {
   "{folder_of(path)}.{number}{draft_extension}"
 }
 
+// Linux's limit.
+const max_name_size = 255
+
+// The draft for a sidecar that's being removed. It keeps the sidecar's name if there's room.
+pub fn draft_of(path: SidecarPath, number: Int) -> DraftPath {
+  name = ".{file_name(path)}{draft_extension}"
+  if name.size <= max_name_size { folder_of(path) + name } else { draft_beside(path, number) }
+}
+
+pub fn sidecar_of(draft: DraftPath) -> SidecarPath? {
+  name = try file_name(draft).strip_prefix(".")
+  SidecarPath.of(folder_of(draft) + name.trim_suffix(draft_extension))
+}
+
 // This list only finds the picture for a name such as IMG_1.CR3.xmp, and the images to read.
 // A file such as IMG_1.WAV belongs to IMG_1 whatever its extension.
 const image_extensions: Set<Text> = Set.of(
@@ -74,3 +88,8 @@ test "a new sidecar is in its image's picture" {
 expect is_sidecar("a/b.XMP") and not is_sidecar("a.xmp.jpg") and not is_sidecar("xmp")
 expect folder_of("a/b/c.xmp") == "a/b/" and folder_of("c.xmp") == ""
 expect is_draft(draft_beside("a/b.xmp", 7)) and not is_draft("a/b.CR3") and not is_draft("draft")
+
+expect sidecar_of(draft_of("a/b.xmp", 7)) == "a/b.xmp"
+  and sidecar_of(draft_beside("a/b.xmp", 7)) is none
+
+expect draft_of("n".repeat(251) + ".xmp", 7) == draft_beside("b.xmp", 7)
