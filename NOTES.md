@@ -50,7 +50,8 @@
   it. A blank or invalid time, fraction or offset only counts as missing. Exif data is never corrected.
 - Two cameras that are both named never share a picture, even at one path, unless one name only lacks
   parts of the other.
-- An image is unchanged if it has the digest that it had at any correction since the last undo.
+- An image is unchanged if it has the digest that it had at any correction since the last undo, or at
+  an unfinished undo that leaves it with no dated sidecar.
 - A moved picture is known by its note, or else by a time that it has had together with an unchanged
   image. Its time and its file name are enough if it has no images, or if that time is a corrected
   one. The time alone is never enough.
@@ -123,3 +124,5 @@
   modification times again, and counts those pictures as changed.
 - On a disk that can't swap two files, such as NFS, an editor's save in the instant before its
   sidecar is replaced can be lost.
+- If undo is killed as it takes away a sidecar that was edited in that instant, the next command that
+  changes files puts it back and stops, and can then be run again.

@@ -2,8 +2,9 @@
 
 Corrects the times of pictures from cameras whose clocks were wrong or drifting. You give the true
 times of a few pictures. It works out each camera's correction, rewrites the capture time in each
-XMP sidecar, and gives the picture's raw file, preview and sidecar that modification time. It starts
-from the original times, so no shift is applied twice, within the limits below. It runs on Linux.
+XMP sidecar, and gives the picture's raw file, preview and sidecar that modification time. A picture
+straight from the card goes by its Exif data, and gets a sidecar. The tool starts from the original
+times, so no shift is applied twice, within the limits below. It runs on Linux.
 
 Build it with `stet release -o out/shift-photo-times`.
 
@@ -31,11 +32,15 @@ A picture is the files in one folder that share a name, such as IMG_1.CR3, IMG_1
 or IMG_1.CR3.xmp. The journal is `.shift-photo-times.json`, at the top of the folder. A corrected
 sidecar also carries a note of its original time, so you can rename, move or copy pictures, whether
 or not they name a camera. If you've changed a corrected time by hand, the command is refused unless
-you pass `--discard-edits`. If an editor drops a corrected picture's serial number, or its camera's
-whole name, it stays with that camera until it's undone.
+you pass `--discard-edits`. If an editor drops a corrected picture's make, model or serial number, or
+all three, it stays with that camera until it's undone.
 
 If an image is missing from its picture when you undo, the journal stays. Put the image back and undo
-again, and it gets its modification time back too.
+again, and it gets its modification time back too. Undo waits only for images, so any other file that's
+away from its picture, such as a voice memo, keeps its corrected time. The journal also stays for images
+that you've deleted. It's safe to delete it once `undo` of all cameras has finished, and nothing that
+was missing then will come back. If you delete it sooner, the original modification times are lost, and
+a picture whose note an editor has dropped can be shifted twice.
 
 A command uses only the journal of the folder that you give, and only the journal has the original
 modification times. So if you correct `trip/card` and then undo `trip`, the sidecars are restored
@@ -51,10 +56,37 @@ It exits with 1 if it refuses, and has then changed nothing, with 2 for a wrong 
 with 3 if a file can't be read or written. If its report can't be printed, it exits with 101, or 141
 for a closed pipe, and has by then made its changes.
 
-Correcting 100,000 pictures with tiny images took about 30 s, and no command on them took more than
-about 800 MB. Real images add the time to read up to 48 KiB of each. It's much slower if thousands of
-pictures share one second, have no images that tell them apart, and were all renamed or copied since
-the last `apply`. That took about 15 s for 4,000, and grows with the square of their number.
+Correcting 100,000 pictures with tiny images took 20 to 40 s, and no command on them took more than
+about 900 MB, or 1.4 GB once their JPEGs had become another 100,000. Real images add the time to
+read the Exif data and up to 48 KiB more of each. It's much slower if thousands of pictures share
+one second, have no images that tell them apart, and were all renamed or copied since the last
+`apply`. That took about 15 s for 4,000, and grows with the square of their number.
+
+### Pictures straight from the card
+If no sidecar gives a picture's capture time, it's the DateTimeOriginal in its images' Exif data, with
+any fraction and offset. Their Make, Model and BodySerialNumber name the camera, or fill in what the
+sidecars' name lacks. The formats that are read are JPEG, TIFF, the raw files built on TIFF (CR2, NEF,
+ARW, DNG, ORF, RW2 and PEF), RAF and CR3. Others, such as HEIC, PNG and videos, aren't. A picture with
+no dated sidecar is left alone, with a warning, if its images give no time, or disagree on the second
+or the camera.
+
+`apply` gives a picture with no sidecar a new one, such as DSC_1.xmp. Undo removes it, wherever it is in
+the folder and even without the journal, unless a byte of it has changed. Then it stays, with the
+original time. If a picture's sidecars all lack a time, each gains one, which undo takes out again.
+
+You can delete a sidecar, or move the JPEGs into their own folder. An unchanged image that's parted from
+its sidecar is a picture with its Exif time, so apply again to give it a sidecar. Either way, undo gives
+it the modification time that it had before any correction. A sidecar that's left with no image has only
+its name and its note to be known by. If it's renamed or copied, or its image gets a sidecar from an
+editor, it may not get its own modification time back.
+
+An export already has the corrected time in its Exif data. An image with no dated sidecar is taken for
+one, and left alone with a warning, if its file name begins with a recorded picture's and it shows a
+second that that picture was given, other than its original one, unless they name different cameras.
+- Other exports count as new shots, and `apply` shifts them again. That includes one with another name
+  or a dated sidecar, and one whose picture has since been undone, or renamed and then recorded afresh.
+- A new DSC_10 that was shot in the very second that DSC_1 was given is taken for its export. Undo and
+  apply again to correct both.
 
 ### If an editor drops the note
 The journal keeps a digest of each image. A picture that shows a second that another was given, and
@@ -82,30 +114,37 @@ modification times. NOTES.md has the other rules. They can be wrong, so look at 
   command line into known times, is only tested.
 - A correction starts from the time in the sidecar's note, or else the one in the picture's journal
   record, and only otherwise from the time that it shows. Reading the note, and making one time of
-  several sidecars' times, is only tested.
-- A picture never gets the record of another named camera, unless one of the two names only lacks the
-  serial number. Nor does it get one whose original isn't that in its note. With no note, it has to
-  share two of the record's file name, times and images. Where the record has digests, only an image
-  with one of them counts, so a new picture with its own file name and images never gets it. A time
-  and the size of its only image never make it a copy. A picture that still has the path, camera and
-  note that a correction left it with always gets a record. That any other gets one, and the right one
-  of several that fit, is only tested, as are making the digests and the helpers that list a picture's
-  images and compare its times.
+  several sidecars' times, is only tested. An image with no dated sidecar starts from the time that was
+  found for it, whichever record it gets. That this is its Exif time is only tested.
+- Whatever bytes an image holds, reading its Exif data ends, and doesn't crash. That's proved of an image
+  in memory. That a large file is read quickly is only tested.
+- A picture with a dated sidecar is never matched to the record of another named camera, unless one of
+  the two names only lacks parts of the other, or only its Exif data differs. Nor is it matched to one
+  whose original isn't that in its note. With no note, it has to share two of the record's file name,
+  times and images. Where the record has digests, only an image with one of them counts, so a new picture
+  with its own file name and images is never matched to it. A time and the size of its only image never
+  make it a copy. A picture that still has the path, camera and note that a correction left it with is
+  always matched. That any other is, and to the right one of several that fit, is only tested, as are
+  making the digests, the helpers that list a picture's images and compare its times and its camera's
+  name, and following an image that's parted from its sidecar.
 - Only the files of the plan's pictures are given a modification time, and a batch of pictures that
-  succeeds leaves none out. A corrected picture's files get its corrected capture time. An undone
-  one's get the times in its record, which a later correction keeps. That call never sets
-  permissions, an owner or an access time. Saving records, and updating them for copies, for renamed
-  or missing files or after another folder's undo, is only tested.
+  succeeds leaves out none but the sidecars that it removes. A corrected picture's files, and its new
+  sidecar, get its corrected capture time. An undone one's get the times in its record, which a later
+  correction keeps. That call never sets permissions, an owner or an access time. Saving records, and
+  updating them for copies, for renamed or missing files or after another folder's undo, is only tested.
 - The only files that it writes, replaces or removes are its own drafts, its journal and those whose
   names end in .xmp. So an image's bytes never change.
+- A new sidecar's draft is only put in place by a call that replaces nothing.
 - `status`, a dry run and a refused command change no file.
 - No picture is touched before a journal with a record under its name is saved, and the journal isn't
   marked as finished before the call that syncs the pictures has succeeded.
 
 ## What's checked as it runs
-- Each rewritten sidecar reads back with the planned time, or with the original second after an undo.
-  It's proved that a sidecar's draft holds just that checked text, and that a sidecar only counts as
-  needing no rewrite if it already shows that time.
+- Each new or rewritten sidecar reads back with the planned time. After an undo that's the original
+  second, or no time if it had gained one. It's proved that a sidecar's draft holds just that checked
+  text, and that a dated sidecar only counts as needing no rewrite if it already shows that time.
+- A sidecar that undo removes still matches the checksum in its note, both before and after it's taken
+  from its place. It's proved that taking one away never skips either check.
 - Each sidecar hasn't changed before it's replaced.
 - The disk stored each modification time to within two seconds. It's proved that no file of a batch
   escapes that check.
@@ -119,6 +158,11 @@ modification times. NOTES.md has the other rules. They can be wrong, so look at 
   one whose raw files are all one size.
 - A renamed or copied picture keeps its past while one of its images is unchanged, and every command
   treats a corrected picture alike whether or not it has lost its camera's name.
+- Reading Exif data, and that a picture gets the same time from it as from a sidecar. The test images
+  are built by hand, and no real camera's file has been tried.
+- Undo leaves exactly the files that you had as sidecars are made, gain a time, are edited or deleted,
+  and as images part from them and return. That's compared with a plain model, and simulated with faults.
+- Telling exports from new shots, and keeping an earlier release's corrections under a camera's new name.
 - A correction is refused above a folder that has one, and an image that missed an undo gets its time
   back once it returns.
 - Drift is spread evenly between the known pictures.
