@@ -68,6 +68,7 @@
 - If several pictures fit one record, the closest gets it: by their images, then their modification
   times, their corrections, their names and last their notes. The others are new, unless they're
   copies of it. Two that differ in none of these ways may get each other's modification times.
+- If the parts of one shot trade images, each record stays with its sidecar.
 - An image that the tool isn't allowed to read gets no digest. That's a failure if its picture may be
   in the journal, and has moved or lost its note or its camera's name.
 - All of a camera's corrected times get the offset from UTC of its earliest known time.

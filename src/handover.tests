@@ -224,3 +224,33 @@ test "a sidecar keeps its record when its images leave one by one" with scenario
     :move_image(:raw, :renamed),
   ])
 }
+
+test "so do two sidecars that trade images" with scenarios {
+  follow_model(each(Start.all), [
+    :move_image(:preview, :renamed),
+    :correct(9),
+    :move_image(:preview, :home),
+    :move_image(:raw, :renamed),
+  ])
+}
+
+test "even if one is then renamed, or they were parted before the correction" with scenarios {
+  steps: List<Step> = each(
+    [
+      :move_image(:preview, :below),
+      :correct(9),
+      :move_image(:raw, :below),
+      :move_picture(:below, :renamed),
+      :move_image(:preview, :home),
+    ],
+    [
+      :undo,
+      :move_image(:preview, :below),
+      :correct(9),
+      :move_image(:preview, :home),
+      :move_image(:raw, :below),
+      :move_picture(:home, :renamed),
+    ],
+  )
+  follow_model(each(Start.all), steps)
+}

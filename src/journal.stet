@@ -166,6 +166,12 @@ fn OriginalFile.mark_duplicate(edit self, undone: Set<Digest>) {
 
 pub fn Record.has_handed_over(self) -> Bool { @files.any((_, file) => file.is_elsewhere) }
 
+// Whether one of the two has handed an image over to the other.
+pub fn Record.was_split_with(self, other: Record) -> Bool {
+  (@has_handed_over() or other.has_handed_over())
+    and Set.of(@digests()).has_any(Set.of(other.digests()))
+}
+
 // Whether the record of a picture that has gone has nothing left to wait for.
 pub fn Record.is_spent(self) -> Bool {
   @files.is_empty()
@@ -255,6 +261,8 @@ pub fn Record.images(self) -> Images {
   images = @files.filter((suffix, _) => names.is_image(suffix))
   Set.of(images.map((suffix, file) => (suffix.lower_ascii(), file.size)))
 }
+
+pub fn Record.has_sidecar(self) -> Bool { @files.any((suffix, _) => names.is_sidecar(suffix)) }
 
 pub fn Record.has_digests(self) -> Bool { @files.any((_, file) => not file.digests.is_empty()) }
 

@@ -41,6 +41,54 @@ fn Candidate.can_win(self, owners: Owners) -> Bool {
   owners.get(@name) is not some((_, closest)) or closest < @likeness
 }
 
+// `copied` has the records that the picture could have as a copy.
+fn closest_of(
+  picture: Picture,
+  winnable: [Candidate],
+  copied: [Candidate],
+  records: Map<Text, Record>,
+) -> Candidate? {
+  claim if result is some(closest) { winnable.has(closest) }
+  claim if result is none { winnable.is_empty() or not copied.is_empty() }
+
+  // A copy may have been given the name of a picture that has gone, and mustn't get its record.
+  is_identified = copied.any(each => each.likeness.shares_digest)
+  allowed = winnable.filter(each => {
+    each.likeness.shares_image
+      or not is_identified
+      or copied.any(other => may_have_traded(picture, each, other, records))
+  })
+
+  // A record stays with its sidecar when the parts of one picture trade images.
+  closest = try allowed.max_by(each => each.likeness)
+  suited = try allowed.max_by(
+    each => (each.likeness.has_its_sidecar, each.likeness.has_name, each.likeness)
+  )
+  if may_have_traded(picture, suited, closest, records) { suited } else { closest }
+}
+
+// Whether the picture's sidecar may be one record's, though it has an image from the other.
+fn may_have_traded(
+  picture: Picture,
+  one: Candidate,
+  other: Candidate,
+  records: Map<Text, Record>,
+) -> Bool {
+  record = records[one.name]
+  if not one.likeness.has_note or not record.has_digests() { return false }
+  if record.was_split_with(records[other.name]) { return true }
+
+  // Two pictures that both had sidecars of their own are likelier to have been moved whole.
+  one.likeness.has_exact_time
+    and one.likeness.has_its_sidecar
+    and not (record.has_sidecar() and records[other.name].has_sidecar())
+    and picture.files.all(file => {
+      not file.is_image()
+        or not record.files.has(picture.suffix_of(file))
+        or record.has_contents_of(file)
+    })
+}
+
 data Index {
   // The names of the records, by a second that they've shown and the size of one of their images,
   // if they have no digests. With no size, it's all that have shown that second.
@@ -119,13 +167,8 @@ pub fn find_records(pictures: [Picture], records: Map<Text, Record>) -> List<Tex
     possible = candidates(picture, records, index, owners)
     copied = possible.filter(each => is_copy(picture, records[each.name], each.likeness))
 
-    // A copy may have been given the name of a picture that has gone, and mustn't get its record.
-    is_identified = copied.any(each => each.likeness.shares_digest)
-    winnable = possible.filter(each => {
-      each.can_win(owners) and (each.likeness.shares_image or not is_identified)
-    })
-
-    if winnable.max_by(each => each.likeness) is some(best) {
+    winnable = possible.filter(each => each.can_win(owners))
+    if closest_of(picture, winnable, copied, records) is some(best) {
       if owners.put(best.name, (at, best.likeness)) is some((loser, _)) { waiting.push(loser) }
       found[at] = best.name
     } else {
@@ -264,6 +307,10 @@ fn index_of(records: Map<Text, Record>) -> Index {
   index
 }
 
+// More records than this only share a second if a clock had stopped, and comparing them all is
+// slow.
+const longest_burst = 64
+
 // The records that could be the picture's, or just the closest if it can have one of those.
 fn candidates(
   picture: Picture,
@@ -315,6 +362,14 @@ fn candidates(
   needs_no_size = picture.images().is_empty() or picture.note() is not none
   if others.is_empty() and needs_no_size and index.names.get((second, none)) is some(all) {
     others.extend(all)
+  }
+
+  // Its images may all have come from another part of the same shot.
+  if picture.note() is not none
+      and picture.digests().any(digest => index.by_digest.has((second, digest)))
+      and index.names.get((second, none)) is some(burst)
+      and burst.size <= longest_burst {
+    others.extend(burst)
   }
 
   possible + others.filter_map(name => candidate(picture, name, records, index))
@@ -389,8 +444,8 @@ fn compare(picture: Picture, name: Str, record: Record, index: Index) -> Likenes
     shares_image: not unchanged.is_empty() or not shared_sizes.is_empty(),
     shares_digest: not unchanged.is_empty(),
     is_intact: not unchanged.is_empty() and is_current,
-    has_its_sidecar: picture.sidecars.any(each => each.contents.origin != :made)
-      == record.files.any((suffix, _) => names.is_sidecar(suffix)),
+    has_its_sidecar: picture.sidecars.any(each => each.contents.origin is :own | :gained)
+      == record.has_sidecar(),
     has_same_images: not record.has_handed_over()
       and if goes_by_size {
         images == recorded_images
@@ -416,7 +471,12 @@ fn compare(picture: Picture, name: Str, record: Record, index: Index) -> Likenes
 }
 
 fn Likeness.is_unchanged(self) -> Bool {
-  @has_second and @has_same_images and @has_modified_time and @is_current and @has_exact_time
+  @has_second
+    and @has_its_sidecar
+    and @has_same_images
+    and @has_modified_time
+    and @is_current
+    and @has_exact_time
 }
 
 // Some raw files are all one size, so without a note it takes more than that to know an image.
