@@ -338,6 +338,15 @@ fn candidates(
   // Most pictures are just as they were left, and thousands of scans may share one second.
   if namesake is some(same) and same.likeness.is_unchanged() { return [same] }
 
+  // The same goes for a sidecar that its images have left behind.
+  if namesake is some(same)
+      and same.likeness.has_note
+      and same.likeness.has_exact_time
+      and same.likeness.has_its_sidecar
+      and not picture.has_image() {
+    return [same]
+  }
+
   // The rest have mostly moved with their folder. No record of another file name is any closer.
   second = (picture.note()?.original else picture.shown()).second()
   alike = index.namesakes.get((second, names.file_name(picture.name))) else []

@@ -31,3 +31,11 @@ assert moved < 4 * in_place + 1, (in_place, moved)
 run("undo", "trip")
 os.rename("trip/1987", "trip/scans")
 assert snapshot("trip") == untouched
+
+# The images move off, and leave their sidecars behind.
+run("apply", "trip", "scans/0000=1987-07-14T12:00Z")
+for name in os.listdir("trip/scans"):
+    if not name.endswith(".xmp"):
+        os.renames(f"trip/scans/{name}", f"trip/.images/{name}")
+left = cpu_seconds("status", "trip")
+assert left < 4 * in_place + 1, (in_place, left)
