@@ -33,26 +33,31 @@ pub fn find(found: Album, journal: Journal, is_undo: Bool) -> Map<Text, Export> 
   if not shows_given_second(found, journal) { return exports }
 
   sources = sources_in(found, journal)
-  recorded = Set.of(
-    sources.flat_map(source => source.digests)
-      + journal.parted.flat_map(image => image.file.digests)
-  )
-  var by_second = Map<Int, List<Int>>()
+  var by_digest = Map<Digest, List<Int>>(), by_name = Map<Text, List<Int>>()
+  for image in journal.parted {
+    for digest in image.file.digests { by_digest[digest] = [] }
+  }
+
   for at, source in sources {
-    for time in [source.original] + source.given {
-      by_second.get_or_insert(time.second(), []).push(at)
-    }
+    by_name.get_or_insert(source.file_name, []).push(at)
+    for digest in source.digests { by_digest.get_or_insert(digest, []).push(at) }
   }
 
   for group in found.groups {
     for file in group.files {
       image = group.exif.get(file.path) else continue
       time = image.time else continue
-      alike = (by_second.get(time.second()) else continue).map(at => sources[at])
-      source = if file.digest is some(digest) and recorded.has(digest) {
-        source_by_digest(digest, time, alike)
+      source = if file.digest is some(digest) and by_digest.get(digest) is some(holders) {
+        source_by_digest(time, holders.map(at => sources[at]))
       } else {
-        source_by_name(file, image.camera, time, alike)
+        name = names.file_name(file.path)
+        starts = List.filled_by(name.size, size => by_name.get(name.first_bytes(size)) else [])
+        source_by_name(
+          file,
+          image.camera,
+          time,
+          starts.flat_map(each => each.map(at => sources[at])),
+        )
       }
 
       if source is some(from) {
@@ -120,17 +125,20 @@ fn sources_in(found: Album, saved: Journal) -> List<Source> {
   sources
 }
 
-// `alike` has the sources that were shot in this second, or were given it.
-fn source_by_digest(digest: Digest, time: Stamp, alike: [Source]) -> Source? {
-  own = alike.filter(source => source.digests.has(digest))
-  if own.any(source => source.original.shows_same_second(time)) { none } else { own.first() }
+fn Source.has_shown(self, time: Stamp) -> Bool {
+  @original.shows_same_second(time) or @given.any(each => each.shows_same_second(time))
 }
 
+// `holders` has the pictures that the image was recorded in.
+fn source_by_digest(time: Stamp, holders: [Source]) -> Source? {
+  if holders.any(source => source.original.shows_same_second(time)) { return none }
+  holders.first_where(source => source.has_shown(time))
+}
+
+// `alike` has the pictures whose file names the file's begins with.
 fn source_by_name(file: File, camera: Naming, time: Stamp, alike: [Source]) -> Source? {
-  possible = alike.filter(source => {
-    names.file_name(file.path).starts_with(source.file_name)
-      and album.could_name(camera, source.camera)
-  })
+  possible =
+    alike.filter(source => source.has_shown(time) and album.could_name(camera, source.camera))
 
   // DSC_10 may have been shot in the very second that DSC_1 was given.
   name = names.file_name(names.picture_of(file.path))

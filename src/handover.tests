@@ -254,3 +254,13 @@ test "even if one is then renamed, or they were parted before the correction" wi
   )
   follow_model(each(Start.all), steps)
 }
+
+test "a preview can return to a picture whose own sidecar was replaced by a new one"
+    with scenarios {
+  follow_model(each(Start.all), [
+    :delete_sidecar(:home),
+    :move_image(:preview, :below),
+    :correct(9),
+    :move_image(:preview, :home),
+  ])
+}

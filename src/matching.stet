@@ -343,6 +343,7 @@ fn candidates(
       and same.likeness.has_note
       and same.likeness.has_exact_time
       and same.likeness.has_its_sidecar
+      and same.can_win(owners)
       and not picture.has_image() {
     return [same]
   }
