@@ -1,11 +1,10 @@
 # Notes
 
 ## Open questions about the spec
-- Should an export be left alone if it shares its name with a picture that has no sidecar, as
-  DSC_1.JPG beside DSC_1.NEF does? For now it's one of that picture's files, with no warning, since
-  the new sidecar is its own too, and a second `apply` would otherwise change it (rules 1 and 3).
-- Should undo leave alone an export that was corrected as one of a picture's files, and then moved?
-  For now undo counts it, and gives it its modification time back (rule 6).
+- Should pairs that go round in a circle, as `A=B B=A` or two pictures of one camera do, get a meaning
+  of their own? For now they're refused unless the copied times still stand afterwards (rules 1 and 16).
+- If OTHER's sidecar was edited or deleted after its correction, does the corrected time still count?
+  For now it's the time that OTHER shows, and it's refused if its sidecars show two (rule 16).
 
 ## Rules that must always hold
 1. No picture is shifted twice. Every correction starts from the original time, so repeating one
@@ -29,6 +28,7 @@
     sidecar that the tool didn't make, or one that holds an edit of mine.
 14. A picture gets the same corrected time whether its original came from a sidecar or from Exif data.
 15. No image, however damaged, makes the tool crash or hang.
+16. Once `apply` has succeeded, the two pictures of each pair that I gave it show the same moment.
 
 ## Other rules
 - A sidecar is an XMP file. One that's named after a file of any kind, as MVI_2.AVI.xmp is, belongs
@@ -77,6 +77,10 @@
 - Two known pictures that were shot at different times can't be given the same one, and two with one
   camera time can't be given different ones. Two other pictures a millisecond or so apart may end up
   tied.
+- A pair takes the time that OTHER has once the command is done, to the millisecond. That includes a
+  correction or an undo that an interrupted command left for it.
+- In a circle of pairs, an OTHER that has a known time of its own gives that. Otherwise each pair that's
+  left takes OTHER's time as it would be without them, and is refused if that time or its offset changes.
 - A sidecar that the tool made counts as edited if any byte has changed, even with `--discard-edits`.
 - A sidecar with no time gains one as long as the picture's other sidecars have only gained theirs.
   Undo leaves the original in place of a gained time if an editor has since added a different one.
@@ -86,6 +90,10 @@
   time too, and so does an image whose duplicate was there when it missed an undo.
 - A picture's note makes it a recorded one for its exports. An image that the journal has is an export,
   under any name, just if it shows a second that its own picture was given, other than the original.
+- An export that shares its name with a picture that has no sidecar, as DSC_1.JPG beside DSC_1.NEF
+  does, is one of that picture's files, with no warning.
+- Undo counts an export that was corrected as one of a picture's files and then moved, and gives it its
+  modification time back.
 - Hidden files and folders, links to folders and the top's lost+found are passed over. Any other
   folder that can't be read is a failure.
 - `apply` is also refused if a journal below lists no correction, but has the record of a picture
