@@ -53,6 +53,10 @@ pub fn Picture.shown(self) -> Stamp {
   @exif_time else stamp.combine(@sidecars.map(each => each.contents.shown))
 }
 
+pub fn Picture.shows_two_times(self) -> Bool {
+  @sidecars.any(each => not each.contents.shown.shows_same_second(@shown()))
+}
+
 // Returns none unless the file is one of its sidecars with a time.
 pub fn Picture.origin_of(self, path: Str) -> Origin? {
   @sidecars.first_where(each => each.path == path)?.contents.origin

@@ -15,6 +15,7 @@ type Command =
   // list the cameras and their corrections
   | status(folder: cli.File)
   // correct the cameras that took these pictures, each given as IMG_1.CR3=2026-07-14T10:30+02:00
+  // or as PICTURE=OTHER, if OTHER was shot at the same moment and has the right time
   | apply(folder: cli.File, known: Givens, Options)
   // finish an interrupted command
   | resume(folder: cli.File, Options)

@@ -1,6 +1,8 @@
 // Decides what a command has to do, or refuses it, without touching any file.
+part given
+
 import system { FileTime }
-import ./album { Album, File }
+import ./album { Album, File, Picture }
 import ./camera
 import ./goal { Goal }
 import ./history { History }
@@ -9,20 +11,6 @@ import ./names
 import ./parted
 import ./problem { Problem, Refused }
 import ./stamp { Stamp }
-
-// A picture, by its name or that of any of its files, and its true time.
-pub data Given { picture: Text, truth: TrueTime }
-
-pub Given is Shown, FromText {
-  misfit = "must be PICTURE=TIME with an offset from UTC, as in IMG_1.CR3=2026-07-14T10:30:00+02:00"
-
-  fn text(self) -> Text { "{@picture}={@truth}" }
-
-  fn read(text: Str) -> Given? {
-    (picture, time) = text.cut_last('=')
-    Given { picture, truth: try TrueTime.of(try Stamp.parse(try time)) }
-  }
-}
 
 pub type Request =
   | apply(List<Given>)
@@ -58,7 +46,8 @@ pub fn make(album: Album, saved: Journal, request: Request, discards_edits: Bool
   joined = saved.with_records_joined(album.pictures)
   histories = history.trace_all(album.pictures, joined)
 
-  var during = with_request(joined, request, histories)
+  found: List<Found> = if request is :apply(given) { resolve(given, histories) } else { [] }
+  var during = with_request(joined, request, found, histories)
   var correcting = List<Goal>(), restoring = List<Goal>(), strays = List<Goal>()
   for name, taken in histories.group_by(each => each.picture.camera) {
     invariant every goal in correcting {
@@ -93,6 +82,7 @@ pub fn make(album: Album, saved: Journal, request: Request, discards_edits: Bool
   restoring.append(strays.filter(goal => goal.outcome is :restored))
 
   goals = correcting + restoring
+  refuse_broken_pairs(found, goals)
   refuse_any(special_files(correcting) + shared_files(goals, histories))
   refuse_any(taken_names(correcting, album.folders))
   prove every goal in goals { obeys_journal(goal, during.unfinished, during.corrections) }
@@ -148,10 +138,10 @@ spec fn obeys_known_times(goal: Goal, known: [Known]) -> Bool {
 }
 
 // Sets the corrections that are asked for, and marks their cameras as unfinished.
-fn with_request(saved: Journal, request: Request, histories: [History]) -> Journal {
+fn with_request(saved: Journal, request: Request, found: [Found], histories: [History]) -> Journal {
   var journal = Journal { ..saved, corrections: history.corrections_by_camera(saved, histories) }
   match request {
-    :apply(given) => for name, known in known_by_camera(given, histories) {
+    :apply(_) => for name, known in known_by_camera(found) {
       journal.corrections[name] = known
       journal.unfinished.add(name)
     }
@@ -182,31 +172,6 @@ fn cameras_to_undo(named: [Text], saved: Journal, histories: [History]) -> Set<T
 
 fn refuse_any(problems: [Problem]) {
   if not problems.is_empty() { fail Refused { problems } }
-}
-
-fn known_by_camera(given: [Given], histories: [History]) -> Map<Text, List<Known>> {
-  var by_camera = Map<Text, List<Known>>(), problems = List<Problem>()
-  for each in given {
-    if find_picture(each.picture, histories) is some(history) {
-      known = Known { picture: history.picture.name, original: history.original, truth: each.truth }
-      by_camera.get_or_insert(history.picture.camera, []).push(known)
-    } else {
-      problems.push(:unknown_picture(each.picture))
-    }
-  }
-
-  refuse_any(problems)
-  by_camera
-}
-
-fn find_picture(path: Str, histories: [History]) -> History? {
-  // What follows a dot may be part of a name, as in beach.2.
-  has_extension = names.is_image(path) or names.is_sidecar(path)
-  histories.first_where(each => each.picture.name == path)
-    else histories.first_where(each => each.picture.has_file(path))
-    else histories.first_where(
-      each => has_extension and each.picture.name == names.picture_of(path)
-    )
 }
 
 fn refuse_doubtful(histories: [History], discards_edits: Bool) {

@@ -11,6 +11,8 @@ pub type Problem =
   | two_times(picture: Text)
   | edited(picture: Text)
   | unknown_picture(name: Text)
+  | no_offset(picture: Text)
+  | broken_pair(picture: Text, other: Text)
   | unknown_camera(name: Text)
   | not_a_file(path: Text)
   | name_taken(path: Text)
@@ -32,6 +34,10 @@ pub Problem is Shown {
         "{picture}: its sidecars give different times. If they're two pictures, rename one"
       :edited(picture) => "{picture}: its capture time was changed after it was corrected. --discard-edits overwrites that"
       :unknown_picture(name) => "{name}: no picture with a capture time has this path in the folder"
+      :no_offset(picture) =>
+        "{picture}: its capture time has no offset from UTC. Correct its camera first"
+      :broken_pair(picture, other) => "{picture}: it can't take its time from {other}, "
+        + "since this command would then change that time"
       :unknown_camera(name) => "{name}: no camera has this name. The status command lists them"
       :not_a_file(path) =>
         "{path}: it's a link or a special file, so it can't get its picture's time"

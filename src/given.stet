@@ -1,0 +1,104 @@
+// Turns the pictures on a command line into known times.
+part of plan
+
+// A picture, by its name or that of any of its files, and its true time.
+pub data Given { picture: Text, truth: Truth }
+
+pub type Truth = typed(TrueTime) | same_as(other: Text)
+
+pub Given is Shown, FromText {
+  misfit = "must be PICTURE=TIME with an offset from UTC, as in IMG_1.CR3=2026-07-14T10:30:00+02:00, or PICTURE=OTHER"
+
+  fn text(self) -> Text {
+    match @truth {
+      :typed(time) => "{@picture}={time}"
+      :same_as(other) => "{@picture}={other}"
+    }
+  }
+
+  fn read(text: Str) -> Given? {
+    (picture, some(rest)) = text.cut_last('=') else return none
+    if not rest.is_empty() and not rest.has(':') { return Given { picture, truth: :same_as(rest) } }
+    Given { picture, truth: :typed(try TrueTime.of(try Stamp.parse(rest))) }
+  }
+}
+
+// A Given whose pictures have been found. A pair has no `truth` until it's copied from `other`.
+data Found { history: History, other: History? = none, truth: TrueTime? = none }
+
+// The results are in the command line's order, and each has its true time.
+fn resolve(given: [Given], histories: [History]) -> List<Found> {
+  var found = find_all(given, histories)
+  copy_times(edit found)
+  found
+}
+
+fn find_all(given: [Given], histories: [History]) -> List<Found> {
+  var found = List<Found>(), problems = List<Problem>()
+  for each in given {
+    history = find_picture(each.picture, histories)
+    if history is none { problems.push(:unknown_picture(each.picture)) }
+
+    match each.truth {
+      :typed(truth) => found.push(Found { history: history else continue, truth })
+      :same_as(path) => {
+        other = find_picture(path, histories)
+        if other is none { _ = problems.push_unique(:unknown_picture(path)) }
+        found.push(Found { history: history else continue, other })
+      }
+    }
+  }
+
+  refuse_any(problems)
+  found
+}
+
+fn find_picture(path: Str, histories: [History]) -> History? {
+  // What follows a dot may be part of a name, as in beach.2.
+  has_extension = names.is_image(path) or names.is_sidecar(path)
+  histories.first_where(each => each.picture.name == path)
+    else histories.first_where(each => each.picture.has_file(path))
+    else histories.first_where(
+      each => has_extension and each.picture.name == names.picture_of(path)
+    )
+}
+
+fn known_by_camera(found: [Found]) -> Map<Text, List<Known>> {
+  var by_camera = Map<Text, List<Known>>()
+  for each in found {
+    truth = each.truth else continue
+    known = Known { picture: each.history.picture.name, original: each.history.original, truth }
+    by_camera.get_or_insert(each.history.picture.camera, []).push(known)
+  }
+
+  by_camera
+}
+
+fn copy_times(edit found: [Found]) {
+  var problems = List<Problem>()
+  for edit pair in found {
+    other = pair.other else continue
+    pair.truth = TrueTime.of(other.picture.shown())
+    if other.picture.shows_two_times() {
+      _ = problems.push_unique(:two_times(other.picture.name))
+    } else if pair.truth is none {
+      _ = problems.push_unique(:no_offset(other.picture.name))
+    }
+  }
+
+  refuse_any(problems)
+}
+
+// The capture time that a picture shows once these goals are met.
+fn final_time(picture: Picture, goals: [Goal]) -> Stamp {
+  goal = goals.first_where(each => each.history.picture.name == picture.name)
+  goal?.time() else picture.shown()
+}
+
+fn refuse_broken_pairs(found: [Found], goals: [Goal]) {
+  refuse_any(found.filter_map(pair => {
+    (picture, other) = (pair.history.picture, (try pair.other).picture)
+    if final_time(picture, goals).instant() == final_time(other, goals).instant() { return none }
+    Problem.broken_pair(picture.name, other.name)
+  }))
+}

@@ -1,0 +1,154 @@
+// Whole commands that take a true time from another picture.
+import server/scenarios { run_command, write_file }
+import ./images { Shot }
+import ./samples { xmp_of }
+import ./trip {
+  expect_refusal, expect_time, lines, shoot, snapshot, succeed, with_tool, write_sidecar,
+}
+
+const pixel = Shot { make: "Google", model: "Pixel 8", serial: "", subseconds: "45" }
+const canon = "Canon EOS R6"
+const from_phone = "canon/IMG_1.CR3=2026-07-14/PXL_1.DNG"
+
+fn with_phone(scene: fn()) {
+  with_tool(() => {
+    shoot("canon/IMG_1", canon, "2026-07-14T09:00:00")
+    shoot("canon/IMG_2", canon, "2026-07-15T09:00:00")
+    shoot("canon/IMG_3", canon, "2026-07-16T09:00:00")
+    shoot("fuji/DSCF1", "X-T5", "2026-07-15T03:00:00")
+    shoot("fuji/DSCF2", "X-T5", "2026-07-15T05:00:00")
+    first = Shot { ..pixel, time: "2026:07:14 10:03:07", offset: "+02:00" }
+    second = Shot { ..pixel, time: "2026:07:16 09:03:27", offset: "+01:00" }
+    write_file("trip/2026-07-14/PXL_1.DNG", first.tiff())
+    write_file("trip/2026-07-16/PXL_2.DNG", second.tiff())
+    scene()
+  })
+}
+
+fn no_offset(name: Str) -> Text {
+  "{name}: its capture time has no offset from UTC. Correct its camera first"
+}
+
+test "a pair takes the other's fraction and offset, and leaves it alone" with scenarios {
+  with_phone(() => {
+    before = snapshot()
+    pair = "canon/IMG_1.CR3=2026-07-14/PXL_1" + each(".DNG", "", ".xmp")
+    expect succeed("apply trip --dry-run {pair}") == lines([
+      "2026-07-14T09:00:00 -> 2026-07-14T10:03:07.450+02:00  canon/IMG_1",
+      "2026-07-15T09:00:00 -> 2026-07-15T10:03:07.450+02:00  canon/IMG_2",
+      "2026-07-16T09:00:00 -> 2026-07-16T10:03:07.450+02:00  canon/IMG_3",
+      "Canon EOS R6: would change 3 of 3 pictures, shift +1:03:07.450",
+    ])
+    _ = succeed("apply trip {pair}")
+    expect_time("canon/IMG_1", "2026-07-14T10:03:07.450+02:00")
+    expect snapshot().all((path, file) => {
+      path.starts_with("canon/") or path.starts_with(".") or before.get(path) == file
+    })
+  })
+}
+
+test "pairs correct drift, mix with typed times, and outlast the other's undo" with scenarios {
+  with_phone(() => {
+    expect succeed("apply trip {from_phone} canon/IMG_3=2026-07-16/PXL_2")
+      == "Canon EOS R6: changed 3 of 3 pictures, shift +1:03:07.450 to +1:03:27.450\n"
+    expect succeed(
+      "apply trip fuji/DSCF1.CR3=canon/IMG_2.xmp fuji/DSCF2.CR3=2026-07-15T12:03:19+02:00"
+    ) == "X-T5: changed 2 of 2 pictures, shift +7:03:17.450 to +7:03:19\n"
+    if each(false, true) { _ = succeed("apply trip canon/IMG_2=2026-07-15T20:00Z") }
+    expect succeed("undo trip \"{canon}\"")
+      == "Canon EOS R6: changed 3 of 3 pictures, back to the original times\n"
+    expect succeed("status trip") == lines([
+      "Google Pixel 8: 2 pictures, not corrected",
+      "  first  2026-07-14T10:03:07.450+02:00  2026-07-14/PXL_1",
+      "  last   2026-07-16T09:03:27.450+01:00  2026-07-16/PXL_2",
+      "Canon EOS R6: 3 pictures, not corrected",
+      "  first  2026-07-14T09:00:00  canon/IMG_1",
+      "  last   2026-07-16T09:00:00  canon/IMG_3",
+      "X-T5: 2 pictures, 2 corrected",
+      "  first  2026-07-15T10:03:17.450+02:00  fuji/DSCF1",
+      "  last   2026-07-15T12:03:19+02:00  fuji/DSCF2",
+      "  known  2026-07-15T10:03:17.450+02:00  fuji/DSCF1",
+      "  known  2026-07-15T12:03:19+02:00  fuji/DSCF2",
+    ])
+  })
+}
+
+test "the other picture has to be there, and have an offset" with scenarios {
+  with_phone(() => {
+    expect_refusal(
+      "apply trip canon/IMG_1.CR3=2026-07-14/PXL_9.DNG",
+      "2026-07-14/PXL_9.DNG: no picture with a capture time has this path in the folder",
+    )
+    expect_refusal("apply trip fuji/DSCF1.CR3=canon/IMG_2.CR3", no_offset("canon/IMG_2"))
+  })
+}
+
+test "the other picture's sidecars have to agree, even once it's corrected" with scenarios {
+  with_phone(() => {
+    if each(false, true) { _ = succeed("apply trip {from_phone}") }
+    write_sidecar("canon/IMG_1.CR3", "08:00:00+02:00", canon)
+    expect_refusal(
+      "apply trip fuji/DSCF1=canon/IMG_1",
+      "canon/IMG_1: its sidecars give different times. If they're two pictures, rename one",
+    )
+  })
+}
+
+test "a pair takes a time that was changed by hand as it is" with scenarios {
+  with_phone(() => {
+    _ = succeed("apply trip {from_phone}")
+    write_sidecar("canon/IMG_1", "11:11:11+03:00", canon)
+    _ = succeed("apply trip fuji/DSCF1=canon/IMG_1" + each("", " --discard-edits"))
+    expect_time("fuji/DSCF1", "2026-07-14T11:11:11+03:00")
+    expect snapshot()["canon/IMG_1.xmp"].text == xmp_of(canon, "2026-07-14T11:11:11+03:00")
+  })
+}
+
+test "a pair that would reverse the shooting order is refused" with scenarios {
+  with_phone(
+    () => expect_refusal(
+      "apply trip {from_phone} canon/IMG_2=2026-07-14T08:00Z",
+      "Canon EOS R6: these times would not keep its shooting order: "
+        + "canon/IMG_1 (2026-07-14T09:00:00) at 2026-07-14T10:03:07.450+02:00, "
+        + "and canon/IMG_2 (2026-07-15T09:00:00) at 2026-07-14T08:00:00+00:00",
+    )
+  )
+}
+
+test "two pictures that one camera shot at different times are no pair" with scenarios {
+  with_phone(() => {
+    expect_refusal("apply trip canon/IMG_1=canon/IMG_2", no_offset("canon/IMG_2"))
+    _ = succeed("apply trip {from_phone}")
+    expect_refusal("apply trip canon/IMG_1=canon/IMG_2", broken("canon/IMG_1", "canon/IMG_2"))
+  })
+}
+
+fn broken(picture: Str, other: Str) -> Text {
+  "{picture}: it can't take its time from {other}, since this command would then change that time"
+}
+
+test "what follows the last = is a time if it's empty or has a colon" with scenarios {
+  with_phone(() => {
+    rest = each("", "=", "=2026-07-14T10:03:07", "=10:03/PXL_1.DNG", "=2026-07-14/PXL_1=")
+    outcome = run_command("apply trip canon/IMG_1.CR3{rest}")
+    expect outcome.exit_code == 2 and outcome.stdout == "" and outcome.stderr.contains("offset")
+  })
+}
+
+test "anything else is a path" with scenarios {
+  with_phone(() => {
+    expect_refusal(
+      "apply trip canon/IMG_1=2026-07-14",
+      "2026-07-14: no picture with a capture time has this path in the folder",
+    )
+    shoot("a=b:c", "Leica", "2026-07-14T09:00:00")
+    _ = succeed("apply trip a=b:c=2026-07-14/PXL_1")
+    expect_time("a=b:c", "2026-07-14T10:03:07.450+02:00")
+  })
+}
+
+test "the help shows a pair" with scenarios {
+  with_tool(() => {
+    expect succeed(each("--help", "apply --help")).contains("PICTURE=OTHER")
+  })
+}
