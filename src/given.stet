@@ -27,9 +27,9 @@ pub Given is Shown, FromText {
 data Found { history: History, other: History? = none, truth: TrueTime? = none }
 
 // The results are in the command line's order, and each has its true time.
-fn resolve(given: [Given], histories: [History]) -> List<Found> {
+fn resolve(given: [Given], histories: [History], saved: Journal) -> List<Found> {
   var found = find_all(given, histories)
-  copy_times(edit found)
+  copy_times(edit found, saved)
   found
 }
 
@@ -74,25 +74,50 @@ fn known_by_camera(found: [Found]) -> Map<Text, List<Known>> {
   by_camera
 }
 
-fn copy_times(edit found: [Found]) {
+fn copy_times(edit found: [Found], saved: Journal) {
+  goals = foreseen_goals(found.filter_map(each => each.other), saved)
   var problems = List<Problem>()
   for edit pair in found {
-    other = pair.other else continue
-    pair.truth = TrueTime.of(other.picture.shown())
-    if other.picture.shows_two_times() {
-      _ = problems.push_unique(:two_times(other.picture.name))
+    other = pair.other?.picture else continue
+    pair.truth = TrueTime.of(final_time(other, goals))
+    if other.shows_two_times() and goal_for(other, goals) is none {
+      _ = problems.push_unique(:two_times(other.name))
     } else if pair.truth is none {
-      _ = problems.push_unique(:no_offset(other.picture.name))
+      _ = problems.push_unique(:no_offset(other.name))
     }
   }
 
   refuse_any(problems)
 }
 
+// The goals that the plan will have for these pictures, as it finishes an interrupted command.
+fn foreseen_goals(histories: [History], saved: Journal) -> List<Goal> {
+  var goals = List<Goal>()
+  for name, taken in histories.group_by(each => each.picture.camera) {
+    if not saved.unfinished.has(name) {
+      goals.append(taken.filter_map(each => stray_goal(each, saved)))
+    } else if saved.corrections.get(name) is some(known) {
+      goals.append(corrections(name, taken, known))
+    } else {
+      corrected = taken.filter(each => each.needs_undo())
+      goals.append(corrected.map(history => Goal { history, outcome: :restored }))
+    }
+  }
+
+  goals
+}
+
+fn goal_for(picture: Picture, goals: [Goal]) -> read Goal? {
+  goals.first_where(goal => goal.history.picture.name == picture.name)
+}
+
 // The capture time that a picture shows once these goals are met.
 fn final_time(picture: Picture, goals: [Goal]) -> Stamp {
-  goal = goals.first_where(each => each.history.picture.name == picture.name)
-  goal?.time() else picture.shown()
+  goal = goal_for(picture, goals) else return picture.shown()
+
+  // Undo leaves an editor's fraction and offset, if the sidecar already has the original second.
+  is_left = goal.outcome is :restored and goal.stale_sidecars().is_empty()
+  if is_left { picture.shown() } else { goal.time() }
 }
 
 fn refuse_broken_pairs(found: [Found], goals: [Goal]) {

@@ -1,5 +1,5 @@
 // Whole commands that take a true time from another picture.
-import server/scenarios { run_command, write_file }
+import server/scenarios { main_host, run_command, write_file }
 import ./images { Shot }
 import ./samples { xmp_of }
 import ./trip {
@@ -150,5 +150,47 @@ test "anything else is a path" with scenarios {
 test "the help shows a pair" with scenarios {
   with_tool(() => {
     expect succeed(each("--help", "apply --help")).contains("PICTURE=OTHER")
+  })
+}
+
+// Corrects a card that names no camera, and stops `command` before it has changed any picture.
+fn interrupt_card(original: Str, command: Str) {
+  shoot("card/1", "", original)
+  write_file("trip/card/2.xmp", xmp_of("", original) + " ".repeat(50_000))
+  _ = succeed("apply trip card/1=2026-07-14T10:00+02:00")
+  main_host().edit_disk(disk => { disk.free_bytes = 20_000 })
+  expect run_command(command).exit_code == 3
+  main_host().edit_disk(disk => { disk.free_bytes = 1_000_000 })
+}
+
+test "a pair takes the time that an interrupted command left for the other" with scenarios {
+  (command, time) = each(
+    ("apply trip card/1=2026-07-14/PXL_1", "2026-07-14T10:03:07.450+02:00"),
+    ("undo trip", "2026-07-14T09:00:00+05:00"),
+  )
+  folder = each("card", "Rome")
+  with_phone(() => {
+    interrupt_card("2026-07-14T09:00:00+05:00", command)
+    if folder != "card" { trip.move_path("card", folder) }
+    _ = succeed("apply trip canon/IMG_1={folder}/1")
+    expect_time("canon/IMG_1", time)
+    expect succeed("status trip").contains("first  {time}  {folder}/1\n")
+  })
+}
+
+test "a pair is refused if an interrupted undo takes the other's offset away" with scenarios {
+  with_phone(() => {
+    interrupt_card("2026-07-14T09:00:00", "undo trip")
+    expect_refusal("apply trip canon/IMG_1=card/1", no_offset("card/1"))
+  })
+}
+
+test "a pair takes an editor's offset that an interrupted undo leaves alone" with scenarios {
+  with_phone(() => {
+    interrupt_card("2026-07-14T09:00:00+05:00", "undo trip")
+    write_sidecar("card/1", "09:00:00+03:00", "")
+    _ = succeed("apply trip canon/IMG_1=card/1")
+    expect_time("canon/IMG_1", "2026-07-14T09:00:00+03:00")
+    expect snapshot()["card/1.xmp"].text == xmp_of("", "2026-07-14T09:00:00+03:00")
   })
 }

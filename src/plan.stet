@@ -46,7 +46,7 @@ pub fn make(album: Album, saved: Journal, request: Request, discards_edits: Bool
   joined = saved.with_records_joined(album.pictures)
   histories = history.trace_all(album.pictures, joined)
 
-  found: List<Found> = if request is :apply(given) { resolve(given, histories) } else { [] }
+  found: List<Found> = if request is :apply(given) { resolve(given, histories, saved) } else { [] }
   var during = with_request(joined, request, found, histories)
   var correcting = List<Goal>(), restoring = List<Goal>(), strays = List<Goal>()
   for name, taken in histories.group_by(each => each.picture.camera) {
