@@ -29,7 +29,7 @@ data Found { history: History, other: History? = none, truth: TrueTime? = none }
 // The results are in the command line's order, and each has its true time.
 fn resolve(given: [Given], histories: [History], saved: Journal) -> List<Found> {
   var found = find_all(given, histories)
-  copy_times(edit found, saved)
+  while found.any(each => each.truth is none) { copy_times(edit found, next_pairs(found), saved) }
   found
 }
 
@@ -74,15 +74,30 @@ fn known_by_camera(found: [Found]) -> Map<Text, List<Known>> {
   by_camera
 }
 
-fn copy_times(edit found: [Found], saved: Journal) {
-  goals = foreseen_goals(found.filter_map(each => each.other), saved)
+// A pair that has no time yet, by its place on the command line.
+data Waiting { at: Int, other: History }
+
+// A pair waits until the other picture's camera has all of its known times.
+fn next_pairs(found: [Found]) -> List<Waiting> {
+  var waiting = List<Waiting>()
+  for at, each in found {
+    if each.truth is none and each.other is some(other) { waiting.push(Waiting { at, other }) }
+  }
+
+  unsettled = Set.of(waiting.map(pair => found[pair.at].history.picture.camera))
+  ready = waiting.filter(pair => not unsettled.has(pair.other.picture.camera))
+  if ready.is_empty() { waiting } else { ready }
+}
+
+fn copy_times(edit found: [Found], pairs: [Waiting], saved: Journal) {
+  goals = foreseen_goals(pairs.map(pair => pair.other), known_by_camera(found), saved)
   var problems = List<Problem>()
-  for edit pair in found {
-    other = pair.other?.picture else continue
-    pair.truth = TrueTime.of(final_time(other, goals))
+  for pair in pairs {
+    other = pair.other.picture
+    found[pair.at].truth = TrueTime.of(final_time(other, goals))
     if other.shows_two_times() and goal_for(other, goals) is none {
       _ = problems.push_unique(:two_times(other.name))
-    } else if pair.truth is none {
+    } else if found[pair.at].truth is none {
       _ = problems.push_unique(:no_offset(other.name))
     }
   }
@@ -90,11 +105,18 @@ fn copy_times(edit found: [Found], saved: Journal) {
   refuse_any(problems)
 }
 
-// The goals that the plan will have for these pictures, as it finishes an interrupted command.
-fn foreseen_goals(histories: [History], saved: Journal) -> List<Goal> {
+// The goals that the plan will have for these pictures, from the known times that are asked for or
+// from an interrupted command.
+fn foreseen_goals(
+  histories: [History],
+  asked: Map<Text, List<Known>>,
+  saved: Journal,
+) -> List<Goal> {
   var goals = List<Goal>()
   for name, taken in histories.group_by(each => each.picture.camera) {
-    if not saved.unfinished.has(name) {
+    if asked.get(name) is some(known) {
+      goals.append(corrections(name, taken, known))
+    } else if not saved.unfinished.has(name) {
       goals.append(taken.filter_map(each => stray_goal(each, saved)))
     } else if saved.corrections.get(name) is some(known) {
       goals.append(corrections(name, taken, known))

@@ -194,3 +194,27 @@ test "a pair takes an editor's offset that an interrupted undo leaves alone" wit
     expect snapshot()["card/1.xmp"].text == xmp_of("", "2026-07-14T09:00:00+03:00")
   })
 }
+
+test "a pair takes the time that the same command gives the other, in any order" with scenarios {
+  var known: List<Text> = [from_phone, "canon/IMG_3=2026-07-16/PXL_2"]
+  known.insert(each(0..3), "fuji/DSCF1=canon/IMG_2")
+  with_phone(() => {
+    if each(false, true) { _ = succeed("apply trip canon/IMG_2=2026-07-15T20:00Z") }
+    command = "apply trip {known.join(" ")}"
+    _ = succeed(command)
+    expect_time("canon/IMG_2", "2026-07-15T10:03:17.450+02:00")
+    expect_time("fuji/DSCF1", "2026-07-15T10:03:17.450+02:00")
+
+    before = snapshot()
+    _ = succeed(command)
+    expect snapshot() == before
+  })
+}
+
+test "a pair takes the offset that the other ends with, and not the one that was typed for it"
+    with scenarios {
+  with_phone(() => {
+    _ = succeed("apply trip fuji/DSCF1=canon/IMG_3 canon/IMG_3=2026-07-16T08:00Z {from_phone}")
+    expect_time("fuji/DSCF1", "2026-07-16T10:00:00+02:00")
+  })
+}
