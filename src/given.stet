@@ -24,7 +24,12 @@ pub Given is Shown, FromText {
 }
 
 // A Given whose pictures have been found. A pair has no `truth` until it's copied from `other`.
-data Found { history: History, other: History? = none, truth: TrueTime? = none }
+data Found {
+  history: History,
+  other: History? = none,
+  truth: TrueTime? = none,
+  is_guess: Bool = false,  // whether it was copied while that time could still change
+}
 
 // The results are in the command line's order, and each has its true time.
 fn resolve(given: [Given], histories: [History], saved: Journal) -> List<Found> {
@@ -75,7 +80,7 @@ fn known_by_camera(found: [Found]) -> Map<Text, List<Known>> {
 }
 
 // A pair that has no time yet, by its place on the command line.
-data Waiting { at: Int, other: History }
+data Waiting { at: Int, other: History, is_guess: Bool = false }
 
 // A pair waits until the other picture's camera has all of its known times.
 fn next_pairs(found: [Found]) -> List<Waiting> {
@@ -86,7 +91,13 @@ fn next_pairs(found: [Found]) -> List<Waiting> {
 
   unsettled = Set.of(waiting.map(pair => found[pair.at].history.picture.camera))
   ready = waiting.filter(pair => not unsettled.has(pair.other.picture.camera))
-  if ready.is_empty() { waiting } else { ready }
+  if not ready.is_empty() { return ready }
+
+  // The cameras are waiting for each other, but no drift moves a picture whose own time is known.
+  timed = found.filter(each => each.truth is not none)
+  known = Set.of(timed.map(each => (each.history.picture.camera, each.history.original)))
+  fixed = waiting.filter(pair => known.has((pair.other.picture.camera, pair.other.original)))
+  if fixed.is_empty() { waiting.map(pair => Waiting { ..pair, is_guess: true }) } else { fixed }
 }
 
 fn copy_times(edit found: [Found], pairs: [Waiting], saved: Journal) {
@@ -95,6 +106,7 @@ fn copy_times(edit found: [Found], pairs: [Waiting], saved: Journal) {
   for pair in pairs {
     other = pair.other.picture
     found[pair.at].truth = TrueTime.of(final_time(other, goals))
+    found[pair.at].is_guess = pair.is_guess
     if other.shows_two_times() and goal_for(other, goals) is none {
       _ = problems.push_unique(:two_times(other.name))
     } else if found[pair.at].truth is none {
@@ -145,7 +157,11 @@ fn final_time(picture: Picture, goals: [Goal]) -> Stamp {
 fn refuse_broken_pairs(found: [Found], goals: [Goal]) {
   refuse_any(found.filter_map(pair => {
     (picture, other) = (pair.history.picture, (try pair.other).picture)
-    if final_time(picture, goals).instant() == final_time(other, goals).instant() { return none }
+    time = final_time(other, goals)
+
+    // Without this, A=B B=A could trade their offsets each time that it's repeated.
+    is_copy = not pair.is_guess or pair.truth == time
+    if is_copy and final_time(picture, goals).instant() == time.instant() { return none }
     Problem.broken_pair(picture.name, other.name)
   }))
 }

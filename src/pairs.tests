@@ -218,3 +218,45 @@ test "a pair takes the offset that the other ends with, and not the one that was
     expect_time("fuji/DSCF1", "2026-07-16T10:00:00+02:00")
   })
 }
+
+test "two cameras can take times from each other's known pictures" with scenarios {
+  with_phone(() => {
+    _ = succeed(
+      "apply trip fuji/DSCF1=canon/IMG_1 canon/IMG_3=fuji/DSCF2 "
+        + "{from_phone} fuji/DSCF2=2026-07-16/PXL_2"
+    )
+    expect_time(each("canon/IMG_1", "fuji/DSCF1"), "2026-07-14T10:03:07.450+02:00")
+    expect_time(each("canon/IMG_3", "fuji/DSCF2"), "2026-07-16T10:03:27.450+02:00")
+  })
+}
+
+test "a circle of pairs is refused if it would move a time that it has copied" with scenarios {
+  with_phone(
+    () => expect_refusal(
+      "apply trip {from_phone} fuji/DSCF1=canon/IMG_2 canon/IMG_3=canon/IMG_2",
+      broken("fuji/DSCF1", "canon/IMG_2")
+        + "\nshift-photo-times: "
+        + broken("canon/IMG_3", "canon/IMG_2"),
+    )
+  )
+}
+
+test "two pictures can't trade their times or their offsets" with scenarios {
+  with_tool(() => {
+    shoot("A", "Canon", "2026-07-14T10:00:00+02:00")
+    shoot("B", "Fuji", "2026-07-14T09:00:00" + each("+02:00", "+01:00"))
+    expect_refusal(
+      "apply trip A=B B=A",
+      "{broken("A", "B")}\nshift-photo-times: {broken("B", "A")}",
+    )
+  })
+}
+
+test "a circle of pairs that already agree is accepted" with scenarios {
+  with_tool(() => {
+    shoot("A", "Canon", "2026-07-14T10:00:00+02:00")
+    shoot("B", each("Canon", "Fuji"), "2026-07-14T10:00:00+02:00")
+    _ = succeed("apply trip " + each("A=A", "A=B", "A=B B=A"))
+    expect_time("A", "2026-07-14T10:00:00+02:00")
+  })
+}
