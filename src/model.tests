@@ -23,6 +23,8 @@ type KnownHours = List<(Choice, Hour)> where 2 <= it.size <= 3
 type Step =
   | correct(known: Choice, truth: Hour)
   | correct_drift(KnownHours)
+  | pair(Choice, other: Choice)
+  | pair_and_correct(Choice, other: Choice, known: Choice, truth: Hour)
   | undo
   | undo_camera(Choice)
   | add_picture(Hour, Folder, Camera)
@@ -43,6 +45,7 @@ data Shot {
   original: Int,  // in minutes, as is `corrected`
   corrected: Int? = none,
   as_left: List<trip.FileState>? = none,  // by an editor, if no command has covered it since
+  lacks_offset: Bool = false,
   untouched: List<trip.FileState>,
 }
 
@@ -54,7 +57,9 @@ fn Shot.camera(self) -> Text {
   if @model.is_empty() { "unnamed camera in ./{@folder.name}/" } else { @model }
 }
 
-fn Shot.settle(edit self, corrected: Int?) { (@corrected, @as_left) = (corrected, none) }
+fn Shot.settle(edit self, corrected: Int?) {
+  (@corrected, @as_left, @lacks_offset) = (corrected, none, false)
+}
 
 fn Shot.move_to(edit self, folder: Folder, stem: Str) {
   from = @name()
@@ -115,6 +120,37 @@ fn correct(edit shots: List<Shot>, hours: [(Choice, Hour)]) {
   }
 }
 
+// `typed` is for the same command to correct some other camera, which may be the other picture's.
+fn pair(edit shots: List<Shot>, choice: Choice, other_choice: Choice, typed: (Choice, Hour)?) {
+  shot = shots[choice % shots.size]
+  var command = "apply trip {shot.name()}={shots[other_choice % shots.size].name()}"
+  var after = copy shots
+  if typed is some((at, hour)) and shots[at % shots.size].camera() != shot.camera() {
+    command.add(" {shots[at % shots.size].name()}={at_minute(hour * 60)}")
+    shift_camera(edit after, shots[at % shots.size], hour * 60)
+  }
+
+  other = after[other_choice % shots.size]
+  if other.lacks_offset or (other.camera() == shot.camera() and other.original != shot.original) {
+    before = snapshot()
+    outcome = run_command(command)
+    reason = if other.lacks_offset { "has no offset" } else { "can't take its time" }
+    expect outcome.exit_code == 1 and outcome.stderr.contains(reason)
+    expect snapshot() == before
+    return
+  }
+
+  _ = succeed(command)
+  shift_camera(edit after, shot, other.corrected else other.original)
+  shots = after
+}
+
+fn shift_camera(edit shots: List<Shot>, known: Shot, truth: Int) {
+  for edit shot in shots {
+    if shot.camera() == known.camera() { shot.settle(shot.original + truth - known.original) }
+  }
+}
+
 // Each has a longer name than the last, so that their images differ in size as most real ones do.
 fn add_shot(edit shots: List<Shot>, hour: Int, folder: Folder, camera: Camera) {
   (model, original) = (camera.model, hour * 60)
@@ -138,6 +174,9 @@ fn take_step(edit shots: List<Shot>, step: Step) {
   match step {
     :correct(choice, truth) => correct(edit shots, [(choice, truth)])
     :correct_drift(hours) => correct(edit shots, hours)
+    :pair(choice, other) => pair(edit shots, choice, other, none)
+    :pair_and_correct(choice, other, known, truth) =>
+      pair(edit shots, choice, other, (known, truth))
     :undo => {
       _ = succeed("undo trip")
       for edit shot in shots { shot.settle(none) }
@@ -175,7 +214,7 @@ fn take_step(edit shots: List<Shot>, step: Step) {
       offset = if drops_offset and minute != shot.original { "" } else { "+02:00" }
       time = at_minute(minute).replace("+02:00", offset)
       write_file("trip/{shot.name()}.xmp", xmp_of(shot.model, time))
-      shot.as_left = shot.files()
+      (shot.as_left, shot.lacks_offset) = (shot.files(), offset.is_empty())
     }
   }
 }
@@ -186,7 +225,9 @@ fn check_steps(first_shots: [(Hour, Folder, Camera)], steps: [Step]) {
     for (hour, folder, camera) in first_shots { add_shot(edit shots, hour, folder, camera) }
     for step in steps + [Step.correct(1, 8), Step.correct(2, 8), Step.undo] {
       take_step(edit shots, step)
-      if step is not :correct(_, _) | :correct_drift(_) | :undo | :undo_camera(_) { continue }
+      is_command = step is :correct(_, _) | :correct_drift(_) | :undo | :undo_camera(_)
+        or step is :pair(_, _) | :pair_and_correct(_, _, _, _)
+      if not is_command { continue }
 
       for shot in shots {
         if shot.as_left is some(files) {
@@ -230,6 +271,15 @@ test "drift is followed between the known pictures and beyond them" with scenari
     :drop_note(1, true),
     :rename(1),
     :correct_drift(hours),
+  ])
+}
+
+test "any two pictures can be tried as a pair" with scenarios {
+  check_steps(mixed_shots, [
+    :correct(0, 10),
+    :drop_note(1, true),
+    :pair(each(0, 2), each(0..6)),
+    :pair_and_correct(4, 1, 5, 8),
   ])
 }
 

@@ -2,6 +2,8 @@
 import server/scenarios { main_host, run_command, write_file }
 import ./images { Shot }
 import ./samples { xmp_of }
+import ./sidecar
+import ./stamp { Stamp }
 import ./trip {
   expect_refusal, expect_time, lines, shoot, snapshot, succeed, with_tool, write_sidecar,
 }
@@ -258,5 +260,61 @@ test "a circle of pairs that already agree is accepted" with scenarios {
     shoot("B", each("Canon", "Fuji"), "2026-07-14T10:00:00+02:00")
     _ = succeed("apply trip " + each("A=A", "A=B", "A=B B=A"))
     expect_time("A", "2026-07-14T10:00:00+02:00")
+  })
+}
+
+// Three cameras each shot the same three scenes.
+type Index = Int where 0 <= it <= 2
+
+type Source =
+  | typed(second: Index, zone: Index)
+  | camera(Index)
+  | any_picture(camera: Index, scene: Index)
+
+data Operand { camera: Index, scene: Index, source: Source }
+
+fn Operand.name(self) -> Text { "{@camera}_{@scene}" }
+
+fn Operand.truth(self) -> Text {
+  match @source {
+    :typed(second, zone) => "2026-07-1{@scene}T10:00:0{second}+0{zone}:00"
+    :camera(camera) => "{camera}_{@scene}"
+    :any_picture(camera, scene) => "{camera}_{scene}"
+  }
+}
+
+fn shown(name: Str) -> Stamp {
+  sidecar.read(snapshot()["{name}.xmp"].text)?.shown else panic("it has a time")
+}
+
+test "any mix of pairs ends with each showing one moment, or changes nothing" (
+  first: Operand,
+  more: [Operand?; 3],
+) with scenarios {
+  set_time_limit(120s)
+  operands = [first] + more.filter_map(each => each)
+  with_tool(() => {
+    for camera in 0..3 {
+      for scene in 0..3 {
+        time = "2026-07-1{scene}T0{camera}:00:0{camera * scene}.25{["", "Z", "+01:00"][camera]}"
+        write_file("trip/{camera}_{scene}.xmp", xmp_of("Camera {camera}", time))
+      }
+    }
+
+    before = snapshot()
+    command = "apply trip " + operands.map(each => "{each.name()}={each.truth()}").join(" ")
+    exit_code = run_command(command).exit_code
+    if exit_code != 0 {
+      expect exit_code == 1 and snapshot() == before
+      return
+    }
+
+    for pair in operands.filter(each => each.source is not :typed(_, _)) {
+      expect shown(pair.name()).instant() == shown(pair.truth()).instant()
+    }
+
+    after = snapshot()
+    _ = succeed(command)
+    expect snapshot() == after
   })
 }
