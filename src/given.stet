@@ -31,8 +31,13 @@ data Found {
   is_guess: Bool = false,  // whether it was copied while that time could still change
 }
 
-// The results are in the command line's order, and each has its true time.
+// The results are in the command line's order.
 fn resolve(given: [Given], histories: [History], saved: Journal) -> List<Found> {
+  // No pair is left without a time.
+  claim if succeeds {
+    every each in result { each.truth is not none }
+  }
+
   var found = find_all(given, histories)
   while found.any(each => each.truth is none) { copy_times(edit found, next_pairs(found), saved) }
   found
@@ -154,7 +159,16 @@ fn final_time(picture: Picture, goals: [Goal]) -> Stamp {
   if is_left { picture.shown() } else { goal.time() }
 }
 
+spec fn ends_together(pair: Found, goals: [Goal]) -> Bool {
+  other = pair.other else return true
+  final_time(pair.history.picture, goals).instant() == final_time(other.picture, goals).instant()
+}
+
 fn refuse_broken_pairs(found: [Found], goals: [Goal]) {
+  claim if succeeds {
+    every pair in found { ends_together(pair, goals) }
+  }
+
   refuse_any(found.filter_map(pair => {
     (picture, other) = (pair.history.picture, (try pair.other).picture)
     time = final_time(other, goals)

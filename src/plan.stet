@@ -42,6 +42,12 @@ pub fn make(album: Album, saved: Journal, request: Request, discards_edits: Bool
     every goal in result.goals { result.during.pictures.has(goal.history.picture.name) }
   }
 
+  // The two pictures of each pair end with the same moment. That's checked on every call.
+  claim if succeeds and request is :apply(given) {
+    traced = history.trace_all(album.pictures, saved.with_records_joined(album.pictures))
+    every pair in resolve(given, traced, saved) { ends_together(pair, result.goals) }
+  }
+
   refuse_any(album.problems)
   joined = saved.with_records_joined(album.pictures)
   histories = history.trace_all(album.pictures, joined)
