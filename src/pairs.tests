@@ -75,6 +75,18 @@ test "pairs correct drift, mix with typed times, and outlast the other's undo" w
   })
 }
 
+test "another camera's picture of the same name and second doesn't become a copy or an export"
+    with scenarios {
+  with_phone(() => {
+    trip.move_path("2026-07-14/PXL_1.DNG", "phone/IMG_1.DNG")
+    if each(false, true) { write_sidecar("phone/IMG_1", "10:03:07.45+02:00", "") }
+    _ = succeed("apply trip canon/IMG_1=phone/IMG_1")
+    expect succeed("apply trip canon/IMG_1=phone/IMG_1")
+      == "Canon EOS R6: changed 0 of 3 pictures, shift +1:03:07.450\n"
+    expect succeed("status trip").contains("Google Pixel 8: 2 pictures, not corrected")
+  })
+}
+
 test "the other picture has to be there, and have an offset" with scenarios {
   with_phone(() => {
     expect_refusal(
