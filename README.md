@@ -21,6 +21,11 @@ and are best taken from the two ends of the trip. `--dry-run` shows each change 
     shift-photo-times apply trip canon/IMG_1.CR3=2026-07-14T10:00:00+02:00 \
       fuji/DSCF1.JPG=2026-07-14T12:00:00+02:00 fuji/DSCF3.JPG=2026-07-16T12:00:00+02:00
 
+If you shot the same scene with a clock that's right, such as your phone's, name that picture in place
+of a time, as PICTURE=OTHER:
+
+    shift-photo-times apply trip canon/IMG_1.CR3=phone/PXL_1.jpg
+
 To replace a camera's correction, or to extend it to pictures that you've added, apply again. Other
 cameras keep theirs. To finish an interrupted command, or to restore one camera's or all original times:
 
@@ -61,6 +66,19 @@ about 900 MB, or 1.4 GB once their JPEGs had become another 100,000. Real images
 read the Exif data and up to 48 KiB more of each. It's much slower if thousands of pictures share
 one second, have no images that tell them apart, and were all renamed or copied since the last
 `apply`. That took about 15 s for 4,000, and grows with the square of their number.
+
+### Pairs of pictures
+PICTURE=OTHER says that the two were shot at the same moment. PICTURE's true time is OTHER's capture
+time, with its fraction and its offset, and counts just as a typed one does. You can mix the two forms.
+OTHER is named as PICTURE is, but its path can't hold a colon or an `=`. Naming it doesn't change it.
+
+If OTHER has been corrected, or the same command corrects it, its corrected time counts. The time is
+copied, so correcting or undoing OTHER's camera later leaves PICTURE as it is. A pair is refused if
+OTHER's time has no offset from UTC, if its sidecars show different times, or if pairs go round in a circle
+and would change a time that they copy, as `A=B B=A` or two shots from one camera can.
+
+If either picture names no camera, and OTHER has no dated sidecar and a file name that begins with
+PICTURE's, later commands take OTHER for an export of PICTURE (see below). Rename it to avoid that.
 
 ### Pictures straight from the card
 If no sidecar gives a picture's capture time, it's the DateTimeOriginal in its images' Exif data, with
@@ -140,6 +158,9 @@ modification times. NOTES.md has the other rules. They can be wrong, so look at 
   marked as finished before the call that syncs the pictures has succeeded.
 
 ## What's checked as it runs
+- The two pictures of each pair are planned to end with the same moment, or the command is refused. It's
+  proved that no plan skips that check for a pair that was found. Finding the pairs' pictures, and telling
+  what time a plan leaves each one showing, is only tested.
 - Each new or rewritten sidecar reads back with the planned time. After an undo that's the original
   second, or no time if it had gained one. It's proved that a sidecar's draft holds just that checked
   text, and that a dated sidecar only counts as needing no rewrite if it already shows that time.
@@ -165,6 +186,9 @@ modification times. NOTES.md has the other rules. They can be wrong, so look at 
 - Telling exports from new shots, and keeping an earlier release's corrections under a camera's new name.
 - A correction is refused above a folder that has one, and an image that missed an undo gets its time
   back once it returns.
+- A pair takes the time that OTHER ends with, also when that command corrects it or finishes interrupted
+  work on it. Simple pairs are compared with the plain model, and generated mixes of pairs and typed times
+  are read back from the sidecars and repeated.
 - Drift is spread evenly between the known pictures.
 - Undo warns of the pictures whose modification times it can't give back. If you've corrected both a
   folder and one inside it, undoing both gives everything back, in either order.

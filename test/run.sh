@@ -16,12 +16,13 @@ shoot() {
 END
 }
 
-mkdir -p trip/canon trip/fuji
+mkdir -p trip/canon trip/fuji trip/phone
 shoot canon/IMG_1 'Canon EOS R6' 2026-07-14T09:00:00
 shoot canon/IMG_2 'Canon EOS R6' 2026-07-15T23:30:00
 shoot fuji/DSCF1 X-T5 2026-07-14T12:00:00
 shoot fuji/DSCF2 X-T5 2026-07-15T12:00:10
 shoot fuji/DSCF3 X-T5 2026-07-16T12:00:20
+shoot phone/PXL_1 'Pixel 8' 2026-07-14T10:03:07.45+02:00
 cp -a trip untouched
 
 # expect_time NAME TIME
@@ -40,6 +41,10 @@ diff -r untouched trip
 "$PROGRAM" resume trip
 expect_time canon/IMG_2 2026-07-16T00:30:00+02:00
 expect_time fuji/DSCF2 2026-07-15T12:00:00+02:00
+
+"$PROGRAM" apply trip canon/IMG_1.CR3=phone/PXL_1.jpg
+expect_time canon/IMG_1 2026-07-14T10:03:07.450+02:00
+diff -r untouched/phone trip/phone
 
 "$PROGRAM" undo trip "Canon EOS R6"
 diff -r untouched/canon trip/canon
