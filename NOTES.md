@@ -79,6 +79,7 @@
   tied.
 - A pair takes the time that OTHER has once the command is done, to the millisecond. That includes a
   correction or an undo that an interrupted command left for it.
+- A pair is refused if OTHER's sidecars would be left with different seconds or different offsets.
 - In a circle of pairs, an OTHER that has a known time of its own gives that. Otherwise each pair that's
   left takes OTHER's time as it would be without them, and is refused if that time or its offset changes.
 - A sidecar that the tool made counts as edited if any byte has changed, even with `--discard-edits`.

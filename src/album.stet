@@ -54,7 +54,7 @@ pub fn Picture.shown(self) -> Stamp {
 }
 
 pub fn Picture.shows_two_times(self) -> Bool {
-  @sidecars.any(each => not each.contents.shown.shows_same_second(@shown()))
+  stamp.disagree(@sidecars.map(each => each.contents.shown))
 }
 
 // Returns none unless the file is one of its sidecars with a time.

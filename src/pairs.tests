@@ -101,10 +101,30 @@ test "the other picture's sidecars have to agree, even once it's corrected" with
   with_phone(() => {
     if each(false, true) { _ = succeed("apply trip {from_phone}") }
     write_sidecar("canon/IMG_1.CR3", "08:00:00+02:00", canon)
-    expect_refusal(
-      "apply trip fuji/DSCF1=canon/IMG_1",
-      "canon/IMG_1: its sidecars give different times. If they're two pictures, rename one",
-    )
+    expect_refusal("apply trip fuji/DSCF1=canon/IMG_1", two_times("canon/IMG_1"))
+  })
+}
+
+fn two_times(name: Str) -> Text {
+  "{name}: its sidecars give different times. If they're two pictures, rename one"
+}
+
+test "the other picture's sidecars may leave its offset out, but can't give two" with scenarios {
+  first = each("", "+02:00", "+05:00")
+  second = each("", "+02:00", "+05:00")
+  offsets = Set.of([first, second].filter(offset => not offset.is_empty())).keys()
+  with_phone(() => {
+    write_sidecar("phone/1", "10:00:00{first}", "Phone")
+    write_sidecar("phone/1.JPG", "10:00:00{second}", "Phone")
+    command = "apply trip canon/IMG_1=phone/1"
+    match offsets {
+      [] => expect_refusal(command, no_offset("phone/1"))
+      [offset] => {
+        _ = succeed(command)
+        expect_time("canon/IMG_1", "2026-07-14T10:00:00{offset}")
+      }
+      else => expect_refusal(command, two_times("phone/1"))
+    }
   })
 }
 

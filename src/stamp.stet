@@ -101,3 +101,9 @@ pub fn combine(times: [Stamp]) -> Stamp {
 
   whole
 }
+
+// Whether they give two seconds or two offsets. One that lacks an offset agrees with any.
+pub fn disagree(times: [Stamp]) -> Bool {
+  Set.of(times.map(each => each.second())).size > 1
+    or Set.of(times.filter_map(each => each.offset)).size > 1
+}
