@@ -53,8 +53,9 @@ pub fn Picture.shown(self) -> Stamp {
   @exif_time else stamp.combine(@sidecars.map(each => each.contents.shown))
 }
 
-pub fn Picture.shows_two_times(self) -> Bool {
-  stamp.disagree(@sidecars.map(each => each.contents.shown))
+// The time in each of its sidecars, or else the one in its Exif data.
+pub fn Picture.times(self) -> List<Stamp> {
+  if @exif_time is some(time) { [time] } else { @sidecars.map(each => each.contents.shown) }
 }
 
 // Returns none unless the file is one of its sidecars with a time.

@@ -112,7 +112,7 @@ fn copy_times(edit found: [Found], pairs: [Waiting], saved: Journal) {
     other = pair.other.picture
     found[pair.at].truth = TrueTime.of(final_time(other, goals))
     found[pair.at].is_guess = pair.is_guess
-    if other.shows_two_times() and goal_for(other, goals) is none {
+    if stamp.disagree(final_times(other, goals)) {
       _ = problems.push_unique(:two_times(other.name))
     } else if found[pair.at].truth is none {
       _ = problems.push_unique(:no_offset(other.name))
@@ -146,17 +146,14 @@ fn foreseen_goals(
   goals
 }
 
-fn goal_for(picture: Picture, goals: [Goal]) -> read Goal? {
-  goals.first_where(goal => goal.history.picture.name == picture.name)
+// The times that a picture shows once these goals are met.
+fn final_times(picture: Picture, goals: [Goal]) -> List<Stamp> {
+  goal = goals.first_where(each => each.history.picture.name == picture.name)
+  goal?.final_times() else picture.times()
 }
 
-// The capture time that a picture shows once these goals are met.
 fn final_time(picture: Picture, goals: [Goal]) -> Stamp {
-  goal = goal_for(picture, goals) else return picture.shown()
-
-  // Undo leaves an editor's fraction and offset, if the sidecar already has the original second.
-  is_left = goal.outcome is :restored and goal.stale_sidecars().is_empty()
-  if is_left { picture.shown() } else { goal.time() }
+  stamp.combine(final_times(picture, goals))
 }
 
 spec fn ends_together(pair: Found, goals: [Goal]) -> Bool {

@@ -18,6 +18,16 @@ pub fn Goal.time(self) -> Stamp {
   }
 }
 
+// The times that the picture is left showing. Undo gives each sidecar its own fraction and offset.
+pub fn Goal.final_times(self) -> List<Stamp> {
+  picture = @history.picture
+  if @outcome is :corrected(time) { return [time] }
+
+  kept = picture.sidecars.filter(each => not @removes(each.path) and not @history.has_gained(each))
+  if kept.is_empty() { return [picture.exif_time else @history.original] }
+  kept.map(each => each.contents.restored_time(@history.original))
+}
+
 pub fn Goal.modified_time(self, file: File) -> FileTime {
   // Whichever of a corrected picture's files it is, it gets the very instant that the sidecar
   // shows.

@@ -229,6 +229,26 @@ test "a pair takes an editor's offset that an interrupted undo leaves alone" wit
   })
 }
 
+test "a pair ends alike whether it finishes the other's undo or comes after it" with scenarios {
+  set_time_limit(120s)
+  times = ["09:00:00+02:00", "09:00:00.5+05:00", "09:00:00"]
+  (first, second, rewritten) = (each(0..3), each(0..3), each(0..4))
+  var endings = List<(Int, Text, Stamp)>()
+  for is_resumed in [false, true] {
+    with_tool(() => {
+      shoot("canon/IMG_1", canon, "2026-07-14T09:00:00")
+      write_sidecar("card/1.CR3", times[first], "")
+      interrupt_card("2026-07-14T{times[second]}", "undo trip")
+      if times.get(rewritten) is some(time) { write_sidecar("card/1.CR3", time, "") }
+      if is_resumed { _ = succeed("resume trip") }
+      outcome = run_command("apply trip canon/IMG_1=card/1")
+      endings.push((outcome.exit_code, outcome.stderr, shown("canon/IMG_1")))
+    })
+  }
+
+  expect endings[0] == endings[1]
+}
+
 test "a pair takes the time that the same command gives the other, in any order" with scenarios {
   var known: List<Text> = [from_phone, "canon/IMG_3=2026-07-16/PXL_2"]
   known.insert(each(0..3), "fuji/DSCF1=canon/IMG_2")

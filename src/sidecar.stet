@@ -15,6 +15,7 @@ pub data Sidecar {
   shown: Stamp,  // the capture time that it has now
   note: Note?,
   origin: Origin = :own,
+  former: Stamp? = none,  // what its note says was in the place of `shown`
 }
 
 // How a sidecar came by its capture time, as far as its note says.
@@ -34,6 +35,12 @@ pub fn Sidecar.has_new_offset(self) -> Bool {
     and @shown.offset is not none
     and @shown.offset != note.corrected.offset
     and @shown != note.original
+}
+
+// The capture time that `restore` gives it, unless that takes a gained time out.
+pub fn Sidecar.restored_time(self, original: Stamp) -> Stamp {
+  if @former is some(former) and former.shows_same_second(original) { return former }
+  if @shown.shows_same_second(original) { @shown } else { original }
 }
 
 pub type Damaged = not_utf8 | malformed(offset: Size) | repeated(name: Text) | bad_note
@@ -77,11 +84,14 @@ pub fn read(bytes: [u8]) -> Sidecar? {
   note = document.note()
   times = document.times()
   if times.is_empty() and note is not none { fail Damaged.bad_note }
+  capture = try times.first()
+  former = document.value(note_namespace, capture.field.note_tag())
   Sidecar {
     camera: document.camera(),
-    shown: (try times.first()).stamp,
+    shown: capture.stamp,
     note,
     origin: document.origin(),
+    former: if former is some(text) { Stamp.parse(text) } else { none },
   }
 }
 

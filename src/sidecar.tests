@@ -73,11 +73,21 @@ test "corrections leave no trace of one another, and undo gives back every byte"
     corrected = stamp_of(time.text)
     text = correct(text, original, corrected)
     expect text == correct(before, original, corrected)
-    expect read(text)
-      == Sidecar { camera: Naming {}, shown: corrected, note: Note { original, corrected } }
+    note = Note { original, corrected }
+    expect read(text) == Sidecar { camera: Naming {}, shown: corrected, note, former: original }
   }
 
   expect restore(text, original) == before
+}
+
+test "the time that undo will give a sidecar is foreseen, with or without its note" {
+  original = stamp_of(each(Time.all).text)
+  var text = xmp_of("A", each(Time.all).text)
+  if each(false, true) {
+    text = correct(text, original, stamp_of(each(Time.all).text))
+  }
+
+  expect read(restore(text, original))?.shown == read(text)?.restored_time(original)
 }
 
 test "a note that an editor has turned into elements is still found and removed" {
@@ -170,8 +180,14 @@ fn made_for(time: Str) -> Text { create(odd_camera, stamp_of(noon), stamp_of(tim
 
 test "a new sidecar has the time, the camera and the note, and stays the tool's when it's corrected" {
   note = Note { original: stamp_of(noon), corrected: stamp_of(evening) }
-  expect read(made_for(evening))
-    == Sidecar { camera: odd_camera, shown: note.corrected, note, origin: :made }
+  expect read(made_for(evening)) == Sidecar {
+    camera: odd_camera,
+    shown: note.corrected,
+    note,
+    origin: :made,
+    former: note.original,
+  }
+
   expect to_evening(made_for("2020-01-01T00:00Z")) == made_for(evening)
 }
 
