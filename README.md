@@ -74,8 +74,9 @@ OTHER is named as PICTURE is, but its path can't hold a colon or an `=`. Naming 
 
 If OTHER has been corrected, or the same command corrects it, its corrected time counts. The time is
 copied, so correcting or undoing OTHER's camera later leaves PICTURE as it is. A pair is refused if
-OTHER's time has no offset from UTC, if its sidecars show different times, or if pairs go round in a circle
-and would change a time that they copy, as `A=B B=A` or two shots from one camera can.
+OTHER's time has no offset from UTC, if its sidecars show different seconds or offsets, or if pairs go round
+in a circle and would change a time that they copy, as `A=B B=A` or two shots from one camera can.
+Among 100,000 pictures each pair adds about 4 ms, and a command with 10,000 of them took about 50 s.
 
 If either picture names no camera, and OTHER has no dated sidecar and a file name that begins with
 PICTURE's, later commands take OTHER for an export of PICTURE (see below). Rename it to avoid that.
@@ -188,7 +189,7 @@ modification times. NOTES.md has the other rules. They can be wrong, so look at 
   back once it returns.
 - A pair takes the time that OTHER ends with, also when that command corrects it or finishes interrupted
   work on it. Simple pairs are compared with the plain model, and generated mixes of pairs and typed times
-  are read back from the sidecars and repeated.
+  are read back from the sidecars and repeated. 2,500 pairs are tried with a real kill.
 - Drift is spread evenly between the known pictures.
 - Undo warns of the pictures whose modification times it can't give back. If you've corrected both a
   folder and one inside it, undoing both gives everything back, in either order.
