@@ -123,51 +123,66 @@ modification times. NOTES.md has the other rules. They can be wrong, so look at 
   So give every command the same folder.
 
 ## What's proved
+These rules start from the pictures, cameras and times that the tool has found. Finding them, which
+includes reading sidecars and their notes and turning your command line into known times, is only tested.
+
+**The corrected times**
 - The times worked out for a camera never reverse two of its pictures, and a picture whose time you
-  gave gets that time. Known times that disagree with the camera about which came first are refused,
-  and no others count as out of order. The other reasons to refuse are only tested.
-- One known time shifts all of those pictures alike. With more, no shift is further outside the range
-  of the known shifts than that range is wide.
-- Each of those pictures is paired with the time that was worked out for it, and the plan uses the
-  known times of the picture's own camera. Finding all of a camera's pictures, and turning your
-  command line into known times, is only tested.
+  gave gets that time. A picture that's wrongly counted as another camera's isn't covered.
+- Known times are refused as out of order just when they disagree with the camera about which came
+  first. The other reasons to refuse are only tested.
+- One known time shifts all of a camera's pictures alike. With more, drift is limited: if the known
+  shifts are from 10 to 12 minutes, every shift is from 8 to 14, which is that range again on each side.
+- Each picture is planned to get the time that was worked out for it, from its own camera's known times.
+  That's only tested for one that changed cameras, as by a move, while a command was unfinished.
 - A correction starts from the time in the sidecar's note, or else the one in the picture's journal
-  record, and only otherwise from the time that it shows. Reading the note, and making one time of
-  several sidecars' times, is only tested. An image with no dated sidecar starts from the time that was
-  found for it, whichever record it gets. That this is its Exif time is only tested.
-- Whatever bytes an image holds, reading its Exif data ends, and doesn't crash. That's proved of an image
-  in memory. That a large file is read quickly is only tested.
-- A picture with a dated sidecar is never matched to the record of another named camera, unless one of
-  the two names only lacks parts of the other, or only its Exif data differs. Nor is it matched to one
-  whose original isn't that in its note. With no note, it has to share two of the record's file name,
-  times and images. Where the record has digests, only an image with one of them counts, so a new picture
-  with its own file name and images is never matched to it. A time and the size of its only image never
-  make it a copy. A picture that still has the path, camera and note that a correction left it with is
-  always matched. That any other is, and to the right one of several that fit, is only tested, as are
-  making the digests, the helpers that list a picture's images and compare its times and its camera's
-  name, and following an image that's parted from its sidecar.
-- Only the files of the plan's pictures are given a modification time, and a batch of pictures that
-  succeeds leaves out none but the sidecars that it removes. A corrected picture's files, and its new
-  sidecar, get its corrected capture time. An undone one's get the times in its record, which a later
-  correction keeps. That call never sets permissions, an owner or an access time. Saving records, and
-  updating them for copies, for renamed or missing files or after another folder's undo, is only tested.
+  record, and only otherwise from the time that it shows. An image with no dated sidecar starts from
+  the time that was read from it, whatever the journal says.
+
+**Which journal record a picture gets**
+
+This covers pictures with a dated sidecar. That a moved or edited picture finds its record, and the
+right one of several, is only tested. So is following an image that's parted from its sidecar, making
+digests, and comparing times and cameras' names.
+- A picture that still has the path, camera and note that a correction left it with always gets a record.
+- It never gets the record of another named camera, unless one name only lacks parts of the other, or
+  only its Exif data differs.
+- With a note, it only gets a record with the same original time. Nothing is proved about whether the
+  images beside that sidecar are still the ones that it was written for.
+- With no note, it has to share two of these with the record: its file name, a time, and an unchanged
+  image. So a new picture with its own file name and images never gets another's record.
+- In an earlier release's record, an image's size stands in for its contents. Two pictures only share
+  such a record if at least one of them has more in common with it than a time and one size.
+
+**Your files**
 - The only files that it writes, replaces or removes are its own drafts, its journal and those whose
   names end in .xmp. So an image's bytes never change.
-- A new sidecar's draft is only put in place by a call that replaces nothing.
 - `status`, a dry run and a refused command change no file.
-- No picture is touched before a journal with a record under its name is saved, and the journal isn't
-  marked as finished before the call that syncs the pictures has succeeded.
+- The step that puts a new sidecar in place can't replace a file.
+- Only the files of the pictures that a command plans to correct or undo are given a modification time.
+  That step never sets permissions, an owner or an access time.
+- A corrected picture's files, and its new sidecar, get its corrected capture time as their modification
+  time. An undone one's get the times in its record, which a later correction keeps. That the record has
+  the right times, as for a copy or a renamed file or after another folder's undo, is only tested.
+- Pictures are changed in batches, and a batch that succeeds has set the modification time of every file
+  that it keeps. That every batch is run, and that each sidecar's new text takes its place, is only tested.
+- No picture is touched before the step that saves a record of it has succeeded, and the journal isn't
+  marked as finished before the step that syncs the pictures has. What those two steps put on the disk
+  is only tested.
+- Whatever bytes an image holds, reading its Exif data ends, and doesn't crash. That's proved of an image
+  in memory. That a large file is read quickly is only tested.
 
 ## What's checked as it runs
 - The two pictures of each pair are planned to end with the same moment, or the command is refused. It's
-  proved that no plan skips that check for a pair that was found. Finding the pairs' pictures, and telling
-  what time a plan leaves each one showing, is only tested.
-- Each new or rewritten sidecar reads back with the planned time. After an undo that's the original
-  second, or no time if it had gained one. It's proved that a sidecar's draft holds just that checked
-  text, and that a dated sidecar only counts as needing no rewrite if it already shows that time.
+  proved that no plan skips that check. Finding the two pictures, and the time that each will show, is
+  only tested, and the check can't catch a mistake there.
+- The tool reads each new or rewritten sidecar's text back, and checks that it has the planned time.
+  After an undo that's the original second, or no time if it had gained one. It's proved that only that
+  checked text is written, and that a dated sidecar only counts as needing no rewrite if it already
+  shows that time.
 - A sidecar that undo removes still matches the checksum in its note, both before and after it's taken
   from its place. It's proved that taking one away never skips either check.
-- Each sidecar hasn't changed before it's replaced.
+- A sidecar is only replaced if it hasn't changed since it was read.
 - The disk stored each modification time to within two seconds. It's proved that no file of a batch
   escapes that check.
 
