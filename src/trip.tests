@@ -189,3 +189,7 @@ pub fn expect_refusal(arguments: Str, reason: Str) {
   expect run_command(arguments) == CommandResult { exit_code: 1, stderr: errors([reason]) }
   expect snapshot() == before
 }
+
+pub fn shares_name(path: Str) -> Text {
+  "{path}: it shares its name with another shot's sidecar. Rename or move one of them"
+}
