@@ -1,12 +1,13 @@
 // Images that have taken the name of another shot's sidecar since a correction.
-import server/scenarios { remove_file, write_file }
+import server/scenarios { remove_file, run_command, write_file }
 import ./images { Shot, nikon }
 import ./names
-import ./samples { xmp_with }
+import ./samples { stamp_of, xmp_with }
 import ./trip {
   expect_refusal, expect_time, move_path, shares_name, snapshot, succeed, with_tool, write_image,
   write_sidecar,
 }
+import ./sidecar
 
 const half_hour_on = "apply trip DSC_1=2026-07-14T09:30Z"
 
@@ -121,4 +122,126 @@ test "a shot's two images can meet, though a sidecar left out their fraction and
     move_path(from, to)
     _ = succeed(each(half_hour_on, "undo trip"))
   })
+}
+
+// The first two are a burst.
+table Frame | hour: Str | subseconds: Str {
+  first     | "09"      | "00"
+  second    | "09"      | "50"
+  third     | "10"      | "00"
+}
+
+fn Frame.time(self, minute: Int) -> Text { "{@hour}:{minute.zero_pad(2)}:00.{@subseconds}Z" }
+
+table Part | suffix: Str {
+  raw      | ".NEF"
+  preview  | ".JPG"
+}
+
+// The last number is free at first.
+type Number = Int where 0 <= it <= 3
+type Start = no_sidecar | rating | dated
+data Setup { start: Start, has_preview: Bool }
+
+type Step =
+  | trade(Number, Number, only: Part?)
+  | correct(is_replaced: Bool)
+  | correct_other_camera
+  | undo_other_camera
+
+type Steps = List<Step> where it.size <= 6
+
+// An image, and where it is now.
+data Image { frame: Frame, home: Text, path: Text }
+
+fn Image.is_beside_other_sidecar(self) -> Bool {
+  text = snapshot().get(names.sidecar_for(@path))?.text else return false
+  note = sidecar.read(text)?.note else return false
+  note.original.wall != stamp_of("2026-07-14T{@frame.time(0)}").wall
+}
+
+fn trade(edit images: List<Image>, one: Str, other: Str) {
+  for (from, to) in [(one, "aside"), (other, one), ("aside", other)] {
+    edit image = images.first_where(each => each.path == from) else continue
+    move_path(from, to)
+    image.path = to
+  }
+}
+
+fn shoot_frames(setups: [Setup; 3]) -> List<Image> {
+  var images = List<Image>()
+  for at, frame in Frame.all {
+    for part in Part.all.filter(part => part is :raw or setups[at].has_preview) {
+      path = "{at}{part.suffix}"
+      write_image(path, "{frame.hour}:00:00", Shot { subseconds: frame.subseconds })
+      images.push(Image { frame, home: path, path })
+    }
+
+    match setups[at].start {
+      :no_sidecar => {}
+      :rating => write_file("trip/{at}.xmp", xmp_with("xmp:Rating='4'"))
+      :dated => write_sidecar("{at}", frame.time(0), nikon)
+    }
+  }
+
+  images
+}
+
+// Returns false if the command is refused, which it may only be while two shots share a name.
+fn try_command(command: Str, images: [Image]) -> Bool {
+  is_misplaced = images.any(image => image.is_beside_other_sidecar())
+  is_mixed = images
+    .group_by(image => copy names.picture_of(image.path))
+    .any((_, together) => together.any(image => image.frame != together[0].frame))
+  before = snapshot()
+  outcome = run_command(command)
+  if outcome.exit_code == 0 and not is_misplaced { return true }
+
+  expect outcome.exit_code == 1 and outcome.stderr.contains("another shot's sidecar")
+  expect (is_misplaced or is_mixed) and snapshot() == before
+  false
+}
+
+fn check_renumbering(setups: [Setup; 3], steps: [Step]) {
+  with_tool(() => {
+    write_image("known.NEF", "08:00:00")
+    trip.shoot("fuji", "X-T5", "2026-07-14T05:00:00")
+    var images = shoot_frames(setups)
+    untouched = snapshot()
+    for step in [Step.correct(false)] + steps {
+      match step {
+        :trade(one, other, only) => for part in Part.all {
+          if one != other and (only else part) == part {
+            trade(edit images, "{one}{part.suffix}", "{other}{part.suffix}")
+          }
+        }
+        :correct(is_replaced) => {
+          minute = if is_replaced { 40 } else { 30 }
+          _ = try_command("apply trip known=2026-07-14T08:{minute}Z", images)
+        }
+        :correct_other_camera =>
+          expect run_command("apply trip fuji=2026-07-14T06:00Z").exit_code == 0
+        :undo_other_camera => expect run_command("undo trip X-T5").exit_code == 0
+      }
+
+      files = snapshot()
+      for image in images {
+        own = [30, 40].map(minute => stamp_of("2026-07-14T{image.frame.time(minute)}").file_time())
+        expect own.has(files[image.path].modified)
+      }
+    }
+
+    _ = try_command("undo trip", images)
+    for at in 0..images.size { trade(edit images, images[at].path, images[at].home) }
+    _ = succeed("undo trip")
+    expect snapshot() == untouched
+  })
+}
+
+test "however images are renumbered, each only ever gets its own shot's times" (
+  setups: [Setup; 3],
+  steps: Steps,
+) with scenarios {
+  set_time_limit(300s)
+  check_renumbering(setups, steps)
 }
