@@ -29,6 +29,7 @@
 14. A picture gets the same corrected time whether its original came from a sidecar or from Exif data.
 15. No image, however damaged, makes the tool crash or hang.
 16. Once `apply` has succeeded, the two pictures of each pair that I gave it show the same moment.
+17. Renumbering corrected images never gives one the times of a shot from another moment.
 
 ## Other rules
 - A sidecar is an XMP file. One that's named after a file of any kind, as MVI_2.AVI.xmp is, belongs
@@ -68,6 +69,14 @@
 - If several pictures fit one record, the closest gets it: by their images, then their modification
   times, their corrections, their names and last their notes. The others are new, unless they're
   copies of it. Two that differ in none of these ways may get each other's modification times.
+- A picture with another shot's image also stops any command that would finish interrupted work on it,
+  and `--discard-edits` doesn't help. Originals that differ only in the fraction or the offset are two
+  times, unless one just lacks an offset, or a fraction that its image's Exif data has.
+- An uncorrected picture has another shot's image too, if a corrected image has left its own picture for
+  it, and its time isn't one that that picture had or that its images show. If it has a dated sidecar,
+  that only counts while the image's own sidecar is still in the folder. An empty file is no shot's.
+- With no digest, an image is known by its size and its modification time. With no record, it counts as
+  new unless it has the corrected modification time.
 - If the parts of one shot trade images, each record stays with its sidecar.
 - An image that the tool isn't allowed to read gets no digest. That's a failure if its picture may be
   in the journal, and has moved or lost its note or its camera's name.

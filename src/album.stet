@@ -27,8 +27,9 @@ pub data Picture {
   camera: Text,
   files: List<File>,  // its sidecars among them
   sidecars: List<SidecarFile>,
-  naming: Naming = Naming {},  // all that its files say of its camera
-  exif_time: Stamp? = none,    // only if no sidecar has a time
+  naming: Naming = Naming {},     // all that its files say of its camera
+  exif_time: Stamp? = none,       // only if no sidecar has a time
+  exif: Map<Text, Exif> = Map(),  // by the image's path, if it has been read
 } where sidecars.is_empty() == (exif_time is not none)
 
 // The files that share a name, when none of them is a sidecar with a time.

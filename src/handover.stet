@@ -7,6 +7,7 @@ import ./history { History }
 import ./journal { Journal, PartedImage, Record }
 import ./names
 import ./parted
+import ./strangers
 
 // An image in a record that no picture has.
 pub data Taken { name: Text, suffix: Text }
@@ -191,7 +192,12 @@ fn Pairing.changes(self, holders: [Holder], histories: [History]) -> Changes {
 
 // The picture keeps its own time, and its own camera if that isn't the record's.
 fn first_record(taker: History, giver: Record) -> Record {
-  var record = Record { camera: taker.picture.camera, original: taker.original }
+  var record = Record {
+    camera: taker.picture.camera,
+    original: taker.original,
+    is_from_exif: strangers.began_with_exif(taker.picture, none),
+  }
+
   if taker.picture.could_be_from(giver.camera) {
     record.camera = giver.camera
     if giver.original == taker.original or giver.pending == :restored {

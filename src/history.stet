@@ -5,6 +5,7 @@ import ./journal { Journal, KnownTimes, OriginalFile, PartedImage, Record }
 import ./matching
 import ./parted
 import ./stamp { Stamp }
+import ./strangers
 
 pub data History {
   picture: Picture,  // with its recorded camera, if its sidecars have lost that name
@@ -15,6 +16,10 @@ pub data History {
   // Its images that missed an undo and are back, by their suffixes. None of them is in `record`.
   returned: Map<Text, PartedImage> = Map(),
   taken: List<Taken> = [],
+
+  // Other shots' images that have taken its name. They're left out of `picture`'s files, so that
+  // they never get into its record.
+  strangers: List<Text> = [],
 }
 
 // The time that a sidecar shows is only taken as the original if nothing says it was corrected.
@@ -45,8 +50,16 @@ pub fn trace_all(pictures: [Picture], journal: Journal) -> List<History> {
   found = records_of(pictures, journal)
   copies = copies_among(pictures, found)
   awaited = parted.Index.new(journal.parted)
-  var histories =
-    List.filled_by(pictures.size, at => trace_one(pictures[at], found[at], copies.has(at), journal))
+  misplaced = strangers.find(pictures, found, journal)
+  var histories = List.filled_by(pictures.size, at => {
+    files = pictures[at].files
+    picture = Picture { ..pictures[at], files: files.filter(file => not misplaced.has(file.path)) }
+    History {
+      ..trace_one(picture, found[at], copies.has(at), journal),
+      strangers: files.filter(file => misplaced.has(file.path)).map(file => file.path),
+    }
+  })
+
   var changes = handover.find(histories, journal, awaited)
   for at, edit history in histories {
     if changes.records.swap_remove(at) is some(record) {
@@ -127,8 +140,13 @@ fn has_fresh_sidecar(picture: Picture, record: Record) -> Bool {
     and picture.files.any(file => record.has_contents_of(file) and record.gave(file.stat.modified))
 }
 
-fn trace_one(picture: Picture, recorded_as: Text?, is_copy: Bool, journal: Journal) -> History {
-  claim identical(result.picture, picture)
+fn trace_one(
+  take picture: Picture,
+  recorded_as: Text?,
+  is_copy: Bool,
+  journal: Journal,
+) -> History {
+  claim identical(result.picture, old picture)
   claim starts_from_original(result)
   claim if recorded_as is none { result.record is none }
 
@@ -187,7 +205,9 @@ pub fn is_in_force(below: Journal, folder: Str, pictures: [Picture]) -> Bool {
 // Whether a correction has ever set out to change the picture.
 pub fn History.was_corrected(self) -> Bool { @record is not none or @picture.note() is not none }
 
-pub fn History.needs_undo(self) -> Bool { @was_corrected() or not @returned.is_empty() }
+pub fn History.needs_undo(self) -> Bool {
+  @was_corrected() or not @returned.is_empty() or not @strangers.is_empty()
+}
 
 // Whether a sidecar only has a time because of a correction. Without the note, it has to show a
 // time that it was given, since an editor may have put in the original itself.

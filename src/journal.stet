@@ -44,6 +44,9 @@ pub data Record {
 
   // Whether the undo that's under way leaves the picture with no dated sidecar.
   loses_time: Bool = false,
+
+  // Whether `original` came from Exif data. An earlier release's record doesn't say.
+  is_from_exif: Bool? = none,
 }
 
 pub type Outcome = corrected(Stamp) | restored

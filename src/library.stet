@@ -41,7 +41,8 @@ fn open(take folder: io.Folder, is_shared: Bool) -> Library {
   Library { folder, locks, entries }
 }
 
-pub fn Library.scan(self) -> Album {
+// Without `reads_all_images`, it only reads those that may give a picture its time or its camera.
+pub fn Library.scan(self, reads_all_images: Bool = false) -> Album {
   var files = List<File>(), sidecars = List<SidecarFile>(), problems = List<Problem>()
   var undated = Map<Text, Naming>()
   for entry in @entries {
@@ -65,17 +66,20 @@ pub fn Library.scan(self) -> Album {
   var found = album.gather(files, sidecars, undated)
   found.problems.append(problems)
   for edit picture in found.pictures {
-    if picture.naming.is_complete() { continue }
-    picture.fill_in_camera(picture.files.filter_map(file => @exif_of(file)))
+    if picture.naming.is_complete() and not reads_all_images { continue }
+    picture.exif = @exif_by_path(picture.files)
+    picture.fill_in_camera(picture.exif.values())
   }
 
-  for edit group in found.groups {
-    group.exif = Map.of_pairs(group.files.filter_map(file => (file.path, try @exif_of(file))))
-  }
+  for edit group in found.groups { group.exif = @exif_by_path(group.files) }
 
   found.folders =
     Set.of(@entries.filter(entry => entry.stat.kind is :folder).map(entry => entry.name))
   found
+}
+
+fn Library.exif_by_path(self, files: [File]) -> Map<Text, Exif> {
+  Map.of_pairs(files.filter_map(file => (file.path, try @exif_of(file))))
 }
 
 fn Library.exif_of(self, file: File) -> Exif? {

@@ -106,7 +106,7 @@ fn change(path: Path, request: Request, options: Options) {
 
   folder = if options.dry_run { library.open_to_read(path) } else { library.open_to_edit(path) }
   saved = folder.load_journal()
-  var album = folder.scan()
+  var album = folder.scan(reads_all_images: true)
   if request is :apply(_) or not saved.is_empty() {
     folder.add_digests(edit album, matching.in_doubt(album.pictures, saved.pictures))
     folder.add_group_digests(edit album)

@@ -180,7 +180,12 @@ fn refuse_any(problems: [Problem]) {
   if not problems.is_empty() { fail Refused { problems } }
 }
 
+fn refuse_other_shots(images: [Text]) {
+  refuse_any(Set.of(images).map(image => Problem.other_shot(image)))
+}
+
 fn refuse_doubtful(histories: [History], discards_edits: Bool) {
+  refuse_other_shots(histories.flat_map(each => each.strangers))
   refuse_any(histories.filter_map(each => {
     if each.is_ambiguous() { return Problem.two_times(each.picture.name) }
     if each.was_edited() and not discards_edits { return Problem.edited(each.picture.name) }

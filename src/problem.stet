@@ -10,6 +10,7 @@ pub type Problem =
   | two_cameras(picture: Text)
   | two_times(picture: Text)
   | edited(picture: Text)
+  | other_shot(image: Text)
   | unknown_picture(name: Text)
   | no_offset(picture: Text)
   | broken_pair(picture: Text, other: Text)
@@ -33,6 +34,8 @@ pub Problem is Shown {
       :two_times(picture) =>
         "{picture}: its sidecars give different times. If they're two pictures, rename one"
       :edited(picture) => "{picture}: its capture time was changed after it was corrected. --discard-edits overwrites that"
+      :other_shot(image) =>
+        "{image}: it shares its name with another shot's sidecar. Rename or move one of them"
       :unknown_picture(name) => "{name}: no picture with a capture time has this path in the folder"
       :no_offset(picture) =>
         "{picture}: its capture time has no offset from UTC. Correct its camera first"

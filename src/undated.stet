@@ -66,6 +66,7 @@ fn picture_from(
     sidecars: [],
     naming: named,
     exif_time: time,
+    exif: group.exif,
   }
 
   picture.fill_in_camera(images)

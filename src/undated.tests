@@ -211,7 +211,7 @@ test "whatever fails, undo finishes a picture that it leaves with no time" with 
     _ = succeed(fix_nikon)
     if mishap is :image_leaves { trip.move_path("DSC_1.NEF", "raw/DSC_1.NEF") }
     if mishap is :other_image_joins {
-      write_image("DSC_1.TIF", "17:00:00")
+      write_image("DSC_1.TIF", "09:00:00", Shot { serial: "7" })
       untouched["DSC_1.TIF"] = snapshot()["DSC_1.TIF"]
     }
 

@@ -1,0 +1,160 @@
+// Finds the images that share a picture's name, but are another shot's.
+import system { FileTime }
+import ./album { File, Picture }
+import ./digest { Digest }
+import ./journal { Journal, OriginalFile, Record }
+import ./names
+import ./stamp { Stamp }
+
+// What a corrected image is known by. An earlier release's record has no digests.
+type Mark = contents(Digest) | size_and_time(Int, FileTime)
+
+// A picture that the journal has an image in.
+data Home {
+  original: Stamp,
+  written: List<Stamp>,
+  is_here: Bool,  // whether its sidecar is still in the folder
+}
+
+type Homes = Map<Mark, Set<Home>>
+
+// The paths of the images that have joined the wrong picture since a correction. `found` has the
+// name of each picture's record.
+pub fn find(pictures: [Picture], found: [Text?], journal: Journal) -> Set<Text> {
+  var newcomers = List<(Int, File)>(), at_home = Set<Mark>()
+  for at, picture in pictures {
+    if journal.is_empty() and picture.note() is none { continue }
+    record = record_named(found[at], journal)
+    for file in picture.files {
+      if not file.is_image() { continue }
+      if was_there(file, picture, record) {
+        at_home.extend(marks_of(file))
+      } else {
+        newcomers.push((at, file))
+      }
+    }
+  }
+
+  if newcomers.is_empty() { return Set() }
+  homes = homes_of(Set.of(newcomers.flat_map(((_, file)) => marks_of(file))), found, journal)
+  Set.of(newcomers.filter_map(((at, file)) => {
+    (picture, record) = (pictures[at], record_named(found[at], journal))
+    is_stranger = if record is none and picture.note() is none {
+      not marks_of(file).any(mark => at_home.has(mark)) and has_strayed(file, picture, homes)
+    } else {
+      is_other_pictures(file, picture, record, homes)
+        or (began_with_exif(picture, record) and shows_new_second(file, picture, record))
+    }
+
+    if is_stranger { file.path } else { none }
+  }))
+}
+
+fn record_named(name: Text?, journal: Journal) -> read Record? { journal.pictures.get(try name) }
+
+// Whether the image is as the picture's correction left it.
+fn was_there(file: File, picture: Picture, record: read Record?) -> Bool {
+  saved = record else return picture.note()?.corrected.file_time() == file.stat.modified
+  if saved.has_contents_of(file) { return true }
+
+  suffix = picture.suffix_of(file)
+  saved.files.get(suffix) is some(recorded)
+    and (recorded.digests.is_empty() or file.digest is none)
+    and recorded.size == file.stat.size
+    and saved.explains(suffix, file.stat.modified)
+}
+
+// Failed copies leave empty files, which are all alike.
+fn marks_of(file: File) -> List<Mark> {
+  if file.stat.size == 0 { return [] }
+  mark = Mark.size_and_time(file.stat.size, file.stat.modified)
+  if file.digest is some(digest) { [:contents(digest), mark] } else { [mark] }
+}
+
+fn recorded_marks(file: OriginalFile, written: [Stamp]) -> List<Mark> {
+  if not file.digests.is_empty() { return file.digests.map(digest => Mark.contents(digest)) }
+  written.map(time => Mark.size_and_time(file.size, time.file_time()))
+}
+
+fn homes_of(wanted: Set<Mark>, found: [Text?], journal: Journal) -> Homes {
+  owned = Set.of(found.filter_map(name => name))
+  var homes: Homes = Map()
+  for name, record in journal.pictures {
+    home = Home { original: record.original, written: record.written, is_here: owned.has(name) }
+    for suffix, file in record.files {
+      if names.is_image(suffix) and not file.is_elsewhere { home.add_to(edit homes, file, wanted) }
+    }
+  }
+
+  for image in journal.parted {
+    home = Home { original: image.original, written: image.written, is_here: false }
+    home.add_to(edit homes, image.file, wanted)
+  }
+
+  homes
+}
+
+fn Home.add_to(self, edit homes: Homes, file: OriginalFile, wanted: Set<Mark>) {
+  for mark in recorded_marks(file, @written) {
+    if wanted.has(mark) { homes.get_or_insert(mark, Set()).add(self) }
+  }
+}
+
+fn has_home(file: File, homes: Homes, fits: fn(Home) -> Bool) -> Bool {
+  marks_of(file).any(mark => homes.get(mark) is some(all) and all.any(fits))
+}
+
+fn is_other_pictures(file: File, picture: Picture, record: read Record?, homes: Homes) -> Bool {
+  original = picture.note()?.original else record?.original else return false
+  own = picture.files.filter(each => was_there(each, picture, record))
+
+  // One shot's images may have been corrected apart, one of them by a sidecar with no fraction.
+  in_full = stamp.combine([original] + exif_times(own, picture))
+  has_home(file, homes, home => {
+    differ(original, home.original)
+      and differ(in_full, stamp.combine([home.original] + exif_times([file], picture)))
+  })
+}
+
+fn differ(one: Stamp, other: Stamp) -> Bool {
+  one.wall != other.wall or stamp.disagree([one, other])
+}
+
+// Whether an uncorrected picture would give a corrected image a time that isn't its shot's.
+fn has_strayed(file: File, picture: Picture, homes: Homes) -> Bool {
+  has_home(file, homes, home => {
+    // The sidecar may have come with it, and have been changed by hand.
+    has_sidecar = not picture.sidecars.is_empty()
+    if has_sidecar and not home.is_here { return false }
+
+    companions = picture.files.filter(each => has_home(each, homes, other => other == home))
+    shown = picture.shown().wall
+    not ([home.original] + home.written + exif_times(companions, picture)).any(time => {
+      shown == time.wall or (has_sidecar and shown == time.second() * 1000)
+    })
+  })
+}
+
+fn exif_times(files: [File], picture: Picture) -> List<Stamp> {
+  files.filter_map(file => picture.exif.get(file.path)?.time)
+}
+
+// An earlier release's record only shows it by having had no dated sidecar.
+pub fn began_with_exif(picture: Picture, record: read Record?) -> Bool {
+  if picture.sidecars.is_empty() or picture.sidecars.any(each => each.contents.origin is not :own) {
+    return true
+  }
+
+  record is some(saved)
+    and (saved.is_from_exif
+      else saved.files.all((suffix, file) => file.was_undated or not names.is_sidecar(suffix)))
+}
+
+// Whether the image's Exif data shows a second that the picture has never had.
+fn shows_new_second(file: File, picture: Picture, record: read Record?) -> Bool {
+  time = picture.exif.get(file.path)?.time else return false
+  var had: List<Stamp> = [picture.shown()]
+  if picture.note() is some(note) { had.extend([note.original, note.corrected]) }
+  if record is some(saved) { had.append(saved.times()) }
+  not had.any(each => each.shows_same_second(time))
+}
