@@ -1,0 +1,109 @@
+// Cameras whose serial number only some pictures give.
+import server/scenarios { CommandResult, main_host, run_command, write_file }
+import ./trip {
+  errors, expect_refusal, expect_time, fix_pair, lines, shoot, snapshot, succeed, with_tool,
+  write_sidecar,
+}
+import ./names
+
+// Picture 1 was shot at 09:00, and the others follow ten minutes apart.
+fn with_cameras(cameras: [Str], scene: fn()) {
+  with_tool(() => {
+    for at, camera in cameras { shoot("{at + 1}", camera, "2026-07-14T09:{at}0:00") }
+    scene()
+  })
+}
+
+fn add_number(name: Str, serial: Str = "123") {
+  text = snapshot()["{name}.xmp"].text
+  if text.contains("SerialNumber") { return }
+  write_file(
+    "trip/{name}.xmp",
+    text.replace(" xmp:Rating", " aux:SerialNumber='{serial}' xmp:Rating"),
+  )
+}
+
+test "pictures of one model are one camera, which is shown with its number" with scenarios {
+  with_cameras(["R6", "R6 #123", "R6"], () => {
+    untouched = snapshot()
+    expect succeed(fix_pair) == "R6 #123: changed 3 of 3 pictures, shift +1:00:00\n"
+    expect succeed("undo trip \"{each("R6", "R6 #123")}\"")
+      == "R6 #123: changed 3 of 3 pictures, back to the original times\n"
+    expect snapshot() == untouched
+  })
+}
+
+test "a correction is still listed, replaced and undone once an editor adds the number"
+    with scenarios {
+  with_cameras(["R6", "R6", "R6"], () => {
+    _ = succeed(fix_pair)
+    add_number("2")
+    expect succeed("status trip") == lines([
+      "R6 #123: 3 pictures, 3 corrected",
+      "  first  2026-07-14T10:00:00+02:00  1",
+      "  last   2026-07-14T10:20:00+02:00  3",
+      "  known  2026-07-14T10:00:00+02:00  1",
+    ])
+
+    if each(false, true) {
+      _ = succeed("apply trip 1=2026-07-14T12:00Z")
+      expect_time("2", "2026-07-14T12:10Z")
+    }
+
+    expect succeed("undo trip \"{each("R6", "R6 #123")}\"").contains("changed 3 of 3")
+    expect not snapshot().has(names.journal)
+  })
+}
+
+test "with two numbers, correcting either warns of the uncorrected pictures that have none"
+    with scenarios {
+  with_cameras(["R6 #123", "R6 #456", "R6", "R6", "R5"], () => {
+    warning = errors(["R6: 2 pictures with no serial number left alone"])
+    expect run_command("{fix_pair} 2=2026-07-14T12:00Z --dry-run").stderr == warning
+    expect run_command(fix_pair) == CommandResult {
+      stdout: "R6 #123: changed 1 of 1 picture, shift +1:00:00\n",
+      stderr: warning,
+    }
+
+    expect succeed("undo trip R6") == "no pictures to change\n"
+    _ = succeed("apply trip 5=2026-07-14T12:00Z")
+
+    _ = succeed("{fix_pair} 3=2026-07-14T12:00Z")
+    _ = succeed(fix_pair)
+    shoot("6", "R6", "2026-07-14T17:00:00")
+    expect run_command(fix_pair).stderr
+      == errors(["R6: 1 picture with no serial number left alone"])
+    _ = succeed("undo trip")
+  })
+}
+
+test "a picture stays with the camera that it was corrected with when a second number turns up"
+    with scenarios {
+  with_cameras(["R6", "R6 #123"], () => {
+    _ = succeed(fix_pair)
+    shoot("3", "R6 #456", "2026-07-14T17:00:00")
+    _ = succeed(each("status trip", "apply trip 3=2026-07-14T18:00Z"))
+    expect succeed("apply trip 2=2026-07-14T12:10Z")
+      == "R6 #123: changed 2 of 2 pictures, shift +3:00:00\n"
+    expect_refusal("undo trip R6", "R6: no camera has this name. The status command lists them")
+  })
+}
+
+test "it keeps its past if that number turns out to be its own" with scenarios {
+  with_cameras(["R6", "R6 #123"], () => {
+    untouched = snapshot()["1.CR3"]
+    _ = succeed(fix_pair)
+    if each(false, true) { write_sidecar("1", "10:00:00", "R6") }
+    add_number("1", "456")
+    expect succeed("undo trip \"R6 #456\"")
+      == "R6 #456: changed 1 of 1 picture, back to the original times\n"
+    expect snapshot()["1.CR3"] == untouched
+  })
+}
+
+test "a number alone, or a # in a folder's name, joins no cameras" with scenarios {
+  with_cameras(["", " #123"], () => {
+    shoot(" #1/3", "", "2026-07-14T17:00:00")
+    expect succeed(fix_pair) == "unnamed camera in ./: changed 1 of 1 picture, shift +1:00:00\n"
+  })
+}
