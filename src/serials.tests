@@ -107,3 +107,63 @@ test "a number alone, or a # in a folder's name, joins no cameras" with scenario
     expect succeed(fix_pair) == "unnamed camera in ./: changed 1 of 1 picture, shift +1:00:00\n"
   })
 }
+
+table Command     | arguments: Str {
+  resume          | "resume trip"
+  correct_by_one  | "apply trip 1=2026-07-14T12:00Z"
+  correct_by_both | "apply trip 1=2026-07-14T07:00Z 2=2026-07-14T07:20Z"
+  correct_other   | "apply trip other=2026-07-14T15:00Z"
+  pair_other      | "apply trip other=2"
+  undo_by_model   | "undo trip R6"
+  undo            | "undo trip"
+}
+
+type Choice = Int where 0 <= it <= 3
+type Step = run(Command, is_interrupted: Bool) | gain_number(Choice) | add_picture(has_number: Bool)
+type Steps = List<Step> where it.size <= 7
+
+// What the commands print, with the number left out. `usual` is the name in a new sidecar.
+fn results_of(steps: [Step], usual: Str) -> List<CommandResult> {
+  var results = List<CommandResult>()
+  with_cameras([usual, usual], () => {
+    shoot("other", "R5", "2026-07-14T09:00:00")
+
+    // It won't fit on a disk that's nearly full.
+    write_file("trip/1.xmp", snapshot()["1.xmp"].text + " ".repeat(50_000))
+    var count = 2
+    for step in steps + [Step.run(:undo, false)] {
+      match step {
+        :run(command, is_interrupted) => {
+          free_bytes = if is_interrupted { 20_000 } else { 1_000_000 }
+          main_host().edit_disk(disk => { disk.free_bytes = free_bytes })
+          results.push(run_command(command.arguments))
+          main_host().edit_disk(disk => { disk.free_bytes = 1_000_000 })
+        }
+        :gain_number(choice) => add_number("{choice % count + 1}")
+        :add_picture(has_number) => {
+          shoot(
+            "{count + 1}",
+            if has_number { "R6 #123" } else { usual },
+            "2026-07-15T0{count}:00:00",
+          )
+          count += 1
+        }
+      }
+
+      results.push(run_command("status trip"))
+    }
+
+    expect not snapshot().has(names.journal)
+  })
+
+  results.map(result => CommandResult { ..result, stdout: result.stdout.replace(" #123", "") })
+}
+
+test "every command does what it would if all of the camera's pictures gave its number" (
+  is_interrupted: Bool,
+  steps: Steps,
+) with scenarios {
+  set_time_limit(300s)
+  all = [Step.run(:correct_by_one, is_interrupted)] + steps
+  expect results_of(all, "R6") == results_of(all, "R6 #123")
+}
