@@ -43,9 +43,14 @@
   exif:DateTimeDigitized that holds a date and a time of day. The others change with it if they show
   the same second. Corrected times are written to the millisecond, in XMP's form.
 - If a picture's sidecars show the same second, its time has any fraction or offset that one gives.
-- A camera is its make, model and serial number. Pictures that name none count as one camera for
-  each folder, by where they are now. A corrected picture that gains a part of a name goes by the new
-  one, and one that loses any part stays with its camera. Two names only disagree on a part that both have.
+- Pictures that name no camera count as one camera for each folder, by where they are now. A corrected
+  picture that gains a part of a name goes by the new one, and one that loses any part stays with its
+  camera. Two names only disagree on a part that both have.
+- A picture with no serial number stays with the numbered camera that it was corrected with, even once a
+  second number turns up, until it's undone or gets a number of its own. Only the numbers of pictures
+  that are in the folder count, and a number with no make or model joins no other camera.
+- If the journal has a camera both with its number and without, unfinished work on either is finished for
+  all of its pictures. Otherwise, or if both have some, the known times with the number count.
 - A camera that Exif data has renamed keeps the known times of the earlier release's correction.
 - An image's format goes by its contents. Its Exif data is damaged if a part that's needed lies outside
   it. A blank or invalid time, fraction or offset only counts as missing. Exif data is never corrected.

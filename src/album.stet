@@ -141,6 +141,16 @@ pub fn Picture.has_lost_name(self, recorded: Str) -> Bool {
   @camera != recorded and not recorded.starts_with(unnamed_camera) and not @naming.covers(recorded)
 }
 
+// Returns none unless its camera's name has a serial number after a make or a model.
+pub fn Picture.camera_without_number(self) -> Text? {
+  if @camera.starts_with(unnamed_camera) { return none }
+
+  // A model may have a # of its own.
+  body = @naming.body()
+  model = if is_name_for(body, @camera) { body[..] } else { @camera.cut_text(" #").0 }
+  if model == @camera { none } else { model }
+}
+
 // An editor may leave out the serial number.
 fn is_name_for(name: Str, camera: Str) -> Bool { camera == name or camera.starts_with("{name} #") }
 

@@ -93,7 +93,7 @@ fn sources_in(found: Album, saved: Journal) -> List<Source> {
     source = Source {
       picture: picture.name,
       file_name: names.file_name(picture.name),
-      camera: picture.camera,
+      camera: each.own_camera(),
       original: each.original,
       given: (each.record?.written else [])
         + picture.sidecars.filter_map(sidecar => sidecar.contents.note?.corrected),

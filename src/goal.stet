@@ -164,7 +164,8 @@ pub fn Goal.record(self) -> Record {
 
   picture = @history.picture
   var record = Record {
-    camera: picture.camera,
+    camera: @history.own_camera(),
+    counted_as: if @history.unnumbered_camera is none { none } else { picture.camera },
     original: @history.original,
     lacks_times: @history.lacks_times(),
     latest: [picture.shown(), @time()],

@@ -199,7 +199,7 @@ fn first_record(taker: History, giver: Record) -> Record {
   }
 
   if taker.picture.could_be_from(giver.camera) {
-    record.camera = giver.camera
+    (record.camera, record.counted_as) = (giver.camera, giver.counted_as)
     if giver.original == taker.original or giver.pending == :restored {
       record.pending = giver.pending
     }

@@ -4,6 +4,7 @@ import ./handover { Taken }
 import ./journal { Journal, KnownTimes, OriginalFile, PartedImage, Record }
 import ./matching
 import ./parted
+import ./serials
 import ./stamp { Stamp }
 import ./strangers
 
@@ -20,6 +21,9 @@ pub data History {
   // Other shots' images that have taken its name. They're left out of `picture`'s files, so that
   // they never get into its record.
   strangers: List<Text> = [],
+
+  // Its own name for its camera, if the serial number in `picture`'s is only from other pictures.
+  unnumbered_camera: Text? = none,
 }
 
 // The time that a sidecar shows is only taken as the original if nothing says it was corrected.
@@ -71,15 +75,25 @@ pub fn trace_all(pictures: [Picture], journal: Journal) -> List<History> {
       history.taken = changes.taken.swap_remove(at) else []
     }
 
-    if history.record is some(record) and history.picture.has_lost_name(record.camera) {
-      history.picture.camera = record.camera
-    }
-
+    history.keep_recorded_camera()
     history.returned = history.find_returned(awaited)
   }
 
+  serials.join(edit histories)
   histories
 }
+
+fn History.keep_recorded_camera(edit self) {
+  camera = @record?.camera else return
+  if @picture.has_lost_name(camera) { @picture.camera = camera }
+  if @picture.camera == camera and @record?.counted_as is some(numbered) { @count_as(numbered) }
+}
+
+pub fn History.count_as(edit self, numbered: Str) {
+  @unnumbered_camera = replace(edit @picture.camera, numbered)
+}
+
+pub fn History.own_camera(self) -> Text { @unnumbered_camera else @picture.camera }
 
 // The name of each picture's record. One that an undo has left with no dated sidecar, and that has
 // no image either, has only its name to go by.
@@ -172,12 +186,25 @@ fn History.find_returned(self, awaited: parted.Index) -> Map<Text, PartedImage> 
   }))
 }
 
-// The journal's corrections, also under the names that Exif data has since given their cameras.
-pub fn corrections_by_camera(journal: Journal, histories: [History]) -> Map<Text, KnownTimes> {
-  var corrections = copy journal.corrections
+// The journal's corrections and unfinished work, with no records. They're also under the names that
+// Exif data or a serial number has since given their cameras.
+pub fn work_by_camera(journal: Journal, histories: [History]) -> Journal {
+  var corrections = copy journal.corrections, unfinished = copy journal.unfinished
+  for model, camera in serials.full_names(histories) {
+    if unfinished.has(camera) { continue }
+    if unfinished.has(model) {
+      unfinished.add(camera)
+      corrections.retain((name, _) => name != camera)
+    }
+
+    if journal.corrections.get(model) is some(known) {
+      _ = corrections.get_or_insert(camera, known)
+    }
+  }
+
   for each in histories {
     camera = each.picture.camera
-    if corrections.has(camera) or journal.unfinished.has(camera) { continue }
+    if corrections.has(camera) or unfinished.has(camera) { continue }
     record = each.record else continue
     if each.picture.former_camera() == record.camera
         and journal.corrections.get(record.camera) is some(known) {
@@ -185,7 +212,7 @@ pub fn corrections_by_camera(journal: Journal, histories: [History]) -> Map<Text
     }
   }
 
-  corrections
+  Journal { corrections, unfinished }
 }
 
 // Whether the journal of a folder below is there for more than files that have left. It may list no
@@ -204,6 +231,11 @@ pub fn is_in_force(below: Journal, folder: Str, pictures: [Picture]) -> Bool {
 
 // Whether a correction has ever set out to change the picture.
 pub fn History.was_corrected(self) -> Bool { @record is not none or @picture.note() is not none }
+
+// An image that's parted from its sidecar is back to its Exif time.
+pub fn History.counts_as_corrected(self) -> Bool {
+  @was_corrected() and not @picture.sidecars.is_empty()
+}
 
 pub fn History.needs_undo(self) -> Bool {
   @was_corrected() or not @returned.is_empty() or not @strangers.is_empty()

@@ -47,6 +47,10 @@ pub data Record {
 
   // Whether `original` came from Exif data. An earlier release's record doesn't say.
   is_from_exif: Bool? = none,
+
+  // The camera that it was corrected with, if `camera` is that name without the serial number. The
+  // two are kept apart, since the picture may yet turn out to have another number.
+  counted_as: Text? = none,
 }
 
 pub type Outcome = corrected(Stamp) | restored
@@ -231,8 +235,11 @@ fn Journal.was_undone_elsewhere(self, picture: Picture, record: Record) -> Bool 
 
 pub fn Journal.is_undoing(self, record: Record) -> Bool {
   record.pending == :restored
-    or (@unfinished.has(record.camera) and not @corrections.has(record.camera))
+    or (@unfinished.has(record.listed_under()) and not @corrections.has(record.listed_under()))
 }
+
+// The name that the journal has its camera's correction under.
+pub fn Record.listed_under(self) -> Text { @counted_as else @camera }
 
 // Whether a file's modification time is the one that's recorded for it, or one that it was given.
 pub fn Record.explains(self, suffix: Str, modified: FileTime) -> Bool {

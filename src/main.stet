@@ -116,7 +116,7 @@ fn change(path: Path, request: Request, options: Options) {
   if request is :apply(_) { album.problems.append(folder.journals_below(album.pictures)) }
 
   work = plan.make(album, saved, request, options.discard_edits)
-  warn(report.warnings(album) + report.unrestored(work.goals))
+  warn(report.warnings(album) + report.unnumbered(work.unnumbered) + report.unrestored(work.goals))
 
   if options.dry_run {
     print(report.preview(work.goals) + report.summary(work.goals, "would change"))

@@ -3,10 +3,14 @@ import server/scenarios { CommandResult, main_host, run_command, write_file }
 import ./samples { xmp_with }
 import ./trip { expect_time, fix_pair, lines, succeed, with_pair, write_sidecar }
 
+// With only one number, an R6 that has none would be the same camera anyway.
+fn shoot_with_second_body() { trip.shoot("0", "R6 #456", "2026-07-14T08:00:00") }
+
 test "a picture that loses its camera's name stays with that camera until it's undone"
     with scenarios {
   (camera, listed_as) = each(("R6", "R6"), ("", "unnamed camera in ./"))
   with_pair(() => {
+    shoot_with_second_body()
     _ = succeed(fix_pair)
     write_sidecar("2", "10:30:00+02:00", camera)
     expect succeed("apply trip 1=2026-07-14T11:00+02:00")
@@ -66,9 +70,14 @@ type Runs = List<Run> where it.size <= 5
 fn results_of(runs: [Run], loss: Loss?, keeps_note: Bool) -> List<CommandResult> {
   var results = List<CommandResult>()
   with_pair(() => {
+    shoot_with_second_body()
     trip.shoot("plain", "R6", "2026-07-14T09:30:00")
     trip.shoot("scan", "", "2026-07-14T10:30:00")
-    _ = succeed(fix_pair)
+    expect run_command(fix_pair) == CommandResult {
+      stdout: "R6 #123: changed 2 of 2 pictures, shift +1:00:00\n",
+      stderr: trip.errors(["R6: 1 picture with no serial number left alone"]),
+    }
+
     if not keeps_note { write_sidecar("2", "10:30:00") }
 
     var text = trip.snapshot()["2.xmp"].text

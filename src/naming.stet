@@ -14,7 +14,7 @@ pub fn Naming.name(self) -> Text? {
 }
 
 // Many models already begin with their make.
-fn Naming.body(self) -> Text {
+pub fn Naming.body(self) -> Text {
   make = @make else return @model else ""
   model = @model else return make
   if model.starts_with(make) { model } else { "{make} {model}" }

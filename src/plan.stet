@@ -10,6 +10,7 @@ import ./journal { Journal, Known, KnownTimes, Record, TrueTime }
 import ./names
 import ./parted
 import ./problem { Problem, Refused }
+import ./serials
 import ./stamp { Stamp }
 
 pub type Request =
@@ -22,6 +23,7 @@ pub data Plan {
   during: Journal,    // to save before the first change
   after: Journal,     // to save after the last
   has_work: Bool,
+  unnumbered: Map<Text, Int>,  // how many pictures are left alone for lack of a serial number
 }
 
 // Every command also finishes whatever an interrupted one left.
@@ -45,15 +47,28 @@ pub fn make(album: Album, saved: Journal, request: Request, discards_edits: Bool
   // The two pictures of each pair end with the same moment. That's checked on every call.
   claim if succeeds and request is :apply(given) {
     traced = history.trace_all(album.pictures, saved.with_records_joined(album.pictures))
-    every pair in resolve(given, traced, saved) { ends_together(pair, result.goals) }
+    every pair in resolve(given, traced, history.work_by_camera(saved, traced)) {
+      ends_together(pair, result.goals)
+    }
   }
 
   refuse_any(album.problems)
   joined = saved.with_records_joined(album.pictures)
   histories = history.trace_all(album.pictures, joined)
+  earlier = history.work_by_camera(saved, histories)
 
-  found: List<Found> = if request is :apply(given) { resolve(given, histories, saved) } else { [] }
-  var during = with_request(joined, request, found, histories)
+  found: List<Found> = if request is :apply(given) {
+    resolve(given, histories, earlier)
+  } else {
+    []
+  }
+
+  var during = Journal {
+    ..with_request(earlier, request, found, histories),
+    pictures: joined.pictures,
+    parted: joined.parted,
+  }
+
   var correcting = List<Goal>(), restoring = List<Goal>(), strays = List<Goal>()
   for name, taken in histories.group_by(each => each.picture.camera) {
     invariant every goal in correcting {
@@ -72,7 +87,7 @@ pub fn make(album: Album, saved: Journal, request: Request, discards_edits: Bool
     }
 
     if not during.unfinished.has(name) {
-      strays.append(taken.filter_map(each => stray_goal(each, saved)))
+      strays.append(taken.filter_map(each => stray_goal(each, earlier)))
     } else if during.corrections.get(name) is some(known) {
       refuse_doubtful(taken, discards_edits)
       correcting.append(corrections(name, taken, known))
@@ -123,9 +138,15 @@ pub fn make(album: Album, saved: Journal, request: Request, discards_edits: Bool
   after.mark_duplicates(Set.of(restoring.flat_map(goal => goal.history.picture.digests())))
 
   // An unnamed camera is no more once its pictures have all left its folder.
-  cameras = Set.of(after.pictures.map((_, record) => record.camera))
+  cameras = Set.of(after.pictures.map((_, record) => record.listed_under()))
   after.corrections.retain((name, _) => cameras.has(name))
-  Plan { goals, during, after, has_work: after != saved or goals.any(goal => not goal.is_met()) }
+  Plan {
+    goals,
+    during,
+    after,
+    has_work: after != saved or goals.any(goal => not goal.is_met()),
+    unnumbered: serials.left_alone(histories, correcting),
+  }
 }
 
 spec fn obeys_journal(goal: Goal, unfinished: Set<Text>, by_camera: Map<Text, KnownTimes>) -> Bool {
@@ -145,7 +166,7 @@ spec fn obeys_known_times(goal: Goal, known: [Known]) -> Bool {
 
 // Sets the corrections that are asked for, and marks their cameras as unfinished.
 fn with_request(saved: Journal, request: Request, found: [Found], histories: [History]) -> Journal {
-  var journal = Journal { ..saved, corrections: history.corrections_by_camera(saved, histories) }
+  var journal = copy saved
   match request {
     :apply(_) => for name, known in known_by_camera(found) {
       journal.corrections[name] = known
@@ -168,12 +189,21 @@ fn cameras_to_undo(named: [Text], saved: Journal, histories: [History]) -> Set<T
     if each.needs_undo() { corrected.add(each.picture.camera) }
   }
 
+  // A camera may be named, or be in the journal, with its serial number or without.
+  full_names = serials.full_names(histories)
+  var wanted = Set.of(named)
+  for model, camera in full_names {
+    if wanted.has(model) or wanted.has(camera) { wanted.extend([model, camera]) }
+  }
+
   unknown = named.filter(name => {
-    not corrected.has(name) and not histories.any(each => each.picture.camera == name)
+    not corrected.has(name)
+      and not full_names.has(name)
+      and not histories.any(each => each.picture.camera == name)
   })
 
   refuse_any(unknown.map(name => Problem.unknown_camera(name)))
-  if named.is_empty() { corrected } else { corrected.intersection(Set.of(named)) }
+  if named.is_empty() { corrected } else { corrected.intersection(wanted) }
 }
 
 fn refuse_any(problems: [Problem]) {
@@ -240,10 +270,11 @@ fn stray_goal(history: History, saved: Journal) -> Goal? {
 
   record = try history.record
   if record.pending is some(outcome) { return Goal { history, outcome } }
-  if not saved.unfinished.has(record.camera) { return none }
+  listed = record.listed_under()
+  if not saved.unfinished.has(listed) { return none }
 
-  known = saved.corrections.get(record.camera) else return Goal { history, outcome: :restored }
-  corrections(record.camera, [history], known)[0]
+  known = saved.corrections.get(listed) else return Goal { history, outcome: :restored }
+  corrections(listed, [history], known)[0]
 }
 
 // Finds the links and special files, which can't be given their picture's time.
@@ -312,7 +343,9 @@ fn follow_moves(edit journal: Journal, histories: [History]) {
   for each in histories {
     if each.record is some(record) {
       journal.set_aside(each.picture.name)
-      journal.pictures[each.picture.name] = Record { ..record, camera: each.picture.camera }
+      own = each.own_camera()
+      counted_as = if own == record.camera { record.counted_as } else { none }
+      journal.pictures[each.picture.name] = Record { ..record, camera: own, counted_as }
     }
   }
 }

@@ -7,14 +7,14 @@ import ./journal { Journal }
 pub fn status(album: Album, journal: Journal) -> List<Text> {
   var lines = List<Text>()
   histories = history.trace_all(album.pictures, journal)
-  corrections = history.corrections_by_camera(journal, histories)
+  work = history.work_by_camera(journal, histories)
   for camera, taken in histories.group_by(each => each.picture.camera) {
     in_order = taken.sorted_by(each => each.original.instant())
     total = taken.size.with_noun("picture", "pictures")
-    lines.push("{camera}: {total}, {progress(camera, taken, journal)}")
+    lines.push("{camera}: {total}, {progress(camera, taken, work)}")
     lines.push("  first  {with_time(in_order[0].picture)}")
     lines.push("  last   {with_time(in_order[in_order.size - 1].picture)}")
-    known_times = corrections.get(camera) else continue
+    known_times = work.corrections.get(camera) else continue
     for known in known_times { lines.push("  known  {known.truth}  {known.picture}") }
   }
 
@@ -24,7 +24,7 @@ pub fn status(album: Album, journal: Journal) -> List<Text> {
 fn progress(camera: Str, histories: [History], journal: Journal) -> Text {
   from_elsewhere = histories.filter_map(each => {
     record = try each.record
-    pending = record.pending else return interrupted_work(record.camera, journal)
+    pending = record.pending else return interrupted_work(record.listed_under(), journal)
     if pending is :restored { "undo" } else { "correction" }
   })
 
@@ -32,7 +32,7 @@ fn progress(camera: Str, histories: [History], journal: Journal) -> Text {
     return "{work} interrupted. The resume command finishes it"
   }
 
-  corrected = histories.count(each => each.was_corrected() and not each.picture.sidecars.is_empty())
+  corrected = histories.count(each => each.counts_as_corrected())
   if corrected == 0 { "not corrected" } else { "{corrected.with_commas()} corrected" }
 }
 
@@ -48,6 +48,12 @@ pub fn warnings(album: Album) -> List<Text> {
     + album.exports.map(
       (path, picture) => "{path}: left alone, since it looks like an export of {picture}"
     )
+}
+
+pub fn unnumbered(counts: Map<Text, Int>) -> List<Text> {
+  counts.map((model, count) => {
+    "{model}: {count.with_noun("picture", "pictures")} with no serial number left alone"
+  })
 }
 
 // A line for each camera that's undone without getting all of its modification times back.

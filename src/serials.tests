@@ -15,12 +15,9 @@ fn with_cameras(cameras: [Str], scene: fn()) {
 }
 
 fn add_number(name: Str, serial: Str = "123") {
-  text = snapshot()["{name}.xmp"].text
-  if text.contains("SerialNumber") { return }
-  write_file(
-    "trip/{name}.xmp",
-    text.replace(" xmp:Rating", " aux:SerialNumber='{serial}' xmp:Rating"),
-  )
+  number = " aux:SerialNumber=\"{serial}\""
+  text = snapshot()["{name}.xmp"].text.replace(number, "")
+  write_file("trip/{name}.xmp", text.replace(" xmp:Rating", "{number} xmp:Rating"))
 }
 
 test "pictures of one model are one camera, which is shown with its number" with scenarios {
