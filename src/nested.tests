@@ -1,0 +1,75 @@
+// A folder and one inside it, which have both been corrected.
+import server/scenarios { main_host, run_command, write_file }
+import ./samples { xmp_with }
+import ./trip {
+  expect_refusal, move_path, snapshot, succeed, with_tool, write_image, write_sidecar,
+}
+import ./images
+
+const has_own_journal = "jpg: it has a journal of its own. Run undo there first, or apply there"
+
+type Start = no_sidecar | rating | dated
+
+// Undoing picture E needs more room than a disk that's nearly full has.
+fn with_shots(start: Start, scene: fn()) {
+  with_tool(() => {
+    for path in ["D.NEF", "D.JPG", "jpg/known.JPG"] {
+      write_image(path, "09:00:00", images.Shot { pixels: path })
+    }
+
+    if start is :rating { write_file("trip/D.xmp", xmp_with("xmp:Rating='4'")) }
+    if start is :dated { write_sidecar("D", "09:00:00", "") }
+    write_sidecar("E", "08:00:00" + " ".repeat(50_000), images.nikon)
+    scene()
+  })
+}
+
+table Top | folder: Str | known: Str {
+  outer   | "trip"      | "jpg/known"
+  inner   | "trip/jpg"  | "known"
+}
+
+fn Top.correction(self, hour: Int = 10) -> Text { "apply {@folder} {@known}=2026-07-14T{hour}:00Z" }
+
+fn run_on_full_disk(command: Str) -> Int {
+  main_host().edit_disk(disk => { disk.free_bytes = 20_000 })
+  exit_code = run_command(command).exit_code
+  main_host().edit_disk(disk => { disk.free_bytes = 1_000_000 })
+  exit_code
+}
+
+// `meanwhile` comes after D.JPG has been corrected and moved into jpg/.
+fn expect_inner_undo_first(command: Str, meanwhile: fn()) {
+  with_shots(each(Start.all), () => {
+    untouched = snapshot()
+    _ = succeed(Top.outer.correction())
+    move_path("D.JPG", "jpg/D.JPG")
+    meanwhile()
+    for option in ["", " --dry-run"] { expect_refusal(command + option, has_own_journal) }
+    expect run_command("undo trip/jpg").exit_code == 0
+    _ = succeed("undo trip")
+    move_path("jpg/D.JPG", "D.JPG")
+    expect snapshot() == untouched
+  })
+}
+
+test "undo is refused until the folder inside is undone" with scenarios {
+  expect_inner_undo_first("undo trip", () => { _ = succeed(Top.inner.correction(each(10, 11))) })
+}
+
+test "so is finishing an undo that was interrupted before that folder was corrected"
+    with scenarios {
+  expect_inner_undo_first("resume trip", () => {
+    expect run_on_full_disk("undo trip") == 3
+    _ = succeed(Top.inner.correction())
+  })
+}
+
+test "an image that missed the undo inside is an obstacle again once it's back" with scenarios {
+  expect_inner_undo_first(each("undo trip", Top.outer.correction()), () => {
+    _ = succeed(Top.inner.correction(each(10, 11)))
+    move_path("jpg/D.JPG", ".away")
+    _ = succeed("undo trip/jpg")
+    move_path(".away", "jpg/D.JPG")
+  })
+}
