@@ -1,5 +1,5 @@
 // A folder and one inside it, which have both been corrected.
-import server/scenarios { main_host, run_command, write_file }
+import server/scenarios { main_host, remove_file, run_command, write_file }
 import ./samples { xmp_with }
 import ./trip {
   expect_refusal, move_path, snapshot, succeed, with_tool, write_image, write_sidecar,
@@ -72,4 +72,79 @@ test "an image that missed the undo inside is an obstacle again once it's back" 
     _ = succeed("undo trip/jpg")
     move_path(".away", "jpg/D.JPG")
   })
+}
+
+type Step =
+  | correct(Top, is_replaced: Bool)
+  | undo(Top, is_interrupted: Bool)
+  | resume
+  | move_in(is_whole: Bool)
+  | leave_or_return
+  | delete_sidecar
+
+type Steps = List<Step> where it.size <= 8
+
+// Returns false if it's refused, which only the journal inside may cause.
+fn try_command(command: Str) -> Bool {
+  before = snapshot()
+  outcome = run_command(command)
+  if outcome.exit_code == 0 { return true }
+
+  expect outcome.exit_code == 1 and outcome.stderr == trip.errors([has_own_journal])
+  expect snapshot() == before
+  false
+}
+
+// The files that the two undos have to leave.
+data Model { files: Map<Text, trip.FileState> }
+
+fn Model.move(edit self, from: Str, to: Str) {
+  if not snapshot().has(from) or snapshot().has(to) { return }
+  move_path(from, to)
+  if @files.swap_remove(from) is some(file) { @files[to] = file }
+}
+
+fn Model.take_step(edit self, step: Step) {
+  match step {
+    :correct(top, is_replaced) => _ = try_command(top.correction(if is_replaced { 11 } else { 10 }))
+    :undo(top, false) => _ = try_command("undo {top.folder}")
+    :undo(top, true) => expect run_on_full_disk("undo {top.folder}") is 0 | 1 | 3
+    :resume => _ = try_command("resume trip")
+    :move_in(is_whole) => for suffix in [".JPG", ".NEF", ".xmp"] {
+      if is_whole or suffix == ".JPG" { @move("D{suffix}", "jpg/D{suffix}") }
+    }
+    :leave_or_return => if snapshot().has(".away") {
+      @move(".away", "jpg/D.JPG")
+    } else {
+      @move("jpg/D.JPG", ".away")
+    }
+    :delete_sidecar => if snapshot().has("jpg/D.xmp") {
+      remove_file("trip/jpg/D.xmp")
+      _ = @files.swap_remove("jpg/D.xmp")
+    }
+  }
+}
+
+fn check_both_undos(start: Start, steps: [Step], is_outer_first: Bool) {
+  with_shots(start, () => {
+    var model = Model { files: snapshot() }
+    for step in steps { model.take_step(step) }
+    model.move(".away", "jpg/D.JPG")
+
+    is_outer_undone = is_outer_first and try_command("undo trip")
+    expect try_command("undo trip/jpg")
+    expect is_outer_undone or try_command("undo trip")
+    expect snapshot() == model.files
+  })
+}
+
+test "whatever was done in either folder, undoing both gives back every file and time" (
+  start: Start,
+  first: Top,
+  steps: Steps,
+  is_outer_first: Bool,
+) with scenarios {
+  set_time_limit(300s)
+  opening: List<Step> = [:correct(first, false), :move_in(false), :correct(:inner, false)]
+  check_both_undos(start, opening + steps, is_outer_first)
 }
