@@ -30,6 +30,7 @@
 15. No image, however damaged, makes the tool crash or hang.
 16. Once `apply` has succeeded, the two pictures of each pair that I gave it show the same moment.
 17. Renumbering corrected images never gives one the times of a shot from another moment.
+18. Undoing a folder and one inside it never loses my original times.
 
 ## Other rules
 - A sidecar is an XMP file. One that's named after a file of any kind, as MVI_2.AVI.xmp is, belongs
@@ -111,8 +112,10 @@
   modification time back.
 - Hidden files and folders, links to folders and the top's lost+found are passed over. Any other
   folder that can't be read is a failure.
-- `apply` is also refused if a journal below lists no correction, but has the record of a picture
-  that's in its folder and still corrected.
+- A journal below is also an obstacle if it lists no correction, but has the record of a picture that's
+  in its folder and still corrected, or has a modification time to give an image that's back (rule 18).
+- `resume` is refused as `undo` is, if it would finish an undo that gives modification times back. An
+  interrupted undo in a folder with no journal leaves one there, and `resume` can finish that.
 - A command keeps every folder open to lock it, so it fails before it changes anything if there are
   more folders than the system's hard limit on open files.
 - A damaged journal, a damaged sidecar, or a picture whose sidecars name two cameras, makes every

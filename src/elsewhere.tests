@@ -3,7 +3,10 @@ import server/scenarios { CommandResult, main_host, remove_file, run_command, wr
 import ./names
 import ./samples
 import ./sidecar
-import ./trip { backdate, lines, pictures, shoot, snapshot, succeed, unrestored_warning, with_tool }
+import ./trip {
+  backdate, has_own_journal, lines, pictures, run_regardless, shoot, snapshot, succeed,
+  unrestored_warning, with_tool,
+}
 
 fn with_card(scene: fn()) {
   with_tool(() => {
@@ -19,14 +22,9 @@ fn with_card(scene: fn()) {
 const fix_card = "apply trip/card IMG_1.CR3=2026-07-14T10:00+02:00"
 const card_undone = "R6: changed 2 of 2 pictures, back to the original times\n"
 
-// Runs a command as an earlier release did, which took no notice of the card's journal from above.
 fn correct_regardless(command: Str) {
-  journal = "card/{names.journal}"
-  is_in_the_way = snapshot().has(journal) and not command.contains("trip/card")
-  if is_in_the_way { trip.move_path(journal, ".aside") }
-
-  _ = succeed(command)
-  if is_in_the_way { trip.move_path(".aside", journal) }
+  outcome = run_regardless(command)
+  expect outcome.stderr == "" and outcome.exit_code == 0
 }
 
 test "undo warns of the times that it has no record of, and undo there restores them"
@@ -98,7 +96,7 @@ test "undo counts just the pictures whose modification times don't come back" (s
       for path, file in pictures() { _ = untouched.get_or_insert(path, file) }
     }
 
-    outcome = run_command("undo trip")
+    outcome = run_regardless("undo trip")
     changed = pictures().filter((path, file) => file != untouched[path]).keys()
     count = Set.of(
       changed.filter(path => not names.is_ignored(path)).map(path => copy path.cut('.').0)
@@ -132,8 +130,8 @@ test "whichever folder each command is given, undoing in both gives everything b
     for at, visit in [Visit.correct(first), Visit.correct(second)] + visits {
       match visit {
         :correct(top) => correct_regardless("apply {top.folder} {top.known}=2026-07-14T1{at}:00Z")
-        :undo(top) => if run_command("undo {top.folder}").stderr != "" {
-          expect run_command("undo {top.other}").exit_code == 0  // as the warning says to
+        :undo(top) => if run_regardless("undo {top.folder}").stderr != "" {
+          expect run_regardless("undo {top.other}").exit_code == 0  // as the warning says to
         }
         :add_file => {
           path = "card/IMG_2.WA{at}"
@@ -143,7 +141,10 @@ test "whichever folder each command is given, undoing in both gives everything b
       }
     }
 
-    for folder in [last.other, last.folder] { expect run_command("undo {folder}").exit_code == 0 }
+    for folder in [last.other, last.folder] {
+      expect run_regardless("undo {folder}").exit_code == 0
+    }
+
     expect snapshot() == untouched
   })
 }
@@ -155,16 +156,22 @@ test "whatever fails, the run that finishes such an undo warns too" with scenari
     _ = succeed(fix_card)
     times = trip.files_of("card/IMG_1").map(file => file.modified)
     _ = simulate(() => run_command("undo trip"))
-    outcome = run_command(each("undo trip", "resume trip"))
+    if snapshot().has(names.journal) {
+      expect run_command("undo trip")
+        == CommandResult { exit_code: 1, stderr: trip.errors([has_own_journal("card")]) }
+    }
+
+    outcome = if each(false, true) {
+      run_regardless("undo trip")
+    } else {
+      run_command("resume trip")
+    }
+
     has_work = outcome.stdout != "no pictures to change\n"
     expect outcome.exit_code == 0
     expect outcome.stderr == if has_work { unrestored_warning("R6", "1 picture") } else { "" }
     expect trip.files_of("card/IMG_1").map(file => file.modified) == times
   })
-}
-
-fn has_own_journal(folder: Str) -> Text {
-  "{folder}: it has a journal of its own. Run undo there first, or apply there"
 }
 
 test "a correction is refused above a folder that has one" with scenarios {

@@ -3,6 +3,7 @@
 // A record goes with a sidecar. So when an image moves off alone, or its sidecar is deleted or not
 // yet made, its entry is handed over to the picture that it's in now. The rest of the record stays.
 import ./album { File }
+import ./digest { Digest }
 import ./history { History }
 import ./journal { Journal, PartedImage, Record }
 import ./names
@@ -34,6 +35,12 @@ data Pairing { sources: Map<Place, Place> = Map(), found: Map<Place, Int> = Map(
 
 pub fn find(histories: [History], journal: Journal, awaited: parted.Index) -> Changes {
   if journal.pictures.is_empty() { return Changes {} }
+  var changes = follow_images(histories, journal, awaited)
+  changes.follow_sidecars(histories, journal)
+  changes
+}
+
+fn follow_images(histories: [History], journal: Journal, awaited: parted.Index) -> Changes {
   seekers = seekers_among(histories, awaited)
   if seekers.is_empty() { return Changes {} }
 
@@ -44,6 +51,33 @@ pub fn find(histories: [History], journal: Journal, awaited: parted.Index) -> Ch
   }
 
   pairing.changes(holders, histories)
+}
+
+// A sidecar may join its images after they were handed over, and then lose its note to an undo in
+// their folder. It's still known by them and by its corrected modification time.
+fn Changes.follow_sidecars(edit self, histories: [History], journal: Journal) {
+  owned = Set.of(histories.filter_map(each => each.recorded_as))
+  var givers = Map<Digest, Text>()
+  for name, record in journal.pictures {
+    if owned.has(name) or not record.has_handed_over() or not record.has_sidecar() { continue }
+    for digest in record.digests() { givers[digest] = name }
+  }
+
+  for at, each in histories {
+    name = each.picture.digests().filter_map(digest => givers.get(digest)).first() else continue
+    giver = journal.pictures[name]
+    if each.record is some(own) { _ = @records.get_or_insert(at, own) }
+    edit record = @records.get(at) else continue
+    for file in each.picture.files {
+      suffix = each.picture.suffix_of(file)
+      if names.is_sidecar(suffix)
+          and not each.picture.has_made_sidecar(file.path)
+          and giver.gave(file.stat.modified)
+          and giver.files.get(suffix) is some(entry) {
+        _ = record.files.get_or_insert(suffix, entry)
+      }
+    }
+  }
 }
 
 fn seekers_among(histories: [History], awaited: parted.Index) -> List<Seeker> {

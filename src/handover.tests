@@ -87,15 +87,15 @@ test "a copy of an image only gets its source's time if it has the corrected one
   })
 }
 
-test "undoing two nested folders gives a card back, in either order" with scenarios {
+test "undoing two nested folders gives a card back, and the inner one has to be first"
+    with scenarios {
   trip.with_tool(() => {
     write_image("card/1.NEF", "09:00:00")
     untouched = snapshot()
     _ = succeed("apply trip card/1=2026-07-14T10:00Z")
     _ = succeed("apply trip/card 1=2026-07-14T{each(10, 11)}:00Z")
-    for folder in each(["trip", "trip/card"], ["trip/card", "trip"]) {
-      expect run_command("undo {folder}").exit_code == 0
-    }
+    trip.expect_refusal("undo trip", trip.has_own_journal("card"))
+    for folder in ["trip/card", "trip"] { expect run_command("undo {folder}").exit_code == 0 }
 
     expect snapshot() == untouched
   })

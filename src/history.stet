@@ -216,17 +216,27 @@ pub fn work_by_camera(journal: Journal, histories: [History]) -> Journal {
 }
 
 // Whether the journal of a folder below is there for more than files that have left. It may list no
-// correction and still know of one, as when a picture has come back since an undo.
+// correction and still know of one, as when a picture or an image has come back since an undo.
 pub fn is_in_force(below: Journal, folder: Str, pictures: [Picture]) -> Bool {
   if not below.corrections.is_empty() or not below.unfinished.is_empty() { return true }
 
   prefix = "{folder}/"
   records = Map.of_pairs(below.pictures.map((name, record) => (prefix + name, record)))
   inside = pictures.filter(picture => picture.name.starts_with(prefix))
-  trace_all(inside, Journal { pictures: records }).any(each => {
-    each.record is some(record)
-      and (record.pending is not none or each.picture.shown() != record.original)
+  images = below.parted.map(image => PartedImage { ..image, path: prefix + image.path })
+  trace_all(inside, Journal { pictures: records, parted: images }).any(each => {
+    each.has_time_to_restore()
+      or (each.record is some(record)
+        and (record.pending is not none or each.picture.shown() != record.original))
   })
+}
+
+// Whether undo would give one of its files a modification time that it takes for the original.
+fn History.has_time_to_restore(self) -> Bool {
+  @returned.any((_, image) => not image.lacks_times)
+    or (@record is some(record) and not record.lacks_times and @picture.files.any(file => {
+      record.gave(file.stat.modified) or @original_file(file).modified != file.stat.modified
+    }))
 }
 
 // Whether a correction has ever set out to change the picture.

@@ -238,6 +238,13 @@ pub fn Journal.is_undoing(self, record: Record) -> Bool {
     or (@unfinished.has(record.listed_under()) and not @corrections.has(record.listed_under()))
 }
 
+// Whether an interrupted undo has original modification times to give back.
+pub fn Journal.is_restoring_times(self) -> Bool {
+  @pictures.any((_, record) => {
+    @is_undoing(record) and not record.lacks_times and not record.files.is_empty()
+  })
+}
+
 // The name that the journal has its camera's correction under.
 pub fn Record.listed_under(self) -> Text { @counted_as else @camera }
 

@@ -118,12 +118,15 @@ fn Library.digest_of(self, path: Str) -> Digest {
   })
 }
 
+pub fn Library.has_journal(self) -> Bool { @entries.any(entry => entry.name == names.journal) }
+
 pub fn Library.load_journal(self) -> Journal {
   bytes = @folder.read(names.journal) catch io.Error { reason: :missing, .. } { return Journal {} }
   json.decode_saved<Journal>(bytes) catch e { fail Refused { problems: [:damaged_journal("{e}")] } }
 }
 
-// Finds the folders below whose journals may be all that knows of a picture's correction.
+// Finds the folders below whose journals may be all that knows of a picture's correction, or may
+// have taken this folder's corrected times for the original ones.
 pub fn Library.journals_below(self, pictures: [Picture]) -> List<Problem> {
   @entries.filter_map(entry => {
     (folder, name) = entry.name.cut_last('/')

@@ -113,7 +113,13 @@ fn change(path: Path, request: Request, options: Options) {
   }
 
   album = undated.settle(album, saved, is_undo: request is :undo(_))
-  if request is :apply(_) { album.problems.append(folder.journals_below(album.pictures)) }
+  minds_journals_below = match request {
+    :apply(_) => true
+    :resume => saved.is_restoring_times()
+    :undo(_) => folder.has_journal()
+  }
+
+  if minds_journals_below { album.problems.append(folder.journals_below(album.pictures)) }
 
   work = plan.make(album, saved, request, options.discard_edits)
   warn(report.warnings(album) + report.unnumbered(work.unnumbered) + report.unrestored(work.goals))

@@ -313,10 +313,9 @@ test "nothing is shifted twice when the journal is lost, or the tool is run in a
 
     expect_time("a/IMG_2", "2026-07-16T00:30:00+02:00")
     expect_time("a/IMG_3", "2026-07-16T10:00:00+02:00")
-    outcome = run_command("undo trip")
-    expect outcome.exit_code == 0
-    expect outcome.stderr
-      == unrestored_warning("Canon", if loses_journal { "2 pictures" } else { "1 picture" })
+    if not loses_journal { expect_refusal("undo trip", trip.has_own_journal("a")) }
+    outcome = run_command(if loses_journal { "undo trip" } else { "undo trip/a" })
+    expect outcome.exit_code == 0 and outcome.stderr == unrestored_warning("Canon", "2 pictures")
     expect read_file("trip/a/IMG_2.xmp") == xmp_of("Canon", "2026-07-15T23:30:00")
   })
 }

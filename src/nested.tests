@@ -5,8 +5,7 @@ import ./trip {
   expect_refusal, move_path, snapshot, succeed, with_tool, write_image, write_sidecar,
 }
 import ./images
-
-const has_own_journal = "jpg: it has a journal of its own. Run undo there first, or apply there"
+import ./names
 
 type Start = no_sidecar | rating | dated
 
@@ -45,7 +44,10 @@ fn expect_inner_undo_first(command: Str, meanwhile: fn()) {
     _ = succeed(Top.outer.correction())
     move_path("D.JPG", "jpg/D.JPG")
     meanwhile()
-    for option in ["", " --dry-run"] { expect_refusal(command + option, has_own_journal) }
+    for option in ["", " --dry-run"] {
+      expect_refusal(command + option, trip.has_own_journal("jpg"))
+    }
+
     expect run_command("undo trip/jpg").exit_code == 0
     _ = succeed("undo trip")
     move_path("jpg/D.JPG", "D.JPG")
@@ -69,7 +71,7 @@ test "an image that missed the undo inside is an obstacle again once it's back" 
   expect_inner_undo_first(each("undo trip", Top.outer.correction()), () => {
     _ = succeed(Top.inner.correction(each(10, 11)))
     move_path("jpg/D.JPG", ".away")
-    _ = succeed("undo trip/jpg")
+    expect run_command("undo trip/jpg").exit_code == 0
     move_path(".away", "jpg/D.JPG")
   })
 }
@@ -84,19 +86,16 @@ type Step =
 
 type Steps = List<Step> where it.size <= 8
 
-// Returns false if it's refused, which only the journal inside may cause.
-fn try_command(command: Str) -> Bool {
-  before = snapshot()
-  outcome = run_command(command)
-  if outcome.exit_code == 0 { return true }
-
-  expect outcome.exit_code == 1 and outcome.stderr == trip.errors([has_own_journal])
-  expect snapshot() == before
-  false
-}
+fn try_command(command: Str) -> Bool { trip.succeeds_above("jpg", command) }
 
 // The files that the two undos have to leave.
-data Model { files: Map<Text, trip.FileState> }
+data Model {
+  files: Map<Text, trip.FileState>,
+
+  // Whether the outer journal has seen jpg/D with the inner one's note. That's just like a copy of
+  // D, so the journal may stay for D.JPG, as it does for an image that was deleted.
+  has_seen_copy: Bool = false,
+}
 
 fn Model.move(edit self, from: Str, to: Str) {
   if not snapshot().has(from) or snapshot().has(to) { return }
@@ -109,7 +108,9 @@ fn Model.take_step(edit self, step: Step) {
     :correct(top, is_replaced) => _ = try_command(top.correction(if is_replaced { 11 } else { 10 }))
     :undo(top, false) => _ = try_command("undo {top.folder}")
     :undo(top, true) => expect run_on_full_disk("undo {top.folder}") is 0 | 1 | 3
-    :resume => _ = try_command("resume trip")
+    :resume => if try_command("resume trip") and snapshot().has("jpg/{names.journal}") {
+      @has_seen_copy = true
+    }
     :move_in(is_whole) => for suffix in [".JPG", ".NEF", ".xmp"] {
       if is_whole or suffix == ".JPG" { @move("D{suffix}", "jpg/D{suffix}") }
     }
@@ -134,7 +135,7 @@ fn check_both_undos(start: Start, steps: [Step], is_outer_first: Bool) {
     is_outer_undone = is_outer_first and try_command("undo trip")
     expect try_command("undo trip/jpg")
     expect is_outer_undone or try_command("undo trip")
-    expect snapshot() == model.files
+    expect model.files == if model.has_seen_copy { trip.pictures() } else { snapshot() }
   })
 }
 
@@ -147,4 +148,37 @@ test "whatever was done in either folder, undoing both gives back every file and
   set_time_limit(300s)
   opening: List<Step> = [:correct(first, false), :move_in(false), :correct(:inner, false)]
   check_both_undos(start, opening + steps, is_outer_first)
+}
+
+test "that goes for a preview that returns to files that were never corrected inside"
+    with scenarios {
+  check_both_undos(
+    each(Start.all),
+    [
+      :correct(:outer, false),
+      :move_in(false),
+      :correct(:inner, false),
+      :leave_or_return,
+      :undo(:inner, false),
+      :move_in(true),
+    ],
+    true,
+  )
+}
+
+test "and for a sidecar that follows its images, and loses its note to the undo inside"
+    with scenarios {
+  check_both_undos(
+    each(Start.all),
+    [
+      :correct(:outer, false),
+      :move_in(false),
+      :correct(:inner, false),
+      :move_in(true),
+      :undo(:inner, false),
+      :resume,
+      :move_in(true),
+    ],
+    false,
+  )
 }

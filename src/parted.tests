@@ -186,9 +186,9 @@ test "a preview that missed the undos of two nested folders gets its time back i
     _ = succeed("apply trip/card 1=2026-07-14T{each(10, 11)}:00Z")
     for (from, to) in [("card/1.JPG", ".away"), (".away", "card/1.JPG")] {
       move_path(from, to)
-      for folder in each(["trip", "trip/card"], ["trip/card", "trip"]) {
-        expect run_command("undo {folder}").exit_code == 0
-      }
+      is_outer_undone = each(true, false) and trip.succeeds_above("card", "undo trip")
+      expect run_command("undo trip/card").exit_code == 0
+      expect is_outer_undone or run_command("undo trip").exit_code == 0
     }
 
     expect snapshot() == untouched

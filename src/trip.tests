@@ -193,3 +193,29 @@ pub fn expect_refusal(arguments: Str, reason: Str) {
 pub fn shares_name(path: Str) -> Text {
   "{path}: it shares its name with another shot's sidecar. Rename or move one of them"
 }
+
+pub fn has_own_journal(folder: Str) -> Text {
+  "{folder}: it has a journal of its own. Run undo there first, or apply there"
+}
+
+// Returns false if the command is refused, which only the journal in `inner` may cause.
+pub fn succeeds_above(inner: Str, arguments: Str) -> Bool {
+  before = snapshot()
+  outcome = run_command(arguments)
+  if outcome.exit_code == 0 { return true }
+
+  expect outcome == CommandResult { exit_code: 1, stderr: errors([has_own_journal(inner)]) }
+  expect snapshot() == before
+  false
+}
+
+// Runs a command as an earlier release did, which took no notice of the card's journal from above.
+pub fn run_regardless(arguments: Str) -> CommandResult {
+  path = "card/{names.journal}"
+  is_in_the_way = snapshot().has(path) and not arguments.contains("trip/card")
+  if is_in_the_way { move_path(path, ".aside") }
+
+  outcome = run_command(arguments)
+  if is_in_the_way { move_path(".aside", path) }
+  outcome
+}
