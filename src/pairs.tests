@@ -1,5 +1,5 @@
 // Whole commands that take a true time from another picture.
-import server/scenarios { main_host, run_command, write_file }
+import server/scenarios { main_host, remove_file, run_command, write_file }
 import ./images { Shot }
 import ./samples { xmp_of }
 import ./sidecar
@@ -368,5 +368,55 @@ test "any mix of pairs ends with each showing one moment, or changes nothing" (
     after = snapshot()
     _ = succeed(command)
     expect snapshot() == after
+  })
+}
+
+fn uncorrected(name: Str) -> Text {
+  "{name}: it isn't corrected, though its camera is. Correct it too, or type its time"
+}
+
+const zoned = Shot { offset: "+01:00" }
+
+test "a picture that was added since its camera's correction has to be corrected too"
+    with scenarios {
+  with_phone(() => {
+    trip.write_image("DSC_1.NEF", "09:00:00", zoned)
+    _ = succeed(trip.fix_nikon)
+    trip.write_image("DSC_4.NEF", "09:30:00", each(zoned, Shot {}))
+    expect_refusal("apply trip canon/IMG_1=DSC_4.NEF", uncorrected("DSC_4"))
+    _ = succeed("{trip.fix_nikon} canon/IMG_1=DSC_4.NEF")
+    expect_time("canon/IMG_1", "2026-07-14T10:30+02:00")
+  })
+}
+
+type Relapse = parted | parted_and_given_sidecar | sidecar_deleted | sidecar_reset
+
+test "so does one that's back to its camera's time" with scenarios {
+  with_phone(() => {
+    trip.write_image("DSC_1.JPG", "09:00:00", zoned)
+    _ = succeed("apply trip DSC_1=2026-07-14T" + each("10:00+01:00", "09:00+05:00"))
+    relapse = each(Relapse.all)
+    name = if relapse is :parted | :parted_and_given_sidecar { "jpg/DSC_1" } else { "DSC_1" }
+    if name != "DSC_1" { trip.move_path("DSC_1.JPG", "{name}.JPG") }
+    if relapse is :sidecar_deleted { remove_file("trip/DSC_1.xmp") }
+    if relapse is :parted_and_given_sidecar | :sidecar_reset {
+      write_sidecar(name, "09:00:00+01:00", "")
+    }
+
+    expect_refusal("apply trip canon/IMG_1={name}", uncorrected(name))
+    _ = succeed("undo trip")
+    _ = succeed("apply trip canon/IMG_1={name}")
+  })
+}
+
+test "a new picture of an interrupted camera gives the time that finishing the work leaves it"
+    with scenarios {
+  (command, time) =
+    each(("apply trip card/1=2026-07-14T12:00Z", "12:30Z"), ("undo trip", "09:30+05:00"))
+  with_phone(() => {
+    interrupt_card("2026-07-14T09:00:00+05:00", command)
+    write_sidecar("card/3", "09:30:00+05:00", "")
+    _ = succeed("apply trip canon/IMG_1=card/3")
+    expect_time("canon/IMG_1", "2026-07-14T{time}")
   })
 }
