@@ -131,10 +131,9 @@ fn pair(edit shots: List<Shot>, choice: Choice, other_choice: Choice, typed: (Ch
   }
 
   other = after[other_choice % shots.size]
-  if other.lacks_offset or (other.camera() == shot.camera() and other.original != shot.original) {
+  if reason_to_refuse(shot, other, after) is some(reason) {
     before = snapshot()
     outcome = run_command(command)
-    reason = if other.lacks_offset { "has no offset" } else { "can't take its time" }
     expect outcome.exit_code == 1 and outcome.stderr.contains(reason)
     expect snapshot() == before
     return
@@ -143,6 +142,17 @@ fn pair(edit shots: List<Shot>, choice: Choice, other_choice: Choice, typed: (Ch
   _ = succeed(command)
   shift_camera(edit after, shot, other.corrected else other.original)
   shots = after
+}
+
+fn reason_to_refuse(shot: Shot, other: Shot, shots: [Shot]) -> Text? {
+  if other.lacks_offset { return "has no offset" }
+  if other.camera() == shot.camera() {
+    return if other.original != shot.original { "can't take its time" } else { none }
+  }
+
+  has_wrong_clock =
+    shots.any(each => each.camera() == other.camera() and each.corrected is not none)
+  if has_wrong_clock and other.corrected is none { "it isn't corrected" } else { none }
 }
 
 fn shift_camera(edit shots: List<Shot>, known: Shot, truth: Int) {
@@ -280,6 +290,15 @@ test "any two pictures can be tried as a pair" with scenarios {
     :drop_note(1, true),
     :pair(each(0, 2), each(0..6)),
     :pair_and_correct(4, 1, 5, 8),
+  ])
+}
+
+test "so can they once corrected and uncorrected ones have been put together" with scenarios {
+  set_time_limit(120s)
+  check_steps(mixed_shots, [
+    :correct(each(2, 3), 10),
+    :move(3, :a),
+    :pair(each(0, 2, 3), each(0..6)),
   ])
 }
 
