@@ -95,7 +95,9 @@
 - A pair takes the time that OTHER has once the command is done, to the millisecond. That includes a
   correction or an undo that an interrupted command left for it.
 - A pair is refused if OTHER's sidecars would be left with different seconds or different offsets.
-- In a circle of pairs, an OTHER that has a known time of its own gives that. Otherwise each pair that's
+- OTHER also counts as uncorrected if its sidecar is back to the original time. Its camera counts as having
+  corrected pictures even if they've all lost their sidecars. That refusal comes before the one for no offset.
+, an OTHER that has a known time of its own gives that. Otherwise each pair that's
   left takes OTHER's time as it would be without them, and is refused if that time or its offset changes.
 - A sidecar that the tool made counts as edited if any byte has changed, even with `--discard-edits`.
 - A sidecar with no time gains one as long as the picture's other sidecars have only gained theirs.

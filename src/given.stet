@@ -40,8 +40,23 @@ fn resolve(given: [Given], histories: [History], saved: Journal) -> List<Found> 
 
   var found = find_all(given, histories)
   refuse_other_shots(found.flat_map(each => each.other?.strangers else []))
-  while found.any(each => each.truth is none) { copy_times(edit found, next_pairs(found), saved) }
+  wrong_clocks = corrected_cameras(histories, saved)
+  while found.any(each => each.truth is none) {
+    copy_times(edit found, next_pairs(found), saved, wrong_clocks)
+  }
+
   found
+}
+
+// A picture doesn't count if the command will finish undoing it.
+fn corrected_cameras(histories: [History], saved: Journal) -> Set<Text> {
+  Set.of(histories.filter_map(each => {
+    if not each.was_corrected() or (each.record is some(record) and saved.is_undoing(record)) {
+      return none
+    }
+
+    if saved.is_undoing_camera(each.picture.camera) { none } else { each.picture.camera }
+  }))
 }
 
 fn find_all(given: [Given], histories: [History]) -> List<Found> {
@@ -106,7 +121,7 @@ fn next_pairs(found: [Found]) -> List<Waiting> {
   if fixed.is_empty() { waiting.map(pair => Waiting { ..pair, is_guess: true }) } else { fixed }
 }
 
-fn copy_times(edit found: [Found], pairs: [Waiting], saved: Journal) {
+fn copy_times(edit found: [Found], pairs: [Waiting], saved: Journal, wrong_clocks: Set<Text>) {
   goals = foreseen_goals(pairs.map(pair => pair.other), known_by_camera(found), saved)
   var problems = List<Problem>()
   for pair in pairs {
@@ -115,6 +130,10 @@ fn copy_times(edit found: [Found], pairs: [Waiting], saved: Journal) {
     found[pair.at].is_guess = pair.is_guess
     if stamp.disagree(final_times(other, goals)) {
       _ = problems.push_unique(:two_times(other.name))
+    } else if not pair.is_guess
+        and wrong_clocks.has(other.camera)
+        and keeps_camera_time(pair.other, goals) {
+      _ = problems.push_unique(:uncorrected(other.name))
     } else if found[pair.at].truth is none {
       _ = problems.push_unique(:no_offset(other.name))
     }
@@ -147,10 +166,18 @@ fn foreseen_goals(
   goals
 }
 
+fn goal_for(picture: Picture, goals: [Goal]) -> read Goal? {
+  goals.first_where(each => each.history.picture.name == picture.name)
+}
+
+fn keeps_camera_time(history: History, goals: [Goal]) -> Bool {
+  goal = goal_for(history.picture, goals) else return history.shows_camera_time()
+  goal.outcome is :restored
+}
+
 // The times that a picture shows once these goals are met.
 fn final_times(picture: Picture, goals: [Goal]) -> List<Stamp> {
-  goal = goals.first_where(each => each.history.picture.name == picture.name)
-  goal?.final_times() else picture.times()
+  goal_for(picture, goals)?.final_times() else picture.times()
 }
 
 fn final_time(picture: Picture, goals: [Goal]) -> Stamp {

@@ -247,6 +247,18 @@ pub fn History.counts_as_corrected(self) -> Bool {
   @was_corrected() and not @picture.sidecars.is_empty()
 }
 
+// Whether the time that it shows is still its camera's, or is again, as when an editor has written
+// a new sidecar from the Exif data.
+pub fn History.shows_camera_time(self) -> Bool {
+  if not @counts_as_corrected() { return true }
+  shown = @picture.shown()
+  if @was_edited() or not shown.shows_same_second(@original) { return false }
+
+  // A correction may have found the camera right.
+  given = @picture.note()?.corrected else @record?.latest.last() else @record?.written.last()
+  given is not some(time) or stamp.disagree([time, shown])
+}
+
 pub fn History.needs_undo(self) -> Bool {
   @was_corrected() or not @returned.is_empty() or not @strangers.is_empty()
 }

@@ -234,8 +234,11 @@ fn Journal.was_undone_elsewhere(self, picture: Picture, record: Record) -> Bool 
 }
 
 pub fn Journal.is_undoing(self, record: Record) -> Bool {
-  record.pending == :restored
-    or (@unfinished.has(record.listed_under()) and not @corrections.has(record.listed_under()))
+  record.pending == :restored or @is_undoing_camera(record.listed_under())
+}
+
+pub fn Journal.is_undoing_camera(self, camera: Str) -> Bool {
+  @unfinished.has(camera) and not @corrections.has(camera)
 }
 
 // Whether an interrupted undo has original modification times to give back.

@@ -13,6 +13,7 @@ pub type Problem =
   | other_shot(image: Text)
   | unknown_picture(name: Text)
   | no_offset(picture: Text)
+  | uncorrected(picture: Text)
   | broken_pair(picture: Text, other: Text)
   | unknown_camera(name: Text)
   | not_a_file(path: Text)
@@ -39,6 +40,8 @@ pub Problem is Shown {
       :unknown_picture(name) => "{name}: no picture with a capture time has this path in the folder"
       :no_offset(picture) =>
         "{picture}: its capture time has no offset from UTC. Correct its camera first"
+      :uncorrected(picture) =>
+        "{picture}: it isn't corrected, though its camera is. Correct it too, or type its time"
       :broken_pair(picture, other) => "{picture}: it can't take its time from {other}, "
         + "since this command would then change that time"
       :unknown_camera(name) => "{name}: no camera has this name. The status command lists them"
