@@ -147,7 +147,8 @@ fn pair(edit shots: List<Shot>, choice: Choice, other_choice: Choice, typed: (Ch
 fn reason_to_refuse(shot: Shot, other: Shot, shots: [Shot]) -> Text? {
   if other.lacks_offset { return "has no offset" }
   if other.camera() == shot.camera() {
-    return if other.original != shot.original { "can't take its time" } else { none }
+    is_sound = other.original == shot.original and other.corrected is none
+    return if is_sound { none } else { "can't take its time" }
   }
 
   has_wrong_clock =

@@ -420,3 +420,31 @@ test "a new picture of an interrupted camera gives the time that finishing the w
     expect_time("canon/IMG_1", "2026-07-14T{time}")
   })
 }
+
+test "a pair can't take its time from a correction that the command replaces" with scenarios {
+  with_phone(() => {
+    _ = succeed("apply trip {from_phone} canon/IMG_3=2026-07-16/PXL_2 fuji/DSCF1=canon/IMG_1")
+    expect_refusal("apply trip canon/IMG_1=canon/IMG_1", broken("canon/IMG_1", "canon/IMG_1"))
+    expect_refusal(
+      "apply trip canon/IMG_1=fuji/DSCF1 fuji/DSCF1=canon/IMG_1",
+      "{broken("canon/IMG_1", "fuji/DSCF1")}\nshift-photo-times: {broken("fuji/DSCF1", "canon/IMG_1")}",
+    )
+    _ = succeed("apply trip {from_phone} canon/IMG_2=canon/IMG_2")
+  })
+}
+
+test "nor from an interrupted one" with scenarios {
+  with_phone(() => {
+    interrupt_card("2026-07-14T09:00:00", "apply trip card/1=2026-07-14T12:00Z")
+    expect_refusal("apply trip card/1=card/1", broken("card/1", "card/1"))
+  })
+}
+
+test "a time that was changed by hand comes from no correction" with scenarios {
+  with_phone(() => {
+    _ = succeed("apply trip {from_phone}")
+    write_sidecar("canon/IMG_1", "11:11:11+03:00", canon)
+    _ = succeed("apply trip canon/IMG_1=canon/IMG_1 --discard-edits")
+    expect_time("canon/IMG_2", "2026-07-15T11:11:11+03:00")
+  })
+}
