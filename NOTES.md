@@ -1,10 +1,7 @@
 # Notes
 
 ## Open questions about the spec
-- Should pairs that go round in a circle, as `A=B B=A` or two pictures of one camera do, get a meaning
-  of their own? For now they're refused unless the copied times still stand afterwards (rules 1 and 16).
-- If OTHER's sidecar was edited or deleted after its correction, does the corrected time still count?
-  For now it's the time that OTHER shows, and it's refused if its sidecars show two (rule 16).
+None.
 
 ## Rules that must always hold
 1. No picture is shifted twice. Every correction starts from the original time, so repeating one
@@ -99,6 +96,7 @@
   corrected pictures even if they've all lost their sidecars. That refusal comes before the one for no offset.
 , an OTHER that has a known time of its own gives that. Otherwise each pair that's
   left takes OTHER's time as it would be without them, and is refused if that time or its offset changes.
+  So a circle that's accepted once can be refused when it's repeated, since its times are then corrected ones.
 - A sidecar that the tool made counts as edited if any byte has changed, even with `--discard-edits`.
 - A sidecar with no time gains one as long as the picture's other sidecars have only gained theirs.
   Undo leaves the original in place of a gained time if an editor has since added a different one.

@@ -29,6 +29,7 @@ data Found {
   other: History? = none,
   truth: TrueTime? = none,
   is_guess: Bool = false,  // whether it was copied while that time could still change
+  is_stale: Bool = false,  // whether it came from a correction that the command replaces
 }
 
 // The results are in the command line's order.
@@ -122,12 +123,15 @@ fn next_pairs(found: [Found]) -> List<Waiting> {
 }
 
 fn copy_times(edit found: [Found], pairs: [Waiting], saved: Journal, wrong_clocks: Set<Text>) {
-  goals = foreseen_goals(pairs.map(pair => pair.other), known_by_camera(found), saved)
+  asked = known_by_camera(found)
+  goals = foreseen_goals(pairs.map(pair => pair.other), asked, saved)
   var problems = List<Problem>()
   for pair in pairs {
     other = pair.other.picture
     found[pair.at].truth = TrueTime.of(final_time(other, goals))
     found[pair.at].is_guess = pair.is_guess
+    found[pair.at].is_stale =
+      pair.is_guess and not asked.has(other.camera) and keeps_corrected_time(pair.other, goals)
     if stamp.disagree(final_times(other, goals)) {
       _ = problems.push_unique(:two_times(other.name))
     } else if not pair.is_guess
@@ -175,6 +179,11 @@ fn keeps_camera_time(history: History, goals: [Goal]) -> Bool {
   goal.outcome is :restored
 }
 
+fn keeps_corrected_time(history: History, goals: [Goal]) -> Bool {
+  if goal_for(history.picture, goals) is some(goal) { return goal.outcome is :corrected(_) }
+  not history.shows_camera_time() and not history.was_edited()
+}
+
 // The times that a picture shows once these goals are met.
 fn final_times(picture: Picture, goals: [Goal]) -> List<Stamp> {
   goal_for(picture, goals)?.final_times() else picture.times()
@@ -199,7 +208,7 @@ fn refuse_broken_pairs(found: [Found], goals: [Goal]) {
     time = final_time(other, goals)
 
     // Without this, A=B B=A could trade their offsets each time that it's repeated.
-    is_copy = not pair.is_guess or pair.truth == time
+    is_copy = not pair.is_guess or (pair.truth == time and not pair.is_stale)
     if is_copy and final_time(picture, goals).instant() == time.instant() { return none }
     Problem.broken_pair(picture.name, other.name)
   }))

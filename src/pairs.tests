@@ -339,6 +339,18 @@ fn shown(name: Str) -> Stamp {
   sidecar.read(snapshot()["{name}.xmp"].text)?.shown else panic("it has a time")
 }
 
+// With three cameras, only a circle makes a chain of three pairs.
+fn has_circle(operands: [Operand]) -> Bool {
+  links = operands.filter_map(each => match each.source {
+    :typed(_, _) => none
+    :camera(other) | :any_picture(other, _) => (each.camera, other)
+  })
+
+  links.any(
+    middle => links.any(before => before.1 == middle.0) and links.any(next => next.0 == middle.1)
+  )
+}
+
 test "any mix of pairs ends with each showing one moment, or changes nothing" (
   first: Operand,
   more: [Operand?; 3],
@@ -365,8 +377,13 @@ test "any mix of pairs ends with each showing one moment, or changes nothing" (
       expect shown(pair.name()).instant() == shown(pair.truth()).instant()
     }
 
+    // A circle's times may now come from the correction that repeating it would replace.
     after = snapshot()
-    _ = succeed(command)
+    again = run_command(command)
+    expect (again.exit_code == 0 and again.stderr == "")
+      or (has_circle(operands)
+        and again.exit_code == 1
+        and again.stderr.contains("can't take its time"))
     expect snapshot() == after
   })
 }
