@@ -1,0 +1,74 @@
+// Two cameras' images that share a name, and a dated sidecar.
+import server/scenarios { run_command, write_file }
+import ./images { Shot }
+import ./samples { stamp_of, xmp_with }
+import ./trip {
+  expect_refusal, expect_time, shares_name, snapshot, succeed, with_tool, write_image,
+  write_sidecar,
+}
+
+const canon = Shot { make: "Canon", model: "Canon EOS R6", serial: "" }
+const iphone = Shot { make: "Apple", model: "iPhone 15", serial: "", offset: "+02:00" }
+const fix_canon = "apply trip IMG_1=2026-07-14T12:00+02:00"
+const fix_iphone = "apply trip IMG_9=2026-07-14T21:00+02:00"
+
+// `stated` is the camera in IMG_2's sidecar.
+fn with_canon(stated: Str, scene: fn()) {
+  with_tool(() => {
+    write_image("IMG_1.CR2", "09:00:00", canon)
+    write_image("IMG_2.CR2", "09:10:00", canon)
+    write_sidecar("IMG_2.CR2", "09:10:00", stated)
+    write_image("IMG_9.JPG", "20:00:00", iphone)
+    write_image("DSC_1.NEF", "09:00:00")
+    scene()
+  })
+}
+
+test "neither camera is corrected while their images share a name" with scenarios {
+  with_canon(each("", "Canon EOS R6"), () => {
+    write_image("IMG_2.JPG", "18:00:00", iphone)
+    for command in [
+      fix_canon,
+      fix_iphone,
+      "apply trip DSC_1=IMG_2.JPG",
+      "apply trip IMG_2=2026-07-14T12:00Z",
+    ] {
+      expect_refusal(command, shares_name("IMG_2.JPG"))
+    }
+
+    _ = succeed(trip.fix_nikon)
+    trip.move_path("IMG_2.JPG", "phone/IMG_2.JPG")
+    _ = succeed(fix_canon)
+    expect_time("IMG_2", "2026-07-14T12:10+02:00")
+  })
+}
+
+test "that alone doesn't stop an undo" with scenarios {
+  with_canon(each("", "Canon EOS R6"), () => {
+    var untouched = snapshot()
+    _ = succeed(fix_canon)
+    write_image("IMG_2.JPG", "18:00:00", iphone)
+    untouched["IMG_2.JPG"] = snapshot()["IMG_2.JPG"]
+    expect_refusal(fix_canon, shares_name("IMG_2.JPG"))
+    _ = succeed(each("undo trip", "undo trip \"Canon EOS R6\""))
+    expect snapshot() == untouched
+  })
+}
+
+test "the file that it disagrees with may be a sidecar, with a time or without" with scenarios {
+  with_canon("", () => {
+    write_file("trip/IMG_2.CR2", "no Exif data")
+    write_image("IMG_2.JPG", "18:00:00", iphone)
+    time = each("", "exif:DateTimeOriginal='2026-07-14T09:10'")
+    write_file("trip/IMG_2.xmp", xmp_with("tiff:Model='Canon EOS R6' {time}"))
+    expect_refusal(each(fix_canon, fix_iphone), shares_name("IMG_2.JPG"))
+  })
+}
+
+test "an image that shows a second that the picture has had may name any camera" with scenarios {
+  with_canon("Canon EOS R6", () => {
+    _ = succeed(fix_canon)
+    write_image("IMG_2.JPG", each("09:10:00", "12:10:00"), iphone)
+    _ = succeed(fix_canon)
+  })
+}
