@@ -1,7 +1,7 @@
 // Two cameras' images that share a name, and a dated sidecar.
-import server/scenarios { run_command, write_file }
+import server/scenarios { remove_file, write_file }
 import ./images { Shot }
-import ./samples { stamp_of, xmp_with }
+import ./samples { xmp_with }
 import ./trip {
   expect_refusal, expect_time, shares_name, snapshot, succeed, with_tool, write_image,
   write_sidecar,
@@ -70,5 +70,48 @@ test "an image that shows a second that the picture has had may name any camera"
     _ = succeed(fix_canon)
     write_image("IMG_2.JPG", each("09:10:00", "12:10:00"), iphone)
     _ = succeed(fix_canon)
+  })
+}
+
+table Stated | camera: Str {
+  nothing    | ""
+  model      | "Canon EOS R6"
+  number     | " #123"
+  both       | "Canon EOS R6 #123"
+}
+
+data Case {
+  stated: Stated?,            // none if IMG_2 has no sidecar until the Canon's first correction
+  has_numbers: (Bool, Bool),  // in the Exif data of IMG_1 and IMG_2
+  is_canon_corrected: Bool,
+  is_iphone_corrected: Bool,
+}
+
+test "correcting either camera is refused, whichever files name it and whatever came before" (
+  case: Case,
+) with scenarios {
+  set_time_limit(300s)
+  with_canon(case.stated?.camera else "", () => {
+    if case.stated is none { remove_file("trip/IMG_2.CR2.xmp") }
+    if case.has_numbers.0 {
+      write_image("IMG_1.CR2", "09:00:00", Shot { ..canon, serial: "123" })
+    }
+
+    if case.has_numbers.1 {
+      write_image("IMG_2.CR2", "09:10:00", Shot { ..canon, serial: "123" })
+    }
+
+    write_image("phone/IMG_2.JPG", "18:00:00", iphone)
+    if case.is_canon_corrected or case.stated is none { _ = succeed(fix_canon) }
+    if case.is_iphone_corrected { _ = succeed(fix_iphone) }
+
+    trip.move_path("phone/IMG_2.JPG", "IMG_2.JPG")
+    _ = succeed(trip.fix_nikon)
+    for command in [fix_canon, fix_iphone] { expect_refusal(command, shares_name("IMG_2.JPG")) }
+
+    trip.move_path("IMG_2.JPG", "phone/IMG_2.JPG")
+    for command in [fix_canon, fix_iphone] { _ = succeed(command) }
+    expect_time("IMG_2", "2026-07-14T12:10+02:00")
+    expect_time("phone/IMG_2", "2026-07-14T19:00+02:00")
   })
 }
