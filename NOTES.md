@@ -78,6 +78,8 @@ None.
 - An uncorrected picture has another shot's image too, if a corrected image has left its own picture for
   it, and its time isn't one that that picture had or that its images show. If it has a dated sidecar,
   that only counts while the image's own sidecar is still in the folder. An empty file is no shot's.
+- A picture with two cameras' images stops the correction of every camera that one of its files names, and
+  of the one that it's listed under, which may be the folder's unnamed one. That includes finishing one.
 - With no digest, an image is known by its size and its modification time. With no record, it counts as
   new unless it has the corrected modification time.
 - If the parts of one shot trade images, each record stays with its sidecar.

@@ -27,9 +27,10 @@ pub data Picture {
   camera: Text,
   files: List<File>,  // its sidecars among them
   sidecars: List<SidecarFile>,
-  naming: Naming = Naming {},     // all that its files say of its camera
-  exif_time: Stamp? = none,       // only if no sidecar has a time
-  exif: Map<Text, Exif> = Map(),  // by the image's path, if it has been read
+  naming: Naming = Naming {},          // all that its files say of its camera
+  exif_time: Stamp? = none,            // only if no sidecar has a time
+  exif: Map<Text, Exif> = Map(),       // by the image's path, if it has been read
+  undated_cameras: List<Naming> = [],  // in its sidecars with no time
 } where sidecars.is_empty() == (exif_time is not none)
 
 // The files that share a name, when none of them is a sidecar with a time.
@@ -117,6 +118,13 @@ pub fn Picture.fill_in_camera(edit self, images: [Exif]) {
   @camera = camera_name(@naming, @name)
 }
 
+// What each of its files says of its camera.
+pub fn Picture.namings(self) -> List<Naming> {
+  @sidecars.map(each => each.contents.camera)
+    + @undated_cameras
+    + @exif.map((_, image) => image.camera)
+}
+
 // Whether only its images can be naming some other camera.
 pub fn Picture.sidecars_allow(self, camera: Str) -> Bool {
   @sidecars.all(each => each.contents.camera.is_part_of(camera))
@@ -152,7 +160,9 @@ pub fn Picture.camera_without_number(self) -> Text? {
 }
 
 // An editor may leave out the serial number.
-fn is_name_for(name: Str, camera: Str) -> Bool { camera == name or camera.starts_with("{name} #") }
+pub fn is_name_for(name: Str, camera: Str) -> Bool {
+  camera == name or camera.starts_with("{name} #")
+}
 
 // `sidecars` has what was read from those of the files that hold a capture time, and `undated` has
 // the cameras in the other sidecars.
@@ -211,7 +221,14 @@ fn Album.add(edit self, name: Str, files: [File], sidecars: [SidecarFile], undat
   if sidecars.all(each => each.contents.origin is :gained) { cameras.extend(undated) }
 
   named = naming.combine(cameras) else return @problems.push(:two_cameras(name))
-  @pictures.push(Picture { name, camera: camera_name(named, name), files, sidecars, naming: named })
+  @pictures.push(Picture {
+    name,
+    camera: camera_name(named, name),
+    files,
+    sidecars,
+    naming: named,
+    undated_cameras: undated,
+  })
 }
 
 // Some editors leave the camera out. Each card is usually copied to a folder of its own.

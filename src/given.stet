@@ -40,7 +40,7 @@ fn resolve(given: [Given], histories: [History], saved: Journal) -> List<Found> 
   }
 
   var found = find_all(given, histories)
-  refuse_other_shots(found.flat_map(each => each.other?.strangers else []))
+  refuse_other_shots(found.flat_map(each => each.other?.other_shots() else []))
   wrong_clocks = corrected_cameras(histories, saved)
   while found.any(each => each.truth is none) {
     copy_times(edit found, next_pairs(found), saved, wrong_clocks)

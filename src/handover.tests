@@ -33,7 +33,8 @@ test "a picture whose sidecar is deleted goes by its Exif data, whatever that si
     with scenarios {
   with_nikon(() => {
     untouched = snapshot()
-    write_sidecar("DSC_1", each("09:00:00", "07:00:00"), each(nikon, "Z6"))
+    (time, camera) = each(("09:00:00", each(nikon, "Z6")), ("07:00:00", nikon))
+    write_sidecar("DSC_1", time, camera)
     _ = succeed(fix_nikon)
     remove_file("trip/DSC_1.xmp")
     if each(false, true) {

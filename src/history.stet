@@ -6,7 +6,7 @@ import ./matching
 import ./parted
 import ./serials
 import ./stamp { Stamp }
-import ./strangers
+import ./strangers { Clash }
 
 pub data History {
   picture: Picture,  // with its recorded camera, if its sidecars have lost that name
@@ -21,6 +21,7 @@ pub data History {
   // Other shots' images that have taken its name. They're left out of `picture`'s files, so that
   // they never get into its record.
   strangers: List<Text> = [],
+  clash: Clash = Clash {},  // which doesn't stop an undo
 
   // Its own name for its camera, if the serial number in `picture`'s is only from other pictures.
   unnumbered_camera: Text? = none,
@@ -61,6 +62,7 @@ pub fn trace_all(pictures: [Picture], journal: Journal) -> List<History> {
     History {
       ..trace_one(picture, found[at], copies.has(at), journal),
       strangers: files.filter(file => misplaced.has(file.path)).map(file => file.path),
+      clash: strangers.find_clash(pictures[at], found[at], journal),
     }
   })
 
@@ -174,6 +176,8 @@ fn trace_one(
   original = picture.note()?.original else record?.original else picture.shown()
   History { picture, original, record, recorded_as }
 }
+
+pub fn History.other_shots(self) -> List<Text> { @strangers + @clash.images }
 
 pub fn History.has_record_of(self, file: File) -> Bool {
   @record is some(record) and record.files.has(@picture.suffix_of(file))

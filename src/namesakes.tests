@@ -65,6 +65,13 @@ test "the file that it disagrees with may be a sidecar, with a time or without" 
   })
 }
 
+test "that goes for a picture's only image too" with scenarios {
+  with_canon("R6", () => {
+    write_image("IMG_2.CR2", "07:00:00", canon)
+    expect_refusal(each(fix_canon, "apply trip IMG_2=2026-07-14T12:00Z"), shares_name("IMG_2.CR2"))
+  })
+}
+
 test "an image that shows a second that the picture has had may name any camera" with scenarios {
   with_canon("Canon EOS R6", () => {
     _ = succeed(fix_canon)

@@ -103,6 +103,7 @@ pub fn make(album: Album, saved: Journal, request: Request, discards_edits: Bool
   restoring.append(strays.filter(goal => goal.outcome is :restored))
 
   goals = correcting + restoring
+  refuse_clashes(correcting, histories)
   refuse_broken_pairs(found, goals)
   refuse_any(special_files(correcting) + shared_files(goals, histories))
   refuse_any(taken_names(correcting, album.folders))
@@ -212,6 +213,23 @@ fn refuse_any(problems: [Problem]) {
 
 fn refuse_other_shots(images: [Text]) {
   refuse_any(Set.of(images).map(image => Problem.other_shot(image)))
+}
+
+// A picture that has two cameras' images counts as only one's, or as neither's.
+fn refuse_clashes(correcting: [Goal], histories: [History]) {
+  cameras = Set.of(correcting.map(goal => goal.history.picture.camera))
+  listed = Set.of(histories.map(each => each.picture.camera))
+  full_names = serials.full_names(histories)
+  skipped = histories.filter(each => each.clash.cameras.any(name => {
+    // The serial number may be only in that picture, or only in the others.
+    cameras.has(full_names.get(name) else name)
+      or (not listed.has(name) and cameras.any(camera => album.is_name_for(camera, name)))
+  }))
+
+  refuse_other_shots(
+    correcting.flat_map(goal => goal.history.clash.images)
+      + skipped.flat_map(each => each.clash.images)
+  )
 }
 
 fn refuse_doubtful(histories: [History], discards_edits: Bool) {

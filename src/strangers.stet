@@ -4,6 +4,7 @@ import ./album { File, Picture }
 import ./digest { Digest }
 import ./journal { Journal, OriginalFile, Record }
 import ./names
+import ./naming
 import ./stamp { Stamp }
 
 // What a corrected image is known by. An earlier release's record has no digests.
@@ -157,4 +158,23 @@ fn shows_new_second(file: File, picture: Picture, record: read Record?) -> Bool 
   if picture.note() is some(note) { had.extend([note.original, note.corrected]) }
   if record is some(saved) { had.append(saved.times()) }
   not had.any(each => each.shows_same_second(time))
+}
+
+// The images of a picture that are from another time and camera, and all the cameras that it names.
+pub data Clash { images: List<Text> = [], cameras: List<Text> = [] }
+
+// This needs no correction to go by. Without a dated sidecar, such images make no picture.
+pub fn find_clash(picture: Picture, recorded_as: Text?, journal: Journal) -> Clash {
+  if picture.sidecars.is_empty() { return Clash {} }
+  record = record_named(recorded_as, journal)
+  images = picture.files.filter(file => {
+    shows_new_second(file, picture, record)
+      and picture.namings()
+        .any(other => naming.combine([picture.exif[file.path].camera, other]) is none)
+  })
+
+  if images.is_empty() { return Clash {} }
+  named =
+    picture.namings().filter_map(each => (naming.combine([each, picture.naming]) else each).name())
+  Clash { images: images.map(file => file.path), cameras: named }
 }
