@@ -76,6 +76,13 @@ pub fn Picture.note(self) -> Note? {
 
 pub fn Picture.has_image(self) -> Bool { @files.any(file => file.is_image()) }
 
+pub fn Picture.without(self, paths: Set<Text>) -> Picture {
+  claim identical(result, Picture { ..self, files: result.files })
+  claim if result.has_image() { @has_image() }
+
+  Picture { ..self, files: @files.filter(file => not paths.has(file.path)) }
+}
+
 pub fn Picture.has_file(self, path: Str) -> Bool { @files.any(file => file.path == path) }
 
 // Whether the picture has no file with this suffix, or only a link in its place.

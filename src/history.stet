@@ -57,11 +57,10 @@ pub fn trace_all(pictures: [Picture], journal: Journal) -> List<History> {
   awaited = parted.Index.new(journal.parted)
   misplaced = strangers.find(pictures, found, journal)
   var histories = List.filled_by(pictures.size, at => {
-    files = pictures[at].files
-    picture = Picture { ..pictures[at], files: files.filter(file => not misplaced.has(file.path)) }
+    picture = pictures[at]
     History {
-      ..trace_one(picture, found[at], copies.has(at), journal),
-      strangers: files.filter(file => misplaced.has(file.path)).map(file => file.path),
+      ..trace_one(picture.without(misplaced), found[at], copies.has(at), journal),
+      strangers: picture.files.filter(file => misplaced.has(file.path)).map(file => file.path),
       clash: strangers.find_clash(pictures[at], found[at], journal),
     }
   })
@@ -81,17 +80,30 @@ pub fn trace_all(pictures: [Picture], journal: Journal) -> List<History> {
     history.returned = history.find_returned(awaited)
   }
 
-  serials.join(edit histories)
+  full_names = serials.full_names(histories)
+  for edit history in histories {
+    if full_names.get(history.picture.camera) is some(camera) { history.count_as(camera) }
+  }
+
   histories
 }
 
+spec fn starts_alike(one: History, other: History) -> Bool {
+  starts_from_original(one) == starts_from_original(other)
+    and starts_from_exif(one) == starts_from_exif(other)
+}
+
 fn History.keep_recorded_camera(edit self) {
+  claim starts_alike(self, old self)
+
   camera = @record?.camera else return
   if @picture.has_lost_name(camera) { @picture.camera = camera }
   if @picture.camera == camera and @record?.counted_as is some(numbered) { @count_as(numbered) }
 }
 
 pub fn History.count_as(edit self, numbered: Str) {
+  claim starts_alike(self, old self)
+
   @unnumbered_camera = replace(edit @picture.camera, numbered)
 }
 

@@ -39,6 +39,12 @@ pub fn make(album: Album, saved: Journal, request: Request, discards_edits: Bool
     every goal in result.goals { history.starts_from_original(goal.history) }
   }
 
+  // No picture is touched while it has another shot's image, or corrected while it has two
+  // cameras'. That's checked on every call.
+  claim if succeeds {
+    every goal in result.goals { is_one_shot(goal) }
+  }
+
   // The journal that's saved first has a record for every picture that will be touched.
   claim if succeeds {
     every goal in result.goals { result.during.pictures.has(goal.history.picture.name) }
@@ -81,6 +87,9 @@ pub fn make(album: Album, saved: Journal, request: Request, discards_edits: Bool
     invariant every goal in correcting { history.starts_from_original(goal.history) }
     invariant every goal in restoring { history.starts_from_original(goal.history) }
     invariant every goal in strays { history.starts_from_original(goal.history) }
+
+    invariant every goal in correcting { goal.history.strangers.is_empty() }
+    invariant every goal in restoring { is_one_shot(goal) }
 
     prove every each in taken {
       each.picture.camera == name and history.starts_from_original(each)
@@ -150,6 +159,11 @@ pub fn make(album: Album, saved: Journal, request: Request, discards_edits: Bool
   }
 }
 
+spec fn is_one_shot(goal: Goal) -> Bool {
+  goal.history.strangers.is_empty()
+    and (goal.outcome is :restored or goal.history.clash.images.is_empty())
+}
+
 spec fn obeys_journal(goal: Goal, unfinished: Set<Text>, by_camera: Map<Text, KnownTimes>) -> Bool {
   name = goal.history.picture.camera
   if not unfinished.has(name) { return true }
@@ -212,11 +226,17 @@ fn refuse_any(problems: [Problem]) {
 }
 
 fn refuse_other_shots(images: [Text]) {
+  claim succeeds == images.is_empty()
+
   refuse_any(Set.of(images).map(image => Problem.other_shot(image)))
 }
 
 // A picture that has two cameras' images counts as only one's, or as neither's.
 fn refuse_clashes(correcting: [Goal], histories: [History]) {
+  claim if succeeds {
+    every goal in correcting { goal.history.clash.images.is_empty() }
+  }
+
   cameras = Set.of(correcting.map(goal => goal.history.picture.camera))
   listed = Set.of(histories.map(each => each.picture.camera))
   full_names = serials.full_names(histories)
@@ -233,6 +253,10 @@ fn refuse_clashes(correcting: [Goal], histories: [History]) {
 }
 
 fn refuse_doubtful(histories: [History], discards_edits: Bool) {
+  claim if succeeds {
+    every each in histories { each.strangers.is_empty() }
+  }
+
   refuse_other_shots(histories.flat_map(each => each.strangers))
   refuse_any(histories.filter_map(each => {
     if each.is_ambiguous() { return Problem.two_times(each.picture.name) }

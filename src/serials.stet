@@ -14,14 +14,6 @@ pub fn full_names(histories: [History]) -> Map<Text, Text> {
   Map.of_pairs(numbered.map((model, cameras) => (model, cameras.keys()[0])))
 }
 
-// Counts each picture that has no number as that camera's.
-pub fn join(edit histories: [History]) {
-  cameras = full_names(histories)
-  for edit each in histories {
-    if cameras.get(each.picture.camera) is some(camera) { each.count_as(camera) }
-  }
-}
-
 // How many uncorrected pictures may be from a camera that's being corrected, but have no number to
 // say so, by their make and model.
 pub fn left_alone(histories: [History], correcting: [Goal]) -> Map<Text, Int> {
