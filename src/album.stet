@@ -29,8 +29,10 @@ pub data Picture {
   sidecars: List<SidecarFile>,
   naming: Naming = Naming {},          // all that its files say of its camera
   exif_time: Stamp? = none,            // only if no sidecar has a time
-  exif: Map<Text, Exif> = Map(),       // by the image's path, if it has been read
   undated_cameras: List<Naming> = [],  // in its sidecars with no time
+
+  // By the image's path, if it has been read. A plan has several copies of each picture.
+  exif: Frozen<Map<Text, Exif>> = Frozen.of(Map()),
 } where sidecars.is_empty() == (exif_time is not none)
 
 // The files that share a name, when none of them is a sidecar with a time.

@@ -61,7 +61,7 @@ pub fn trace_all(pictures: [Picture], journal: Journal) -> List<History> {
     History {
       ..trace_one(picture.without(misplaced), found[at], copies.has(at), journal),
       strangers: picture.files.filter(file => misplaced.has(file.path)).map(file => file.path),
-      clash: strangers.find_clash(pictures[at], found[at], journal),
+      clash: strangers.find_clash(picture, found[at], journal),
     }
   })
 

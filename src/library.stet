@@ -67,7 +67,7 @@ pub fn Library.scan(self, reads_all_images: Bool = false) -> Album {
   found.problems.append(problems)
   for edit picture in found.pictures {
     if picture.naming.is_complete() and not reads_all_images { continue }
-    picture.exif = @exif_by_path(picture.files)
+    picture.exif = Frozen.of(@exif_by_path(picture.files))
     picture.fill_in_camera(picture.exif.values())
   }
 

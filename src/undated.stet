@@ -66,7 +66,7 @@ fn picture_from(
     sidecars: [],
     naming: named,
     exif_time: time,
-    exif: group.exif,
+    exif: Frozen.of(group.exif),
   }
 
   picture.fill_in_camera(images)
