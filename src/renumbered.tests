@@ -89,6 +89,31 @@ test "a corrected image is refused in a picture that was added since" with scena
   })
 }
 
+test "even if it has another image's size, or was given that picture's time" with scenarios {
+  with_card(() => {
+    write_file("trip/DSC_2.MOV", "clip 1")
+    write_file("trip/DSC_2.MP4", each("clip 2", "a longer clip"))
+    _ = succeed(half_hour_on)
+    write_image("DSC_3.NEF", each("11:00:00", "10:30:00"))
+    move_path("DSC_2.MOV", "DSC_3.MOV")
+    expect_refusal(half_hour_on, shares_name("DSC_3.MOV"))
+  })
+}
+
+test "two images that trade names are refused, though one sidecar then passes for the other"
+    with scenarios {
+  with_card(() => {
+    _ = succeed("apply trip DSC_1=2026-07-14T10:00Z")
+    write_sidecar("DSC_1", "10:00:00Z", nikon)
+    write_sidecar("DSC_2", "11:00:00Z", nikon)
+    for (from, to) in [("DSC_1", "aside"), ("DSC_2", "DSC_1"), ("aside", "DSC_2")] {
+      trip.move_files(from, to, [".NEF"])
+    }
+
+    expect_refusal(each(half_hour_on, "undo trip"), shares_name("DSC_2.NEF"))
+  })
+}
+
 test "an edited image or an export is still its picture's" with scenarios {
   with_card(() => {
     _ = succeed("apply trip DSC_1=2026-07-14T12:00Z")
