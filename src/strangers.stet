@@ -29,7 +29,7 @@ pub fn find(pictures: [Picture], found: [Text?], journal: Journal) -> Set<Text> 
     for file in picture.files {
       if not file.is_image() { continue }
       if was_there(file, picture, record) {
-        at_home.extend(marks_of(file))
+        at_home.extend(marks_of(file).first_items(1))
       } else {
         newcomers.push((at, file))
       }
@@ -37,11 +37,19 @@ pub fn find(pictures: [Picture], found: [Text?], journal: Journal) -> Set<Text> 
   }
 
   if newcomers.is_empty() { return Set() }
-  homes = homes_of(Set.of(newcomers.flat_map(((_, file)) => marks_of(file))), found, journal)
+
+  // A sidecar with no note may still be in its place, and have been taken for another's.
+  var here = Set.of(found.filter_map(name => name))
+  for picture in pictures {
+    if not picture.sidecars.is_empty() { here.add(picture.name) }
+  }
+
+  homes = homes_of(Set.of(newcomers.flat_map(((_, file)) => marks_of(file))), here, journal)
   Set.of(newcomers.filter_map(((at, file)) => {
     (picture, record) = (pictures[at], record_named(found[at], journal))
     is_stranger = if record is none and picture.note() is none {
-      not marks_of(file).any(mark => at_home.has(mark)) and has_strayed(file, picture, homes)
+      not marks_of(file).first_items(1).any(mark => at_home.has(mark))
+        and has_strayed(file, picture, homes)
     } else {
       is_other_pictures(file, picture, record, homes)
         or (began_with_exif(picture, record) and shows_new_second(file, picture, record))
@@ -65,7 +73,7 @@ fn was_there(file: File, picture: Picture, record: read Record?) -> Bool {
     and saved.explains(suffix, file.stat.modified)
 }
 
-// Failed copies leave empty files, which are all alike.
+// The surest comes first. Failed copies leave empty files, which are all alike.
 fn marks_of(file: File) -> List<Mark> {
   if file.stat.size == 0 { return [] }
   mark = Mark.size_and_time(file.stat.size, file.stat.modified)
@@ -77,11 +85,10 @@ fn recorded_marks(file: OriginalFile, written: [Stamp]) -> List<Mark> {
   written.map(time => Mark.size_and_time(file.size, time.file_time()))
 }
 
-fn homes_of(wanted: Set<Mark>, found: [Text?], journal: Journal) -> Homes {
-  owned = Set.of(found.filter_map(name => name))
+fn homes_of(wanted: Set<Mark>, here: Set<Text>, journal: Journal) -> Homes {
   var homes: Homes = Map()
   for name, record in journal.pictures {
-    home = Home { original: record.original, written: record.written, is_here: owned.has(name) }
+    home = Home { original: record.original, written: record.written, is_here: here.has(name) }
     for suffix, file in record.files {
       if names.is_image(suffix) and not file.is_elsewhere { home.add_to(edit homes, file, wanted) }
     }
@@ -130,7 +137,7 @@ fn has_strayed(file: File, picture: Picture, homes: Homes) -> Bool {
 
     companions = picture.files.filter(each => has_home(each, homes, other => other == home))
     shown = picture.shown().wall
-    not ([home.original] + home.written + exif_times(companions, picture)).any(time => {
+    not ([home.original] + exif_times(companions, picture)).any(time => {
       shown == time.wall or (has_sidecar and shown == time.second() * 1000)
     })
   })
