@@ -1,7 +1,11 @@
 # Notes
 
 ## Open questions about the spec
-None.
+- Should a command look in other folders' journals for an image that has moved out of them? For now it
+  doesn't, so rule 18 can fail for one that's outside the inner folder for that folder's undo, and returns.
+- Should a picture be refused if it was renamed, has lost its note, and shows a time that its corrected
+  image never had? For now it counts as new, since it may have been changed by hand. So rule 17 doesn't
+  cover a sidecar with no note that's renamed onto an image whose own sidecar has gone.
 
 ## Rules that must always hold
 1. No picture is shifted twice. Every correction starts from the original time, so repeating one

@@ -40,6 +40,10 @@ or not they name a camera. If you've changed a corrected time by hand, the comma
 you pass `--discard-edits`. If an editor drops a corrected picture's make, model or serial number, or
 all three, it stays with that camera until it's undone.
 
+Pictures of one make and model are one camera, which is shown with any serial number that they give.
+`undo` takes its name with or without that. If they give two numbers, each is a camera, and so are the
+pictures with none. Correcting a numbered one then warns of those that it leaves uncorrected.
+
 If an image is missing from its picture when you undo, the journal stays. Put the image back and undo
 again, and it gets its modification time back too. Undo waits only for images, so any other file that's
 away from its picture, such as a voice memo, keeps its corrected time. The journal also stays for images
@@ -53,16 +57,18 @@ but those times aren't. Undo says so on standard error, in a line for each camer
 with 0. `undo trip/card` then gives the times back.
 
 `apply` is refused while a folder below has a journal with a correction or unfinished work, or a
-damaged one. Undo there first, or apply there. A journal that stays only for files that have left is
-no obstacle. A journal in a folder above isn't noticed, so the new one would take the corrected
-modification times for the original ones, and you'd have to undo in both.
+damaged one. So is `undo`, if the folder that you give has a journal too. Undo there first, or apply
+there. A journal that stays only for files that have left is no obstacle. A journal in a folder above
+isn't noticed, so the new one would take the corrected modification times for the original ones, and
+you'd have to undo the inner folder and then the outer. Keep its images in the inner folder until then.
+One that's outside it for that undo, and returns later, can be left with a corrected modification time.
 
 It exits with 1 if it refuses, and has then changed nothing, with 2 for a wrong command line, and
 with 3 if a file can't be read or written. If its report can't be printed, it exits with 101, or 141
 for a closed pipe, and has by then made its changes.
 
 Correcting 100,000 pictures with tiny images took 20 to 40 s, and no command on them took more than
-about 900 MB, or 1.4 GB once their JPEGs had become another 100,000. Real images add the time to
+about 1 GB. JPEGs that are moved off count as more pictures. Real images add the time to
 read the Exif data and up to 48 KiB more of each. It's much slower if thousands of pictures share
 one second, have no images that tell them apart, and were all renamed or copied since the last
 `apply`. That took about 15 s for 4,000, and grows with the square of their number.
@@ -76,6 +82,9 @@ If OTHER has been corrected, or the same command corrects it, its corrected time
 copied, so correcting or undoing OTHER's camera later leaves PICTURE as it is. A pair is refused if
 OTHER's time has no offset from UTC, if its sidecars show different seconds or offsets, or if pairs go round
 in a circle and would change a time that they copy, as `A=B B=A` or two shots from one camera can.
+It's also refused if its time would come from a correction that the command replaces, as with
+`IMG_1=IMG_1`, or if OTHER would be left uncorrected though its camera has corrected pictures. An OTHER
+that you've changed by hand since its correction gives the time that it shows.
 Among 100,000 pictures each pair adds about 4 ms, and a command with 10,000 of them took about 50 s.
 
 If either picture names no camera, and OTHER has no dated sidecar and a file name that begins with
@@ -107,6 +116,22 @@ second that that picture was given, other than its original one, unless they nam
 - A new DSC_10 that was shot in the very second that DSC_1 was given is taken for its export. Undo and
   apply again to correct both.
 
+### Two shots with one name
+A picture can't be corrected, undone or used as OTHER while it has another shot's image, as it does if
+you renumber images without their sidecars. Rename or move the image or the sidecar. An image that's new
+or changed since the picture's correction is another shot's if either holds:
+- It's an unchanged image of a picture with a different original time.
+- The picture's original came from Exif data, and the image's shows a second that the picture never had.
+
+In any picture with a dated sidecar, so is an image that shows such a second and disagrees with another
+of its files on the camera. That stops a pair and the correction of either camera, but not an undo.
+
+These aren't noticed, and the image gets the picture's times:
+- One camera's images that were renumbered before their first correction, or among shots of one time.
+- A new or edited image of the same camera, if the original came from a sidecar or the image has no
+  Exif time. Without the journal, every renumbered image counts as new.
+- A sidecar that has lost its note and was itself renamed, in some cases.
+
 ### If an editor drops the note
 The journal keeps a digest of each image. A picture that shows a second that another was given, and
 has one of that one's images unchanged, is that picture or its copy, whatever its name and its
@@ -121,6 +146,24 @@ modification times. NOTES.md has the other rules. They can be wrong, so look at 
   picture. Till then a copy can be shifted twice, and a new picture taken for a deleted one.
 - A picture counts as new if it was corrected from a folder above, or from one that it has since left.
   So give every command the same folder.
+
+### Other known faults
+REVIEWS.md has an example of each.
+- **Pairs.** OTHER's sidecar is ignored if it's a symbolic link. If its images give two offsets, the first
+  counts, and they never fill in one that its sidecar lacks.
+- **Cameras.** Two bodies of one model are one camera unless both give a serial number. darktable's
+  IMG_1_01.CR2.xmp is a picture of its own, which is left behind if it names no camera.
+- **Times.** A sidecar outranks Exif data, so one with a wrong date or offset, or with no fraction in a
+  burst, can put its picture out of order. A date with no time of day isn't moved. `status` can swap the
+  first and last pictures if only some have an offset.
+- **Sidecars.** One with an empty DateTimeOriginal element, or with that time in CDATA or rdf:value, gains
+  a second. One that isn't XML, such as all zero bytes, has XML added. One that an editor has stripped of
+  its time can be skipped, or rewritten though a dry run showed nothing.
+- **Undo.** After a shift of zero, it can take the time out of an editor's new sidecar. It can leave a
+  corrected xmp:CreateDate, or warn of times that it did restore. If an editor has saved the corrected time
+  into an image's Exif data, undoing and applying again shifts it twice.
+- **Files.** A new picture can be taken for another's copy if both have an empty JPEG. .AVI and .MTS videos
+  aren't followed as images are. A hard link from outside the folder gets the corrected time too.
 
 ## What's proved
 These rules start from the pictures, cameras and times that the tool has found. Finding them, which
@@ -147,8 +190,8 @@ digests, and comparing times and cameras' names.
 - A picture that still has the path, camera and note that a correction left it with always gets a record.
 - It never gets the record of another named camera, unless one name only lacks parts of the other, or
   only its Exif data differs.
-- With a note, it only gets a record with the same original time. Nothing is proved about whether the
-  images beside that sidecar are still the ones that it was written for.
+- With a note, it only gets a record with the same original time. Whether the images beside that
+  sidecar are still the ones that it was written for is checked as it runs.
 - With no note, it has to share two of these with the record: its file name, a time, and an unchanged
   image. So a new picture with its own file name and images never gets another's record.
 - In an earlier release's record, an image's size stands in for its contents. Two pictures only share
@@ -173,6 +216,9 @@ digests, and comparing times and cameras' names.
   in memory. That a large file is read quickly is only tested.
 
 ## What's checked as it runs
+- No picture is corrected or undone once it's found to have another shot's image, or corrected once it's
+  found to have two cameras'. It's proved that no plan skips those checks. Finding such images, and
+  refusing a pair or the other camera for them, is only tested.
 - The two pictures of each pair are planned to end with the same moment, or the command is refused. It's
   proved that no plan skips that check. Finding the two pictures, and the time that each will show, is
   only tested, and the check can't catch a mistake there.
@@ -207,7 +253,11 @@ digests, and comparing times and cameras' names.
   are read back from the sidecars and repeated. 2,500 pairs are tried with a real kill.
 - Drift is spread evenly between the known pictures.
 - Undo warns of the pictures whose modification times it can't give back. If you've corrected both a
-  folder and one inside it, undoing both gives everything back, in either order.
+  folder and one inside it, undoing the inner and then the outer gives everything back, within the limits
+  above, and the other order is refused. That's tried on generated histories.
+- However corrected images are renumbered, each only gets its own shot's times, within the limits above.
+- Every command treats a camera alike whether some or all of its pictures give its serial number.
+- A pair doesn't copy an uncorrected time from a corrected camera, or a correction that's being replaced.
 - A command that would need a file with hard links to have two times is refused.
 - Reading times and sidecars, grouping files into pictures and cameras, and leaving the rest of a
   sidecar as it was. The test sidecars are handwritten, and no photo editor has been tried.
