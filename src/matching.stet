@@ -436,6 +436,8 @@ fn compare(picture: Picture, name: Str, record: Record, index: Index) -> Likenes
 
   (images, recorded_images) = (picture.images(), record.images())
   unchanged = picture.files.filter(file => record.has_contents_of(file))
+  prove if not unchanged.is_empty() { has_digests(record) and has_unchanged_image(picture, record) }
+  prove record.has_digests() == has_digests(record)
 
   // With digests, an image that differs is no sign. Sizes stand in for them in an earlier release's
   // record, and for a picture whose note has spared its images from being read.
