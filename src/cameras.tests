@@ -1,5 +1,6 @@
 // Cameras that are named by their images' Exif data as well as by their sidecars.
-import server/scenarios { main_host, read_file, run_command, write_file }
+import server/scenarios { read_file, write_file }
+import ./full_disk { interrupt, padded }
 import ./images { Shot, nikon }
 import ./names
 import ./trip {
@@ -31,16 +32,11 @@ fn with_earlier_correction(is_interrupted: Bool, scene: fn()) {
   with_tool(() => {
     for (name, time) in [("1", "09:00:00"), ("2", "09:30:00")] {
       write_image("{name}.NEF", time)
-      write_sidecar(name, time + " ".repeat(50_000), stated)
+      write_sidecar(name, padded(time), stated)
     }
 
     untouched = snapshot()
-    if is_interrupted {
-      main_host().edit_disk(disk => { disk.free_bytes = 20_000 })
-    }
-
-    expect run_command(fix_pair).exit_code == if is_interrupted { 3 } else { 0 }
-    main_host().edit_disk(disk => { disk.free_bytes = 1_000_000 })
+    if is_interrupted { interrupt(fix_pair) } else { _ = succeed(fix_pair) }
 
     saved = read_file("trip/{names.journal}") else panic("there's a journal")
     write_file("trip/{names.journal}", saved.replace(nikon, former))

@@ -1,5 +1,6 @@
 // Pictures that were corrected from another folder, and so are in another journal.
-import server/scenarios { CommandResult, main_host, remove_file, run_command, write_file }
+import server/scenarios { CommandResult, remove_file, run_command, write_file }
+import ./full_disk { padded, run_on_disk }
 import ./names
 import ./samples
 import ./sidecar
@@ -196,13 +197,8 @@ type Event =
 type Events = List<Event> where it.size <= 6
 
 fn run_below(command: Str, is_interrupted: Bool) {
-  if is_interrupted {
-    main_host().edit_disk(disk => { disk.free_bytes = 20_000 })
-  }
-
-  exit_code = run_command(command).exit_code
+  exit_code = run_on_disk(command, is_full: is_interrupted).exit_code
   expect exit_code == 0 or (is_interrupted and exit_code == 3)
-  main_host().edit_disk(disk => { disk.free_bytes = 1_000_000 })
 }
 
 test "whatever was done in a folder below, a correction from above shifts nothing twice" (
@@ -212,10 +208,7 @@ test "whatever was done in a folder below, a correction from above shifts nothin
   with_tool(() => {
     var inner = "a", is_away = false
     shoot("day/card/a/2", "", "2026-07-14T09:30:00")
-    write_file(
-      "trip/day/card/a/1.xmp",
-      samples.xmp_of("", "2026-07-14T09:00:00") + " ".repeat(50_000),
-    )
+    write_file("trip/day/card/a/1.xmp", padded(samples.xmp_of("", "2026-07-14T09:00:00")))
     for event in [Event.correct(false)] + events {
       folder = "day/card/{inner}"
       match event {

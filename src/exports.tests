@@ -1,4 +1,5 @@
-import server/scenarios { CommandResult, main_host, remove_file, run_command, write_file }
+import server/scenarios { CommandResult, remove_file, run_command, write_file }
+import ./full_disk { interrupt, padded }
 import ./images { Shot, nikon }
 import ./trip {
   errors, expect_time, fix_nikon, move_path, snapshot, succeed, with_nikon, write_image,
@@ -62,11 +63,9 @@ test "a recorded picture isn't taken for an export, before it has a sidecar or a
     with scenarios {
   with_nikon(() => {
     write_image("DSC_10.NEF", "10:00:00")
-    write_file("trip/DSC_1.xmp", " ".repeat(50_000))
+    write_file("trip/DSC_1.xmp", padded(""))
     untouched = snapshot()
-    main_host().edit_disk(disk => { disk.free_bytes = 20_000 })
-    expect run_command(fix_nikon).exit_code == 3
-    main_host().edit_disk(disk => { disk.free_bytes = 1_000_000 })
+    interrupt(fix_nikon)
     _ = succeed("resume trip")
     expect_time("DSC_10", "2026-07-14T11:00+02:00")
 

@@ -1,5 +1,6 @@
 // Different pictures that have a name, a time or a size in common.
-import server/scenarios { main_host, remove_file, run_command, write_file }
+import server/scenarios { remove_file, write_file }
+import ./full_disk { interrupt, padded }
 import ./samples { stamp_of, xmp_of }
 import ./trip {
   expect_time, files_of, move_files, pictures, raw_only, set_modified, snapshot, succeed, with_tool,
@@ -115,7 +116,7 @@ fn with_overlapping_pair(offset: Str, scene: fn()) {
     }
 
     _ = succeed(an_hour_on)
-    write_file("trip/a/IMG_1.xmp", xmp_of("R6", "2026-07-14T10:00:00{offset}") + " ".repeat(50_000))
+    write_file("trip/a/IMG_1.xmp", padded(xmp_of("R6", "2026-07-14T10:00:00{offset}")))
     write_file("trip/a/IMG_2.xmp", xmp_of("R6", "2026-07-14T11:00:00{offset}"))
     scene()
   })
@@ -133,9 +134,7 @@ test "a picture with no note isn't taken for the one that was shot at its correc
 
 test "nor for one that an interrupted correction was about to give its time" with scenarios {
   with_overlapping_pair(each("", "+02:00"), () => {
-    main_host().edit_disk(disk => { disk.free_bytes = 20_000 })  // IMG_1's sidecar doesn't fit.
-    expect run_command("apply trip a/IMG_1=2026-07-14T11:00+02:00").exit_code == 3
-    main_host().edit_disk(disk => { disk.free_bytes = 1_000_000 })
+    interrupt("apply trip a/IMG_1=2026-07-14T11:00+02:00")
     _ = succeed("resume trip")
     expect_time("a/IMG_1", "2026-07-14T11:00+02:00")
     expect_time("a/IMG_2", "2026-07-14T12:00+02:00")

@@ -1,5 +1,6 @@
 // These tests run the real main on a simulated machine.
-import server/scenarios { CommandResult, main_host, read_file, run_command, write_file }
+import server/scenarios { CommandResult, read_file, run_command, write_file }
+import ./full_disk { padded, run_on_disk }
 import ./samples { xmp_of, xmp_with }
 import ./trip {
   errors, expect_refusal, expect_time, fix_canon, fix_fuji, lines, pictures, shoot, snapshot,
@@ -165,9 +166,8 @@ test "one camera can be undone alone" with scenarios {
 test "a run that a full disk stops shows in the status, and resume finishes it" with scenarios {
   with_tool(() => {
     shoot("a/IMG_1", "Canon", "2026-07-14T09:00:00")
-    write_file("trip/a/IMG_2.xmp", xmp_of("Canon", "2026-07-14T09:05:00") + " ".repeat(50_000))
-    main_host().edit_disk(disk => { disk.free_bytes = 20_000 })
-    expect run_command("apply trip {fix_canon}") == CommandResult {
+    write_file("trip/a/IMG_2.xmp", padded(xmp_of("Canon", "2026-07-14T09:05:00")))
+    expect run_on_disk("apply trip {fix_canon}", is_full: true) == CommandResult {
       exit_code: 3,
       stderr: errors([
         "trip/a/IMG_2.xmp: the disk is full",
@@ -178,7 +178,6 @@ test "a run that a full disk stops shows in the status, and resume finishes it" 
     expect succeed("status trip")
       .starts_with("Canon: 2 pictures, correction interrupted. The resume command finishes it\n")
 
-    main_host().edit_disk(disk => { disk.free_bytes = 1_000_000 })
     expect succeed("resume trip") == "Canon: changed 2 of 2 pictures, shift +1:00:00\n"
     expect succeed("status trip") == lines([
       "Canon: 2 pictures, 2 corrected",

@@ -1,6 +1,7 @@
 // Pictures that name no camera, and are moved after they were corrected.
 import system { FileTime }
-import server/scenarios { main_host, read_file, run_command, write_file }
+import server/scenarios { read_file, write_file }
+import ./full_disk { interrupt, padded }
 import ./samples { xmp_of }
 import ./trip {
   backdate, expect_time, files_of, lines, move_path, shoot, snapshot, succeed, with_tool,
@@ -76,16 +77,9 @@ test "a picture keeps its past when its files' extensions are respelled" with sc
   })
 }
 
-// Stops the command once it has saved the journal, since IMG_2's long sidecar doesn't fit.
-fn run_out_of_space(command: Str) {
-  main_host().edit_disk(disk => { disk.free_bytes = 20_000 })
-  expect run_command(command).exit_code == 3
-  main_host().edit_disk(disk => { disk.free_bytes = 1_000_000 })
-}
-
 fn with_long_sidecar(scene: fn()) {
   with_card(() => {
-    write_file("trip/card/IMG_2.xmp", xmp_of("", "2026-07-14T09:10:00") + " ".repeat(50_000))
+    write_file("trip/card/IMG_2.xmp", padded(xmp_of("", "2026-07-14T09:10:00")))
     scene()
   })
 }
@@ -93,7 +87,7 @@ fn with_long_sidecar(scene: fn()) {
 test "an interrupted correction is finished after a move, for just its own pictures"
     with scenarios {
   with_long_sidecar(() => {
-    run_out_of_space(fix_card)
+    interrupt(fix_card)
     move_path("card", "Rome")
     shoot("Rome/other", "", "2026-07-14T09:05:00")
     other = files_of("Rome/other")
@@ -101,7 +95,7 @@ test "an interrupted correction is finished after a move, for just its own pictu
     // The next card goes in the same folder, and its correction is interrupted too.
     if each(false, true) {
       shoot("card/next", "", "2026-07-15T09:00:00")
-      run_out_of_space("apply trip card/next=2026-07-15T03:00Z")
+      interrupt("apply trip card/next=2026-07-15T03:00Z")
     }
 
     expect succeed("status trip").starts_with(

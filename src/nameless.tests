@@ -1,5 +1,6 @@
 // Corrected pictures whose sidecars an editor has left without a serial number, or with no camera.
-import server/scenarios { CommandResult, main_host, run_command, write_file }
+import server/scenarios { CommandResult, run_command, write_file }
+import ./full_disk { padded, run_on_disk }
 import ./samples { xmp_with }
 import ./trip { expect_time, fix_pair, lines, succeed, with_pair, write_sidecar }
 
@@ -83,16 +84,12 @@ fn results_of(runs: [Run], loss: Loss?, keeps_note: Bool) -> List<CommandResult>
     var text = trip.snapshot()["2.xmp"].text
     if loss is some(lost) { text = text.replace(lost.attributes, "") }
 
-    // It won't fit on a disk that's nearly full.
-    write_file("trip/2.xmp", text + " ".repeat(50_000))
+    write_file("trip/2.xmp", padded(text))
 
     for run in runs {
-      free_bytes = if run.is_interrupted { 20_000 } else { 1_000_000 }
-      main_host().edit_disk(disk => { disk.free_bytes = free_bytes })
-      results.push(run_command(run.command.arguments))
+      results.push(run_on_disk(run.command.arguments, is_full: run.is_interrupted))
     }
 
-    main_host().edit_disk(disk => { disk.free_bytes = 1_000_000 })
     for last in ["status trip", "undo trip \"R6 #123\""] { results.push(run_command(last)) }
   })
 

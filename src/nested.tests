@@ -1,5 +1,6 @@
 // A folder and one inside it, which have both been corrected.
-import server/scenarios { main_host, remove_file, run_command, write_file }
+import server/scenarios { remove_file, run_command, write_file }
+import ./full_disk { interrupt, padded, run_on_disk }
 import ./samples { xmp_with }
 import ./trip {
   expect_refusal, move_path, snapshot, succeed, with_tool, write_image, write_sidecar,
@@ -18,7 +19,7 @@ fn with_shots(start: Start, scene: fn()) {
 
     if start is :rating { write_file("trip/D.xmp", xmp_with("xmp:Rating='4'")) }
     if start is :dated { write_sidecar("D", "09:00:00", "") }
-    write_sidecar("E", "08:00:00" + " ".repeat(50_000), images.nikon)
+    write_sidecar("E", padded("08:00:00"), images.nikon)
     scene()
   })
 }
@@ -29,13 +30,6 @@ table Top | folder: Str | known: Str {
 }
 
 fn Top.correction(self, hour: Int = 10) -> Text { "apply {@folder} {@known}=2026-07-14T{hour}:00Z" }
-
-fn run_on_full_disk(command: Str) -> Int {
-  main_host().edit_disk(disk => { disk.free_bytes = 20_000 })
-  exit_code = run_command(command).exit_code
-  main_host().edit_disk(disk => { disk.free_bytes = 1_000_000 })
-  exit_code
-}
 
 // `meanwhile` comes after D.JPG has been corrected and moved into jpg/.
 fn expect_inner_undo_first(command: Str, meanwhile: fn()) {
@@ -62,7 +56,7 @@ test "undo is refused until the folder inside is undone" with scenarios {
 test "so is finishing an undo that was interrupted before that folder was corrected"
     with scenarios {
   expect_inner_undo_first("resume trip", () => {
-    expect run_on_full_disk("undo trip") == 3
+    interrupt("undo trip")
     _ = succeed(Top.inner.correction())
   })
 }
@@ -107,7 +101,8 @@ fn Model.take_step(edit self, step: Step) {
   match step {
     :correct(top, is_replaced) => _ = try_command(top.correction(if is_replaced { 11 } else { 10 }))
     :undo(top, false) => _ = try_command("undo {top.folder}")
-    :undo(top, true) => expect run_on_full_disk("undo {top.folder}") is 0 | 1 | 3
+    :undo(top, true) =>
+      expect run_on_disk("undo {top.folder}", is_full: true).exit_code is 0 | 1 | 3
     :resume => if try_command("resume trip") and snapshot().has("jpg/{names.journal}") {
       @has_seen_copy = true
     }

@@ -1,5 +1,6 @@
 // Whole commands that take a true time from another picture.
-import server/scenarios { main_host, remove_file, run_command, write_file }
+import server/scenarios { remove_file, run_command, write_file }
+import ./full_disk { interrupt, padded }
 import ./images { Shot }
 import ./samples { xmp_of }
 import ./sidecar
@@ -190,11 +191,9 @@ test "the help shows a pair" with scenarios {
 // Corrects a card that names no camera, and stops `command` before it has changed any picture.
 fn interrupt_card(original: Str, command: Str) {
   shoot("card/1", "", original)
-  write_file("trip/card/2.xmp", xmp_of("", original) + " ".repeat(50_000))
+  write_file("trip/card/2.xmp", padded(xmp_of("", original)))
   _ = succeed("apply trip card/1=2026-07-14T10:00+02:00")
-  main_host().edit_disk(disk => { disk.free_bytes = 20_000 })
-  expect run_command(command).exit_code == 3
-  main_host().edit_disk(disk => { disk.free_bytes = 1_000_000 })
+  interrupt(command)
 }
 
 test "a pair takes the time that an interrupted command left for the other" with scenarios {

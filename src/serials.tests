@@ -1,5 +1,6 @@
 // Cameras whose serial number only some pictures give.
-import server/scenarios { CommandResult, main_host, run_command, write_file }
+import server/scenarios { CommandResult, run_command, write_file }
+import ./full_disk { padded, run_on_disk }
 import ./trip {
   errors, expect_refusal, expect_time, fix_pair, lines, shoot, snapshot, succeed, with_tool,
   write_sidecar,
@@ -125,17 +126,12 @@ fn results_of(steps: [Step], usual: Str) -> List<CommandResult> {
   with_cameras([usual, usual], () => {
     shoot("other", "R5", "2026-07-14T09:00:00")
 
-    // It won't fit on a disk that's nearly full.
-    write_file("trip/1.xmp", snapshot()["1.xmp"].text + " ".repeat(50_000))
+    write_file("trip/1.xmp", padded(snapshot()["1.xmp"].text))
     var count = 2
     for step in steps + [Step.run(:undo, false)] {
       match step {
-        :run(command, is_interrupted) => {
-          free_bytes = if is_interrupted { 20_000 } else { 1_000_000 }
-          main_host().edit_disk(disk => { disk.free_bytes = free_bytes })
-          results.push(run_command(command.arguments))
-          main_host().edit_disk(disk => { disk.free_bytes = 1_000_000 })
-        }
+        :run(command, is_interrupted) =>
+          results.push(run_on_disk(command.arguments, is_full: is_interrupted))
         :gain_number(choice) => add_number("{choice % count + 1}")
         :add_picture(has_number) => {
           shoot(
