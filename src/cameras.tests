@@ -4,7 +4,7 @@ import ./full_disk { interrupt, padded }
 import ./images { Shot, nikon }
 import ./names
 import ./trip {
-  expect_time, fix_pair, lines, snapshot, succeed, with_tool, write_image, write_sidecar,
+  expect_time, fix_picture_1, lines, snapshot, succeed, with_tool, write_image, write_sidecar,
 }
 
 test "images fill in what a sidecar's name lacks, unless they contradict it or each other"
@@ -36,7 +36,7 @@ fn with_earlier_correction(is_interrupted: Bool, scene: fn()) {
     }
 
     untouched = snapshot()
-    if is_interrupted { interrupt(fix_pair) } else { _ = succeed(fix_pair) }
+    if is_interrupted { interrupt(fix_picture_1) } else { _ = succeed(fix_picture_1) }
 
     saved = read_file("trip/{names.journal}") else panic("there's a journal")
     write_file("trip/{names.journal}", saved.replace(nikon, former))
@@ -50,7 +50,7 @@ fn with_earlier_correction(is_interrupted: Bool, scene: fn()) {
 
 test "an earlier release's correction is kept under the new name" with scenarios {
   with_earlier_correction(false, () => {
-    _ = succeed(each("status trip", "resume trip", fix_pair))
+    _ = succeed(each("status trip", "resume trip", fix_picture_1))
     expect succeed("status trip") == lines([
       "{nikon}: 2 pictures, 2 corrected",
       "  first  2026-07-14T10:00:00+02:00  1",
@@ -75,7 +75,7 @@ test "a picture that loses its camera's name stays with it, whatever its images 
   with_tool(() => {
     write_image("1.NEF", "09:00:00")
     write_sidecar("1", "09:00:00", "Z6")
-    _ = succeed(fix_pair)
+    _ = succeed(fix_picture_1)
     write_sidecar("1", "10:00:00", "")
     trip.move_files("1", "best", each([], [".NEF", ".xmp"]))
     expect succeed("status trip").starts_with("Z6: 1 picture, 1 corrected")
@@ -86,7 +86,7 @@ test "another camera's image in a corrected picture's place keeps its own time" 
   with_tool(() => {
     write_image("1.DNG", "09:00:00")
     write_sidecar("1", "09:00:00", "")
-    _ = succeed(fix_pair)
+    _ = succeed(fix_picture_1)
     write_image("1.DNG", "10:00:00", Shot { serial: "7" })
     write_sidecar("1", "10:00:00", "")
     expect succeed("status trip").starts_with("NIKON Z 6 #7: 1 picture, not corrected")

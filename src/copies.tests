@@ -3,20 +3,20 @@ import file_details
 import io
 import server/scenarios { CommandResult, main_host, remove_file, run_command, write_file }
 import ./trip {
-  expect_time, files_of, fix_pair, raw_only, snapshot, succeed, with_pair, write_sidecar,
+  expect_time, files_of, fix_picture_1, raw_only, snapshot, succeed, with_r6, write_sidecar,
 }
 
 test "a copied or renamed picture with no note isn't shifted twice" with scenarios {
-  with_pair(() => {
+  with_r6(() => {
     untouched = files_of("2", raw_only)
-    _ = succeed(fix_pair)
+    _ = succeed(fix_picture_1)
     write_file("trip/best.CR3", "raw number two")
     write_sidecar("best", each("10:30:00+02:00", "10:30:00"))
     if each(false, true) {
       for suffix in raw_only { remove_file("trip/2{suffix}") }
     }
 
-    _ = succeed(fix_pair)
+    _ = succeed(fix_picture_1)
     expect_time("best", "2026-07-14T10:30+02:00")
     _ = succeed("undo trip")
     expect files_of("best", raw_only) == untouched
@@ -48,7 +48,7 @@ test "a picture keeps its past under any name, while one of its images is unchan
   set_time_limit(300s)
   if copying.raw != :unchanged and copying.preview != :unchanged { return }
 
-  with_pair(() => {
+  with_r6(() => {
     untouched = snapshot()
     _ = succeed("apply trip 1=2026-07-14T{truth.time}+02:00")
     for suffix in raw_only { remove_file("trip/2{suffix}") }
@@ -82,9 +82,9 @@ test "a picture keeps its past under any name, while one of its images is unchan
 }
 
 test "an unchanged image gets its modification time back under another extension" with scenarios {
-  with_pair(() => {
+  with_r6(() => {
     untouched = snapshot()
-    _ = succeed(fix_pair)
+    _ = succeed(fix_picture_1)
     trip.move_path("1.JPG", "1.jpeg")
     _ = succeed("undo trip")
     trip.move_path("1.jpeg", "1.JPG")
@@ -93,28 +93,32 @@ test "an unchanged image gets its modification time back under another extension
 }
 
 test "an older journal goes by sizes until a correction next covers the picture" with scenarios {
-  with_pair(() => {
+  with_r6(() => {
     trip.shoot("other", "Fuji", "2026-07-14T09:00:00")
-    _ = succeed(fix_pair)
+    _ = succeed(fix_picture_1)
     trip.forget_digests()
-    command =
-      each(fix_pair, "{fix_pair} --dry-run", "resume trip", "apply trip other=2026-07-14T12:00Z")
+    command = each(
+      fix_picture_1,
+      "{fix_picture_1} --dry-run",
+      "resume trip",
+      "apply trip other=2026-07-14T12:00Z",
+    )
     _ = succeed(command)
     write_file("trip/best.CR3", "raw number two")
     write_sidecar("best", "10:30:00")
-    corrected = if command == fix_pair { 3 } else { 2 }
+    corrected = if command == fix_picture_1 { 3 } else { 2 }
     expect succeed("status trip").starts_with("R6 #123: 3 pictures, {corrected} corrected")
   })
 }
 
 test "an edited image is known as it was at any correction" with scenarios {
-  with_pair(() => {
-    _ = succeed(fix_pair)
+  with_r6(() => {
+    _ = succeed(fix_picture_1)
     write_file("trip/2.CR3", "now with keywords")
-    _ = succeed(fix_pair)
+    _ = succeed(fix_picture_1)
     write_file("trip/best.CR3", each("raw number two", "now with keywords"))
     write_sidecar("best", "10:30:00")
-    _ = succeed(fix_pair)
+    _ = succeed(fix_picture_1)
     expect_time("best", "2026-07-14T10:30+02:00")
   })
 }
@@ -129,11 +133,11 @@ fn make_unreadable(path: Str) {
 }
 
 test "an image that can't be read only stops a command if its picture is in doubt" with scenarios {
-  with_pair(() => {
+  with_r6(() => {
     trip.shoot("other", "Fuji", "2026-07-14T10:30:00")
-    _ = succeed(fix_pair)
+    _ = succeed(fix_picture_1)
     make_unreadable("other.CR3")
-    command = each("status trip", fix_pair, "undo trip --dry-run")
+    command = each("status trip", fix_picture_1, "undo trip --dry-run")
     _ = succeed(command)
 
     write_file("trip/best.CR3", "raw number two")
@@ -146,14 +150,14 @@ test "an image that can't be read only stops a command if its picture is in doub
 
 test "an uncorrected duplicate doesn't take the record of a picture that was edited"
     with scenarios {
-  with_pair(() => {
+  with_r6(() => {
     write_file("trip/spare/1.CR3", "raw one")
     write_file("trip/spare/1.JPG", "jpg1")
     write_sidecar("spare/1", "09:00:00", "")
     untouched = files_of("spare/1")
-    _ = succeed(fix_pair)
+    _ = succeed(fix_picture_1)
     write_file("trip/1.JPG", "now with keywords")
-    _ = succeed(each(fix_pair, "undo trip"))
+    _ = succeed(each(fix_picture_1, "undo trip"))
     expect files_of("spare/1") == untouched
   })
 }

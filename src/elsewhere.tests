@@ -5,19 +5,8 @@ import ./names
 import ./samples
 import ./sidecar
 import ./trip {
-  backdate, has_own_journal, lines, pictures, run_regardless, shoot, snapshot, succeed,
-  unrestored_warning, with_tool,
-}
-
-fn with_card(scene: fn()) {
-  with_tool(() => {
-    for age, (name, time) in [("card/IMG_1", "09:00"), ("card/IMG_2", "09:10")] {
-      shoot(name, "R6", "2026-07-14T{time}:00")
-      backdate(name, age)
-    }
-
-    scene()
-  })
+  has_own_journal, lines, pictures, run_regardless, shoot, snapshot, succeed, unrestored_warning,
+  with_card_folder, with_tool,
 }
 
 const fix_card = "apply trip/card IMG_1.CR3=2026-07-14T10:00+02:00"
@@ -30,7 +19,7 @@ fn correct_regardless(command: Str) {
 
 test "undo warns of the times that it has no record of, and undo there restores them"
     with scenarios {
-  with_card(() => {
+  with_card_folder("R6", () => {
     untouched = snapshot()
     _ = succeed(fix_card)
     expect run_command("undo trip")
@@ -41,7 +30,7 @@ test "undo warns of the times that it has no record of, and undo there restores 
 }
 
 test "undoing from above doesn't take away the times that undo there gave back" with scenarios {
-  with_card(() => {
+  with_card_folder("R6", () => {
     untouched = snapshot()
     _ = succeed(fix_card)
     correct_regardless("apply trip card/IMG_1=2026-07-14T11:00Z")
@@ -79,7 +68,7 @@ type Steps = List<Step> where it.size <= 5
 test "undo counts just the pictures whose modification times don't come back" (steps: Steps)
     with scenarios {
   set_time_limit(300s)
-  with_card(() => {
+  with_card_folder("R6", () => {
     var untouched = pictures(), shot_count = 2
     for at, step in steps {
       match step {
@@ -126,7 +115,7 @@ test "whichever folder each command is given, undoing in both gives everything b
   set_time_limit(300s)
   (first, second) = each((Top.card, Top.trip), (Top.trip, Top.card))
   last = each(Top.all)
-  with_card(() => {
+  with_card_folder("R6", () => {
     var untouched = snapshot()
     for at, visit in [Visit.correct(first), Visit.correct(second)] + visits {
       match visit {
@@ -176,7 +165,7 @@ test "whatever fails, the run that finishes such an undo warns too" with scenari
 }
 
 test "a correction is refused above a folder that has one" with scenarios {
-  with_card(() => {
+  with_card_folder("R6", () => {
     _ = succeed(fix_card)
     trip.write_sidecar("card/IMG_2", "10:10:00+02:00", "R6")
     command = "apply trip card/IMG_1=2026-07-14T10:00+02:00" + each("", " --dry-run")
@@ -245,7 +234,7 @@ test "whatever was done in a folder below, a correction from above shifts nothin
 
 test "each folder with a damaged journal or unfinished work is named, and stops only apply"
     with scenarios {
-  with_card(() => {
+  with_card_folder("R6", () => {
     write_file("trip/a/{names.journal}", "")
     write_file("trip/a/b/{names.journal}", `{"unfinished":["R6"]}`)
     write_file("trip/c/{names.journal}/file", "")
@@ -262,7 +251,7 @@ test "each folder with a damaged journal or unfinished work is named, and stops 
 }
 
 test "a journal that stays for files that have left is no obstacle" with scenarios {
-  with_card(() => {
+  with_card_folder("R6", () => {
     _ = succeed(fix_card)
     if each(false, true) { trip.forget_digests("trip/card") }
 

@@ -2,10 +2,9 @@
 import server/scenarios { power_loss, remove_file, run_command, write_file }
 import ./images { Shot, nikon }
 import ./trip {
-  FileState, expect_time, fix_nikon, move_path, pictures, snapshot, succeed, with_nikon,
-  write_image, write_sidecar,
+  FileState, Part, Start, expect_time, fix_nikon, move_path, pictures, snapshot, succeed,
+  with_nikon, write_image, write_sidecar,
 }
-import ./samples
 
 test "a preview that's moved off alone is a picture, and gets its time back" with scenarios {
   with_nikon(() => {
@@ -142,11 +141,6 @@ table Spot | path: Str {
   renamed  | "best"
 }
 
-table Part | suffix: Str {
-  raw      | ".NEF"
-  preview  | ".JPG"
-}
-
 type Hour = Int where 9 <= it <= 11
 
 type Step =
@@ -157,7 +151,6 @@ type Step =
   | move_picture(from: Spot, to: Spot)
 
 type Steps = List<Step> where it.size <= 8
-type Start = no_sidecar | rating | dated
 
 // The files that undo has to leave.
 data Model { files: Map<Text, FileState> }
@@ -202,8 +195,7 @@ fn follow_model(start: Start, steps: [Step]) {
   trip.with_tool(() => {
     write_image("known.DNG", "09:00:00")
     for part in Part.all { write_image("A{part.suffix}", "09:30:00") }
-    if start is :rating { write_file("trip/A.xmp", samples.xmp_with("xmp:Rating='4'")) }
-    if start is :dated { write_sidecar("A", "09:30:00", "") }
+    start.write_sidecar("A", "09:30:00", "")
 
     var model = Model { files: snapshot() }
     for step in [Step.correct(10)] + steps + [Step.undo] { model.take_step(step) }

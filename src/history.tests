@@ -2,10 +2,8 @@ import io
 import system { FileTime }
 import ./album { File, SidecarFile }
 import ./journal { OriginalFile }
-import ./samples { naming_of, stamp_of }
+import ./samples { hour, naming_of, stamp_of }
 import ./sidecar { Note, Sidecar }
-
-fn hour(number: Int) -> Stamp { stamp_of("2026-07-14T{number.zero_pad(2)}:00:00") }
 
 fn picture_showing(name: Str, shown: Int, raw_size: Int = 100, note: Note? = none) -> Picture {
   stat = io.Stat {

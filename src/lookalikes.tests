@@ -108,7 +108,7 @@ test "a raw file's copy that has lost its note is known by its name or its modif
 }
 
 // IMG_1 is corrected to the time that IMG_2's sidecar and raw file had, and both lose their notes.
-fn with_overlapping_pair(offset: Str, scene: fn()) {
+fn with_overlapping_times(offset: Str, scene: fn()) {
   with_tool(() => {
     for (name, time) in [("a/IMG_1", "09:00:00"), ("a/IMG_2", "10:00:00")] {
       shoot_raw(name, time)
@@ -124,7 +124,7 @@ fn with_overlapping_pair(offset: Str, scene: fn()) {
 
 test "a picture with no note isn't taken for the one that was shot at its corrected time"
     with scenarios {
-  with_overlapping_pair(each("", "+02:00"), () => {
+  with_overlapping_times(each("", "+02:00"), () => {
     _ = succeed(an_hour_on)
     expect_time("a/IMG_2", "2026-07-14T11:00+02:00")
     _ = succeed("undo trip")
@@ -133,7 +133,7 @@ test "a picture with no note isn't taken for the one that was shot at its correc
 }
 
 test "nor for one that an interrupted correction was about to give its time" with scenarios {
-  with_overlapping_pair(each("", "+02:00"), () => {
+  with_overlapping_times(each("", "+02:00"), () => {
     interrupt("apply trip a/IMG_1=2026-07-14T11:00+02:00")
     _ = succeed("resume trip")
     expect_time("a/IMG_1", "2026-07-14T11:00+02:00")
@@ -194,15 +194,15 @@ test "a picture keeps its past when an editor drops its camera's serial number" 
 
 test "a new picture isn't taken for a deleted one by its size and its modification time"
     with scenarios {
-  trip.with_pair(() => {
-    _ = succeed(trip.fix_pair)
+  trip.with_r6(() => {
+    _ = succeed(trip.fix_picture_1)
     for suffix in raw_only { remove_file("trip/2{suffix}") }
     write_file("trip/9.CR3", "raw number 9!!")
     trip.write_sidecar("9", each("10:30:00", "10:30:00+02:00"))
     set_raw_time("9", "10:30+02:00")
     untouched = files_of("9", raw_only)
 
-    _ = succeed(trip.fix_pair)
+    _ = succeed(trip.fix_picture_1)
     expect_time("9", "2026-07-14T11:30+02:00")
     _ = succeed("undo trip")
     expect files_of("9", raw_only) == untouched

@@ -3,11 +3,8 @@ import system { FileTime }
 import ./album { File, SidecarFile }
 import ./goal { Goal }
 import ./history { History }
-import ./samples { naming_of, stamp_of }
+import ./samples { hour, naming_of, stamp_of }
 import ./sidecar { Note, Sidecar }
-import ./stamp { Stamp }
-
-fn hour(number: Int) -> Stamp { stamp_of("2026-07-14T{number.zero_pad(2)}:00:00") }
 
 // It was shot at nine, and its images have these sizes.
 data Shot {

@@ -4,20 +4,10 @@ import server/scenarios { read_file, write_file }
 import ./full_disk { interrupt, padded }
 import ./samples { xmp_of }
 import ./trip {
-  backdate, expect_time, files_of, lines, move_path, shoot, snapshot, succeed, with_tool,
+  expect_time, files_of, lines, move_path, shoot, snapshot, succeed, with_card_folder, with_tool,
 }
 
-fn with_card(scene: fn()) {
-  with_tool(() => {
-    for age, (name, time) in [("card/IMG_1", "09:00"), ("card/IMG_2", "09:10")] {
-      shoot(name, "", "2026-07-14T{time}:00")
-      backdate(name, age)
-    }
-
-    scene()
-  })
-}
-
+const unnamed = ""
 const fix_card = "apply trip card/IMG_1.CR3=2026-07-14T10:00+02:00"
 const fix_rome = "apply trip Rome/IMG_1.CR3=2026-07-14T10:00+02:00"
 
@@ -25,7 +15,7 @@ const rome_undone =
   "unnamed camera in ./Rome/: changed 2 of 2 pictures, back to the original times\n"
 
 test "undo restores a renamed folder, whether or not it's corrected again first" with scenarios {
-  with_card(() => {
+  with_card_folder(unnamed, () => {
     untouched = files_of("card/IMG_1") + files_of("card/IMG_2")
     _ = succeed(fix_card)
     move_path("card", "Rome")
@@ -37,7 +27,7 @@ test "undo restores a renamed folder, whether or not it's corrected again first"
 }
 
 test "a moved picture isn't shifted twice, however an editor rewrote its sidecar" with scenarios {
-  with_card(() => {
+  with_card_folder(unnamed, () => {
     _ = succeed(fix_card)
     move_path("card", "Rome")
     write_file("trip/Rome/IMG_2.xmp", xmp_of("", "2026-07-14T10:10:00" + each("+02:00", "")))
@@ -47,7 +37,7 @@ test "a moved picture isn't shifted twice, however an editor rewrote its sidecar
 }
 
 test "nor if its images were all edited too" with scenarios {
-  with_card(() => {
+  with_card_folder(unnamed, () => {
     untouched = files_of("card/IMG_2").map(file => file.modified)
     _ = succeed(fix_card)
     move_path("card", "Rome")
@@ -61,7 +51,7 @@ test "nor if its images were all edited too" with scenarios {
 }
 
 test "a picture keeps its past when its files' extensions are respelled" with scenarios {
-  with_card(() => {
+  with_card_folder(unnamed, () => {
     untouched = files_of("card/IMG_2")
     _ = succeed(fix_card)
     if each(false, true) {
@@ -78,7 +68,7 @@ test "a picture keeps its past when its files' extensions are respelled" with sc
 }
 
 fn with_long_sidecar(scene: fn()) {
-  with_card(() => {
+  with_card_folder(unnamed, () => {
     write_file("trip/card/IMG_2.xmp", padded(xmp_of("", "2026-07-14T09:10:00")))
     scene()
   })

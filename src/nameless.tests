@@ -2,7 +2,7 @@
 import server/scenarios { CommandResult, run_command, write_file }
 import ./full_disk { padded, run_on_disk }
 import ./samples { xmp_with }
-import ./trip { expect_time, fix_pair, lines, succeed, with_pair, write_sidecar }
+import ./trip { expect_time, fix_picture_1, lines, succeed, with_r6, write_sidecar }
 
 // With only one number, an R6 that has none would be the same camera anyway.
 fn shoot_with_second_body() { trip.shoot("0", "R6 #456", "2026-07-14T08:00:00") }
@@ -10,9 +10,9 @@ fn shoot_with_second_body() { trip.shoot("0", "R6 #456", "2026-07-14T08:00:00") 
 test "a picture that loses its camera's name stays with that camera until it's undone"
     with scenarios {
   (camera, listed_as) = each(("R6", "R6"), ("", "unnamed camera in ./"))
-  with_pair(() => {
+  with_r6(() => {
     shoot_with_second_body()
-    _ = succeed(fix_pair)
+    _ = succeed(fix_picture_1)
     write_sidecar("2", "10:30:00+02:00", camera)
     expect succeed("apply trip 1=2026-07-14T11:00+02:00")
       == "R6 #123: changed 2 of 2 pictures, shift +2:00:00\n"
@@ -32,10 +32,10 @@ test "so does one that loses just its make or its model" with scenarios {
   rest = camera
     .replace(each(`tiff:Make="SONY"`, `tiff:Model="ILCE-7"`), "")
     .replace(each("nothing", `aux:SerialNumber="1"`), "")
-  with_pair(() => {
+  with_r6(() => {
     write_named("1", camera, "09:00")
     write_named("2", camera, "09:30")
-    _ = succeed(fix_pair)
+    _ = succeed(fix_picture_1)
     write_named("2", rest, "10:30")
     expect succeed("apply trip 1=2026-07-14T11:00+02:00")
       == "SONY ILCE-7 #1: changed 2 of 2 pictures, shift +2:00:00\n"
@@ -70,11 +70,11 @@ type Runs = List<Run> where it.size <= 5
 // Returns what the commands print. `loss` is what picture 2 loses once it's corrected.
 fn results_of(runs: [Run], loss: Loss?, keeps_note: Bool) -> List<CommandResult> {
   var results = List<CommandResult>()
-  with_pair(() => {
+  with_r6(() => {
     shoot_with_second_body()
     trip.shoot("plain", "R6", "2026-07-14T09:30:00")
     trip.shoot("scan", "", "2026-07-14T10:30:00")
-    expect run_command(fix_pair) == CommandResult {
+    expect run_command(fix_picture_1) == CommandResult {
       stdout: "R6 #123: changed 2 of 2 pictures, shift +1:00:00\n",
       stderr: trip.errors(["R6: 1 picture with no serial number left alone"]),
     }
@@ -107,8 +107,8 @@ test "every command does and says just what it would have without the loss" (
 
 test "a copy, a new picture and one that has lost its camera are corrected together"
     with scenarios {
-  with_pair(() => {
-    expect succeed(fix_pair) == "R6 #123: changed 2 of 2 pictures, shift +1:00:00\n"
+  with_r6(() => {
+    expect succeed(fix_picture_1) == "R6 #123: changed 2 of 2 pictures, shift +1:00:00\n"
     for (path, contents) in [
       ("best.CR3", "raw number two"),
       ("9.CR3", "raw new"),
@@ -119,7 +119,7 @@ test "a copy, a new picture and one that has lost its camera are corrected toget
 
     write_sidecar("best", "10:30:00+02:00")
     write_sidecar("9", "10:00:00")
-    expect succeed("{fix_pair} --dry-run") == lines([
+    expect succeed("{fix_picture_1} --dry-run") == lines([
       "2026-07-14T10:00:00 -> 2026-07-14T11:00:00+02:00  9",
       "2026-07-14T10:30:00+02:00 -> 2026-07-14T10:30:00+02:00  best",
       "R6 #123: would change 2 of 4 pictures, shift +1:00:00",

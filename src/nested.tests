@@ -1,14 +1,11 @@
 // A folder and one inside it, which have both been corrected.
 import server/scenarios { remove_file, run_command, write_file }
 import ./full_disk { interrupt, padded, run_on_disk }
-import ./samples { xmp_with }
 import ./trip {
-  expect_refusal, move_path, snapshot, succeed, with_tool, write_image, write_sidecar,
+  Start, expect_refusal, move_path, snapshot, succeed, with_tool, write_image, write_sidecar,
 }
 import ./images
 import ./names
-
-type Start = no_sidecar | rating | dated
 
 // Undoing picture E needs more room than a disk that's nearly full has.
 fn with_shots(start: Start, scene: fn()) {
@@ -17,8 +14,7 @@ fn with_shots(start: Start, scene: fn()) {
       write_image(path, "09:00:00", images.Shot { pixels: path })
     }
 
-    if start is :rating { write_file("trip/D.xmp", xmp_with("xmp:Rating='4'")) }
-    if start is :dated { write_sidecar("D", "09:00:00", "") }
+    start.write_sidecar("D", "09:00:00", "")
     write_sidecar("E", padded("08:00:00"), images.nikon)
     scene()
   })

@@ -2,7 +2,7 @@
 import file_details
 import server/scenarios { CommandResult, main_host, remove_file, run_command, write_file }
 import ./trip {
-  errors, fix_pair, move_path, snapshot, succeed, with_pair, with_tool, write_sidecar,
+  errors, fix_picture_1, move_path, snapshot, succeed, with_r6, with_tool, write_sidecar,
 }
 import ./names
 
@@ -10,9 +10,9 @@ const one_undone = "R6 #123: changed 1 of 1 picture, back to the original times\
 
 test "a preview gets its time back once it returns, and the rest isn't touched again"
     with scenarios {
-  with_pair(() => {
+  with_r6(() => {
     var expected = snapshot()
-    _ = succeed(fix_pair)
+    _ = succeed(fix_picture_1)
     if each(false, true) { trip.forget_digests() }
 
     move_path("1.JPG", "jpg/1.JPG")
@@ -90,7 +90,7 @@ test "undo restores each image that's there, and keeps the journal just for the 
   names_camera: Bool,
 ) with scenarios {
   set_time_limit(300s)
-  with_pair(() => {
+  with_r6(() => {
     if not names_camera { write_sidecar("1", "09:00:00", "") }
 
     times = Map.of(trip.usual_suffixes, suffix => (suffix, snapshot()["1{suffix}"].modified))
@@ -110,15 +110,15 @@ fn undo_without_preview() {
 }
 
 test "neither a new file in an image's place nor a copy of it is taken for it" with scenarios {
-  with_pair(() => {
+  with_r6(() => {
     preview = snapshot()["1.JPG"]
-    _ = succeed(fix_pair)
+    _ = succeed(fix_picture_1)
     undo_without_preview()
     (name, contents) = each(("1", "new!"), ("best", "jpg1"))
     write_file("trip/{name}.JPG", contents)
     write_sidecar(name, "09:00:00")
     var expected = trip.pictures()
-    _ = succeed(each("status trip", fix_pair))
+    _ = succeed(each("status trip", fix_picture_1))
     _ = succeed("undo trip")
     expect trip.pictures() == expected
 
@@ -131,20 +131,20 @@ test "neither a new file in an image's place nor a copy of it is taken for it" w
 }
 
 test "the journal doesn't stay for an image that a copy never had" with scenarios {
-  with_pair(() => {
-    _ = succeed(fix_pair)
+  with_r6(() => {
+    _ = succeed(fix_picture_1)
     write_file("trip/best.CR3", "raw one")
     write_sidecar("best", "10:00:00")
-    _ = succeed(each("status trip", fix_pair))
+    _ = succeed(each("status trip", fix_picture_1))
     _ = succeed("undo trip")
     expect not snapshot().has(names.journal)
   })
 }
 
 test "an image counts as missing while a link is in its place" with scenarios {
-  with_pair(() => {
+  with_r6(() => {
     untouched = snapshot()
-    _ = succeed(fix_pair)
+    _ = succeed(fix_picture_1)
     move_path("1.CR3", ".away")
     main_host().run_function(() => {
       file_details.make_symlink(".away", "trip/1.CR3") catch e { panic("{e}") }
@@ -164,7 +164,7 @@ test "whatever fails in either undo, the preview gets its time back" with scenar
   with_tool(() => {
     trip.shoot("1", "R6", "2026-07-14T09:00:00")
     untouched = snapshot()
-    _ = succeed(fix_pair)
+    _ = succeed(fix_picture_1)
     move_path("1.JPG", ".away")
     if is_first { _ = simulate(() => run_command("undo trip")) }
 

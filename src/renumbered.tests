@@ -4,14 +4,14 @@ import ./images { Shot, nikon }
 import ./names
 import ./samples { stamp_of, xmp_with }
 import ./trip {
-  expect_refusal, expect_time, move_path, shares_name, snapshot, succeed, with_tool, write_image,
-  write_sidecar,
+  Part, Start, expect_refusal, expect_time, move_path, shares_name, snapshot, succeed, with_tool,
+  write_image, write_sidecar,
 }
 import ./sidecar
 
 const half_hour_on = "apply trip DSC_1=2026-07-14T09:30Z"
 
-fn with_card(scene: fn()) {
+fn with_numbered_raws(scene: fn()) {
   with_tool(() => {
     for age, (name, time) in [("DSC_1", "09:00:00"), ("DSC_2", "10:00:00")] {
       write_image("{name}.NEF", time)
@@ -32,7 +32,7 @@ fn expect_all_refused(path: Str) {
 }
 
 test "renumbered images are refused until they're away from each other's sidecars" with scenarios {
-  with_card(() => {
+  with_numbered_raws(() => {
     untouched = snapshot()
     _ = succeed(half_hour_on)
     move_path("DSC_2.NEF", "DSC_3.NEF")
@@ -52,7 +52,7 @@ test "renumbered images are refused until they're away from each other's sidecar
 }
 
 test "a new shot under a deleted image's name is refused" with scenarios {
-  with_card(() => {
+  with_numbered_raws(() => {
     if each(false, true) { write_file("trip/DSC_2.xmp", xmp_with("xmp:Rating='4'")) }
     _ = succeed(half_hour_on)
     if each(false, true) {
@@ -69,17 +69,17 @@ test "a new shot under a deleted image's name is refused" with scenarios {
 
 test "an image with no Exif data is known by the journal, even an earlier release's"
     with scenarios {
-  trip.with_pair(() => {
-    _ = succeed(trip.fix_pair)
+  trip.with_r6(() => {
+    _ = succeed(trip.fix_picture_1)
     if each(false, true) { trip.forget_digests() }
     suffix = each(".CR3", ".JPG")
     move_path("1{suffix}", "2{suffix}")
-    expect_refusal(each(trip.fix_pair, "undo trip"), shares_name("2{suffix}"))
+    expect_refusal(each(trip.fix_picture_1, "undo trip"), shares_name("2{suffix}"))
   })
 }
 
 test "a corrected image is refused in a picture that was added since" with scenarios {
-  with_card(() => {
+  with_numbered_raws(() => {
     write_file("trip/DSC_2.MOV", "a clip")
     _ = succeed(half_hour_on)
     write_image("DSC_3.NEF", "11:00:00")
@@ -90,7 +90,7 @@ test "a corrected image is refused in a picture that was added since" with scena
 }
 
 test "even if it has another image's size, or was given that picture's time" with scenarios {
-  with_card(() => {
+  with_numbered_raws(() => {
     write_file("trip/DSC_2.MOV", "clip 1")
     write_file("trip/DSC_2.MP4", each("clip 2", "a longer clip"))
     _ = succeed(half_hour_on)
@@ -102,7 +102,7 @@ test "even if it has another image's size, or was given that picture's time" wit
 
 test "two images that trade names are refused, though one sidecar then passes for the other"
     with scenarios {
-  with_card(() => {
+  with_numbered_raws(() => {
     _ = succeed("apply trip DSC_1=2026-07-14T10:00Z")
     write_sidecar("DSC_1", "10:00:00Z", nikon)
     write_sidecar("DSC_2", "11:00:00Z", nikon)
@@ -115,7 +115,7 @@ test "two images that trade names are refused, though one sidecar then passes fo
 }
 
 test "an edited image or an export is still its picture's" with scenarios {
-  with_card(() => {
+  with_numbered_raws(() => {
     _ = succeed("apply trip DSC_1=2026-07-14T12:00Z")
     _ = succeed(half_hour_on)
     time = each("10:00:00", "10:30:00", "13:00:00")
@@ -126,7 +126,7 @@ test "an edited image or an export is still its picture's" with scenarios {
 }
 
 test "so is a new image of any time, if the original came from a sidecar" with scenarios {
-  with_card(() => {
+  with_numbered_raws(() => {
     write_sidecar("DSC_2", "10:00:00", nikon)
     _ = succeed(half_hour_on)
     write_image("DSC_2.JPG", "17:00:00")
@@ -136,7 +136,7 @@ test "so is a new image of any time, if the original came from a sidecar" with s
 
 test "a shot's two images can meet, though a sidecar left out their fraction and offset"
     with scenarios {
-  with_card(() => {
+  with_numbered_raws(() => {
     for path in ["DSC_2.NEF", "jpg/DSC_2.JPG"] {
       write_image(path, "10:00:00", Shot { subseconds: "25", offset: "+01:00" })
     }
@@ -158,14 +158,8 @@ table Frame | hour: Str | subseconds: Str {
 
 fn Frame.time(self, minute: Int) -> Text { "{@hour}:{minute.zero_pad(2)}:00.{@subseconds}Z" }
 
-table Part | suffix: Str {
-  raw      | ".NEF"
-  preview  | ".JPG"
-}
-
 // The last number is free at first.
 type Number = Int where 0 <= it <= 3
-type Start = no_sidecar | rating | dated
 data Setup { start: Start, has_preview: Bool }
 
 type Step =
@@ -202,11 +196,7 @@ fn shoot_frames(setups: [Setup; 3]) -> List<Image> {
       images.push(Image { frame, home: path, path })
     }
 
-    match setups[at].start {
-      :no_sidecar => {}
-      :rating => write_file("trip/{at}.xmp", xmp_with("xmp:Rating='4'"))
-      :dated => write_sidecar("{at}", frame.time(0), nikon)
-    }
+    setups[at].start.write_sidecar("{at}", frame.time(0), nikon)
   }
 
   images

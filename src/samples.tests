@@ -4,6 +4,8 @@ import ./stamp { Stamp }
 
 pub fn stamp_of(text: Str) -> Stamp { Stamp.parse(text) else panic("a test's time is valid") }
 
+pub fn hour(number: Int) -> Stamp { stamp_of("2026-07-14T{number.zero_pad(2)}:00:00") }
+
 pub fn xmp_with(attributes: Str, elements: Str = "") -> Text {
   """
     <x:xmpmeta xmlns:x="adobe:ns:meta/">

@@ -2,7 +2,7 @@
 import server/scenarios { CommandResult, run_command, write_file }
 import ./full_disk { padded, run_on_disk }
 import ./trip {
-  errors, expect_refusal, expect_time, fix_pair, lines, shoot, snapshot, succeed, with_tool,
+  errors, expect_refusal, expect_time, fix_picture_1, lines, shoot, snapshot, succeed, with_tool,
   write_sidecar,
 }
 import ./names
@@ -24,7 +24,7 @@ fn add_number(name: Str, serial: Str = "123") {
 test "pictures of one model are one camera, which is shown with its number" with scenarios {
   with_cameras(["R6", "R6 #123", "R6"], () => {
     untouched = snapshot()
-    expect succeed(fix_pair) == "R6 #123: changed 3 of 3 pictures, shift +1:00:00\n"
+    expect succeed(fix_picture_1) == "R6 #123: changed 3 of 3 pictures, shift +1:00:00\n"
     expect succeed("undo trip \"{each("R6", "R6 #123")}\"")
       == "R6 #123: changed 3 of 3 pictures, back to the original times\n"
     expect snapshot() == untouched
@@ -34,7 +34,7 @@ test "pictures of one model are one camera, which is shown with its number" with
 test "a correction is still listed, replaced and undone once an editor adds the number"
     with scenarios {
   with_cameras(["R6", "R6", "R6"], () => {
-    _ = succeed(fix_pair)
+    _ = succeed(fix_picture_1)
     add_number("2")
     expect succeed("status trip") == lines([
       "R6 #123: 3 pictures, 3 corrected",
@@ -57,8 +57,8 @@ test "with two numbers, correcting either warns of the uncorrected pictures that
     with scenarios {
   with_cameras(["R6 #123", "R6 #456", "R6", "R6", "R5"], () => {
     warning = errors(["R6: 2 pictures with no serial number left alone"])
-    expect run_command("{fix_pair} 2=2026-07-14T12:00Z --dry-run").stderr == warning
-    expect run_command(fix_pair) == CommandResult {
+    expect run_command("{fix_picture_1} 2=2026-07-14T12:00Z --dry-run").stderr == warning
+    expect run_command(fix_picture_1) == CommandResult {
       stdout: "R6 #123: changed 1 of 1 picture, shift +1:00:00\n",
       stderr: warning,
     }
@@ -66,10 +66,10 @@ test "with two numbers, correcting either warns of the uncorrected pictures that
     expect succeed("undo trip R6") == "no pictures to change\n"
     _ = succeed("apply trip 5=2026-07-14T12:00Z")
 
-    _ = succeed("{fix_pair} 3=2026-07-14T12:00Z")
-    _ = succeed(fix_pair)
+    _ = succeed("{fix_picture_1} 3=2026-07-14T12:00Z")
+    _ = succeed(fix_picture_1)
     shoot("6", "R6", "2026-07-14T17:00:00")
-    expect run_command(fix_pair).stderr
+    expect run_command(fix_picture_1).stderr
       == errors(["R6: 1 picture with no serial number left alone"])
     _ = succeed("undo trip")
   })
@@ -78,7 +78,7 @@ test "with two numbers, correcting either warns of the uncorrected pictures that
 test "a picture stays with the camera that it was corrected with when a second number turns up"
     with scenarios {
   with_cameras(["R6", "R6 #123"], () => {
-    _ = succeed(fix_pair)
+    _ = succeed(fix_picture_1)
     shoot("3", "R6 #456", "2026-07-14T17:00:00")
     _ = succeed(each("status trip", "apply trip 3=2026-07-14T18:00Z"))
     expect succeed("apply trip 2=2026-07-14T12:10Z")
@@ -90,7 +90,7 @@ test "a picture stays with the camera that it was corrected with when a second n
 test "it keeps its past if that number turns out to be its own" with scenarios {
   with_cameras(["R6", "R6 #123"], () => {
     untouched = snapshot()["1.CR3"]
-    _ = succeed(fix_pair)
+    _ = succeed(fix_picture_1)
     if each(false, true) { write_sidecar("1", "10:00:00", "R6") }
     add_number("1", "456")
     expect succeed("undo trip \"R6 #456\"")
@@ -102,7 +102,8 @@ test "it keeps its past if that number turns out to be its own" with scenarios {
 test "a number alone, or a # in a folder's name, joins no cameras" with scenarios {
   with_cameras(["", " #123"], () => {
     shoot(" #1/3", "", "2026-07-14T17:00:00")
-    expect succeed(fix_pair) == "unnamed camera in ./: changed 1 of 1 picture, shift +1:00:00\n"
+    expect succeed(fix_picture_1)
+      == "unnamed camera in ./: changed 1 of 1 picture, shift +1:00:00\n"
   })
 }
 

@@ -8,7 +8,7 @@ import ./images { Shot }
 import ./journal { Journal }
 import ./main as program
 import ./names
-import ./samples { stamp_of, xmp_of }
+import ./samples { stamp_of, xmp_of, xmp_with }
 import ./sidecar
 
 pub const usual_suffixes: List<Text> = [".CR3", ".JPG", ".xmp"]
@@ -124,7 +124,7 @@ pub fn with_trip(scene: fn()) {
 }
 
 pub const r6 = "R6 #123"
-pub const fix_pair = "apply trip 1=2026-07-14T10:00+02:00"
+pub const fix_picture_1 = "apply trip 1=2026-07-14T10:00+02:00"
 
 // Writes a sidecar with no note, as a camera or an editor does.
 pub fn write_sidecar(name: Str, time: Str, camera: Str = r6) {
@@ -135,6 +135,24 @@ pub fn write_sidecar(name: Str, time: Str, camera: Str = r6) {
 pub fn write_image(path: Str, time: Str, shot: Shot = Shot {}) {
   dated = Shot { ..shot, time: "2026:07:14 {time}" }
   write_file("trip/{path}", if path.ends_with(".JPG") { dated.jpeg() } else { dated.tiff() })
+}
+
+// The images of one of the Nikon's pictures.
+pub table Part | suffix: Str {
+  raw          | ".NEF"
+  preview      | ".JPG"
+}
+
+// The sidecar that a picture has before any correction.
+pub type Start = no_sidecar | rating | dated
+
+// `time` and `camera` are only for a dated sidecar.
+pub fn Start.write_sidecar(self, name: Str, time: Str, camera: Str) {
+  match self {
+    :no_sidecar => {}
+    :rating => write_file("trip/{name}.xmp", xmp_with("xmp:Rating='4'"))
+    :dated => write_sidecar(name, time, camera)
+  }
 }
 
 pub const fix_nikon = "apply trip DSC_1.NEF=2026-07-14T10:00+02:00"
@@ -153,7 +171,7 @@ pub fn with_nikon(scene: fn()) {
 }
 
 // Picture 1 was shot at 09:00, and picture 2, which has no preview, at 09:30.
-pub fn with_pair(scene: fn()) {
+pub fn with_r6(scene: fn()) {
   with_tool(() => {
     write_file("trip/1.CR3", "raw one")
     write_file("trip/1.JPG", "jpg1")
@@ -162,6 +180,18 @@ pub fn with_pair(scene: fn()) {
     write_file("trip/2.CR3", "raw number two")
     write_sidecar("2", "09:30:00")
     backdate("2", 2, raw_only)
+    scene()
+  })
+}
+
+// Two pictures in the folder card/, which were shot at 09:00 and 09:10.
+pub fn with_card_folder(camera: Str, scene: fn()) {
+  with_tool(() => {
+    for age, (name, time) in [("card/IMG_1", "09:00"), ("card/IMG_2", "09:10")] {
+      shoot(name, camera, "2026-07-14T{time}:00")
+      backdate(name, age)
+    }
+
     scene()
   })
 }
