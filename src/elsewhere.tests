@@ -1,12 +1,12 @@
 // Pictures that were corrected from another folder, and so are in another journal.
-import server/scenarios { CommandResult, remove_file, run_command, write_file }
+import server/scenarios { CommandResult, read_file, remove_file, run_command, write_file }
 import ./full_disk { padded, run_on_disk }
 import ./names
 import ./samples
 import ./sidecar
 import ./trip {
-  has_own_journal, lines, pictures, run_regardless, shoot, snapshot, succeed, unrestored_warning,
-  with_card_folder, with_tool,
+  expect_refusal, expect_time, fix_canon, has_own_journal, lines, pictures, run_regardless, shoot,
+  snapshot, succeed, unrestored_warning, with_card_folder, with_tool, with_trip,
 }
 
 const fix_card = "apply trip/card IMG_1.CR3=2026-07-14T10:00+02:00"
@@ -169,7 +169,7 @@ test "a correction is refused above a folder that has one" with scenarios {
     _ = succeed(fix_card)
     trip.write_sidecar("card/IMG_2", "10:10:00+02:00", "R6")
     command = "apply trip card/IMG_1=2026-07-14T10:00+02:00" + each("", " --dry-run")
-    trip.expect_refusal(command, has_own_journal("card"))
+    expect_refusal(command, has_own_journal("card"))
     _ = succeed("undo trip/card")
     _ = succeed(command)
   })
@@ -223,12 +223,12 @@ test "whatever was done in a folder below, a correction from above shifts nothin
 
     command = "apply trip day/card/{inner}/1=2026-07-14T10:00Z"
     if not succeed("status trip/day/card").contains("not corrected") {
-      trip.expect_refusal(command, has_own_journal("day/card"))
+      expect_refusal(command, has_own_journal("day/card"))
       _ = succeed("undo trip/day/card")
     }
 
     _ = succeed(command)
-    trip.expect_time(second, "2026-07-14T10:30Z")
+    expect_time(second, "2026-07-14T10:30Z")
   })
 }
 
@@ -261,5 +261,27 @@ test "a journal that stays for files that have left is no obstacle" with scenari
     count = if snapshot().has("card/IMG_2.xmp") { "2 of 2 pictures" } else { "1 of 1 picture" }
     expect succeed("apply trip card/IMG_1=2026-07-14T10:00+02:00")
       == "R6: changed {count}, shift +1:00:00\n"
+  })
+}
+
+test "nothing is shifted twice when the journal is lost, or the tool is run in a subfolder"
+    with scenarios {
+  with_trip(() => {
+    _ = succeed("apply trip {fix_canon}")
+    shoot("a/IMG_3", "Canon", "2026-07-16T09:00:00")
+    loses_journal = each(true, false)
+    if loses_journal {
+      remove_file("trip/.shift-photo-times.json")
+      _ = succeed("apply trip {fix_canon}")
+    } else {
+      _ = succeed("apply trip/a IMG_1=2026-07-14T10:00:00+02:00")
+    }
+
+    expect_time("a/IMG_2", "2026-07-16T00:30:00+02:00")
+    expect_time("a/IMG_3", "2026-07-16T10:00:00+02:00")
+    if not loses_journal { expect_refusal("undo trip", has_own_journal("a")) }
+    outcome = run_command(if loses_journal { "undo trip" } else { "undo trip/a" })
+    expect outcome.exit_code == 0 and outcome.stderr == unrestored_warning("Canon", "2 pictures")
+    expect read_file("trip/a/IMG_2.xmp") == samples.xmp_of("Canon", "2026-07-15T23:30:00")
   })
 }

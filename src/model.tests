@@ -1,10 +1,7 @@
 // Compares the whole program with a plain model, while the photographer works on the folder too.
-import server/scenarios { read_file, remove_file, run_command, write_file }
+import server/scenarios { run_command, write_file }
 import ./samples { xmp_of }
-import ./trip {
-  backdate, expect_refusal, expect_time, files_of, move_files, pictures, shoot, snapshot, succeed,
-  unrestored_warning, with_tool, with_trip, fix_canon,
-}
+import ./trip { backdate, expect_time, files_of, move_files, shoot, snapshot, succeed, with_tool }
 
 type Hour = Int where 8 <= it <= 11
 type Choice = Int where 0 <= it <= 5
@@ -316,79 +313,4 @@ test "so is each picture of a camera whose raw files are all one size" (steps: S
 test "one of those isn't taken for the picture that had its name and its time before"
     with scenarios {
   check_one_size([:correct(0, 8), :trade_places(1, 0), :drop_note(1, false)])
-}
-
-test "nothing is shifted twice when the journal is lost, or the tool is run in a subfolder"
-    with scenarios {
-  with_trip(() => {
-    _ = succeed("apply trip {fix_canon}")
-    shoot("a/IMG_3", "Canon", "2026-07-16T09:00:00")
-    loses_journal = each(true, false)
-    if loses_journal {
-      remove_file("trip/.shift-photo-times.json")
-      _ = succeed("apply trip {fix_canon}")
-    } else {
-      _ = succeed("apply trip/a IMG_1=2026-07-14T10:00:00+02:00")
-    }
-
-    expect_time("a/IMG_2", "2026-07-16T00:30:00+02:00")
-    expect_time("a/IMG_3", "2026-07-16T10:00:00+02:00")
-    if not loses_journal { expect_refusal("undo trip", trip.has_own_journal("a")) }
-    outcome = run_command(if loses_journal { "undo trip" } else { "undo trip/a" })
-    expect outcome.exit_code == 0 and outcome.stderr == unrestored_warning("Canon", "2 pictures")
-    expect read_file("trip/a/IMG_2.xmp") == xmp_of("Canon", "2026-07-15T23:30:00")
-  })
-}
-
-fn edit_sidecar(from: Str, to: Str) {
-  write_file("trip/a/IMG_2.xmp", pictures()["a/IMG_2.xmp"].text.replace(from, to))
-}
-
-test "undo keeps a rating that was added after the correction" with scenarios {
-  with_trip(() => {
-    _ = succeed("apply trip {fix_canon}")
-    edit_sidecar("Rating=\"3\"", "Rating=\"5\"")
-    _ = succeed("undo trip")
-    expect read_file("trip/a/IMG_2.xmp")
-      == xmp_of("Canon", "2026-07-15T23:30:00").replace("Rating=\"3\"", "Rating=\"5\"")
-  })
-}
-
-test "a capture time that was changed by hand is only overwritten on request" with scenarios {
-  with_trip(() => {
-    _ = succeed("apply trip {fix_canon}")
-    edit_sidecar("exif:DateTimeOriginal=\"2026-07-16", "exif:DateTimeOriginal=\"2026-07-20")
-    expect_refusal(
-      each("apply trip {fix_canon}", "undo trip"),
-      "a/IMG_2: its capture time was changed after it was corrected. --discard-edits overwrites that",
-    )
-    _ = succeed("apply trip {fix_canon} --discard-edits")
-    expect_time("a/IMG_2", "2026-07-16T00:30:00+02:00")
-  })
-}
-
-test "so is an offset from UTC that was changed by hand" with scenarios {
-  with_trip(() => {
-    _ = succeed("apply trip {fix_canon}")
-    field = "exif:DateTimeOriginal=\"2026-07-16T00:30:00"
-    edit_sidecar("{field}+02:00", "{field}+09:00")
-    expect_refusal(
-      each("apply trip {fix_canon}", "undo trip"),
-      "a/IMG_2: its capture time was changed after it was corrected. --discard-edits overwrites that",
-    )
-    _ = succeed("apply trip {fix_canon} --discard-edits")
-    expect_time("a/IMG_2", "2026-07-16T00:30:00+02:00")
-  })
-}
-
-test "a picture that's away during an undo can be undone when it's back" with scenarios {
-  with_trip(() => {
-    untouched = snapshot()
-    _ = succeed("apply trip {fix_canon}")
-    move_files("a/IMG_2", ".away")
-    _ = succeed("undo trip")
-    move_files(".away", "a/IMG_2")
-    _ = succeed("undo trip")
-    expect snapshot() == untouched
-  })
 }

@@ -194,3 +194,15 @@ test "a preview that missed the undos of two nested folders gets its time back i
     expect snapshot() == untouched
   })
 }
+
+test "a picture that's away during an undo can be undone when it's back" with scenarios {
+  trip.with_trip(() => {
+    untouched = snapshot()
+    _ = succeed("apply trip {trip.fix_canon}")
+    trip.move_files("a/IMG_2", ".away")
+    _ = succeed("undo trip")
+    trip.move_files(".away", "a/IMG_2")
+    _ = succeed("undo trip")
+    expect snapshot() == untouched
+  })
+}
