@@ -53,7 +53,7 @@ test "a sidecar that's named after a file is in its picture, whatever the extens
   expect picture.files.all(each => picture.name + picture.suffix_of(each) == each.path)
 }
 
-test "but it stays with the images that share its name" {
+test "a sidecar stays with the images that share its name, though another file has that name" {
   [picture] =
     album_of(["beach.2", "beach.2.CR3", "beach.2.xmp"]).pictures else panic("there's one sidecar")
   expect picture.files.map(file => file.path) == ["beach.2.CR3", "beach.2.xmp"]

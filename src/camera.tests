@@ -55,6 +55,6 @@ test "a reversal names the two pictures" {
   )
 }
 
-test "no times make it panic" (originals: List<Stamp>, known: KnownTimes) {
+test "no times make a camera's correction panic" (originals: List<Stamp>, known: KnownTimes) {
   _ = correct_times(originals, known) catch _ {}
 }

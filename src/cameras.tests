@@ -60,7 +60,8 @@ test "an earlier release's correction is kept under the new name" with scenarios
   })
 }
 
-test "one that was interrupted can be finished or undone" with scenarios {
+test "an earlier release's interrupted correction can be finished or undone under the new name"
+    with scenarios {
   with_earlier_correction(true, () => {
     expect succeed("status trip").starts_with("{nikon}: 2 pictures, correction interrupted")
     if each(false, true) {

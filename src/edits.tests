@@ -30,7 +30,7 @@ test "a capture time that was changed by hand is only overwritten on request" wi
   })
 }
 
-test "so is an offset from UTC that was changed by hand" with scenarios {
+test "an offset from UTC that was changed by hand is only overwritten on request" with scenarios {
   with_trip(() => {
     _ = succeed("apply trip {fix_canon}")
     field = "exif:DateTimeOriginal=\"2026-07-16T00:30:00"

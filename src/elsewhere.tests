@@ -41,7 +41,7 @@ test "undoing from above doesn't take away the times that undo there gave back" 
   })
 }
 
-test "a dry run warns too, in a line for each camera" with scenarios {
+test "a dry run of undo warns of unrestored times, in a line for each camera" with scenarios {
   with_tool(() => {
     shoot("card/IMG_1", "R6", "2026-07-14T09:00:00")
     shoot("card/scan", "", "2026-07-14T09:00:00")
@@ -139,7 +139,8 @@ test "whichever folder each command is given, undoing in both gives everything b
   })
 }
 
-test "whatever fails, the run that finishes such an undo warns too" with scenarios {
+test "whatever fails, the run that finishes an undo from above warns of unrestored times"
+    with scenarios {
   set_time_limit(300s)
   with_tool(() => {
     shoot("card/IMG_1", "R6", "2026-07-14T09:00:00")

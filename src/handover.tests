@@ -218,7 +218,7 @@ test "a sidecar keeps its record when its images leave one by one" with scenario
   ])
 }
 
-test "so do two sidecars that trade images" with scenarios {
+test "two sidecars that trade images keep their records" with scenarios {
   follow_model(each(Start.all), [
     :move_image(:preview, :renamed),
     :correct(9),
@@ -227,7 +227,8 @@ test "so do two sidecars that trade images" with scenarios {
   ])
 }
 
-test "even if one is then renamed, or they were parted before the correction" with scenarios {
+test "sidecars that trade images keep their records after a rename, whenever they were parted"
+    with scenarios {
   steps: List<Step> = each(
     [
       :move_image(:preview, :below),

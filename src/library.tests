@@ -220,7 +220,7 @@ test "a sidecar that an editor saves during a run is neither replaced by a new o
   })
 }
 
-test "nor is it lost if undo is killed just after the save" with scenarios {
+test "an editor's sidecar isn't lost if undo is killed just after it's saved" with scenarios {
   set_time_limit(300s)
   with_tool(() => {
     trip.write_image("A.NEF", "09:00:00")

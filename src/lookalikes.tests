@@ -75,8 +75,7 @@ test "a new picture isn't taken for a deleted one, where raw files are all one s
   })
 }
 
-test "among those, a renamed picture with no note is known by its modification time"
-    with scenarios {
+test "among raw files of one size, a renamed picture with no note keeps its past" with scenarios {
   with_tool(() => {
     shoot_raw("a/IMG_1", "09:00:00")
     shoot_raw("a/IMG_2", "09:30:01")
@@ -132,7 +131,8 @@ test "a picture with no note isn't taken for the one that was shot at its correc
   })
 }
 
-test "nor for one that an interrupted correction was about to give its time" with scenarios {
+test "a picture with no note isn't taken for one that an interrupted run was giving its time"
+    with scenarios {
   with_overlapping_times(each("", "+02:00"), () => {
     interrupt("apply trip a/IMG_1=2026-07-14T11:00+02:00")
     _ = succeed("resume trip")

@@ -90,13 +90,13 @@ test "a new picture doesn't get the record of a moved one, even at its old name"
     == ["a/1", none]
 }
 
-test "nor does another card's picture whose raw file has the same size" {
+test "another card's picture doesn't get a record by the size of its raw file" {
   shot = Shot { sizes: each([100], [100, 10]) }
   new = Shot { sizes: each([100], [100, 20]), shown: each(9, 10), has_note: false }
   expect found_for([shot.at("a/1")], [shot.at(each("a/1", "b/1")), new.at("c/7")]) == ["a/1", none]
 }
 
-test "nor does another named camera's, even at the same name" {
+test "a picture doesn't get another named camera's record, even at the same name" {
   shot = Shot { sizes: [100], model: "Canon", has_note: each(true, false) }
   other = Shot { ..shot, model: "Fuji", sizes: each([100], [200]) }
   expect found_for([shot.at("a/1")], [other.at(each("a/1", "b/1"))]) == [none]

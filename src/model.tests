@@ -291,7 +291,8 @@ test "any two pictures can be tried as a pair" with scenarios {
   ])
 }
 
-test "so can they once corrected and uncorrected ones have been put together" with scenarios {
+test "a pair follows the model once corrected and uncorrected pictures share a folder"
+    with scenarios {
   set_time_limit(120s)
   check_steps(mixed_shots, [
     :correct(each(2, 3), 10),
@@ -304,13 +305,13 @@ fn check_one_size(steps: [Step]) {
   check_steps([(8, :a, :sony), (9, :a, :sony)], [Step.correct(0, 9)] + steps)
 }
 
-test "so is each picture of a camera whose raw files are all one size" (steps: Steps)
+test "pictures follow the model though their raw files are all one size" (steps: Steps)
     with scenarios {
   set_time_limit(300s)
   check_one_size(steps)
 }
 
-test "one of those isn't taken for the picture that had its name and its time before"
+test "among raw files of one size, a picture isn't taken for the one that had its name and time"
     with scenarios {
   check_one_size([:correct(0, 8), :trade_places(1, 0), :drop_note(1, false)])
 }

@@ -36,7 +36,8 @@ test "a moved picture isn't shifted twice, however an editor rewrote its sidecar
   })
 }
 
-test "nor if its images were all edited too" with scenarios {
+test "a moved picture isn't shifted twice if it has lost its note and its images were all edited"
+    with scenarios {
   with_card_folder(unnamed, () => {
     untouched = files_of("card/IMG_2").map(file => file.modified)
     _ = succeed(fix_card)

@@ -27,7 +27,7 @@ test "a picture that loses its camera's name stays with that camera until it's u
   })
 }
 
-test "so does one that loses just its make or its model" with scenarios {
+test "a picture that loses just its make or its model stays with its camera" with scenarios {
   camera = `tiff:Make="SONY" tiff:Model="ILCE-7" aux:SerialNumber="1"`
   rest = camera
     .replace(each(`tiff:Make="SONY"`, `tiff:Model="ILCE-7"`), "")
@@ -96,7 +96,7 @@ fn results_of(runs: [Run], loss: Loss?, keeps_note: Bool) -> List<CommandResult>
   results
 }
 
-test "every command does and says just what it would have without the loss" (
+test "every command does and says the same after a picture loses its camera's name" (
   runs: Runs,
   loss: Loss,
   keeps_note: Bool,

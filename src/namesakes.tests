@@ -43,7 +43,7 @@ test "neither camera is corrected while their images share a name" with scenario
   })
 }
 
-test "that alone doesn't stop an undo" with scenarios {
+test "two cameras' images with one name don't stop an undo" with scenarios {
   with_canon(each("", "Canon EOS R6"), () => {
     var untouched = snapshot()
     _ = succeed(fix_canon)
@@ -55,7 +55,8 @@ test "that alone doesn't stop an undo" with scenarios {
   })
 }
 
-test "the file that it disagrees with may be a sidecar, with a time or without" with scenarios {
+test "another camera's image is refused if only a sidecar disagrees with it, dated or not"
+    with scenarios {
   with_canon("", () => {
     write_file("trip/IMG_2.CR2", "no Exif data")
     write_image("IMG_2.JPG", "18:00:00", iphone)
@@ -65,7 +66,7 @@ test "the file that it disagrees with may be a sidecar, with a time or without" 
   })
 }
 
-test "that goes for a picture's only image too" with scenarios {
+test "a picture's only image is refused if its sidecar has another camera and time" with scenarios {
   with_canon("R6", () => {
     write_image("IMG_2.CR2", "07:00:00", canon)
     expect_refusal(each(fix_canon, "apply trip IMG_2=2026-07-14T12:00Z"), shares_name("IMG_2.CR2"))
@@ -94,7 +95,7 @@ data Case {
   is_iphone_corrected: Bool,
 }
 
-test "correcting either camera is refused, whichever files name it and whatever came before" (
+test "two cameras that share a picture are both refused, however they're named or were corrected" (
   case: Case,
 ) with scenarios {
   set_time_limit(300s)

@@ -49,7 +49,7 @@ test "undo is refused until the folder inside is undone" with scenarios {
   expect_inner_undo_first("undo trip", () => { _ = succeed(Top.inner.correction(each(10, 11))) })
 }
 
-test "so is finishing an undo that was interrupted before that folder was corrected"
+test "resume won't finish an undo until the folder inside, corrected since, is undone"
     with scenarios {
   expect_inner_undo_first("resume trip", () => {
     interrupt("undo trip")
@@ -141,7 +141,7 @@ test "whatever was done in either folder, undoing both gives back every file and
   check_both_undos(start, opening + steps, is_outer_first)
 }
 
-test "that goes for a preview that returns to files that were never corrected inside"
+test "undoing both folders restores a preview that returns to files never corrected inside"
     with scenarios {
   check_both_undos(
     each(Start.all),
@@ -157,7 +157,7 @@ test "that goes for a preview that returns to files that were never corrected in
   )
 }
 
-test "and for a sidecar that follows its images, and loses its note to the undo inside"
+test "undoing both folders restores a sidecar that follows its images and loses its note inside"
     with scenarios {
   check_both_undos(
     each(Start.all),

@@ -88,7 +88,7 @@ test "another camera's picture of the same name and second doesn't become a copy
   })
 }
 
-test "the other picture has to be there, and have an offset" with scenarios {
+test "a pair's other picture has to be there, and have an offset" with scenarios {
   with_phone(() => {
     expect_refusal(
       "apply trip canon/IMG_1.CR3=2026-07-14/PXL_9.DNG",
@@ -98,7 +98,8 @@ test "the other picture has to be there, and have an offset" with scenarios {
   })
 }
 
-test "the other picture's sidecars have to agree, even once it's corrected" with scenarios {
+test "the sidecars of a pair's other picture have to agree, even once it's corrected"
+    with scenarios {
   with_phone(() => {
     if each(false, true) { _ = succeed("apply trip {from_phone}") }
     write_sidecar("canon/IMG_1.CR3", "08:00:00+02:00", canon)
@@ -110,7 +111,8 @@ fn two_times(name: Str) -> Text {
   "{name}: its sidecars give different times. If they're two pictures, rename one"
 }
 
-test "the other picture's sidecars may leave its offset out, but can't give two" with scenarios {
+test "the sidecars of a pair's other picture may leave its offset out, but can't give two"
+    with scenarios {
   first = each("", "+02:00", "+05:00")
   second = each("", "+02:00", "+05:00")
   offsets = Set.of([first, second].filter(offset => not offset.is_empty())).keys()
@@ -170,7 +172,7 @@ test "what follows the last = is a time if it's empty or has a colon" with scena
   })
 }
 
-test "anything else is a path" with scenarios {
+test "what follows the last = is a path if it isn't empty and has no colon" with scenarios {
   with_phone(() => {
     expect_refusal(
       "apply trip canon/IMG_1=2026-07-14",
@@ -393,7 +395,7 @@ fn uncorrected(name: Str) -> Text {
 
 const zoned = Shot { offset: "+01:00" }
 
-test "a picture that was added since its camera's correction has to be corrected too"
+test "a pair's other picture has to be corrected too, if it's newer than its camera's correction"
     with scenarios {
   with_phone(() => {
     trip.write_image("DSC_1.NEF", "09:00:00", zoned)
@@ -407,7 +409,7 @@ test "a picture that was added since its camera's correction has to be corrected
 
 type Relapse = parted | parted_and_given_sidecar | sidecar_deleted | sidecar_reset
 
-test "so does one that's back to its camera's time" with scenarios {
+test "a pair can't take its time from a picture that's back to its camera's time" with scenarios {
   with_phone(() => {
     trip.write_image("DSC_1.JPG", "09:00:00", zoned)
     _ = succeed("apply trip DSC_1=2026-07-14T" + each("10:00+01:00", "09:00+05:00"))
@@ -449,7 +451,8 @@ test "a pair can't take its time from a correction that the command replaces" wi
   })
 }
 
-test "nor from an interrupted one" with scenarios {
+test "a pair can't take its time from an interrupted correction that the command replaces"
+    with scenarios {
   with_phone(() => {
     interrupt_card("2026-07-14T09:00:00", "apply trip card/1=2026-07-14T12:00Z")
     expect_refusal("apply trip card/1=card/1", broken("card/1", "card/1"))

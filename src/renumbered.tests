@@ -89,7 +89,7 @@ test "a corrected image is refused in a picture that was added since" with scena
   })
 }
 
-test "even if it has another image's size, or was given that picture's time" with scenarios {
+test "a corrected image is refused in a new picture, despite a shared size or time" with scenarios {
   with_numbered_raws(() => {
     write_file("trip/DSC_2.MOV", "clip 1")
     write_file("trip/DSC_2.MP4", each("clip 2", "a longer clip"))
@@ -125,7 +125,8 @@ test "an edited image or an export is still its picture's" with scenarios {
   })
 }
 
-test "so is a new image of any time, if the original came from a sidecar" with scenarios {
+test "a new image of any time is its picture's, if the original came from a sidecar"
+    with scenarios {
   with_numbered_raws(() => {
     write_sidecar("DSC_2", "10:00:00", nikon)
     _ = succeed(half_hour_on)

@@ -87,7 +87,8 @@ test "a picture stays with the camera that it was corrected with when a second n
   })
 }
 
-test "it keeps its past if that number turns out to be its own" with scenarios {
+test "a picture that was corrected with one serial number keeps its past when it gains another"
+    with scenarios {
   with_cameras(["R6", "R6 #123"], () => {
     untouched = snapshot()["1.CR3"]
     _ = succeed(fix_picture_1)

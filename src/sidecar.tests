@@ -21,7 +21,7 @@ test "a sidecar with no time of day has no capture time" {
   expect read(each("", xmp_with(""), xmp_of("A", "1987"))) is none
 }
 
-test "damage is reported" {
+test "a damaged sidecar is reported" {
   expect read([0xff, 0xfe]) fails :not_utf8
   expect read(xmp_of("A", noon)[..200]) fails :malformed(_)
   expect read(
@@ -112,7 +112,7 @@ test "a copy of the note in an editor's history keeps its prefix bound" {
   expect read(to_evening(text))?.note?.original == stamp_of(noon)
 }
 
-test "so does a part of the note that an editor has emptied or made a structure" {
+test "a part of the note that an editor has emptied or made a structure keeps its prefix bound" {
   part =
     each("<shift:FormerCreateDate/>", "<shift:FormerCreateDate><rdf:Bag/></shift:FormerCreateDate>")
   text = to_evening(xmp_of("A", noon)).replace("\"3\">", "\"3\">{part}")
@@ -201,7 +201,7 @@ test "a change to any byte of a new sidecar is an edit" {
   }
 }
 
-test "an edited one keeps its edits through a correction, and gets the original time" {
+test "a new sidecar keeps its edits through a correction, and undo gives it the original time" {
   edited = made_for(each(evening, "{noon}Z")).replace("/>", " tiff:Orientation='6'/>")
   expect read(to_evening(edited))?.origin == :own
   restored = to_noon(each(edited, to_evening(edited)))

@@ -31,7 +31,7 @@ test "an offset east of UTC is an earlier instant" {
   expect Stamp.parse("1969-12-31T23:30:00-00:30")?.instant() == 0
 }
 
-test "what's written reads back" (stamp: Stamp) { expect Stamp.parse("{stamp}") == stamp }
+test "a time that's written reads back" (stamp: Stamp) { expect Stamp.parse("{stamp}") == stamp }
 
 test "no text makes the parser panic" (text: Text) { _ = Stamp.parse("2026-07-14T10:00{text}") }
 
