@@ -33,7 +33,7 @@ data Found {
 }
 
 // The results are in the command line's order.
-fn resolve(given: [Given], histories: [History], saved: Journal) -> List<Found> {
+fn resolve(given: [Given], histories: [History], earlier: Agenda) -> List<Found> {
   // No pair is left without a time.
   claim if succeeds {
     every each in result { each.truth is not none }
@@ -41,22 +41,18 @@ fn resolve(given: [Given], histories: [History], saved: Journal) -> List<Found> 
 
   var found = find_all(given, histories)
   refuse_other_shots(found.flat_map(each => each.other?.other_shots() else []))
-  wrong_clocks = corrected_cameras(histories, saved)
+  wrong_clocks = corrected_cameras(histories, earlier)
   while found.any(each => each.truth is none) {
-    copy_times(edit found, next_pairs(found), saved, wrong_clocks)
+    copy_times(edit found, next_pairs(found), earlier, wrong_clocks)
   }
 
   found
 }
 
 // A picture doesn't count if the command will finish undoing it.
-fn corrected_cameras(histories: [History], saved: Journal) -> Set<Text> {
+fn corrected_cameras(histories: [History], earlier: Agenda) -> Set<Text> {
   Set.of(histories.filter_map(each => {
-    if not each.was_corrected() or (each.record is some(record) and saved.is_undoing(record)) {
-      return none
-    }
-
-    if saved.is_undoing_camera(each.picture.camera) { none } else { each.picture.camera }
+    if each.was_corrected() and not earlier.is_undoing(each) { each.picture.camera } else { none }
   }))
 }
 
@@ -122,9 +118,9 @@ fn next_pairs(found: [Found]) -> List<Waiting> {
   if fixed.is_empty() { waiting.map(pair => Waiting { ..pair, is_guess: true }) } else { fixed }
 }
 
-fn copy_times(edit found: [Found], pairs: [Waiting], saved: Journal, wrong_clocks: Set<Text>) {
+fn copy_times(edit found: [Found], pairs: [Waiting], earlier: Agenda, wrong_clocks: Set<Text>) {
   asked = known_by_camera(found)
-  goals = foreseen_goals(pairs.map(pair => pair.other), asked, saved)
+  goals = foreseen_goals(pairs.map(pair => pair.other), asked, earlier)
   var problems = List<Problem>()
   for pair in pairs {
     other = pair.other.picture
@@ -151,15 +147,15 @@ fn copy_times(edit found: [Found], pairs: [Waiting], saved: Journal, wrong_clock
 fn foreseen_goals(
   histories: [History],
   asked: Map<Text, List<Known>>,
-  saved: Journal,
+  earlier: Agenda,
 ) -> List<Goal> {
   var goals = List<Goal>()
   for name, taken in histories.group_by(each => each.picture.camera) {
     if asked.get(name) is some(known) {
       goals.append(corrections(name, taken, known))
-    } else if not saved.unfinished.has(name) {
-      goals.append(taken.filter_map(each => stray_goal(each, saved)))
-    } else if saved.corrections.get(name) is some(known) {
+    } else if not earlier.unfinished.has(name) {
+      goals.append(taken.filter_map(each => stray_goal(each, earlier)))
+    } else if earlier.corrections.get(name) is some(known) {
       goals.append(corrections(name, taken, known))
     } else {
       corrected = taken.filter(each => each.needs_undo())

@@ -1,7 +1,7 @@
 // Finds each picture's original time, whatever has happened to it since.
 import ./album { File, Picture, SidecarFile }
 import ./handover { Taken }
-import ./journal { Journal, KnownTimes, OriginalFile, PartedImage, Record }
+import ./journal { Journal, OriginalFile, PartedImage, Record }
 import ./matching
 import ./parted
 import ./serials
@@ -200,35 +200,6 @@ fn History.find_returned(self, awaited: parted.Index) -> Map<Text, PartedImage> 
     if @has_record_of(file) { return none }
     (@picture.suffix_of(file), try awaited.find(file, @picture, @original))
   }))
-}
-
-// The journal's corrections and unfinished work, with no records. They're also under the names that
-// Exif data or a serial number has since given their cameras.
-pub fn work_by_camera(journal: Journal, histories: [History]) -> Journal {
-  var corrections = copy journal.corrections, unfinished = copy journal.unfinished
-  for model, camera in serials.full_names(histories) {
-    if unfinished.has(camera) { continue }
-    if unfinished.has(model) {
-      unfinished.add(camera)
-      corrections.retain((name, _) => name != camera)
-    }
-
-    if journal.corrections.get(model) is some(known) {
-      _ = corrections.get_or_insert(camera, known)
-    }
-  }
-
-  for each in histories {
-    camera = each.picture.camera
-    if corrections.has(camera) or unfinished.has(camera) { continue }
-    record = each.record else continue
-    if each.picture.former_camera() == record.camera
-        and journal.corrections.get(record.camera) is some(known) {
-      corrections[camera] = known
-    }
-  }
-
-  Journal { corrections, unfinished }
 }
 
 // Whether the journal of a folder below is there for more than files that have left. It may list no

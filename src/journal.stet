@@ -86,6 +86,16 @@ pub data PartedImage {
   lacks_times: Bool,
 }
 
+// What a camera's pictures are waiting for.
+pub type Work = correction(read KnownTimes) | undo
+
+// Returns none if the camera's work is finished. `corrections` and `unfinished` are as in a
+// Journal.
+pub fn work_on(camera: Str, corrections: Map<Text, KnownTimes>, unfinished: Set<Text>) -> Work? {
+  if not unfinished.has(camera) { return none }
+  if corrections.get(camera) is some(known) { :correction(known) } else { :undo }
+}
+
 pub fn Journal.is_empty(self) -> Bool { self == Journal {} }
 
 // Frees a name for another picture. The record of one that has left it moves to a hidden folder,
@@ -234,11 +244,8 @@ fn Journal.was_undone_elsewhere(self, picture: Picture, record: Record) -> Bool 
 }
 
 pub fn Journal.is_undoing(self, record: Record) -> Bool {
-  record.pending == :restored or @is_undoing_camera(record.listed_under())
-}
-
-pub fn Journal.is_undoing_camera(self, camera: Str) -> Bool {
-  @unfinished.has(camera) and not @corrections.has(camera)
+  record.pending == :restored
+    or work_on(record.listed_under(), @corrections, @unfinished) is some(:undo)
 }
 
 // Whether an interrupted undo has original modification times to give back.

@@ -2,6 +2,7 @@
 part given
 
 import system { FileTime }
+import ./agenda { Agenda }
 import ./album { Album, File, Picture }
 import ./camera
 import ./goal { Goal }
@@ -53,7 +54,7 @@ pub fn make(album: Album, saved: Journal, request: Request, discards_edits: Bool
   // The two pictures of each pair end with the same moment. That's checked on every call.
   claim if succeeds and request is :apply(given) {
     traced = history.trace_all(album.pictures, saved.with_records_joined(album.pictures))
-    every pair in resolve(given, traced, history.work_by_camera(saved, traced)) {
+    every pair in resolve(given, traced, agenda.left_by(saved, traced)) {
       ends_together(pair, result.goals)
     }
   }
@@ -61,7 +62,7 @@ pub fn make(album: Album, saved: Journal, request: Request, discards_edits: Bool
   refuse_any(album.problems)
   joined = saved.with_records_joined(album.pictures)
   histories = history.trace_all(album.pictures, joined)
-  earlier = history.work_by_camera(saved, histories)
+  earlier = agenda.left_by(saved, histories)
 
   found: List<Found> = if request is :apply(given) {
     resolve(given, histories, earlier)
@@ -69,11 +70,13 @@ pub fn make(album: Album, saved: Journal, request: Request, discards_edits: Bool
     []
   }
 
-  var during = Journal {
-    ..with_request(earlier, request, found, histories),
-    pictures: joined.pictures,
-    parted: joined.parted,
+  asked = match request {
+    :apply(_) => earlier.with_corrections(known_by_camera(found))
+    :resume => earlier
+    :undo(named) => earlier.with_undos(cameras_to_undo(named, earlier, histories))
   }
+
+  var during = Journal { ..joined, corrections: asked.corrections, unfinished: asked.unfinished }
 
   var correcting = List<Goal>(), restoring = List<Goal>(), strays = List<Goal>()
   for name, taken in histories.group_by(each => each.picture.camera) {
@@ -179,27 +182,8 @@ spec fn obeys_known_times(goal: Goal, known: [Known]) -> Bool {
   }
 }
 
-// Sets the corrections that are asked for, and marks their cameras as unfinished.
-fn with_request(saved: Journal, request: Request, found: [Found], histories: [History]) -> Journal {
-  var journal = copy saved
-  match request {
-    :apply(_) => for name, known in known_by_camera(found) {
-      journal.corrections[name] = known
-      journal.unfinished.add(name)
-    }
-    :resume => {}
-    :undo(named) => {
-      undone = cameras_to_undo(named, saved, histories)
-      journal.corrections.retain((name, _) => not undone.has(name))
-      journal.unfinished.add_all(undone)
-    }
-  }
-
-  journal
-}
-
-fn cameras_to_undo(named: [Text], saved: Journal, histories: [History]) -> Set<Text> {
-  var corrected = Set.of(saved.corrections.keys()).union(saved.unfinished)
+fn cameras_to_undo(named: [Text], earlier: Agenda, histories: [History]) -> Set<Text> {
+  var corrected = Set.of(earlier.corrections.keys()).union(earlier.unfinished)
   for each in histories {
     if each.needs_undo() { corrected.add(each.picture.camera) }
   }
@@ -307,16 +291,16 @@ fn corrections(name: Str, histories: [History], known: KnownTimes) -> List<Goal>
 
 // What an interrupted command left to do for a picture that has since moved to another camera, as
 // one that names no camera does when it changes folders.
-fn stray_goal(history: History, saved: Journal) -> Goal? {
+fn stray_goal(history: History, earlier: Agenda) -> Goal? {
   claim if succeeds and result is some(goal) { identical(goal.history, history) }
 
   record = try history.record
   if record.pending is some(outcome) { return Goal { history, outcome } }
   listed = record.listed_under()
-  if not saved.unfinished.has(listed) { return none }
-
-  known = saved.corrections.get(listed) else return Goal { history, outcome: :restored }
-  corrections(listed, [history], known)[0]
+  match try earlier.work_on(listed) {
+    :correction(known) => corrections(listed, [history], known)[0]
+    :undo => Goal { history, outcome: :restored }
+  }
 }
 
 // Finds the links and special files, which can't be given their picture's time.

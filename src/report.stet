@@ -1,4 +1,5 @@
 // The lines that the commands print.
+import ./agenda { Agenda }
 import ./album { Album, Picture }
 import ./goal { Goal }
 import ./history { History }
@@ -7,28 +8,28 @@ import ./journal { Journal }
 pub fn status(album: Album, journal: Journal) -> List<Text> {
   var lines = List<Text>()
   histories = history.trace_all(album.pictures, journal)
-  work = history.work_by_camera(journal, histories)
+  earlier = agenda.left_by(journal, histories)
   for camera, taken in histories.group_by(each => each.picture.camera) {
     in_order = taken.sorted_by(each => each.original.instant())
     total = taken.size.with_noun("picture", "pictures")
-    lines.push("{camera}: {total}, {progress(camera, taken, work)}")
+    lines.push("{camera}: {total}, {progress(camera, taken, earlier)}")
     lines.push("  first  {with_time(in_order[0].picture)}")
     lines.push("  last   {with_time(in_order[in_order.size - 1].picture)}")
-    known_times = work.corrections.get(camera) else continue
+    known_times = earlier.corrections.get(camera) else continue
     for known in known_times { lines.push("  known  {known.truth}  {known.picture}") }
   }
 
   if lines.is_empty() { ["no pictures with a capture time"] } else { lines }
 }
 
-fn progress(camera: Str, histories: [History], journal: Journal) -> Text {
+fn progress(camera: Str, histories: [History], earlier: Agenda) -> Text {
   from_elsewhere = histories.filter_map(each => {
     record = try each.record
-    pending = record.pending else return interrupted_work(record.listed_under(), journal)
+    pending = record.pending else return interrupted_work(record.listed_under(), earlier)
     if pending is :restored { "undo" } else { "correction" }
   })
 
-  if (interrupted_work(camera, journal) else from_elsewhere.first()) is some(work) {
+  if (interrupted_work(camera, earlier) else from_elsewhere.first()) is some(work) {
     return "{work} interrupted. The resume command finishes it"
   }
 
@@ -36,9 +37,11 @@ fn progress(camera: Str, histories: [History], journal: Journal) -> Text {
   if corrected == 0 { "not corrected" } else { "{corrected.with_commas()} corrected" }
 }
 
-fn interrupted_work(camera: Str, journal: Journal) -> Text? {
-  if not journal.unfinished.has(camera) { return none }
-  if journal.corrections.has(camera) { "correction" } else { "undo" }
+fn interrupted_work(camera: Str, earlier: Agenda) -> Text? {
+  match try earlier.work_on(camera) {
+    :correction(_) => "correction"
+    :undo => "undo"
+  }
 }
 
 fn with_time(picture: Picture) -> Text { "{picture.shown()}  {picture.name}" }
