@@ -120,7 +120,10 @@ fn next_pairs(found: [Found]) -> List<Waiting> {
 
 fn copy_times(edit found: [Found], pairs: [Waiting], earlier: Agenda, wrong_clocks: Set<Text>) {
   asked = known_by_camera(found)
-  goals = foreseen_goals(pairs.map(pair => pair.other), asked, earlier)
+
+  // These are the goals that the other pictures would get from the times that are known so far.
+  so_far = earlier.with_corrections(asked)
+  goals = jobs_for(pairs.map(pair => pair.other), so_far).flat_map(job => job.goals(earlier))
   var problems = List<Problem>()
   for pair in pairs {
     other = pair.other.picture
@@ -140,30 +143,6 @@ fn copy_times(edit found: [Found], pairs: [Waiting], earlier: Agenda, wrong_cloc
   }
 
   refuse_any(problems)
-}
-
-// The goals that the plan will have for these pictures, from the known times that are asked for or
-// from an interrupted command.
-fn foreseen_goals(
-  histories: [History],
-  asked: Map<Text, List<Known>>,
-  earlier: Agenda,
-) -> List<Goal> {
-  var goals = List<Goal>()
-  for name, taken in histories.group_by(each => each.picture.camera) {
-    if asked.get(name) is some(known) {
-      goals.append(corrections(name, taken, known))
-    } else if not earlier.unfinished.has(name) {
-      goals.append(taken.filter_map(each => stray_goal(each, earlier)))
-    } else if earlier.corrections.get(name) is some(known) {
-      goals.append(corrections(name, taken, known))
-    } else {
-      corrected = taken.filter(each => each.needs_undo())
-      goals.append(corrected.map(history => Goal { history, outcome: :restored }))
-    }
-  }
-
-  goals
 }
 
 fn goal_for(picture: Picture, goals: [Goal]) -> read Goal? {

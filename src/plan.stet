@@ -1,5 +1,5 @@
 // Decides what a command has to do, or refuses it, without touching any file.
-part given
+part given, jobs
 
 import system { FileTime }
 import ./agenda { Agenda }
@@ -7,7 +7,7 @@ import ./album { Album, File, Picture }
 import ./camera
 import ./goal { Goal }
 import ./history { History }
-import ./journal { Journal, Known, KnownTimes, Record, TrueTime }
+import ./journal { Journal, Known, KnownTimes, Record, TrueTime, Work }
 import ./names
 import ./parted
 import ./problem { Problem, Refused }
@@ -78,48 +78,12 @@ pub fn make(album: Album, saved: Journal, request: Request, discards_edits: Bool
 
   var during = Journal { ..joined, corrections: asked.corrections, unfinished: asked.unfinished }
 
-  var correcting = List<Goal>(), restoring = List<Goal>(), strays = List<Goal>()
-  for name, taken in histories.group_by(each => each.picture.camera) {
-    invariant every goal in correcting {
-      obeys_journal(goal, during.unfinished, during.corrections)
-    }
-
-    invariant every goal in restoring { obeys_journal(goal, during.unfinished, during.corrections) }
-    invariant every goal in strays { not during.unfinished.has(goal.history.picture.camera) }
-
-    invariant every goal in correcting { history.starts_from_original(goal.history) }
-    invariant every goal in restoring { history.starts_from_original(goal.history) }
-    invariant every goal in strays { history.starts_from_original(goal.history) }
-
-    invariant every goal in correcting { goal.history.strangers.is_empty() }
-    invariant every goal in restoring { is_one_shot(goal) }
-
-    prove every each in taken {
-      each.picture.camera == name and history.starts_from_original(each)
-    }
-
-    if not during.unfinished.has(name) {
-      strays.append(taken.filter_map(each => stray_goal(each, earlier)))
-    } else if during.corrections.get(name) is some(known) {
-      refuse_doubtful(taken, discards_edits)
-      correcting.append(corrections(name, taken, known))
-    } else {
-      corrected = taken.filter(each => each.needs_undo())
-      refuse_doubtful(corrected, discards_edits)
-      restoring.append(corrected.map(history => Goal { history, outcome: :restored }))
-    }
-  }
-
-  refuse_doubtful(strays.map(goal => goal.history), discards_edits)
-  correcting.append(strays.filter(goal => goal.outcome is not :restored))
-  restoring.append(strays.filter(goal => goal.outcome is :restored))
-
-  goals = correcting + restoring
+  goals = choose_goals(histories, asked, earlier, discards_edits)
+  correcting = goals.filter(goal => goal.outcome is not :restored)
   refuse_clashes(correcting, histories)
   refuse_broken_pairs(found, goals)
   refuse_any(special_files(correcting) + shared_files(goals, histories))
   refuse_any(taken_names(correcting, album.folders))
-  prove every goal in goals { obeys_journal(goal, during.unfinished, during.corrections) }
   follow_moves(edit during, histories)
 
   // An image that's back goes into its picture's record.
@@ -137,10 +101,12 @@ pub fn make(album: Album, saved: Journal, request: Request, discards_edits: Bool
     after.pictures[goal.history.picture.name].latest = [goal.time()]
   }
 
-  for goal in strays {
+  for goal in goals {
+    if asked.unfinished.has(goal.history.picture.camera) { continue }
     during.pictures[goal.history.picture.name].pending = goal.outcome
   }
 
+  restoring = goals.filter(goal => goal.outcome is :restored)
   restored = Set.of(restoring.map(goal => goal.history.picture.name))
   after.pictures.retain((name, _) => not restored.has(name))
   for goal in restoring {
@@ -247,60 +213,6 @@ fn refuse_doubtful(histories: [History], discards_edits: Bool) {
     if each.was_edited() and not discards_edits { return Problem.edited(each.picture.name) }
     none
   }))
-}
-
-fn corrections(name: Str, histories: [History], known: KnownTimes) -> List<Goal> {
-  // It's the original times that are corrected, and not those that the pictures show now.
-  claim before camera.correct_times(originals, _) {
-    originals == histories.map(each => each.original)
-  }
-
-  // Each picture gets its own time, and none is left out.
-  claim if succeeds {
-    true_times = camera.correct_times(histories.map(each => each.original), known)
-    result.size == histories.size and every at in 0..histories.size {
-      identical(result[at].history, histories[at])
-        and result[at].outcome == :corrected(true_times[at])
-    }
-  }
-
-  claim if succeeds {
-    every goal in result { obeys_known_times(goal, known) }
-  }
-
-  // No picture ends up before one that was shot earlier.
-  claim if succeeds {
-    every a in result {
-      every b in result {
-        if camera.shot_no_later(a.history.original, b.history.original) {
-          a.time().instant() <= b.time().instant()
-        }
-      }
-    }
-  }
-
-  times = camera.correct_times(histories.map(each => each.original), known) catch impossible {
-    fail Refused { problems: [:impossible(name, impossible)] }
-  }
-
-  List.filled_by(histories.size, at => Goal {
-    history: histories[at],
-    outcome: :corrected(times[at]),
-  })
-}
-
-// What an interrupted command left to do for a picture that has since moved to another camera, as
-// one that names no camera does when it changes folders.
-fn stray_goal(history: History, earlier: Agenda) -> Goal? {
-  claim if succeeds and result is some(goal) { identical(goal.history, history) }
-
-  record = try history.record
-  if record.pending is some(outcome) { return Goal { history, outcome } }
-  listed = record.listed_under()
-  match try earlier.work_on(listed) {
-    :correction(known) => corrections(listed, [history], known)[0]
-    :undo => Goal { history, outcome: :restored }
-  }
 }
 
 // Finds the links and special files, which can't be given their picture's time.

@@ -1,0 +1,102 @@
+// Chooses each picture's goal, a camera at a time.
+part of plan
+
+// A camera's work, and the pictures that it covers. A camera with no work may still have strays,
+// which are pictures that joined it while their own camera's work was unfinished.
+data Job { camera: Text, work: Work?, histories: List<History> }
+
+// `asked` is `earlier` with this command's work added. The corrections come first in the result.
+fn choose_goals(
+  histories: [History],
+  asked: Agenda,
+  earlier: Agenda,
+  discards_edits: Bool,
+) -> List<Goal> {
+  var goals = List<Goal>(), strays = List<Goal>()
+  for job in take jobs_for(histories, asked) {
+    if job.work is none {
+      strays.append(job.goals(earlier))
+    } else {
+      refuse_doubtful(job.histories, discards_edits)
+      goals.append(job.goals(earlier))
+    }
+  }
+
+  refuse_doubtful(strays.map(goal => goal.history), discards_edits)
+  goals.append(strays)
+  goals.sort_by(goal => goal.outcome is :restored)
+  goals
+}
+
+fn jobs_for(histories: [History], asked: Agenda) -> List<Job> {
+  var jobs = List<Job>()
+  for camera, taken in take histories.group_by(each => each.picture.camera) {
+    var job = Job { camera, work: asked.work_on(camera), histories: taken }
+    if job.work is some(:undo) { job.histories.retain(each => each.needs_undo()) }
+    jobs.push(job)
+  }
+
+  jobs
+}
+
+fn Job.goals(self, earlier: Agenda) -> List<Goal> {
+  match @work {
+    some(:correction(known)) => corrections(@camera, @histories, known)
+    some(:undo) => @histories.map(history => Goal { history, outcome: :restored })
+    none => @histories.filter_map(each => stray_goal(each, earlier))
+  }
+}
+
+fn corrections(name: Str, histories: [History], known: KnownTimes) -> List<Goal> {
+  // It's the original times that are corrected, and not those that the pictures show now.
+  claim before camera.correct_times(originals, _) {
+    originals == histories.map(each => each.original)
+  }
+
+  // Each picture gets its own time, and none is left out.
+  claim if succeeds {
+    true_times = camera.correct_times(histories.map(each => each.original), known)
+    result.size == histories.size and every at in 0..histories.size {
+      identical(result[at].history, histories[at])
+        and result[at].outcome == :corrected(true_times[at])
+    }
+  }
+
+  claim if succeeds {
+    every goal in result { obeys_known_times(goal, known) }
+  }
+
+  // No picture ends up before one that was shot earlier.
+  claim if succeeds {
+    every a in result {
+      every b in result {
+        if camera.shot_no_later(a.history.original, b.history.original) {
+          a.time().instant() <= b.time().instant()
+        }
+      }
+    }
+  }
+
+  times = camera.correct_times(histories.map(each => each.original), known) catch impossible {
+    fail Refused { problems: [:impossible(name, impossible)] }
+  }
+
+  List.filled_by(histories.size, at => Goal {
+    history: histories[at],
+    outcome: :corrected(times[at]),
+  })
+}
+
+// What an interrupted command left to do for a picture that has since moved to another camera, as
+// one that names no camera does when it changes folders.
+fn stray_goal(history: History, earlier: Agenda) -> Goal? {
+  claim if succeeds and result is some(goal) { identical(goal.history, history) }
+
+  record = try history.record
+  if record.pending is some(outcome) { return Goal { history, outcome } }
+  listed = record.listed_under()
+  match try earlier.work_on(listed) {
+    :correction(known) => corrections(listed, [history], known)[0]
+    :undo => Goal { history, outcome: :restored }
+  }
+}
