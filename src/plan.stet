@@ -7,10 +7,10 @@ import ./album { Album, File, Picture }
 import ./camera
 import ./goal { Goal }
 import ./history { History }
-import ./journal { Journal, Known, KnownTimes, Record, TrueTime, Work }
+import ./journal { Journal, Known, KnownTimes, TrueTime, Work }
 import ./names
-import ./parted
 import ./problem { Problem, Refused }
+import ./recording
 import ./serials
 import ./stamp { Stamp }
 
@@ -76,49 +76,15 @@ pub fn make(album: Album, saved: Journal, request: Request, discards_edits: Bool
     :undo(named) => earlier.with_undos(cameras_to_undo(named, earlier, histories))
   }
 
-  var during = Journal { ..joined, corrections: asked.corrections, unfinished: asked.unfinished }
-
   goals = choose_goals(histories, asked, earlier, discards_edits)
   correcting = goals.filter(goal => goal.outcome is not :restored)
   refuse_clashes(correcting, histories)
   refuse_broken_pairs(found, goals)
   refuse_any(special_files(correcting) + shared_files(goals, histories))
   refuse_any(taken_names(correcting, album.folders))
-  follow_moves(edit during, histories)
 
-  // An image that's back goes into its picture's record.
-  returned = Set.of(goals.flat_map(goal => goal.history.returned.values()))
-  during.parted.retain(image => not returned.has(image))
-  for done, goal in goals {
-    invariant every at in 0..done { during.pictures.has(goals[at].history.picture.name) }
-
-    if goal.history.record is none { during.set_aside(goal.history.picture.name) }
-    during.pictures[goal.history.picture.name] = goal.record()
-  }
-
-  var after = Journal { ..during, unfinished: Set() }
-  for goal in correcting {
-    after.pictures[goal.history.picture.name].latest = [goal.time()]
-  }
-
-  for goal in goals {
-    if asked.unfinished.has(goal.history.picture.camera) { continue }
-    during.pictures[goal.history.picture.name].pending = goal.outcome
-  }
-
-  restoring = goals.filter(goal => goal.outcome is :restored)
-  restored = Set.of(restoring.map(goal => goal.history.picture.name))
-  after.pictures.retain((name, _) => not restored.has(name))
-  for goal in restoring {
-    record = goal.history.record else continue
-    after.parted.append(parted.missing_from(goal.history.picture, record))
-  }
-
-  after.mark_duplicates(Set.of(restoring.flat_map(goal => goal.history.picture.digests())))
-
-  // An unnamed camera is no more once its pictures have all left its folder.
-  cameras = Set.of(after.pictures.map((_, record) => record.listed_under()))
-  after.corrections.retain((name, _) => cameras.has(name))
+  during = recording.journal_during(joined, asked, histories, goals)
+  after = recording.journal_after(during, goals)
   Plan {
     goals,
     during,
@@ -266,24 +232,4 @@ fn shared_files(goals: [Goal], histories: [History]) -> List<Problem> {
     paths = [other.file.path, each.file.path].sorted()
     Problem.same_file(paths[0], paths[1])
   })
-}
-
-// The record of a picture that has gone is kept, in case it comes back.
-fn follow_moves(edit journal: Journal, histories: [History]) {
-  found = Set.of(histories.filter_map(each => each.recorded_as))
-  for each in histories {
-    for image in each.taken {
-      journal.pictures[image.name].files[image.suffix].is_elsewhere = true
-    }
-  }
-
-  journal.pictures.retain((name, record) => not found.has(name) and not record.is_spent())
-  for each in histories {
-    if each.record is some(record) {
-      journal.set_aside(each.picture.name)
-      own = each.own_camera()
-      counted_as = if own == record.camera { record.counted_as } else { none }
-      journal.pictures[each.picture.name] = Record { ..record, camera: own, counted_as }
-    }
-  }
 }
