@@ -5,7 +5,7 @@ import printf
 import ./library { TimeNotStored }
 import ./matching
 import ./names
-import ./plan { Given, Request }
+import ./plan { Operand, Request }
 import ./problem { Refused }
 import ./report
 import ./undated
@@ -16,13 +16,13 @@ type Command =
   | status(folder: cli.File)
   // correct the cameras that took these pictures, each given as IMG_1.CR3=2026-07-14T10:30+02:00
   // or as PICTURE=OTHER, if OTHER was shot at the same moment and has the right time
-  | apply(folder: cli.File, known: Givens, Options)
+  | apply(folder: cli.File, known: Operands, Options)
   // finish an interrupted command
   | resume(folder: cli.File, Options)
   // restore the original times, of these cameras or of all
   | undo(folder: cli.File, cameras: List<Text>, Options)
 
-type Givens = List<Given> where it.size > 0
+type Operands = List<Operand> where it.size > 0
 
 data Options {
   dry_run: Bool,        // show what would change, and change nothing

@@ -29,11 +29,11 @@ fn plan_with(
     sidecar_file("B.xmp", "Canon", "1970-01-01T09:30:00.5"),
     sidecar_file("C.xmp", "Fuji", "1970-01-01T09:00"),
   ]
-  given = Given { picture, truth: :typed(stamp_of("1970-01-01T10:00+01:00")) }
+  operand = Operand { picture, truth: :typed(stamp_of("1970-01-01T10:00+01:00")) }
   make(
     album.gather(files + more_files, sidecars + more_sidecars),
     Journal {},
-    :apply([given]),
+    :apply([operand]),
     false,
   )
 }
@@ -89,7 +89,7 @@ test "a true time goes to the picture that was named, or is refused" (
   sidecars = pictures.map(each => sidecar_file("{each.text}.xmp", "Canon", "1970-01-01T09:00"))
   files = List.filled_by(sidecars.size, at => file(sidecars[at].path, at))
   picture = named.text + each("", ".xmp", ".CR3")
-  request = Request.apply([Given { picture, truth: :typed(stamp_of("1970-01-01T10:00Z")) }])
+  request = Request.apply([Operand { picture, truth: :typed(stamp_of("1970-01-01T10:00Z")) }])
   plan = make(album.gather(files, sidecars), Journal {}, request, false) catch refusal {
     expect not pictures.has(named) and refusal.problems == [:unknown_picture(picture)]
     return
@@ -125,7 +125,7 @@ test "two shots stay as far apart as they were, whatever their other sidecars le
 ) {
   sidecars = a.sidecars("A") + b.sidecars("B")
   files = List.filled_by(sidecars.size, at => file(sidecars[at].path, at))
-  request = Request.apply([Given { picture: "A", truth: :typed(stamp_of("1970-01-01T10:00Z")) }])
+  request = Request.apply([Operand { picture: "A", truth: :typed(stamp_of("1970-01-01T10:00Z")) }])
   goals = make(album.gather(files, sidecars), Journal {}, request, false).goals
   expect goals[1].time().instant() - goals[0].time().instant() == b.instant - a.instant
 }

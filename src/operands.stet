@@ -2,11 +2,11 @@
 part of plan
 
 // A picture, by its name or that of any of its files, and its true time.
-pub data Given { picture: Text, truth: Truth }
+pub data Operand { picture: Text, truth: Truth }
 
 pub type Truth = typed(TrueTime) | same_as(other: Text)
 
-pub Given is Shown, FromText {
+pub Operand is Shown, FromText {
   misfit = "must be PICTURE=TIME with an offset from UTC, as in IMG_1.CR3=2026-07-14T10:30:00+02:00, or PICTURE=OTHER"
 
   fn text(self) -> Text {
@@ -16,14 +16,17 @@ pub Given is Shown, FromText {
     }
   }
 
-  fn read(text: Str) -> Given? {
+  fn read(text: Str) -> Operand? {
     (picture, some(rest)) = text.cut_last('=') else return none
-    if not rest.is_empty() and not rest.has(':') { return Given { picture, truth: :same_as(rest) } }
-    Given { picture, truth: :typed(try TrueTime.of(try Stamp.parse(rest))) }
+    if not rest.is_empty() and not rest.has(':') {
+      return Operand { picture, truth: :same_as(rest) }
+    }
+
+    Operand { picture, truth: :typed(try TrueTime.of(try Stamp.parse(rest))) }
   }
 }
 
-// A Given whose pictures have been found. A pair has no `truth` until it's copied from `other`.
+// An Operand whose pictures have been found. A pair has no `truth` until it's copied from `other`.
 data Found {
   history: History,
   other: History? = none,
@@ -33,13 +36,13 @@ data Found {
 }
 
 // The results are in the command line's order.
-fn resolve(given: [Given], histories: [History], earlier: Agenda) -> List<Found> {
+fn resolve(operands: [Operand], histories: [History], earlier: Agenda) -> List<Found> {
   // No pair is left without a time.
   claim if succeeds {
     every each in result { each.truth is not none }
   }
 
-  var found = find_all(given, histories)
+  var found = find_all(operands, histories)
   refuse_other_shots(found.flat_map(each => each.other?.other_shots() else []))
   wrong_clocks = corrected_cameras(histories, earlier)
   while found.any(each => each.truth is none) {
@@ -56,9 +59,9 @@ fn corrected_cameras(histories: [History], earlier: Agenda) -> Set<Text> {
   }))
 }
 
-fn find_all(given: [Given], histories: [History]) -> List<Found> {
+fn find_all(operands: [Operand], histories: [History]) -> List<Found> {
   var found = List<Found>(), problems = List<Problem>()
-  for each in given {
+  for each in operands {
     history = find_picture(each.picture, histories)
     if history is none { problems.push(:unknown_picture(each.picture)) }
 
