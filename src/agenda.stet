@@ -21,11 +21,11 @@ pub fn left_by(saved: Journal, histories: [History]) -> Agenda {
   }
 
   for each in histories {
-    camera = each.picture.camera
+    camera = each.listed_camera()
     if corrections.has(camera) or unfinished.has(camera) { continue }
     record = each.record else continue
-    if each.picture.former_camera() == record.camera
-        and saved.corrections.get(record.camera) is some(known) {
+    if each.picture.former_camera() == record.own_camera
+        and saved.corrections.get(record.own_camera) is some(known) {
       corrections[camera] = known
     }
   }
@@ -39,9 +39,9 @@ pub fn Agenda.work_on(self, camera: Str) -> Work? {
 
 // Whether an unfinished undo covers the picture, by its camera or by the one that it has left.
 pub fn Agenda.is_undoing(self, history: History) -> Bool {
-  if @work_on(history.picture.camera) is some(:undo) { return true }
+  if @work_on(history.listed_camera()) is some(:undo) { return true }
   record = history.record else return false
-  record.pending == :restored or @work_on(record.listed_under()) is some(:undo)
+  record.pending == :restored or @work_on(record.listed_camera()) is some(:undo)
 }
 
 pub fn Agenda.with_corrections(self, by_camera: Map<Text, List<Known>>) -> Agenda {

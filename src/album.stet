@@ -24,8 +24,8 @@ pub data SidecarFile { path: SidecarPath, contents: Sidecar }
 
 pub data Picture {
   name: Text,
-  camera: Text,
-  files: List<File>,  // its sidecars among them
+  stated_camera: Text,  // `naming` as one name
+  files: List<File>,    // its sidecars among them
   sidecars: List<SidecarFile>,
   naming: Naming = Naming {},          // all that its files say of its camera
   exif_time: Stamp? = none,            // only if no sidecar has a time
@@ -111,7 +111,7 @@ pub fn Picture.images(self) -> Images {
 
 pub fn Picture.digests(self) -> List<Digest> { @files.filter_map(file => file.digest) }
 
-const unnamed_camera = "unnamed camera in ./"
+pub const unnamed_camera = "unnamed camera in ./"
 
 // An unnamed camera goes by its folder, which changes when its pictures are moved.
 pub fn could_be_one_camera(one: Str, other: Str) -> Bool {
@@ -124,7 +124,7 @@ pub fn could_be_one_camera(one: Str, other: Str) -> Bool {
 // Its images add what its sidecars leave out, unless any of them disagree.
 pub fn Picture.fill_in_camera(edit self, images: [Exif]) {
   @naming = naming.combine([@naming] + images.map(image => image.camera)) else return
-  @camera = camera_name(@naming, @name)
+  @stated_camera = camera_name(@naming, @name)
 }
 
 // What each of its files says of its camera.
@@ -146,7 +146,7 @@ pub fn Picture.former_camera(self) -> Text? {
 
 // Whether the picture names a recorded camera, but for parts that one of the two names lacks.
 pub fn Picture.could_be_from(self, camera: Str) -> Bool {
-  could_be_one_camera(@camera, camera) or could_name(@naming, camera)
+  could_be_one_camera(@stated_camera, camera) or could_name(@naming, camera)
 }
 
 pub fn could_name(named: Naming, camera: Str) -> Bool {
@@ -155,17 +155,9 @@ pub fn could_name(named: Naming, camera: Str) -> Bool {
 
 // Whether some or all of its recorded camera's name has been dropped.
 pub fn Picture.has_lost_name(self, recorded: Str) -> Bool {
-  @camera != recorded and not recorded.starts_with(unnamed_camera) and not @naming.covers(recorded)
-}
-
-// Returns none unless its camera's name has a serial number after a make or a model.
-pub fn Picture.camera_without_number(self) -> Text? {
-  if @camera.starts_with(unnamed_camera) { return none }
-
-  // A model may have a # of its own.
-  body = @naming.body()
-  model = if is_name_for(body, @camera) { body[..] } else { @camera.cut_text(" #").0 }
-  if model == @camera { none } else { model }
+  @stated_camera != recorded
+    and not recorded.starts_with(unnamed_camera)
+    and not @naming.covers(recorded)
 }
 
 // An editor may leave out the serial number.
@@ -232,7 +224,7 @@ fn Album.add(edit self, name: Str, files: [File], sidecars: [SidecarFile], undat
   named = naming.combine(cameras) else return @problems.push(:two_cameras(name))
   @pictures.push(Picture {
     name,
-    camera: camera_name(named, name),
+    stated_camera: camera_name(named, name),
     files,
     sidecars,
     naming: named,

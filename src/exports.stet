@@ -93,7 +93,7 @@ fn sources_in(found: Album, saved: Journal) -> List<Source> {
     source = Source {
       picture: picture.name,
       file_name: names.file_name(picture.name),
-      camera: each.own_camera(),
+      camera: each.own_camera,
       original: each.original,
       given: (each.record?.written else [])
         + picture.sidecars.filter_map(sidecar => sidecar.contents.note?.corrected),
@@ -114,7 +114,7 @@ fn sources_in(found: Album, saved: Journal) -> List<Source> {
     sources.push(Source {
       picture: journal.last_name(name),
       file_name: names.file_name(name),
-      camera: record.camera,
+      camera: record.own_camera,
       original: record.original,
       given: record.written,
       digests: record.digests(),

@@ -164,8 +164,8 @@ pub fn Goal.record(self) -> Record {
 
   picture = @history.picture
   var record = Record {
-    camera: @history.own_camera(),
-    counted_as: if @history.unnumbered_camera is none { none } else { picture.camera },
+    own_camera: @history.own_camera,
+    counted_as: @history.counted_as,
     original: @history.original,
     lacks_times: @history.lacks_times(),
     latest: [picture.shown(), @time()],

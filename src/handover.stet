@@ -85,7 +85,7 @@ fn seekers_among(histories: [History], awaited: parted.Index) -> List<Seeker> {
   for at, each in histories {
     for file in each.picture.files {
       if each.has_record_of(file) or not file.is_image() { continue }
-      missed = awaited.find(file, each.picture, each.original)
+      missed = awaited.find(file, each)
       if missed?.path == file.path { continue }
       place = Place { at, suffix: each.picture.suffix_of(file) }
       seekers.push(Seeker { place, file, is_awaited: missed is not none })
@@ -154,7 +154,7 @@ fn Seeker.fits(self, fit: Fit, image: PartedImage, taker: History) -> Bool {
   // A picture with an uncorrected sidecar of its own is otherwise just a duplicate.
   if not picture.sidecars.is_empty() and not taker.was_corrected() and not is_given { return false }
 
-  is_unchanged = parted.is_unchanged(image, @file, picture)
+  is_unchanged = parted.is_unchanged(image, @file, taker)
   is_only = not image.file.has_duplicate
   has_time = is_given or (is_only and @file.stat.modified == image.file.modified)
   has_file_name = names.file_name(@file.path) == names.file_name(image.path)
@@ -164,7 +164,7 @@ fn Seeker.fits(self, fit: Fit, image: PartedImage, taker: History) -> Bool {
     :renamed => is_unchanged and has_time
     :moved_and_touched => is_unchanged and is_only and has_file_name
     :renamed_and_touched => is_unchanged and is_only
-    :edited => @file.path == image.path and parted.has_exif_of(image, picture)
+    :edited => @file.path == image.path and parted.has_exif_of(image, taker)
     :copied => is_unchanged and is_given and not @is_awaited
   }
 }
@@ -227,13 +227,13 @@ fn Pairing.changes(self, holders: [Holder], histories: [History]) -> Changes {
 // The picture keeps its own time, and its own camera if that isn't the record's.
 fn first_record(taker: History, giver: Record) -> Record {
   var record = Record {
-    camera: taker.picture.camera,
+    own_camera: taker.picture.stated_camera,
     original: taker.original,
     is_from_exif: strangers.began_with_exif(taker.picture, none),
   }
 
-  if taker.picture.could_be_from(giver.camera) {
-    (record.camera, record.counted_as) = (giver.camera, giver.counted_as)
+  if taker.picture.could_be_from(giver.own_camera) {
+    (record.own_camera, record.counted_as) = (giver.own_camera, giver.counted_as)
     if giver.original == taker.original or giver.pending == :restored {
       record.pending = giver.pending
     }

@@ -9,7 +9,7 @@ import ./stamp { Stamp }
 import ./strangers { Clash }
 
 pub data History {
-  picture: Picture,  // with its recorded camera, if its sidecars have lost that name
+  picture: Picture,
   original: Stamp,
   record: Record?,
   recorded_as: Text?,  // its name in the journal, which differs if it was moved or copied
@@ -23,9 +23,15 @@ pub data History {
   strangers: List<Text> = [],
   clash: Clash = Clash {},  // which doesn't stop an undo
 
-  // Its own name for its camera, if the serial number in `picture`'s is only from other pictures.
-  unnumbered_camera: Text? = none,
+  // Its stated camera, or its record's if an editor has dropped some or all of that name.
+  own_camera: Text,
+
+  // That name with a serial number, if the number is only from other pictures.
+  counted_as: Text? = none,
 }
+
+// The camera that it's shown, corrected and undone with.
+pub fn History.listed_camera(self) -> Str { @counted_as else @own_camera }
 
 // The time that a sidecar shows is only taken as the original if nothing says it was corrected.
 pub spec fn starts_from_original(history: History) -> Bool {
@@ -82,7 +88,7 @@ pub fn trace_all(pictures: [Picture], journal: Journal) -> List<History> {
 
   full_names = serials.full_names(histories)
   for edit history in histories {
-    if full_names.get(history.picture.camera) is some(camera) { history.count_as(camera) }
+    if full_names.get(history.listed_camera()) is some(camera) { history.count_as(camera) }
   }
 
   histories
@@ -96,18 +102,17 @@ spec fn starts_alike(one: History, other: History) -> Bool {
 fn History.keep_recorded_camera(edit self) {
   claim starts_alike(self, old self)
 
-  camera = @record?.camera else return
-  if @picture.has_lost_name(camera) { @picture.camera = camera }
-  if @picture.camera == camera and @record?.counted_as is some(numbered) { @count_as(numbered) }
+  camera = @record?.own_camera else return
+  if @picture.has_lost_name(camera) { @own_camera = camera }
+  if @own_camera == camera { @counted_as = @record?.counted_as }
 }
 
 pub fn History.count_as(edit self, numbered: Str) {
   claim starts_alike(self, old self)
 
-  @unnumbered_camera = replace(edit @picture.camera, numbered)
+  // It may be counted as another already, if a model has a # of its own.
+  if replace(edit @counted_as, numbered) is some(model) { @own_camera = model }
 }
-
-pub fn History.own_camera(self) -> Text { @unnumbered_camera else @picture.camera }
 
 // The name of each picture's record. One that an undo has left with no dated sidecar, and that has
 // no image either, has only its name to go by.
@@ -186,7 +191,7 @@ fn trace_one(
   }
 
   original = picture.note()?.original else record?.original else picture.shown()
-  History { picture, original, record, recorded_as }
+  History { own_camera: picture.stated_camera, picture, original, record, recorded_as }
 }
 
 pub fn History.other_shots(self) -> List<Text> { @strangers + @clash.images }
@@ -198,7 +203,7 @@ pub fn History.has_record_of(self, file: File) -> Bool {
 fn History.find_returned(self, awaited: parted.Index) -> Map<Text, PartedImage> {
   Map.of_pairs(@picture.files.filter_map(file => {
     if @has_record_of(file) { return none }
-    (@picture.suffix_of(file), try awaited.find(file, @picture, @original))
+    (@picture.suffix_of(file), try awaited.find(file, self))
   }))
 }
 
@@ -308,4 +313,19 @@ pub fn History.was_edited(self) -> Bool {
     not expected.any(time => time.shows_same_second(each.contents.shown))
       or each.contents.has_new_offset()
   })
+}
+
+// Returns none unless its camera's name has a serial number after a make or a model.
+pub fn History.camera_without_number(self) -> Text? {
+  camera = @listed_camera()
+  if camera.starts_with(album.unnamed_camera) { return none }
+
+  // A model may have a # of its own.
+  body = @picture.naming.body()
+  model = if album.is_name_for(body, camera) { body[..] } else { camera.cut_text(" #").0 }
+  if model == camera { none } else { model }
+}
+
+pub fn History.could_be_from(self, camera: Str) -> Bool {
+  album.could_be_one_camera(@listed_camera(), camera) or album.could_name(@picture.naming, camera)
 }

@@ -17,7 +17,7 @@ fn picture_showing(name: Str, shown: Int, raw_size: Int = 100, note: Note? = non
   contents = Sidecar { camera: naming_of("Canon"), shown: hour(shown), note }
   Picture {
     name,
-    camera: "Canon",
+    stated_camera: "Canon",
     files: [File { path: "{name}.CR3", stat }],
     sidecars: [SidecarFile { path: "{name}.xmp", contents }],
   }
@@ -31,7 +31,12 @@ fn history_of(picture: Picture) -> History {
   for (name, size) in [("A", 100), ("B", 200)] {
     files: Map<Text, OriginalFile> =
       Map.of_pairs([(".CR3", OriginalFile { modified: FileTime.from_seconds(0), size })])
-    saved.pictures[name] = Record { camera: "Canon", original: hour(9), written: [hour(10)], files }
+    saved.pictures[name] = Record {
+      own_camera: "Canon",
+      original: hour(9),
+      written: [hour(10)],
+      files,
+    }
   }
 
   trace_all([picture], saved)[0]
@@ -99,7 +104,13 @@ test "a copy's record leaves out the images that weren't copied" {
   file = OriginalFile { modified: FileTime.from_seconds(0), size: 100 }
   files: Map<Text, OriginalFile> = Map.of_pairs([(".CR3", file), (".JPG", file)])
   var saved = Journal {}
-  saved.pictures["B"] = Record { camera: "Canon", original: hour(9), written: [hour(10)], files }
+  saved.pictures["B"] = Record {
+    own_camera: "Canon",
+    original: hour(9),
+    written: [hour(10)],
+    files,
+  }
+
   pictures = ["A", "B", "C"].map(name => picture_showing(name, 10, note: nine_to_ten()))
   expect trace_all(pictures, saved).map(each => each.record?.files.size) == [1, 2, 1]
 }

@@ -30,7 +30,7 @@ fn choose_goals(
 
 fn jobs_for(histories: [History], asked: Agenda) -> List<Job> {
   var jobs = List<Job>()
-  for camera, taken in take histories.group_by(each => each.picture.camera) {
+  for camera, taken in take histories.group_by(each => each.listed_camera()) {
     var job = Job { camera, work: asked.work_on(camera), histories: taken }
     if job.work is some(:undo) { job.histories.retain(each => each.needs_undo()) }
     jobs.push(job)
@@ -94,7 +94,7 @@ fn stray_goal(history: History, earlier: Agenda) -> Goal? {
 
   record = try history.record
   if record.pending is some(outcome) { return Goal { history, outcome } }
-  listed = record.listed_under()
+  listed = record.listed_camera()
   match try earlier.work_on(listed) {
     :correction(known) => corrections(listed, [history], known)[0]
     :undo => Goal { history, outcome: :restored }

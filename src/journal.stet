@@ -26,7 +26,7 @@ pub type TrueTime = Stamp where it.offset is not none
 
 // A picture as it was before its first correction.
 pub data Record {
-  camera: Text,  // as of the last time that the journal was saved
+  own_camera: Text,  // as of the last time that the journal was saved
   original: Stamp,
   written: List<Stamp> = [],               // every time that a correction has set out to give it
   files: Map<Text, OriginalFile> = Map(),  // by what follows the picture's name, such as .CR3
@@ -48,10 +48,12 @@ pub data Record {
   // Whether `original` came from Exif data. An earlier release's record doesn't say.
   is_from_exif: Bool? = none,
 
-  // The camera that it was corrected with, if `camera` is that name without the serial number. The
-  // two are kept apart, since the picture may yet turn out to have another number.
+  // The camera that it was corrected with, if `own_camera` is that name without the serial number.
+  // The two are kept apart, since the picture may yet turn out to have another number.
   counted_as: Text? = none,
 }
+
+pub Record is Json { own_camera as "camera" }
 
 pub type Outcome = corrected(Stamp) | restored
 
@@ -157,8 +159,8 @@ pub fn Journal.with_records_joined(self, pictures: [Picture]) -> Journal {
 // Whether this record first saw one of the other's images with a time that the other gave it.
 fn Record.follows(self, earlier: Record) -> Bool {
   not @has_digests()
-    and @camera != earlier.camera
-    and album.could_be_one_camera(@camera, earlier.camera)
+    and @own_camera != earlier.own_camera
+    and album.could_be_one_camera(@own_camera, earlier.own_camera)
     and @files.any((suffix, file) => {
       names.is_image(suffix)
         and earlier.files.get(suffix) is some(was)
@@ -245,7 +247,7 @@ fn Journal.was_undone_elsewhere(self, picture: Picture, record: Record) -> Bool 
 
 pub fn Journal.is_undoing(self, record: Record) -> Bool {
   record.pending == :restored
-    or work_on(record.listed_under(), @corrections, @unfinished) is some(:undo)
+    or work_on(record.listed_camera(), @corrections, @unfinished) is some(:undo)
 }
 
 // Whether an interrupted undo has original modification times to give back.
@@ -256,7 +258,7 @@ pub fn Journal.is_restoring_times(self) -> Bool {
 }
 
 // The name that the journal has its camera's correction under.
-pub fn Record.listed_under(self) -> Text { @counted_as else @camera }
+pub fn Record.listed_camera(self) -> Str { @counted_as else @own_camera }
 
 // Whether a file's modification time is the one that's recorded for it, or one that it was given.
 pub fn Record.explains(self, suffix: Str, modified: FileTime) -> Bool {

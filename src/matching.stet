@@ -184,14 +184,14 @@ pub fn in_doubt(pictures: [Picture], records: Map<Text, Record>) -> Set<Text> {
   var cameras_by_second = Map<Int, List<Text>>()
   for _, record in records {
     for time in record.times() {
-      _ = cameras_by_second.get_or_insert(time.second(), []).push_unique(record.camera)
+      _ = cameras_by_second.get_or_insert(time.second(), []).push_unique(record.own_camera)
     }
   }
 
   Set.of(pictures.filter_map(picture => {
     note = picture.note()
     is_in_doubt = if records.get(picture.name) is some(record) {
-      note?.original != record.original or picture.camera != record.camera
+      note?.original != record.original or picture.stated_camera != record.own_camera
     } else {
       cameras_by_second.get((note?.original else picture.shown()).second()) is some(cameras)
         and cameras.any(camera => picture.could_be_from(camera) or picture.sidecars_allow(camera))
@@ -203,8 +203,8 @@ pub fn in_doubt(pictures: [Picture], records: Map<Text, Record>) -> Set<Text> {
 
 spec fn may_have(picture: Picture, name: Str, record: Record) -> Bool {
   if picture.sidecars.is_empty() { return false }
-  if are_two_cameras(picture.camera, record.camera)
-      and not only_lacks_parts(picture, record.camera) {
+  if are_two_cameras(picture.stated_camera, record.own_camera)
+      and not only_lacks_parts(picture, record.own_camera) {
     return false
   }
 
@@ -254,7 +254,7 @@ spec fn is_named(camera: Str) -> Bool { not camera.starts_with("unnamed camera i
 
 spec fn is_as_left(picture: Picture, records: Map<Text, Record>) -> Bool {
   records.get(picture.name) is some(record)
-    and record.camera == picture.camera
+    and record.own_camera == picture.stated_camera
     and picture.note() is some(note)
     and note.original == record.original
     and record.written.has(note.corrected)
@@ -402,8 +402,8 @@ fn candidate(picture: Picture, name: Str, records: Map<Text, Record>, index: Ind
   }
 
   record = try records.get(name)
-  names_camera = picture.could_be_from(record.camera)
-  if not names_camera and not picture.sidecars_allow(record.camera) { return none }
+  names_camera = picture.could_be_from(record.own_camera)
+  if not names_camera and not picture.sidecars_allow(record.own_camera) { return none }
 
   note = picture.note()
   if note is some(noted) and noted.original != record.original { return none }
@@ -472,7 +472,7 @@ fn compare(picture: Picture, name: Str, record: Record, index: Index) -> Likenes
     has_exact_time: record.times().has(note?.corrected else picture.shown()),
     has_name: name == picture.name,
     has_file_name: names.file_name(name) == names.file_name(picture.name),
-    has_camera: record.camera == picture.camera,
+    has_camera: record.own_camera == picture.stated_camera,
     has_note: note is not none,
     has_given_time: files.any(file => {
       record.written.any(time => stamp.could_be_stored_as(time.file_time(), file.stat.modified))

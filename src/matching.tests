@@ -33,7 +33,14 @@ fn Shot.at(self, name: Str) -> Picture {
 }
 
 fn record_of(picture: Picture, shot_at: Int) -> Record {
-  history = History { picture, original: hour(shot_at), record: none, recorded_as: none }
+  history = History {
+    picture,
+    original: hour(shot_at),
+    record: none,
+    recorded_as: none,
+    own_camera: picture.stated_camera,
+  }
+
   Goal { history, outcome: :corrected(picture.shown()) }.record()
 }
 
@@ -217,7 +224,9 @@ test "sidecars only name two cameras if they contradict each other" (namings: Li
   found = album.gather(Shot { sizes: [100] }.at("1").files, sidecars)
   expect found.pictures.is_empty() == namings.any(a => namings.any(b => contradict(a, b)))
   for picture in found.pictures {
-    for naming in namings { expect picture.camera.starts_with(naming?.text() else "") }
+    for naming in namings {
+      expect picture.stated_camera.starts_with(naming?.text() else "")
+    }
   }
 }
 

@@ -55,7 +55,7 @@ fn resolve(operands: [Operand], histories: [History], earlier: Agenda) -> List<F
 // A picture doesn't count if the command will finish undoing it.
 fn corrected_cameras(histories: [History], earlier: Agenda) -> Set<Text> {
   Set.of(histories.filter_map(each => {
-    if each.was_corrected() and not earlier.is_undoing(each) { each.picture.camera } else { none }
+    if each.was_corrected() and not earlier.is_undoing(each) { each.listed_camera() } else { none }
   }))
 }
 
@@ -94,7 +94,7 @@ fn known_by_camera(found: [Found]) -> Map<Text, List<Known>> {
   for each in found {
     truth = each.truth else continue
     known = Known { picture: each.history.picture.name, original: each.history.original, truth }
-    by_camera.get_or_insert(each.history.picture.camera, []).push(known)
+    by_camera.get_or_insert(each.history.listed_camera(), []).push(known)
   }
 
   by_camera
@@ -110,14 +110,14 @@ fn next_pairs(found: [Found]) -> List<Waiting> {
     if each.truth is none and each.other is some(other) { waiting.push(Waiting { at, other }) }
   }
 
-  unsettled = Set.of(waiting.map(pair => found[pair.at].history.picture.camera))
-  ready = waiting.filter(pair => not unsettled.has(pair.other.picture.camera))
+  unsettled = Set.of(waiting.map(pair => found[pair.at].history.listed_camera()))
+  ready = waiting.filter(pair => not unsettled.has(pair.other.listed_camera()))
   if not ready.is_empty() { return ready }
 
   // The cameras are waiting for each other, but no drift moves a picture whose own time is known.
   timed = found.filter(each => each.truth is not none)
-  known = Set.of(timed.map(each => (each.history.picture.camera, each.history.original)))
-  fixed = waiting.filter(pair => known.has((pair.other.picture.camera, pair.other.original)))
+  known = Set.of(timed.map(each => (each.history.listed_camera(), each.history.original)))
+  fixed = waiting.filter(pair => known.has((pair.other.listed_camera(), pair.other.original)))
   if fixed.is_empty() { waiting.map(pair => Waiting { ..pair, is_guess: true }) } else { fixed }
 }
 
@@ -132,12 +132,13 @@ fn copy_times(edit found: [Found], pairs: [Waiting], earlier: Agenda, wrong_cloc
     other = pair.other.picture
     found[pair.at].truth = TrueTime.of(final_time(other, goals))
     found[pair.at].is_guess = pair.is_guess
-    found[pair.at].is_stale =
-      pair.is_guess and not asked.has(other.camera) and keeps_corrected_time(pair.other, goals)
+    found[pair.at].is_stale = pair.is_guess
+      and not asked.has(pair.other.listed_camera())
+      and keeps_corrected_time(pair.other, goals)
     if stamp.disagree(final_times(other, goals)) {
       _ = problems.push_unique(:two_times(other.name))
     } else if not pair.is_guess
-        and wrong_clocks.has(other.camera)
+        and wrong_clocks.has(pair.other.listed_camera())
         and keeps_camera_time(pair.other, goals) {
       _ = problems.push_unique(:uncorrected(other.name))
     } else if found[pair.at].truth is none {

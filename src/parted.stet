@@ -5,6 +5,7 @@
 import system { FileTime }
 import ./album { File, Picture }
 import ./digest { Digest }
+import ./history { History }
 import ./journal { OriginalFile, PartedImage, Record }
 import ./names
 import ./stamp { Stamp }
@@ -19,7 +20,7 @@ pub fn image_at(path: Str, file: OriginalFile, record: Record) -> PartedImage {
   PartedImage {
     path,
     file,
-    camera: record.camera,
+    camera: record.own_camera,
     original: record.original,
     written: record.written,
     lacks_times: record.lacks_times,
@@ -60,23 +61,23 @@ pub fn Index.suspects(self, file: File, original: Stamp) -> List<Int> {
 }
 
 // Finds the parted image that the file is.
-pub fn Index.find(self, file: File, picture: Picture, original: Stamp) -> PartedImage? {
+pub fn Index.find(self, file: File, history: History) -> PartedImage? {
   if @images.is_empty() or not file.is_image() { return none }
-  positions = @suspects(file, original)
-  @images[try positions.first_where(at => is_back_as(@images[at], file, picture, original))]
+  positions = @suspects(file, history.original)
+  @images[try positions.first_where(at => is_back_as(@images[at], file, history))]
 }
 
 // Whether a picture with no dated sidecar has the image's second and camera.
-pub fn has_exif_of(image: PartedImage, picture: Picture) -> Bool {
-  picture.exif_time is some(time)
+pub fn has_exif_of(image: PartedImage, history: History) -> Bool {
+  history.picture.exif_time is some(time)
     and time.shows_same_second(image.original)
-    and picture.could_be_from(image.camera)
+    and history.could_be_from(image.camera)
 }
 
 // With no digest to go by, it takes the Exif data, the size and one more sign.
-pub fn is_unchanged(image: PartedImage, file: File, picture: Picture) -> Bool {
+pub fn is_unchanged(image: PartedImage, file: File, history: History) -> Bool {
   if not image.file.digests.is_empty() { return image.file.has_contents_of(file) }
-  has_exif_of(image, picture)
+  has_exif_of(image, history)
     and image.file.size == file.stat.size
     and (names.file_name(file.path) == names.file_name(image.path)
       or was_given(image, file.stat.modified))
@@ -85,16 +86,16 @@ pub fn is_unchanged(image: PartedImage, file: File, picture: Picture) -> Bool {
 // Another file may have taken the image's path, and a copy has its contents, so it takes two of its
 // path, its contents and its corrected time. Its contents are enough if it's still away from any
 // sidecar, and no duplicate is known.
-fn is_back_as(image: PartedImage, file: File, picture: Picture, original: Stamp) -> Bool {
-  if picture.sidecars.is_empty()
+fn is_back_as(image: PartedImage, file: File, history: History) -> Bool {
+  if history.picture.sidecars.is_empty()
       and not image.file.has_duplicate
-      and is_unchanged(image, file, picture) {
+      and is_unchanged(image, file, history) {
     return true
   }
 
   has_digest = image.file.has_contents_of(file)
   is_its_shot = has_digest
-    or (original.shows_same_second(image.original) and picture.could_be_from(image.camera))
+    or (history.original.shows_same_second(image.original) and history.could_be_from(image.camera))
   signs = [
     file.path == image.path,
     has_digest or (image.file.digests.is_empty() and image.file.size == file.stat.size),

@@ -72,7 +72,7 @@ pub fn make(album: Album, saved: Journal, request: Request, discards_edits: Bool
 
   asked = match request {
     :apply(_) => earlier.with_corrections(known_by_camera(found))
-    :resume => earlier
+    :resume => copy earlier
     :undo(named) => earlier.with_undos(cameras_to_undo(named, earlier, histories))
   }
 
@@ -100,7 +100,7 @@ spec fn is_one_shot(goal: Goal) -> Bool {
 }
 
 spec fn obeys_journal(goal: Goal, unfinished: Set<Text>, by_camera: Map<Text, KnownTimes>) -> Bool {
-  name = goal.history.picture.camera
+  name = goal.history.listed_camera()
   if not unfinished.has(name) { return true }
   known = by_camera.get(name) else return goal.outcome is :restored
   obeys_known_times(goal, known)
@@ -117,7 +117,7 @@ spec fn obeys_known_times(goal: Goal, known: [Known]) -> Bool {
 fn cameras_to_undo(named: [Text], earlier: Agenda, histories: [History]) -> Set<Text> {
   var corrected = Set.of(earlier.corrections.keys()).union(earlier.unfinished)
   for each in histories {
-    if each.needs_undo() { corrected.add(each.picture.camera) }
+    if each.needs_undo() { corrected.add(each.listed_camera()) }
   }
 
   // A camera may be named, or be in the journal, with its serial number or without.
@@ -130,7 +130,7 @@ fn cameras_to_undo(named: [Text], earlier: Agenda, histories: [History]) -> Set<
   unknown = named.filter(name => {
     not corrected.has(name)
       and not full_names.has(name)
-      and not histories.any(each => each.picture.camera == name)
+      and not histories.any(each => each.listed_camera() == name)
   })
 
   refuse_any(unknown.map(name => Problem.unknown_camera(name)))

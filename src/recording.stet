@@ -27,7 +27,7 @@ pub fn journal_during(
 
     // A stray's camera has no work to say what becomes of it, so its record has to.
     var record = goal.record()
-    if asked.work_on(picture.camera) is none { record.pending = goal.outcome }
+    if asked.work_on(goal.history.listed_camera()) is none { record.pending = goal.outcome }
     during.pictures[picture.name] = record
   }
 
@@ -57,7 +57,7 @@ pub fn journal_after(during: Journal, goals: [Goal]) -> Journal {
   after.mark_duplicates(restored_images)
 
   // An unnamed camera is no more once its pictures have all left its folder.
-  cameras = Set.of(after.pictures.map((_, record) => record.listed_under()))
+  cameras = Set.of(after.pictures.map((_, record) => record.listed_camera()))
   after.corrections.retain((name, _) => cameras.has(name))
   after
 }
@@ -75,9 +75,9 @@ fn follow_moves(edit journal: Journal, histories: [History]) {
   for each in histories {
     if each.record is some(record) {
       journal.set_aside(each.picture.name)
-      own = each.own_camera()
-      counted_as = if own == record.camera { record.counted_as } else { none }
-      journal.pictures[each.picture.name] = Record { ..record, camera: own, counted_as }
+      own = each.own_camera
+      counted_as = if own == record.own_camera { record.counted_as } else { none }
+      journal.pictures[each.picture.name] = Record { ..record, own_camera: own, counted_as }
     }
   }
 }

@@ -17,8 +17,8 @@ fn refuse_clashes(correcting: [Goal], histories: [History]) {
     every goal in correcting { goal.history.clash.images.is_empty() }
   }
 
-  cameras = Set.of(correcting.map(goal => goal.history.picture.camera))
-  listed = Set.of(histories.map(each => each.picture.camera))
+  cameras = Set.of(correcting.map(goal => goal.history.listed_camera()))
+  listed = Set.of(histories.map(each => each.listed_camera()))
   full_names = serials.full_names(histories)
   skipped = histories.filter(each => each.clash.cameras.any(name => {
     // The serial number may be only in that picture, or only in the others.

@@ -9,7 +9,7 @@ pub fn status(album: Album, journal: Journal) -> List<Text> {
   var lines = List<Text>()
   histories = history.trace_all(album.pictures, journal)
   earlier = agenda.left_by(journal, histories)
-  for camera, taken in histories.group_by(each => each.picture.camera) {
+  for camera, taken in histories.group_by(each => each.listed_camera()) {
     in_order = taken.sorted_by(each => each.original.instant())
     total = taken.size.with_noun("picture", "pictures")
     lines.push("{camera}: {total}, {progress(camera, taken, earlier)}")
@@ -25,7 +25,7 @@ pub fn status(album: Album, journal: Journal) -> List<Text> {
 fn progress(camera: Str, histories: [History], earlier: Agenda) -> Text {
   from_elsewhere = histories.filter_map(each => {
     record = try each.record
-    pending = record.pending else return interrupted_work(record.listed_under(), earlier)
+    pending = record.pending else return interrupted_work(record.listed_camera(), earlier)
     if pending is :restored { "undo" } else { "correction" }
   })
 
@@ -64,7 +64,7 @@ pub fn unrestored(goals: [Goal]) -> List<Text> {
   var counts = Map<Text, Int>()
   for goal in goals {
     if goal.outcome is :restored and goal.history.lacks_times() {
-      counts.increment(goal.history.picture.camera)
+      counts.increment(goal.history.listed_camera())
     }
   }
 
@@ -94,7 +94,7 @@ fn sidecar_remark(goal: Goal) -> Text {
 // A line for each camera. `verb` is for the pictures that didn't meet their goals.
 pub fn summary(goals: [Goal], verb: Str) -> List<Text> {
   var lines = List<Text>()
-  for camera, its_goals in goals.group_by(goal => goal.history.picture.camera) {
+  for camera, its_goals in goals.group_by(goal => goal.history.listed_camera()) {
     changed = its_goals.count(goal => not goal.is_met())
     total = its_goals.size.with_noun("picture", "pictures")
     lines.push("{camera}: {verb} {changed.with_commas()} of {total}, {describe(its_goals)}")

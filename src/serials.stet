@@ -6,8 +6,8 @@ import ./history { History }
 pub fn full_names(histories: [History]) -> Map<Text, Text> {
   var numbered = Map<Text, Set<Text>>()
   for each in histories {
-    model = each.picture.camera_without_number() else continue
-    numbered.get_or_insert(model, Set()).add(each.picture.camera)
+    model = each.camera_without_number() else continue
+    numbered.get_or_insert(model, Set()).add(each.listed_camera())
   }
 
   numbered.retain((_, cameras) => cameras.size == 1)
@@ -17,11 +17,11 @@ pub fn full_names(histories: [History]) -> Map<Text, Text> {
 // How many uncorrected pictures may be from a camera that's being corrected, but have no number to
 // say so, by their make and model.
 pub fn left_alone(histories: [History], correcting: [Goal]) -> Map<Text, Int> {
-  models = Set.of(correcting.filter_map(goal => goal.history.picture.camera_without_number()))
-  cameras = Set.of(correcting.map(goal => goal.history.picture.camera))
+  models = Set.of(correcting.filter_map(goal => goal.history.camera_without_number()))
+  cameras = Set.of(correcting.map(goal => goal.history.listed_camera()))
   var counts = Map<Text, Int>()
   for each in histories {
-    camera = each.picture.camera
+    camera = each.listed_camera()
     if models.has(camera) and not cameras.has(camera) and not each.counts_as_corrected() {
       counts.increment(camera)
     }

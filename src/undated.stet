@@ -61,7 +61,7 @@ fn picture_from(
 
   var picture = Picture {
     name: group.name,
-    camera: album.camera_name(named, group.name),
+    stated_camera: album.camera_name(named, group.name),
     files: group.files,
     sidecars: [],
     naming: named,
