@@ -1,7 +1,7 @@
 // Each camera's correction, and whether it's being corrected or undone.
+import ./camera_names
 import ./history { History }
 import ./journal { Journal, Known, KnownTimes, Work }
-import ./serials
 
 // The fields mean what a Journal's do, but go by the names that the cameras have now.
 pub data Agenda { corrections: Map<Text, KnownTimes>, unfinished: Set<Text> }
@@ -10,7 +10,7 @@ pub data Agenda { corrections: Map<Text, KnownTimes>, unfinished: Set<Text> }
 // has since given their cameras.
 pub fn left_by(saved: Journal, histories: [History]) -> Agenda {
   var corrections = copy saved.corrections, unfinished = copy saved.unfinished
-  for model, camera in serials.full_names(histories) {
+  for model, camera in camera_names.numbered_names(histories) {
     if unfinished.has(camera) { continue }
     if unfinished.has(model) {
       unfinished.add(camera)
@@ -24,7 +24,7 @@ pub fn left_by(saved: Journal, histories: [History]) -> Agenda {
     camera = each.listed_camera()
     if corrections.has(camera) or unfinished.has(camera) { continue }
     record = each.record else continue
-    if each.picture.former_camera() == record.own_camera
+    if camera_names.name_without_exif(each.picture) == record.own_camera
         and saved.corrections.get(record.own_camera) is some(known) {
       corrections[camera] = known
     }

@@ -1,5 +1,6 @@
 // Groups a folder's files into pictures.
 import io
+import ./camera_names
 import ./digest { Digest }
 import ./exif { Exif }
 import ./names { SidecarPath }
@@ -24,7 +25,7 @@ pub data SidecarFile { path: SidecarPath, contents: Sidecar }
 
 pub data Picture {
   name: Text,
-  stated_camera: Text,  // `naming` as one name
+  stated_camera: Text,  // `naming` as one name. See camera_names.stet.
   files: List<File>,    // its sidecars among them
   sidecars: List<SidecarFile>,
   naming: Naming = Naming {},          // all that its files say of its camera
@@ -111,58 +112,11 @@ pub fn Picture.images(self) -> Images {
 
 pub fn Picture.digests(self) -> List<Digest> { @files.filter_map(file => file.digest) }
 
-pub const unnamed_camera = "unnamed camera in ./"
-
-// An unnamed camera goes by its folder, which changes when its pictures are moved.
-pub fn could_be_one_camera(one: Str, other: Str) -> Bool {
-  one.starts_with(unnamed_camera)
-    or other.starts_with(unnamed_camera)
-    or is_name_for(one, other)
-    or is_name_for(other, one)
-}
-
-// Its images add what its sidecars leave out, unless any of them disagree.
-pub fn Picture.fill_in_camera(edit self, images: [Exif]) {
-  @naming = naming.combine([@naming] + images.map(image => image.camera)) else return
-  @stated_camera = camera_name(@naming, @name)
-}
-
 // What each of its files says of its camera.
 pub fn Picture.namings(self) -> List<Naming> {
   @sidecars.map(each => each.contents.camera)
     + @undated_cameras
     + @exif.map((_, image) => image.camera)
-}
-
-// Whether only its images can be naming some other camera.
-pub fn Picture.sidecars_allow(self, camera: Str) -> Bool {
-  @sidecars.all(each => each.contents.camera.is_part_of(camera))
-}
-
-// What a release that read no Exif data called its camera.
-pub fn Picture.former_camera(self) -> Text? {
-  camera_name(try naming.combine(@sidecars.map(each => each.contents.camera)), @name)
-}
-
-// Whether the picture names a recorded camera, but for parts that one of the two names lacks.
-pub fn Picture.could_be_from(self, camera: Str) -> Bool {
-  could_be_one_camera(@stated_camera, camera) or could_name(@naming, camera)
-}
-
-pub fn could_name(named: Naming, camera: Str) -> Bool {
-  camera.starts_with(unnamed_camera) or named.is_part_of(camera) or named.covers(camera)
-}
-
-// Whether some or all of its recorded camera's name has been dropped.
-pub fn Picture.has_lost_name(self, recorded: Str) -> Bool {
-  @stated_camera != recorded
-    and not recorded.starts_with(unnamed_camera)
-    and not @naming.covers(recorded)
-}
-
-// An editor may leave out the serial number.
-pub fn is_name_for(name: Str, camera: Str) -> Bool {
-  camera == name or camera.starts_with("{name} #")
 }
 
 // `sidecars` has what was read from those of the files that hold a capture time, and `undated` has
@@ -224,15 +178,10 @@ fn Album.add(edit self, name: Str, files: [File], sidecars: [SidecarFile], undat
   named = naming.combine(cameras) else return @problems.push(:two_cameras(name))
   @pictures.push(Picture {
     name,
-    stated_camera: camera_name(named, name),
+    stated_camera: camera_names.stated_name(named, name),
     files,
     sidecars,
     naming: named,
     undated_cameras: undated,
   })
-}
-
-// Some editors leave the camera out. Each card is usually copied to a folder of its own.
-pub fn camera_name(named: Naming, picture: Str) -> Text {
-  named.name() else "{unnamed_camera}{names.folder_of(picture)}"
 }

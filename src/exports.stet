@@ -1,11 +1,12 @@
 // Finds the images that an editor has exported from corrected pictures. Their Exif data already has
 // a corrected time, so a correction would shift them twice.
 import ./album { Album, File }
+import ./camera_names
 import ./digest { Digest }
+import ./exif { Exif }
 import ./history
 import ./journal { Journal }
 import ./names
-import ./naming { Naming }
 import ./stamp { Stamp }
 
 pub data Export {
@@ -52,12 +53,7 @@ pub fn find(found: Album, journal: Journal, is_undo: Bool) -> Map<Text, Export> 
       } else {
         name = names.file_name(file.path)
         starts = List.filled_by(name.size, size => by_name.get(name.first_bytes(size)) else [])
-        source_by_name(
-          file,
-          image.camera,
-          time,
-          starts.flat_map(each => each.map(at => sources[at])),
-        )
+        source_by_name(file, image, time, starts.flat_map(each => each.map(at => sources[at])))
       }
 
       if source is some(from) {
@@ -136,9 +132,9 @@ fn source_by_digest(time: Stamp, holders: [Source]) -> Source? {
 }
 
 // `alike` has the pictures whose file names the file's begins with.
-fn source_by_name(file: File, camera: Naming, time: Stamp, alike: [Source]) -> Source? {
+fn source_by_name(file: File, image: Exif, time: Stamp, alike: [Source]) -> Source? {
   possible =
-    alike.filter(source => source.has_shown(time) and album.could_name(camera, source.camera))
+    alike.filter(source => source.has_shown(time) and camera_names.image_fits(image, source.camera))
 
   // DSC_10 may have been shot in the very second that DSC_1 was given.
   name = names.file_name(names.picture_of(file.path))

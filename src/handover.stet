@@ -3,6 +3,7 @@
 // A record goes with a sidecar. So when an image moves off alone, or its sidecar is deleted or not
 // yet made, its entry is handed over to the picture that it's in now. The rest of the record stays.
 import ./album { File }
+import ./camera_names
 import ./digest { Digest }
 import ./history { History }
 import ./journal { Journal, PartedImage, Record }
@@ -232,7 +233,7 @@ fn first_record(taker: History, giver: Record) -> Record {
     is_from_exif: strangers.began_with_exif(taker.picture, none),
   }
 
-  if taker.picture.could_be_from(giver.own_camera) {
+  if camera_names.picture_fits(taker.picture, giver.own_camera) {
     (record.own_camera, record.counted_as) = (giver.own_camera, giver.counted_as)
     if giver.original == taker.original or giver.pending == :restored {
       record.pending = giver.pending

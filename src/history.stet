@@ -1,10 +1,10 @@
 // Finds each picture's original time, whatever has happened to it since.
 import ./album { File, Picture, SidecarFile }
+import ./camera_names
 import ./handover { Taken }
 import ./journal { Journal, OriginalFile, PartedImage, Record }
 import ./matching
 import ./parted
-import ./serials
 import ./stamp { Stamp }
 import ./strangers { Clash }
 
@@ -82,36 +82,19 @@ pub fn trace_all(pictures: [Picture], journal: Journal) -> List<History> {
       history.taken = changes.taken.swap_remove(at) else []
     }
 
-    history.keep_recorded_camera()
+    camera_names.keep_recorded(edit history)
     history.returned = history.find_returned(awaited)
   }
 
-  full_names = serials.full_names(histories)
-  for edit history in histories {
-    if full_names.get(history.listed_camera()) is some(camera) { history.count_as(camera) }
-  }
+  numbered = camera_names.numbered_names(histories)
+  for edit history in histories { camera_names.share_number(edit history, numbered) }
 
   histories
 }
 
-spec fn starts_alike(one: History, other: History) -> Bool {
+pub spec fn starts_alike(one: History, other: History) -> Bool {
   starts_from_original(one) == starts_from_original(other)
     and starts_from_exif(one) == starts_from_exif(other)
-}
-
-fn History.keep_recorded_camera(edit self) {
-  claim starts_alike(self, old self)
-
-  camera = @record?.own_camera else return
-  if @picture.has_lost_name(camera) { @own_camera = camera }
-  if @own_camera == camera { @counted_as = @record?.counted_as }
-}
-
-pub fn History.count_as(edit self, numbered: Str) {
-  claim starts_alike(self, old self)
-
-  // It may be counted as another already, if a model has a # of its own.
-  if replace(edit @counted_as, numbered) is some(model) { @own_camera = model }
 }
 
 // The name of each picture's record. One that an undo has left with no dated sidecar, and that has
@@ -313,19 +296,4 @@ pub fn History.was_edited(self) -> Bool {
     not expected.any(time => time.shows_same_second(each.contents.shown))
       or each.contents.has_new_offset()
   })
-}
-
-// Returns none unless its camera's name has a serial number after a make or a model.
-pub fn History.camera_without_number(self) -> Text? {
-  camera = @listed_camera()
-  if camera.starts_with(album.unnamed_camera) { return none }
-
-  // A model may have a # of its own.
-  body = @picture.naming.body()
-  model = if album.is_name_for(body, camera) { body[..] } else { camera.cut_text(" #").0 }
-  if model == camera { none } else { model }
-}
-
-pub fn History.could_be_from(self, camera: Str) -> Bool {
-  album.could_be_one_camera(@listed_camera(), camera) or album.could_name(@picture.naming, camera)
 }

@@ -2,6 +2,7 @@
 import json { Json }
 import system { FileTime }
 import ./album { File, Images, Picture }
+import ./camera_names
 import ./digest { Digest }
 import ./names
 import ./stamp { Stamp }
@@ -160,7 +161,7 @@ pub fn Journal.with_records_joined(self, pictures: [Picture]) -> Journal {
 fn Record.follows(self, earlier: Record) -> Bool {
   not @has_digests()
     and @own_camera != earlier.own_camera
-    and album.could_be_one_camera(@own_camera, earlier.own_camera)
+    and camera_names.record_fits(self, earlier.own_camera)
     and @files.any((suffix, file) => {
       names.is_image(suffix)
         and earlier.files.get(suffix) is some(was)

@@ -4,6 +4,7 @@ import io
 import json
 import system { FileTime }
 import ./album { Album, File, Picture, SidecarFile }
+import ./camera_names
 import ./digest { Digest }
 import ./exif { Exif }
 import ./goal { Goal }
@@ -68,7 +69,7 @@ pub fn Library.scan(self, reads_all_images: Bool = false) -> Album {
   for edit picture in found.pictures {
     if picture.naming.is_complete() and not reads_all_images { continue }
     picture.exif = Frozen.of(@exif_by_path(picture.files))
-    picture.fill_in_camera(picture.exif.values())
+    camera_names.fill_in(edit picture, picture.exif.values())
   }
 
   for edit group in found.groups { group.exif = @exif_by_path(group.files) }

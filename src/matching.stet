@@ -4,6 +4,7 @@
 // rewrite images and drop notes, and older journals know images only by size. So each record goes
 // to the picture that's most like it, and only a copy gets one that's taken.
 import ./album { Images, Picture }
+import ./camera_names
 import ./digest { Digest }
 import ./journal { Record }
 import ./names
@@ -194,7 +195,10 @@ pub fn in_doubt(pictures: [Picture], records: Map<Text, Record>) -> Set<Text> {
       note?.original != record.original or picture.stated_camera != record.own_camera
     } else {
       cameras_by_second.get((note?.original else picture.shown()).second()) is some(cameras)
-        and cameras.any(camera => picture.could_be_from(camera) or picture.sidecars_allow(camera))
+        and cameras.any(
+          camera => camera_names.picture_fits(picture, camera)
+            or camera_names.sidecars_allow(picture, camera)
+        )
     }
 
     if is_in_doubt { picture.name } else { none }
@@ -247,7 +251,7 @@ spec fn are_two_cameras(one: Str, other: Str) -> Bool {
 spec fn only_lacks_parts(picture: Picture, camera: Str) -> Bool {
   picture.naming.is_part_of(camera)
     or picture.naming.covers(camera)
-    or picture.sidecars_allow(camera)
+    or camera_names.sidecars_allow(picture, camera)
 }
 
 spec fn is_named(camera: Str) -> Bool { not camera.starts_with("unnamed camera in ./") }
@@ -402,8 +406,10 @@ fn candidate(picture: Picture, name: Str, records: Map<Text, Record>, index: Ind
   }
 
   record = try records.get(name)
-  names_camera = picture.could_be_from(record.own_camera)
-  if not names_camera and not picture.sidecars_allow(record.own_camera) { return none }
+  names_camera = camera_names.picture_fits(picture, record.own_camera)
+  if not names_camera and not camera_names.sidecars_allow(picture, record.own_camera) {
+    return none
+  }
 
   note = picture.note()
   if note is some(noted) and noted.original != record.original { return none }

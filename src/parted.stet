@@ -4,6 +4,7 @@
 // may be edited, moved or corrected afresh before they're back.
 import system { FileTime }
 import ./album { File, Picture }
+import ./camera_names
 import ./digest { Digest }
 import ./history { History }
 import ./journal { OriginalFile, PartedImage, Record }
@@ -71,7 +72,7 @@ pub fn Index.find(self, file: File, history: History) -> PartedImage? {
 pub fn has_exif_of(image: PartedImage, history: History) -> Bool {
   history.picture.exif_time is some(time)
     and time.shows_same_second(image.original)
-    and history.could_be_from(image.camera)
+    and camera_names.history_fits(history, image.camera)
 }
 
 // With no digest to go by, it takes the Exif data, the size and one more sign.
@@ -95,7 +96,8 @@ fn is_back_as(image: PartedImage, file: File, history: History) -> Bool {
 
   has_digest = image.file.has_contents_of(file)
   is_its_shot = has_digest
-    or (history.original.shows_same_second(image.original) and history.could_be_from(image.camera))
+    or (history.original.shows_same_second(image.original)
+      and camera_names.history_fits(history, image.camera))
   signs = [
     file.path == image.path,
     has_digest or (image.file.digests.is_empty() and image.file.size == file.stat.size),

@@ -5,13 +5,13 @@ import system { FileTime }
 import ./agenda { Agenda }
 import ./album { Album, File, Picture }
 import ./camera
+import ./camera_names
 import ./goal { Goal }
 import ./history { History }
 import ./journal { Journal, Known, KnownTimes, TrueTime, Work }
 import ./names
 import ./problem { Problem, Refused }
 import ./recording
-import ./serials
 import ./stamp { Stamp }
 
 pub type Request =
@@ -90,7 +90,7 @@ pub fn make(album: Album, saved: Journal, request: Request, discards_edits: Bool
     during,
     after,
     has_work: after != saved or goals.any(goal => not goal.is_met()),
-    unnumbered: serials.left_alone(histories, correcting),
+    unnumbered: camera_names.count_unnumbered(histories, correcting),
   }
 }
 
@@ -120,19 +120,14 @@ fn cameras_to_undo(named: [Text], earlier: Agenda, histories: [History]) -> Set<
     if each.needs_undo() { corrected.add(each.listed_camera()) }
   }
 
-  // A camera may be named, or be in the journal, with its serial number or without.
-  full_names = serials.full_names(histories)
-  var wanted = Set.of(named)
-  for model, camera in full_names {
-    if wanted.has(model) or wanted.has(camera) { wanted.extend([model, camera]) }
-  }
-
+  numbered = camera_names.numbered_names(histories)
   unknown = named.filter(name => {
     not corrected.has(name)
-      and not full_names.has(name)
+      and not numbered.has(name)
       and not histories.any(each => each.listed_camera() == name)
   })
 
   refuse_any(unknown.map(name => Problem.unknown_camera(name)))
-  if named.is_empty() { corrected } else { corrected.intersection(wanted) }
+  if named.is_empty() { return corrected }
+  corrected.intersection(camera_names.with_both_spellings(named, numbered))
 }

@@ -1,5 +1,6 @@
 // The two journals that a command saves, one before its first change and one after its last.
 import ./agenda { Agenda }
+import ./camera_names
 import ./digest { Digest }
 import ./goal { Goal }
 import ./history { History }
@@ -73,11 +74,9 @@ fn follow_moves(edit journal: Journal, histories: [History]) {
 
   journal.pictures.retain((name, record) => not found.has(name) and not record.is_spent())
   for each in histories {
-    if each.record is some(record) {
-      journal.set_aside(each.picture.name)
-      own = each.own_camera
-      counted_as = if own == record.own_camera { record.counted_as } else { none }
-      journal.pictures[each.picture.name] = Record { ..record, own_camera: own, counted_as }
-    }
+    var record = each.record else continue
+    camera_names.update_record(edit record, each)
+    journal.set_aside(each.picture.name)
+    journal.pictures[each.picture.name] = record
   }
 }

@@ -19,12 +19,10 @@ fn refuse_clashes(correcting: [Goal], histories: [History]) {
 
   cameras = Set.of(correcting.map(goal => goal.history.listed_camera()))
   listed = Set.of(histories.map(each => each.listed_camera()))
-  full_names = serials.full_names(histories)
-  skipped = histories.filter(each => each.clash.cameras.any(name => {
-    // The serial number may be only in that picture, or only in the others.
-    cameras.has(full_names.get(name) else name)
-      or (not listed.has(name) and cameras.any(camera => album.is_name_for(camera, name)))
-  }))
+  numbered = camera_names.numbered_names(histories)
+  skipped = histories.filter(each => {
+    each.clash.cameras.any(name => camera_names.means_any(name, cameras, listed, numbered))
+  })
 
   refuse_other_shots(
     correcting.flat_map(goal => goal.history.clash.images)

@@ -1,5 +1,6 @@
 // Decides what the files with no dated sidecar are, by their images' Exif data.
 import ./album { Album, Group, Picture }
+import ./camera_names
 import ./exif { Exif }
 import ./exports { Export }
 import ./journal { Journal }
@@ -61,7 +62,7 @@ fn picture_from(
 
   var picture = Picture {
     name: group.name,
-    stated_camera: album.camera_name(named, group.name),
+    stated_camera: camera_names.stated_name(named, group.name),
     files: group.files,
     sidecars: [],
     naming: named,
@@ -69,7 +70,7 @@ fn picture_from(
     exif: Frozen.of(group.exif),
   }
 
-  picture.fill_in_camera(images)
+  camera_names.fill_in(edit picture, images)
   picture
 }
 
