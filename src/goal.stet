@@ -7,7 +7,6 @@ import ./journal { Outcome, Record }
 import ./names { SidecarPath }
 import ./sidecar { Note, Sidecar }
 import ./stamp { Stamp }
-import ./strangers
 
 pub data Goal { history: History, outcome: Outcome }
 
@@ -169,7 +168,7 @@ pub fn Goal.record(self) -> Record {
     original: @history.original,
     lacks_times: @history.lacks_times(),
     latest: [picture.shown(), @time()],
-    is_from_exif: strangers.began_with_exif(picture, @history.record),
+    is_from_exif: history.began_with_exif(picture, @history.record),
     loses_time: @outcome is :restored
       and picture.sidecars.all(each => @removes(each.path) or @history.has_gained(each)),
   }

@@ -9,7 +9,6 @@ import ./history { History }
 import ./journal { Journal, PartedImage, Record }
 import ./names
 import ./parted
-import ./strangers
 
 // An image in a record that no picture has.
 pub data Taken { name: Text, suffix: Text }
@@ -230,7 +229,7 @@ fn first_record(taker: History, giver: Record) -> Record {
   var record = Record {
     own_camera: taker.picture.stated_camera,
     original: taker.original,
-    is_from_exif: strangers.began_with_exif(taker.picture, none),
+    is_from_exif: history.began_with_exif(taker.picture, none),
   }
 
   if camera_names.picture_fits(taker.picture, giver.own_camera) {

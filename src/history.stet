@@ -1,12 +1,13 @@
 // Finds each picture's original time, whatever has happened to it since.
 import ./album { File, Picture, SidecarFile }
 import ./camera_names
+import ./foreign { SecondCamera }
 import ./handover { Taken }
 import ./journal { Journal, OriginalFile, PartedImage, Record }
 import ./matching
 import ./parted
 import ./stamp { Stamp }
-import ./strangers { Clash }
+import ./names
 
 pub data History {
   picture: Picture,
@@ -18,10 +19,10 @@ pub data History {
   returned: Map<Text, PartedImage> = Map(),
   taken: List<Taken> = [],
 
-  // Other shots' images that have taken its name. They're left out of `picture`'s files, so that
-  // they never get into its record.
-  strangers: List<Text> = [],
-  clash: Clash = Clash {},  // which doesn't stop an undo
+  // Its two kinds of foreign image, which foreign.stet describes. The misfiled ones are left out of
+  // `picture`'s files, so that they never get into its record.
+  misfiled: List<Text> = [],
+  second_camera: SecondCamera = SecondCamera {},
 
   // Its stated camera, or its record's if an editor has dropped some or all of that name.
   own_camera: Text,
@@ -61,13 +62,13 @@ pub fn trace_all(pictures: [Picture], journal: Journal) -> List<History> {
   found = records_of(pictures, journal)
   copies = copies_among(pictures, found)
   awaited = parted.Index.new(journal.parted)
-  misplaced = strangers.find(pictures, found, journal)
+  misfiled = foreign.find_misfiled(pictures, found, journal)
   var histories = List.filled_by(pictures.size, at => {
     picture = pictures[at]
     History {
-      ..trace_one(picture.without(misplaced), found[at], copies.has(at), journal),
-      strangers: picture.files.filter(file => misplaced.has(file.path)).map(file => file.path),
-      clash: strangers.find_clash(picture, found[at], journal),
+      ..trace_one(picture.without(misfiled), found[at], copies.has(at), journal),
+      misfiled: picture.files.filter(file => misfiled.has(file.path)).map(file => file.path),
+      second_camera: foreign.find_second_camera(picture, found[at], journal),
     }
   })
 
@@ -177,7 +178,19 @@ fn trace_one(
   History { own_camera: picture.stated_camera, picture, original, record, recorded_as }
 }
 
-pub fn History.other_shots(self) -> List<Text> { @strangers + @clash.images }
+pub fn History.foreign_images(self) -> List<Text> { @misfiled + @second_camera.images }
+
+// Whether a picture's original time came from Exif data. An earlier release's record only shows it
+// by having had no dated sidecar.
+pub fn began_with_exif(picture: Picture, record: read Record?) -> Bool {
+  if picture.sidecars.is_empty() or picture.sidecars.any(each => each.contents.origin is not :own) {
+    return true
+  }
+
+  record is some(saved)
+    and (saved.is_from_exif
+      else saved.files.all((suffix, file) => file.was_undated or not names.is_sidecar(suffix)))
+}
 
 pub fn History.has_record_of(self, file: File) -> Bool {
   @record is some(record) and record.files.has(@picture.suffix_of(file))
@@ -234,9 +247,7 @@ pub fn History.shows_camera_time(self) -> Bool {
   given is not some(time) or stamp.disagree([time, shown])
 }
 
-pub fn History.needs_undo(self) -> Bool {
-  @was_corrected() or not @returned.is_empty() or not @strangers.is_empty()
-}
+pub fn History.needs_undo(self) -> Bool { @was_corrected() or not @returned.is_empty() }
 
 // Whether a sidecar only has a time because of a correction. Without the note, it has to show a
 // time that it was given, since an editor may have put in the original itself.

@@ -32,12 +32,16 @@ fn jobs_for(histories: [History], asked: Agenda) -> List<Job> {
   var jobs = List<Job>()
   for camera, taken in take histories.group_by(each => each.listed_camera()) {
     var job = Job { camera, work: asked.work_on(camera), histories: taken }
-    if job.work is some(:undo) { job.histories.retain(each => each.needs_undo()) }
+    if job.work is some(:undo) { job.histories.retain(each => undo_covers(each)) }
     jobs.push(job)
   }
 
   jobs
 }
+
+// An uncorrected picture may hold another's corrected image. Passing over it would leave that image
+// with its corrected time and say nothing, so undo covers the picture, and is then refused.
+fn undo_covers(history: History) -> Bool { history.needs_undo() or not history.misfiled.is_empty() }
 
 fn Job.goals(self, earlier: Agenda) -> List<Goal> {
   match @work {

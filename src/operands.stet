@@ -43,7 +43,7 @@ fn resolve(operands: [Operand], histories: [History], earlier: Agenda) -> List<F
   }
 
   var found = find_all(operands, histories)
-  refuse_other_shots(found.flat_map(each => each.other?.other_shots() else []))
+  refuse_foreign(found.flat_map(each => each.other?.foreign_images() else []))
   wrong_clocks = corrected_cameras(histories, earlier)
   while found.any(each => each.truth is none) {
     copy_times(edit found, next_pairs(found), earlier, wrong_clocks)

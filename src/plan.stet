@@ -78,7 +78,7 @@ pub fn make(album: Album, saved: Journal, request: Request, discards_edits: Bool
 
   goals = choose_goals(histories, asked, earlier, discards_edits)
   correcting = goals.filter(goal => goal.outcome is not :restored)
-  refuse_clashes(correcting, histories)
+  refuse_second_cameras(correcting, histories)
   refuse_broken_pairs(found, goals)
   refuse_any(special_files(correcting) + shared_files(goals, histories))
   refuse_any(taken_names(correcting, album.folders))
@@ -95,8 +95,8 @@ pub fn make(album: Album, saved: Journal, request: Request, discards_edits: Bool
 }
 
 spec fn is_one_shot(goal: Goal) -> Bool {
-  goal.history.strangers.is_empty()
-    and (goal.outcome is :restored or goal.history.clash.images.is_empty())
+  goal.history.misfiled.is_empty()
+    and (goal.outcome is :restored or goal.history.second_camera.images.is_empty())
 }
 
 spec fn obeys_journal(goal: Goal, unfinished: Set<Text>, by_camera: Map<Text, KnownTimes>) -> Bool {
@@ -117,7 +117,7 @@ spec fn obeys_known_times(goal: Goal, known: [Known]) -> Bool {
 fn cameras_to_undo(named: [Text], earlier: Agenda, histories: [History]) -> Set<Text> {
   var corrected = Set.of(earlier.corrections.keys()).union(earlier.unfinished)
   for each in histories {
-    if each.needs_undo() { corrected.add(each.listed_camera()) }
+    if undo_covers(each) { corrected.add(each.listed_camera()) }
   }
 
   numbered = camera_names.numbered_names(histories)

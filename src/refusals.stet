@@ -5,37 +5,37 @@ fn refuse_any(problems: [Problem]) {
   if not problems.is_empty() { fail Refused { problems } }
 }
 
-fn refuse_other_shots(images: [Text]) {
+fn refuse_foreign(images: [Text]) {
   claim succeeds == images.is_empty()
 
   refuse_any(Set.of(images).map(image => Problem.other_shot(image)))
 }
 
 // A picture that has two cameras' images counts as only one's, or as neither's.
-fn refuse_clashes(correcting: [Goal], histories: [History]) {
+fn refuse_second_cameras(correcting: [Goal], histories: [History]) {
   claim if succeeds {
-    every goal in correcting { goal.history.clash.images.is_empty() }
+    every goal in correcting { goal.history.second_camera.images.is_empty() }
   }
 
   cameras = Set.of(correcting.map(goal => goal.history.listed_camera()))
   listed = Set.of(histories.map(each => each.listed_camera()))
   numbered = camera_names.numbered_names(histories)
   skipped = histories.filter(each => {
-    each.clash.cameras.any(name => camera_names.means_any(name, cameras, listed, numbered))
+    each.second_camera.cameras.any(name => camera_names.means_any(name, cameras, listed, numbered))
   })
 
-  refuse_other_shots(
-    correcting.flat_map(goal => goal.history.clash.images)
-      + skipped.flat_map(each => each.clash.images)
+  refuse_foreign(
+    correcting.flat_map(goal => goal.history.second_camera.images)
+      + skipped.flat_map(each => each.second_camera.images)
   )
 }
 
 fn refuse_doubtful(histories: [History], discards_edits: Bool) {
   claim if succeeds {
-    every each in histories { each.strangers.is_empty() }
+    every each in histories { each.misfiled.is_empty() }
   }
 
-  refuse_other_shots(histories.flat_map(each => each.strangers))
+  refuse_foreign(histories.flat_map(each => each.misfiled))
   refuse_any(histories.filter_map(each => {
     if each.is_ambiguous() { return Problem.two_times(each.picture.name) }
     if each.was_edited() and not discards_edits { return Problem.edited(each.picture.name) }

@@ -1,7 +1,13 @@
-// Finds the images that share a picture's name, but are another shot's.
+// Finds the foreign images, which share a picture's name but are another shot's. There are two
+// kinds.
+// - A misfiled image has joined the wrong picture since a correction, as by being renumbered. It
+//   takes a record or a note to tell. It stops a correction, an undo and a pair.
+// - A second camera's image has another time and camera than the picture's other files, which needs
+//   no correction to tell. It stops a correction and a pair, but not an undo.
 import system { FileTime }
 import ./album { File, Picture }
 import ./digest { Digest }
+import ./history
 import ./journal { Journal, OriginalFile, Record }
 import ./names
 import ./naming
@@ -21,7 +27,7 @@ type Homes = Map<Mark, Set<Home>>
 
 // The paths of the images that have joined the wrong picture since a correction. `found` has the
 // name of each picture's record.
-pub fn find(pictures: [Picture], found: [Text?], journal: Journal) -> Set<Text> {
+pub fn find_misfiled(pictures: [Picture], found: [Text?], journal: Journal) -> Set<Text> {
   var newcomers = List<(Int, File)>(), at_home = Set<Mark>()
   for at, picture in pictures {
     if journal.is_empty() and picture.note() is none { continue }
@@ -47,15 +53,15 @@ pub fn find(pictures: [Picture], found: [Text?], journal: Journal) -> Set<Text> 
   homes = homes_of(Set.of(newcomers.flat_map(((_, file)) => marks_of(file))), here, journal)
   Set.of(newcomers.filter_map(((at, file)) => {
     (picture, record) = (pictures[at], record_named(found[at], journal))
-    is_stranger = if record is none and picture.note() is none {
+    is_misfiled = if record is none and picture.note() is none {
       not marks_of(file).first_items(1).any(mark => at_home.has(mark))
         and has_strayed(file, picture, homes)
     } else {
       is_other_pictures(file, picture, record, homes)
-        or (began_with_exif(picture, record) and shows_new_second(file, picture, record))
+        or (history.began_with_exif(picture, record) and shows_new_second(file, picture, record))
     }
 
-    if is_stranger { file.path } else { none }
+    if is_misfiled { file.path } else { none }
   }))
 }
 
@@ -147,17 +153,6 @@ fn exif_times(files: [File], picture: Picture) -> List<Stamp> {
   files.filter_map(file => picture.exif.get(file.path)?.time)
 }
 
-// An earlier release's record only shows it by having had no dated sidecar.
-pub fn began_with_exif(picture: Picture, record: read Record?) -> Bool {
-  if picture.sidecars.is_empty() or picture.sidecars.any(each => each.contents.origin is not :own) {
-    return true
-  }
-
-  record is some(saved)
-    and (saved.is_from_exif
-      else saved.files.all((suffix, file) => file.was_undated or not names.is_sidecar(suffix)))
-}
-
 // Whether the image's Exif data shows a second that the picture has never had.
 fn shows_new_second(file: File, picture: Picture, record: read Record?) -> Bool {
   time = picture.exif.get(file.path)?.time else return false
@@ -168,11 +163,11 @@ fn shows_new_second(file: File, picture: Picture, record: read Record?) -> Bool 
 }
 
 // The images of a picture that are from another time and camera, and all the cameras that it names.
-pub data Clash { images: List<Text> = [], cameras: List<Text> = [] }
+pub data SecondCamera { images: List<Text> = [], cameras: List<Text> = [] }
 
-// This needs no correction to go by. Without a dated sidecar, such images make no picture.
-pub fn find_clash(picture: Picture, recorded_as: Text?, journal: Journal) -> Clash {
-  if picture.sidecars.is_empty() { return Clash {} }
+// Without a dated sidecar, such images make no picture.
+pub fn find_second_camera(picture: Picture, recorded_as: Text?, journal: Journal) -> SecondCamera {
+  if picture.sidecars.is_empty() { return SecondCamera {} }
   record = record_named(recorded_as, journal)
   images = picture.files.filter(file => {
     shows_new_second(file, picture, record)
@@ -180,8 +175,8 @@ pub fn find_clash(picture: Picture, recorded_as: Text?, journal: Journal) -> Cla
         .any(other => naming.combine([picture.exif[file.path].camera, other]) is none)
   })
 
-  if images.is_empty() { return Clash {} }
+  if images.is_empty() { return SecondCamera {} }
   named =
     picture.namings().filter_map(each => (naming.combine([each, picture.naming]) else each).name())
-  Clash { images: images.map(file => file.path), cameras: named }
+  SecondCamera { images: images.map(file => file.path), cameras: named }
 }
