@@ -4,10 +4,10 @@ import ./album { Album, File }
 import ./camera_names
 import ./digest { Digest }
 import ./exif { Exif }
-import ./history
 import ./journal { Journal }
 import ./names
 import ./stamp { Stamp }
+import ./tracing
 
 pub data Export {
   picture: Text,
@@ -83,7 +83,7 @@ fn shows_given_second(found: Album, journal: Journal) -> Bool {
 
 fn sources_in(found: Album, saved: Journal) -> List<Source> {
   var sources = List<Source>(), owned = Set<Text>()
-  for each in history.trace_all(found.pictures, saved) {
+  for each in tracing.trace_all(found.pictures, saved) {
     if not each.was_corrected() { continue }
     picture = each.picture
     source = Source {

@@ -1,9 +1,10 @@
 import io
 import system { FileTime }
 import ./album { File, SidecarFile }
-import ./journal { OriginalFile }
+import ./journal { Journal, OriginalFile }
 import ./samples { hour, naming_of, stamp_of }
 import ./sidecar { Note, Sidecar }
+import ./tracing { trace_all }
 
 fn picture_showing(name: Str, shown: Int, raw_size: Int = 100, note: Note? = none) -> Picture {
   stat = io.Stat {

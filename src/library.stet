@@ -8,7 +8,6 @@ import ./camera_names
 import ./digest { Digest }
 import ./exif { Exif }
 import ./goal { Goal }
-import ./history
 import ./journal { Journal }
 import ./names { DraftPath, SidecarPath }
 import ./naming { Naming }
@@ -16,6 +15,7 @@ import ./plan { Plan }
 import ./problem { Problem, Refused }
 import ./sidecar { Sidecar }
 import ./stamp
+import ./tracing
 
 // The folder of pictures, locked against other runs for as long as this value lives.
 pub type Library { folder: io.Folder, locks: List<io.Lock>, entries: List<io.Entry> }
@@ -137,7 +137,7 @@ pub fn Library.journals_below(self, pictures: [Picture]) -> List<Problem> {
     if entry.stat.kind is not :file { return obstacle }
     bytes = @folder.read(entry.name)
     below = json.decode_saved<Journal>(bytes) catch _ { return obstacle }
-    if history.is_in_force(below, folder, pictures) { obstacle } else { none }
+    if tracing.is_in_force(below, folder, pictures) { obstacle } else { none }
   })
 }
 

@@ -109,6 +109,47 @@ data Index {
 pub fn find_records(pictures: [Picture], records: Map<Text, Record>) -> List<Text?> {
   claim result.size == pictures.size
   claim every at in 0..pictures.size {
+    if pictures[at].sidecars.is_empty() and pictures[at].has_image() { result[at] is none }
+  }
+
+  matched = match_sidecars(pictures, records)
+  var taken = Set<Text>(), noted = Set<Text>()
+  for at, picture in pictures {
+    name = matched[at] else continue
+    taken.add(name)
+    if picture.note() is not none { noted.add(name) }
+  }
+
+  List.filled_by(pictures.size, at => {
+    picture = pictures[at]
+    if picture.sidecars.is_empty() { return record_without_sidecar(picture, records, taken) }
+
+    // A record stays with the sidecar that has its note. An image that has left it is no copy.
+    name = try matched[at]
+    if noted.has(name) and has_fresh_sidecar(picture, records[name]) { none } else { name }
+  })
+}
+
+// A picture with no dated sidecar is left to handover.stet, which follows its images. But an undo
+// can leave one with no image either, and that has only its name to go by.
+fn record_without_sidecar(picture: Picture, records: Map<Text, Record>, taken: Set<Text>) -> Text? {
+  if picture.has_image() { return none }
+  if records.has(picture.name) and not taken.has(picture.name) { picture.name } else { none }
+}
+
+// Whether it's a corrected image that has left its sidecar behind, and has been given another from
+// its Exif data.
+fn has_fresh_sidecar(picture: Picture, record: Record) -> Bool {
+  picture.note() is none
+    and picture.shown().shows_same_second(record.original)
+    and not record.written.has(picture.shown())
+    and picture.files.any(file => record.has_contents_of(file) and record.gave(file.stat.modified))
+}
+
+// The record that each picture with a dated sidecar is most like, if it can have one.
+fn match_sidecars(pictures: [Picture], records: Map<Text, Record>) -> List<Text?> {
+  claim result.size == pictures.size
+  claim every at in 0..pictures.size {
     if result[at] is some(name) {
       records.has(name) and may_have(pictures[at], name, records[name])
     }
@@ -334,7 +375,6 @@ fn candidates(
     if is_telling(each.likeness) { looks_copied(picture, each.name, records[each.name]) }
   }
 
-  // A record goes with a sidecar. A picture that has none is left to the handover module.
   if picture.sidecars.is_empty() { return [] }
 
   namesake = candidate(picture, picture.name, records, index)

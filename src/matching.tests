@@ -47,8 +47,8 @@ fn record_of(picture: Picture, shot_at: Int) -> Record {
 // `corrected` has the pictures as they were when the journal was saved.
 fn found_for(corrected: [Picture], pictures: [Picture]) -> List<Text?> {
   records = Map.of(corrected, picture => (picture.name, record_of(picture, 9)))
-  found = find_records(pictures, records)
-  expect find_records(pictures.reversed(), records) == found.reversed()
+  found = match_sidecars(pictures, records)
+  expect match_sidecars(pictures.reversed(), records) == found.reversed()
   found
 }
 
@@ -139,7 +139,7 @@ fn is_recognized(signs: [Sign], has_source: Bool) -> Bool {
 
   source = Shot { ..shot, modified: hour(10).file_time() }.at("a/1")
   pictures: List<Picture> = if has_source { [picture, source] } else { [picture] }
-  find_records(pictures, records)[0] == "a/1"
+  match_sidecars(pictures, records)[0] == "a/1"
 }
 
 test "a copy with no note needs more signs than a moved picture does" {
@@ -169,7 +169,7 @@ test "a picture that has lost its note keeps its past when its copy gets the rec
   var rewritten = Shot { ..shot, has_note: false, modified: hour(10).file_time() }.at("a/1")
   rewritten.sidecars[0].contents.shown.offset = 60
   copied = Shot { ..shot, modified: hour(10).file_time() }.at("b/2")
-  expect find_records([rewritten, copied], records) == ["a/1", "a/1"]
+  expect match_sidecars([rewritten, copied], records) == ["a/1", "a/1"]
 }
 
 // README.md gives this limit.
@@ -254,5 +254,5 @@ test "a picture that shows its corrected time is known in any folder, whatever w
 test "a picture that's renamed to another's file name still finds a record of its own" {
   shot = Shot { sizes: [100], modified: hour(10).file_time() }
   records: Map<Text, Record> = Map.of(["a/1", "a/2"], name => (name, record_of(shot.at(name), 9)))
-  expect find_records([shot.at("b/1"), shot.at("c/1")], records) == ["a/1", "a/2"]
+  expect match_sidecars([shot.at("b/1"), shot.at("c/1")], records) == ["a/1", "a/2"]
 }

@@ -68,6 +68,14 @@ pub fn Index.find(self, file: File, history: History) -> PartedImage? {
   @images[try positions.first_where(at => is_back_as(@images[at], file, history))]
 }
 
+// The images that are back in a picture, by their suffixes.
+pub fn Index.returned_to(self, history: History) -> Map<Text, PartedImage> {
+  Map.of_pairs(history.picture.files.filter_map(file => {
+    if history.has_record_of(file) { return none }
+    (history.picture.suffix_of(file), try @find(file, history))
+  }))
+}
+
 // Whether a picture with no dated sidecar has the image's second and camera.
 pub fn has_exif_of(image: PartedImage, history: History) -> Bool {
   history.picture.exif_time is some(time)

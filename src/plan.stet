@@ -13,6 +13,7 @@ import ./names
 import ./problem { Problem, Refused }
 import ./recording
 import ./stamp { Stamp }
+import ./tracing
 
 pub type Request =
   | apply(List<Operand>)
@@ -53,7 +54,7 @@ pub fn make(album: Album, saved: Journal, request: Request, discards_edits: Bool
 
   // The two pictures of each pair end with the same moment. That's checked on every call.
   claim if succeeds and request is :apply(operands) {
-    traced = history.trace_all(album.pictures, saved.with_records_joined(album.pictures))
+    traced = tracing.trace_all(album.pictures, saved.with_records_joined(album.pictures))
     every pair in resolve(operands, traced, agenda.left_by(saved, traced)) {
       ends_together(pair, result.goals)
     }
@@ -61,7 +62,7 @@ pub fn make(album: Album, saved: Journal, request: Request, discards_edits: Bool
 
   refuse_any(album.problems)
   joined = saved.with_records_joined(album.pictures)
-  histories = history.trace_all(album.pictures, joined)
+  histories = tracing.trace_all(album.pictures, joined)
   earlier = agenda.left_by(saved, histories)
 
   found: List<Found> = if request is :apply(operands) {

@@ -4,10 +4,11 @@ import ./album { Album, Picture }
 import ./goal { Goal }
 import ./history { History }
 import ./journal { Journal }
+import ./tracing
 
 pub fn status(album: Album, journal: Journal) -> List<Text> {
   var lines = List<Text>()
-  histories = history.trace_all(album.pictures, journal)
+  histories = tracing.trace_all(album.pictures, journal)
   earlier = agenda.left_by(journal, histories)
   for camera, taken in histories.group_by(each => each.listed_camera()) {
     in_order = taken.sorted_by(each => each.original.instant())
