@@ -23,7 +23,7 @@ data Source {
   file_name: Text,
   camera: Text,
   original: Stamp,
-  given: List<Stamp>,
+  written: List<Stamp>,
   digests: List<Digest>,
   is_being_undone: Bool,
 }
@@ -91,7 +91,7 @@ fn sources_in(found: Album, saved: Journal) -> List<Source> {
       file_name: names.file_name(picture.name),
       camera: each.own_camera,
       original: each.original,
-      given: (each.record?.written else [])
+      written: (each.record?.written else [])
         + picture.sidecars.filter_map(sidecar => sidecar.contents.note?.corrected),
       digests: each.record?.digests() else [],
       is_being_undone: each.record is some(record) and saved.is_undoing(record),
@@ -112,7 +112,7 @@ fn sources_in(found: Album, saved: Journal) -> List<Source> {
       file_name: names.file_name(name),
       camera: record.own_camera,
       original: record.original,
-      given: record.written,
+      written: record.written,
       digests: record.digests(),
       is_being_undone: saved.is_undoing(record),
     })
@@ -122,7 +122,7 @@ fn sources_in(found: Album, saved: Journal) -> List<Source> {
 }
 
 fn Source.has_shown(self, time: Stamp) -> Bool {
-  @original.shows_same_second(time) or @given.any(each => each.shows_same_second(time))
+  @original.shows_same_second(time) or @written.any(each => each.shows_same_second(time))
 }
 
 // `holders` has the pictures that the image was recorded in.

@@ -6,7 +6,8 @@ import ./album { File }
 import ./camera_names
 import ./digest { Digest }
 import ./history { History }
-import ./journal { Journal, PartedImage, Record }
+import ./image_records
+import ./journal { Journal, ImageRecord, Record }
 import ./names
 import ./parted
 
@@ -33,14 +34,14 @@ type Fit = in_place | moved | renamed | moved_and_touched | renamed_and_touched 
 // The entry that each file gets, and the picture that each missing image was found in.
 data Pairing { sources: Map<Place, Place> = Map(), found: Map<Place, Int> = Map() }
 
-pub fn find(histories: [History], journal: Journal, awaited: parted.Index) -> Changes {
+pub fn find(histories: [History], journal: Journal, awaited: image_records.Index) -> Changes {
   if journal.pictures.is_empty() { return Changes {} }
   var changes = follow_images(histories, journal, awaited)
   changes.follow_sidecars(histories, journal)
   changes
 }
 
-fn follow_images(histories: [History], journal: Journal, awaited: parted.Index) -> Changes {
+fn follow_images(histories: [History], journal: Journal, awaited: image_records.Index) -> Changes {
   seekers = seekers_among(histories, awaited)
   if seekers.is_empty() { return Changes {} }
 
@@ -72,7 +73,7 @@ fn Changes.follow_sidecars(edit self, histories: [History], journal: Journal) {
       suffix = each.picture.suffix_of(file)
       if names.is_sidecar(suffix)
           and not each.picture.has_made_sidecar(file.path)
-          and giver.gave(file.stat.modified)
+          and giver.gave_exact_file_time(file.stat.modified)
           and giver.files.get(suffix) is some(entry) {
         _ = record.files.get_or_insert(suffix, entry)
       }
@@ -80,12 +81,12 @@ fn Changes.follow_sidecars(edit self, histories: [History], journal: Journal) {
   }
 }
 
-fn seekers_among(histories: [History], awaited: parted.Index) -> List<Seeker> {
+fn seekers_among(histories: [History], awaited: image_records.Index) -> List<Seeker> {
   var seekers = List<Seeker>()
   for at, each in histories {
     for file in each.picture.files {
       if each.has_record_of(file) or not file.is_image() { continue }
-      missed = awaited.find(file, each)
+      missed = parted.find(awaited, file, each)
       if missed?.path == file.path { continue }
       place = Place { at, suffix: each.picture.suffix_of(file) }
       seekers.push(Seeker { place, file, is_awaited: missed is not none })
@@ -117,18 +118,18 @@ fn Holder.lacks(self, suffix: Str, histories: [History]) -> Bool {
 
 fn pair_images(seekers: [Seeker], holders: [Holder], histories: [History]) -> Pairing {
   digests = Set.of(seekers.filter_map(seeker => seeker.file.digest))
-  var entries = List<Entry>(), images = List<PartedImage>()
+  var entries = List<Entry>(), images = List<ImageRecord>()
   for at, holder in holders {
     for suffix, file in holder.record.files {
       if not names.is_image(suffix) or file.is_elsewhere { continue }
       is_missing = holder.lacks(suffix, histories)
       if not is_missing and not file.digests.any(digest => digests.has(digest)) { continue }
       entries.push(Entry { place: Place { at, suffix }, is_missing })
-      images.push(parted.image_at(holder.name + suffix, file, holder.record))
+      images.push(image_records.of(holder.name + suffix, file, holder.record))
     }
   }
 
-  index = parted.Index.new(images)
+  index = image_records.Index.new(images)
   var pairing = Pairing {}
   for fit in Fit.all {
     for seeker in seekers {
@@ -147,16 +148,18 @@ fn pair_images(seekers: [Seeker], holders: [Holder], histories: [History]) -> Pa
   pairing
 }
 
-fn Seeker.fits(self, fit: Fit, image: PartedImage, taker: History) -> Bool {
+fn Seeker.fits(self, fit: Fit, image: ImageRecord, taker: History) -> Bool {
   picture = taker.picture
-  is_given = parted.was_given(image, @file.stat.modified)
+  has_given_file_time = image.gave_rounded_file_time(@file.stat.modified)
 
   // A picture with an uncorrected sidecar of its own is otherwise just a duplicate.
-  if not picture.sidecars.is_empty() and not taker.was_corrected() and not is_given { return false }
+  if not picture.sidecars.is_empty() and not taker.was_corrected() and not has_given_file_time {
+    return false
+  }
 
-  is_unchanged = parted.is_unchanged(image, @file, taker)
+  is_unchanged = image_records.is_unchanged(image, @file, taker)
   is_only = not image.file.has_duplicate
-  has_time = is_given or (is_only and @file.stat.modified == image.file.modified)
+  has_time = has_given_file_time or (is_only and @file.stat.modified == image.file.modified)
   has_file_name = names.file_name(@file.path) == names.file_name(image.path)
   match fit {
     :in_place => is_unchanged and @file.path == image.path
@@ -164,8 +167,8 @@ fn Seeker.fits(self, fit: Fit, image: PartedImage, taker: History) -> Bool {
     :renamed => is_unchanged and has_time
     :moved_and_touched => is_unchanged and is_only and has_file_name
     :renamed_and_touched => is_unchanged and is_only
-    :edited => @file.path == image.path and parted.has_exif_of(image, taker)
-    :copied => is_unchanged and is_given and not @is_awaited
+    :edited => @file.path == image.path and image_records.has_exif_of(image, taker)
+    :copied => is_unchanged and has_given_file_time and not @is_awaited
   }
 }
 

@@ -2,7 +2,7 @@
 import ./album { File, Picture, SidecarFile }
 import ./foreign { SecondCamera }
 import ./handover { Taken }
-import ./journal { OriginalFile, PartedImage, Record }
+import ./journal { OriginalFile, ImageRecord, Record }
 import ./parted
 import ./stamp { Stamp }
 import ./names
@@ -14,7 +14,7 @@ pub data History {
   recorded_as: Text?,  // its name in the journal, which differs if it was moved or copied
 
   // Its images that missed an undo and are back, by their suffixes. None of them is in `record`.
-  returned: Map<Text, PartedImage> = Map(),
+  returned: Map<Text, ImageRecord> = Map(),
   taken: List<Taken> = [],  // its images that came from the records of pictures that have gone
 
   // Its two kinds of foreign image, which foreign.stet describes. The misfiled ones are left out of
@@ -78,7 +78,8 @@ pub fn History.has_record_of(self, file: File) -> Bool {
 pub fn History.has_time_to_restore(self) -> Bool {
   @returned.any((_, image) => not image.lacks_times)
     or (@record is some(record) and not record.lacks_times and @picture.files.any(file => {
-      record.gave(file.stat.modified) or @original_file(file).modified != file.stat.modified
+      record.gave_exact_file_time(file.stat.modified)
+        or @original_file(file).modified != file.stat.modified
     }))
 }
 
@@ -140,7 +141,8 @@ pub fn History.lacks_times(self) -> Bool {
     suffix = @picture.suffix_of(file)
     not record.files.has(suffix)
       and not @returned.has(suffix)
-      and (record.gave(file.stat.modified) or note?.corrected.file_time() == file.stat.modified)
+      and (record.gave_exact_file_time(file.stat.modified)
+        or note?.corrected.file_time() == file.stat.modified)
   })
 }
 

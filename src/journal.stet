@@ -14,7 +14,7 @@ pub data Journal {
   // being undone.
   unfinished: Set<Text> = Set(),
   pictures: Map<Text, Record> = Map(),  // by name
-  parted: List<PartedImage> = [],
+  parted: List<ImageRecord> = [],  // the images that were missing when their pictures were undone
 }
 
 pub Journal is Json { is_saved = true }
@@ -78,9 +78,9 @@ pub data OriginalFile {
 
 pub OriginalFile is Json { omits_defaults = true }
 
-// An image that was missing when its picture was undone. The last four are from that picture's
-// record.
-pub data PartedImage {
+// What the journal knows of one image, in a form that can stand apart from its picture's record.
+// The last four are copied from there.
+pub data ImageRecord {
   path: Text,
   file: OriginalFile,
   camera: Text,
@@ -167,7 +167,7 @@ fn Record.follows(self, earlier: Record) -> Bool {
         and earlier.files.get(suffix) is some(was)
         and was.size == file.size
         and was.modified != file.modified
-        and earlier.gave(file.modified)
+        and earlier.gave_exact_file_time(file.modified)
     })
 }
 
@@ -205,12 +205,32 @@ pub fn Record.has_shown(self, shown: Stamp) -> Bool {
   @times().any(time => time.shows_same_second(shown))
 }
 
-pub fn Record.was_given(self, shown: Stamp) -> Bool {
+// Whether a correction gave the picture a capture time in this second.
+pub fn Record.gave_capture_time(self, shown: Stamp) -> Bool {
   @written.any(time => time.shows_same_second(shown))
 }
 
-pub fn Record.gave(self, modified: FileTime) -> Bool {
+// Whether a correction gave its files this very modification time.
+pub fn Record.gave_exact_file_time(self, modified: FileTime) -> Bool {
   @written.any(time => time.file_time() == modified)
+}
+
+// The same, but allowing for a disk that rounds it.
+pub fn Record.gave_rounded_file_time(self, modified: FileTime) -> Bool {
+  any_rounds_to(@written, modified)
+}
+
+pub fn ImageRecord.gave_rounded_file_time(self, modified: FileTime) -> Bool {
+  any_rounds_to(@written, modified)
+}
+
+fn any_rounds_to(written: [Stamp], modified: FileTime) -> Bool {
+  written.any(time => stamp.could_be_stored_as(time.file_time(), modified))
+}
+
+// Whether a file's modification time is the one that's recorded for it, or one that it was given.
+pub fn Record.explains(self, suffix: Str, modified: FileTime) -> Bool {
+  @files.get(suffix)?.modified == modified or @gave_rounded_file_time(modified)
 }
 
 // A record, brought up to date with what has happened to its picture's files.
@@ -260,12 +280,6 @@ pub fn Journal.is_restoring_times(self) -> Bool {
 
 // The name that the journal has its camera's correction under.
 pub fn Record.listed_camera(self) -> Str { @counted_as else @own_camera }
-
-// Whether a file's modification time is the one that's recorded for it, or one that it was given.
-pub fn Record.explains(self, suffix: Str, modified: FileTime) -> Bool {
-  @files.get(suffix)?.modified == modified
-    or @written.any(time => stamp.could_be_stored_as(time.file_time(), modified))
-}
 
 // The record with its files under the suffixes that they have now, since a rename may turn .CR3
 // into .cr3, .JPG into .jpeg, or .xmp into .cr3.xmp.

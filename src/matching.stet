@@ -26,9 +26,10 @@ data Likeness {
   has_file_name: Bool,
   has_camera: Bool,
   has_note: Bool,
-  has_given_time: Bool,  // one of its files has a time that it was given, as any disk may round it
-  has_rare_size: Bool,   // it shares an image whose size is that of no other shot's
-  has_two_sizes: Bool,   // it shares more than one image
+  // one of its files has a time that it was given, as any disk may round it
+  has_given_file_time: Bool,
+  has_rare_size: Bool,  // it shares an image whose size is that of no other shot's
+  has_two_sizes: Bool,  // it shares more than one image
 }
 
 Likeness is Ordered
@@ -143,7 +144,9 @@ fn has_fresh_sidecar(picture: Picture, record: Record) -> Bool {
   picture.note() is none
     and picture.shown().shows_same_second(record.original)
     and not record.written.has(picture.shown())
-    and picture.files.any(file => record.has_contents_of(file) and record.gave(file.stat.modified))
+    and picture.files.any(
+      file => record.has_contents_of(file) and record.gave_exact_file_time(file.stat.modified)
+    )
 }
 
 // The record that each picture with a dated sidecar is most like, if it can have one.
@@ -320,7 +323,7 @@ spec fn looks_copied(picture: Picture, name: Str, record: Record) -> Bool {
 spec fn is_telling(likeness: Likeness) -> Bool {
   likeness.shares_digest
     or likeness.has_file_name
-    or likeness.has_given_time
+    or likeness.has_given_file_time
     or likeness.has_two_sizes
 }
 
@@ -512,7 +515,7 @@ fn compare(picture: Picture, name: Str, record: Record, index: Index) -> Likenes
       },
     has_modified_time: files.any(file => {
       record.files.get(picture.suffix_of(file))?.modified == file.stat.modified
-        or record.gave(file.stat.modified)
+        or record.gave_exact_file_time(file.stat.modified)
     }),
     is_current,
     has_exact_time: record.times().has(note?.corrected else picture.shown()),
@@ -520,9 +523,7 @@ fn compare(picture: Picture, name: Str, record: Record, index: Index) -> Likenes
     has_file_name: names.file_name(name) == names.file_name(picture.name),
     has_camera: record.own_camera == picture.stated_camera,
     has_note: note is not none,
-    has_given_time: files.any(file => {
-      record.written.any(time => stamp.could_be_stored_as(time.file_time(), file.stat.modified))
-    }),
+    has_given_file_time: files.any(file => record.gave_rounded_file_time(file.stat.modified)),
     has_rare_size: shared_sizes.any(size => not index.common_sizes.has(size)),
     has_two_sizes: shared_sizes.size > 1,
   }
@@ -541,7 +542,7 @@ fn Likeness.is_unchanged(self) -> Bool {
 fn Likeness.has_sign_of_move(self) -> Bool {
   @shares_digest
     or @has_modified_time
-    or @has_given_time
+    or @has_given_file_time
     or @has_two_sizes
     or (@has_rare_size and (@has_exact_time or @has_name))
 }
@@ -549,10 +550,11 @@ fn Likeness.has_sign_of_move(self) -> Bool {
 // A copy needs more than a move does. A new picture that's taken for one loses its own time for
 // good, and it can have a sign or two by chance.
 fn Likeness.has_signs_of_copy(self) -> Bool {
-  signs = [@has_file_name, @has_exact_time, @has_given_time, @has_rare_size, @has_two_sizes]
+  signs = [@has_file_name, @has_exact_time, @has_given_file_time, @has_rare_size, @has_two_sizes]
   signs.count(sign => sign) >= 3
     or (@has_two_sizes and @has_rare_size)
-    or (@has_name and @has_given_time)  // It's still in its place, and its copy got the record.
+    // It's still in its place, and its copy got the record.
+    or (@has_name and @has_given_file_time)
 }
 
 // Whether a picture is a copy of the one that has the record, and not a different picture.
@@ -566,7 +568,7 @@ fn is_copy(picture: Picture, record: Record, likeness: Likeness) -> Bool {
       or (likeness.has_exact_time and (likeness.has_name or likeness.has_same_images))
   }
 
-  if likeness.shares_digest and record.was_given(picture.shown()) { return true }
+  if likeness.shares_digest and record.gave_capture_time(picture.shown()) { return true }
 
   // One that shows the original time loses nothing by starting afresh.
   if not likeness.has_second or picture.shown().shows_same_second(record.original) { return false }

@@ -1,5 +1,6 @@
 // Images that are missing from their pictures during an undo.
 import file_details
+import system { FileTime }
 import server/scenarios { CommandResult, main_host, remove_file, run_command, write_file }
 import ./trip {
   errors, fix_picture_1, move_path, snapshot, succeed, with_r6, with_tool, write_sidecar,

@@ -4,7 +4,8 @@ import ./camera_names
 import ./foreign
 import ./handover
 import ./history { History, starts_from_exif, starts_from_original }
-import ./journal { Journal, PartedImage, Record }
+import ./image_records
+import ./journal { Journal, ImageRecord, Record }
 import ./matching
 import ./parted
 
@@ -19,7 +20,7 @@ pub fn trace_all(pictures: [Picture], journal: Journal) -> List<History> {
   var histories = trace_sidecars(pictures, journal)
 
   // Only once every record is placed is it known which images are missing from one.
-  awaited = parted.Index.new(journal.parted)
+  awaited = image_records.Index.new(journal.parted)
   var handovers = handover.find(histories, journal, awaited)
   for at, edit history in histories {
     receive_images(edit history, at, edit handovers, journal)
@@ -28,7 +29,7 @@ pub fn trace_all(pictures: [Picture], journal: Journal) -> List<History> {
     camera_names.keep_recorded(edit history)
 
     // An image only counts as back if it's still in no record, and is judged by that camera.
-    history.returned = awaited.returned_to(history)
+    history.returned = parted.returned_to(awaited, history)
   }
 
   // A serial number may be only in a name that some picture has just got back, so this comes last.
@@ -117,7 +118,7 @@ pub fn is_in_force(below: Journal, folder: Str, pictures: [Picture]) -> Bool {
   prefix = "{folder}/"
   records = Map.of_pairs(below.pictures.map((name, record) => (prefix + name, record)))
   inside = pictures.filter(picture => picture.name.starts_with(prefix))
-  images = below.parted.map(image => PartedImage { ..image, path: prefix + image.path })
+  images = below.parted.map(image => ImageRecord { ..image, path: prefix + image.path })
   trace_all(inside, Journal { pictures: records, parted: images }).any(each => {
     each.has_time_to_restore()
       or (each.record is some(record)
