@@ -4,8 +4,8 @@
 //   takes a record or a note to tell. It stops a correction, an undo and a pair.
 // - A second camera's image has another time and camera than the picture's other files, which needs
 //   no correction to tell. It stops a correction and a pair, but not an undo.
-import system { FileTime }
 import ./album { File, Picture }
+import ./by_size
 import ./digest { Digest }
 import ./history
 import ./journal { Journal, OriginalFile, Record }
@@ -13,8 +13,8 @@ import ./names
 import ./naming
 import ./stamp { Stamp }
 
-// What a corrected image is known by. An earlier release's record has no digests.
-type Mark = contents(Digest) | size_and_time(Int, FileTime)
+// What a corrected image is known by.
+type Mark = contents(Digest) | stand_in(by_size.Mark)
 
 // A picture that the journal has an image in.
 data Home {
@@ -70,25 +70,19 @@ fn record_named(name: Text?, journal: Journal) -> read Record? { journal.picture
 // Whether the image is as the picture's correction left it.
 fn was_there(file: File, picture: Picture, record: read Record?) -> Bool {
   saved = record else return picture.note()?.corrected.file_time() == file.stat.modified
-  if saved.has_contents_of(file) { return true }
-
-  suffix = picture.suffix_of(file)
-  saved.files.get(suffix) is some(recorded)
-    and (recorded.digests.is_empty() or file.digest is none)
-    and recorded.size == file.stat.size
-    and saved.explains(suffix, file.stat.modified)
+  saved.has_contents_of(file) or by_size.is_as_left(file, picture.suffix_of(file), saved)
 }
 
 // The surest comes first. Failed copies leave empty files, which are all alike.
 fn marks_of(file: File) -> List<Mark> {
   if file.stat.size == 0 { return [] }
-  mark = Mark.size_and_time(file.stat.size, file.stat.modified)
+  mark = Mark.stand_in(by_size.mark_of(file))
   if file.digest is some(digest) { [:contents(digest), mark] } else { [mark] }
 }
 
 fn recorded_marks(file: OriginalFile, written: [Stamp]) -> List<Mark> {
-  if not file.digests.is_empty() { return file.digests.map(digest => Mark.contents(digest)) }
-  written.map(time => Mark.size_and_time(file.size, time.file_time()))
+  file.digests.map(digest => Mark.contents(digest))
+    + by_size.recorded_marks(file, written).map(mark => Mark.stand_in(mark))
 }
 
 fn homes_of(wanted: Set<Mark>, here: Set<Text>, journal: Journal) -> Homes {

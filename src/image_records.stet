@@ -1,10 +1,10 @@
 // Compares one file with the records of single images, wherever its picture's record is.
 import ./album { File }
+import ./by_size
 import ./camera_names
 import ./digest { Digest }
 import ./history { History }
 import ./journal { ImageRecord, OriginalFile, Record }
-import ./names
 import ./stamp { Stamp }
 
 pub fn of(path: Str, file: OriginalFile, record: Record) -> ImageRecord {
@@ -22,19 +22,14 @@ pub type Index {
   pub readonly images: [ImageRecord],
   by_path: Map<Text, List<Int>> = Map(),
   by_digest: Map<Digest, List<Int>> = Map(),
-  by_second: Map<Int, List<Int>> = Map(),  // an earlier release's, by their original times
+  by_second: Map<Int, List<Int>>,  // only those with no digests
 }
 
 pub fn Index.new(images: [ImageRecord]) -> Index {
-  var index = Index { images }
+  var index = Index { images, by_second: by_size.positions_by_second(images) }
   for at, image in images {
     index.by_path.get_or_insert(image.path, []).push(at)
-    digests = image.file.digests
-    if digests.is_empty() {
-      index.by_second.get_or_insert(image.original.second(), []).push(at)
-    }
-
-    for digest in digests { index.by_digest.get_or_insert(digest, []).push(at) }
+    for digest in image.file.digests { index.by_digest.get_or_insert(digest, []).push(at) }
   }
 
   index
@@ -58,11 +53,6 @@ pub fn has_exif_of(image: ImageRecord, history: History) -> Bool {
     and camera_names.history_fits(history, image.camera)
 }
 
-// With no digest to go by, it takes the Exif data, the size and one more sign.
 pub fn is_unchanged(image: ImageRecord, file: File, history: History) -> Bool {
-  if not image.file.digests.is_empty() { return image.file.has_contents_of(file) }
-  has_exif_of(image, history)
-    and image.file.size == file.stat.size
-    and (names.file_name(file.path) == names.file_name(image.path)
-      or image.gave_rounded_file_time(file.stat.modified))
+  image.file.has_contents_of(file) or by_size.is_unchanged(image, file, history)
 }

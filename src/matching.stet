@@ -1,18 +1,19 @@
 // Finds each picture's record in the journal, wherever the picture is now.
 //
-// No one thing tells. Cameras reuse names, two cards may have pictures of the same second, editors
-// rewrite images and drop notes, and older journals know images only by size. So each record goes
+// No one thing tells. Cameras reuse names, two cards may have pictures of the same second, and
+// editors rewrite images and drop notes. So each record goes
 // to the picture that's most like it, and only a copy gets one that's taken.
-import ./album { Images, Picture }
+import ./album { File, Picture }
+import ./by_size
 import ./camera_names
 import ./digest { Digest }
 import ./journal { Record }
 import ./names
-import ./stamp { Stamp }
+import ./stamp
 
 // What a picture has in common with a record. These compare field by field, so the weightiest
 // comes first.
-data Likeness {
+pub data Likeness {
   has_second: Bool,  // the original in its note, or else the time that it shows, is the record's
   shares_image: Bool,
   shares_digest: Bool,
@@ -33,6 +34,18 @@ data Likeness {
 }
 
 Likeness is Ordered
+
+// Which of a picture's images are a record's.
+pub data SharedImages {
+  has_any: Bool,
+  has_all: Bool,  // neither has an image that the other lacks
+  has_digest: Bool = false,
+  possible_files: List<File>,  // all of the picture's but the images that are known to differ
+
+  // Only by_size.stet sets these.
+  has_rare_size: Bool = false,
+  has_two_sizes: Bool = false,
+}
 
 data Candidate { name: Text, likeness: Likeness }
 
@@ -92,9 +105,8 @@ fn may_have_traded(
 }
 
 data Index {
-  // The names of the records, by a second that they've shown and the size of one of their images,
-  // if they have no digests. With no size, it's all that have shown that second.
-  names: Map<(Int, Int?), List<Text>> = Map(),
+  // The names of the records, by a second that they've shown.
+  by_second: Map<Int, List<Text>> = Map(),
 
   // The same, by a second that they've shown and their file name.
   namesakes: Map<(Int, Text), List<Text>> = Map(),
@@ -102,8 +114,7 @@ data Index {
   // The same, by a second that they've shown and the digest of one of their images.
   by_digest: Map<(Int, Digest), List<Text>> = Map(),
 
-  // The sizes that images of different original times have, as some cameras' raw files all do.
-  common_sizes: Set<Int> = Set(),
+  sizes: by_size.Index,
 }
 
 // Returns the name of each picture's record, in the same order as `pictures`.
@@ -328,24 +339,12 @@ spec fn is_telling(likeness: Likeness) -> Bool {
 }
 
 fn index_of(records: Map<Text, Record>) -> Index {
-  var index = Index {}, original_by_size = Map<Int, Stamp>()
+  var index = Index { sizes: by_size.Index.new(records) }
   for name, record in records {
-    images = record.images()
-    for (_, size) in images {
-      first = original_by_size.get_or_insert(size, record.original)
-      if first != record.original { index.common_sizes.add(size) }
-    }
-
     digests = record.digests()
     for time in record.times() {
-      index.names.get_or_insert((time.second(), none), []).push(name)
+      index.by_second.get_or_insert(time.second(), []).push(name)
       index.namesakes.get_or_insert((time.second(), names.file_name(name)), []).push(name)
-      for (_, size) in images {
-        if digests.is_empty() {
-          index.names.get_or_insert((time.second(), size), []).push(name)
-        }
-      }
-
       for digest in digests {
         index.by_digest.get_or_insert((time.second(), digest), []).push(name)
       }
@@ -406,25 +405,21 @@ fn candidates(
 
   if possible.any(each => each.likeness.is_unchanged() and each.can_win(owners)) { return possible }
 
-  var others = Set<Text>()
-  for (_, size) in picture.images() {
-    if index.names.get((second, size)) is some(sharing) { others.extend(sharing) }
-  }
-
+  var others = index.sizes.suspects(picture, second)
   for digest in picture.digests() {
     if index.by_digest.get((second, digest)) is some(sharing) { others.extend(sharing) }
   }
 
   // A picture may have no images, and a note can find its record though they were all edited.
-  needs_no_size = picture.images().is_empty() or picture.note() is not none
-  if others.is_empty() and needs_no_size and index.names.get((second, none)) is some(all) {
+  needs_no_image = picture.images().is_empty() or picture.note() is not none
+  if others.is_empty() and needs_no_image and index.by_second.get(second) is some(all) {
     others.extend(all)
   }
 
   // Its images may all have come from another part of the same shot.
   if picture.note() is not none
       and picture.digests().any(digest => index.by_digest.has((second, digest)))
-      and index.names.get((second, none)) is some(burst)
+      and index.by_second.get(second) is some(burst)
       and burst.size <= longest_burst {
     others.extend(burst)
   }
@@ -462,7 +457,8 @@ fn candidate(picture: Picture, name: Str, records: Map<Text, Record>, index: Ind
   // Once an editor has dropped a camera's name, the Exif data may give it in other words.
   if not names_camera and not likeness.shares_image and note is none { return none }
 
-  has_its_image = likeness.shares_image and (note is not none or likeness.has_sign_of_move())
+  has_its_image = likeness.shares_digest
+    or (likeness.shares_image and (note is not none or by_size.shows_move(likeness)))
   could_be = if likeness.has_name {
     // Cameras reuse names, so the name isn't enough.
     likeness.has_second or has_its_image
@@ -483,37 +479,26 @@ fn compare(picture: Picture, name: Str, record: Record, index: Index) -> Likenes
   claim if result.shares_image and picture.note() is none { has_image_of(picture, record) }
   claim if is_telling(result) { looks_copied(picture, name, record) }
 
-  (images, recorded_images) = (picture.images(), record.images())
-  unchanged = picture.files.filter(file => record.has_contents_of(file))
-  prove if not unchanged.is_empty() { has_digests(record) and has_unchanged_image(picture, record) }
+  shared = if by_size.stands_in(picture, record) {
+    index.sizes.shared_images(picture, record)
+  } else {
+    shared_images(picture, record)
+  }
+
   prove record.has_digests() == has_digests(record)
 
-  // With digests, an image that differs is no sign. Sizes stand in for them in an earlier release's
-  // record, and for a picture whose note has spared its images from being read.
   note = picture.note()
-  goes_by_size = not record.has_digests() or (note is not none and picture.digests().is_empty())
-  shared: Images = if goes_by_size { images.intersection(recorded_images) } else { Set() }
-  shared_sizes = shared.map(((_, size)) => size)
-  files = picture.files.filter(file => {
-    goes_by_size or record.has_contents_of(file) or not names.is_image(file.path)
-  })
-
   is_current =
     record.latest.is_empty() or record.latest.any(time => time.shows_same_second(picture.shown()))
   Likeness {
     has_second: record.has_shown(note?.original else picture.shown()),
-    shares_image: not unchanged.is_empty() or not shared_sizes.is_empty(),
-    shares_digest: not unchanged.is_empty(),
-    is_intact: not unchanged.is_empty() and is_current,
+    shares_image: shared.has_any,
+    shares_digest: shared.has_digest,
+    is_intact: shared.has_digest and is_current,
     has_its_sidecar: picture.sidecars.any(each => each.contents.origin is :own | :gained)
       == record.has_sidecar(),
-    has_same_images: not record.has_handed_over()
-      and if goes_by_size {
-        images == recorded_images
-      } else {
-        unchanged.size == images.size and unchanged.size == recorded_images.size
-      },
-    has_modified_time: files.any(file => {
+    has_same_images: not record.has_handed_over() and shared.has_all,
+    has_modified_time: shared.possible_files.any(file => {
       record.files.get(picture.suffix_of(file))?.modified == file.stat.modified
         or record.gave_exact_file_time(file.stat.modified)
     }),
@@ -523,9 +508,26 @@ fn compare(picture: Picture, name: Str, record: Record, index: Index) -> Likenes
     has_file_name: names.file_name(name) == names.file_name(picture.name),
     has_camera: record.own_camera == picture.stated_camera,
     has_note: note is not none,
-    has_given_file_time: files.any(file => record.gave_rounded_file_time(file.stat.modified)),
-    has_rare_size: shared_sizes.any(size => not index.common_sizes.has(size)),
-    has_two_sizes: shared_sizes.size > 1,
+    has_given_file_time: shared.possible_files.any(
+      file => record.gave_rounded_file_time(file.stat.modified)
+    ),
+    has_rare_size: shared.has_rare_size,
+    has_two_sizes: shared.has_two_sizes,
+  }
+}
+
+// An image is the record's just if it has one of the record's digests.
+fn shared_images(picture: Picture, record: Record) -> SharedImages {
+  unchanged = picture.files.filter(file => record.has_contents_of(file))
+  prove if not unchanged.is_empty() { has_digests(record) and has_unchanged_image(picture, record) }
+
+  SharedImages {
+    has_any: not unchanged.is_empty(),
+    has_all: unchanged.size == picture.images().size and unchanged.size == record.images().size,
+    has_digest: not unchanged.is_empty(),
+    possible_files: picture.files.filter(
+      file => record.has_contents_of(file) or not names.is_image(file.path)
+    ),
   }
 }
 
@@ -538,32 +540,12 @@ fn Likeness.is_unchanged(self) -> Bool {
     and @has_exact_time
 }
 
-// Some raw files are all one size, so without a note it takes more than that to know an image.
-fn Likeness.has_sign_of_move(self) -> Bool {
-  @shares_digest
-    or @has_modified_time
-    or @has_given_file_time
-    or @has_two_sizes
-    or (@has_rare_size and (@has_exact_time or @has_name))
-}
-
-// A copy needs more than a move does. A new picture that's taken for one loses its own time for
-// good, and it can have a sign or two by chance.
-fn Likeness.has_signs_of_copy(self) -> Bool {
-  signs = [@has_file_name, @has_exact_time, @has_given_file_time, @has_rare_size, @has_two_sizes]
-  signs.count(sign => sign) >= 3
-    or (@has_two_sizes and @has_rare_size)
-    // It's still in its place, and its copy got the record.
-    or (@has_name and @has_given_file_time)
-}
-
 // Whether a picture is a copy of the one that has the record, and not a different picture.
 fn is_copy(picture: Picture, record: Record, likeness: Likeness) -> Bool {
   claim if result { picture.note() is not none or is_telling(likeness) }
 
-  is_same_shot = likeness.has_camera and likeness.shares_image
   if picture.note() is not none {
-    return is_same_shot
+    return (likeness.has_camera and likeness.shares_image)
       or likeness.shares_digest
       or (likeness.has_exact_time and (likeness.has_name or likeness.has_same_images))
   }
@@ -574,5 +556,5 @@ fn is_copy(picture: Picture, record: Record, likeness: Likeness) -> Bool {
   if not likeness.has_second or picture.shown().shows_same_second(record.original) { return false }
 
   if picture.images().is_empty() { return likeness.has_same_images and likeness.has_file_name }
-  (is_same_shot or likeness.has_same_images) and likeness.has_signs_of_copy()
+  by_size.shows_copy(likeness)
 }

@@ -3,6 +3,7 @@
 // They're kept apart from the pictures' records, since their pictures count as never corrected, and
 // may be edited, moved or corrected afresh before they're back.
 import ./album { File, Picture }
+import ./by_size
 import ./camera_names
 import ./history { History }
 import ./image_records { Index }
@@ -45,7 +46,7 @@ fn is_back_as(image: ImageRecord, file: File, history: History) -> Bool {
       and camera_names.history_fits(history, image.camera))
   signs = [
     file.path == image.path,
-    has_digest or (image.file.digests.is_empty() and image.file.size == file.stat.size),
+    has_digest or by_size.may_have_contents(image, file),
     image.gave_rounded_file_time(file.stat.modified),
   ]
 
