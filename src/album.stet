@@ -45,13 +45,21 @@ pub data Group {
   exif: Map<Text, Exif> = Map(),  // by the image's path
 }
 
-pub data Album {
-  pictures: List<Picture> = [],
-  groups: List<Group> = [],  // until they're settled
-  undated: List<Text> = [],  // the images and sidecars of pictures that have no capture time
-  exports: Map<Text, Text> = Map(),  // the picture that each seems to be from, by its path
+// A folder's files, as far as the sidecars can sort them. undated.settle makes an Album of it.
+pub data Scan {
+  pictures: List<Picture> = [],  // those with a dated sidecar
+  groups: List<Group> = [],      // the other files
   folders: Set<Text> = Set(),
   problems: List<Problem> = [],
+}
+
+// All of a folder's pictures, and the files that are left alone.
+pub data Album {
+  pictures: List<Picture> = [],
+  undated: List<Text> = [],  // the images and sidecars of pictures that have no capture time
+  exports: Map<Text, Text> = Map(),  // the picture that each seems to be from, by its path
+  folders: Set<Text>,
+  problems: List<Problem>,
 }
 
 pub fn Picture.shown(self) -> Stamp {
@@ -121,7 +129,7 @@ pub fn Picture.namings(self) -> List<Naming> {
 
 // `sidecars` has what was read from those of the files that hold a capture time, and `undated` has
 // the cameras in the other sidecars.
-pub fn gather(files: [File], sidecars: [SidecarFile], undated: Map<Text, Naming> = Map()) -> Album {
+pub fn gather(files: [File], sidecars: [SidecarFile], undated: Map<Text, Naming> = Map()) -> Scan {
   described = described_files(files, sidecars)
   var files_by_name = Map<Text, List<File>>(), sidecars_by_name = Map<Text, List<SidecarFile>>()
   for file in files {
@@ -132,17 +140,17 @@ pub fn gather(files: [File], sidecars: [SidecarFile], undated: Map<Text, Naming>
     sidecars_by_name.get_or_insert(picture_of(each.path, described), []).push(each)
   }
 
-  var album = Album {}
+  var scan = Scan {}
   for name, group in files_by_name {
     cameras = group.filter_map(file => undated.get(file.path))
     if sidecars_by_name.get(name) is some(dated) {
-      album.add(name, group, dated, cameras)
+      scan.add(name, group, dated, cameras)
     } else {
-      album.groups.push(Group { name, files: group, cameras, position: album.pictures.size })
+      scan.groups.push(Group { name, files: group, cameras, position: scan.pictures.size })
     }
   }
 
-  album
+  scan
 }
 
 // The files that sidecars are named after, by the picture that such a sidecar's name alone gives.
@@ -169,7 +177,7 @@ fn picture_of(path: Str, described: Map<Text, Text>) -> Text {
   if described.get(name) is some(file) { picture_of(file, described) } else { name }
 }
 
-fn Album.add(edit self, name: Str, files: [File], sidecars: [SidecarFile], undated: [Naming]) {
+fn Scan.add(edit self, name: Str, files: [File], sidecars: [SidecarFile], undated: [Naming]) {
   var cameras = sidecars.map(each => each.contents.camera)
 
   // The camera mustn't change when a run is interrupted after only some have gained a time.

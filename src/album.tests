@@ -21,7 +21,7 @@ test "a video gets the time of the sidecar that's named after it" with scenarios
   })
 }
 
-fn album_of(paths: [Text]) -> Album {
+fn scan_of(paths: [Text]) -> Scan {
   stat = io.Stat { kind: :file, size: 1, modified: FileTime.from_seconds(0), device: 1, inode: 1 }
   contents = Sidecar { camera: Naming {}, shown: stamp_of("2026-07-14T09:00"), note: none }
   gather(
@@ -48,14 +48,14 @@ test "a sidecar that's named after a file is in its picture, whatever the extens
   var paths: List<Text> = [file, "{file}.xmp"]
   if has_raw { _ = paths.push_unique("day.1/IMG_1.CR3") }
 
-  [picture] = album_of(paths).pictures else panic("there's one sidecar")
+  [picture] = scan_of(paths).pictures else panic("there's one sidecar")
   expect picture.files.any(each => each.path == file)
   expect picture.files.all(each => picture.name + picture.suffix_of(each) == each.path)
 }
 
 test "a sidecar stays with the images that share its name, though another file has that name" {
   [picture] =
-    album_of(["beach.2", "beach.2.CR3", "beach.2.xmp"]).pictures else panic("there's one sidecar")
+    scan_of(["beach.2", "beach.2.CR3", "beach.2.xmp"]).pictures else panic("there's one sidecar")
   expect picture.files.map(file => file.path) == ["beach.2.CR3", "beach.2.xmp"]
 }
 

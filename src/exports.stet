@@ -1,6 +1,6 @@
 // Finds the images that an editor has exported from corrected pictures. Their Exif data already has
 // a corrected time, so a correction would shift them twice.
-import ./album { Album, File }
+import ./album { File, Scan }
 import ./camera_names
 import ./digest { Digest }
 import ./exif { Exif }
@@ -29,7 +29,7 @@ data Source {
 }
 
 // Returns them by their paths.
-pub fn find(found: Album, journal: Journal, is_undo: Bool) -> Map<Text, Export> {
+pub fn find(found: Scan, journal: Journal, is_undo: Bool) -> Map<Text, Export> {
   var exports = Map<Text, Export>()
   if not shows_given_second(found, journal) { return exports }
 
@@ -71,7 +71,7 @@ pub fn find(found: Album, journal: Journal, is_undo: Bool) -> Map<Text, Export> 
 }
 
 // This spares most commands the search.
-fn shows_given_second(found: Album, journal: Journal) -> Bool {
+fn shows_given_second(found: Scan, journal: Journal) -> Bool {
   shown = Set.of(
     found.groups.flat_map(group => group.exif.values().filter_map(image => image.time?.second()))
   )
@@ -81,7 +81,7 @@ fn shows_given_second(found: Album, journal: Journal) -> Bool {
     )
 }
 
-fn sources_in(found: Album, saved: Journal) -> List<Source> {
+fn sources_in(found: Scan, saved: Journal) -> List<Source> {
   var sources = List<Source>(), owned = Set<Text>()
   for each in tracing.trace_all(found.pictures, saved) {
     if not each.was_corrected() { continue }

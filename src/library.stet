@@ -1,21 +1,25 @@
 // All of the program's access to files.
+part loading
+
 import file_details
 import io
 import json
 import system { FileTime }
-import ./album { Album, File, Picture, SidecarFile }
+import ./album { Album, File, Picture, Scan, SidecarFile }
 import ./camera_names
 import ./digest { Digest }
 import ./exif { Exif }
 import ./goal { Goal }
 import ./journal { Journal }
+import ./matching
 import ./names { DraftPath, SidecarPath }
 import ./naming { Naming }
-import ./plan { Plan }
+import ./plan { Plan, Request }
 import ./problem { Problem, Refused }
 import ./sidecar { Sidecar }
 import ./stamp
 import ./tracing
+import ./undated
 
 // The folder of pictures, locked against other runs for as long as this value lives.
 pub type Library { folder: io.Folder, locks: List<io.Lock>, entries: List<io.Entry> }
@@ -40,105 +44,6 @@ fn open(take folder: io.Folder, is_shared: Bool) -> Library {
   })
 
   Library { folder, locks, entries }
-}
-
-// Without `reads_all_images`, it only reads those that may give a picture its time or its camera.
-pub fn Library.scan(self, reads_all_images: Bool = false) -> Album {
-  var files = List<File>(), sidecars = List<SidecarFile>(), problems = List<Problem>()
-  var undated = Map<Text, Naming>()
-  for entry in @entries {
-    if entry.stat.kind is :folder or names.is_ignored(entry.name) { continue }
-    files.push(File { path: entry.name, stat: entry.stat })
-    if entry.stat.kind is not :file { continue }
-
-    path = SidecarPath.of(entry.name) else continue
-    bytes = @folder.read(path)
-    {
-      if sidecar.read(bytes) is some(contents) {
-        sidecars.push(SidecarFile { path, contents })
-      } else {
-        undated[path] = sidecar.camera_in(bytes)
-      }
-    } catch damage {
-      problems.push(:damaged_sidecar(path, damage))
-    }
-  }
-
-  var found = album.gather(files, sidecars, undated)
-  found.problems.append(problems)
-  for edit picture in found.pictures {
-    if picture.naming.is_complete() and not reads_all_images { continue }
-    picture.exif = Frozen.of(@exif_by_path(picture.files))
-    camera_names.fill_in(edit picture, picture.exif.values())
-  }
-
-  for edit group in found.groups { group.exif = @exif_by_path(group.files) }
-
-  found.folders =
-    Set.of(@entries.filter(entry => entry.stat.kind is :folder).map(entry => entry.name))
-  found
-}
-
-fn Library.exif_by_path(self, files: [File]) -> Map<Text, Exif> {
-  Map.of_pairs(files.filter_map(file => (file.path, try @exif_of(file))))
-}
-
-fn Library.exif_of(self, file: File) -> Exif? {
-  if not file.is_image() { return none }
-  image = @folder.open(file.path) catch io.Error { reason: :denied, .. } { return none }
-  exif.read(image.size(), (start, size) => image.read_exact(start, size))
-}
-
-// A picture that's in doubt could be shifted twice without its digests. The others can do without.
-pub fn Library.add_digests(self, edit found: Album, in_doubt: Set<Text>) {
-  for edit picture in found.pictures {
-    @digest_images(edit picture.files, in_doubt.has(picture.name))
-  }
-}
-
-pub fn Library.add_group_digests(self, edit found: Album) {
-  for edit group in found.groups {
-    if not group.exif.is_empty() { @digest_images(edit group.files, needs_digests: false) }
-  }
-}
-
-fn Library.digest_images(self, edit files: [File], needs_digests: Bool) {
-  for edit file in files {
-    if not file.is_image() { continue }
-    file.digest = @digest_of(file.path) catch e {
-      if needs_digests or e.reason is not :denied { fail e }
-      continue
-    }
-  }
-}
-
-fn Library.digest_of(self, path: Str) -> Digest {
-  image = @folder.open(path)
-  digest.of(image.size(), (start, size) => {
-    image.read_exact(start, size) else fail image.error(:changed)
-  })
-}
-
-pub fn Library.has_journal(self) -> Bool { @entries.any(entry => entry.name == names.journal) }
-
-pub fn Library.load_journal(self) -> Journal {
-  bytes = @folder.read(names.journal) catch io.Error { reason: :missing, .. } { return Journal {} }
-  json.decode_saved<Journal>(bytes) catch e { fail Refused { problems: [:damaged_journal("{e}")] } }
-}
-
-// Finds the folders below whose journals may be all that knows of a picture's correction, or may
-// have taken this folder's corrected times for the original ones.
-pub fn Library.journals_below(self, pictures: [Picture]) -> List<Problem> {
-  @entries.filter_map(entry => {
-    (folder, name) = entry.name.cut_last('/')
-    if name != names.journal { return none }
-
-    obstacle = Problem.journal_below(folder)
-    if entry.stat.kind is not :file { return obstacle }
-    bytes = @folder.read(entry.name)
-    below = json.decode_saved<Journal>(bytes) catch _ { return obstacle }
-    if tracing.is_in_force(below, folder, pictures) { obstacle } else { none }
-  })
 }
 
 // It goes by way of a draft, as a sidecar does, so that there's only one kind of leftover.

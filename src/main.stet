@@ -3,12 +3,10 @@ import file_details
 import io
 import printf
 import ./library { TimeNotStored }
-import ./matching
 import ./names
 import ./plan { Operand, Request }
 import ./problem { Refused }
 import ./report
-import ./undated
 
 // Corrects the times of pictures from cameras whose clocks were wrong.
 type Command =
@@ -79,13 +77,7 @@ fn show_status(path: Path) {
   claim never uses files except [files.read, io.Folder.lock]
 
   folder = library.open_to_read(path)
-  var album = folder.scan()
-  saved = folder.load_journal()
-  in_doubt = matching.in_doubt(album.pictures, saved.pictures)
-  if not in_doubt.is_empty() { folder.add_digests(edit album, in_doubt) }
-  if not saved.is_empty() { folder.add_group_digests(edit album) }
-
-  album = undated.settle(album, saved)
+  (album, saved) = folder.load(:status)
   print(report.status(album, saved))
   warn(report.warnings(album))
   if not album.problems.is_empty() { fail Refused { problems: album.problems } }
@@ -105,22 +97,7 @@ fn change(path: Path, request: Request, options: Options) {
   ]
 
   folder = if options.dry_run { library.open_to_read(path) } else { library.open_to_edit(path) }
-  saved = folder.load_journal()
-  var album = folder.scan(reads_all_images: true)
-  if request is :apply(_) or not saved.is_empty() {
-    folder.add_digests(edit album, matching.in_doubt(album.pictures, saved.pictures))
-    folder.add_group_digests(edit album)
-  }
-
-  album = undated.settle(album, saved, is_undo: request is :undo(_))
-  minds_journals_below = match request {
-    :apply(_) => true
-    :resume => saved.is_restoring_times()
-    :undo(_) => folder.has_journal()
-  }
-
-  if minds_journals_below { album.problems.append(folder.journals_below(album.pictures)) }
-
+  (album, saved) = folder.load(:change(request))
   work = plan.make(album, saved, request, options.discard_edits)
   warn(report.warnings(album) + report.unnumbered(work.unnumbered) + report.unrestored(work.goals))
 

@@ -2,6 +2,7 @@ import io
 import ./album { File, SidecarFile }
 import ./samples { naming_of, stamp_of }
 import ./sidecar { Sidecar }
+import ./undated
 
 fn file(path: Str, inode: Int, kind: system.FileKind = :file) -> File {
   File {
@@ -17,6 +18,10 @@ fn sidecar_file(path: Str, camera: Str, time: Str) -> SidecarFile {
   }
 }
 
+fn album_of(files: [File], sidecars: [SidecarFile]) -> Album {
+  undated.settle(album.gather(files, sidecars), Journal {})
+}
+
 // Plans to move the Canon's A and B an hour on, in a folder that also has the Fuji's C.
 fn plan_with(
   more_files: [File],
@@ -30,12 +35,7 @@ fn plan_with(
     sidecar_file("C.xmp", "Fuji", "1970-01-01T09:00"),
   ]
   operand = Operand { picture, truth: :typed(stamp_of("1970-01-01T10:00+01:00")) }
-  make(
-    album.gather(files + more_files, sidecars + more_sidecars),
-    Journal {},
-    :apply([operand]),
-    false,
-  )
+  make(album_of(files + more_files, sidecars + more_sidecars), Journal {}, :apply([operand]), false)
 }
 
 fn problems_with(files: [File], sidecars: [SidecarFile] = [], picture: Str = "A") -> List<Problem> {
@@ -90,7 +90,7 @@ test "a true time goes to the picture that was named, or is refused" (
   files = List.filled_by(sidecars.size, at => file(sidecars[at].path, at))
   picture = named.text + each("", ".xmp", ".CR3")
   request = Request.apply([Operand { picture, truth: :typed(stamp_of("1970-01-01T10:00Z")) }])
-  plan = make(album.gather(files, sidecars), Journal {}, request, false) catch refusal {
+  plan = make(album_of(files, sidecars), Journal {}, request, false) catch refusal {
     expect not pictures.has(named) and refusal.problems == [:unknown_picture(picture)]
     return
   }
@@ -126,7 +126,7 @@ test "two shots stay as far apart as they were, whatever their other sidecars le
   sidecars = a.sidecars("A") + b.sidecars("B")
   files = List.filled_by(sidecars.size, at => file(sidecars[at].path, at))
   request = Request.apply([Operand { picture: "A", truth: :typed(stamp_of("1970-01-01T10:00Z")) }])
-  goals = make(album.gather(files, sidecars), Journal {}, request, false).goals
+  goals = make(album_of(files, sidecars), Journal {}, request, false).goals
   expect goals[1].time().instant() - goals[0].time().instant() == b.instant - a.instant
 }
 

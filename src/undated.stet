@@ -1,5 +1,5 @@
 // Decides what the files with no dated sidecar are, by their images' Exif data.
-import ./album { Album, Group, Picture }
+import ./album { Album, Group, Picture, Scan }
 import ./camera_names
 import ./exif { Exif }
 import ./exports { Export }
@@ -8,9 +8,11 @@ import ./names
 import ./naming
 import ./stamp { Stamp }
 
-// Makes a picture of each of the album's groups, or else lists its files as left alone.
-pub fn settle(take found: Album, journal: Journal, is_undo: Bool = false) -> Album {
-  if found.groups.is_empty() { return found }
+// Makes a picture of each of the scan's groups, or else lists its files as left alone.
+pub fn settle(take found: Scan, journal: Journal, is_undo: Bool = false) -> Album {
+  if found.groups.is_empty() {
+    return Album { pictures: found.pictures, folders: found.folders, problems: found.problems }
+  }
 
   exported = exports.find(found, journal, is_undo)
   var settled = Album { problems: found.problems, folders: found.folders }
