@@ -1,5 +1,4 @@
-// Finds the foreign images, which share a picture's name but are another shot's. There are two
-// kinds.
+// Finds the two kinds of foreign image, which share a picture's name but are another shot's.
 // - A misfiled image has joined the wrong picture since a correction, as by being renumbered. It
 //   takes a record or a note to tell. It stops a correction, an undo and a pair.
 // - A second camera's image has another time and camera than the picture's other files, which needs

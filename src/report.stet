@@ -11,11 +11,11 @@ pub fn status(album: Album, journal: Journal) -> List<Text> {
   histories = tracing.trace_all(album.pictures, journal)
   earlier = agenda.left_by(journal, histories)
   for camera, taken in histories.group_by(each => each.listed_camera()) {
-    in_order = taken.sorted_by(each => each.original.instant())
+    in_order = List.filled_by(taken.size, at => at).sorted_by(at => taken[at].original.instant())
     total = taken.size.with_noun("picture", "pictures")
     lines.push("{camera}: {total}, {progress(camera, taken, earlier)}")
-    lines.push("  first  {with_time(in_order[0].picture)}")
-    lines.push("  last   {with_time(in_order[in_order.size - 1].picture)}")
+    lines.push("  first  {with_time(taken[in_order[0]].picture)}")
+    lines.push("  last   {with_time(taken[in_order[taken.size - 1]].picture)}")
     known_times = earlier.corrections.get(camera) else continue
     for known in known_times { lines.push("  known  {known.truth}  {known.picture}") }
   }
