@@ -1,7 +1,5 @@
 // Pictures that have lost their notes, and have only their images to be known by.
-import file_details
-import io
-import server/scenarios { CommandResult, main_host, remove_file, run_command, write_file }
+import server/scenarios { CommandResult, remove_file, run_command, write_file }
 import ./trip {
   expect_time, files_of, fix_picture_1, raw_only, snapshot, succeed, with_r6, write_sidecar,
 }
@@ -123,26 +121,17 @@ test "an edited image is known as it was at any correction" with scenarios {
   })
 }
 
-fn make_unreadable(path: Str) {
-  write_only = 0x80
-  main_host().run_function(() => {
-    file_details.set_metadata(io.Folder.open_to_edit("trip"), path, mode: write_only) catch e {
-      panic("{e}")
-    }
-  })
-}
-
 test "an image that can't be read only stops a command if its picture is in doubt" with scenarios {
   with_r6(() => {
     trip.shoot("other", "Fuji", "2026-07-14T10:30:00")
     _ = succeed(fix_picture_1)
-    make_unreadable("other.CR3")
+    trip.make_unreadable("other.CR3")
     command = each("status trip", fix_picture_1, "undo trip --dry-run")
     _ = succeed(command)
 
     write_file("trip/best.CR3", "raw number two")
     write_sidecar("best", "10:30:00")
-    make_unreadable("best.CR3")
+    trip.make_unreadable("best.CR3")
     expect run_command(command)
       == CommandResult { exit_code: 3, stderr: trip.errors(["trip/best.CR3: access is denied"]) }
   })

@@ -129,6 +129,21 @@ test "a damaged sidecar or journal is never overwritten" with scenarios {
   })
 }
 
+test "status reports an unreadable sidecar before a damaged journal, and a change doesn't"
+    with scenarios {
+  with_trip(() => {
+    write_file("trip/.shift-photo-times.json", "")
+    trip.make_unreadable("DSCF1.xmp")
+    expect run_command("status trip")
+      == CommandResult { exit_code: 3, stderr: errors(["trip/DSCF1.xmp: access is denied"]) }
+    expect run_command(each("apply trip {fix_canon}", "resume trip", "undo trip"))
+      == CommandResult {
+        exit_code: 1,
+        stderr: errors([".shift-photo-times.json can't be read: must be JSON, but is empty"]),
+      }
+  })
+}
+
 test "a true time needs its offset from UTC" with scenarios {
   with_trip(() => {
     outcome = run_command("apply trip DSCF1=2026-07-14T12:00:00")

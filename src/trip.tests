@@ -37,6 +37,15 @@ pub fn set_modified(path: Str, modified: FileTime) {
   })
 }
 
+pub fn make_unreadable(path: Str) {
+  write_only = 0x80
+  main_host().run_function(() => {
+    file_details.set_metadata(io.Folder.open_to_edit("trip"), path, mode: write_only) catch e {
+      panic("{e}")
+    }
+  })
+}
+
 // Moves a file or a folder within trip/.
 pub fn move_path(from: Str, to: Str) {
   main_host().run_function(() => {
