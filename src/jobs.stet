@@ -12,8 +12,17 @@ fn choose_goals(
   earlier: Agenda,
   discards_edits: Bool,
 ) -> List<Goal> {
+  proved require every each in histories { history.starts_from_original(each) }
+
+  claim if succeeds {
+    every goal in result { is_sound(goal, asked) and goal.history.misfiled.is_empty() }
+  }
+
   var goals = List<Goal>(), strays = List<Goal>()
   for job in take jobs_for(histories, asked) {
+    invariant every goal in goals { is_sound(goal, asked) and goal.history.misfiled.is_empty() }
+    invariant every goal in strays { is_sound(goal, asked) }
+
     if job.work is none {
       strays.append(job.goals(earlier))
     } else {
@@ -28,9 +37,36 @@ fn choose_goals(
   goals
 }
 
+spec fn is_sound(goal: Goal, asked: Agenda) -> Bool {
+  obeys_journal(goal, asked.unfinished, asked.corrections)
+    and history.starts_from_original(goal.history)
+}
+
+// Whether the job has its camera's work, and only pictures of that camera.
+spec fn is_job_for(job: Job, histories: [History], asked: Agenda) -> Bool {
+  has_its_work = match job.work {
+    some(:correction(known)) =>
+      asked.corrections.get(job.camera) is some(listed) and identical(listed, known)
+    some(:undo) => not asked.corrections.has(job.camera)
+    none => not asked.unfinished.has(job.camera)
+  }
+
+  has_its_work and every each in job.histories {
+    each.listed_camera() == job.camera and any traced in histories { identical(traced, each) }
+  }
+}
+
 fn jobs_for(histories: [History], asked: Agenda) -> List<Job> {
+  claim every job in result { is_job_for(job, histories, asked) }
+
   var jobs = List<Job>()
   for camera, taken in take histories.group_by(each => each.listed_camera()) {
+    invariant every job in jobs { is_job_for(job, histories, asked) }
+
+    prove every each in taken {
+      each.listed_camera() == camera and any traced in histories { identical(traced, each) }
+    }
+
     var job = Job { camera, work: asked.work_on(camera), histories: taken }
     if job.work is some(:undo) { job.histories.retain(each => undo_covers(each)) }
     jobs.push(job)

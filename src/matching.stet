@@ -518,9 +518,11 @@ fn compare(picture: Picture, name: Str, record: Record, index: Index) -> Likenes
 
 // An image is the record's just if it has one of the record's digests.
 fn shared_images(picture: Picture, record: Record) -> SharedImages {
-  unchanged = picture.files.filter(file => record.has_contents_of(file))
-  prove if not unchanged.is_empty() { has_digests(record) and has_unchanged_image(picture, record) }
+  claim if result.has_any or result.has_digest {
+    has_digests(record) and has_unchanged_image(picture, record)
+  }
 
+  unchanged = picture.files.filter(file => record.has_contents_of(file))
   SharedImages {
     has_any: not unchanged.is_empty(),
     has_all: unchanged.size == picture.images().size and unchanged.size == record.images().size,

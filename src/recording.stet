@@ -14,6 +14,10 @@ pub fn journal_during(
   histories: [History],
   goals: [Goal],
 ) -> Journal {
+  claim identical(result.corrections, asked.corrections)
+  claim identical(result.unfinished, asked.unfinished)
+  claim every goal in goals { result.pictures.has(goal.history.picture.name) }
+
   var during = Journal { ..saved, corrections: asked.corrections, unfinished: asked.unfinished }
   follow_moves(edit during, histories)
 
