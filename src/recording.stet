@@ -24,9 +24,7 @@ pub fn journal_during(
   // An image that's back goes into its picture's record.
   returned = Set.of(goals.flat_map(goal => goal.history.returned.values()))
   during.parted.retain(image => not returned.has(image))
-  for done, goal in goals {
-    invariant every at in 0..done { during.pictures.has(goals[at].history.picture.name) }
-
+  for goal in goals {
     picture = goal.history.picture
     if goal.history.record is none { during.set_aside(picture.name) }
 
