@@ -7,7 +7,7 @@ import ./camera_names
 import ./digest { Digest }
 import ./history { History }
 import ./image_records
-import ./journal { Journal, ImageRecord, Record }
+import ./journal { ImageRecord, Journal, Record }
 import ./names
 import ./parted
 

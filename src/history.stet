@@ -2,10 +2,10 @@
 import ./album { File, Picture, SidecarFile }
 import ./foreign { SecondCamera }
 import ./handover { Taken }
-import ./journal { OriginalFile, ImageRecord, Record }
+import ./journal { ImageRecord, OriginalFile, Record }
+import ./names
 import ./parted
 import ./stamp { Stamp }
-import ./names
 
 pub data History {
   picture: Picture,

@@ -92,8 +92,7 @@ pub data ImageRecord {
 // What a camera's pictures are waiting for.
 pub type Work = correction(read KnownTimes) | undo
 
-// Returns none if the camera's work is finished. `corrections` and `unfinished` are as in a
-// Journal.
+// Returns none if the camera's work is finished. The last two are a Journal's or an Agenda's.
 pub fn work_on(camera: Str, corrections: Map<Text, KnownTimes>, unfinished: Set<Text>) -> Work? {
   if not unfinished.has(camera) { return none }
   if corrections.get(camera) is some(known) { :correction(known) } else { :undo }

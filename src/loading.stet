@@ -35,8 +35,7 @@ fn Library.scan_with_journal(self, purpose: Purpose) -> (Scan, Journal) {
   (@scan(reads_all_images: true), saved)
 }
 
-// A journal below only matters to a command that corrects pictures or gives modification times
-// back.
+// A journal below only matters to a command that corrects pictures or restores modification times.
 fn Library.minds_journals_below(self, request: Request, saved: Journal) -> Bool {
   match request {
     :apply(_) => true

@@ -1,8 +1,8 @@
 // Finds each picture's record in the journal, wherever the picture is now.
 //
 // No one thing tells. Cameras reuse names, two cards may have pictures of the same second, and
-// editors rewrite images and drop notes. So each record goes
-// to the picture that's most like it, and only a copy gets one that's taken.
+// editors rewrite images and drop notes. So each record goes to the picture that's most like it,
+// and only a copy gets one that's taken.
 import ./album { File, Picture }
 import ./by_size
 import ./camera_names
@@ -27,10 +27,9 @@ pub data Likeness {
   has_file_name: Bool,
   has_camera: Bool,
   has_note: Bool,
-  // one of its files has a time that it was given, as any disk may round it
-  has_given_file_time: Bool,
-  has_rare_size: Bool,  // it shares an image whose size is that of no other shot's
-  has_two_sizes: Bool,  // it shares more than one image
+  has_given_file_time: Bool,  // one of its files has a time that it was given, perhaps rounded
+  has_rare_size: Bool,        // it shares an image whose size is that of no other shot's
+  has_two_sizes: Bool,        // it shares more than one image
 }
 
 Likeness is Ordered

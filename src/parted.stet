@@ -7,7 +7,7 @@ import ./by_size
 import ./camera_names
 import ./history { History }
 import ./image_records { Index }
-import ./journal { OriginalFile, ImageRecord, Record }
+import ./journal { ImageRecord, OriginalFile, Record }
 
 pub fn missing_from(picture: Picture, record: Record) -> List<ImageRecord> {
   record.files

@@ -5,7 +5,7 @@ import ./foreign
 import ./handover
 import ./history { History, starts_from_exif, starts_from_original }
 import ./image_records
-import ./journal { Journal, ImageRecord, Record }
+import ./journal { ImageRecord, Journal, Record }
 import ./matching
 import ./parted
 
