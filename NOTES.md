@@ -53,9 +53,13 @@ README.md's limits and known faults list where the program falls short of these.
   exif:DateTimeDigitized that holds a date and a time of day. The others change with it if they show
   the same second. Corrected times are written to the millisecond, in XMP's form.
 - If a picture's sidecars show the same second, its time has any fraction or offset that one gives.
+- If no sidecar gives a picture's time, it's the DateTimeOriginal in its images' Exif data, with any fraction
+  and offset. The picture is left alone, with a warning, if they give none, or disagree on the second or the
+  camera.
 - An image's format goes by its contents. Its Exif data is damaged if a part that's needed lies outside
   it. A blank or invalid time, fraction or offset only counts as missing.
 - A sidecar with no time gains one as long as the picture's other sidecars have only gained theirs.
+  Undo takes it out again, but leaves the original in its place if an editor has since added a different one.
 - A capture time counts as changed by hand if it shows a second that the picture has never had, or
   if it still has its note and shows the corrected second with another offset. Any other change, such
   as to the fraction, is taken for an editor's rewriting and is overwritten.
@@ -79,18 +83,27 @@ README.md's limits and known faults list where the program falls short of these.
 ### Pairs
 - A pair takes the time that OTHER has once the command is done, to the millisecond. That includes a
   correction or an undo that an interrupted command left for it. The pair is refused if OTHER's sidecars
-  would be left with different seconds or different offsets.
-- OTHER also counts as uncorrected if its sidecar is back to the original time. Its camera counts as having
-  corrected pictures even if they've all lost their sidecars. That refusal comes before the one for no offset.
+  would be left with different seconds or different offsets. An OTHER that has been changed by hand since
+  its correction gives the time that it shows.
+- A pair is refused if OTHER would be left uncorrected though its camera has corrected pictures, even if
+  they've all lost their sidecars. OTHER also counts as uncorrected if its sidecar is back to the original
+  time. That refusal comes before the one for no offset.
 - In a circle of pairs, an OTHER that has a known time of its own gives that. Otherwise each pair that's
-  left takes OTHER's time as it would be without them, and is refused if that time or its offset changes.
-  So a circle that's accepted once can be refused when it's repeated, since its times are then corrected ones.
+  left takes OTHER's time as it would be without them, and is refused if that time or its offset changes,
+  as it can with `A=B B=A` or with two shots from one camera.
+- A pair is refused if its time would come from a correction that the command replaces. So a circle such as
+  `IMG_1=IMG_1` can be accepted once, and refused when it's repeated.
 
 ### Cameras
+- The Make, Model and BodySerialNumber in a picture's Exif data name its camera, or fill in what its
+  sidecars' name lacks.
+- If pictures of one make and model give two serial numbers, those with none are a third camera. Correcting
+  a numbered one then warns of those that it leaves uncorrected.
 - Pictures that name no camera count as one camera for each folder, by where they are now.
 - Two names only disagree on a part that both have, and two cameras whose names disagree never share a
-  picture, even at one path. A corrected picture that gains a part of a name goes by the new one. A camera
-  that Exif data has renamed keeps the known times of an earlier release's correction.
+  picture, even at one path. A corrected picture that gains a part of a name goes by the new one, and one
+  that loses its make, model or serial number, or all three, stays with its camera until it's undone.
+- A camera that Exif data has renamed keeps the known times of an earlier release's correction.
 - A picture with no serial number stays with the numbered camera that it was corrected with, even once a
   second number turns up, until it's undone or gets a number of its own. Only the numbers of pictures
   that are in the folder count, and a number with no make or model joins no other camera.
@@ -128,6 +141,9 @@ README.md's limits and known faults list where the program falls short of these.
   count. A picture that it shifted twice needs two undos.
 
 ### Two shots with one name
+- An image that's new or changed since its picture's correction is another shot's if it's an unchanged image
+  of a picture with a different original time. So it is if the picture's original came from Exif data, and
+  the image's shows a second that the picture never had. That stops a correction, an undo and a pair.
 - A picture with another shot's image also stops any command that would finish interrupted work on it,
   and `--discard-edits` doesn't help. Originals that differ only in the fraction or the offset are two
   times, unless one just lacks an offset, or a fraction that its image's Exif data has.
@@ -136,8 +152,10 @@ README.md's limits and known faults list where the program falls short of these.
   that only counts while the image's own sidecar is still in the folder. An empty file is no shot's.
 - With no digest, an image is known by its size and its modification time. With no record, it counts as
   new unless it has the corrected modification time.
-- A picture with two cameras' images stops the correction of every camera that one of its files names, and
-  of the one that it's listed under, which may be the folder's unnamed one. That includes finishing one.
+- A picture with a dated sidecar has two cameras' images if one shows a second that the picture never had,
+  and disagrees with another of its files on the camera. That stops a pair, but not an undo. It stops the
+  correction of every camera that one of its files names, and of the one that it's listed under, which may
+  be the folder's unnamed one. That includes finishing one.
 
 ### Exports
 - A picture's note makes it a recorded one for its exports. An image that the journal has is an export,
@@ -149,10 +167,10 @@ README.md's limits and known faults list where the program falls short of these.
 ### Undo
 - Undo keeps other edits to a sidecar, but gives each file the modification time that the journal
   first saw. Without the journal it still restores the sidecars, and leaves modification times alone.
-- A sidecar that the tool made counts as edited if any byte has changed, even with `--discard-edits`.
+- Undo removes a sidecar that the tool made, wherever it is in the folder and even without the journal. If
+  any byte of it has changed, it stays, with the original time, even with `--discard-edits`.
   If undo is killed as it takes away one that was edited in that instant, the next command that
   changes files puts it back and stops, and can then be run again.
-- Undo leaves the original in place of a gained time if an editor has since added a different one.
 - If an editor removes the field that held a corrected capture time, `undo --discard-edits` puts the
   original in the next one.
 - The journal is removed once everything is undone. It stays while it has the record of a picture
@@ -165,6 +183,7 @@ README.md's limits and known faults list where the program falls short of these.
 ### A folder inside another
 - A journal below is also an obstacle if it lists no correction, but has the record of a picture that's
   in its folder and still corrected, or has a modification time to give an image that's back (rule 11).
+  One that stays only for files that have left is no obstacle.
 - `resume` is refused as `undo` is, if it would finish an undo that gives modification times back. An
   interrupted undo in a folder with no journal leaves one there, and `resume` can finish that.
 - Undo's warning also counts a picture that the journal first saw with corrected times. `resume` and
