@@ -123,6 +123,14 @@ pub fn find_records(pictures: [Picture], records: Map<Text, Record>) -> List<Tex
     if pictures[at].sidecars.is_empty() and pictures[at].has_image() { result[at] is none }
   }
 
+  // What's claimed of match_sidecars still holds of the whole answer.
+  claim every at in 0..pictures.size {
+    if not pictures[at].sidecars.is_empty() {
+      result[at] == match_sidecars(pictures, records)[at]
+        or (result[at] is none and pictures[at].note() is none)
+    }
+  }
+
   matched = match_sidecars(pictures, records)
   var taken = Set<Text>(), noted = Set<Text>()
   for at, picture in pictures {
